@@ -69,6 +69,8 @@ pub spec fn is_rounded_down(share: Percent, part: Int, whole: Int) -> Bool {
 
 // The fruit's shares add up to exactly sum_numerator / sum_denominator.
 pub spec fn sum_numerator(fruits: [Fruit]) -> Int {
+  claim 0 <= result <= sum_denominator(fruits) * fruits.size
+
   last = fruits.last() else return 0
   others = fruits[..fruits.size - 1]
   sum_numerator(others) * last.fresh.units + last.dried.units * sum_denominator(others)

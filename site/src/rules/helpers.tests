@@ -1,10 +1,12 @@
 // Plain values for the rules' tests.
 import time
-import ./buyer { Limits }
+import ./buyer { Buyer, Limits }
 import ./fruit { Fruit, Grams, Percent }
+import ./orchard { Crop, Details, Orchard, OrchardId }
 import ./sample { Day, Sample }
 
 pub const usual_limits = Limits { average: 23, weakest: 21, fruit: 3 }
+pub const usual_buyer = Buyer { id: "usual", name: "Usual", limits: usual_limits }
 
 // Counts days from the start of March 2027, so day 1 is a Monday and day 0 the Sunday before.
 pub fn march(day: Int) -> Day {
@@ -15,4 +17,17 @@ pub fn march(day: Int) -> Day {
 pub fn sample_on(day: Int, shares: [Percent]) -> Sample {
   fruits = shares.map(share => Fruit { fresh: 100, dried: Grams.units(share.units * 10) })
   Sample { day: march(day), fruits }
+}
+
+pub fn details_of(name: Str, crop: Crop = 5) -> Details {
+  Details { name, grower: "Wanjiru", place: "Kandara", variety: "Hass", crop }
+}
+
+pub fn orchard_with(samples: [Sample], name: Str = "Ridge", crop: Crop = 5) -> Orchard {
+  var orchard = Orchard(OrchardId(name), details_of(name, crop), usual_buyer)
+  for sample in samples {
+    orchard.save_sample(sample, none, sample.day) catch _ { panic("two samples share a day") }
+  }
+
+  orchard
 }

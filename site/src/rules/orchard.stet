@@ -1,0 +1,203 @@
+// An orchard's way from growing to picked. Nothing here knows about forecasts, so none can clear
+// it.
+import json { Json }
+
+import ./buyer { Buyer }
+import ./sample { Day, Sample, is_mature }
+import ./season { insert_in_order, is_in_order, without }
+
+pub type OrchardId = distinct Text
+
+pub type Tonnes = Decimal(1)
+pub const max_tonnes = 100_000
+pub type Crop = Tonnes where 0 < it <= max_tonnes
+
+pub data Details { name: Text, grower: Text, place: Text, variety: Text, crop: Crop }
+
+pub table Stage | label: Str {
+  growing       | "Growing"
+  sampled       | "Sampled"
+  cleared       | "Cleared"
+  picked        | "Picked"
+}
+
+// Other files can't write these fields, and every function here has to keep the claims true.
+pub type Orchard {
+  pub readonly key id: OrchardId,
+  pub readonly details: Details,
+  // A picked orchard keeps the limits that it was picked under, so each has its own copy.
+  pub readonly buyer: Buyer,
+  pub readonly samples: List<Sample> = [],
+  // The day that the officer chose for the next sample, in place of the board's suggestion.
+  pub readonly booked_for: Day? = none,
+  pub readonly cleared_on: Day? = none,
+  pub readonly picked_on: Day? = none,
+}
+  // The samples are in order, and no two are from the same day.
+  claim is_in_order(@samples)
+  // A clearance rests on the latest sample alone, and isn't dated before it.
+  claim if @cleared_on is some(day) {
+    @samples.last() is some(latest) and is_mature(latest, @buyer.limits) and latest.day <= day
+  }
+  claim if @picked_on is not none { @cleared_on is not none }
+  // Nothing clears an orchard as a side effect.
+  claim every method except [clear] {
+    if @is_cleared() { old @is_cleared() }
+  }
+
+pub type Refusal = no_sample | not_passed | not_cleared | already_picked | future_day | day_taken
+
+pub fn Orchard.new(id: OrchardId, details: Details, buyer: Buyer) -> Orchard {
+  Orchard { id, details, buyer }
+}
+
+// A picked orchard still has its clearance.
+pub fn Orchard.is_cleared(self) -> Bool { @cleared_on is not none }
+
+pub fn Orchard.is_picked(self) -> Bool { @picked_on is not none }
+
+pub fn Orchard.stage(self) -> Stage {
+  claim (result == :growing) == @samples.is_empty()
+  claim (result == :picked) == @is_picked()
+  claim (result is :cleared | :picked) == @is_cleared()
+
+  // Immature fruit is never shown as cleared or picked.
+  claim if result is :cleared | :picked {
+    @samples.last() is some(latest) and is_mature(latest, @buyer.limits)
+  }
+
+  if @is_picked() { return :picked }
+  if @is_cleared() { return :cleared }
+  if @samples.is_empty() { :growing } else { :sampled }
+}
+
+pub fn Orchard.has_passed(self) -> Bool {
+  @samples.last() is some(latest) and latest.passes(@buyer.limits)
+}
+
+pub fn Orchard.sample_from(self, day: Day) -> read Sample? {
+  @samples.first_where(sample => sample.day == day)
+}
+
+pub fn Orchard.describe(edit self, details: Details) { @details = details }
+
+pub fn Orchard.book(edit self, day: Day?) { @booked_for = day }
+
+// Adds a sample, or corrects the one from the day that it `replaces`.
+pub fn Orchard.save_sample(edit self, sample: Sample, replaces: Day?, today: Day) {
+  spec kept = (old @samples).filter(other => other.day != replaces)
+  claim succeeds
+    == (not old @is_picked() and sample.day <= today and kept.all(other => other.day != sample.day))
+
+  // The fruit is kept just as it was entered, and none joins another day's.
+  claim if fails { identical(self, old self) } else { is_permutation(@samples, kept + [sample]) }
+
+  if @is_picked() { fail Refusal.already_picked }
+  if sample.day > today { fail Refusal.future_day }
+  var samples = without(@samples, replaces)
+  if samples.any(other => other.day == sample.day) { fail Refusal.day_taken }
+
+  // A booking is for the next visit, so it outlasts a correction or an entry from further back.
+  if replaces is none and samples.all(other => other.day < sample.day) { @booked_for = none }
+  insert_in_order(edit samples, sample)
+  @cleared_on = renewed(@cleared_on, samples, @buyer)
+  @samples = samples
+}
+
+pub fn Orchard.remove_sample(edit self, day: Day) {
+  claim fails == old @is_picked()
+  claim if succeeds {
+    @samples == (old @samples).filter(sample => sample.day != day)
+  }
+
+  if @is_picked() { fail Refusal.already_picked }
+  @samples = without(@samples, day)
+  @cleared_on = renewed(@cleared_on, @samples, @buyer)
+}
+
+// Holds the orchard to another buyer's limits, or to its own buyer's new ones.
+pub fn Orchard.sell_to(edit self, buyer: Buyer) {
+  claim if old @is_picked() { identical(self, old self) } else { @buyer == buyer }
+  claim @is_cleared()
+    == (old @is_cleared() and @samples.last() is some(latest) and is_mature(latest, @buyer.limits))
+
+  if @is_picked() { return }
+  @buyer = buyer
+  @cleared_on = renewed(@cleared_on, @samples, @buyer)
+}
+
+// A clearance lasts only while the latest sample passes, and a newer sample moves its date on.
+fn renewed(cleared_on: Day?, samples: [Sample], buyer: Buyer) -> Day? {
+  day = try cleared_on
+  latest = try samples.last()
+  if not latest.passes(buyer.limits) { return none }
+  if latest.day > day { latest.day } else { day }
+}
+
+pub fn Orchard.clear(edit self, today: Day) {
+  // Mature fruit is never kept waiting, either.
+  claim succeeds
+    == (not old @is_picked()
+      and (old @samples).last() is some(latest)
+      and is_mature(latest, old @buyer.limits)
+      and latest.day <= today)
+  claim if fails { identical(self, old self) } else { @stage() == :cleared }
+
+  if @is_picked() { fail Refusal.already_picked }
+  latest = @samples.last() else fail Refusal.no_sample
+  if not latest.passes(@buyer.limits) { fail Refusal.not_passed }
+  if latest.day > today { fail Refusal.future_day }
+  if not @is_cleared() { @cleared_on = today }
+}
+
+pub fn Orchard.withdraw_clearance(edit self) {
+  if @is_picked() { fail Refusal.already_picked }
+  @cleared_on = none
+}
+
+pub fn Orchard.pick(edit self, today: Day) {
+  claim succeeds == (old @stage() == :cleared)
+
+  if @is_picked() { fail Refusal.already_picked }
+  if not @is_cleared() { fail Refusal.not_cleared }
+  @picked_on = today
+}
+
+// Takes back a picking that was marked by mistake. The buyer's limits may have changed since.
+pub fn Orchard.unpick(edit self, buyer: Buyer) {
+  @picked_on = none
+  @sell_to(buyer)
+}
+
+pub data SavedOrchard {
+  id: OrchardId,
+  details: Details,
+  buyer: Buyer,
+  samples: List<Sample>,
+  booked_for: Day?,
+  cleared_on: Day?,
+  picked_on: Day?,
+}
+
+SavedOrchard is Json
+
+// What's saved may have been edited by hand, so its clearance is checked again as it's read.
+pub Orchard is StandIn {
+  fn stand_in(self) -> SavedOrchard {
+    Orchard { id, details, buyer, samples, booked_for, cleared_on, picked_on } = self
+    SavedOrchard { id, details, buyer, samples, booked_for, cleared_on, picked_on }
+  }
+
+  fn from_stand_in(take saved: SavedOrchard) -> Orchard? {
+    claim if result is some(orchard) { orchard.stand_in() == saved }
+
+    SavedOrchard { id, details, buyer, samples, booked_for, cleared_on, picked_on } = saved
+    for later in 1..samples.size {
+      if samples[later - 1].day >= samples[later].day { return none }
+    }
+
+    if renewed(cleared_on, samples, buyer) != cleared_on { return none }
+    if picked_on is not none and cleared_on is none { return none }
+    Orchard { id, details, buyer, samples, booked_for, cleared_on, picked_on }
+  }
+}

@@ -1,0 +1,88 @@
+import json
+import ./buyer { Limits }
+import ./helpers { march, orchard_with, sample_on, usual_buyer }
+
+const strict_buyer = Buyer { ..usual_buyer, limits: Limits { average: 26, weakest: 24, fruit: 3 } }
+
+fn cleared_orchard() -> Orchard {
+  var orchard = orchard_with([sample_on(1, [20, 21, 22]), sample_on(8, [23, 24, 25])])
+  orchard.clear(march(9)) catch _ { panic("its latest sample passes") }
+  orchard
+}
+
+test "an orchard goes through the four stages in order" {
+  var orchard = orchard_with([])
+  expect orchard.stage() == :growing
+  expect orchard.clear(march(1)) fails :no_sample
+  orchard.save_sample(sample_on(1, [23, 24, 25]), none, march(1))
+  expect orchard.stage() == :sampled
+  expect orchard.pick(march(1)) fails :not_cleared
+  orchard.clear(march(2))
+  expect orchard.stage() == :cleared
+  orchard.pick(march(3))
+  expect orchard.stage() == :picked
+  expect orchard.remove_sample(march(1)) fails :already_picked
+  expect orchard.withdraw_clearance() fails :already_picked
+}
+
+test "two small samples from different days don't add up to a pass" {
+  var orchard = orchard_with([sample_on(1, [30, 30]), sample_on(2, [30, 30])])
+  expect orchard.clear(march(2)) fails :not_passed
+}
+
+test "an earlier pass doesn't outweigh a later failure, whichever was entered first" {
+  var orchard = orchard_with([sample_on(8, [20, 21, 22]), sample_on(1, [23, 24, 25])])
+  expect orchard.clear(march(9)) fails :not_passed
+}
+
+test "a sample can't be from the future, or share its day" {
+  var orchard = orchard_with([sample_on(5, [23, 24, 25])])
+  expect orchard.save_sample(sample_on(6, [25]), none, march(5)) fails :future_day
+  expect orchard.save_sample(sample_on(5, [25]), none, march(5)) fails :day_taken
+  expect orchard.clear(march(4)) fails :future_day
+}
+
+test "a later sample renews a clearance if it passes, and withdraws it if not" {
+  var orchard = cleared_orchard()
+  orchard.save_sample(sample_on(12, [24, 25, 26]), none, march(13))
+  expect orchard.cleared_on == march(12)
+  orchard.save_sample(sample_on(13, [20, 25, 26]), none, march(13))
+  expect orchard.stage() == :sampled
+  orchard.remove_sample(march(13))
+  expect orchard.stage() == :sampled
+}
+
+test "correcting or removing the passing sample withdraws the clearance" {
+  var corrected = cleared_orchard(), removed = cleared_orchard()
+  corrected.save_sample(sample_on(8, [22, 22, 22]), march(8), march(9))
+  removed.remove_sample(march(8))
+  expect corrected.stage() == :sampled and corrected.samples.size == 2
+  expect removed.stage() == :sampled
+}
+
+test "stricter limits leave a picked orchard alone, until the picking is taken back" {
+  var orchard = cleared_orchard()
+  orchard.pick(march(10))
+  orchard.sell_to(strict_buyer)
+  expect orchard.buyer == usual_buyer
+  orchard.unpick(strict_buyer)
+  expect orchard.stage() == :sampled
+}
+
+test "only a new latest sample uses up a booking" {
+  var orchard = orchard_with([sample_on(5, [20])])
+  orchard.book(march(20))
+  orchard.save_sample(sample_on(1, [19]), none, march(10))
+  orchard.save_sample(sample_on(5, [21]), march(5), march(10))
+  expect orchard.booked_for == march(20)
+  orchard.save_sample(sample_on(10, [21]), none, march(10))
+  expect orchard.booked_for is none
+}
+
+test "a saved clearance that its sample doesn't support isn't read" {
+  saved = json.encode(cleared_orchard())
+  expect json.try_decode<Orchard>(saved) == cleared_orchard()
+  expect json.try_decode<Orchard>(saved.replace(`"dried":23.00`, `"dried":20.00`)) is none
+  expect json.try_decode<Orchard>(saved.replace(`"dried":20.00`, `"dried":100.01`)) is none
+  expect json.try_decode<Orchard>(saved.replace("2027-03-01", "2027-03-08")) is none
+}
