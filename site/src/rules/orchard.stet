@@ -3,6 +3,7 @@
 import json { Json }
 
 import ./buyer { Buyer }
+import ./refusal { Refusal }
 import ./sample { Day, Sample, is_mature }
 import ./season { insert_in_order, is_in_order, without }
 
@@ -44,8 +45,6 @@ pub type Orchard {
   claim every method except [clear] {
     if @is_cleared() { old @is_cleared() }
   }
-
-pub type Refusal = no_sample | not_passed | not_cleared | already_picked | future_day | day_taken
 
 pub fn Orchard.new(id: OrchardId, details: Details, buyer: Buyer) -> Orchard {
   Orchard { id, details, buyer }

@@ -1,0 +1,89 @@
+import ./buyer { Limits }
+import ./fruit { Percent }
+import ./helpers { details_of, march, sample_on, usual_buyer, usual_limits }
+
+const other_buyer = Buyer { id: "other", name: "Other", limits: usual_limits }
+
+fn two_orchards() -> Board {
+  var board = Board()
+  for buyer in [usual_buyer, other_buyer] { board.save_buyer(buyer) }
+  board.add_orchard("ridge", details_of("Ridge"), usual_buyer.id)
+  board.add_orchard("river", details_of("River"), other_buyer.id)
+  board
+}
+
+fn stages(board: Board) -> List<Str> { board.orchards.map((_, orchard) => orchard.stage().name) }
+
+test "two orchards' small samples from one day don't add up to a pass" {
+  var board = two_orchards()
+  for id in board.orchards.keys() {
+    board.apply(id, :save_sample(sample_on(1, [30, 30]), none), march(1))
+  }
+
+  expect board.apply("ridge", :clear, march(1)) fails :not_passed
+}
+
+test "new limits withdraw only that buyer's clearances, and looser ones clear nothing" {
+  var board = two_orchards()
+  for id in board.orchards.keys() {
+    board.apply(id, :save_sample(sample_on(1, [23, 24, 25]), none), march(1))
+    board.apply(id, :clear, march(1))
+  }
+
+  board.save_buyer(Buyer { ..usual_buyer, limits: Limits { ..usual_limits, average: 24.1 } })
+  expect stages(board) == ["sampled", "cleared"]
+  board.save_buyer(usual_buyer)
+  expect stages(board) == ["sampled", "cleared"]
+}
+
+test "a buyer can go only once their orchards have" {
+  var board = two_orchards()
+  expect board.remove_buyer(usual_buyer.id) fails :buyer_in_use
+  board.remove_orchard("ridge")
+  board.remove_buyer(usual_buyer.id)
+  expect board.buyers.values() == [other_buyer]
+  expect board.apply("ridge", :clear, march(1)) fails :orchard_gone
+  expect board.apply(
+    "river",
+    :describe(details_of("River"), usual_buyer.id),
+    march(1),
+  ) fails :buyer_gone
+}
+
+// Few days and shares near the limits, so that steps often meet.
+type FewDays = Int where 1 <= it <= 3
+type NearLimit = Percent where 20 <= it <= 27
+
+type Step =
+  | sample(FewDays, NearLimit, NearLimit, NearLimit)
+  | remove(FewDays)
+  | limit(NearLimit)
+  | clear
+  | pick
+  | unpick
+
+fn take_step(edit board: Board, step: Step) {
+  change: Change = match step {
+    :sample(day, a, b, c) => :save_sample(sample_on(day, [a, b, c]), march(day))
+    :remove(day) => :remove_sample(march(day))
+    :limit(average) => {
+      return board.save_buyer(Buyer {
+        ..usual_buyer,
+        limits: Limits { average, weakest: 20, fruit: 3 },
+      })
+    }
+    :clear => :clear
+    :pick => :pick
+    :unpick => :unpick
+  }
+
+  board.apply("ridge", change, march(3))
+}
+
+test "whatever is done to a board, it reads back as it was saved" (steps: List<Step>) {
+  var board = two_orchards()
+  for step in steps {
+    take_step(edit board, step) catch _ { continue }
+    expect json.try_decode<Board>(json.encode(board)) == board
+  }
+}

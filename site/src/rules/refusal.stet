@@ -1,0 +1,12 @@
+// Why the board turned a change down.
+pub table Refusal | message: Str {
+  no_sample       | "An orchard can't be cleared until it has been sampled."
+  not_passed      | "Its latest sample doesn't meet the buyer's limits, so it can't be cleared."
+  not_cleared     | "An orchard has to be cleared before it's picked."
+  already_picked  | "This orchard has been picked, so its samples and clearance can't change."
+  future_day      | "A sample can't be dated after today."
+  day_taken       | "This orchard already has a sample from that day. Correct that one to add fruit."
+  orchard_gone    | "That orchard is no longer on the board."
+  buyer_gone      | "That buyer is no longer on the board."
+  buyer_in_use    | "A buyer can't be removed while they have orchards on the board."
+}
