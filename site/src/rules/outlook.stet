@@ -1,0 +1,80 @@
+// When an orchard should reach its limits, and when it's worth sampling again. This file only reads
+// orchards, and what it works out is never saved.
+import time { Date }
+import ./orchard { Orchard }
+import ./sample { Day, is_mature }
+import ./trend { Trend, days_to_gain, least_rate, trend_of }
+
+// Sooner than this, the fruit won't have changed enough to measure.
+pub const shortest_wait = 3
+
+// A distant forecast is checked along the way, and one that's a guess is checked sooner.
+pub const longest_wait = 28
+pub const unsure_wait = 14
+
+pub type Outlook = unsampled | passed | needs_more_fruit | ripening(ready_on: Date) | stalled
+
+pub fn trend_for(orchard: Orchard) -> Trend {
+  trend_of(orchard.samples, orchard.buyer.limits.fruit)
+}
+
+pub fn outlook_for(orchard: Orchard) -> Outlook {
+  // However good the trend is, it never counts as a pass.
+  claim (result is :passed)
+    == (orchard.samples.last() is some(latest) and is_mature(latest, orchard.buyer.limits))
+  claim (result is :unsampled) == orchard.samples.is_empty()
+
+  sample = orchard.samples.last() else return :unsampled
+  limits = orchard.buyer.limits
+  match sample.verdict(limits) {
+    :passed => :passed
+    :too_few_fruit => :needs_more_fruit
+    :low_average | :weak_fruit => {
+      rate = trend_for(orchard).rate
+      if rate < least_rate { return :stalled }
+
+      // The weakest fruit jumps about between samples, so it's taken to rise with the average.
+      gap = max(limits.average - sample.average(), limits.weakest - sample.weakest())
+      :ripening(days_after(sample.day, days_to_gain(gap, rate)))
+    }
+  }
+}
+
+// The day that the board suggests for the next sample, if one is needed.
+pub fn suggested_day(orchard: Orchard) -> Date? {
+  // An orchard that hasn't passed is never forgotten, or left for more than four weeks.
+  claim if orchard.samples.last() is some(latest) and not is_mature(latest, orchard.buyer.limits) {
+    result is some(day) and 1 <= time.days_between(latest.day, day) <= 28
+  } else {
+    result is none
+  }
+
+  sampled_on = (try orchard.samples.last()).day
+  wait = match outlook_for(orchard) {
+    :unsampled | :passed => return none
+    :needs_more_fruit => 1
+    :stalled => unsure_wait
+    :ripening(ready_on) => {
+      longest = if trend_for(orchard).is_measured { longest_wait } else { unsure_wait }
+      time.days_between(sampled_on, ready_on).clamp(shortest_wait, longest)
+    }
+  }
+
+  days_after(sampled_on, wait)
+}
+
+pub data Visit { day: Date, is_booked: Bool }
+
+// The officer's own booking comes before the board's suggestion.
+pub fn next_visit(orchard: Orchard) -> Visit? {
+  if orchard.has_passed() { return none }
+  if orchard.booked_for is some(day) and orchard.samples.all(sample => sample.day < day) {
+    return Visit { day, is_booked: true }
+  }
+
+  Visit { day: try suggested_day(orchard), is_booked: false }
+}
+
+pub fn days_after(day: Date, days: Int) -> Date {
+  day.plus_days(days) else panic("forecasts end long before the calendar does")
+}
