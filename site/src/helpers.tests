@@ -1,0 +1,60 @@
+// A small board whose figures are easy to work out by hand. Tests run on Monday 1 March 2027.
+import json
+import test_tabs { BrowserTab, css, open_blank_tab }
+import ./rules/board { Board }
+import ./rules/buyer { Buyer, Limits }
+import ./rules/helpers { details_of, march, sample_on, usual_buyer }
+import ./rules/orchard { Crop, OrchardId }
+import ./rules/sample { Sample }
+
+const strict_buyer = Buyer {
+  id: "strict",
+  name: "Strict",
+  limits: Limits { average: 25, weakest: 22, fruit: 3 },
+}
+
+fn add(edit board: Board, name: Str, crop: Crop, samples: [Sample], buyer: Buyer = usual_buyer) {
+  id = OrchardId(name.lower_ascii())
+  board.add_orchard(id, details_of(name, crop), buyer.id)
+  for sample in samples { board.apply(id, :save_sample(sample, none), march(1)) }
+}
+
+// The usual buyer asks for an average of 23% and a weakest fruit of 21%, on three fruit.
+pub fn small_board() -> Board {
+  var board = Board()
+  for buyer in [usual_buyer, strict_buyer] { board.save_buyer(buyer) }
+  add(edit board, "New", 1, [])
+
+  // It gains 0.1 a day and has 1.6 to go, so it's ready on 14 March.
+  add(edit board, "Rising", 2, [sample_on(-16, [19, 20, 21]), sample_on(-2, [20.4, 21.4, 22.4])])
+  add(edit board, "Ready", 4, [sample_on(0, [22, 23, 25.5])])
+
+  // It has no trend, so it's due after two weeks, and has 2 points to gain at 0.5 a week.
+  add(edit board, "Patchy", 8, [sample_on(-15, [20, 27, 28])], buyer: strict_buyer)
+  add(edit board, "Clear", 16, [sample_on(-4, [24, 25, 26])])
+  board.apply("clear", :clear, march(-3))
+  add(edit board, "Done", 32, [sample_on(-9, [24, 25, 26])])
+  board.apply("done", :clear, march(-8))
+  board.apply("done", :pick, march(-7))
+  board
+}
+
+pub fn open_board(board: Board, address: Str = "/") -> BrowserTab {
+  tab = open_blank_tab()
+  tab.store(:local, "board", `{"board":` + json.encode(board) + "}")
+  tab.visit(address)
+  tab
+}
+
+pub fn open_small_board(address: Str = "/") -> BrowserTab { open_board(small_board(), address) }
+
+// The names in each column of the board.
+pub fn columns(tab: BrowserTab) -> List<Text> {
+  ["growing", "sampled", "cleared", "picked"].map(stage => {
+    tab.texts(css("section[data-stage={stage}] h3")).join(" ")
+  })
+}
+
+pub fn on_card(tab: BrowserTab, id: Str, part: Str) -> List<Text> {
+  tab.texts(css("[data-orchard={id}] {part}"))
+}

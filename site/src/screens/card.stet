@@ -1,0 +1,48 @@
+// One orchard on the board.
+import icons { Icon }
+import ../parts/spread { Spread }
+import ../rules/orchard { Orchard }
+import ../rules/outlook { next_visit }
+import ../state
+import ../wording { grower_and_place, standing_text, tonnes_text, visit_text }
+
+pub view Card(orchard: Orchard) {
+  <article class="orchard" data-orchard="{orchard.id}">
+    <header>
+      <h3>{orchard.details.name}</h3>
+      <span class="crop">{tonnes_text(orchard.details.crop)}</span>
+      <p class="muted">{grower_and_place(orchard)}</p>
+    </header>
+    <LatestSample orchard={orchard}/>
+    <ul class="facts">
+      <li class.success={orchard.has_passed()}>
+        <Icon name={if orchard.has_passed() { icons.circle_check } else { icons.sprout }}/>
+        {standing_text(orchard, state.today)}
+      </li>
+      if next_visit(orchard) is some(visit) {
+        <li class.warning={visit.day <= state.today}>
+          <Icon name={icons.calendar}/>
+          {visit_text(visit, state.today)}
+        </li>
+      }
+    </ul>
+  </article>
+}
+
+view LatestSample(orchard: Orchard) {
+  sample = orchard.samples.last() else return
+  checks = sample.checks(orchard.buyer.limits)
+
+  <dl class="figures">
+    <div class.short={not checks.meets_average}>
+      <dt>"Average"</dt><dd>"{sample.average()}%"</dd>
+    </div>
+    <div class.short={not checks.meets_weakest}>
+      <dt>"Weakest"</dt><dd>"{sample.weakest()}%"</dd>
+    </div>
+    <div class.short={not checks.has_enough_fruit}>
+      <dt>"Fruit"</dt><dd>"{sample.fruits.size}"</dd>
+    </div>
+  </dl>
+  <Spread sample={sample} limits={orchard.buyer.limits}/>
+}

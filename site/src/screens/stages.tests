@@ -1,0 +1,49 @@
+import test_tabs { css, open_tab, wait }
+import ../helpers { columns, on_card, open_small_board }
+
+with test_tabs
+
+test "each orchard is in its stage's column, with the most pressing first" {
+  tab = open_small_board()
+  expect columns(tab) == ["New", "Ready Patchy Rising", "Clear", "Done"]
+  expect tab.texts(css(".stages > section > header span"))
+    == ["1 · 1.0 t", "3 · 14.0 t", "1 · 16.0 t", "1 · 32.0 t"]
+}
+
+test "a card has the latest sample's figures, and marks those that fall short" {
+  tab = open_small_board()
+  expect on_card(tab, "rising", "dd") == ["21.4%", "20.4%", "3"]
+  expect on_card(tab, "patchy", "dd") == ["25.0%", "20.0%", "3"]
+  expect on_card(tab, "patchy", ".short dt") == ["Weakest"]
+  expect on_card(tab, "ready", ".short dt") == []
+}
+
+test "a card says where its orchard stands, and when to sample it" {
+  tab = open_small_board()
+  expect on_card(tab, "new", "li") == ["Not sampled yet"]
+  expect on_card(tab, "rising", "li") == ["Forecast ready Sun 14 Mar", "Sample Sun 14 Mar"]
+  expect on_card(tab, "patchy", "li") == ["Forecast ready Sat 13 Mar", "Sample 2 days overdue"]
+  expect on_card(tab, "ready", "li") == ["Meets the limits"]
+  expect on_card(tab, "clear", "li") == ["Cleared Thu 25 Feb"]
+  expect on_card(tab, "done", "li") == ["Picked Sun 21 Feb"]
+}
+
+test "a card's dots sit where their fruit do against the limits" {
+  tab = open_small_board()
+
+  // The scale runs from 17.5 to 26.5 over 228 units, starting at 6.
+  dot = "[data-orchard=rising] circle"
+  expect tab.attribute(css("{dot}[data-ripeness=weak]"), "cx") == "79"
+  expect tab.count(css("{dot}[data-ripeness=fair]")) == 2
+  expect tab.attribute(css("[data-orchard=rising] .spread line:first-of-type"), "x1") == "94"
+}
+
+test "a board that's left open moves on at midnight" {
+  tab = open_small_board()
+  wait(24h)
+  expect on_card(tab, "patchy", ".warning") == ["Sample 3 days overdue"]
+}
+
+test "a first visit shows an example with orchards at every stage" {
+  expect columns(open_tab("/")).all(names => not names.is_empty())
+}

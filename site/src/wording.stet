@@ -1,0 +1,43 @@
+// How dates, amounts and an orchard's standing are put into words.
+import time { Date }
+import zone
+import ./rules/orchard { Orchard, Tonnes }
+import ./rules/outlook { Visit, outlook_for }
+
+// Such as "Mon 8 Mar". The year is given only when it isn't this one.
+pub fn day_text(day: Date, today: Date) -> Text {
+  pattern = if day.year == today.year { "%a %-d %b" } else { "%-d %b %Y" }
+  zone.format(pattern, day.start_of_day())
+}
+
+pub fn short_day_text(day: Date) -> Text { zone.format("%-d %b", day.start_of_day()) }
+
+pub fn tonnes_text(amount: Tonnes) -> Text { "{amount} t" }
+
+pub fn grower_and_place(orchard: Orchard) -> Text {
+  parts: List<Text> = [orchard.details.grower, orchard.details.place]
+  parts.filter(part => not part.is_empty()).join(", ")
+}
+
+pub fn visit_text(visit: Visit, today: Date) -> Text {
+  match time.days_between(today, visit.day) {
+    0 => "Sample today"
+    1 => "Sample tomorrow"
+    days if days < 0 => "Sample {(-days).with_noun("day", "days")} overdue"
+    else => "Sample {day_text(visit.day, today)}"
+  }
+}
+
+// Where an orchard stands, in a few words.
+pub fn standing_text(orchard: Orchard, today: Date) -> Text {
+  if orchard.picked_on is some(day) { return "Picked {day_text(day, today)}" }
+  if orchard.cleared_on is some(day) { return "Cleared {day_text(day, today)}" }
+  match outlook_for(orchard) {
+    :unsampled => "Not sampled yet"
+    :passed => "Meets the limits"
+    :needs_more_fruit => "Too few fruit to clear"
+    :stalled => "Not rising, so no forecast"
+    :ripening(day) if day <= today => "May be ready by now"
+    :ripening(day) => "Forecast ready {day_text(day, today)}"
+  }
+}
