@@ -2,6 +2,7 @@
 import calls { CallError }
 import icons { Icon }
 import router
+import widgets/toasts
 import ./parts/avocado { Avocado }
 import ./screens/stages
 import ./state
@@ -23,6 +24,7 @@ pub view Layout(children: view()) {
       </div>
     </header>
     <main class="flow">children()</main>
+    <toasts.ToastList/>
   </div>
 }
 

@@ -2,8 +2,11 @@
 import json { Json }
 import locale
 import storage
+import widgets/toasts
 import ./example { example_board }
-import ./rules/board { Board }
+import ./rules/board { Board, Change, withdrawn_clearances }
+import ./rules/orchard { OrchardId }
+import ./rules/refusal { Refusal }
 import ./rules/sample { Day }
 
 pub var today = local_day()
@@ -27,3 +30,46 @@ live store = storage.slot("board", Saved { board: example_board(@today), is_exam
 
 pub live board = @store.value.board
 pub live orchards = @board.orchards.values()
+
+// Every change to the board comes through here, so each can be undone and says what it withdrew.
+pub fn change_board(news: Str, make_change: pure fn(edit Board) fails Refusal) fails Refusal {
+  (before, after) = @store.change(saved => {
+    earlier = copy saved
+    make_change(edit saved.board)
+    (earlier, copy saved)
+  })
+
+  if after != before { announce(news, before, after) }
+}
+
+pub fn change_orchard(news: Str, id: OrchardId, change: Change) fails Refusal {
+  day = @today
+  change_board(news, edited => edited.apply(id, change, day))
+}
+
+action announce(news: Text, before: Saved, after: Saved) {
+  overlap if running
+
+  withdrawn = withdrawn_clearances(before.board, after.board)
+  wants_undo = if withdrawn.is_empty() {
+    await toasts.show_with_button(news, "Undo", kind: :success)
+  } else {
+    warning = "{news} No longer cleared: {locale.list(withdrawn)}."
+    await toasts.show_with_button(warning, "Undo", kind: :warning, duration: 20s)
+  }
+
+  if wants_undo { undo(before, after) }
+}
+
+// Going back past a later change would erase that too, and it may be another tab's.
+fn undo(before: Saved, after: Saved) {
+  is_undone = @store.change(saved => {
+    if saved != after { return false }
+    saved = copy before
+    true
+  })
+
+  if not is_undone {
+    toasts.show("That can't be undone, as the board has changed since.", kind: :error)
+  }
+}

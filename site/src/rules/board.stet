@@ -85,6 +85,13 @@ pub fn Board.remove_buyer(edit self, id: BuyerId) {
   @buyers.retain((other, _) => other != id)
 }
 
+// The names of the orchards that a change has sent back from being cleared.
+pub fn withdrawn_clearances(before: Board, after: Board) -> List<Text> {
+  after.orchards.values()
+    .filter(now => not now.is_cleared() and before.orchards.get(now.id)?.is_cleared() == true)
+    .map(now => now.details.name)
+}
+
 // The harm that the board is there to prevent: sending pickers to fruit that its buyer would
 // refuse.
 pub proof fn cleared_fruit_is_mature(board: Board, id: OrchardId) {

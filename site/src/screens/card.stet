@@ -1,5 +1,6 @@
 // One orchard on the board.
 import icons { Icon }
+import ../parts/next_step { NextStep }
 import ../parts/spread { Spread }
 import ../rules/orchard { Orchard }
 import ../rules/outlook { next_visit }
@@ -26,6 +27,7 @@ pub view Card(orchard: Orchard) {
         </li>
       }
     </ul>
+    <NextStep orchard={orchard}/>
   </article>
 }
 

@@ -18,3 +18,6 @@ section > header { display: flex; justify-content: space-between; align-items: b
 section > header span { color: var(--muted-foreground); font-size: 0.88rem; }
 h2 { margin: 0; font-size: 1.15rem; }
 .nothing { margin: 0.2rem; color: var(--muted-foreground); font-size: 0.88rem; }
+
+.cards { flex: 1; align-content: start; gap: 0.6rem; min-height: 3rem; }
+.cards > :global(li) { position: relative; padding: 0.8rem; background: var(--card); box-shadow: 0 1px 2px #0001; }

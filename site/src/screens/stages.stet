@@ -1,7 +1,9 @@
 // The first screen: a column of orchards for each stage.
+import extra/sortable
+import ../moves { move_to }
 import ../app { Layout }
 import ../rules/agenda { in_stage }
-import ../rules/orchard { Stage }
+import ../rules/orchard { OrchardId, Stage }
 import ../state
 import ../wording { tonnes_text }
 import ./card { Card }
@@ -15,6 +17,16 @@ table empty_text(stage: Stage) -> Str {
 
 view StagesScreen() at "/" in Layout {
   live columns = Stage.all.map(stage => in_stage(state.orchards, stage))
+  live board = sortable.board(
+    @columns,
+    orchard => orchard.id,
+    orchard => orchard.details.name,
+    on.move: drop_card(value),
+  )
+
+  fn drop_card(move: sortable.Move<OrchardId>) {
+    move_to(state.board.orchards.get(move.id) else return, Stage.all[move.to.list])
+  }
 
   <title>"Avocado picking clearance"</title>
   <header>
@@ -34,7 +46,9 @@ view StagesScreen() at "/" in Layout {
           </span>
         </header>
         if orchards.is_empty() { <p class="nothing">{empty_text(stage)}</p> }
-        for orchard in orchards { <Card orchard={orchard}/> }
+        <sortable.Column board={@board} index={index} label={stage.label} class="cards">
+          view row(orchard) { <Card orchard={orchard}/> }
+        </sortable.Column>
       </section>
     }
   </div>

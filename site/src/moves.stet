@@ -1,0 +1,25 @@
+// Moves an orchard from one stage to another, whether by a button or by a drag.
+import widgets/toasts
+import ./rules/board { Change }
+import ./rules/orchard { Orchard, Stage }
+import ./state
+
+pub fn move_to(orchard: Orchard, stage: Stage) {
+  name = orchard.details.name
+  match (orchard.stage(), stage) {
+    (from, to) if from == to => toasts.show("Each column keeps the most pressing orchard on top.")
+    (_, :growing) =>
+      toasts.show("{name} has samples, so it can't go back to Growing.", kind: :error)
+    (:growing, :sampled) => toasts.show("{name} needs a sample first.")
+    (_, :sampled) => try_change("Clearance withdrawn.", orchard, :withdraw_clearance)
+    (:picked, :cleared) => try_change("{name} is no longer marked as picked.", orchard, :unpick)
+    (_, :cleared) => try_change("{name} is cleared for picking.", orchard, :clear)
+    (_, :picked) => try_change("{name} is marked as picked.", orchard, :pick)
+  }
+}
+
+pub fn try_change(news: Str, orchard: Orchard, change: Change) {
+  state.change_orchard(news, orchard.id, change) catch refusal {
+    toasts.show(refusal.message, kind: :error)
+  }
+}

@@ -1,0 +1,26 @@
+// The button for what an orchard needs next.
+import icons { Icon }
+import ../moves { move_to }
+import ../rules/orchard { Orchard }
+
+pub view NextStep(orchard: Orchard) {
+  name = orchard.details.name
+
+  match orchard.stage() {
+    :sampled if orchard.has_passed() => {
+      <button
+        class="primary"
+        aria-label="Clear for picking: {name}"
+        on.click={move_to(orchard, :cleared)}
+      >
+        <Icon name={icons.check}/>"Clear for picking"
+      </button>
+    }
+    :cleared => {
+      <button aria-label="Mark as picked: {name}" on.click={move_to(orchard, :picked)}>
+        <Icon name={icons.truck}/>"Mark as picked"
+      </button>
+    }
+    else => {}
+  }
+}
