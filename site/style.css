@@ -23,3 +23,19 @@ body, .shell { background: var(--page); }
 .shell > main.flow { max-width: 84rem; }
 .brand { font-family: var(--font-heading); font-size: 1.2rem; }
 h1 { font-size: 2rem; overflow-wrap: anywhere; }
+
+/* A part of a screen, on a card of its own. */
+main .panel {
+  display: flex;
+  flex-direction: column;
+  gap: 0.9rem;
+  min-width: 0;
+  padding: clamp(0.9rem, 2.5vw, 1.4rem);
+  border: 1px solid var(--border);
+  border-radius: calc(var(--radius) * 1.4);
+  background: var(--card);
+}
+
+main .panel > * { margin-block: 0; }
+.panel > header { display: flex; flex-wrap: wrap; gap: 0.5rem 0.8rem; align-items: center; }
+.panel h2 { margin: 0; font-family: var(--font-heading); font-size: 1.3rem; }

@@ -4,6 +4,7 @@ import icons { Icon }
 import router
 import widgets/toasts
 import ./parts/avocado { Avocado }
+import ./screens/detail
 import ./screens/stages
 import ./state
 import ./wording { day_text }

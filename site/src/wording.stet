@@ -14,9 +14,13 @@ pub fn short_day_text(day: Date) -> Text { zone.format("%-d %b", day.start_of_da
 
 pub fn tonnes_text(amount: Tonnes) -> Text { "{amount} t" }
 
+// Leaves out the parts that are blank.
+pub fn joined(parts: [Text], separator: Str) -> Text {
+  parts.filter(part => not part.is_empty()).join(separator)
+}
+
 pub fn grower_and_place(orchard: Orchard) -> Text {
-  parts: List<Text> = [orchard.details.grower, orchard.details.place]
-  parts.filter(part => not part.is_empty()).join(", ")
+  joined([orchard.details.grower, orchard.details.place], ", ")
 }
 
 pub fn visit_text(visit: Visit, today: Date) -> Text {

@@ -10,9 +10,9 @@ import ../wording { grower_and_place, standing_text, tonnes_text, visit_text }
 pub view Card(orchard: Orchard) {
   <article class="orchard" data-orchard="{orchard.id}">
     <header>
-      <h3>{orchard.details.name}</h3>
-      <span class="crop">{tonnes_text(orchard.details.crop)}</span>
+      <h3><a href="/orchards/{Str(orchard.id)}" draggable="false">{orchard.details.name}</a></h3>
       <p class="muted">{grower_and_place(orchard)}</p>
+      <span class="crop">{tonnes_text(orchard.details.crop)}</span>
     </header>
     <LatestSample orchard={orchard}/>
     <ul class="facts">

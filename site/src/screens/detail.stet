@@ -1,0 +1,79 @@
+// One orchard, with all that's known about it.
+import icons { Icon }
+import widgets/menus
+import ../app { Layout }
+import ../moves { move_to }
+import ../parts/next_step { NextStep }
+import ../rules/orchard { Orchard, OrchardId, Stage }
+import ../state
+import ../wording { grower_and_place, joined, tonnes_text }
+import ./samples { Samples }
+
+view OrchardScreen(id: Text) at "/orchards/{id}" in Layout {
+  if state.board.orchards.get(OrchardId(id)) is some(orchard) {
+    <title>{orchard.details.name}</title>
+    <Heading orchard={orchard}/>
+    <Progress stage={orchard.stage()}/>
+    <Samples orchard={orchard}/>
+  } else {
+    <NoSuchOrchard/>
+  }
+}
+
+pub view NoSuchOrchard() {
+  <title>"Not found"</title>
+  <div class="empty">
+    <h1>"That orchard isn't on the board"</h1>
+    <a class="button" href="/">"Back to the board"</a>
+  </div>
+}
+
+view Heading(orchard: Orchard) {
+  details = orchard.details
+
+  <header>
+    <hgroup>
+      <h1>{details.name}</h1>
+      <p>
+        {joined(
+          [
+            grower_and_place(orchard),
+            details.variety,
+            "{tonnes_text(details.crop)} for {orchard.buyer.name}",
+          ],
+          " · ",
+        )}
+      </p>
+    </hgroup>
+    <div class="row">
+      <NextStep orchard={orchard}/>
+      <menus.Menu class="icon" aria-label="More">
+        view label() { <Icon name={icons.ellipsis}/> }
+        if orchard.stage() == :cleared {
+          <menus.MenuItem on.click={move_to(orchard, :sampled)}>
+            "Withdraw clearance"
+          </menus.MenuItem>
+        }
+        if orchard.is_picked() {
+          <menus.MenuItem on.click={move_to(orchard, :cleared)}>
+            "Mark as not picked"
+          </menus.MenuItem>
+        }
+      </menus.Menu>
+    </div>
+  </header>
+}
+
+view Progress(stage: Stage) {
+  <ol class="stepper" aria-label="Stage">
+    for step in Stage.all {
+      <li
+        data-stage={step}
+        class.reached={Int(step) <= Int(stage)}
+        aria-current={if step == stage { "step" }}
+      >
+        {step.label}
+      </li>
+    }
+  </ol>
+}

@@ -1,0 +1,13 @@
+.tray {
+  --avocado-size: 3rem;
+  display: grid;
+  grid-template-columns: repeat(auto-fill, minmax(6.2rem, 1fr));
+  gap: 1rem 0.4rem;
+  margin: 0.4rem 0 0;
+  padding: 0;
+}
+
+.tray li { display: grid; justify-items: center; margin: 0; }
+.tray strong { margin-top: 0.3rem; }
+.tray small { color: var(--muted-foreground); font-size: 0.72rem; }
+.tray [data-ripeness="weak"] strong { color: var(--weak-text); }
