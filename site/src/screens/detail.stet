@@ -7,6 +7,8 @@ import ../parts/next_step { NextStep }
 import ../rules/orchard { Orchard, OrchardId, Stage }
 import ../state
 import ../wording { grower_and_place, joined, tonnes_text }
+import ../parts/trend_chart { TrendChart }
+import ./prospects { Prospects }
 import ./samples { Samples }
 
 view OrchardScreen(id: Text) at "/orchards/{id}" in Layout {
@@ -14,6 +16,15 @@ view OrchardScreen(id: Text) at "/orchards/{id}" in Layout {
     <title>{orchard.details.name}</title>
     <Heading orchard={orchard}/>
     <Progress stage={orchard.stage()}/>
+    <div class="overview" data-stage={orchard.stage()}>
+      <Prospects orchard={orchard}/>
+      if not orchard.samples.is_empty() {
+        <section class="panel">
+          <h2>"Dry matter"</h2>
+          <TrendChart orchard={orchard}/>
+        </section>
+      }
+    </div>
     <Samples orchard={orchard}/>
   } else {
     <NoSuchOrchard/>

@@ -1,0 +1,40 @@
+// What an orchard's samples mean, in sentences, and when to take the next one.
+import ../rules/orchard { Orchard }
+import ../rules/outlook { next_visit, outlook_for, trend_for }
+import ../state
+import ../wording { day_text, standing_text, visit_text }
+
+pub view Prospects(orchard: Orchard) {
+  <section class="panel prospects">
+    <h2>{standing_text(orchard, state.today)}</h2>
+    <p>{explanation(orchard)}</p>
+    if next_visit(orchard) is some(visit) {
+      <p class="visit" class.warning={visit.day <= state.today}>{visit_text(visit, state.today)}</p>
+    }
+  </section>
+}
+
+fn explanation(orchard: Orchard) -> Text {
+  limits = orchard.buyer.limits
+  if orchard.is_picked() {
+    return "Its samples are kept with the limits that it was picked under."
+  }
+
+  if orchard.is_cleared() {
+    return "It may be picked. The clearance is withdrawn if a later sample fails, or if the buyer's limits rise above this one."
+  }
+
+  match outlook_for(orchard) {
+    :unsampled => "To be cleared, it needs at least {limits.fruit} fruit from one day that average {limits.average}% dry matter, with none under {limits.weakest}%."
+    :passed => "The latest sample has enough fruit and meets both of the buyer's limits, so you can clear it."
+    :needs_more_fruit => "The fruit meets both limits, but the buyer asks for {limits.fruit} from one day. Fruit from other days can't make up the number."
+    :stalled => "Recent samples are flat or falling. Check that the fruit was dried fully, and taken from the same trees."
+    :ripening(day) => "{pace(orchard)} At that rate it meets both limits on {day_text(day, state.today)}. Only a new sample can clear it."
+  }
+}
+
+fn pace(orchard: Orchard) -> Text {
+  trend = trend_for(orchard)
+  if trend.is_measured { return "Dry matter is rising by {trend.rate} points a week." }
+  "Until it has two full samples a week apart, a rise of {trend.rate} points a week is assumed."
+}
