@@ -1,0 +1,89 @@
+// A weighing sheet: weights as they're typed, before they count as a sample.
+import json { Json }
+import time { Date }
+import unicode
+import ./buyer { FruitCount, max_fruit }
+import ./fruit { Fruit, Grams, Weight }
+import ./sample { Day, Sample }
+
+pub data Row { fresh: Text = "", dried: Text = "" }
+
+// A sheet has one day, so all of its fruit does.
+pub data Sheet { day: Date?, rows: List<Row> }
+Sheet is Json
+
+pub fn blank_sheet(day: Day, fruit: FruitCount) -> Sheet {
+  Sheet { day, rows: List.filled(fruit, Row {}) }
+}
+
+pub fn sheet_of(sample: Sample) -> Sheet {
+  rows = sample.fruits.map(fruit => Row { fresh: "{fruit.fresh}", dried: "{fruit.dried}" })
+  Sheet { day: sample.day, rows }
+}
+
+pub type Column = fresh | dried
+
+pub type Reading = blank | missing(Column) | unreadable(Column) | dried_above_fresh | weighed(Fruit)
+
+// Takes a comma for the decimal point too, since a phone's keypad may have only that.
+fn read_weight(typed: Str) -> Weight? {
+  number = unicode.trim(typed)
+
+  // But 1,200 could mean a thousand times more.
+  if number.cut(',') is (_, some(decimals)) and decimals.size > 2 { return none }
+  Weight.of(try Grams.read(number.replace(",", ".")))
+}
+
+pub fn Row.is_blank(self) -> Bool { @fresh.is_blank() and @dried.is_blank() }
+
+pub fn Row.reading(self) -> Reading {
+  claim (result is :blank) == @is_blank()
+
+  if @is_blank() { return :blank }
+  if @fresh.is_blank() { return :missing(:fresh) }
+  fresh = read_weight(@fresh) else return :unreadable(:fresh)
+  if @dried.is_blank() { return :missing(:dried) }
+  dried = read_weight(@dried) else return :unreadable(:dried)
+  :weighed(Fruit.of(fresh, dried) else return :dried_above_fresh)
+}
+
+fn Row.fruit(self) -> Fruit? {
+  :weighed(fruit) = @reading() else return none
+  fruit
+}
+
+// The fruit that has both of its weights so far.
+pub fn Sheet.fruits(self) -> List<Fruit> { @rows.filter_map(row => row.fruit()) }
+
+pub fn Sheet.is_blank(self) -> Bool { @rows.all(row => row.is_blank()) }
+
+pub type Problem = no_day | no_fruit | too_much_fruit | unfinished_row(index: Size)
+
+pub fn Sheet.to_sample(self) -> Sample fails Problem {
+  // A row that was begun is never left out, since it might have been the weakest fruit.
+  claim if succeeds {
+    every row in @rows {
+      row.is_blank() or (row.fruit() is some(fruit) and result.fruits.has(fruit))
+    }
+  }
+
+  claim if succeeds { result.day == @day and result.fruits == @fruits() }
+
+  day = Day.of(@day else fail Problem.no_day) else fail Problem.no_day
+  if @rows.find_where(row => not row.is_blank() and row.fruit() is none) is some(index) {
+    fail Problem.unfinished_row(index)
+  }
+
+  fruits = @fruits()
+  if fruits.is_empty() { fail Problem.no_fruit }
+  if fruits.size > max_fruit { fail Problem.too_much_fruit }
+  Sample { day, fruits }
+}
+
+pub fn Sheet.write(edit self, index: Size, column: Column, typed: Str) {
+  while @rows.size <= index { @rows.push(Row {}) }
+  match column {
+    :fresh => @rows[index].fresh = typed
+    :dried => @rows[index].dried = typed
+  }
+}
