@@ -2,10 +2,12 @@
 import calls { CallError }
 import icons { Icon }
 import router
+import widgets/dialog
 import widgets/toasts
 import ./parts/avocado { Avocado }
 import ./screens/detail
 import ./screens/stages
+import ./screens/weighing
 import ./state
 import ./wording { day_text }
 
@@ -25,6 +27,7 @@ pub view Layout(children: view()) {
       </div>
     </header>
     <main class="flow">children()</main>
+    <dialog.ConfirmDialog/>
     <toasts.ToastList/>
   </div>
 }

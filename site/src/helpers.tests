@@ -58,3 +58,10 @@ pub fn columns(tab: BrowserTab) -> List<Text> {
 pub fn on_card(tab: BrowserTab, id: Str, part: Str) -> List<Text> {
   tab.texts(css("[data-orchard={id}] {part}"))
 }
+
+pub fn type_weights(tab: BrowserTab, rows: [(Str, Str)]) {
+  for i, (fresh, dried) in rows {
+    tab.type("Fruit {i + 1} fresh", fresh)
+    tab.type("Fruit {i + 1} dried", dried)
+  }
+}

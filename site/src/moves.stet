@@ -1,4 +1,5 @@
 // Moves an orchard from one stage to another, whether by a button or by a drag.
+import router
 import widgets/toasts
 import ./rules/board { Change }
 import ./rules/orchard { Orchard, Stage }
@@ -10,7 +11,7 @@ pub fn move_to(orchard: Orchard, stage: Stage) {
     (from, to) if from == to => toasts.show("Each column keeps the most pressing orchard on top.")
     (_, :growing) =>
       toasts.show("{name} has samples, so it can't go back to Growing.", kind: :error)
-    (:growing, :sampled) => toasts.show("{name} needs a sample first.")
+    (:growing, :sampled) => router.push("/orchards/{Str(orchard.id)}/weigh")
     (_, :sampled) => try_change("Clearance withdrawn.", orchard, :withdraw_clearance)
     (:picked, :cleared) => try_change("{name} is no longer marked as picked.", orchard, :unpick)
     (_, :cleared) => try_change("{name} is cleared for picking.", orchard, :clear)

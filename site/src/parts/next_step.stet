@@ -1,5 +1,6 @@
 // The button for what an orchard needs next.
 import icons { Icon }
+import ../drafts
 import ../moves { move_to }
 import ../rules/orchard { Orchard }
 
@@ -21,6 +22,20 @@ pub view NextStep(orchard: Orchard) {
         <Icon name={icons.truck}/>"Mark as picked"
       </button>
     }
-    else => {}
+    :growing | :sampled => <WeighLink orchard={orchard}/>
+    :picked => {}
   }
+}
+
+pub view WeighLink(orchard: Orchard) {
+  label = if drafts.is_started(orchard.id) { "Finish weighing" } else { "Weigh a sample" }
+
+  <a
+    class="button"
+    href="/orchards/{Str(orchard.id)}/weigh"
+    aria-label="{label}: {orchard.details.name}"
+    draggable="false"
+  >
+    <Icon name={icons.scale}/>{label}
+  </a>
 }

@@ -74,10 +74,6 @@ pub fn Orchard.has_passed(self) -> Bool {
   @samples.last() is some(latest) and latest.passes(@buyer.limits)
 }
 
-pub fn Orchard.sample_from(self, day: Day) -> read Sample? {
-  @samples.first_where(sample => sample.day == day)
-}
-
 pub fn Orchard.describe(edit self, details: Details) { @details = details }
 
 pub fn Orchard.book(edit self, day: Day?) { @booked_for = day }

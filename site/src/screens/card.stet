@@ -1,5 +1,6 @@
 // One orchard on the board.
 import icons { Icon }
+import ../drafts
 import ../parts/next_step { NextStep }
 import ../parts/spread { Spread }
 import ../rules/orchard { Orchard }
@@ -25,6 +26,9 @@ pub view Card(orchard: Orchard) {
           <Icon name={icons.calendar}/>
           {visit_text(visit, state.today)}
         </li>
+      }
+      if drafts.is_started(orchard.id) and not orchard.is_picked() {
+        <li><Icon name={icons.hourglass}/>"A sample is being dried"</li>
       }
     </ul>
     <NextStep orchard={orchard}/>

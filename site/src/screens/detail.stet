@@ -3,7 +3,7 @@ import icons { Icon }
 import widgets/menus
 import ../app { Layout }
 import ../moves { move_to }
-import ../parts/next_step { NextStep }
+import ../parts/next_step { NextStep, WeighLink }
 import ../rules/orchard { Orchard, OrchardId, Stage }
 import ../state
 import ../wording { grower_and_place, joined, tonnes_text }
@@ -57,6 +57,7 @@ view Heading(orchard: Orchard) {
       </p>
     </hgroup>
     <div class="row">
+      if orchard.has_passed() and not orchard.is_picked() { <WeighLink orchard={orchard}/> }
       <NextStep orchard={orchard}/>
       <menus.Menu class="icon" aria-label="More">
         view label() { <Icon name={icons.ellipsis}/> }

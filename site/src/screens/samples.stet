@@ -2,12 +2,13 @@
 import fields
 import time { Date }
 import extra/data_table
+import ../moves { try_change }
 import ../parts/avocado { Avocado }
 import ../parts/checklist { Checklist, VerdictBadge }
 import ../parts/spread { ripeness_of }
 import ../rules/fruit { Percent }
 import ../rules/orchard { Orchard }
-import ../rules/sample { Sample, Verdict }
+import ../rules/sample { Day, Sample, Verdict }
 import ../state
 import ../wording { day_text }
 
@@ -37,6 +38,7 @@ view SampleDetail(orchard: Orchard, sample: Sample, is_latest: Bool) {
         "{if is_latest { "Latest" } else { "Earlier" }} sample, {day_text(sample.day, state.today)}"
       </h2>
       <VerdictBadge verdict={sample.verdict(limits)}/>
+      if not orchard.is_picked() { <SampleButtons orchard={orchard} day={sample.day}/> }
     </header>
     if not is_latest {
       <p class="muted">"Only the latest sample can clear the orchard."</p>
@@ -53,6 +55,18 @@ view SampleDetail(orchard: Orchard, sample: Sample, is_latest: Bool) {
       }
     </ol>
   </section>
+}
+
+view SampleButtons(orchard: Orchard, day: Day) {
+  <div class="row">
+    <a class="button ghost small" href="/orchards/{Str(orchard.id)}/samples/{day}">"Correct"</a>
+    <button
+      class="ghost small"
+      on.click={try_change("The sample is removed.", orchard, :remove_sample(day))}
+    >
+      "Remove"
+    </button>
+  </div>
 }
 
 data HistoryRow { day: Date, fruit: Int, average: Percent, weakest: Percent, verdict: Verdict }

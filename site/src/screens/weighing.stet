@@ -1,0 +1,107 @@
+// The screens for weighing a new sample, and for correcting one that's been saved.
+import router
+import time { Date }
+import widgets/dialog
+import ../app { Layout }
+import ../drafts
+import ../rules/orchard { Orchard, OrchardId }
+import ../rules/sample { Sample }
+import ../rules/sheet { Sheet, blank_sheet, sheet_of }
+import ../state
+import ../wording { day_text }
+import ./detail { NoSuchOrchard }
+import ./sheet_form { SheetForm }
+
+view WeighingScreen(id: Text) at "/orchards/{id}/weigh" in Layout {
+  match state.board.orchards.get(OrchardId(id)) {
+    none => <NoSuchOrchard/>
+    some(orchard) => <NewSample orchard={orchard}/>
+  }
+}
+
+view NewSample(orchard: Orchard) {
+  live sheet =
+    drafts.sheet_for(orchard.id) else blank_sheet(state.today, orchard.buyer.limits.fruit)
+
+  fn finish() {
+    drafts.discard(orchard.id)
+    router.replace("/orchards/{Str(orchard.id)}")
+  }
+
+  action ask_to_discard() {
+    skip if running
+
+    if await dialog.confirm("Discard these weights?", accept: "Discard", is_destructive: true) {
+      finish()
+    }
+  }
+
+  <Heading title="Weigh a sample" orchard={orchard}>
+    "Weights are kept as you type, so you can come back once the fruit has dried."
+  </Heading>
+  if @sheet.day is some(day) and day < state.today {
+    <p class="alert">
+      "This sheet is for fruit taken on {day_text(day, state.today)}. Fruit from another day needs a sample of its own."
+    </p>
+  }
+  <SheetForm
+    orchard={orchard}
+    sheet={@sheet}
+    replaces={none}
+    on.change={drafts.keep(orchard.id, value)}
+    on.saved={finish()}
+  >
+    <a class="button" href="/orchards/{Str(orchard.id)}">"Finish later"</a>
+    if drafts.is_started(orchard.id) {
+      <button type="button" class="ghost" on.click={ask_to_discard()}>"Discard sheet"</button>
+    }
+  </SheetForm>
+}
+
+view CorrectionScreen(id: Text, day: Date) at "/orchards/{id}/samples/{day}" in Layout {
+  match state.board.orchards.get(OrchardId(id)) {
+    none => <NoSuchOrchard/>
+    some(orchard) => {
+      if orchard.samples.first_where(sample => sample.day == day) is some(sample) {
+        <Correction key={sample.day} orchard={orchard} sample={sample}/>
+      } else {
+        <Heading title="There's no such sample" orchard={orchard}>
+          "It may have been removed."
+        </Heading>
+      }
+    }
+  }
+}
+
+view Correction(orchard: Orchard, sample: Sample) {
+  var sheet = sheet_of(sample)
+
+  task guard_changes {
+    run while @sheet != sheet_of(sample)
+
+    await router.ask_before_leaving("Leave without saving your corrections?")
+  }
+
+  <Heading title="Correct a sample" orchard={orchard}>
+    "Add only fruit that was taken on the same day."
+  </Heading>
+  <SheetForm
+    orchard={orchard}
+    sheet={@sheet}
+    replaces={sample.day}
+    on.change={@sheet = value}
+    on.saved={router.replace("/orchards/{Str(orchard.id)}")}
+  >
+    <button type="button" on.click={router.replace("/orchards/{Str(orchard.id)}")}>"Cancel"</button>
+  </SheetForm>
+}
+
+view Heading(title: Str, orchard: Orchard, children: view()) {
+  <title>"{title}: {orchard.details.name}"</title>
+  <header>
+    <hgroup>
+      <h1>{title}</h1>
+      <p><a href="/orchards/{Str(orchard.id)}">{orchard.details.name}</a>" · " children()</p>
+    </hgroup>
+  </header>
+}

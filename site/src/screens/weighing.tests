@@ -1,0 +1,119 @@
+import test_tabs { BrowserTab, css, open_tab, role, wait }
+import ../helpers { columns, on_card, open_small_board, type_weights }
+
+with test_tabs
+
+const mature: [(Str, Str); 3] = [("20", "4.6"), ("30", "7"), ("10", "2.6")]
+
+fn set_day(tab: BrowserTab, day: Str) {
+  tab.type("Day the fruit was taken", day)
+  tab.focus("Save sample")
+}
+
+test "weights give shares as they're typed, and a passing sample waits to be cleared" {
+  tab = open_small_board()
+  tab.click("Weigh a sample: New")
+  type_weights(tab, mature)
+  expect tab.texts(css(".share strong")) == ["23.0%", "23.3%", "26.0%"]
+  expect tab.texts(css(".checklist .figure")) == ["24.1%", "23.0%", "3"]
+  tab.click("Save sample")
+  expect tab.address() == "/orchards/new"
+  expect tab.texts(css("#sample h2")) == ["Latest sample, Mon 1 Mar"]
+  expect tab.texts(css(".stepper [aria-current]")) == ["Sampled"]
+  tab.click("Weigh a sample: New")
+  expect tab.value("Fruit 1 fresh") == ""
+}
+
+test "a dried weight above the fresh one is pointed out, and nothing is saved" {
+  tab = open_small_board("/orchards/new/weigh")
+  type_weights(tab, [("20", "4.6"), ("20", "46")])
+  expect tab.is_visible("The dried weight can't be above the fresh weight.")
+  expect tab.count(css(".result .badge")) == 0
+  tab.click("Save sample")
+  expect tab.is_focused("Fruit 2 dried")
+  tab.visit("/")
+  expect columns(tab)[0] == "New"
+}
+
+test "fresh weights wait overnight for the dried ones, and keep their day" {
+  tab = open_small_board("/orchards/new/weigh")
+  type_weights(tab, [("20", ""), ("20", "")])
+  expect tab.count(role(:alert)) == 0
+  tab.click("Save sample")
+  expect tab.is_visible("Enter the dried weight, or empty this row.")
+  tab.close()
+  wait(24h)
+  later = open_tab("/")
+  expect on_card(later, "new", "li") == ["Not sampled yet", "A sample is being dried"]
+  later.click("Finish weighing: New")
+  expect later.has_text(css(".alert"), "This sheet is for fruit taken on Mon 1 Mar.")
+  later.type("Fruit 1 dried", "5")
+  later.type("Fruit 2 dried", "5")
+  later.click("Save sample")
+  expect later.texts(css("#sample h2")) == ["Latest sample, Mon 1 Mar"]
+  expect later.texts(css(".prospects h2")) == ["Too few fruit to clear"]
+}
+
+test "one orchard's sheet doesn't show in another's, and can be discarded" {
+  tab = open_small_board("/orchards/new/weigh")
+  type_weights(tab, mature)
+  tab.visit("/orchards/rising/weigh")
+  expect tab.value("Fruit 1 fresh") == ""
+  tab.visit("/orchards/new/weigh")
+  tab.click("Discard sheet")
+  tab.click("Discard")
+  expect tab.is_visible("Weigh a sample: New")
+}
+
+test "a sample needs some fruit, and a day that's free and not in the future" {
+  tab = open_small_board("/orchards/rising/weigh")
+  tab.click("Save sample")
+  expect tab.is_visible("Enter the weights of at least one fruit.")
+  type_weights(tab, mature)
+  for (day, message) in [
+    ("2027-03-02", "can't be dated after today"),
+    ("2027-02-26", "already has a sample from that day"),
+    ("", "Enter the day"),
+  ] {
+    set_day(tab, day)
+    tab.click("Save sample")
+    expect tab.has_text(css(".result .alert"), message)
+  }
+}
+
+test "Enter goes down the column, and a fruit can be added" {
+  tab = open_small_board("/orchards/new/weigh")
+  tab.press_in("Fruit 1 fresh", "enter")
+  expect tab.is_focused("Fruit 2 fresh")
+  tab.click("Add a fruit")
+  expect tab.is_focused("Fruit 4 fresh")
+  tab.press("enter")
+  expect tab.is_focused("Fruit 1 dried")
+}
+
+test "a correction that fails withdraws the clearance, and says so" {
+  tab = open_small_board("/orchards/clear")
+  tab.click("Correct")
+  expect tab.value("Fruit 1 dried") == "24.00"
+  tab.type("Fruit 1 dried", "20.99")
+  set_day(tab, "2027-02-23")
+  tab.click("Save sample")
+  expect tab.is_visible("Clear's sample is saved. No longer cleared: Clear.")
+  expect tab.texts(css(".history td"))
+    == ["Tue 23 Feb", "3", "23.9%", "20.9%", "Weakest fruit too low"]
+}
+
+test "removing an orchard's only sample takes it back to growing, until that's undone" {
+  tab = open_small_board("/orchards/clear")
+  tab.click("Remove")
+  expect tab.texts(css(".stepper [aria-current]")) == ["Growing"]
+  tab.click("Undo")
+  expect tab.texts(css(".stepper [aria-current]")) == ["Cleared"]
+}
+
+test "a picked orchard takes no more samples" {
+  tab = open_small_board("/orchards/done/weigh")
+  type_weights(tab, mature)
+  tab.click("Save sample")
+  expect tab.has_text(css(".result .alert"), "This orchard has been picked")
+}
