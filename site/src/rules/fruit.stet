@@ -32,6 +32,10 @@ pub fn Fruit.dry_matter(self) -> Percent {
   Points.units(@dried.units * 1000 / @fresh.units)
 }
 
+// Avocados are hardly ever outside this range. A share above it usually means a slip, or fruit that
+// wasn't dried fully, and either could lift an average over its limit.
+pub fn Fruit.is_unusual(self) -> Bool { not (10 <= @dry_matter() <= 40) }
+
 // The mean of the fruit's own shares, so a heavy piece counts for no more than a light one. The
 // shares are added as exact fractions, since rounding each one first could fail an exact tie.
 pub fn average_dry_matter(fruits: [Fruit]) -> Percent {

@@ -87,3 +87,15 @@ pub fn Sheet.write(edit self, index: Size, column: Column, typed: Str) {
     :dried => @rows[index].dried = typed
   }
 }
+
+// Lays a block of a spreadsheet's cells over the sheet, with its top left corner at this field.
+// Returns false, and writes nothing, if the block doesn't fit.
+pub fn Sheet.paste(edit self, index: Size, column: Column, cells: [List<Text>]) -> Bool {
+  columns = Column.all[Int(column)..]
+  if index + cells.size > max_fruit or cells.any(line => line.size > columns.size) { return false }
+  for down, line in cells {
+    for across, cell in line { @write(index + down, columns[across], cell) }
+  }
+
+  true
+}

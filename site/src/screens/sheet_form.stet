@@ -1,5 +1,6 @@
 // The form for a sample's weights, which works out the result as they're typed.
 import icons { Icon }
+import widgets/toasts
 import ../parts/checklist { Checklist, VerdictBadge }
 import ../parts/spread { Spread }
 import ../rules/buyer { Limits, max_fruit }
@@ -37,6 +38,17 @@ pub view SheetForm(
   fn add_row() {
     change(changed => changed.rows.push(Row {}))
     Window.focus(field_id(sheet.rows.size, :fresh))
+  }
+
+  fn paste(index: Size, column: Column, cells: [List<Text>]) {
+    change(changed => {
+      if not changed.paste(index, column, cells) {
+        toasts.show(
+          "Paste just the fresh and dried columns, for {max_fruit} fruit at most.",
+          kind: :error,
+        )
+      }
+    })
   }
 
   fn save() {
@@ -81,6 +93,7 @@ pub view SheetForm(
             limits={orchard.buyer.limits}
             is_checked={@is_checked}
             on.write={change(changed => changed.write(index, value.0, value.1))}
+            on.paste={paste(index, value.0, value.1)}
             on.next={go_down(index, value)}
           />
         }
@@ -133,7 +146,7 @@ view ResultSoFar(sheet: Sheet, limits: Limits) {
     <h2>"Result so far"</h2>
     <p>
       "Weigh a piece of each fruit, dry it until its weight stops falling, and weigh it again. "
-      "Leave out the weight of the dish."
+      "Leave out the weight of the dish. You can paste both columns from a spreadsheet."
     </p>
     <p>
       "The buyer asks for {limits.fruit} fruit that average {limits.average}%, with none under {limits.weakest}%."

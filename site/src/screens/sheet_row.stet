@@ -1,4 +1,5 @@
 // One fruit's line on a weighing sheet.
+import extra/data_table/clipboard_text
 import ../parts/avocado { Avocado }
 import ../parts/spread { ripeness_of }
 import ../rules/buyer { Limits }
@@ -34,7 +35,16 @@ pub view SheetRow(
   is_checked: Bool,
   on.write: (Column, Text),
   on.next: Column,
+  on.paste: (Column, List<List<Text>>),
 ) {
+  // One cell is left for the browser to paste.
+  fn paste(column: Column, pasted: TextEvent) {
+    cells = clipboard_text.read(pasted.text)
+    if cells.sum(line => line.size) < 2 { return }
+    pasted.prevent_default()
+    on.paste((column, cells))
+  }
+
   reading = row.reading()
   fault = if reading is :missing(_) and not is_checked { none } else { column_at_fault(reading) }
 
@@ -50,6 +60,7 @@ pub view SheetRow(
         autocomplete="off"
         value={if column == :fresh { row.fresh } else { row.dried }}
         on.input={on.write((column, value))}
+        on.paste={paste(column, event)}
         on.keydown.enter.prevent={on.next(column)}
       />
     }
@@ -62,5 +73,10 @@ pub view SheetRow(
       }
     </span>
     if fault is not none { <p class="danger" role="alert">{complaint(reading)}</p> }
+    if reading is :weighed(fruit) and fruit.is_unusual() {
+      <p class="warning">
+        "That's unusual for an avocado. Check the weights, and that it's fully dry."
+      </p>
+    }
   </li>
 }

@@ -117,3 +117,36 @@ test "a picked orchard takes no more samples" {
   tab.click("Save sample")
   expect tab.has_text(css(".result .alert"), "This orchard has been picked")
 }
+
+test "columns pasted from a spreadsheet fill the sheet, which grows to fit" {
+  tab = open_small_board("/orchards/new/weigh")
+  tab.paste("Fruit 2 fresh", "20\t4\r\n20\t5\r\n20\t6\r\n")
+  expect tab.texts(css(".share strong")) == ["20.0%", "25.0%", "30.0%"]
+  expect tab.value("Fruit 4 dried") == "6"
+  tab.paste("Fruit 2 dried", "4.2\n4.4")
+  expect tab.texts(css(".share strong")) == ["21.0%", "22.0%", "30.0%"]
+}
+
+test "a paste that's too wide or too long changes nothing" {
+  tab = open_small_board("/orchards/new/weigh")
+  for block in ["1\t20\t4\n2\t20\t5", "20\t5\n".repeat(101)] {
+    tab.paste("Fruit 1 fresh", block)
+    expect tab.value("Fruit 1 fresh") == ""
+  }
+
+  expect tab.has_text(css(".toasts"), "Paste just the fresh and dried columns")
+}
+
+test "a pass that rests on an unusual reading is questioned before it's cleared" {
+  tab = open_small_board("/orchards/new/weigh")
+  type_weights(tab, [("20", "4.2"), ("20", "4.2"), ("20", "14.2")])
+  expect tab.count(css(".sheet p.warning")) == 1
+  tab.click("Save sample")
+  tab.click("Clear for picking: New")
+  expect tab.has_text(css("dialog"), "One fruit shows 71.0% dry matter.")
+  tab.click("Cancel")
+  expect tab.texts(css(".stepper [aria-current]")) == ["Sampled"]
+  tab.click("Clear for picking: New")
+  tab.click("Clear anyway")
+  expect tab.texts(css(".stepper [aria-current]")) == ["Cleared"]
+}
