@@ -1,4 +1,4 @@
-import test_tabs { BrowserTab, browser_only, css, open_tab, wait }
+import test_tabs { BrowserTab, css, open_tab, wait }
 import ../helpers { open_small_board }
 
 with test_tabs
@@ -29,7 +29,6 @@ test "the table has every sample, newest first, and opens an earlier one" {
 test "a double click on Clear doesn't mark the orchard as picked too" {
   tab = open_small_board("/orchards/ready")
 
-  browser_only()
   tab.double_click("Clear for picking: Ready")
   expect tab.texts(css(".stepper [aria-current]")) == ["Cleared"]
 }

@@ -150,3 +150,14 @@ test "a pass that rests on an unusual reading is questioned before it's cleared"
   tab.click("Clear anyway")
   expect tab.texts(css(".stepper [aria-current]")) == ["Cleared"]
 }
+
+test "a day can be typed a digit at a time, though it's no date in between" {
+  tab = open_small_board("/orchards/new/weigh")
+
+  // Only a real browser has layout, or a date field that's in parts.
+  expect tab.bounding_box("Day the fruit was taken").width > 0.0
+  tab.focus("Day the fruit was taken")
+  for digit in ["0", "2", "0", "9"] { tab.press(digit) }
+  tab.reload()
+  expect tab.value("Day the fruit was taken") == "2027-02-09"
+}
