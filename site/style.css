@@ -39,3 +39,6 @@ main .panel {
 main .panel > * { margin-block: 0; }
 .panel > header { display: flex; flex-wrap: wrap; gap: 0.5rem 0.8rem; align-items: center; }
 .panel h2 { margin: 0; font-family: var(--font-heading); font-size: 1.3rem; }
+
+/* Fields that sit two to a line. */
+.pair { display: grid; grid-template-columns: repeat(2, minmax(0, 1fr)); gap: 0.9rem; align-items: start; }

@@ -29,10 +29,11 @@ Saved is Json
 live store = storage.slot("board", Saved { board: example_board(@today), is_example: true })
 
 pub live board = @store.value.board
+pub live buyers = @board.buyers.values()
 pub live orchards = @board.orchards.values()
 
 // Every change to the board comes through here, so each can be undone and says what it withdrew.
-pub fn change_board(news: Str, make_change: pure fn(edit Board) fails Refusal) fails Refusal {
+pub fn change_board<E>(news: Str, make_change: pure fn(edit Board) fails E) fails E {
   (before, after) = @store.change(saved => {
     earlier = copy saved
     make_change(edit saved.board)

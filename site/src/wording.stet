@@ -1,6 +1,7 @@
 // How dates, amounts and an orchard's standing are put into words.
 import time { Date }
 import zone
+import ./rules/buyer { Limits }
 import ./rules/orchard { Orchard, Tonnes }
 import ./rules/outlook { Visit, outlook_for }
 
@@ -13,6 +14,10 @@ pub fn day_text(day: Date, today: Date) -> Text {
 pub fn short_day_text(day: Date) -> Text { zone.format("%-d %b", day.start_of_day()) }
 
 pub fn tonnes_text(amount: Tonnes) -> Text { "{amount} t" }
+
+pub fn limits_text(limits: Limits) -> Text {
+  "at least {limits.fruit} fruit that average {limits.average}%, with none under {limits.weakest}%"
+}
 
 // Leaves out the parts that are blank.
 pub fn joined(parts: [Text], separator: Str) -> Text {

@@ -11,7 +11,7 @@ pub type OrchardId = distinct Text
 
 pub type Tonnes = Decimal(1)
 pub const max_tonnes = 100_000
-pub type Crop = Tonnes where 0 < it <= max_tonnes
+pub type Crop = Tonnes where 0 < it <= max_tonnes, "The crop must be from 0.1 to 100,000 tonnes."
 
 pub data Details { name: Text, grower: Text, place: Text, variety: Text, crop: Crop }
 

@@ -1,6 +1,4 @@
 // One orchard, with all that's known about it.
-import icons { Icon }
-import widgets/menus
 import ../app { Layout }
 import ../moves { move_to }
 import ../parts/next_step { NextStep, WeighLink }
@@ -8,6 +6,7 @@ import ../rules/orchard { Orchard, OrchardId, Stage }
 import ../state
 import ../wording { grower_and_place, joined, tonnes_text }
 import ../parts/trend_chart { TrendChart }
+import ./orchard_menu { OrchardMenu }
 import ./prospects { Prospects }
 import ./samples { Samples }
 
@@ -59,19 +58,7 @@ view Heading(orchard: Orchard) {
     <div class="row">
       if orchard.has_passed() and not orchard.is_picked() { <WeighLink orchard={orchard}/> }
       <NextStep orchard={orchard}/>
-      <menus.Menu class="icon" aria-label="More">
-        view label() { <Icon name={icons.ellipsis}/> }
-        if orchard.stage() == :cleared {
-          <menus.MenuItem on.click={move_to(orchard, :sampled)}>
-            "Withdraw clearance"
-          </menus.MenuItem>
-        }
-        if orchard.is_picked() {
-          <menus.MenuItem on.click={move_to(orchard, :cleared)}>
-            "Mark as not picked"
-          </menus.MenuItem>
-        }
-      </menus.Menu>
+      <OrchardMenu orchard={orchard}/>
     </div>
   </header>
 }

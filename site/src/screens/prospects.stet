@@ -2,7 +2,7 @@
 import ../rules/orchard { Orchard }
 import ../rules/outlook { next_visit, outlook_for, trend_for }
 import ../state
-import ../wording { day_text, standing_text, visit_text }
+import ../wording { day_text, limits_text, standing_text, visit_text }
 
 pub view Prospects(orchard: Orchard) {
   <section class="panel prospects">
@@ -25,7 +25,7 @@ fn explanation(orchard: Orchard) -> Text {
   }
 
   match outlook_for(orchard) {
-    :unsampled => "To be cleared, it needs at least {limits.fruit} fruit from one day that average {limits.average}% dry matter, with none under {limits.weakest}%."
+    :unsampled => "To be cleared, it needs one day's sample of {limits_text(limits)}."
     :passed => "The latest sample has enough fruit and meets both of the buyer's limits, so you can clear it."
     :needs_more_fruit => "The fruit meets both limits, but the buyer asks for {limits.fruit} from one day. Fruit from other days can't make up the number."
     :stalled => "Recent samples are flat or falling. Check that the fruit was dried fully, and taken from the same trees."

@@ -8,6 +8,7 @@ import ../rules/orchard { Orchard }
 import ../rules/sample { Day, Sample }
 import ../rules/sheet { Column, Problem, Row, Sheet }
 import ../state
+import ../wording { limits_text }
 import ./sheet_row { SheetRow, column_at_fault, field_id }
 
 // `replaces` is the day of the sample that's being corrected. `children` are more buttons.
@@ -148,8 +149,6 @@ view ResultSoFar(sheet: Sheet, limits: Limits) {
       "Weigh a piece of each fruit, dry it until its weight stops falling, and weigh it again. "
       "Leave out the weight of the dish. You can paste both columns from a spreadsheet."
     </p>
-    <p>
-      "The buyer asks for {limits.fruit} fruit that average {limits.average}%, with none under {limits.weakest}%."
-    </p>
+    <p>"The buyer asks for {limits_text(limits)}."</p>
   }
 }

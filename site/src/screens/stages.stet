@@ -1,4 +1,5 @@
 // The first screen: a column of orchards for each stage.
+import icons { Icon }
 import extra/sortable
 import ../moves { move_to }
 import ../app { Layout }
@@ -7,6 +8,7 @@ import ../rules/orchard { OrchardId, Stage }
 import ../state
 import ../wording { tonnes_text }
 import ./card { Card }
+import ./orchard_form { OrchardForm }
 
 table empty_text(stage: Stage) -> Str {
   :growing => "Orchards wait here for their first sample."
@@ -16,6 +18,8 @@ table empty_text(stage: Stage) -> Str {
 }
 
 view StagesScreen() at "/" in Layout {
+  var is_adding = false
+
   live columns = Stage.all.map(stage => in_stage(state.orchards, stage))
   live board = sortable.board(
     @columns,
@@ -34,7 +38,11 @@ view StagesScreen() at "/" in Layout {
       <h1>"Picking clearance"</h1>
       <p>"An orchard is cleared by its dried fruit, never by a forecast."</p>
     </hgroup>
+    <button on.click={@is_adding = true}><Icon name={icons.plus}/>"Add an orchard"</button>
   </header>
+  if @is_adding {
+    <OrchardForm key={0} editing={none} on.close={@is_adding = false}/>
+  }
   <div class="stages">
     for index, stage in Stage.all key stage {
       orchards = @columns[index]

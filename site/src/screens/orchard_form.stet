@@ -1,0 +1,84 @@
+// The dialog that adds an orchard, or changes one's details.
+import page
+import unicode
+import widgets/dialog
+import ../rules/buyer { BuyerId }
+import ../rules/orchard { Crop, Details, Orchard, OrchardId }
+import ../state
+import ../wording { limits_text }
+
+const common_varieties: List<Text> = ["Hass", "Fuerte", "Pinkerton", "Reed"]
+
+pub view OrchardForm(editing: Orchard?, on.close) {
+  var name = editing?.details.name else ""
+  var grower = editing?.details.grower else ""
+  var place = editing?.details.place else ""
+  var variety = editing?.details.variety else "Hass"
+  var crop: Crop? = editing?.details.crop
+  var buyer_id = Text(editing?.buyer.id else state.buyers.first()?.id else BuyerId(""))
+  var problem: Text? = none
+
+  live title = if editing is none { "Add an orchard" } else { "Edit the orchard" }
+
+  fn refuse(reason: Str) { @problem = reason }
+
+  fn submit() {
+    if unicode.trim(@name).is_empty() { return refuse("Give the orchard a name.") }
+    details = Details {
+      name: unicode.trim(@name),
+      grower: unicode.trim(@grower),
+      place: unicode.trim(@place),
+      variety: unicode.trim(@variety),
+      crop: @crop else return refuse("Estimate the crop, which the supply forecast needs."),
+    }
+
+    save(editing?.id, details, BuyerId(@buyer_id)) catch refusal { return refuse(refusal.message) }
+    on.close()
+  }
+
+  // A stray click outside shouldn't lose what's been typed, so this isn't a plain Dialog.
+  <dialog.AlertDialog aria-label={@title} on.close={on.close()}>
+    <form on.submit={submit()}>
+      <h2>{@title}</h2>
+      <label>"Orchard name" <input autofocus value={edit @name}/></label>
+      <div class="pair">
+        <label>"Grower" <input value={edit @grower}/></label>
+        <label>"Place" <input value={edit @place}/></label>
+        <label>"Variety" <input list="varieties" value={edit @variety}/></label>
+        <label>"Crop in tonnes" <input inputmode="decimal" value={edit @crop}/></label>
+      </div>
+      <datalist id="varieties">
+        for common in common_varieties { <option value={common}></option> }
+      </datalist>
+      <label>
+        "Buyer"
+        <select aria-label="Buyer" value={edit @buyer_id} disabled={editing?.is_picked() == true}>
+          for buyer in state.buyers { <option value={Str(buyer.id)}>{buyer.name}</option> }
+        </select>
+        if editing?.is_picked() != true
+            and state.board.buyers.get(BuyerId(@buyer_id)) is some(buyer) {
+          <small>"They ask for {limits_text(buyer.limits)}."</small>
+        }
+      </label>
+      if @problem is some(message) { <p class="alert danger" role="alert">{message}</p> }
+      <footer>
+        <button type="button" on.click={on.close()}>"Cancel"</button>
+        <button class="primary">"Save orchard"</button>
+      </footer>
+    </form>
+  </dialog.AlertDialog>
+}
+
+fn save(editing: OrchardId?, details: Details, buyer_id: BuyerId) {
+  if editing is some(id) {
+    return state.change_orchard("{details.name} is saved.", id, :describe(details, buyer_id))
+  }
+
+  _ = add_orchard(details, buyer_id)
+}
+
+pub fn add_orchard(details: Details, buyer_id: BuyerId) -> OrchardId {
+  id = OrchardId(page.uuid())
+  state.change_board("{details.name} is added.", board => board.add_orchard(id, details, buyer_id))
+  id
+}

@@ -1,0 +1,44 @@
+// The less common things to do with an orchard.
+import icons { Icon }
+import router
+import widgets/menus
+import widgets/toasts
+import ../moves { move_to }
+import ../rules/orchard { Orchard }
+import ../state
+import ./orchard_form { OrchardForm, add_orchard }
+
+pub view OrchardMenu(orchard: Orchard) {
+  var is_editing = false
+
+  // The picked orchard stays as a record, so none of its fruit can count toward the new crop.
+  fn start_next_crop() {
+    id = add_orchard(orchard.details, orchard.buyer.id) catch refusal {
+      return toasts.show(refusal.message, kind: :error)
+    }
+
+    router.push("/orchards/{Str(id)}")
+  }
+
+  fn remove() {
+    id = copy orchard.id
+    state.change_board("{orchard.details.name} is removed.", board => board.remove_orchard(id))
+    router.replace("/")
+  }
+
+  <menus.Menu class="icon" aria-label="More">
+    view label() { <Icon name={icons.ellipsis}/> }
+    <menus.MenuItem on.click={@is_editing = true}>"Edit details"</menus.MenuItem>
+    if orchard.stage() == :cleared {
+      <menus.MenuItem on.click={move_to(orchard, :sampled)}>"Withdraw clearance"</menus.MenuItem>
+    }
+    if orchard.is_picked() {
+      <menus.MenuItem on.click={move_to(orchard, :cleared)}>"Mark as not picked"</menus.MenuItem>
+      <menus.MenuItem on.click={start_next_crop()}>"Start its next crop"</menus.MenuItem>
+    }
+    <menus.MenuItem class="danger" on.click={remove()}>"Remove orchard"</menus.MenuItem>
+  </menus.Menu>
+  if @is_editing {
+    <OrchardForm key={orchard.id} editing={orchard} on.close={@is_editing = false}/>
+  }
+}
