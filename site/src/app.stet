@@ -5,6 +5,7 @@ import router
 import widgets/dialog
 import widgets/toasts
 import ./parts/avocado { Avocado }
+import ./screens/buyers
 import ./screens/detail
 import ./screens/stages
 import ./screens/weighing
@@ -20,6 +21,9 @@ pub view Layout(children: view()) {
       <nav>
         <a href="/" aria-current={if @section is "" | "orchards" { "page" }}>
           <Icon name={icons.square_kanban}/>"Board"
+        </a>
+        <a href="/buyers" aria-current={if @section == "buyers" { "page" }}>
+          <Icon name={icons.handshake}/>"Buyers"
         </a>
       </nav>
       <div class="row">

@@ -5,7 +5,7 @@ import ./fruit { Percent }
 // The most fruit in one sample. Packhouses usually dry ten or twenty.
 pub const max_fruit = 100
 
-pub type FruitCount = Int where 1 <= it <= max_fruit
+pub type FruitCount = Int where 1 <= it <= max_fruit, "A sample has from 1 to 100 fruit."
 
 // A limit for the weakest fruit that's above the average's is two figures typed the wrong way
 // round.
