@@ -7,6 +7,7 @@ import widgets/toasts
 import ./parts/avocado { Avocado }
 import ./screens/buyers
 import ./screens/detail
+import ./screens/sampling
 import ./screens/stages
 import ./screens/weighing
 import ./state
@@ -21,6 +22,9 @@ pub view Layout(children: view()) {
       <nav>
         <a href="/" aria-current={if @section is "" | "orchards" { "page" }}>
           <Icon name={icons.square_kanban}/>"Board"
+        </a>
+        <a href="/sampling" aria-current={if @section == "sampling" { "page" }}>
+          <Icon name={icons.calendar_days}/>"Sampling"
         </a>
         <a href="/buyers" aria-current={if @section == "buyers" { "page" }}>
           <Icon name={icons.handshake}/>"Buyers"

@@ -1,6 +1,6 @@
 // Puts orchards in the order that they need the officer's attention.
 import ./orchard { Orchard, Stage }
-import ./outlook { next_visit }
+import ./outlook { Visit, next_visit }
 
 pub fn in_stage(orchards: [Orchard], stage: Stage) -> List<Orchard> {
   claim is_permutation(result, orchards.filter(orchard => orchard.stage() == stage))
@@ -15,3 +15,12 @@ fn urgency(orchard: Orchard) -> Int {
   if orchard.has_passed() { return 0 }
   next_visit(orchard)?.day.day_number() else Int.max_value()
 }
+
+pub data Call { orchard: Orchard, visit: Visit }
+
+// Every orchard's next visit, soonest first.
+pub fn calls_for(orchards: [Orchard]) -> List<Call> {
+  orchards.filter_map(call_for).sorted_by(call => call.visit.day)
+}
+
+fn call_for(orchard: Orchard) -> Call? { Call { orchard, visit: try next_visit(orchard) } }

@@ -1,6 +1,7 @@
 // What an orchard's samples mean, in sentences, and when to take the next one.
+import ../parts/booking { BookingButton }
 import ../rules/orchard { Orchard }
-import ../rules/outlook { next_visit, outlook_for, trend_for }
+import ../rules/outlook { Visit, next_visit, outlook_for, trend_for }
 import ../state
 import ../wording { day_text, limits_text, standing_text, visit_text }
 
@@ -8,10 +9,28 @@ pub view Prospects(orchard: Orchard) {
   <section class="panel prospects">
     <h2>{standing_text(orchard, state.today)}</h2>
     <p>{explanation(orchard)}</p>
-    if next_visit(orchard) is some(visit) {
-      <p class="visit" class.warning={visit.day <= state.today}>{visit_text(visit, state.today)}</p>
-    }
+    if not orchard.has_passed() { <NextVisit orchard={orchard}/> }
   </section>
+}
+
+view NextVisit(orchard: Orchard) {
+  <div class="visit">
+    if next_visit(orchard) is some(visit) {
+      <strong class.warning={visit.day <= state.today}>{visit_text(visit, state.today)}</strong>
+      <p class="muted">{reason_for(orchard, visit)}</p>
+    }
+    <BookingButton orchard={orchard}/>
+  </div>
+}
+
+fn reason_for(orchard: Orchard, visit: Visit) -> Str {
+  if visit.is_booked { return "You booked this visit." }
+  match outlook_for(orchard) {
+    :ripening(day) if day == visit.day => "Testing sooner is likely to waste fruit."
+    :ripening(day) if day < visit.day => "The fruit needs a few days to change."
+    :needs_more_fruit => "Take a full sample this time."
+    else => "This visit is to check the trend."
+  }
 }
 
 fn explanation(orchard: Orchard) -> Text {

@@ -1,0 +1,45 @@
+import test_tabs { BrowserTab, css }
+import ../helpers { open_small_board }
+
+with test_tabs
+
+fn calls_on(tab: BrowserTab, day: Str) -> List<Text> { tab.texts(css("[data-day='{day}'] .call")) }
+
+fn book(tab: BrowserTab, button: Str, day: Str) {
+  tab.click(button)
+  tab.type("Day", day)
+  tab.click("Book")
+}
+
+test "only orchards that haven't passed are scheduled" {
+  tab = open_small_board("/sampling")
+  expect tab.texts(css(".due .stop p")) == ["Sample 2 days overdue · Wanjiru, Kandara"]
+  expect tab.texts(css(".due h3")) == ["Patchy"]
+  expect tab.texts(css(".unbooked h3")) == ["New"]
+  expect tab.texts(css(".calendar .call")) == ["Rising"]
+  expect calls_on(tab, "2027-03-14") == ["Rising"]
+}
+
+test "a booking goes on the calendar's last day, or further ahead" {
+  tab = open_small_board("/sampling")
+  book(tab, "Book a day: New", "2027-04-04")
+  book(tab, "Change day: Patchy", "2027-04-05")
+  expect calls_on(tab, "2027-04-04") == ["New"]
+  expect tab.texts(css(".later h3")) == ["Patchy"]
+  expect tab.is_visible("No samples are due today.")
+  expect tab.count(css(".unbooked")) == 0
+}
+
+test "a booking can be for today but not the past, and removing it restores the suggestion" {
+  tab = open_small_board("/orchards/rising")
+  book(tab, "Change day: Rising", "2027-02-28")
+  expect tab.is_visible("Choose Mon 1 Mar or later.")
+  tab.type("Day", "2027-03-01")
+  tab.click("Book")
+  expect tab.texts(css(".visit strong")) == ["Sample today"]
+  tab.click("Sampling")
+  expect tab.texts(css(".due h3")) == ["Patchy", "Rising"]
+  tab.click("Change day: Rising")
+  tab.click("Remove booking")
+  expect calls_on(tab, "2027-03-14") == ["Rising"]
+}
