@@ -9,7 +9,7 @@ import ../wording { limits_text }
 
 const common_varieties: List<Text> = ["Hass", "Fuerte", "Pinkerton", "Reed"]
 
-pub view OrchardForm(editing: Orchard?, on.close) {
+pub view OrchardForm(editing: read Orchard?, on.close) {
   var name = editing?.details.name else ""
   var grower = editing?.details.grower else ""
   var place = editing?.details.place else ""

@@ -5,6 +5,7 @@ import ../moves { move_to }
 import ../app { Layout }
 import ../rules/agenda { in_stage }
 import ../rules/orchard { OrchardId, Stage }
+import ../rules/supply { tonnes_in }
 import ../state
 import ../wording { tonnes_text }
 import ./card { Card }
@@ -49,9 +50,7 @@ view StagesScreen() at "/" in Layout {
       <section data-stage={stage}>
         <header>
           <h2>{stage.label}</h2>
-          <span>
-            "{orchards.size} · {tonnes_text(orchards.sum(orchard => orchard.details.crop))}"
-          </span>
+          <span>"{orchards.size} · {tonnes_text(tonnes_in(orchards))}"</span>
         </header>
         if orchards.is_empty() { <p class="nothing">{empty_text(stage)}</p> }
         <sortable.Column board={@board} index={index} label={stage.label} class="cards">
