@@ -4,9 +4,11 @@ import icons { Icon }
 import router
 import widgets/dialog
 import widgets/toasts
+import widgets/tooltips
 import ./parts/avocado { Avocado }
 import ./screens/buyers
 import ./screens/detail
+import ./screens/forecast
 import ./screens/sampling
 import ./screens/stages
 import ./screens/weighing
@@ -20,13 +22,16 @@ pub view Layout(children: view()) {
     <header>
       <a class="brand" href="/"><Avocado/>"Clearance Board"</a>
       <nav>
-        <a href="/" aria-current={if @section is "" | "orchards" { "page" }}>
+        <a href="/" aria-current={current(@section is "" | "orchards")}>
           <Icon name={icons.square_kanban}/>"Board"
         </a>
-        <a href="/sampling" aria-current={if @section == "sampling" { "page" }}>
+        <a href="/sampling" aria-current={current(@section == "sampling")}>
           <Icon name={icons.calendar_days}/>"Sampling"
         </a>
-        <a href="/buyers" aria-current={if @section == "buyers" { "page" }}>
+        <a href="/supply" aria-current={current(@section == "supply")}>
+          <Icon name={icons.chart_column}/>"Supply"
+        </a>
+        <a href="/buyers" aria-current={current(@section == "buyers")}>
           <Icon name={icons.handshake}/>"Buyers"
         </a>
       </nav>
@@ -36,8 +41,13 @@ pub view Layout(children: view()) {
     </header>
     <main class="flow">children()</main>
     <dialog.ConfirmDialog/>
+    <tooltips.Tooltips/>
     <toasts.ToastList/>
   </div>
+}
+
+fn current(is_current: Bool) -> Literal? {
+  if is_current { "page" } else { none }
 }
 
 view NotFound(error: CallError) at else in Layout {
