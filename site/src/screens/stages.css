@@ -22,3 +22,4 @@ h2 { margin: 0; font-size: 1.15rem; }
 .cards { flex: 1; align-content: start; gap: 0.6rem; min-height: 3rem; }
 .cards > :global(li) { position: relative; padding: 0.8rem; background: var(--card); box-shadow: 0 1px 2px #0001; }
 .cards :global(.sortable-handle) { position: absolute; top: 0.45rem; right: 0.3rem; }
+input[type="search"] { flex: 1 1 10rem; width: 14rem; }

@@ -1,15 +1,17 @@
 // The first screen: a column of orchards for each stage.
 import icons { Icon }
+import text_search
 import extra/sortable
 import ../moves { move_to }
 import ../app { Layout }
 import ../rules/agenda { in_stage }
-import ../rules/orchard { OrchardId, Stage }
+import ../rules/orchard { Orchard, OrchardId, Stage }
 import ../rules/supply { tonnes_in }
 import ../state
 import ../wording { tonnes_text }
 import ./card { Card }
 import ./orchard_form { OrchardForm }
+import ./summary { Summary }
 
 table empty_text(stage: Stage) -> Str {
   :growing => "Orchards wait here for their first sample."
@@ -18,10 +20,18 @@ table empty_text(stage: Stage) -> Str {
   :picked  => "Nothing has been picked yet."
 }
 
+fn is_found(orchard: Orchard, search: Str) -> Bool {
+  details = orchard.details
+  text = "{details.name} {details.grower} {details.place} {details.variety} {orchard.buyer.name}"
+  search.words().list().all(word => text_search.contains(text, word))
+}
+
 view StagesScreen() at "/" in Layout {
   var is_adding = false
+  var search = ""
 
-  live columns = Stage.all.map(stage => in_stage(state.orchards, stage))
+  live found = state.orchards.filter(orchard => is_found(orchard, @search))
+  live columns = Stage.all.map(stage => in_stage(@found, stage))
   live board = sortable.board(
     @columns,
     orchard => orchard.id,
@@ -39,8 +49,17 @@ view StagesScreen() at "/" in Layout {
       <h1>"Picking clearance"</h1>
       <p>"An orchard is cleared by its dried fruit, never by a forecast."</p>
     </hgroup>
-    <button on.click={@is_adding = true}><Icon name={icons.plus}/>"Add an orchard"</button>
+    <div class="row">
+      <input
+        type="search"
+        aria-label="Search"
+        placeholder="Orchard, grower or place"
+        value={edit @search}
+      />
+      <button on.click={@is_adding = true}><Icon name={icons.plus}/>"Add an orchard"</button>
+    </div>
   </header>
+  <Summary/>
   if @is_adding {
     <OrchardForm key={0} editing={none} on.close={@is_adding = false}/>
   }
@@ -52,7 +71,11 @@ view StagesScreen() at "/" in Layout {
           <h2>{stage.label}</h2>
           <span>"{orchards.size} · {tonnes_text(tonnes_in(orchards))}"</span>
         </header>
-        if orchards.is_empty() { <p class="nothing">{empty_text(stage)}</p> }
+        if orchards.is_empty() {
+          <p class="nothing">
+            if @search.is_blank() { {empty_text(stage)} } else { "None here matches." }
+          </p>
+        }
         <sortable.Column board={@board} index={index} label={stage.label} class="cards">
           view row(orchard) { <Card orchard={orchard}/> }
         </sortable.Column>

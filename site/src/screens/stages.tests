@@ -47,3 +47,17 @@ test "a board that's left open moves on at midnight" {
 test "a first visit shows an example with orchards at every stage" {
   expect columns(open_tab("/")).all(names => not names.is_empty())
 }
+
+test "the summary counts what's cleared, ready, due and forecast" {
+  tab = open_small_board()
+  expect tab.texts(css(".summary dd")) == ["16.0 t", "1 orchard", "1 sample", "10.0 t"]
+  tab.click("Clear for picking: Ready")
+  expect tab.texts(css(".summary dd")) == ["20.0 t", "0 orchards", "1 sample", "10.0 t"]
+}
+
+test "a search narrows the columns to the orchards that have every word" {
+  tab = open_small_board()
+  tab.type("Search", "kandara STRICT")
+  expect columns(tab) == ["", "Patchy", "", ""]
+  expect tab.count(css(".nothing", text: "None here matches.")) == 3
+}

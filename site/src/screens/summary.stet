@@ -1,0 +1,27 @@
+// The figures at the top of the board.
+import ../rules/agenda { calls_for, in_stage }
+import ../rules/supply { certainty_of, supply_from, tonnes_in }
+import ../state
+import ../wording { tonnes_text }
+
+const weeks_summed = 4
+
+pub view Summary() {
+  live cleared = tonnes_in(in_stage(state.orchards, :cleared))
+  live passed = state.orchards.count(orchard => certainty_of(orchard) == :passed)
+  live due = calls_for(state.orchards).count(call => call.visit.day <= state.today)
+  live forecast = supply_from(state.orchards, state.today).weeks[..weeks_summed]
+    .sum(week => tonnes_in(week.filter(orchard => certainty_of(orchard) == :forecast)))
+
+  <dl class="summary">
+    <div><dt>"Cleared to pick"</dt><dd>{tonnes_text(@cleared)}</dd></div>
+    <div><dt>"Ready to clear"</dt><dd>{@passed.with_noun("orchard", "orchards")}</dd></div>
+    <div>
+      <dt><a href="/sampling">"Due now"</a></dt><dd>{@due.with_noun("sample", "samples")}</dd>
+    </div>
+    <div>
+      <dt><a href="/supply">"Forecast, {weeks_summed} weeks"</a></dt>
+      <dd>{tonnes_text(@forecast)}</dd>
+    </div>
+  </dl>
+}
