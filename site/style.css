@@ -42,3 +42,7 @@ main .panel > * { margin-block: 0; }
 
 /* Fields that sit two to a line. */
 .pair { display: grid; grid-template-columns: repeat(2, minmax(0, 1fr)); gap: 0.9rem; align-items: start; }
+
+/* Panels of one size, as many to a line as fit. */
+.tiles { display: grid; grid-template-columns: repeat(auto-fill, minmax(min(100%, 20rem), 1fr)); gap: 1rem; }
+main .tiles .panel > .row { margin-top: auto; }

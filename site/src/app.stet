@@ -9,6 +9,8 @@ import ./parts/avocado { Avocado }
 import ./screens/buyers
 import ./screens/detail
 import ./screens/forecast
+import ./screens/notices { Notices }
+import ./screens/records
 import ./screens/sampling
 import ./screens/stages
 import ./screens/weighing
@@ -34,12 +36,18 @@ pub view Layout(children: view()) {
         <a href="/buyers" aria-current={current(@section == "buyers")}>
           <Icon name={icons.handshake}/>"Buyers"
         </a>
+        <a href="/records" aria-current={current(@section == "records")}>
+          <Icon name={icons.archive}/>"Records"
+        </a>
       </nav>
       <div class="row">
         <span class="muted wide-only">{day_text(state.today, state.today)}</span>
       </div>
     </header>
-    <main class="flow">children()</main>
+    <main class="flow">
+      <Notices/>
+      children()
+    </main>
     <dialog.ConfirmDialog/>
     <tooltips.Tooltips/>
     <toasts.ToastList/>

@@ -26,21 +26,43 @@ task follow_the_clock {
 data Saved { board: Board, is_example: Bool = false }
 Saved is Json
 
-live store = storage.slot("board", Saved { board: example_board(@today), is_example: true })
+fn example_for(day: Day) -> Saved { Saved { board: example_board(day), is_example: true } }
+
+const key = "board"
+
+live store = storage.slot(key, example_for(@today), shows_notice: false)
 
 pub live board = @store.value.board
 pub live buyers = @board.buyers.values()
 pub live orchards = @board.orchards.values()
+pub live is_example = @store.value.is_example
+pub live is_unreadable = @store.is_unreadable
+pub live has_save_failed = @store.has_failed
 
-// Every change to the board comes through here, so each can be undone and says what it withdrew.
-pub fn change_board<E>(news: Str, make_change: pure fn(edit Board) fails E) fails E {
+pub fn saved_text() -> Text { Storage.get(:local, key) else "" }
+
+// Every change comes through here, so each can be undone and says what it withdrew.
+fn commit<E>(news: Str, make_change: pure fn(edit Saved) fails E) fails E {
   (before, after) = @store.change(saved => {
     earlier = copy saved
-    make_change(edit saved.board)
+    make_change(edit saved)
     (earlier, copy saved)
   })
 
   if after != before { announce(news, before, after) }
+}
+
+pub fn change_board<E>(news: Str, make_change: pure fn(edit Board) fails E) fails E {
+  commit(news, saved => make_change(edit saved.board))
+}
+
+pub fn replace_board(news: Str, other: Board) {
+  commit(news, saved => saved = Saved { board: other })
+}
+
+pub fn load_example() {
+  example = example_for(@today)
+  commit("The example is loaded.", saved => saved = copy example)
 }
 
 pub fn change_orchard(news: Str, id: OrchardId, change: Change) fails Refusal {

@@ -1,4 +1,3 @@
-.buyers { display: grid; grid-template-columns: repeat(auto-fill, minmax(min(100%, 19rem), 1fr)); gap: 1rem; }
 h2 { overflow-wrap: anywhere; }
 dl { display: block; }
 dl > div { display: flex; justify-content: space-between; align-items: baseline; padding: 0.5rem 0; border-top: 1px solid var(--border); }

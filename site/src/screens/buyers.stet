@@ -22,7 +22,7 @@ view BuyersScreen() at "/buyers" in Layout {
   if state.buyers.is_empty() {
     <p class="empty">"Add a buyer to set the limits that samples are checked against."</p>
   }
-  <div class="buyers">
+  <div class="buyers tiles">
     for buyer in state.buyers { <BuyerCard buyer={buyer}/> }
   </div>
   if @is_adding {

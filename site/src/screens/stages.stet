@@ -12,6 +12,7 @@ import ../wording { tonnes_text }
 import ./card { Card }
 import ./orchard_form { OrchardForm }
 import ./summary { Summary }
+import ./welcome { Welcome }
 
 table empty_text(stage: Stage) -> Str {
   :growing => "Orchards wait here for their first sample."
@@ -30,7 +31,37 @@ view StagesScreen() at "/" in Layout {
   var is_adding = false
   var search = ""
 
-  live found = state.orchards.filter(orchard => is_found(orchard, @search))
+  <title>"Avocado picking clearance"</title>
+  <header>
+    <hgroup>
+      <h1>"Picking clearance"</h1>
+      <p>"An orchard is cleared by its dried fruit, never by a forecast."</p>
+    </hgroup>
+    if not state.orchards.is_empty() {
+      <div class="row">
+        <input
+          type="search"
+          aria-label="Search"
+          placeholder="Orchard, grower or place"
+          value={edit @search}
+        />
+        <button on.click={@is_adding = true}><Icon name={icons.plus}/>"Add an orchard"</button>
+      </div>
+    }
+  </header>
+  if state.orchards.is_empty() {
+    <Welcome on.add_orchard={@is_adding = true}/>
+  } else {
+    <Summary/>
+    <Columns search={@search}/>
+  }
+  if @is_adding {
+    <OrchardForm key={0} editing={none} on.close={@is_adding = false}/>
+  }
+}
+
+view Columns(search: Str) {
+  live found = state.orchards.filter(orchard => is_found(orchard, search))
   live columns = Stage.all.map(stage => in_stage(@found, stage))
   live board = sortable.board(
     @columns,
@@ -43,26 +74,6 @@ view StagesScreen() at "/" in Layout {
     move_to(state.board.orchards.get(move.id) else return, Stage.all[move.to.list])
   }
 
-  <title>"Avocado picking clearance"</title>
-  <header>
-    <hgroup>
-      <h1>"Picking clearance"</h1>
-      <p>"An orchard is cleared by its dried fruit, never by a forecast."</p>
-    </hgroup>
-    <div class="row">
-      <input
-        type="search"
-        aria-label="Search"
-        placeholder="Orchard, grower or place"
-        value={edit @search}
-      />
-      <button on.click={@is_adding = true}><Icon name={icons.plus}/>"Add an orchard"</button>
-    </div>
-  </header>
-  <Summary/>
-  if @is_adding {
-    <OrchardForm key={0} editing={none} on.close={@is_adding = false}/>
-  }
   <div class="stages">
     for index, stage in Stage.all key stage {
       orchards = @columns[index]
@@ -73,7 +84,7 @@ view StagesScreen() at "/" in Layout {
         </header>
         if orchards.is_empty() {
           <p class="nothing">
-            if @search.is_blank() { {empty_text(stage)} } else { "None here matches." }
+            if search.is_blank() { {empty_text(stage)} } else { "None here matches." }
           </p>
         }
         <sortable.Column board={@board} index={index} label={stage.label} class="cards">

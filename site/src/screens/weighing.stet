@@ -24,7 +24,8 @@ view NewSample(orchard: Orchard) {
     drafts.sheet_for(orchard.id) else blank_sheet(state.today, orchard.buyer.limits.fruit)
 
   fn finish() {
-    drafts.discard(orchard.id)
+    // If the board couldn't be stored, the sheet is the only copy that a reload would leave.
+    if not state.has_save_failed { drafts.discard(orchard.id) }
     router.replace("/orchards/{Str(orchard.id)}")
   }
 
@@ -32,7 +33,8 @@ view NewSample(orchard: Orchard) {
     skip if running
 
     if await dialog.confirm("Discard these weights?", accept: "Discard", is_destructive: true) {
-      finish()
+      drafts.discard(orchard.id)
+      router.replace("/orchards/{Str(orchard.id)}")
     }
   }
 

@@ -1,0 +1,110 @@
+// Getting the board out of this browser, and back into it.
+import browser
+import icons { Icon }
+import json
+import router
+import uploads
+import widgets/dialog
+import widgets/toasts
+import ../app { Layout }
+import ../rules/board { Board }
+import ../rules/export { samples_csv }
+import ../state
+
+view RecordsScreen() at "/records" in Layout {
+  <title>"Records"</title>
+  <header>
+    <hgroup>
+      <h1>"Records"</h1>
+      <p>"The board is kept only in this browser, so download a backup now and then."</p>
+    </hgroup>
+  </header>
+  <div class="tiles">
+    <section class="panel">
+      <h2>"Backup"</h2>
+      <p>
+        "One file with every buyer, orchard and saved sample. Use it to move to another device, too."
+      </p>
+      <div class="row">
+        <button class="primary" on.click={download(json.encode(state.board), "board", "json")}>
+          <Icon name={icons.download}/>"Download a backup"
+        </button>
+        <RestoreButton/>
+      </div>
+    </section>
+    <section class="panel">
+      <h2>"Spreadsheet"</h2>
+      <p>
+        "A row for each dried fruit, with its weights and dry matter, for a buyer or an auditor."
+      </p>
+      <div class="row">
+        <button on.click={download(samples_csv(state.orchards), "samples", "csv")}>
+          <Icon name={icons.sheet}/>"Download the samples"
+        </button>
+      </div>
+    </section>
+    <section class="panel">
+      <h2>"Start again"</h2>
+      <p>"Removes every orchard and buyer from this browser."</p>
+      <div class="row"><button on.click={start_empty()}>"Empty the board"</button></div>
+    </section>
+  </div>
+}
+
+pub fn download(contents: Str, name: Str, extension: Str) {
+  Files.download(File([contents], "avocado-{name}-{state.today}.{extension}"))
+}
+
+// This draws its own question. FileButton replaces its field once a file is chosen, and
+// dialog.confirm takes that to mean that the page has moved on.
+view RestoreButton() {
+  var backup: Board? = none
+
+  action open(file: File) {
+    queue if running
+
+    @backup = json.try_decode<Board>(await Files.read_text(file) else "")
+    if @backup is none {
+      toasts.show(
+        "That file isn't a backup, or it breaks the board's rules. Nothing has changed.",
+        kind: :error,
+      )
+    }
+  }
+
+  fn restore() {
+    state.replace_board("The backup is restored.", @backup.take() else return)
+    router.push("/")
+  }
+
+  <uploads.FileButton accept=".json" multiple={false} on.files={for file in value { open(file) }}>
+    "Restore"
+  </uploads.FileButton>
+  if @backup is some(board) {
+    <dialog.AlertDialog class="confirm" aria-label="Restore this backup?" on.close={@backup = none}>
+      <h2>"Restore this backup?"</h2>
+      <p>
+        "The backup has {board.orchards.size.with_noun("orchard", "orchards")}. It takes the place of all that's here."
+      </p>
+      <div class="confirm-buttons">
+        <button on.click={@backup = none}>"Cancel"</button>
+        <button class="danger" on.click={restore()}>"Replace the board"</button>
+      </div>
+    </dialog.AlertDialog>
+  }
+}
+
+pub action start_empty() {
+  skip if running
+
+  detail = "Every orchard, sample and buyer here is removed, including any that you've added."
+  if await dialog.confirm(
+    "Start with an empty board?",
+    detail: detail,
+    accept: "Remove them all",
+    is_destructive: true,
+  ) {
+    state.replace_board("The board is empty.", Board())
+    router.push("/")
+  }
+}

@@ -1,0 +1,100 @@
+import json
+import test_tabs { BrowserTab, css, open_blank_tab, open_tab }
+import ../helpers { columns, open_small_board, small_board, type_weights }
+
+with test_tabs
+
+fn choose_backup(tab: BrowserTab, contents: Str) {
+  tab.add_file("backup.json", "application/json", contents.bytes)
+  tab.type(css("input[type=file]"), "backup.json")
+}
+
+test "a backup carries the board to another browser" {
+  tab = open_small_board("/records")
+  tab.click("Download a backup")
+  expect tab.downloads()[0].name == "avocado-board-2027-03-01.json"
+  phone = open_tab("/records", browser: "phone")
+  choose_backup(phone, tab.downloads()[0].text())
+  expect phone.has_text(css("dialog"), "The backup has 6 orchards.")
+  phone.click("Replace the board")
+  expect columns(phone) == ["New", "Ready Patchy Rising", "Clear", "Done"]
+  expect not phone.is_visible("Start my own board")
+}
+
+test "a backup can't bring in a clearance that its weights don't support" {
+  forged = json.encode(small_board()).replace(`"dried":24.00`, `"dried":14.00`)
+  for contents in [forged, "", "\{}"] {
+    tab = open_small_board("/records")
+    choose_backup(tab, contents)
+    expect tab.has_text(css(".toasts"), "That file isn't a backup")
+    expect tab.count(css("dialog")) == 0
+    tab.close()
+  }
+}
+
+test "the spreadsheet has a row for each fruit" {
+  tab = open_small_board("/records")
+  tab.click("Download the samples")
+  lines = tab.downloads()[0].text().lines()
+  expect lines.size == 19
+  expect lines[4] == "Rising,Wanjiru,Usual,Sampled,2027-02-26,1,100.00,20.40,20.4"
+}
+
+test "someone leaves the example, and takes their own orchard from nothing to picked" {
+  tab = open_tab("/")
+  tab.click("Start my own board")
+  tab.click("Remove them all")
+  tab.click("Add a buyer")
+  tab.type("Buyer's name", "Exporter")
+  tab.type("Fruit in a sample", "2")
+  tab.click("Save buyer")
+  tab.click("Add the first orchard")
+  tab.type("Orchard name", "Home")
+  tab.type("Crop in tonnes", "3")
+  tab.click("Save orchard")
+  tab.click("Weigh a sample: Home")
+  type_weights(tab, [("30", "7"), ("30", "6.8")])
+  tab.click("Save sample")
+  tab.click("Clear for picking: Home")
+  tab.visit("/")
+  tab.click("Mark as picked: Home")
+  expect columns(tab) == ["", "", "", "Home"]
+}
+
+test "an empty board has something to say on each screen, and offers the example" {
+  tab = open_small_board("/records")
+  tab.click("Empty the board")
+  tab.click("Remove them all")
+  for (screen, words) in [
+    ("Sampling", "No samples are due"),
+    ("Supply", "Nothing is expected"),
+    ("Buyers", "Add a buyer to set"),
+  ] {
+    tab.click(screen)
+    expect tab.has_text(css("main"), words)
+  }
+
+  tab.click("Board")
+  tab.click("Show the example")
+  expect tab.is_visible("Start my own board")
+}
+
+test "a saved board that can't be read is reported, and can be downloaded" {
+  tab = open_blank_tab()
+  tab.store(:local, "board", "half a board")
+  tab.visit("/")
+  tab.click("Download what was saved")
+  expect tab.downloads()[0].text() == "half a board"
+}
+
+test "when the board can't be stored, the page says so and keeps the sheet" {
+  tab = open_small_board("/orchards/new/weigh")
+  type_weights(tab, [("20", "5")])
+  tab.set_storage_full(true)
+  tab.click("Save sample")
+  expect tab.has_text(css(".notice"), "This browser couldn't save your changes")
+  expect tab.texts(css(".tray strong")) == ["25.0%"]
+  tab.set_storage_full(false)
+  tab.visit("/orchards/new/weigh")
+  expect tab.value("Fruit 1 dried") == "5"
+}
