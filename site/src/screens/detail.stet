@@ -9,6 +9,7 @@ import ../parts/trend_chart { TrendChart }
 import ./orchard_menu { OrchardMenu }
 import ./prospects { Prospects }
 import ./samples { Samples }
+import ./slip { SlipButton }
 
 view OrchardScreen(id: Text) at "/orchards/{id}" in Layout {
   if state.board.orchards.get(OrchardId(id)) is some(orchard) {
@@ -58,6 +59,7 @@ view Heading(orchard: Orchard) {
     <div class="row">
       if orchard.has_passed() and not orchard.is_picked() { <WeighLink orchard={orchard}/> }
       <NextStep orchard={orchard}/>
+      if orchard.stage() == :cleared { <SlipButton orchard={orchard}/> }
       <OrchardMenu orchard={orchard}/>
     </div>
   </header>

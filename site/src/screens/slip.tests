@@ -1,0 +1,29 @@
+import test_tabs { css, open_tab }
+import ../helpers { open_small_board }
+
+with test_tabs
+
+test "a slip has the clearance, and the weights behind it" {
+  tab = open_small_board("/orchards/clear")
+  tab.click("Picking slip")
+  expect tab.texts(css(".slip .facts dd"))
+    == ["Usual", "16.0 t", "24 February 2027", "25 February 2027"]
+  expect tab.texts(css(".slip .figure")) == ["25.0%", "24.0%", "3"]
+  expect tab.texts(css(".slip li"))[0] == "24.0% from 24.00 of 100.00 g"
+}
+
+test "there's no slip before a clearance, or after the picking" {
+  for id in ["new", "rising", "ready", "done"] {
+    expect not open_small_board("/orchards/{id}").is_visible("Picking slip")
+  }
+}
+
+test "an open slip goes when another tab withdraws its clearance" {
+  tab = open_small_board("/orchards/clear")
+  tab.click("Picking slip")
+  other = open_tab("/orchards/clear")
+  other.click("More")
+  other.click("Withdraw clearance")
+  tab.show()
+  expect tab.count(css(".slip")) == 0
+}
