@@ -20,28 +20,32 @@
 [data-stage="picked"] { --stage: #9a7450; }
 
 body, .shell { background: var(--page); }
-.shell > main.flow { max-width: 84rem; }
+.shell > main.flow { display: flex; flex-direction: column; gap: 1rem; max-width: 84rem; padding-top: 1.2rem; }
+.shell > main.flow > :not(dialog) { margin-block: 0; }
+@media (min-width: 60rem) { .shell > header { padding-inline: max(2.5rem, 50vw - 39.5rem); } }
 .brand { font-family: var(--font-heading); font-size: 1.2rem; }
 h1 { font-size: 2rem; overflow-wrap: anywhere; }
 
 /* A part of a screen, on a card of its own. */
 main .panel {
   display: flex;
+  margin: 0;
   flex-direction: column;
   gap: 0.9rem;
   min-width: 0;
   padding: clamp(0.9rem, 2.5vw, 1.4rem);
   border: 1px solid var(--border);
   border-radius: calc(var(--radius) * 1.4);
-  background: var(--card);
+  background: var(--panel, var(--card));
 }
 
-main .panel > * { margin-block: 0; }
+.panel :is(thead th, tr:not(:hover, :has([aria-current])) > td) { background: var(--card); }
+main .panel > :not(dialog) { margin-block: 0; }
 .panel > header { display: flex; flex-wrap: wrap; gap: 0.5rem 0.8rem; align-items: center; }
 .panel h2 { margin: 0; font-family: var(--font-heading); font-size: 1.3rem; }
 
 /* Fields that sit two to a line. */
-.pair { display: grid; grid-template-columns: repeat(2, minmax(0, 1fr)); gap: 0.9rem; align-items: start; }
+.pair { display: grid; grid-template-columns: repeat(2, minmax(0, 1fr)); gap: 0.9rem; align-items: end; }
 
 /* Panels of one size, as many to a line as fit. */
 .tiles { display: grid; grid-template-columns: repeat(auto-fill, minmax(min(100%, 20rem), 1fr)); gap: 1rem; }

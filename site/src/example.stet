@@ -26,19 +26,21 @@ const local = Buyer {
   limits: Limits { average: 21, weakest: 19, fruit: 8 },
 }
 
-table Farm | title: Str        | grower: Str      | place: Str | variety: Str | crop: Crop | buyer: Buyer {
-  tetu     | "Tetu Highlands"  | "Mercy Wairimu"  | "Nyeri"    | "Hass"       | 7.5        | europe
-  timau    | "Timau Road"      | "Peter Mwiti"    | "Meru"     | "Hass"       | 11         | gulf
-  nandi    | "Nandi Hills"     | "Faith Chebet"   | "Nandi"    | "Hass"       | 4          | europe
-  kandara  | "Kandara Ridge"   | "Grace Wanjiku"  | "Kandara"  | "Hass"       | 8.5        | europe
-  gatanga  | "Gatanga Valley"  | "Joseph Kamau"   | "Gatanga"  | "Hass"       | 12         | europe
-  kigumo   | "Kigumo Terraces" | "Esther Njeri"   | "Kigumo"   | "Hass"       | 6          | europe
-  embu     | "Runyenjes Farm"  | "David Njiru"    | "Embu"     | "Hass"       | 9.5        | gulf
-  kisii    | "Ogembo Growers"  | "Alice Moraa"    | "Kisii"    | "Fuerte"     | 5          | local
-  gatundu  | "Gatundu Upper"   | "Samuel Kariuki" | "Kiambu"   | "Hass"       | 14         | gulf
-  maragua  | "Maragua River"   | "Lucy Wambui"    | "Maragua"  | "Hass"       | 10         | europe
-  thika    | "Chania Bend"     | "John Mutua"     | "Thika"    | "Fuerte"     | 3.5        | local
-  makuyu   | "Makuyu Estate"   | "Ruth Nyambura"  | "Makuyu"   | "Hass"       | 15         | gulf
+table Farm   | title: Str          | grower: Str      | place: Str  | variety: Str | crop: Crop | buyer: Buyer {
+  tetu       | "Tetu Highlands"    | "Mercy Wairimu"  | "Nyeri"     | "Hass"       | 7.5        | europe
+  timau      | "Timau Road"        | "Peter Mwiti"    | "Meru"      | "Hass"       | 11         | gulf
+  nandi      | "Nandi Hills"       | "Faith Chebet"   | "Nandi"     | "Hass"       | 4          | europe
+  kandara    | "Kandara Ridge"     | "Grace Wanjiku"  | "Kandara"   | "Hass"       | 8.5        | europe
+  gatanga    | "Gatanga Valley"    | "Joseph Kamau"   | "Gatanga"   | "Hass"       | 12         | europe
+  kigumo     | "Kigumo Terraces"   | "Esther Njeri"   | "Kigumo"    | "Hass"       | 6          | europe
+  embu       | "Runyenjes Farm"    | "David Njiru"    | "Embu"      | "Hass"       | 9.5        | gulf
+  kisii      | "Ogembo Growers"    | "Alice Moraa"    | "Kisii"     | "Fuerte"     | 5          | local
+  gatundu    | "Gatundu Upper"     | "Samuel Kariuki" | "Kiambu"    | "Hass"       | 14         | gulf
+  mukurweini | "Mukurweini Slopes" | "Daniel Maina"   | "Nyeri"     | "Hass"       | 16         | europe
+  kerugoya   | "Kerugoya Co-op"    | "Jane Muthoni"   | "Kirinyaga" | "Hass"       | 13         | europe
+  maragua    | "Maragua River"     | "Lucy Wambui"    | "Maragua"   | "Hass"       | 10         | europe
+  thika      | "Chania Bend"       | "John Mutua"     | "Thika"     | "Fuerte"     | 3.5        | local
+  makuyu     | "Makuyu Estate"     | "Ruth Nyambura"  | "Makuyu"    | "Hass"       | 15         | gulf
 }
 
 // Each sample's age in days, and roughly its average.
@@ -51,6 +53,8 @@ fn history(farm: Farm) -> List<(Int, Percent)> {
     :embu => [(34, 19.9), (20, 21.3), (6, 22.3)]
     :kisii => [(4, 18.3)]
     :gatundu => [(37, 18.4), (23, 19.7), (9, 20.8)]
+    :mukurweini => [(30, 19.8), (16, 21.1), (2, 22.1)]
+    :kerugoya => [(26, 19.3), (12, 20.3)]
     :maragua => [(31, 21.3), (17, 22.6), (3, 24.2)]
     :thika => [(19, 20.3), (5, 21.9)]
     :makuyu => [(38, 22.1), (24, 23.4), (10, 24.9)]

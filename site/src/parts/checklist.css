@@ -6,3 +6,11 @@ dd { margin: 0; }
 .figure { font-size: 1.55rem; font-weight: 650; font-variant-numeric: tabular-nums; }
 .limit { display: flex; gap: 0.3rem; align-items: center; color: var(--weak-text); font-size: 0.82rem; }
 .met .limit { color: var(--primary-text); }
+
+@media (max-width: 28rem) {
+  .checklist { gap: 0.35rem; }
+  .checklist > div { padding: 0.5rem 0.4rem; }
+  .figure { font-size: 1.3rem; }
+  dt, .limit { font-size: 0.76rem; }
+  .limit :global(svg) { display: none; }
+}

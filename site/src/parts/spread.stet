@@ -27,7 +27,8 @@ pub view Spread(sample: Sample, limits: Limits) {
       </text>
     }
     for i, share in @shares key i {
-      <circle cx={x(share)} cy="12" r="4.5" data-ripeness={ripeness_of(share, limits)}/>
+      // Staggered, so that fruit with much the same share don't hide each other.
+      <circle cx={x(share)} cy={8 + i % 3 * 4} r="4" data-ripeness={ripeness_of(share, limits)}/>
     }
   </svg>
 }

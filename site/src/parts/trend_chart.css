@@ -1,5 +1,5 @@
-.trend { margin: 0; padding: 1.2rem 2.8rem 0 2.3rem; }
-svg { display: block; width: 100%; height: 17rem; overflow: visible; }
+.trend { display: flex; flex: 1; flex-direction: column; margin: 0; padding: 1.2rem 2.8rem 0 2.3rem; }
+svg { display: block; width: 100%; height: 17rem; flex: 1 0 auto; overflow: visible; }
 text { fill: var(--muted-foreground); font-size: 12px; }
 .percent { text-anchor: end; }
 .day { text-anchor: middle; }

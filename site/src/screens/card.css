@@ -1,5 +1,5 @@
 .orchard { display: grid; flex: 1; gap: 0.6rem; min-width: 0; }
-.orchard > * { margin: 0; }
+.orchard > :global(*) { margin: 0; }
 header { display: grid; grid-template-columns: 1fr auto; gap: 0.1rem 0.5rem; align-items: baseline; }
 header p { margin: 0; font-size: 0.85rem; overflow-wrap: anywhere; }
 h3 { grid-column: 1 / -1; margin: 0 1.6rem 0 0; font-size: 1.05rem; overflow-wrap: anywhere; }

@@ -4,6 +4,5 @@
 .stepper .reached::before { background: var(--stage); }
 .stepper [aria-current] { color: var(--foreground); font-weight: 650; }
 
-.overview { display: flex; flex-wrap: wrap; gap: 1rem; }
-.overview > :global(:first-child) { flex: 1 1 17rem; }
-.overview > :global(:nth-child(2)) { flex: 3 1 28rem; }
+.evidence { display: grid; grid-template-columns: repeat(auto-fit, minmax(min(100%, 30rem), 1fr)); gap: 1rem; }
+.evidence > :global(.history) { grid-column: 1 / -1; }

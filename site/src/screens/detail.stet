@@ -16,16 +16,16 @@ view OrchardScreen(id: Text) at "/orchards/{id}" in Layout {
     <title>{orchard.details.name}</title>
     <Heading orchard={orchard}/>
     <Progress stage={orchard.stage()}/>
-    <div class="overview" data-stage={orchard.stage()}>
-      <Prospects orchard={orchard}/>
-      if not orchard.samples.is_empty() {
+    <Prospects orchard={orchard}/>
+    if not orchard.samples.is_empty() {
+      <div class="evidence">
         <section class="panel">
           <h2>"Dry matter"</h2>
           <TrendChart orchard={orchard}/>
         </section>
-      }
-    </div>
-    <Samples orchard={orchard}/>
+        <Samples orchard={orchard}/>
+      </div>
+    }
   } else {
     <NoSuchOrchard/>
   }

@@ -7,7 +7,7 @@ import ../parts/supply_chart { SupplyChart, monday_of }
 import ../rules/orchard { Orchard, Tonnes }
 import ../rules/supply { Certainty, certainty_of, supply_from, tonnes_in }
 import ../state
-import ../wording { day_text, standing_text, tonnes_text }
+import ../wording { short_day_text, standing_text, tonnes_text }
 
 view SupplyScreen(edit buyer: Text = "") at "/supply" in Layout {
   live orchards = state.orchards.filter(orchard => @buyer == "" or Str(orchard.buyer.id) == @buyer)
@@ -66,11 +66,11 @@ fn tonnes_that_are(certainty: Certainty, orchards: [Orchard]) -> Tonnes {
 view WeekTable(weeks: [List<Orchard>]) {
   live rows = List.filled_by(weeks.size, index => week_row(index, weeks[index]))
   live columns = [
-    data_table.column("monday", "Week from"),
-    data_table.column("cleared", "Cleared", numeric: true),
-    data_table.column("passed", "Passed", numeric: true),
-    data_table.column("forecast", "Forecast", numeric: true),
-    data_table.column("total", "Total", numeric: true),
+    data_table.column("monday", "Week", sortable: false),
+    data_table.column("cleared", "Cleared", sortable: false, numeric: true),
+    data_table.column("passed", "Passed", sortable: false, numeric: true),
+    data_table.column("forecast", "Forecast", sortable: false, numeric: true),
+    data_table.column("total", "Total", sortable: false, numeric: true),
   ]
   live table = data_table.table(@rows, row => "{row.monday}", @columns)
 
@@ -79,7 +79,7 @@ view WeekTable(weeks: [List<Orchard>]) {
     <data_table.Table table={@table} label="Tonnes by week" cards={false}>
       view cell(row, field) {
         match field {
-          "monday" => "{day_text(row.monday, state.today)}"
+          "monday" => "{short_day_text(row.monday)}"
           "cleared" => <Amount tonnes={row.cleared}/>
           "passed" => <Amount tonnes={row.passed}/>
           "forecast" => <Amount tonnes={row.forecast}/>

@@ -10,9 +10,9 @@ fn week(tab: BrowserTab, number: Int) -> Text {
 
 test "each week keeps cleared fruit apart from forecasts, and leaves out what's been picked" {
   tab = open_small_board("/supply")
-  expect week(tab, 1) == "Mon 1 Mar | 16.0 | 4.0 | – | 20.0"
-  expect week(tab, 2) == "Mon 8 Mar | – | – | 10.0 | 10.0"
-  expect week(tab, 8) == "Mon 19 Apr | – | – | – | –"
+  expect week(tab, 1) == "1 Mar | 16.0 | 4.0 | – | 20.0"
+  expect week(tab, 2) == "8 Mar | – | – | 10.0 | 10.0"
+  expect week(tab, 8) == "19 Apr | – | – | – | –"
   expect tab.texts(css(".unknown h2")) == ["No forecast: 1.0 t"]
 }
 
@@ -30,7 +30,7 @@ test "the supply can be shown for one buyer" {
   tab = open_small_board("/supply")
   tab.type("Buyer", "Strict")
   expect tab.texts(css(".weeks .total")) == ["8.0 t"]
-  expect week(tab, 2) == "Mon 8 Mar | – | – | 8.0 | 8.0"
+  expect week(tab, 2) == "8 Mar | – | – | 8.0 | 8.0"
   expect tab.count(css(".unknown")) == 0
 }
 

@@ -1,5 +1,13 @@
-.prospects { background: color-mix(in oklab, var(--stage) 13%, var(--card)); }
-.prospects p { line-height: 1.55; }
-.prospects > .visit { display: grid; justify-items: start; gap: 0.3rem; margin-top: auto; }
-.visit strong { font-size: 1.15rem; }
-.visit p { margin: 0 0 0.3rem; }
+section.panel.prospects {
+  --panel: color-mix(in oklab, var(--stage) 20%, var(--card));
+  flex-flow: row wrap;
+  gap: 1rem 3rem;
+  align-items: center;
+  border-color: transparent;
+}
+
+.prospects p { margin: 0.3rem 0 0; max-width: 40rem; line-height: 1.5; }
+.standing { flex: 1 1 24rem; }
+.visit { display: flex; flex-wrap: wrap; gap: 0.6rem 1.2rem; align-items: center; }
+.visit strong { font-size: 1.1rem; }
+.visit > :global(button) { background: var(--card); }

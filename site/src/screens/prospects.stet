@@ -6,9 +6,11 @@ import ../state
 import ../wording { day_text, limits_text, standing_text, visit_text }
 
 pub view Prospects(orchard: Orchard) {
-  <section class="panel prospects">
-    <h2>{standing_text(orchard, state.today)}</h2>
-    <p>{explanation(orchard)}</p>
+  <section class="panel prospects" data-stage={orchard.stage()}>
+    <div class="standing">
+      <h2>{standing_text(orchard, state.today)}</h2>
+      <p>{explanation(orchard)}</p>
+    </div>
     if not orchard.has_passed() { <NextVisit orchard={orchard}/> }
   </section>
 }
@@ -16,8 +18,10 @@ pub view Prospects(orchard: Orchard) {
 view NextVisit(orchard: Orchard) {
   <div class="visit">
     if next_visit(orchard) is some(visit) {
-      <strong class.warning={visit.day <= state.today}>{visit_text(visit, state.today)}</strong>
-      <p class="muted">{reason_for(orchard, visit)}</p>
+      <div>
+        <strong class.warning={visit.day <= state.today}>{visit_text(visit, state.today)}</strong>
+        <p>{reason_for(orchard, visit)}</p>
+      </div>
     }
     <BookingButton orchard={orchard}/>
   </div>
@@ -26,7 +30,7 @@ view NextVisit(orchard: Orchard) {
 fn reason_for(orchard: Orchard, visit: Visit) -> Str {
   if visit.is_booked { return "You booked this visit." }
   match outlook_for(orchard) {
-    :ripening(day) if day == visit.day => "Testing sooner is likely to waste fruit."
+    :ripening(day) if day == visit.day => "That's the first day that it's likely to pass."
     :ripening(day) if day < visit.day => "The fruit needs a few days to change."
     :needs_more_fruit => "Take a full sample this time."
     else => "This visit is to check the trend."

@@ -1,10 +1,9 @@
 .tray {
-  --avocado-size: 3rem;
+  --avocado-size: 2.6rem;
   display: grid;
-  grid-template-columns: repeat(auto-fill, minmax(6.2rem, 1fr));
+  grid-template-columns: repeat(auto-fill, minmax(5.8rem, 1fr));
   gap: 1rem 0.4rem;
-  margin: 0.4rem 0 0;
-  padding: 0;
+  padding: 0.4rem 0 0;
 }
 
 .tray li { display: grid; justify-items: center; margin: 0; }

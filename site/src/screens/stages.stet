@@ -42,7 +42,7 @@ view StagesScreen() at "/" in Layout {
         <input
           type="search"
           aria-label="Search"
-          placeholder="Orchard, grower or place"
+          placeholder="Search orchards"
           value={edit @search}
         />
         <button on.click={@is_adding = true}><Icon name={icons.plus}/>"Add an orchard"</button>
