@@ -59,5 +59,5 @@ fn explanation(orchard: Orchard) -> Text {
 fn pace(orchard: Orchard) -> Text {
   trend = trend_for(orchard)
   if trend.is_measured { return "Dry matter is rising by {trend.rate} points a week." }
-  "Until it has two full samples a week apart, a rise of {trend.rate} points a week is assumed."
+  "Until it has two recent, full samples a week apart, a rise of {trend.rate} points a week is assumed."
 }

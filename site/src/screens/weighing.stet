@@ -15,13 +15,18 @@ import ./sheet_form { SheetForm }
 view WeighingScreen(id: Text) at "/orchards/{id}/weigh" in Layout {
   match state.board.orchards.get(OrchardId(id)) {
     none => <NoSuchOrchard/>
-    some(orchard) => <NewSample orchard={orchard}/>
+    some(orchard) => <NewSample key={orchard.id} orchard={orchard}/>
   }
 }
 
 view NewSample(orchard: Orchard) {
   live sheet =
     drafts.sheet_for(orchard.id) else blank_sheet(state.today, orchard.buyer.limits.fruit)
+
+  // A sheet that was left with no weights would bring back an old day for new fruit.
+  task forget_blank_sheet {
+    if drafts.sheet_for(orchard.id)?.is_blank() == true { drafts.discard(orchard.id) }
+  }
 
   fn finish() {
     // If the board couldn't be stored, the sheet is the only copy that a reload would leave.

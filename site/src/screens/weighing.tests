@@ -158,6 +158,26 @@ test "a day can be typed a digit at a time, though it's no date in between" {
   expect tab.bounding_box("Day the fruit was taken").width > 0.0
   tab.focus("Day the fruit was taken")
   for digit in ["0", "2", "0", "9"] { tab.press(digit) }
+  tab.type("Fruit 1 fresh", "20")
   tab.reload()
   expect tab.value("Day the fruit was taken") == "2027-02-09"
+}
+
+test "a sheet that was left blank doesn't date a later sample" {
+  tab = open_small_board("/orchards/new/weigh")
+  tab.type("Fruit 1 fresh", "2")
+  tab.type("Fruit 1 fresh", "")
+  tab.close()
+  wait(24h * 7)
+  expect open_tab("/orchards/new/weigh").value("Day the fruit was taken") == "2027-03-08"
+}
+
+test "two tabs share a sheet, so it can't be saved twice" {
+  tab = open_small_board("/orchards/new/weigh")
+  other = open_tab("/orchards/new/weigh")
+  type_weights(other, mature)
+  tab.click("Save sample")
+  other.click("Save sample")
+  expect other.is_visible("Enter the weights of at least one fruit.")
+  expect tab.count(css(".tray li")) == 3
 }
