@@ -1,6 +1,7 @@
 // Every dried fruit as a row of a spreadsheet.
 import csv
 import ./orchard { Orchard }
+import ./sample { Sample }
 
 pub fn samples_csv(orchards: [Orchard]) -> Text {
   var out = csv.Writer.for_people(',')
@@ -8,21 +9,24 @@ pub fn samples_csv(orchards: [Orchard]) -> Text {
     "Orchard", "Grower", "Buyer", "Stage", "Sampled", "Fruit", "Fresh g", "Dried g", "Dry matter %",
   ])
   for orchard in orchards {
-    about: List<Text> = [
+    for sample in orchard.samples { write_sample(edit out, orchard, sample) }
+  }
+
+  out.take_text()
+}
+
+fn write_sample(edit out: csv.Writer, orchard: Orchard, sample: Sample) {
+  for i, fruit in sample.fruits {
+    out.write_row([
       orchard.details.name,
       orchard.details.grower,
       orchard.buyer.name,
       orchard.stage().label,
-    ]
-    for sample in orchard.samples {
-      for i, fruit in sample.fruits {
-        out.write_row(
-          about
-            + ["{sample.day}", "{i + 1}", "{fruit.fresh}", "{fruit.dried}", "{fruit.dry_matter()}"]
-        )
-      }
-    }
+      "{sample.day}",
+      "{i + 1}",
+      "{fruit.fresh}",
+      "{fruit.dried}",
+      "{fruit.dry_matter()}",
+    ])
   }
-
-  out.take_text()
 }
