@@ -16,6 +16,12 @@ pub type Board {
       and @buyers.get(orchard.buyer.id) is some(buyer)
       and (orchard.is_picked() or orchard.buyer == buyer)
   }
+  // Looser limits, for one, clear nothing by themselves.
+  claim every method except [apply] {
+    every id: OrchardId {
+      if @is_cleared(id) { old @is_cleared(id) }
+    }
+  }
 
 pub Board is Json
 
@@ -39,6 +45,11 @@ pub fn Board.apply(edit self, id: OrchardId, change: Change, today: Day) {
   }
 
   claim if fails { identical(self, old self) }
+  claim if succeeds and change is :save_sample(sample, _) {
+    @orchards.get(id) is some(orchard) and orchard.samples.has(sample)
+  }
+
+  claim if change is not :clear and @is_cleared(id) { old @is_cleared(id) }
 
   var orchard = copy (@orchards.get(id) else fail Refusal.orchard_gone)
   match change {
@@ -57,6 +68,8 @@ pub fn Board.apply(edit self, id: OrchardId, change: Change, today: Day) {
 
   @orchards[id] = orchard
 }
+
+fn Board.is_cleared(self, id: OrchardId) -> Bool { @orchards.get(id)?.is_cleared() == true }
 
 fn Board.buyer(self, id: BuyerId) -> Buyer { @buyers.get(id) else fail Refusal.buyer_gone }
 
@@ -88,7 +101,7 @@ pub fn Board.remove_buyer(edit self, id: BuyerId) {
 // The names of the orchards that a change has sent back from being cleared.
 pub fn withdrawn_clearances(before: Board, after: Board) -> List<Text> {
   after.orchards.values()
-    .filter(now => not now.is_cleared() and before.orchards.get(now.id)?.is_cleared() == true)
+    .filter(now => not now.is_cleared() and before.is_cleared(now.id))
     .map(now => now.details.name)
 }
 
