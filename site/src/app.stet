@@ -2,6 +2,7 @@
 import calls { CallError }
 import icons { Icon }
 import router
+import site
 import widgets/dialog
 import widgets/toasts
 import widgets/tooltips
@@ -16,6 +17,9 @@ import ./screens/stages
 import ./screens/weighing
 import ./state
 import ./wording { day_text }
+
+// There's often no signal in an orchard, so the page keeps a copy of itself.
+const config = site.Config { offline: site.Offline { files: ["avocado.svg"] } }
 
 pub view Layout(children: view()) {
   live section = router.segments().first() else ""
