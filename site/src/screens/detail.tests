@@ -63,6 +63,8 @@ test "the chart draws the samples, the limits and the forecast to one scale" {
   expect ends_of(tab, ".limit.weakest line") == ["0", "50%", "100%", "50%"]
   expect ends_of(tab, ".today") == ["55.3%", "0", "55.3%", "100%"]
   expect tab.count(css(".trend .fruit")) == 6
+  expect tab.count(css(".trend .fruit[cx='47.4%'][cy='26.7%']")) == 1
+  expect tab.texts(css(".trend .reading")) == ["20.0", "21.4"]
   expect tab.texts(css(".trend .day")) == ["15 Feb", "1 Mar", "15 Mar", "Today"]
 }
 

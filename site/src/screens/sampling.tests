@@ -1,5 +1,5 @@
-import test_tabs { BrowserTab, css }
-import ../helpers { open_small_board }
+import test_tabs { BrowserTab, css, wait }
+import ../helpers { open_small_board, type_weights }
 
 with test_tabs
 
@@ -25,6 +25,7 @@ test "a booking goes on the calendar's last day, or further ahead" {
   book(tab, "Book a day: New", "2027-04-04")
   book(tab, "Change day: Patchy", "2027-04-05")
   expect calls_on(tab, "2027-04-04") == ["New"]
+  expect tab.texts(css(".calendar .booked")) == ["New"]
   expect tab.texts(css(".later h3")) == ["Patchy"]
   expect tab.is_visible("No samples are due today.")
   expect tab.count(css(".unbooked")) == 0
@@ -42,4 +43,20 @@ test "a booking can be for today but not the past, and removing it restores the 
   tab.click("Change day: Rising")
   tab.click("Remove booking")
   expect calls_on(tab, "2027-03-14") == ["Rising"]
+}
+
+test "the calendar starts on Monday in the middle of the week too" {
+  tab = open_small_board("/sampling")
+  wait(48h)
+  tab.reload()
+  expect tab.texts(css(".calendar .past .wide-only")) == ["1 Mar", "2 Mar"]
+  expect tab.attribute(css(".calendar [aria-current]"), "data-day") == "2027-03-03"
+}
+
+test "an orchard that was sampled today can't be booked again until tomorrow" {
+  tab = open_small_board("/orchards/new/weigh")
+  type_weights(tab, [("20", "4")])
+  tab.click("Save sample")
+  book(tab, "Change day: New", "2027-03-01")
+  expect tab.is_visible("Choose Tue 2 Mar or later.")
 }

@@ -1,5 +1,6 @@
-import test_tabs { css, open_tab, wait }
-import ../helpers { columns, on_card, open_small_board }
+import test_tabs { css, open_blank_tab, open_tab, wait }
+import ../helpers { columns, on_card, open_board, open_small_board, small_board }
+import ../rules/helpers as values { march }
 
 with test_tabs
 
@@ -60,4 +61,20 @@ test "a search narrows the columns to the orchards that have every word" {
   tab.type("Search", "kandara STRICT")
   expect columns(tab) == ["", "Patchy", "", ""]
   expect tab.count(css(".nothing", text: "None here matches.")) == 3
+}
+
+test "the summary counts a sample that's due today, and stops at the fourth Sunday" {
+  var board = small_board()
+  board.apply("new", :book(march(1)), march(1))
+  board.apply("rising", :book(march(28)), march(1))
+  board.apply("patchy", :book(march(29)), march(1))
+  expect open_board(board).texts(css(".summary dd"))[2..] == ["1 sample", "2.0 t"]
+}
+
+test "today is the day in Kenya, while it's still yesterday in UTC" {
+  tab = open_blank_tab()
+  wait(13h)
+  tab.set_time_zone("Africa/Nairobi")
+  tab.visit("/")
+  expect tab.texts(css(".shell > header .muted")) == ["Tue 2 Mar"]
 }

@@ -181,3 +181,11 @@ test "two tabs share a sheet, so it can't be saved twice" {
   expect other.is_visible("Enter the weights of at least one fruit.")
   expect tab.count(css(".tray li")) == 3
 }
+
+test "a fruit that's exactly on a limit is drawn as meeting it" {
+  tab = open_small_board("/orchards/new/weigh")
+  type_weights(tab, [("100", "20.99"), ("100", "21"), ("100", "23")])
+  for i, ripeness in ["weak", "fair", "mature"] {
+    expect tab.attribute(css(".sheet li:nth-child({i + 1}) .avocado"), "data-ripeness") == ripeness
+  }
+}
