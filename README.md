@@ -72,6 +72,7 @@ These hold for every input to the code in site/src/rules, whenever a call return
   that's read from storage or a backup, too.
 - No change to a board clears an orchard but clearing it. That's never refused for an unpicked
   orchard whose latest sample passes and isn't in the future. Only a cleared orchard can be picked.
+  Undo and Restore put back a whole earlier board, with the clearances that it had.
 - An orchard's samples are in order, one to a day. Saving one keeps its fruit and the other days'
   samples as they are, and changes no other orchard.
 - A pair of weights makes a fruit just when the dried one isn't above the fresh one. A fruit's share

@@ -50,6 +50,14 @@ pub fn Board.apply(edit self, id: OrchardId, change: Change, today: Day) {
   }
 
   claim if change is not :clear and @is_cleared(id) { old @is_cleared(id) }
+  claim if change is :clear
+      and (old @orchards).get(id) is some(orchard)
+      and not orchard.is_picked()
+      and orchard.samples.last() is some(latest)
+      and is_mature(latest, orchard.buyer.limits)
+      and latest.day <= today {
+    succeeds and @is_cleared(id)
+  }
 
   var orchard = copy (@orchards.get(id) else fail Refusal.orchard_gone)
   match change {
