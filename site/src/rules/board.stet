@@ -1,7 +1,7 @@
 // All of a packhouse's orchards and buyers.
 import json { Json }
 import ./buyer { Buyer, BuyerId }
-import ./orchard { Details, Orchard, OrchardId }
+import ./orchard { Details, Orchard, OrchardId, is_same_record }
 import ./refusal { Refusal }
 import ./sample { Day, Sample, is_mature }
 
@@ -22,6 +22,19 @@ pub type Board {
       if @is_cleared(id) { old @is_cleared(id) }
     }
   }
+  // A change that isn't about an orchard never loses it, or touches its samples or its picking.
+  claim every method except [apply, remove_orchard] {
+    every id, before in old @orchards {
+      @orchards.get(id) is some(after)
+        and after.samples == before.samples
+        and after.details == before.details
+        and after.buyer.id == before.buyer.id
+        and after.booked_for == before.booked_for
+        and after.picked_on == before.picked_on
+        and (not before.is_picked() or after == before)
+    }
+  }
+  claim every method except [save_buyer, remove_buyer] { identical(@buyers, old @buyers) }
 
 pub Board is Json
 
@@ -47,6 +60,14 @@ pub fn Board.apply(edit self, id: OrchardId, change: Change, today: Day) {
   claim if fails { identical(self, old self) }
   claim if succeeds and change is :save_sample(sample, _) {
     @orchards.get(id) is some(orchard) and orchard.samples.has(sample)
+  }
+
+  claim if succeeds {
+    (old @orchards).get(id) is some(before)
+      and @orchards.get(id) is some(after)
+      and samples_follow(change, before, after)
+      and details_follow(change, before, after)
+      and picking_follows(change, before, after, today)
   }
 
   claim if change is not :clear and @is_cleared(id) { old @is_cleared(id) }
@@ -77,23 +98,70 @@ pub fn Board.apply(edit self, id: OrchardId, change: Change, today: Day) {
   @orchards[id] = orchard
 }
 
+// A change does what it says to the samples, and most say nothing about them.
+spec fn samples_follow(change: Change, before: Orchard, after: Orchard) -> Bool {
+  match change {
+    :save_sample(sample, replaces) =>
+      is_permutation(after.samples, before.samples.filter(kept => kept.day != replaces) + [sample])
+    :remove_sample(day) => after.samples == before.samples.filter(kept => kept.day != day)
+    else => after.samples == before.samples
+  }
+}
+
+spec fn details_follow(change: Change, before: Orchard, after: Orchard) -> Bool {
+  match change {
+    :describe(details, buyer_id) =>
+      after.details == details and (before.is_picked() or after.buyer.id == buyer_id)
+    else => after.details == before.details and after.buyer.id == before.buyer.id
+  }
+}
+
+spec fn picking_follows(change: Change, before: Orchard, after: Orchard, today: Day) -> Bool {
+  match change {
+    :pick => before.stage() == :cleared and after.picked_on == today
+    :unpick => not after.is_picked()
+    else => if before.is_picked() { is_same_record(before, after) } else { not after.is_picked() }
+  }
+}
+
 fn Board.is_cleared(self, id: OrchardId) -> Bool { @orchards.get(id)?.is_cleared() == true }
 
 fn Board.buyer(self, id: BuyerId) -> Buyer { @buyers.get(id) else fail Refusal.buyer_gone }
 
 // Adding the same id twice adds it once.
 pub fn Board.add_orchard(edit self, id: OrchardId, details: Details, buyer_id: BuyerId) {
+  claim succeeds == ((old @orchards).has(id) or @buyers.has(buyer_id))
+  claim every other: OrchardId {
+    other == id or @orchards.get(other) == (old @orchards).get(other)
+  }
+
+  // A new orchard has no fruit, even if it's a picked one's next crop.
+  claim if succeeds and not (old @orchards).has(id) {
+    @orchards.get(id) is some(added)
+      and added.samples.is_empty()
+      and added.details == details
+      and added.buyer.id == buyer_id
+  }
+
   if @orchards.has(id) { return }
   @orchards[id] = Orchard(id, details, @buyer(buyer_id))
 }
 
 pub fn Board.remove_orchard(edit self, id: OrchardId) {
+  claim not @orchards.has(id)
+  claim every other: OrchardId {
+    other == id or @orchards.get(other) == (old @orchards).get(other)
+  }
+
   @orchards.retain((other, _) => other != id)
 }
 
 // Adds a buyer, or changes one. Clearances that fall short of the new limits are withdrawn.
 pub fn Board.save_buyer(edit self, buyer: Buyer) {
   claim @buyers.get(buyer.id) == buyer
+  claim every other: BuyerId {
+    other == buyer.id or @buyers.get(other) == (old @buyers).get(other)
+  }
 
   @buyers[buyer.id] = buyer
   for _, edit orchard in @orchards {
@@ -102,6 +170,12 @@ pub fn Board.save_buyer(edit self, buyer: Buyer) {
 }
 
 pub fn Board.remove_buyer(edit self, id: BuyerId) {
+  claim fails == any _, orchard in old @orchards { orchard.buyer.id == id }
+  claim if succeeds { not @buyers.has(id) }
+  claim every other: BuyerId {
+    other == id or @buyers.get(other) == (old @buyers).get(other)
+  }
+
   if @orchards.any((_, orchard) => orchard.buyer.id == id) { fail Refusal.buyer_in_use }
   @buyers.retain((other, _) => other != id)
 }

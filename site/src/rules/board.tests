@@ -50,6 +50,32 @@ test "a buyer can go only once their orchards have" {
   ) fails :buyer_gone
 }
 
+test "editing an orchard, and taking back its picking, keep every one of its samples" {
+  var board = two_orchards()
+  samples = [sample_on(1, [19, 20, 21]), sample_on(8, [20, 21, 22]), sample_on(15, [23, 24, 25])]
+  for sample in samples { board.apply("ridge", :save_sample(sample, none), march(15)) }
+  fuerte = Details { ..details_of("Ridge"), variety: "Fuerte" }
+  changes: List<Change> = [
+    :describe(fuerte, other_buyer.id),
+    :book(march(20)),
+    :clear,
+    :pick,
+    :unpick,
+    :withdraw_clearance,
+  ]
+  for change in changes {
+    board.apply("ridge", change, march(15))
+    expect board.orchards.get("ridge")?.samples == samples
+  }
+}
+
+test "adding an orchard a second time doesn't start it afresh" {
+  var board = two_orchards()
+  board.apply("ridge", :save_sample(sample_on(1, [23, 24, 25]), none), march(1))
+  board.add_orchard("ridge", details_of("Ridge"), usual_buyer.id)
+  expect stages(board) == ["sampled", "growing"]
+}
+
 // Few days and shares near the limits, so that steps often meet.
 type FewDays = Int where 1 <= it <= 3
 type NearLimit = Percent where 20 <= it <= 27

@@ -45,6 +45,20 @@ pub type Orchard {
   claim every method except [clear] {
     if @is_cleared() { old @is_cleared() }
   }
+  // A change that isn't about samples leaves them alone.
+  claim every method except [save_sample, remove_sample] { @samples == old @samples }
+  // A picked orchard is a record of what was picked, and under which limits.
+  claim every method except [unpick] {
+    if old @is_picked() { is_same_record(old self, self) }
+  }
+
+// Only the details and the booking may differ.
+pub spec fn is_same_record(before: Orchard, after: Orchard) -> Bool {
+  after.samples == before.samples
+    and after.buyer == before.buyer
+    and after.cleared_on == before.cleared_on
+    and after.picked_on == before.picked_on
+}
 
 pub fn Orchard.new(id: OrchardId, details: Details, buyer: Buyer) -> Orchard {
   Orchard { id, details, buyer }
