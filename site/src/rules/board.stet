@@ -1,7 +1,7 @@
 // All of a packhouse's orchards and buyers.
 import json { Json }
 import ./buyer { Buyer, BuyerId }
-import ./orchard { Details, Orchard, OrchardId, is_same_record }
+import ./orchard { Details, Orchard, OrchardId, is_ready, is_same_record }
 import ./refusal { Refusal }
 import ./sample { Day, Sample, is_mature }
 
@@ -22,7 +22,8 @@ pub type Board {
       if @is_cleared(id) { old @is_cleared(id) }
     }
   }
-  // A change that isn't about an orchard never loses it, or touches its samples or its picking.
+  // A change that isn't about an orchard never loses it. At most, it withdraws a clearance that no
+  // longer meets the limits.
   claim every method except [apply, remove_orchard] {
     every id, before in old @orchards {
       @orchards.get(id) is some(after)
@@ -31,6 +32,7 @@ pub type Board {
         and after.buyer.id == before.buyer.id
         and after.booked_for == before.booked_for
         and after.picked_on == before.picked_on
+        and after.cleared_on == if is_ready(after) { before.cleared_on } else { none }
         and (not before.is_picked() or after == before)
     }
   }
@@ -66,6 +68,7 @@ pub fn Board.apply(edit self, id: OrchardId, change: Change, today: Day) {
     (old @orchards).get(id) is some(before)
       and @orchards.get(id) is some(after)
       and samples_follow(change, before, after)
+      and clearance_follows(change, before, after, today)
       and details_follow(change, before, after)
       and picking_follows(change, before, after, today)
   }
@@ -105,6 +108,21 @@ spec fn samples_follow(change: Change, before: Orchard, after: Orchard) -> Bool 
       is_permutation(after.samples, before.samples.filter(kept => kept.day != replaces) + [sample])
     :remove_sample(day) => after.samples == before.samples.filter(kept => kept.day != day)
     else => after.samples == before.samples
+  }
+}
+
+// Unless the officer says otherwise, a clearance stays just when the latest sample still passes. Its
+// day changes only so as not to be before that sample's.
+spec fn clearance_follows(change: Change, before: Orchard, after: Orchard, today: Day) -> Bool {
+  match (change, before.cleared_on) {
+    (:withdraw_clearance, _) => not after.is_cleared()
+    (:clear, none) => after.cleared_on == today
+    (_, none) => not after.is_cleared()
+    (_, some(day)) => if is_ready(after) and after.samples.last() is some(latest) {
+      after.cleared_on == max(day, latest.day)
+    } else {
+      not after.is_cleared()
+    }
   }
 }
 
@@ -182,6 +200,17 @@ pub fn Board.remove_buyer(edit self, id: BuyerId) {
 
 // The names of the orchards that a change has sent back from being cleared.
 pub fn withdrawn_clearances(before: Board, after: Board) -> List<Text> {
+  // The officer hears of every one, and of no other.
+  claim every id, now in after.orchards {
+    if before.is_cleared(id) and not now.is_cleared() { result.has(now.details.name) }
+  }
+
+  claim every name in result {
+    any id, now in after.orchards {
+      now.details.name == name and before.is_cleared(id) and not now.is_cleared()
+    }
+  }
+
   after.orchards.values()
     .filter(now => not now.is_cleared() and before.is_cleared(now.id))
     .map(now => now.details.name)

@@ -45,12 +45,20 @@ pub type Orchard {
   claim every method except [clear] {
     if @is_cleared() { old @is_cleared() }
   }
+  // Nor is a clearance lost by accident. It stays for as long as the latest sample passes.
+  claim every method except [withdraw_clearance] {
+    if old @is_cleared() and is_ready(self) { @is_cleared() }
+  }
   // A change that isn't about samples leaves them alone.
   claim every method except [save_sample, remove_sample] { @samples == old @samples }
   // A picked orchard is a record of what was picked, and under which limits.
   claim every method except [unpick] {
     if old @is_picked() { is_same_record(old self, self) }
   }
+
+pub spec fn is_ready(orchard: Orchard) -> Bool {
+  orchard.samples.last() is some(latest) and is_mature(latest, orchard.buyer.limits)
+}
 
 // Only the details and the booking may differ.
 pub spec fn is_same_record(before: Orchard, after: Orchard) -> Bool {
@@ -85,6 +93,8 @@ pub fn Orchard.stage(self) -> Stage {
 }
 
 pub fn Orchard.has_passed(self) -> Bool {
+  claim result == is_ready(self)
+
   @samples.last() is some(latest) and latest.passes(@buyer.limits)
 }
 

@@ -60,6 +60,20 @@ test "correcting or removing the passing sample withdraws the clearance" {
   expect removed.stage() == :sampled
 }
 
+test "a clearance stays when an older sample is removed or corrected" {
+  var removed = cleared_orchard(), corrected = cleared_orchard()
+  removed.remove_sample(march(1))
+  corrected.save_sample(sample_on(2, [15, 15, 15]), march(1), march(20))
+  expect removed.cleared_on == march(9) and corrected.cleared_on == march(9)
+}
+
+test "a clearance stays when its sample is removed, if the one before passes too" {
+  var orchard = orchard_with([sample_on(1, [23, 24, 25]), sample_on(8, [24, 25, 26])])
+  orchard.clear(march(9))
+  orchard.remove_sample(march(8))
+  expect orchard.cleared_on == march(9)
+}
+
 test "stricter limits leave a picked orchard alone, until the picking is taken back" {
   var orchard = cleared_orchard()
   orchard.pick(march(10))

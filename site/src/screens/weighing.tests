@@ -1,5 +1,6 @@
 import test_tabs { BrowserTab, css, open_tab, role, wait }
-import ../helpers { columns, on_card, open_small_board, type_weights }
+import ../helpers { columns, on_card, open_board, open_small_board, small_board, type_weights }
+import ../rules/helpers as values { march, sample_on }
 
 with test_tabs
 
@@ -109,6 +110,17 @@ test "removing an orchard's only sample takes it back to growing, until that's u
   expect tab.texts(css(".stepper [aria-current]")) == ["Growing"]
   tab.click("Undo")
   expect tab.texts(css(".stepper [aria-current]")) == ["Cleared"]
+}
+
+test "Remove takes the sample that's shown, and an earlier one's going leaves the clearance" {
+  var board = small_board()
+  board.apply("clear", :save_sample(sample_on(-11, [20, 21, 22]), none), march(1))
+  tab = open_board(board, "/orchards/clear")
+  tab.click("Wed 17 Feb")
+  tab.click("Remove")
+  expect tab.is_visible("The sample is removed.")
+  expect tab.texts(css(".history td")) == ["Wed 24 Feb", "3", "25.0%", "24.0%", "Meets the limits"]
+  expect tab.texts(css(".prospects h2")) == ["Cleared Thu 25 Feb"]
 }
 
 test "a picked orchard takes no more samples" {
