@@ -83,6 +83,10 @@ pub fn Board.apply(edit self, id: OrchardId, change: Change, today: Day) {
     succeeds and @is_cleared(id)
   }
 
+  claim if change is :pick and (old @orchards).get(id) is some(orchard) {
+    succeeds == (not orchard.is_picked() and orchard.cleared_on is some(day) and day <= today)
+  }
+
   var orchard = copy (@orchards.get(id) else fail Refusal.orchard_gone)
   match change {
     :describe(details, buyer_id) => {

@@ -175,10 +175,11 @@ pub fn Orchard.withdraw_clearance(edit self) {
 }
 
 pub fn Orchard.pick(edit self, today: Day) {
-  claim succeeds == (old @stage() == :cleared)
+  claim succeeds == (old @stage() == :cleared and old @cleared_on is some(day) and day <= today)
 
   if @is_picked() { fail Refusal.already_picked }
-  if not @is_cleared() { fail Refusal.not_cleared }
+  cleared_on = @cleared_on else fail Refusal.not_cleared
+  if today < cleared_on { fail Refusal.picked_early }
   @picked_on = today
 }
 

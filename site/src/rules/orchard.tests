@@ -93,6 +93,12 @@ test "only a new latest sample uses up a booking" {
   expect orchard.booked_for is none
 }
 
+test "a picking can't be dated before its clearance, as it would be if the clock were put back" {
+  var orchard = cleared_orchard()
+  expect orchard.pick(march(8)) fails :picked_early
+  expect orchard.pick(march(9)) succeeds
+}
+
 test "a saved clearance that its sample doesn't support isn't read" {
   saved = json.encode(cleared_orchard())
   expect json.try_decode<Orchard>(saved) == cleared_orchard()

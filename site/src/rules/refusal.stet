@@ -5,6 +5,7 @@ pub table Refusal | message: Str {
   not_cleared     | "An orchard has to be cleared before it's picked."
   already_picked  | "This orchard has been picked, so its samples and clearance can't change."
   future_day      | "A sample can't be dated after today."
+  picked_early    | "It can't be picked before the day that it was cleared. Check this device's date."
   day_taken       | "This orchard already has a sample from that day. Correct that one to add fruit."
   orchard_gone    | "That orchard is no longer on the board."
   buyer_gone      | "That buyer is no longer on the board."
