@@ -1,7 +1,7 @@
 // All of a packhouse's orchards and buyers.
 import json { Json }
 import ./buyer { Buyer, BuyerId }
-import ./orchard { Details, Orchard, OrchardId, is_ready, is_same_record }
+import ./orchard { Details, Orchard, OrchardId, has_sound_days, is_ready, is_same_record }
 import ./refusal { Refusal }
 import ./sample { Day, Sample, is_mature }
 
@@ -52,6 +52,7 @@ pub type Change =
   | withdraw_clearance
   | pick
   | unpick
+  | remove_misdated
 
 pub fn Board.apply(edit self, id: OrchardId, change: Change, today: Day) {
   // One orchard's fruit never reaches another.
@@ -67,10 +68,16 @@ pub fn Board.apply(edit self, id: OrchardId, change: Change, today: Day) {
   claim if succeeds {
     (old @orchards).get(id) is some(before)
       and @orchards.get(id) is some(after)
-      and samples_follow(change, before, after)
+      and samples_follow(change, before, after, today)
       and clearance_follows(change, before, after, today)
       and details_follow(change, before, after)
       and picking_follows(change, before, after, today)
+  }
+
+  // No change dates anything after today, or out of order.
+  claim if (old @orchards).get(id) is some(before)
+      and (has_sound_days(before, today) or change is :remove_misdated) {
+    @orchards.get(id) is some(after) and has_sound_days(after, today)
   }
 
   claim if change is not :clear and @is_cleared(id) { old @is_cleared(id) }
@@ -100,26 +107,29 @@ pub fn Board.apply(edit self, id: OrchardId, change: Change, today: Day) {
     :withdraw_clearance => orchard.withdraw_clearance()
     :pick => orchard.pick(today)
     :unpick => orchard.unpick(@buyer(orchard.buyer.id))
+    :remove_misdated => orchard.remove_misdated(@buyer(orchard.buyer.id), today)
   }
 
   @orchards[id] = orchard
 }
 
 // A change does what it says to the samples, and most say nothing about them.
-spec fn samples_follow(change: Change, before: Orchard, after: Orchard) -> Bool {
+spec fn samples_follow(change: Change, before: Orchard, after: Orchard, today: Day) -> Bool {
   match change {
     :save_sample(sample, replaces) =>
       is_permutation(after.samples, before.samples.filter(kept => kept.day != replaces) + [sample])
     :remove_sample(day) => after.samples == before.samples.filter(kept => kept.day != day)
+    :remove_misdated => after.samples == before.samples.filter(kept => kept.day <= today)
     else => after.samples == before.samples
   }
 }
 
-// Unless the officer says otherwise, a clearance stays just when the latest sample still passes. Its
-// day changes only so as not to be before that sample's.
+// Unless the officer says otherwise, a clearance stays just when the latest sample still passes.
+// Its day changes only so as not to be before that sample's.
 spec fn clearance_follows(change: Change, before: Orchard, after: Orchard, today: Day) -> Bool {
   match (change, before.cleared_on) {
     (:withdraw_clearance, _) => not after.is_cleared()
+    (:remove_misdated, some(day)) if day > today => not after.is_cleared()
     (:clear, none) => after.cleared_on == today
     (_, none) => not after.is_cleared()
     (_, some(day)) => if is_ready(after) and after.samples.last() is some(latest) {
@@ -142,6 +152,7 @@ spec fn picking_follows(change: Change, before: Orchard, after: Orchard, today: 
   match change {
     :pick => before.stage() == :cleared and after.picked_on == today
     :unpick => not after.is_picked()
+    :remove_misdated if not has_sound_days(before, today) => not after.is_picked()
     else => if before.is_picked() { is_same_record(before, after) } else { not after.is_picked() }
   }
 }
@@ -202,6 +213,21 @@ pub fn Board.remove_buyer(edit self, id: BuyerId) {
   @buyers.retain((other, _) => other != id)
 }
 
+// The board without its misdated orchards. They're only set aside, and not lost, since it may be
+// this device's clock that's wrong.
+pub fn Board.as_of(self, today: Day) -> Board {
+  claim identical(result.buyers, @buyers)
+  claim every id, orchard in result.orchards {
+    has_sound_days(orchard, today) and @orchards.get(id) == orchard
+  }
+
+  claim every id, orchard in @orchards { result.orchards.has(id) == has_sound_days(orchard, today) }
+
+  var orchards = copy @orchards
+  orchards.retain((_, orchard) => not orchard.is_misdated(today))
+  Board { ..self, orchards }
+}
+
 // The names of the orchards that a change has sent back from being cleared.
 pub fn withdrawn_clearances(before: Board, after: Board) -> List<Text> {
   // The officer hears of every one, and of no other.
@@ -227,5 +253,13 @@ pub proof fn cleared_fruit_is_mature(board: Board, id: OrchardId) {
     board.buyers.get(orchard.buyer.id) is some(buyer)
       and orchard.samples.last() is some(latest)
       and is_mature(latest, buyer.limits)
+  }
+}
+
+// Nor are they sent on the strength of fruit that can't have been weighed yet.
+pub proof fn cleared_fruit_was_weighed(saved: Board, id: OrchardId, today: Day) {
+  claim if saved.as_of(today).orchards.get(id) is some(orchard)
+      and orchard.cleared_on is some(day) {
+    day <= today and every sample in orchard.samples { sample.day <= day }
   }
 }

@@ -76,6 +76,14 @@ test "adding an orchard a second time doesn't start it afresh" {
   expect stages(board) == ["sampled", "growing"]
 }
 
+test "an orchard is set aside until the day of its last entry, and the others stay" {
+  var board = two_orchards()
+  board.apply("ridge", :save_sample(sample_on(30, [23, 24, 25]), none), march(30))
+  board.apply("ridge", :clear, march(31))
+  for today in [1, 29, 30] { expect stages(board.as_of(march(today))) == ["growing"] }
+  expect board.as_of(march(31)) == board
+}
+
 // Few days and shares near the limits, so that steps often meet.
 type FewDays = Int where 1 <= it <= 3
 type NearLimit = Percent where 20 <= it <= 27

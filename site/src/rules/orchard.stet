@@ -5,7 +5,7 @@ import json { Json }
 import ./buyer { Buyer }
 import ./refusal { Refusal }
 import ./sample { Day, Sample, is_mature }
-import ./season { insert_in_order, is_in_order, without }
+import ./season { insert_in_order, is_in_order, up_to, without }
 
 pub type OrchardId = distinct Text
 
@@ -46,13 +46,15 @@ pub type Orchard {
     if @is_cleared() { old @is_cleared() }
   }
   // Nor is a clearance lost by accident. It stays for as long as the latest sample passes.
-  claim every method except [withdraw_clearance] {
+  claim every method except [withdraw_clearance, remove_misdated] {
     if old @is_cleared() and is_ready(self) { @is_cleared() }
   }
   // A change that isn't about samples leaves them alone.
-  claim every method except [save_sample, remove_sample] { @samples == old @samples }
+  claim every method except [save_sample, remove_sample, remove_misdated] {
+    @samples == old @samples
+  }
   // A picked orchard is a record of what was picked, and under which limits.
-  claim every method except [unpick] {
+  claim every method except [unpick, remove_misdated] {
     if old @is_picked() { is_same_record(old self, self) }
   }
 
@@ -189,6 +191,39 @@ pub fn Orchard.unpick(edit self, buyer: Buyer) {
   @sell_to(buyer)
 }
 
+// Whether it has a day that can't be right. That comes of a wrong clock, then or now, or of a file
+// that was edited by hand.
+pub fn Orchard.is_misdated(self, today: Day) -> Bool {
+  claim result == not has_sound_days(self, today)
+
+  @samples.any(sample => sample.day > today)
+    or (@cleared_on is some(day) and day > today)
+    or @is_picking_misdated(today)
+}
+
+fn Orchard.is_picking_misdated(self, today: Day) -> Bool {
+  @picked_on is some(day) and not (@cleared_on is some(cleared) and cleared <= day <= today)
+}
+
+// It was sampled, cleared and picked in that order, and none of that is after today.
+pub spec fn has_sound_days(orchard: Orchard, today: Day) -> Bool {
+  last_day = orchard.picked_on else today
+  last_day <= today
+    and (orchard.cleared_on else last_day) <= last_day
+    and every sample in orchard.samples { sample.day <= (orchard.cleared_on else last_day) }
+}
+
+// Takes back each entry whose day can't be right. As with `unpick`, the limits may have changed.
+pub fn Orchard.remove_misdated(edit self, buyer: Buyer, today: Day) {
+  claim has_sound_days(self, today)
+  claim if has_sound_days(old self, today) { identical(self, old self) }
+  claim @samples == (old @samples).filter(sample => sample.day <= today)
+
+  if @is_picking_misdated(today) { @unpick(buyer) }
+  if @cleared_on is some(day) and day > today { @cleared_on = none }
+  @samples = up_to(@samples, today)
+}
+
 pub data SavedOrchard {
   id: OrchardId,
   details: Details,
@@ -210,6 +245,7 @@ pub Orchard is StandIn {
 
   fn from_stand_in(take saved: SavedOrchard) -> Orchard? {
     claim if result is some(orchard) { orchard.stand_in() == saved }
+    claim if is_in_order(saved.samples) and is_supported(saved) { result is not none }
 
     SavedOrchard { id, details, buyer, samples, booked_for, cleared_on, picked_on } = saved
     for later in 1..samples.size {
@@ -220,4 +256,16 @@ pub Orchard is StandIn {
     if picked_on is not none and cleared_on is none { return none }
     Orchard { id, details, buyer, samples, booked_for, cleared_on, picked_on }
   }
+}
+
+spec fn is_supported(saved: SavedOrchard) -> Bool {
+  day = saved.cleared_on else return saved.picked_on is none
+  saved.samples.last() is some(latest)
+    and is_mature(latest, saved.buyer.limits)
+    and latest.day <= day
+}
+
+// Those checks never cost anyone an orchard that the board itself saved.
+pub proof fn reads_back(orchard: Orchard) {
+  claim Orchard.from_stand_in(orchard.stand_in()) == orchard
 }

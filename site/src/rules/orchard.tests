@@ -99,6 +99,41 @@ test "a picking can't be dated before its clearance, as it would be if the clock
   expect orchard.pick(march(9)) succeeds
 }
 
+// Its samples are from the 1st and the 8th.
+fn saved_with(cleared_on: Int?, picked_on: Int?) -> Orchard? {
+  json.try_decode<Orchard>(json.encode(SavedOrchard {
+    ..cleared_orchard().stand_in(),
+    cleared_on: cleared_on.map(day => march(day)),
+    picked_on: picked_on.map(day => march(day)),
+  }))
+}
+
+// Its stage and number of samples once it's put right, or none if it's not misdated.
+fn put_right(cleared_on: Int?, picked_on: Int?, today: Int) -> (Stage, Size)? {
+  var orchard = saved_with(cleared_on, picked_on) else panic("it can be read")
+  if not orchard.is_misdated(march(today)) { return none }
+  orchard.remove_misdated(usual_buyer, march(today))
+  (orchard.stage(), orchard.samples.size)
+}
+
+test put_right {
+  none, none, 8 => none
+  8, 8, 8       => none
+  9, 10, 10     => none
+  9, 10, 9      => some((:cleared, 2))
+  9, 10, 8      => some((:sampled, 2))
+  9, 10, 7      => some((:sampled, 1))
+  9, none, 8    => some((:sampled, 2))
+  none, none, 0 => some((:growing, 0))
+  9, 8, 20      => some((:cleared, 2))
+  9, 7, 20      => some((:cleared, 2))
+}
+
+test "a saved clearance from before its sample isn't read, and nor is a picking with no clearance" {
+  expect saved_with(7, none) is none
+  expect saved_with(none, 10) is none
+}
+
 test "a saved clearance that its sample doesn't support isn't read" {
   saved = json.encode(cleared_orchard())
   expect json.try_decode<Orchard>(saved) == cleared_orchard()

@@ -14,6 +14,13 @@ pub fn without(samples: [Sample], day: Day?) -> List<Sample> {
   samples.filter(sample => sample.day != day)
 }
 
+pub fn up_to(samples: [Sample], day: Day) -> List<Sample> {
+  proved require is_in_order(samples)
+  claim is_in_order(result)
+
+  samples.filter(sample => sample.day <= day)
+}
+
 pub fn insert_in_order(edit samples: List<Sample>, sample: Sample) {
   proved require is_in_order(samples) and samples.all(other => other.day != sample.day)
   claim is_in_order(samples)
