@@ -43,6 +43,10 @@ Serve site/dist at the top of a site, from a host that answers unknown paths wit
 - A clearance is withdrawn, with a notice, if a later sample, a correction or a change of limits or
   buyer means that the latest sample no longer passes. A picked orchard keeps its samples and the
   limits that it was picked under.
+- An orchard is sampled, cleared and picked in that order, and none of that is after today. A saved
+  or restored orchard that breaks this is **set aside**, with a notice. It's on no screen but Records
+  and isn't in the spreadsheet, but it stays in storage and in backups, since the device's clock may
+  be what's wrong. It comes back once its days have passed, or the officer removes the wrong entries.
 - A fruit under 10% or over 40% is allowed but pointed out, and clearing on one asks first.
 - Weights are from 0.01 to 5,000 g, with two decimals, and a sample has up to 100 fruit.
 

@@ -65,3 +65,8 @@ pub fn type_weights(tab: BrowserTab, rows: [(Str, Str)]) {
     tab.type("Fruit {i + 1} dried", dried)
   }
 }
+
+pub fn choose_backup(tab: BrowserTab, contents: Str) {
+  tab.add_file("backup.json", "application/json", contents.bytes)
+  tab.type(css("input[type=file]"), "backup.json")
+}

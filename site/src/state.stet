@@ -32,7 +32,10 @@ const key = "board"
 
 live store = storage.slot(key, example_for(@today), shows_notice: false)
 
-pub live board = @store.value.board
+// Screens show `board`, which has nothing that's dated after today.
+pub live whole_board = @store.value.board
+pub live board = @whole_board.as_of(@today)
+pub live misdated = @whole_board.orchards.values().filter(orchard => orchard.is_misdated(@today))
 pub live buyers = @board.buyers.values()
 pub live orchards = @board.orchards.values()
 pub live is_example = @store.value.is_example

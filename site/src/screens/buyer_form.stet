@@ -83,7 +83,7 @@ view Consequences(buyer: Buyer) {
 }
 
 fn would_withdraw(buyer: Buyer) -> List<Text> {
-  var changed = copy state.board
+  var changed = copy state.whole_board
   changed.save_buyer(buyer)
-  withdrawn_clearances(state.board, changed)
+  withdrawn_clearances(state.whole_board, changed)
 }

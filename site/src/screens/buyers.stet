@@ -33,7 +33,7 @@ view BuyersScreen() at "/buyers" in Layout {
 view BuyerCard(buyer: Buyer) {
   var is_editing = false
 
-  live orchards = state.orchards.count(orchard => orchard.buyer.id == buyer.id)
+  live orchards = state.whole_board.orchards.count((_, orchard) => orchard.buyer.id == buyer.id)
 
   fn remove() {
     id = copy buyer.id

@@ -10,6 +10,7 @@ import ../app { Layout }
 import ../rules/board { Board }
 import ../rules/export { samples_csv }
 import ../state
+import ./set_aside { SetAside }
 
 view RecordsScreen() at "/records" in Layout {
   <title>"Records"</title>
@@ -19,6 +20,7 @@ view RecordsScreen() at "/records" in Layout {
       <p>"The board is kept only in this browser, so download a backup now and then."</p>
     </hgroup>
   </header>
+  <SetAside/>
   <div class="tiles">
     <section class="panel">
       <h2>"Backup"</h2>
@@ -26,7 +28,10 @@ view RecordsScreen() at "/records" in Layout {
         "One file with every buyer, orchard and saved sample. Use it to move to another device, too."
       </p>
       <div class="row">
-        <button class="primary" on.click={download(json.encode(state.board), "board", "json")}>
+        <button
+          class="primary"
+          on.click={download(json.encode(state.whole_board), "board", "json")}
+        >
           <Icon name={icons.download}/>"Download a backup"
         </button>
         <RestoreButton/>

@@ -1,13 +1,8 @@
 import json
-import test_tabs { BrowserTab, css, open_blank_tab, open_tab }
-import ../helpers { columns, open_small_board, small_board, type_weights }
+import test_tabs { css, open_blank_tab, open_tab }
+import ../helpers { choose_backup, columns, open_small_board, small_board, type_weights }
 
 with test_tabs
-
-fn choose_backup(tab: BrowserTab, contents: Str) {
-  tab.add_file("backup.json", "application/json", contents.bytes)
-  tab.type(css("input[type=file]"), "backup.json")
-}
 
 test "a backup carries the board to another browser" {
   tab = open_small_board("/records")

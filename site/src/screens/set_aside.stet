@@ -1,0 +1,56 @@
+// The orchards that are kept off the board because their days can't be right.
+import widgets/dialog
+import ../moves { try_change }
+import ../rules/orchard { Orchard }
+import ../state
+import ../wording { day_text, joined }
+
+pub view SetAside() {
+  if state.misdated.is_empty() { return }
+
+  <section class="panel set-aside">
+    <h2>"Set aside"</h2>
+    <p>
+      "This device says that it's {day_text(state.today, state.today)} {state.today.year}. "
+      "If that's wrong, correct it first. Nothing has been lost, and backups include these orchards."
+    </p>
+    <ul class="list">
+      for orchard in state.misdated {
+        <li>
+          <div>{orchard.details.name}<small>{days_text(orchard)}</small></div>
+          <button
+            aria-label="Remove wrong entries: {orchard.details.name}"
+            on.click={ask_to_remove(orchard)}
+          >
+            "Remove wrong entries"
+          </button>
+        </li>
+      }
+    </ul>
+  </section>
+}
+
+fn days_text(orchard: Orchard) -> Text {
+  joined(
+    [
+      (orchard.samples.last()?.day).map(day => "Sampled {day_text(day, state.today)}") else "",
+      orchard.cleared_on.map(day => "cleared {day_text(day, state.today)}") else "",
+      orchard.picked_on.map(day => "picked {day_text(day, state.today)}") else "",
+    ],
+    ", ",
+  )
+}
+
+action ask_to_remove(orchard: Orchard) {
+  skip if running
+
+  name = orchard.details.name
+  if await dialog.confirm(
+    "Remove {name}'s wrong entries?",
+    detail: "That's any sample, clearance or picking that's dated after today, and a picking that's dated before its clearance. Enter them again if they did happen.",
+    accept: "Remove them",
+    is_destructive: true,
+  ) {
+    try_change("{name} is back on the board.", orchard, :remove_misdated)
+  }
+}

@@ -1,0 +1,80 @@
+import json
+import test_tabs { css, open_blank_tab, wait }
+import ../helpers { choose_backup, columns, open_board, open_small_board, small_board }
+import ../rules/board { Board }
+import ../rules/helpers as values { march, sample_on }
+
+with test_tabs
+
+// Rising, with its two earlier samples, passed and was cleared on this day.
+fn board_cleared_on(day: Int) -> Board {
+  var board = small_board()
+  board.apply("rising", :save_sample(sample_on(day, [24, 25, 26]), none), march(day))
+  board.apply("rising", :clear, march(day))
+  board
+}
+
+test "an orchard that was cleared in the future is on no screen but Records" {
+  tab = open_board(board_cleared_on(31))
+  expect columns(tab) == ["New", "Ready Patchy", "Clear", "Done"]
+  expect tab.texts(css(".summary dd"))[0] == "16.0 t"
+  expect tab.has_text(css(".notice"), "1 orchard is set aside")
+  tab.click("Supply")
+  expect tab.texts(css(".weeks .total")) == ["20.0 t", "8.0 t"]
+  tab.visit("/orchards/rising")
+  expect tab.is_visible("That orchard isn't on the board")
+  tab.click("See which")
+  expect tab.texts(css(".set-aside small")) == ["Sampled Wed 31 Mar, cleared Wed 31 Mar"]
+}
+
+test "a backup from the future is held to the same rule" {
+  tab = open_small_board("/records")
+  expect tab.count(css(".notice, .set-aside")) == 0
+  choose_backup(tab, json.encode(board_cleared_on(31)))
+  tab.click("Replace the board")
+  expect columns(tab) == ["New", "Ready Patchy", "Clear", "Done"]
+  expect tab.has_text(css(".notice"), "1 orchard is set aside")
+}
+
+test "a slow clock loses nothing, through a change to the board or a backup" {
+  tab = open_board(board_cleared_on(2))
+  tab.click("Clear for picking: Ready")
+  expect columns(tab) == ["New", "Patchy", "Clear Ready", "Done"]
+  tab.click("Records")
+  tab.click("Download a backup")
+  expect json.try_decode<Board>(tab.downloads()[0].text())?.orchards.size == 6
+  tab.click("Board")
+  wait(24h)
+  expect columns(tab) == ["New", "Patchy", "Clear Ready Rising", "Done"]
+  expect tab.count(css(".notice")) == 0
+}
+
+test "removing the wrong entries asks first, and keeps the earlier samples" {
+  tab = open_board(board_cleared_on(31), "/records")
+  tab.click("Remove wrong entries: Rising")
+  tab.click("Cancel")
+  tab.click("Remove wrong entries: Rising")
+  tab.click("Remove them")
+  expect tab.is_visible("Rising is back on the board. No longer cleared: Rising.")
+  tab.click("Download a backup")
+  expect json.try_decode<Board>(tab.downloads()[0].text()) == small_board()
+}
+
+test "an orchard that was picked before its sample is set aside too" {
+  tab = open_blank_tab()
+  board = json.encode(small_board()).replace("2027-02-21", "2027-02-18")
+  tab.store(:local, "board", `{"board":` + board + "}")
+  tab.visit("/")
+  expect columns(tab) == ["New", "Ready Patchy Rising", "Clear", ""]
+  tab.click("See which")
+  expect tab.texts(css(".set-aside small"))
+    == ["Sampled Fri 19 Feb, cleared Sat 20 Feb, picked Thu 18 Feb"]
+}
+
+test "a buyer's count and warning include their orchards that are set aside" {
+  tab = open_board(board_cleared_on(31), "/buyers")
+  expect tab.texts(css(".buyers .muted")) == ["5 orchards", "1 orchard"]
+  tab.click("Edit Usual")
+  tab.type("Least average, %", "25.1")
+  expect tab.texts(css(".alert")) == ["These limits withdraw the clearance of Rising and Clear."]
+}
