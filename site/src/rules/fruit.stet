@@ -41,6 +41,7 @@ pub fn Fruit.is_unusual(self) -> Bool { not (10 <= @dry_matter() <= 40) }
 pub fn average_dry_matter(fruits: [Fruit]) -> Percent {
   require fruits.size > 0
   claim is_rounded_down(result, sum_numerator(fruits), sum_denominator(fruits) * fruits.size)
+  claim result.units == average_tenths(fruits)
 
   var numerator = big.Integer.from_int(0), denominator = big.Integer.from_int(1)
   for at, fruit in fruits {
@@ -69,6 +70,12 @@ pub fn lowest_dry_matter(fruits: [Fruit]) -> Percent {
 // Whether `share` is the fraction part / whole, rounded down to a tenth of a percent.
 pub spec fn is_rounded_down(share: Percent, part: Int, whole: Int) -> Bool {
   share.units * whole <= part * 1000 < (share.units + 1) * whole
+}
+
+// The mean share in tenths of a percent, rounded down.
+pub spec fn average_tenths(fruits: [Fruit]) -> Int {
+  if fruits.is_empty() { return 0 }
+  sum_numerator(fruits) * 1000 / (sum_denominator(fruits) * fruits.size)
 }
 
 // The fruit's shares add up to exactly sum_numerator / sum_denominator.

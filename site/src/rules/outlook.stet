@@ -3,7 +3,7 @@
 import time { Date }
 import ./orchard { Orchard }
 import ./sample { Day, is_mature }
-import ./trend { Trend, days_to_gain, least_rate, trend_of }
+import ./trend { Trend, days_to_gain, is_trend_of, least_rate, trend_of }
 
 // Sooner than this, the fruit won't have changed enough to measure.
 pub const shortest_wait = 3
@@ -15,6 +15,8 @@ pub const unsure_wait = 14
 pub type Outlook = unsampled | passed | needs_more_fruit | ripening(ready_on: Date) | stalled
 
 pub fn trend_for(orchard: Orchard) -> Trend {
+  claim is_trend_of(result, orchard.samples, orchard.buyer.limits.fruit)
+
   trend_of(orchard.samples, orchard.buyer.limits.fruit)
 }
 
