@@ -20,6 +20,13 @@ pub data Call { orchard: Orchard, visit: Visit }
 
 // Every orchard's next visit, soonest first.
 pub fn calls_for(orchards: [Orchard]) -> List<Call> {
+  claim is_permutation(
+    result.map(call => call.orchard),
+    orchards.filter(orchard => next_visit(orchard) is not none),
+  )
+  claim every call in result { next_visit(call.orchard) == call.visit }
+  claim every i in 1..result.size { result[i - 1].visit.day <= result[i].visit.day }
+
   orchards.filter_map(call_for).sorted_by(call => call.visit.day)
 }
 

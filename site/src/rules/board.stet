@@ -70,6 +70,7 @@ pub fn Board.apply(edit self, id: OrchardId, change: Change, today: Day) {
       and @orchards.get(id) is some(after)
       and samples_follow(change, before, after, today)
       and clearance_follows(change, before, after, today)
+      and booking_follows(change, before, after)
       and details_follow(change, before, after)
       and picking_follows(change, before, after, today)
   }
@@ -137,6 +138,16 @@ spec fn clearance_follows(change: Change, before: Orchard, after: Orchard, today
     } else {
       not after.is_cleared()
     }
+  }
+}
+
+// A booking is used up only by a new sample that's the latest.
+spec fn booking_follows(change: Change, before: Orchard, after: Orchard) -> Bool {
+  match change {
+    :book(day) => after.booked_for == day
+    :save_sample(sample, none) if before.samples.all(other => other.day < sample.day) =>
+      after.booked_for is none
+    else => after.booked_for == before.booked_for
   }
 }
 

@@ -1,9 +1,11 @@
 // When an orchard should reach its limits, and when it's worth sampling again. This file only reads
 // orchards, and what it works out is never saved.
 import time { Date }
-import ./orchard { Orchard }
-import ./sample { Day, is_mature }
-import ./trend { Trend, days_to_gain, is_trend_of, least_rate, trend_of }
+import ./buyer { Limits }
+import ./fruit { average_tenths }
+import ./orchard { Orchard, is_ready }
+import ./sample { Sample, is_mature }
+import ./trend { Rate, Trend, days_to_gain, is_trend_of, least_rate, trend_of }
 
 // Sooner than this, the fruit won't have changed enough to measure.
 pub const shortest_wait = 3
@@ -25,6 +27,9 @@ pub fn outlook_for(orchard: Orchard) -> Outlook {
   claim (result is :passed)
     == (orchard.samples.last() is some(latest) and is_mature(latest, orchard.buyer.limits))
   claim (result is :unsampled) == orchard.samples.is_empty()
+  claim if orchard.samples.last() is some(latest) {
+    follows_trend(result, latest, orchard.buyer.limits, trend_for(orchard).rate)
+  }
 
   sample = orchard.samples.last() else return :unsampled
   limits = orchard.buyer.limits
@@ -42,6 +47,28 @@ pub fn outlook_for(orchard: Orchard) -> Outlook {
   }
 }
 
+spec fn follows_trend(outlook: Outlook, latest: Sample, limits: Limits, rate: Rate) -> Bool {
+  if is_mature(latest, limits) { return outlook == :passed }
+  if is_mature(latest, Limits { ..limits, fruit: 1 }) { return outlook == :needs_more_fruit }
+  if rate < 0.1 { return outlook == :stalled }
+
+  // It's the first day on which the fruit would meet both limits.
+  :ripening(ready_on) = outlook else return false
+  days = time.days_between(latest.day, ready_on)
+  days >= 1
+    and would_meet(latest, limits, rate, days)
+    and not would_meet(latest, limits, rate, days - 1)
+}
+
+// Shares are in tenths of a point, and a rate is in hundredths for seven days.
+spec fn would_meet(sample: Sample, limits: Limits, rate: Rate, days: Int) -> Bool {
+  gain = rate.units * days
+  average_tenths(sample.fruits) * 70 + gain >= limits.average.units * 70
+    and every fruit in sample.fruits {
+      fruit.dried.units * 1000 / fruit.fresh.units * 70 + gain >= limits.weakest.units * 70
+    }
+}
+
 // The day that the board suggests for the next sample, if one is needed.
 pub fn suggested_day(orchard: Orchard) -> Date? {
   // An orchard that hasn't passed is never forgotten, or left for more than four weeks.
@@ -49,6 +76,15 @@ pub fn suggested_day(orchard: Orchard) -> Date? {
     result is some(day) and 1 <= time.days_between(latest.day, day) <= 28
   } else {
     result is none
+  }
+
+  claim if result is some(day) and orchard.samples.last() is some(latest) {
+    is_due_after(
+      time.days_between(latest.day, day),
+      latest,
+      outlook_for(orchard),
+      trend_for(orchard),
+    )
   }
 
   sampled_on = (try orchard.samples.last()).day
@@ -65,10 +101,40 @@ pub fn suggested_day(orchard: Orchard) -> Date? {
   days_after(sampled_on, wait)
 }
 
+spec fn is_due_after(wait: Int, latest: Sample, outlook: Outlook, trend: Trend) -> Bool {
+  match outlook {
+    :unsampled | :passed => false
+    :needs_more_fruit => wait == 1
+    :stalled => wait == 14
+    :ripening(ready_on) => {
+      longest = if trend.is_measured { 28 } else { 14 }
+      wait == max(3, min(time.days_between(latest.day, ready_on), longest))
+    }
+  }
+}
+
 pub data Visit { day: Date, is_booked: Bool }
 
 // The officer's own booking comes before the board's suggestion.
 pub fn next_visit(orchard: Orchard) -> Visit? {
+  spec is_booked = orchard.booked_for is some(day)
+    and every sample in orchard.samples { sample.day < day }
+  claim (result is none) == (is_ready(orchard) or (orchard.samples.is_empty() and not is_booked))
+  claim if result is some(visit) {
+    visit.is_booked == is_booked
+      and if is_booked {
+        orchard.booked_for == visit.day
+      } else {
+        suggested_day(orchard) == visit.day
+      }
+  }
+
+  // Nobody is sent to take a sample that the board would then refuse, or that wouldn't be the
+  // latest.
+  claim if result is some(visit) {
+    every sample in orchard.samples { sample.day < visit.day }
+  }
+
   if orchard.has_passed() { return none }
   if orchard.booked_for is some(day) and orchard.samples.all(sample => sample.day < day) {
     return Visit { day, is_booked: true }
