@@ -1,6 +1,6 @@
 // How much fruit the packhouse can expect in each of the coming weeks.
 import time { Date }
-import ./orchard { Orchard, Tonnes }
+import ./orchard { Orchard, Tonnes, is_ready }
 import ./outlook { next_visit, outlook_for }
 
 pub const weeks_ahead = 8
@@ -14,6 +14,7 @@ pub table Certainty | label: Str {
 pub fn certainty_of(orchard: Orchard) -> Certainty {
   // A forecast is never shown as fruit that may be picked.
   claim (result == :cleared) == orchard.is_cleared()
+  claim (result == :forecast) == not is_ready(orchard)
 
   if orchard.is_cleared() { return :cleared }
   if orchard.has_passed() { :passed } else { :forecast }
@@ -22,6 +23,11 @@ pub fn certainty_of(orchard: Orchard) -> Certainty {
 // The first day that an orchard could be picked, if there's anything to go by.
 pub fn expected_day(orchard: Orchard, today: Date) -> Date? {
   claim if result is some(day) { day >= today }
+  claim (result is none) == (outlook_for(orchard) is :unsampled | :stalled)
+  claim if result is some(day) {
+    could_pick(orchard, day.day_number(), today)
+      and not could_pick(orchard, day.day_number() - 1, today)
+  }
 
   ready_on = match outlook_for(orchard) {
     :unsampled | :stalled => return none
@@ -35,10 +41,26 @@ pub fn expected_day(orchard: Orchard, today: Date) -> Date? {
   max(today, max(ready_on, visit.day))
 }
 
+// By that day, the fruit is forecast to be ready, and has had any sample that it still needs.
+spec fn could_pick(orchard: Orchard, day_number: Int, today: Date) -> Bool {
+  day_number >= today.day_number()
+    and (if outlook_for(orchard) is :ripening(ready_on) {
+      day_number >= ready_on.day_number()
+    } else {
+      true
+    })
+    and (is_ready(orchard)
+      or (next_visit(orchard) is some(visit) and day_number >= visit.day.day_number()))
+}
+
 // `weeks` begins with this week, which runs from Monday.
 pub data Supply { weeks: List<List<Orchard>>, later: List<Orchard>, unknown: List<Orchard> }
 
-pub fn tonnes_in(orchards: [Orchard]) -> Tonnes { orchards.sum(orchard => orchard.details.crop) }
+pub fn tonnes_in(orchards: [Orchard]) -> Tonnes {
+  claim result.units == tenths_in(orchards)
+
+  orchards.sum(orchard => orchard.details.crop)
+}
 
 pub fn supply_from(orchards: [Orchard], today: Date) -> Supply {
   claim result.weeks.size == weeks_ahead
@@ -46,10 +68,13 @@ pub fn supply_from(orchards: [Orchard], today: Date) -> Supply {
   // Every tonne that's still on the trees is counted, and only once.
   claim tenths_supplied(result) == tenths_unpicked(orchards)
 
+  claim is_placed(result, orchards, today)
+
   var supply = Supply { weeks: List.filled(weeks_ahead, List<Orchard>()), later: [], unknown: [] }
   for at, orchard in orchards {
     invariant supply.weeks.size == weeks_ahead
     invariant tenths_supplied(supply) == tenths_unpicked(orchards[..at])
+    invariant is_placed(supply, orchards[..at], today)
 
     if orchard.is_picked() { continue }
     match expected_day(orchard, today).map(day => time.days_between(today.monday(), day) / 7) {
@@ -60,6 +85,28 @@ pub fn supply_from(orchards: [Orchard], today: Date) -> Supply {
   }
 
   supply
+}
+
+// Each list has just the orchards that belong in it, in the order that they were given.
+spec fn is_placed(supply: Supply, orchards: [Orchard], today: Date) -> Bool {
+  supply.weeks.size == 8
+    and every week in 0..8 {
+      supply.weeks[week] == orchards.filter(orchard => is_expected_in(orchard, week, today))
+    }
+    and supply.later
+      == orchards.filter(orchard => days_from_monday(orchard, today) is some(days) and days >= 56)
+    and supply.unknown == orchards.filter(
+      orchard => not orchard.is_picked() and expected_day(orchard, today) is none
+    )
+}
+
+spec fn is_expected_in(orchard: Orchard, week: Int, today: Date) -> Bool {
+  days_from_monday(orchard, today) is some(days) and 7 * week <= days < 7 * (week + 1)
+}
+
+spec fn days_from_monday(orchard: Orchard, today: Date) -> Int? {
+  if orchard.is_picked() { return none }
+  time.days_between(today.monday(), try expected_day(orchard, today))
 }
 
 spec fn tenths_in(orchards: [Orchard]) -> Int {
