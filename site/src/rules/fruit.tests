@@ -11,6 +11,11 @@ test "a share is rounded down" {
   expect weighed(5000, 0.01).dry_matter() == 0.0
 }
 
+test "a share is unusual if it shows as under 10% or over 40%" {
+  expect weighed(100, 9.99).is_unusual() and not weighed(100, 10).is_unusual()
+  expect weighed(100, 40.1).is_unusual() and not weighed(100, 40.09).is_unusual()
+}
+
 test "a heavy piece counts for no more than a light one" {
   expect average_dry_matter([weighed(100, 30), weighed(10, 2)]) == 25.0
 }

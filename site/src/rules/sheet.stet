@@ -38,6 +38,16 @@ pub fn Row.is_blank(self) -> Bool { @fresh.is_blank() and @dried.is_blank() }
 
 pub fn Row.reading(self) -> Reading {
   claim (result is :blank) == @is_blank()
+  claim if result is :weighed(fruit) {
+    read_weight(@fresh) == fruit.fresh and read_weight(@dried) == fruit.dried
+  }
+
+  claim if not @fresh.is_blank()
+      and not @dried.is_blank()
+      and read_weight(@fresh) is some(fresh)
+      and read_weight(@dried) is some(dried) {
+    if dried > fresh { result is :dried_above_fresh } else { result is :weighed(_) }
+  }
 
   if @is_blank() { return :blank }
   if @fresh.is_blank() { return :missing(:fresh) }
@@ -48,6 +58,8 @@ pub fn Row.reading(self) -> Reading {
 }
 
 fn Row.fruit(self) -> Fruit? {
+  claim if @reading() is :weighed(fruit) { result == fruit } else { result is none }
+
   :weighed(fruit) = @reading() else return none
   fruit
 }
@@ -69,6 +81,16 @@ pub fn Sheet.to_sample(self) -> Sample fails Problem {
 
   claim if succeeds { result.day == @day and result.fruits == @fruits() }
 
+  // Nor does a row count twice, which could make up the number.
+  claim if succeeds { result.fruits.size == @rows.count(row => not row.is_blank()) }
+
+  // A finished sheet is never refused.
+  claim succeeds
+    == (@day is some(day)
+      and 2000 <= day.year <= 2999
+      and 1 <= @rows.count(row => not row.is_blank()) <= 100
+      and @rows.all(row => row.is_blank() or row.fruit() is not none))
+
   day = Day.of(@day else fail Problem.no_day) else fail Problem.no_day
   if @rows.find_where(row => not row.is_blank() and row.fruit() is none) is some(index) {
     fail Problem.unfinished_row(index)
@@ -81,6 +103,14 @@ pub fn Sheet.to_sample(self) -> Sample fails Problem {
 }
 
 pub fn Sheet.write(edit self, index: Size, column: Column, typed: Str) {
+  // Typing in one field changes no other.
+  claim @day == old @day and @rows.size == max((old @rows).size, index + 1)
+  claim every at, row in @rows {
+    was = (old @rows).get(at) else Row {}
+    row.fresh == (if at == index and column == :fresh { typed } else { was.fresh })
+      and row.dried == (if at == index and column == :dried { typed } else { was.dried })
+  }
+
   while @rows.size <= index { @rows.push(Row {}) }
   match column {
     :fresh => @rows[index].fresh = typed
