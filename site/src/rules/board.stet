@@ -60,6 +60,8 @@ pub fn Board.apply(edit self, id: OrchardId, change: Change, today: Day) {
     other == id or @orchards.get(other) == (old @orchards).get(other)
   }
 
+  claim succeeds
+    == ((old @orchards).get(id) is some(before) and is_allowed(change, before, @buyers, today))
   claim if fails { identical(self, old self) }
   claim if succeeds and change is :save_sample(sample, _) {
     @orchards.get(id) is some(orchard) and orchard.samples.has(sample)
@@ -91,10 +93,6 @@ pub fn Board.apply(edit self, id: OrchardId, change: Change, today: Day) {
     succeeds and @is_cleared(id)
   }
 
-  claim if change is :pick and (old @orchards).get(id) is some(orchard) {
-    succeeds == (not orchard.is_picked() and orchard.cleared_on is some(day) and day <= today)
-  }
-
   var orchard = copy (@orchards.get(id) else fail Refusal.orchard_gone)
   match change {
     :describe(details, buyer_id) => {
@@ -112,6 +110,25 @@ pub fn Board.apply(edit self, id: OrchardId, change: Change, today: Day) {
   }
 
   @orchards[id] = orchard
+}
+
+// A change is refused for these reasons, and no others.
+spec fn is_allowed(
+  change: Change,
+  orchard: Orchard,
+  buyers: Map<BuyerId, Buyer>,
+  today: Day,
+) -> Bool {
+  match change {
+    :describe(_, buyer_id) => buyers.has(buyer_id)
+    :book(_) | :unpick | :remove_misdated => true
+    _ if orchard.is_picked() => false
+    :save_sample(sample, replaces) => sample.day <= today
+      and orchard.samples.all(other => other.day != sample.day or other.day == replaces)
+    :remove_sample(_) | :withdraw_clearance => true
+    :clear => is_ready(orchard) and orchard.samples.all(sample => sample.day <= today)
+    :pick => orchard.cleared_on is some(day) and day <= today
+  }
 }
 
 // A change does what it says to the samples, and most say nothing about them.

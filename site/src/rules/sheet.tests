@@ -51,6 +51,15 @@ test "a sheet needs a believable day, and has room for a hundred fruit" {
   expect Sheet { ..full, day: Date.of(27, 3, 1) }.to_sample() fails :no_day
 }
 
+test "a pasted block lands cell by cell, up to the hundredth fruit" {
+  var sheet = sheet_with([("20", "5"), ("30", "7")])
+  block: List<List<Text>> = List.filled_by(99, i => ["{100 + i}", "{i + 1}"])
+  expect not sheet.paste(2, :fresh, block)
+  expect sheet.paste(1, :fresh, block)
+  expect sheet.rows
+    == [Row { fresh: "20", dried: "5" }] + block.map(line => Row { fresh: line[0], dried: line[1] })
+}
+
 test "a sample that's opened for correction reads back unchanged" (sample: Sample) {
   expect sheet_of(sample).to_sample() == sample
 }
