@@ -70,3 +70,10 @@ pub fn choose_backup(tab: BrowserTab, contents: Str) {
   tab.add_file("backup.json", "application/json", contents.bytes)
   tab.type(css("input[type=file]"), "backup.json")
 }
+
+// Takes a backup, which leaves the tab on Records.
+pub fn backup_of(tab: BrowserTab) -> Board? {
+  tab.visit("/records")
+  tab.click("Download a backup")
+  json.try_decode<Board>((try tab.downloads().last()).text())
+}

@@ -21,6 +21,15 @@ test "raising a limit warns of what it withdraws, and spares what's been picked"
   expect columns(tab)[2..] == ["", "Done"]
 }
 
+test "renaming a buyer leaves their limits as they were" {
+  tab = open_small_board("/buyers")
+  tab.click("Edit Strict")
+  tab.type("Buyer's name", "Stern")
+  tab.click("Save buyer")
+  expect tab.texts(css(".buyers h2")) == ["Usual", "Stern"]
+  expect tab.texts(css(".buyers dd"))[3..] == ["25.0%", "22.0%", "3"]
+}
+
 test "a buyer needs a name, and limits that make sense" {
   tab = open_small_board("/buyers")
   tab.click("Add a buyer")

@@ -1,5 +1,6 @@
 import test_tabs { css, wait }
-import ../helpers { columns, open_small_board }
+import ../helpers { backup_of, columns, open_small_board, small_board }
+import ../rules/helpers as values { details_of, march }
 
 with test_tabs
 
@@ -33,6 +34,18 @@ test "an orchard needs a name and a crop, and Cancel adds nothing" {
 
   tab.click("Cancel")
   expect columns(tab)[0] == "New"
+}
+
+test "editing an orchard's variety changes nothing else" {
+  tab = open_small_board("/orchards/patchy")
+  tab.click("More")
+  tab.click("Edit details")
+  tab.type("Variety", "Fuerte")
+  tab.click("Save orchard")
+  var expected = small_board()
+  fuerte = Details { ..details_of("Patchy", crop: 8), variety: "Fuerte" }
+  expected.apply("patchy", :describe(fuerte, "strict"), march(1))
+  expect backup_of(tab) == expected
 }
 
 test "selling to a stricter buyer withdraws a clearance that falls short" {

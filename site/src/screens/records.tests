@@ -1,6 +1,6 @@
 import json
 import test_tabs { css, open_blank_tab, open_tab }
-import ../helpers { choose_backup, columns, open_small_board, small_board, type_weights }
+import ../helpers { backup_of, choose_backup, columns, open_small_board, small_board, type_weights }
 
 with test_tabs
 
@@ -27,12 +27,34 @@ test "a backup can't bring in a clearance that its weights don't support" {
   }
 }
 
+test "a saved clearance isn't read if its weights, or its buyer's limits, no longer support it" {
+  sound = json.encode(small_board())
+  buyer = `"usual":{"id":"usual","name":"Usual","limits":{"average":`
+  for (from, to) in [(`"dried":24.00`, `"dried":14.00`), ("{buyer}23.0", "{buyer}26.0")] {
+    tab = open_blank_tab()
+    tab.store(:local, "board", `{"board":` + sound.replace(from, to) + "}")
+    tab.visit("/")
+    expect tab.has_text(css(".notice"), "Your saved board can't be read")
+    tab.close()
+  }
+}
+
+test "the board is neither replaced nor emptied if the officer cancels" {
+  tab = open_small_board("/records")
+  choose_backup(tab, json.encode(Board()))
+  tab.click("Cancel")
+  tab.click("Empty the board")
+  tab.click("Cancel")
+  expect backup_of(tab) == small_board()
+}
+
 test "the spreadsheet has a row for each fruit" {
   tab = open_small_board("/records")
   tab.click("Download the samples")
   lines = tab.downloads()[0].text().lines()
   expect lines.size == 19
   expect lines[4] == "Rising,Wanjiru,Usual,Sampled,2027-02-26,1,100.00,20.40,20.4"
+  expect lines[18] == "Done,Wanjiru,Usual,Picked,2027-02-19,3,100.00,26.00,26.0"
 }
 
 test "someone leaves the example, and takes their own orchard from nothing to picked" {

@@ -1,6 +1,6 @@
 import json
 import test_tabs { css, open_blank_tab, wait }
-import ../helpers { choose_backup, columns, open_board, open_small_board, small_board }
+import ../helpers { backup_of, choose_backup, columns, open_board, open_small_board, small_board }
 import ../rules/board { Board }
 import ../rules/helpers as values { march, sample_on }
 
@@ -25,6 +25,9 @@ test "an orchard that was cleared in the future is on no screen but Records" {
   expect tab.is_visible("That orchard isn't on the board")
   tab.click("See which")
   expect tab.texts(css(".set-aside small")) == ["Sampled Wed 31 Mar, cleared Wed 31 Mar"]
+  tab.click("Download the samples")
+  spreadsheet = tab.downloads()[0].text()
+  expect spreadsheet.contains("Patchy") and not spreadsheet.contains("Rising")
 }
 
 test "a backup from the future is held to the same rule" {
@@ -40,9 +43,7 @@ test "a slow clock loses nothing, through a change to the board or a backup" {
   tab = open_board(board_cleared_on(2))
   tab.click("Clear for picking: Ready")
   expect columns(tab) == ["New", "Patchy", "Clear Ready", "Done"]
-  tab.click("Records")
-  tab.click("Download a backup")
-  expect json.try_decode<Board>(tab.downloads()[0].text())?.orchards.size == 6
+  expect backup_of(tab)?.orchards.size == 6
   tab.click("Board")
   wait(24h)
   expect columns(tab) == ["New", "Patchy", "Clear Ready Rising", "Done"]
@@ -56,8 +57,7 @@ test "removing the wrong entries asks first, and keeps the earlier samples" {
   tab.click("Remove wrong entries: Rising")
   tab.click("Remove them")
   expect tab.is_visible("Rising is back on the board. No longer cleared: Rising.")
-  tab.click("Download a backup")
-  expect json.try_decode<Board>(tab.downloads()[0].text()) == small_board()
+  expect backup_of(tab) == small_board()
 }
 
 test "an orchard that was picked before its sample is set aside too" {

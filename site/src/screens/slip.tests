@@ -1,5 +1,6 @@
 import test_tabs { css, open_tab }
-import ../helpers { open_small_board }
+import ../helpers { open_board, open_small_board, small_board }
+import ../rules/helpers as values { march, sample_on }
 
 with test_tabs
 
@@ -10,6 +11,16 @@ test "a slip has the clearance, and the weights behind it" {
     == ["Usual", "16.0 t", "24 February 2027", "25 February 2027"]
   expect tab.texts(css(".slip .figure")) == ["25.0%", "24.0%", "3"]
   expect tab.texts(css(".slip li"))[0] == "24.0% from 24.00 of 100.00 g"
+}
+
+test "a slip has the latest sample's fruit, and no other day's" {
+  var board = small_board()
+  board.apply("rising", :save_sample(sample_on(0, [23, 24, 25]), none), march(1))
+  board.apply("rising", :clear, march(1))
+  tab = open_board(board, "/orchards/rising")
+  tab.click("Picking slip")
+  expect tab.texts(css(".slip .facts dd"))[2..] == ["28 February 2027", "1 March 2027"]
+  expect tab.texts(css(".slip li strong")) == ["23.0%", "24.0%", "25.0%"]
 }
 
 test "there's no slip before a clearance, or after the picking" {

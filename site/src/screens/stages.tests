@@ -1,6 +1,9 @@
 import test_tabs { css, open_blank_tab, open_tab, wait }
 import ../helpers { columns, on_card, open_board, open_small_board, small_board }
-import ../rules/helpers as values { march }
+import ../rules/helpers as values { details_of, march, sample_on, usual_buyer }
+import ../rules/board { Board }
+import ../rules/fruit { Percent }
+import ../rules/orchard { OrchardId }
 
 with test_tabs
 
@@ -77,4 +80,27 @@ test "today is the day in Kenya, while it's still yesterday in UTC" {
   tab.set_time_zone("Africa/Nairobi")
   tab.visit("/")
   expect tab.texts(css(".shell > header .muted")) == ["Tue 2 Mar"]
+}
+
+test "a board of 300 orchards loads, adds up and takes a change" {
+  set_time_limit(120s)
+  var board = Board()
+  board.save_buyer(usual_buyer)
+  for number in 0..300 {
+    id = OrchardId("{number}")
+    board.add_orchard(id, details_of("Plot {number}", crop: 2), usual_buyer.id)
+
+    // A third have passed. The others gain 0.1 a day, and are ready on 14 March.
+    latest: Percent = if number % 3 == 0 { 23 } else { 21.4 }
+    for sample in [
+      sample_on(-16, List.filled(10, Percent(20))),
+      sample_on(-2, List.filled(10, latest)),
+    ] {
+      board.apply(id, :save_sample(sample, none), march(1))
+    }
+  }
+
+  tab = open_board(board)
+  tab.click("Clear for picking: Plot 297")
+  expect tab.texts(css(".summary dd")) == ["2.0 t", "99 orchards", "0 samples", "400.0 t"]
 }

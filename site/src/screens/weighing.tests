@@ -1,6 +1,7 @@
 import test_tabs { BrowserTab, css, open_tab, role, wait }
 import ../helpers { columns, on_card, open_board, open_small_board, small_board, type_weights }
-import ../rules/helpers as values { march, sample_on }
+import ../rules/buyer { Buyer, Limits }
+import ../rules/helpers as values { march, sample_on, usual_buyer }
 
 with test_tabs
 
@@ -64,6 +65,21 @@ test "one orchard's sheet doesn't show in another's, and can be discarded" {
   tab.click("Discard sheet")
   tab.click("Discard")
   expect tab.is_visible("Weigh a sample: New")
+}
+
+test "a sheet outlasts another's being discarded, and a change of mind" {
+  tab = open_small_board()
+  for id in ["new", "rising"] {
+    tab.visit("/orchards/{id}/weigh")
+    type_weights(tab, mature)
+  }
+
+  tab.click("Discard sheet")
+  tab.click("Discard")
+  tab.visit("/orchards/new/weigh")
+  tab.click("Discard sheet")
+  tab.click("Cancel")
+  expect tab.value("Fruit 3 dried") == "2.6"
 }
 
 test "a sample needs some fruit, and a day that's free and not in the future" {
@@ -161,6 +177,19 @@ test "a pass that rests on an unusual reading is questioned before it's cleared"
   tab.click("Clear for picking: New")
   tab.click("Clear anyway")
   expect tab.texts(css(".stepper [aria-current]")) == ["Cleared"]
+}
+
+test "an unusually low reading is questioned too, and only in the latest sample" {
+  var board = small_board()
+  board.save_buyer(Buyer { ..usual_buyer, limits: Limits { average: 23, weakest: 5, fruit: 3 } })
+  board.apply("rising", :save_sample(sample_on(1, [32, 9.9, 32]), none), march(1))
+  board.apply("ready", :save_sample(sample_on(-7, [22, 23, 71]), none), march(1))
+  tab = open_board(board)
+  tab.click("Clear for picking: Rising")
+  expect tab.has_text(css("dialog"), "One fruit shows 9.9% dry matter.")
+  tab.click("Cancel")
+  tab.click("Clear for picking: Ready")
+  expect columns(tab)[2] == "Clear Ready"
 }
 
 test "a day can be typed a digit at a time, though it's no date in between" {
