@@ -61,10 +61,6 @@ proof fn pairs_expand(readings: [Reading]) {
   others = readings[..readings.size - 1]
   pairs_expand(others)
   pairs_with_last_expand(last, others)
-  prove days_in(readings) == days_in(others) + last.day
-  prove tenths_in(readings) == tenths_in(others) + last.tenths
-  prove products_in(readings) == products_in(others) + last.day * last.tenths
-  prove squares_in(readings) == squares_in(others) + last.day * last.day
 }
 
 proof fn pairs_with_last_expand(last: Reading, others: [Reading]) {

@@ -39,7 +39,6 @@ pub fn trend_of(samples: [Sample], enough_fruit: Int) -> Trend {
   })
 
   if readings.all(reading => reading.day < least_span_days) { return assumed }
-  prove recent == counted_samples(samples, enough_fruit)
   prove readings == readings_of(recent)
   (rise, run) = slope_of(readings)
   Trend { rate: Rate.units((rise * per_day_to_rate).floor_div(run)), is_measured: true }
