@@ -23,7 +23,7 @@ With Node 22.15 or later:
 
     stet run --watch    # serves it at http://127.0.0.1:8080
     stet prove          # proves the claims
-    stet test           # runs the tests, some of them in Chromium
+    stet test --scripts # runs the tests, some of them in Chromium
     stet release        # writes the site to site/dist
 
 Serve site/dist at the top of a site, from a host that answers unknown paths with index.html.
@@ -41,12 +41,12 @@ Serve site/dist at the top of a site, from a host that answers unknown paths wit
 - The average is the exact mean of each fruit's own share. Figures are shown rounded down to 0.1%,
   so 22.99% shows as 22.9% and fails a limit of 23%.
 - A clearance is withdrawn, with a notice, if a later sample, a correction or a change of limits or
-  buyer means that the latest sample no longer passes. A picked orchard keeps its samples and the
-  limits that it was picked under.
+  buyer means that the latest sample no longer passes. Otherwise it stays until the officer withdraws
+  it. A picked orchard keeps its samples and the limits that it was picked under.
 - An orchard is sampled, cleared and picked in that order, and none of that is after today. A saved
   or restored orchard that breaks this is **set aside**, with a notice. It's on no screen but Records
   and isn't in the spreadsheet, but it stays in storage and in backups, since the device's clock may
-  be what's wrong. It comes back once its days have passed, or the officer removes the wrong entries.
+  be what's wrong. It comes back when the clock catches up, or the officer removes the wrong entries.
 - A fruit under 10% or over 40% is allowed but pointed out, and clearing on one asks first.
 - Weights are from 0.01 to 5,000 g, with two decimals, and a sample has up to 100 fruit.
 
@@ -69,33 +69,72 @@ or orchard is typed on the wrong sheet, and it keeps no history of corrections.
 
 ## What's proved
 
-These hold for every input to the code in site/src/rules, whenever a call returns.
+These hold for every input to the code in site/src/rules, whenever a call returns. That it never
+panics isn't proved. Nor is what the screens pass to it, such as today's date, or what they draw.
+
+**Clearing**
 
 - A cleared or picked orchard's latest sample has enough fruit, and meets both limits on its
   unrounded weights. Until it's picked, those are its buyer's current limits. This holds for a board
   that's read from storage or a backup, too.
 - No change to a board clears an orchard but clearing it. That's never refused for an unpicked
   orchard whose latest sample passes and isn't in the future. Only a cleared orchard can be picked.
-  Undo and Restore put back a whole earlier board, with the clearances that it had.
-- An orchard's samples are in order, one to a day. Saving one keeps its fruit and the other days'
-  samples as they are, and changes no other orchard.
+- A clearance stays for as long as the latest sample passes, unless the officer withdraws it, or
+  removes it as misdated. The list for the notice names just the orchards that lost theirs.
+- An orchard's samples are in order, one to a day. Saving or removing one leaves the other days' as
+  they are, and changes no other orchard. Nothing else touches them, except removing the orchard or
+  its samples from after today.
+- A picked orchard keeps its samples, limits and days until its picking is taken back.
+- A change to an orchard is refused only for the reasons that `is_allowed` in board.stet lists, and
+  then nothing changes.
+- No change dates a sample, a clearance or a picking after today, or out of order. Just the orchards
+  that have such a day are set aside. That the screens use the board without them is only tested.
+
+Undo, Restore and emptying the board replace all of it. The first rule holds for what they put there,
+but the rules about changes don't cover them.
+
+**Weighing**
+
 - A pair of weights makes a fruit just when the dried one isn't above the fresh one. A fruit's share
   and a sample's average are the exact figures rounded down, and the weakest is the lowest share.
-- A sheet's sample has the sheet's day, and a fruit for every row that was begun. Reading the typed
-  text as weights is only tested.
-- A sampled orchard that hasn't passed always has a suggested visit, 1 to 28 days after its sample.
-- The supply's weeks, with what's later or has no forecast, add up to the crop of the unpicked
-  orchards. Only an orchard that's cleared is classed as cleared supply.
+- A sheet's sample has the sheet's day, and one fruit for each row that was begun. A sheet that has a
+  day and 1 to 100 such rows, all finished, always gives one. Typing in a field changes no other.
+  Reading the typed text as weights is only tested.
+
+**Forecasting**
+
+- The rate is the least-squares slope through just the samples that the rules name, rounded down to
+  0.01 points a week, or else the assumed one. Fruit that has never gained is never measured as rising.
+- The forecast day is the first on which both limits are met at that rate. Like the trend, it starts
+  from the rounded figures that are shown.
+- A sampled orchard that hasn't passed always has a suggested visit, on the day that the rules give.
+  A booking takes its place if it's after every sample, and only a new latest sample uses one up. The
+  list of visits has each once, soonest first.
+- Each unpicked orchard is in the supply once: in the first week that it could be both ready and
+  sampled, or as later, or as having no forecast. So these add up to the unpicked crop. Only an
+  orchard that's cleared is classed as cleared supply.
+
+None of this says that real fruit will follow the forecast.
+
+## What's checked as it runs
+
+The ranges of weights, shares, limits and days, and the order of a saved orchard's samples and its
+right to a clearance, are checked as a board is read. A board that fails is reported, and not used.
 
 ## What's only tested
 
-- The trend, the forecast day, which day is suggested, bookings, and which week a crop falls in.
+- Pasting, pointing out an unusual fruit, the spreadsheet, the order of a column's cards, and that a
+  board reads back from its JSON as it was saved.
+- That forecasting doesn't panic, on generated seasons and on the most distant forecast there can be.
+  Those seasons are also compared with a plain model of the rules.
 - Everything on the screens. Page tests read back the figures, lists and charts against answers that
   were worked out by hand. They also cover dragging, pasting, Undo, backups, two tabs at once, full
-  or damaged storage, and a phone's width.
+  or damaged storage, a slow clock, 300 orchards and a phone's width.
+- Opening offline. test/offline.mjs visits the built site once, stops the server, restarts Chromium,
+  opens every screen and clears an orchard. Picking up a new release isn't tested.
 
-Opening offline, and a board of 300 orchards, were tried by hand and have no test. If two tabs save
-within a few milliseconds of each other, the browser may lose one change.
+If two tabs save within a few milliseconds of each other, the browser may lose one change. A clock
+that's fast can't be noticed until it's put right.
 
 ## The code
 

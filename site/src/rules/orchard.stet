@@ -58,6 +58,7 @@ pub type Orchard {
     if old @is_picked() { is_same_record(old self, self) }
   }
 
+// It goes by the latest sample, and never by a forecast.
 pub spec fn is_ready(orchard: Orchard) -> Bool {
   orchard.samples.last() is some(latest) and is_mature(latest, orchard.buyer.limits)
 }
