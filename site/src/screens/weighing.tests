@@ -230,3 +230,15 @@ test "a fruit that's exactly on a limit is drawn as meeting it" {
     expect tab.attribute(css(".sheet li:nth-child({i + 1}) .avocado"), "data-ripeness") == ripeness
   }
 }
+
+test "Undo puts a saved sample's weights back on its sheet" {
+  tab = open_small_board("/orchards/new/weigh")
+  type_weights(tab, mature)
+  set_day(tab, "2027-02-27")
+  tab.click("Save sample")
+  tab.click("Undo")
+  expect tab.texts(css(".stepper [aria-current]")) == ["Growing"]
+  tab.visit("/orchards/new/weigh")
+  expect tab.texts(css(".share strong")) == ["23.0%", "23.3%", "26.0%"]
+  expect tab.value("Day the fruit was taken") == "2027-02-27"
+}
