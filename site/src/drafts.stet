@@ -3,6 +3,7 @@
 import json { Json }
 import storage
 import ./rules/orchard { OrchardId }
+import ./rules/sample { Sample }
 import ./rules/sheet { Sheet }
 
 data Drafts { sheets: Map<OrchardId, Sheet> = Map() }
@@ -13,6 +14,12 @@ live store = storage.slot("sheets", Drafts {})
 pub fn sheet_for(id: OrchardId) -> Sheet? { @store.value.sheets.get(id) }
 
 pub fn is_started(id: OrchardId) -> Bool { sheet_for(id)?.is_blank() == false }
+
+// Whether putting this sample back on the orchard's sheet would write over anything.
+pub fn has_other_weights(id: OrchardId, sample: Sample) -> Bool {
+  sheet = sheet_for(id) else return false
+  not sheet.is_blank() and (sheet.to_sample() catch _ { return true }) != sample
+}
 
 pub fn keep(id: OrchardId, sheet: Sheet) { @store.change(drafts => drafts.sheets[id] = sheet) }
 

@@ -3,11 +3,13 @@ import json { Json }
 import locale
 import storage
 import widgets/toasts
+import ./drafts
 import ./example { example_board }
 import ./rules/board { Board, Change, withdrawn_clearances }
 import ./rules/orchard { OrchardId }
 import ./rules/refusal { Refusal }
-import ./rules/sample { Day }
+import ./rules/sample { Day, Sample }
+import ./rules/sheet { sheet_of }
 
 pub var today = local_day()
 
@@ -44,15 +46,19 @@ pub live has_save_failed = @store.has_failed
 
 pub fn saved_text() -> Text { Storage.get(:local, key) else "" }
 
+// A new sample uses up its orchard's sheet, which Undo has to give back.
+data Weighed { id: OrchardId, sample: Sample }
+
 // Every change comes through here, so each can be undone and says what it withdrew.
-fn commit<E>(news: Str, make_change: pure fn(edit Saved) fails E) fails E {
+fn commit<E>(news: Str, make_change: pure fn(edit Saved) fails E, weighed: Weighed? = none)
+    fails E {
   (before, after) = @store.change(saved => {
     earlier = copy saved
     make_change(edit saved)
     (earlier, copy saved)
   })
 
-  if after != before { announce(news, before, after) }
+  if after != before { announce(news, before, after, weighed) }
 }
 
 pub fn change_board<E>(news: Str, make_change: pure fn(edit Board) fails E) fails E {
@@ -70,10 +76,11 @@ pub fn load_example() {
 
 pub fn change_orchard(news: Str, id: OrchardId, change: Change) fails Refusal {
   day = @today
-  change_board(news, edited => edited.apply(id, change, day))
+  weighed = if change is :save_sample(sample, none) { Weighed { id, sample } } else { none }
+  commit(news, saved => saved.board.apply(id, change, day), weighed: weighed)
 }
 
-action announce(news: Text, before: Saved, after: Saved) {
+action announce(news: Text, before: Saved, after: Saved, weighed: Weighed?) {
   overlap if running
 
   withdrawn = withdrawn_clearances(before.board, after.board)
@@ -84,11 +91,15 @@ action announce(news: Text, before: Saved, after: Saved) {
     await toasts.show_with_button(warning, "Undo", kind: :warning, duration: 20s)
   }
 
-  if wants_undo { undo(before, after) }
+  if wants_undo { undo(before, after, weighed) }
 }
 
 // Going back past a later change would erase that too, and it may be another tab's.
-fn undo(before: Saved, after: Saved) {
+fn undo(before: Saved, after: Saved, weighed: Weighed?) {
+  if weighed is some(Weighed { id, sample }) and drafts.has_other_weights(id, sample) {
+    return toasts.show("That can't be undone, as a new sheet has been started since.", kind: :error)
+  }
+
   is_undone = @store.change(saved => {
     if saved != after { return false }
     saved = copy before
@@ -96,6 +107,8 @@ fn undo(before: Saved, after: Saved) {
   })
 
   if not is_undone {
-    toasts.show("That can't be undone, as the board has changed since.", kind: :error)
+    return toasts.show("That can't be undone, as the board has changed since.", kind: :error)
   }
+
+  if weighed is some(Weighed { id, sample }) { drafts.keep(id, sheet_of(sample)) }
 }

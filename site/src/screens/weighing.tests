@@ -242,3 +242,26 @@ test "Undo puts a saved sample's weights back on its sheet" {
   expect tab.texts(css(".share strong")) == ["23.0%", "23.3%", "26.0%"]
   expect tab.value("Day the fruit was taken") == "2027-02-27"
 }
+
+test "Undo doesn't write over a sheet that has been started since" {
+  tab = open_small_board("/orchards/new/weigh")
+  type_weights(tab, mature)
+  tab.click("Save sample")
+  tab.click("Weigh a sample: New")
+  tab.type("Fruit 1 fresh", "25")
+  tab.click("Undo")
+  expect tab.is_visible("That can't be undone, as a new sheet has been started since.")
+  expect tab.value("Fruit 1 fresh") == "25"
+  tab.visit("/orchards/new")
+  expect tab.count(css(".tray li")) == 3
+}
+
+test "Undo works when the sheet was kept because the board couldn't be stored" {
+  tab = open_small_board("/orchards/new/weigh")
+  type_weights(tab, mature)
+  tab.set_storage_full(true)
+  tab.click("Save sample")
+  tab.click("Undo")
+  expect tab.texts(css(".stepper [aria-current]")) == ["Growing"]
+  expect tab.is_visible("Finish weighing: New")
+}
