@@ -87,3 +87,9 @@ test "a forecast that has come due clears nothing" {
   expect later.texts(css(".stepper [aria-current]")) == ["Sampled"]
   expect not later.is_visible("Clear for picking: Rising")
 }
+
+test "a double click on Remove doesn't remove the sample before it too" {
+  tab = open_small_board("/orchards/rising")
+  tab.double_click("Remove")
+  expect tab.texts(css(".history .row-link")) == ["Fri 12 Feb"]
+}
