@@ -68,3 +68,12 @@ test "Undo leaves the board and the sheets as they were before any change" {
   tab.click("Undo")
   expect is_as_it_started(tab)
 }
+
+test "a double click makes just one change" {
+  set_time_limit(120s)
+  way = each(Edit.all)
+  tab = open_and_begin(way)
+  tab.double_click(way.button)
+  wait(1s)
+  expect tab.count("Undo") == 1
+}
