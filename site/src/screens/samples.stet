@@ -38,7 +38,10 @@ view SampleDetail(orchard: Orchard, sample: Sample, is_latest: Bool) {
         "{if is_latest { "Latest" } else { "Earlier" }} sample, {day_text(sample.day, state.today)}"
       </h2>
       <VerdictBadge verdict={sample.verdict(limits)}/>
-      if not orchard.is_picked() { <SampleButtons orchard={orchard} day={sample.day}/> }
+      // Each sample has its own buttons, so a second press can't remove the one that's shown next.
+      if not orchard.is_picked() {
+        <SampleButtons key={sample.day} orchard={orchard} day={sample.day}/>
+      }
     </header>
     if not is_latest {
       <p class="muted">"Only the latest sample can clear the orchard."</p>
