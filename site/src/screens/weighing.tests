@@ -192,6 +192,19 @@ test "an unusually low reading is questioned too, and only in the latest sample"
   expect columns(tab)[2] == "Clear Ready"
 }
 
+test "a later sample doesn't renew a clearance on an unusual reading without asking" {
+  tab = open_small_board("/orchards/clear/weigh")
+
+  // With 4.2 for the last, as was meant, this sample would withdraw the clearance.
+  type_weights(tab, [("20", "4.2"), ("20", "4.2"), ("20", "14.2")])
+  tab.click("Save sample")
+  expect tab.count(css("dialog")) == 1
+  tab.click("Cancel")
+  tab.type("Fruit 3 dried", "4.2")
+  tab.click("Save sample")
+  expect tab.is_visible("Clear's sample is saved. No longer cleared: Clear.")
+}
+
 test "a day can be typed a digit at a time, though it's no date in between" {
   tab = open_small_board("/orchards/new/weigh")
 
