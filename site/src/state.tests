@@ -1,9 +1,10 @@
 // What has to hold for every way that the page has of changing the board.
 import json
-import test_tabs { BrowserTab, css, wait }
+import test_tabs { BrowserTab, css, open_tab, wait }
 import ./helpers { backup_of, choose_backup, open_board, small_board, type_weights }
 import ./rules/buyer { Buyer }
-import ./rules/helpers as values { usual_buyer }
+import ./rules/fruit { Percent }
+import ./rules/helpers as values { march, sample_on, usual_buyer }
 
 with test_tabs
 
@@ -76,4 +77,58 @@ test "a double click makes just one change" {
   tab.double_click(way.button)
   wait(1s)
   expect tab.count("Undo") == 1
+}
+
+// The ways in which a clearance comes to rest on a sample.
+type Basis = cleared | later_sample | corrected | latest_removed | latest_backdated
+
+// Has New's clearance rest on fruit of 30%, 30% and `share`, unless the page asks first.
+fn rest_clearance_on(share: Percent, basis: Basis) -> (BrowserTab, Board) {
+  var start = small_board()
+  (older, newer) = (sample_on(-7, [30, 30, share]), sample_on(-1, [24, 25, 26]))
+  start.apply("new", :save_sample(older, none), march(1))
+  if basis != :cleared {
+    start.apply("new", :save_sample(newer, none), march(1))
+    start.apply("new", :clear, march(1))
+  }
+
+  tab = open_board(start, "/orchards/new")
+  match basis {
+    :cleared => tab.click("Clear for picking: New")
+    :latest_removed => tab.click("Remove")
+    :later_sample | :corrected => {
+      tab.click(if basis == :corrected { "Correct" } else { "Weigh a sample: New" })
+      type_weights(tab, [("100", "30"), ("100", "30"), ("100", "{share}")])
+      tab.click("Save sample")
+    }
+    :latest_backdated => {
+      tab.click("Correct")
+      tab.type("Day the fruit was taken", "2027-02-01")
+      tab.click("Save sample")
+    }
+  }
+
+  (tab, start)
+}
+
+test "a clearance comes to rest on an unusual fruit only if the officer agrees" {
+  set_time_limit(120s)
+  basis = each(Basis.all)
+  (tab, start) = rest_clearance_on(40.1, basis)
+  expect tab.count(css("dialog")) == 1
+  if each(true, false) {
+    tab.click(if basis == :cleared { "Clear anyway" } else { "Keep it cleared" })
+    expect tab.texts(css(".stepper [aria-current]")) == ["Cleared"]
+    expect tab.texts(css(".tray strong")) == ["30.0%", "30.0%", "40.1%"]
+  } else {
+    tab.click("Cancel")
+    expect backup_of(open_tab("/")) == start
+  }
+}
+
+test "a clearance comes to rest on usual fruit with no question" {
+  set_time_limit(120s)
+  (tab, _) = rest_clearance_on(40, each(Basis.all))
+  expect tab.texts(css(".stepper [aria-current]")) == ["Cleared"]
+  expect tab.texts(css(".tray strong")) == ["30.0%", "30.0%", "40.0%"]
 }
