@@ -2,11 +2,12 @@
 import json { Json }
 import locale
 import storage
+import widgets/dialog
 import widgets/toasts
 import ./drafts
 import ./example { example_board }
 import ./rules/board { Board, Change, withdrawn_clearances }
-import ./rules/orchard { OrchardId }
+import ./rules/orchard { OrchardId, doubtful_fruit }
 import ./rules/refusal { Refusal }
 import ./rules/sample { Day, Sample }
 import ./rules/sheet { sheet_of }
@@ -74,10 +75,33 @@ pub fn load_example() {
   commit("The example is loaded.", saved => saved = copy example)
 }
 
-pub fn change_orchard(news: Str, id: OrchardId, change: Change) fails Refusal {
+// Returns false if the officer was asked first, and declined.
+pub fn change_orchard(news: Str, id: OrchardId, change: Change) -> ignorable Bool fails Refusal {
+  if not await is_agreed(id, change) { return false }
   day = @today
   weighed = if change is :save_sample(sample, none) { Weighed { id, sample } } else { none }
   commit(news, saved => saved.board.apply(id, change, day), weighed: weighed)
+  true
+}
+
+// A clearance follows the latest sample, so clearing isn't the only way to rest one on a slip.
+fn is_agreed(id: OrchardId, change: Change) -> Bool fails Refusal {
+  before = @whole_board.orchards.get(id) else fail Refusal.orchard_gone
+  var changed = copy @whole_board
+  changed.apply(id, change, @today)
+  after = changed.orchards.get(id) else panic("a change keeps its orchard")
+  fruit = doubtful_fruit(before, after) else return true
+  (question, accept) = if before.is_cleared() {
+    ("Keep it cleared on an unusual reading?", "Keep it cleared")
+  } else {
+    ("Clear it on an unusual reading?", "Clear anyway")
+  }
+
+  await dialog.confirm(
+    question,
+    detail: "One fruit shows {fruit.dry_matter()}% dry matter. If that's a slip, or it wasn't fully dry, the average is wrong too.",
+    accept: accept,
+  )
 }
 
 action announce(news: Text, before: Saved, after: Saved, weighed: Weighed?) {

@@ -1,7 +1,7 @@
 // Lets the officer choose the day of an orchard's next sample.
 import time { Date }
 import widgets/dialog
-import ../moves { try_change }
+import ../moves
 import ../rules/orchard { Orchard }
 import ../rules/outlook { days_after, next_visit, suggested_day }
 import ../rules/sample { Day }
@@ -38,7 +38,7 @@ view BookingForm(orchard: Orchard, on.close) {
   }
 
   fn book(news: Str, booked: Day?) {
-    try_change(news, orchard, :book(booked))
+    moves.try_change(news, orchard, :book(booked))
     on.close()
   }
 

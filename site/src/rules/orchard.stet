@@ -3,6 +3,7 @@
 import json { Json }
 
 import ./buyer { Buyer }
+import ./fruit { Fruit }
 import ./refusal { Refusal }
 import ./sample { Day, Sample, is_mature }
 import ./season { insert_in_order, is_in_order, up_to, without }
@@ -170,6 +171,24 @@ pub fn Orchard.clear(edit self, today: Day) {
   if not latest.passes(@buyer.limits) { fail Refusal.not_passed }
   if latest.day > today { fail Refusal.future_day }
   if not @is_cleared() { @cleared_on = today }
+}
+
+// An unusual fruit in the sample that a change has made a clearance rest on.
+pub fn doubtful_fruit(before: Orchard, after: Orchard) -> Fruit? {
+  // There's none if nobody may pick, if they could already on this sample, or if its fruit is
+  // usual.
+  claim (result is none)
+    == (not after.is_cleared()
+      or (before.is_cleared() and before.samples.last() == after.samples.last())
+      or (after.samples.last() is some(latest)
+        and every fruit in latest.fruits { 10 <= fruit.dry_matter() <= 40 }))
+  claim if result is some(fruit) {
+    fruit.is_unusual() and after.samples.last() is some(latest) and latest.fruits.has(fruit)
+  }
+
+  if not after.is_cleared() { return none }
+  if before.is_cleared() and before.samples.last() == after.samples.last() { return none }
+  (try after.samples.last()).fruits.first_where(fruit => fruit.is_unusual())
 }
 
 pub fn Orchard.withdraw_clearance(edit self) {

@@ -32,13 +32,16 @@ pub view OrchardForm(editing: read Orchard?, on.close) {
       crop: @crop else return refuse("Estimate the crop, which the supply forecast needs."),
     }
 
-    save(editing?.id, details, BuyerId(@buyer_id)) catch refusal { return refuse(refusal.message) }
-    on.close()
+    await save(editing?.id, details, BuyerId(@buyer_id)) catch refusal {
+      return refuse(refusal.message)
+    }
+
+    await on.close()
   }
 
   // A stray click outside shouldn't lose what's been typed, so this isn't a plain Dialog.
   <dialog.AlertDialog aria-label={@title} on.close={on.close()}>
-    <form on.submit={submit()}>
+    <form on.submit={await submit()}>
       <h2>{@title}</h2>
       <label>"Orchard name" <input autofocus value={edit @name}/></label>
       <div class="pair">
@@ -71,10 +74,10 @@ pub view OrchardForm(editing: read Orchard?, on.close) {
 
 fn save(editing: OrchardId?, details: Details, buyer_id: BuyerId) {
   if editing is some(id) {
-    return state.change_orchard("{details.name} is saved.", id, :describe(details, buyer_id))
+    await state.change_orchard("{details.name} is saved.", id, :describe(details, buyer_id))
+  } else {
+    _ = add_orchard(details, buyer_id)
   }
-
-  _ = add_orchard(details, buyer_id)
 }
 
 pub fn add_orchard(details: Details, buyer_id: BuyerId) -> OrchardId {

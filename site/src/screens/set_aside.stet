@@ -1,6 +1,6 @@
 // The orchards that are kept off the board because their days can't be right.
 import widgets/dialog
-import ../moves { try_change }
+import ../moves
 import ../rules/orchard { Orchard }
 import ../state
 import ../wording { day_text, joined }
@@ -51,6 +51,6 @@ action ask_to_remove(orchard: Orchard) {
     accept: "Remove them",
     is_destructive: true,
   ) {
-    try_change("{name} is back on the board.", orchard, :remove_misdated)
+    moves.try_change("{name} is back on the board.", orchard, :remove_misdated)
   }
 }

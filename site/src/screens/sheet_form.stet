@@ -56,12 +56,16 @@ pub view SheetForm(
     @is_checked = true
     sample = sheet.to_sample() catch found { return point_out(found) }
     news = "{orchard.details.name}'s sample is saved."
-    state.change_orchard(news, orchard.id, :save_sample(sample, replaces)) catch refusal {
+    is_saved = await state.change_orchard(
+      news,
+      orchard.id,
+      :save_sample(sample, replaces),
+    ) catch refusal {
       @problem = refusal.message
       return
     }
 
-    on.saved()
+    if is_saved { await on.saved() }
   }
 
   fn point_out(found: Problem) {
@@ -72,7 +76,7 @@ pub view SheetForm(
     }
   }
 
-  <form class="sheet" novalidate on.submit={save()}>
+  <form class="sheet" novalidate on.submit={await save()}>
     <section class="panel">
       <label>
         "Day the fruit was taken"
