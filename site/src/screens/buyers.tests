@@ -1,4 +1,4 @@
-import test_tabs { css }
+import test_tabs { css, open_tab }
 import ../helpers { columns, open_small_board }
 
 with test_tabs
@@ -56,4 +56,16 @@ test "a buyer who has orchards isn't removed" {
   tab.click("Remove Strict")
   expect tab.is_visible("A buyer can't be removed while they have orchards on the board.")
   expect tab.texts(css(".buyers h2")) == ["Usual", "Strict"]
+}
+
+test "a form that was left open doesn't put back limits that another tab has raised" {
+  tab = open_small_board("/buyers")
+  tab.click("Edit Usual")
+  other = open_tab("/buyers")
+  other.click("Edit Usual")
+  other.type("Least average, %", "26")
+  other.click("Save buyer")
+  tab.type("Buyer's name", "Exporter")
+  tab.click("Save buyer")
+  expect other.texts(css(".buyers dd"))[0] == "26.0%"
 }
