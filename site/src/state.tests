@@ -34,13 +34,17 @@ fn starting_board() -> Board {
   start
 }
 
+fn open_form(tab: BrowserTab, way: Edit) {
+  tab.visit(way.address)
+  if way.opens_by != "" { tab.click(way.opens_by) }
+  if way == :edit_orchard { tab.click("Edit details") }
+}
+
 // Fills in New's sheet, and then does all of an edit but to press its button.
 fn open_and_begin(way: Edit) -> BrowserTab {
   tab = open_board(starting_board(), "/orchards/new/weigh")
   type_weights(tab, [("20", "4"), ("20", "5")])
-  tab.visit(way.address)
-  if way.opens_by != "" { tab.click(way.opens_by) }
-  if way == :edit_orchard { tab.click("Edit details") }
+  open_form(tab, way)
   match way {
     :add_orchard | :edit_orchard => {
       tab.type("Orchard name", "Hilltop")
@@ -131,4 +135,47 @@ test "a clearance comes to rest on usual fruit with no question" {
   (tab, _) = rest_clearance_on(40, each(Basis.all))
   expect tab.texts(css(".stepper [aria-current]")) == ["Cleared"]
   expect tab.texts(css(".tray strong")) == ["30.0%", "30.0%", "40.0%"]
+}
+
+// Each field of each form that edits what's already on the board.
+table Field    | form: Edit      | label: Str               | typed: Str {
+  buyer_name   | :edit_buyer     | "Buyer's name"           | "Elsewhere"
+  average      | :edit_buyer     | "Least average, %"       | "26"
+  weakest      | :edit_buyer     | "Least for any fruit, %" | "22"
+  fruit        | :edit_buyer     | "Fruit in a sample"      | "4"
+  orchard_name | :edit_orchard   | "Orchard name"           | "Elsewhere"
+  grower       | :edit_orchard   | "Grower"                 | "Kamau"
+  buyer        | :edit_orchard   | "Buyer"                  | "Strict"
+  fresh        | :correct_sample | "Fruit 2 fresh"          | "120"
+  dried        | :correct_sample | "Fruit 3 dried"          | "18"
+}
+
+test "no form saves over what another tab has changed since it was opened" {
+  set_time_limit(120s)
+  field = each(Field.all)
+  tab = open_and_begin(field.form)
+  other = open_tab("/")
+  open_form(other, field.form)
+  other.type(field.label, field.typed)
+  other.click(field.form.button)
+  theirs = backup_of(other)
+  expect theirs != starting_board()
+  tab.click(field.form.button)
+  expect backup_of(other) == theirs
+  expect tab.has_text(css("form .alert.danger"), "has been changed since you opened it")
+}
+
+test "a form is saved if the other tab changed something else" {
+  set_time_limit(120s)
+  form = each(Edit.edit_buyer, :edit_orchard, :correct_sample)
+  tab = open_and_begin(form)
+  other = open_tab("/")
+  for id in ["new", "rising"] {
+    other.visit("/orchards/{id}/weigh")
+    type_weights(other, [("20", "4"), ("20", "5")])
+    other.click("Save sample")
+  }
+
+  tab.click(form.button)
+  expect tab.has_text(css(".toasts"), "is saved.")
 }
