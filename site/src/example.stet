@@ -110,9 +110,11 @@ fn add_farm(edit board: Board, farm: Farm, today: Day) {
 
 pub fn example_board(today: Day) -> Board {
   var board = Board()
-  for buyer in [europe, gulf, local] { board.save_buyer(buyer) }
-  for farm in Farm.all {
-    add_farm(edit board, farm, today) catch _ { panic("the example breaks a rule") }
+  {
+    for buyer in [europe, gulf, local] { board.save_buyer(buyer) }
+    for farm in Farm.all { add_farm(edit board, farm, today) }
+  } catch _ {
+    panic("the example breaks a rule")
   }
 
   board

@@ -42,11 +42,18 @@ pub Board is Json
 
 pub fn Board.new() -> Board { Board { buyers: Map(), orchards: Map() } }
 
-// Something that's done to one orchard.
+pub data Description { details: Details, buyer_id: BuyerId }
+
+pub fn description_of(orchard: Orchard) -> Description {
+  Description { details: orchard.details, buyer_id: orchard.buyer.id }
+}
+
+// Something that's done to one orchard. An edit gives what it `replaces`, as the officer saw it,
+// since another tab may have changed that while their form was open.
 pub type Change =
-  | describe(Details, BuyerId)
+  | describe(description: Description, replaces: Description)
   | book(Day?)
-  | save_sample(sample: Sample, replaces: Day?)
+  | save_sample(sample: Sample, replaces: Sample?)
   | remove_sample(Day)
   | clear
   | withdraw_clearance
@@ -95,12 +102,16 @@ pub fn Board.apply(edit self, id: OrchardId, change: Change, today: Day) {
 
   var orchard = copy (@orchards.get(id) else fail Refusal.orchard_gone)
   match change {
-    :describe(details, buyer_id) => {
-      orchard.sell_to(@buyer(buyer_id))
-      orchard.describe(details)
+    :describe(description, replaces) => {
+      if description_of(orchard) != replaces { fail Refusal.changed_since }
+      orchard.sell_to(@buyer(description.buyer_id))
+      orchard.describe(description.details)
     }
     :book(day) => orchard.book(day)
-    :save_sample(sample, replaces) => orchard.save_sample(sample, replaces, today)
+    :save_sample(sample, replaces) => {
+      if replaces is some(seen) and not orchard.samples.has(seen) { fail Refusal.changed_since }
+      orchard.save_sample(sample, replaces?.day, today)
+    }
     :remove_sample(day) => orchard.remove_sample(day)
     :clear => orchard.clear(today)
     :withdraw_clearance => orchard.withdraw_clearance()
@@ -120,11 +131,14 @@ spec fn is_allowed(
   today: Day,
 ) -> Bool {
   match change {
-    :describe(_, buyer_id) => buyers.has(buyer_id)
+    :describe(description, replaces) => buyers.has(description.buyer_id)
+      and replaces.details == orchard.details
+      and replaces.buyer_id == orchard.buyer.id
     :book(_) | :unpick | :remove_misdated => true
     _ if orchard.is_picked() => false
+    :save_sample(_, some(seen)) if not orchard.samples.has(seen) => false
     :save_sample(sample, replaces) => sample.day <= today
-      and orchard.samples.all(other => other.day != sample.day or other.day == replaces)
+      and orchard.samples.all(other => other.day != sample.day or other.day == replaces?.day)
     :remove_sample(_) | :withdraw_clearance => true
     :clear => is_ready(orchard) and orchard.samples.all(sample => sample.day <= today)
     :pick => orchard.cleared_on is some(day) and day <= today
@@ -134,8 +148,10 @@ spec fn is_allowed(
 // A change does what it says to the samples, and most say nothing about them.
 spec fn samples_follow(change: Change, before: Orchard, after: Orchard, today: Day) -> Bool {
   match change {
-    :save_sample(sample, replaces) =>
-      is_permutation(after.samples, before.samples.filter(kept => kept.day != replaces) + [sample])
+    :save_sample(sample, replaces) => is_permutation(
+      after.samples,
+      before.samples.filter(kept => kept.day != replaces?.day) + [sample],
+    )
     :remove_sample(day) => after.samples == before.samples.filter(kept => kept.day != day)
     :remove_misdated => after.samples == before.samples.filter(kept => kept.day <= today)
     else => after.samples == before.samples
@@ -170,7 +186,7 @@ spec fn booking_follows(change: Change, before: Orchard, after: Orchard) -> Bool
 
 spec fn details_follow(change: Change, before: Orchard, after: Orchard) -> Bool {
   match change {
-    :describe(details, buyer_id) =>
+    :describe(Description { details, buyer_id }, _) =>
       after.details == details and (before.is_picked() or after.buyer.id == buyer_id)
     else => after.details == before.details and after.buyer.id == before.buyer.id
   }
@@ -217,15 +233,23 @@ pub fn Board.remove_orchard(edit self, id: OrchardId) {
   @orchards.retain((other, _) => other != id)
 }
 
-// Adds a buyer, or changes one. Clearances that fall short of the new limits are withdrawn.
-pub fn Board.save_buyer(edit self, buyer: Buyer) {
-  claim @buyers.get(buyer.id) == buyer
+// Adds a buyer, or changes the one that it `replaces`. Clearances that fall short of the new limits
+// are withdrawn.
+pub fn Board.save_buyer(edit self, buyer: Buyer, replaces: Buyer? = none) {
+  // Limits are never put back by someone who hasn't seen them change.
+  claim succeeds == ((old @buyers).get(buyer.id) == replaces)
+  claim if fails { identical(self, old self) } else { @buyers.get(buyer.id) == buyer }
   claim every other: BuyerId {
     other == buyer.id or @buyers.get(other) == (old @buyers).get(other)
   }
 
+  if @buyers.get(buyer.id) != replaces { fail Refusal.changed_since }
   @buyers[buyer.id] = buyer
   for _, edit orchard in @orchards {
+    invariant every id, other in @orchards {
+      _rest.has(id) or other.is_picked() or @buyers.get(other.buyer.id) == other.buyer
+    }
+
     if orchard.buyer.id == buyer.id { orchard.sell_to(buyer) }
   }
 }

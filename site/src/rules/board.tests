@@ -30,9 +30,10 @@ test "new limits withdraw only that buyer's clearances, and looser ones clear no
     board.apply(id, :clear, march(1))
   }
 
-  board.save_buyer(Buyer { ..usual_buyer, limits: Limits { ..usual_limits, average: 24.1 } })
+  stricter = Buyer { ..usual_buyer, limits: Limits { ..usual_limits, average: 24.1 } }
+  board.save_buyer(stricter, replaces: usual_buyer)
   expect stages(board) == ["sampled", "cleared"]
-  board.save_buyer(usual_buyer)
+  board.save_buyer(usual_buyer, replaces: stricter)
   expect stages(board) == ["sampled", "cleared"]
 }
 
@@ -43,11 +44,9 @@ test "a buyer can go only once their orchards have" {
   board.remove_buyer(usual_buyer.id)
   expect board.buyers.values() == [other_buyer]
   expect board.apply("ridge", :clear, march(1)) fails :orchard_gone
-  expect board.apply(
-    "river",
-    :describe(details_of("River"), usual_buyer.id),
-    march(1),
-  ) fails :buyer_gone
+  river = Description { details: details_of("River"), buyer_id: other_buyer.id }
+  resold = Description { ..river, buyer_id: usual_buyer.id }
+  expect board.apply("river", :describe(resold, river), march(1)) fails :buyer_gone
 }
 
 test "editing an orchard, and taking back its picking, keep every one of its samples" {
@@ -55,8 +54,9 @@ test "editing an orchard, and taking back its picking, keep every one of its sam
   samples = [sample_on(1, [19, 20, 21]), sample_on(8, [20, 21, 22]), sample_on(15, [23, 24, 25])]
   for sample in samples { board.apply("ridge", :save_sample(sample, none), march(15)) }
   fuerte = Details { ..details_of("Ridge"), variety: "Fuerte" }
+  ridge = Description { details: details_of("Ridge"), buyer_id: usual_buyer.id }
   changes: List<Change> = [
-    :describe(fuerte, other_buyer.id),
+    :describe(Description { details: fuerte, buyer_id: other_buyer.id }, ridge),
     :book(march(20)),
     :clear,
     :pick,
@@ -98,13 +98,15 @@ type Step =
 
 fn take_step(edit board: Board, step: Step) {
   change: Change = match step {
-    :sample(day, a, b, c) => :save_sample(sample_on(day, [a, b, c]), march(day))
+    :sample(day, a, b, c) => {
+      replaces = board.orchards.get("ridge")?.samples.first_where(other => other.day == march(day))
+      :save_sample(sample_on(day, [a, b, c]), replaces)
+    }
     :remove(day) => :remove_sample(march(day))
     :limit(average) => {
-      return board.save_buyer(Buyer {
-        ..usual_buyer,
-        limits: Limits { average, weakest: 20, fruit: 3 },
-      })
+      buyer = Buyer { ..usual_buyer, limits: Limits { average, weakest: 20, fruit: 3 } }
+      replaces = copy board.buyers.get(buyer.id)
+      return board.save_buyer(buyer, replaces)
     }
     :clear => :clear
     :pick => :pick

@@ -7,6 +7,7 @@ pub table Refusal | message: Str {
   future_day      | "A sample can't be dated after today."
   picked_early    | "It can't be picked before the day that it was cleared. Check this device's date."
   day_taken       | "This orchard already has a sample from that day. Correct that one to add fruit."
+  changed_since   | "This has been changed since you opened it. Cancel, and open it again to see how."
   orchard_gone    | "That orchard is no longer on the board."
   buyer_gone      | "That buyer is no longer on the board."
   buyer_in_use    | "A buyer can't be removed while they have orchards on the board."

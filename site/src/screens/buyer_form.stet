@@ -12,12 +12,14 @@ import ../state
 const starting_limits = Limits { average: 23, weakest: 21, fruit: 10 }
 
 pub view BuyerForm(editing: Buyer?, on.close) {
+  var original = copy editing
   var id = editing?.id else BuyerId(page.uuid())
   var name = editing?.name else ""
   var average: Percent? = (editing?.limits else starting_limits).average
   var weakest: Percent? = (editing?.limits else starting_limits).weakest
   var fruit: FruitCount? = (editing?.limits else starting_limits).fruit
   var is_checked = false
+  var refusal: Text? = none
 
   live title = if editing is none { "Add a buyer" } else { "Edit the buyer" }
   live entry = read_entry(@id, @name, @average, @weakest, @fruit)
@@ -25,7 +27,15 @@ pub view BuyerForm(editing: Buyer?, on.close) {
   fn submit() {
     @is_checked = true
     :buyer(buyer) = copy @entry else return
-    state.change_board("{buyer.name} is saved.", board => board.save_buyer(buyer))
+    replaces = copy @original
+    state.change_board(
+      "{buyer.name} is saved.",
+      board => board.save_buyer(buyer, replaces),
+    ) catch reason {
+      @refusal = reason.message
+      return
+    }
+
     on.close()
   }
 
@@ -46,6 +56,7 @@ pub view BuyerForm(editing: Buyer?, on.close) {
         :buyer(buyer) => <Consequences buyer={buyer}/>
         :problem(message) => if @is_checked { <p class="alert danger" role="alert">{message}</p> }
       }
+      if @refusal is some(message) { <p class="alert danger" role="alert">{message}</p> }
       <footer>
         <button type="button" on.click={on.close()}>"Cancel"</button>
         <button class="primary">"Save buyer"</button>
@@ -84,6 +95,9 @@ view Consequences(buyer: Buyer) {
 
 fn would_withdraw(buyer: Buyer) -> List<Text> {
   var changed = copy state.whole_board
-  changed.save_buyer(buyer)
+  changed.save_buyer(buyer, state.whole_board.buyers.get(buyer.id)) catch _ {
+    panic("it replaces the buyer as they are now")
+  }
+
   withdrawn_clearances(state.whole_board, changed)
 }

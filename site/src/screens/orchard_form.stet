@@ -2,6 +2,7 @@
 import page
 import unicode
 import widgets/dialog
+import ../rules/board { Description, description_of }
 import ../rules/buyer { BuyerId }
 import ../rules/orchard { Crop, Details, Orchard, OrchardId }
 import ../state
@@ -10,6 +11,7 @@ import ../wording { limits_text }
 const common_varieties: List<Text> = ["Hass", "Fuerte", "Pinkerton", "Reed"]
 
 pub view OrchardForm(editing: read Orchard?, on.close) {
+  var original = editing.map(orchard => (orchard.id, description_of(orchard)))
   var name = editing?.details.name else ""
   var grower = editing?.details.grower else ""
   var place = editing?.details.place else ""
@@ -32,7 +34,7 @@ pub view OrchardForm(editing: read Orchard?, on.close) {
       crop: @crop else return refuse("Estimate the crop, which the supply forecast needs."),
     }
 
-    await save(editing?.id, details, BuyerId(@buyer_id)) catch refusal {
+    await save(@original, Description { details, buyer_id: BuyerId(@buyer_id) }) catch refusal {
       return refuse(refusal.message)
     }
 
@@ -72,11 +74,12 @@ pub view OrchardForm(editing: read Orchard?, on.close) {
   </dialog.AlertDialog>
 }
 
-fn save(editing: OrchardId?, details: Details, buyer_id: BuyerId) {
-  if editing is some(id) {
-    await state.change_orchard("{details.name} is saved.", id, :describe(details, buyer_id))
+fn save(original: (OrchardId, Description)?, description: Description) {
+  if original is some((id, replaces)) {
+    news = "{description.details.name} is saved."
+    await state.change_orchard(news, id, :describe(description, replaces))
   } else {
-    _ = add_orchard(details, buyer_id)
+    _ = add_orchard(description.details, description.buyer_id)
   }
 }
 

@@ -44,7 +44,8 @@ test "editing an orchard's variety changes nothing else" {
   tab.click("Save orchard")
   var expected = small_board()
   fuerte = Details { ..details_of("Patchy", crop: 8), variety: "Fuerte" }
-  expected.apply("patchy", :describe(fuerte, "strict"), march(1))
+  hass = Description { details: details_of("Patchy", crop: 8), buyer_id: "strict" }
+  expected.apply("patchy", :describe(Description { ..hass, details: fuerte }, hass), march(1))
   expect backup_of(tab) == expected
 }
 

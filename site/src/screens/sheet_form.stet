@@ -5,17 +5,17 @@ import ../parts/checklist { Checklist, VerdictBadge }
 import ../parts/spread { Spread }
 import ../rules/buyer { Limits, max_fruit }
 import ../rules/orchard { Orchard }
-import ../rules/sample { Day, Sample }
+import ../rules/sample { Sample }
 import ../rules/sheet { Column, Problem, Row, Sheet }
 import ../state
 import ../wording { limits_text }
 import ./sheet_row { SheetRow, column_at_fault, field_id }
 
-// `replaces` is the day of the sample that's being corrected. `children` are more buttons.
+// `replaces` is the sample that's being corrected, as it was opened. `children` are more buttons.
 pub view SheetForm(
   orchard: Orchard,
   sheet: Sheet,
-  replaces: Day?,
+  replaces: Sample?,
   on.change: Sheet,
   on.saved,
   children: view(),

@@ -81,10 +81,11 @@ view CorrectionScreen(id: Text, day: Date) at "/orchards/{id}/samples/{day}" in 
 }
 
 view Correction(orchard: Orchard, sample: Sample) {
+  var original = copy sample
   var sheet = sheet_of(sample)
 
   task guard_changes {
-    run while @sheet != sheet_of(sample)
+    run while @sheet != sheet_of(@original)
 
     await router.ask_before_leaving("Leave without saving your corrections?")
   }
@@ -95,7 +96,7 @@ view Correction(orchard: Orchard, sample: Sample) {
   <SheetForm
     orchard={orchard}
     sheet={@sheet}
-    replaces={sample.day}
+    replaces={@original}
     on.change={@sheet = value}
     on.saved={router.replace("/orchards/{Str(orchard.id)}")}
   >

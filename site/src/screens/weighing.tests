@@ -181,7 +181,8 @@ test "a pass that rests on an unusual reading is questioned before it's cleared"
 
 test "an unusually low reading is questioned too, and only in the latest sample" {
   var board = small_board()
-  board.save_buyer(Buyer { ..usual_buyer, limits: Limits { average: 23, weakest: 5, fruit: 3 } })
+  lenient = Buyer { ..usual_buyer, limits: Limits { average: 23, weakest: 5, fruit: 3 } }
+  board.save_buyer(lenient, replaces: usual_buyer)
   board.apply("rising", :save_sample(sample_on(1, [32, 9.9, 32]), none), march(1))
   board.apply("ready", :save_sample(sample_on(-7, [22, 23, 71]), none), march(1))
   tab = open_board(board)
