@@ -1,6 +1,6 @@
 // A small board whose figures are easy to work out by hand. Tests run on Monday 1 March 2027.
 import json
-import test_tabs { BrowserTab, css, open_blank_tab }
+import test_tabs { BrowserTab, css, open_blank_tab, wait }
 import ./rules/board { Board }
 import ./rules/buyer { Buyer, Limits }
 import ./rules/helpers { details_of, march, sample_on, usual_buyer }
@@ -47,6 +47,17 @@ pub fn open_board(board: Board, address: Str = "/") -> BrowserTab {
 }
 
 pub fn open_small_board(address: Str = "/") -> BrowserTab { open_board(small_board(), address) }
+
+// Opens the board late on 1 March, and returns ten seconds into the 2nd.
+pub fn open_across_midnight(address: Str = "/") -> BrowserTab {
+  tab = open_blank_tab()
+  wait(march(2).start_of_day() - 30s - Clock.now())
+  tab.store(:local, "board", `{"board":` + json.encode(small_board()) + "}")
+  tab.visit(address)
+  expect tab.texts(css(".shell > header .muted")) == ["Mon 1 Mar"]
+  wait(40s)
+  tab
+}
 
 // The names in each column of the board.
 pub fn columns(tab: BrowserTab) -> List<Text> {

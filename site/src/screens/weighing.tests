@@ -1,5 +1,7 @@
 import test_tabs { BrowserTab, css, open_tab, role, wait }
-import ../helpers { columns, on_card, open_board, open_small_board, small_board, type_weights }
+import ../helpers {
+  columns, on_card, open_across_midnight, open_board, open_small_board, small_board, type_weights,
+}
 import ../rules/buyer { Buyer, Limits }
 import ../rules/helpers as values { march, sample_on, usual_buyer }
 
@@ -278,4 +280,10 @@ test "Undo works when the sheet was kept because the board couldn't be stored" {
   tab.click("Undo")
   expect tab.texts(css(".stepper [aria-current]")) == ["Growing"]
   expect tab.is_visible("Finish weighing: New")
+}
+
+test "a sheet that's begun just after the date has changed has the new day" {
+  tab = open_across_midnight()
+  tab.click("Weigh a sample: New")
+  expect tab.value("Day the fruit was taken") == "2027-03-02"
 }
