@@ -1,7 +1,9 @@
 // What has to hold for every way that the page has of changing the board.
 import json
 import test_tabs { BrowserTab, css, open_tab, wait }
-import ./helpers { backup_of, choose_backup, open_board, small_board, type_weights }
+import ./helpers {
+  backup_of, choose_backup, on_card, open_across_midnight, open_board, small_board, type_weights,
+}
 import ./rules/buyer { Buyer }
 import ./rules/fruit { Percent }
 import ./rules/helpers as values { march, sample_on, usual_buyer }
@@ -178,4 +180,41 @@ test "a form is saved if the other tab changed something else" {
 
   tab.click(form.button)
   expect tab.has_text(css(".toasts"), "is saved.")
+}
+
+type Dated = sheet | sample | clearance | picking | booking
+
+// A press that isn't by a pointer or a key is what a screen reader makes.
+type Press = by_pointer | by_key | by_screen_reader
+
+fn press(tab: BrowserTab, target: Str, how: Press) {
+  match how {
+    :by_pointer => tab.click(target)
+    :by_key => tab.press_in(target, "enter")
+    :by_screen_reader => tab.fire_event(target, "click")
+  }
+}
+
+test "whatever is dated gets the day on which it's done, however lately that began" {
+  set_time_limit(120s)
+  (dated, how) = (each(Dated.all), each(Press.all))
+  tab = open_across_midnight(if dated == :booking { "/sampling" } else { "/" })
+  match dated {
+    :sheet | :sample => press(tab, "Weigh a sample: New", how)
+    :clearance => press(tab, "Clear for picking: Ready", how)
+    :picking => press(tab, "Mark as picked: Clear", how)
+    :booking => press(tab, "Book a day: New", how)
+  }
+
+  match dated {
+    :sheet => expect tab.value("Day the fruit was taken") == "2027-03-02"
+    :sample => {
+      type_weights(tab, [("20", "4")])
+      tab.click("Save sample")
+      expect tab.texts(css("#sample h2")) == ["Latest sample, Tue 2 Mar"]
+    }
+    :clearance => expect on_card(tab, "ready", "li") == ["Cleared Tue 2 Mar"]
+    :picking => expect on_card(tab, "clear", "li") == ["Picked Tue 2 Mar"]
+    :booking => expect tab.value("Day") == "2027-03-02"
+  }
 }
