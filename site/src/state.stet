@@ -18,11 +18,21 @@ fn local_day() -> Day {
   locale.local_date(Clock.now()) else panic("the clock has no date")
 }
 
+pub fn check_the_date() { @today = local_day() }
+
 // A board is often left open overnight.
 task follow_the_clock {
   loop {
     await sleep(1m)
-    @today = local_day()
+    check_the_date()
+  }
+}
+
+// Timers stand still while a phone sleeps, so the day may have changed by the next touch.
+task follow_the_officer {
+  loop {
+    await Window.wait_for(["visibilitychange", "pointerdown", "keydown", "click"])
+    check_the_date()
   }
 }
 
@@ -77,6 +87,7 @@ pub fn load_example() {
 
 // Returns false if the officer was asked first, and declined.
 pub fn change_orchard(news: Str, id: OrchardId, change: Change) -> ignorable Bool fails Refusal {
+  check_the_date()
   if not await is_agreed(id, change) { return false }
   day = @today
   weighed = if change is :save_sample(sample, none) { Weighed { id, sample } } else { none }

@@ -11,9 +11,14 @@ import ../wording { day_text }
 pub view BookingButton(orchard: Orchard) {
   var is_open = false
 
+  fn open() {
+    state.check_the_date()
+    @is_open = true
+  }
+
   label = if next_visit(orchard) is none { "Book a day" } else { "Change day" }
 
-  <button aria-label="{label}: {orchard.details.name}" on.click={@is_open = true}>{label}</button>
+  <button aria-label="{label}: {orchard.details.name}" on.click={open()}>{label}</button>
   if @is_open {
     <BookingForm key={orchard.id} orchard={orchard} on.close={@is_open = false}/>
   }
