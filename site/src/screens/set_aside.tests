@@ -1,3 +1,4 @@
+import clock { FakeClock }
 import json
 import test_tabs { css, open_blank_tab, wait }
 import ../helpers { backup_of, choose_backup, columns, open_board, open_small_board, small_board }
@@ -77,4 +78,9 @@ test "a buyer's count and warning include their orchards that are set aside" {
   tab.click("Edit Usual")
   tab.type("Least average, %", "25.1")
   expect tab.texts(css(".alert")) == ["These limits withdraw the clearance of Rising and Clear."]
+}
+
+test "a phone whose clock has gone back to 1970 says so" with Clock = FakeClock { ms: 60_000 } {
+  tab = open_small_board()
+  expect tab.has_text(css("main"), "This device's date is 1 Jan 1970")
 }
