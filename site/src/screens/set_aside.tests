@@ -1,6 +1,7 @@
 import clock { FakeClock }
 import json
 import test_tabs { css, open_blank_tab, wait }
+import time { Date }
 import ../helpers { backup_of, choose_backup, columns, open_board, open_small_board, small_board }
 import ../rules/board { Board }
 import ../rules/helpers as values { march, sample_on }
@@ -83,4 +84,24 @@ test "a buyer's count and warning include their orchards that are set aside" {
 test "a phone whose clock has gone back to 1970 says so" with Clock = FakeClock { ms: 60_000 } {
   tab = open_small_board()
   expect tab.has_text(css("main"), "This device's date is 1 Jan 1970")
+}
+
+type AnyYear = Int where 1970 <= it <= 3100
+
+fn backup_at(day: Date) -> Board? {
+  with Clock = FakeClock { ms: day.start_of_day().ms() + 60_000 } {
+    tab = open_small_board()
+    expect tab.count(css("h1")) == 1
+    backup_of(tab)
+  }
+}
+
+test "the page opens and gives a backup in any year" (year: AnyYear) {
+  expect backup_at(Date { year, month: 1, day: 1 }) == small_board()
+}
+
+test "the page opens and gives a backup at each end of the years that a sample may have" {
+  year = each(1999, 2000, 2001, 2998, 2999, 3000)
+  day = each(Date { year, month: 1, day: 1 }, Date { year, month: 12, day: 31 })
+  expect backup_at(day) == small_board()
 }
