@@ -15,6 +15,7 @@ import ./screens/records
 import ./screens/sampling
 import ./screens/stages
 import ./screens/weighing
+import ./screens/wrong_clock { WrongClock }
 import ./state
 import ./wording { day_text }
 
@@ -45,12 +46,16 @@ pub view Layout(children: view()) {
         </a>
       </nav>
       <div class="row">
-        <span class="muted wide-only">{day_text(state.today, state.today)}</span>
+        <span class="muted wide-only">{day_text(state.device_date, state.device_date)}</span>
       </div>
     </header>
     <main class="flow">
-      <Notices/>
-      children()
+      if state.is_clock_wrong {
+        <WrongClock/>
+      } else {
+        <Notices/>
+        children()
+      }
     </main>
     <dialog.ConfirmDialog/>
     <tooltips.Tooltips/>

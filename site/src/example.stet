@@ -6,7 +6,7 @@ import ./rules/buyer { Buyer, Limits }
 import ./rules/fruit { Fruit, Grams, Percent }
 import ./rules/orchard { Crop, Details, OrchardId }
 import ./rules/outlook { days_after }
-import ./rules/sample { Day, Sample }
+import ./rules/sample { Day, Sample, Today }
 
 const europe = Buyer {
   id: "europe",
@@ -80,7 +80,7 @@ fn made_up_sample(farm: Farm, day: Day, average: Percent) -> Sample {
   Sample { day, fruits }
 }
 
-fn add_farm(edit board: Board, farm: Farm, today: Day) {
+fn add_farm(edit board: Board, farm: Farm, today: Today) {
   id = OrchardId(farm.name)
   details = Details {
     name: farm.title,
@@ -108,7 +108,7 @@ fn add_farm(edit board: Board, farm: Farm, today: Day) {
   }
 }
 
-pub fn example_board(today: Day) -> Board {
+pub fn example_board(today: Today) -> Board {
   var board = Board()
   {
     for buyer in [europe, gulf, local] { board.save_buyer(buyer) }

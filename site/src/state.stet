@@ -2,6 +2,7 @@
 import json { Json }
 import locale
 import storage
+import time { Date }
 import widgets/dialog
 import widgets/toasts
 import ./drafts
@@ -9,16 +10,20 @@ import ./example { example_board }
 import ./rules/board { Board, Change, withdrawn_clearances }
 import ./rules/orchard { OrchardId, doubtful_fruit }
 import ./rules/refusal { Refusal }
-import ./rules/sample { Day, Sample }
+import ./rules/sample { Sample, Today }
 import ./rules/sheet { sheet_of }
 
-pub var today = local_day()
+pub var device_date = local_date()
+pub live is_clock_wrong = Today.of(@device_date) is none
 
-fn local_day() -> Day {
+// No screen is drawn while the clock is wrong, so nothing is given the day that stands in for it.
+pub live today = Today.of(@device_date) else Today(Date { year: 2001, month: 1, day: 1 })
+
+fn local_date() -> Date {
   locale.local_date(Clock.now()) else panic("the clock has no date")
 }
 
-pub fn check_the_date() { @today = local_day() }
+pub fn check_the_date() { @device_date = local_date() }
 
 // A board is often left open overnight.
 task follow_the_clock {
@@ -39,7 +44,7 @@ task follow_the_officer {
 data Saved { board: Board, is_example: Bool = false }
 Saved is Json
 
-fn example_for(day: Day) -> Saved { Saved { board: example_board(day), is_example: true } }
+fn example_for(day: Today) -> Saved { Saved { board: example_board(day), is_example: true } }
 
 const key = "board"
 

@@ -9,6 +9,9 @@ import ./fruit {
 // A year outside this range is a slip of the keys, such as 0027.
 pub type Day = time.Date where 2000 <= it.year <= 2999
 
+// A date that a device's clock can be believed on. It leaves room to count back and ahead.
+pub type Today = Day where 2001 <= it.year <= 2998
+
 pub data Sample { key day: Day, fruits: List<Fruit> } where 1 <= fruits.size <= max_fruit
 Sample is Json
 

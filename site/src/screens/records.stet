@@ -28,12 +28,7 @@ view RecordsScreen() at "/records" in Layout {
         "One file with every buyer, orchard and saved sample. Use it to move to another device, too."
       </p>
       <div class="row">
-        <button
-          class="primary"
-          on.click={download(json.encode(state.whole_board), "board", "json")}
-        >
-          <Icon name={icons.download}/>"Download a backup"
-        </button>
+        <BackupButton/>
         <RestoreButton/>
       </div>
     </section>
@@ -56,8 +51,14 @@ view RecordsScreen() at "/records" in Layout {
   </div>
 }
 
+pub view BackupButton() {
+  <button class="primary" on.click={download(json.encode(state.whole_board), "board", "json")}>
+    <Icon name={icons.download}/>"Download a backup"
+  </button>
+}
+
 pub fn download(contents: Str, name: Str, extension: Str) {
-  Files.download(File([contents], "avocado-{name}-{state.today}.{extension}"))
+  Files.download(File([contents], "avocado-{name}-{state.device_date}.{extension}"))
 }
 
 // This draws its own question. FileButton replaces its field once a file is chosen, and
