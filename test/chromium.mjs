@@ -25,11 +25,12 @@ function serve(request, response) {
 
 // Runs `steps` in a new browser's tab, through the DevTools protocol, and then closes the browser.
 // Each browser has what the ones before it saved.
-export async function in_browser(steps) {
+export async function in_browser(steps, { is_killed = false } = {}) {
   const flags = ["--headless", "--no-sandbox", "--remote-debugging-pipe", "--disable-background-networking"];
   const browser = spawn(program, [...flags, `--user-data-dir=${profile}`], {
     stdio: ["ignore", "ignore", "ignore", "pipe", "pipe"],
     timeout: 120_000,
+    detached: is_killed, // It then has a process group of its own to kill.
   });
   const exited = once(browser, "exit");
   const waiting = new Map();
@@ -64,7 +65,8 @@ export async function in_browser(steps) {
       },
     });
   } finally {
-    await send("Browser.close").catch(() => {});
+    if (is_killed) process.kill(-browser.pid, "SIGKILL");
+    else await send("Browser.close").catch(() => {});
     await exited;
   }
 }
