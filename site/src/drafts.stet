@@ -2,6 +2,7 @@
 // They're apart from the board, and count for nothing until they're saved as samples.
 import json { Json }
 import storage
+import ./keeping
 import ./rules/orchard { OrchardId }
 import ./rules/sample { Sample }
 import ./rules/sheet { Sheet }
@@ -9,7 +10,10 @@ import ./rules/sheet { Sheet }
 data Drafts { sheets: Map<OrchardId, Sheet> = Map() }
 Drafts is Json
 
-live store = storage.slot("sheets", Drafts {})
+const key = "sheets"
+
+var area = keeping.area_for(key)
+live store = storage.slot(key, Drafts {}, area: @area)
 
 pub fn sheet_for(id: OrchardId) -> Sheet? { @store.value.sheets.get(id) }
 

@@ -39,6 +39,8 @@ pub fn small_board() -> Board {
   board
 }
 
+// A blank tab can't write to :unsent, so the board is left for the page to move there. That's done
+// only once in a browser.
 pub fn open_board(board: Board, address: Str = "/") -> BrowserTab {
   tab = open_blank_tab()
   tab.store(:local, "board", `{"board":` + json.encode(board) + "}")

@@ -7,6 +7,7 @@ import widgets/dialog
 import widgets/toasts
 import ./drafts
 import ./example { example_board }
+import ./keeping
 import ./rules/board { Board, Change, withdrawn_clearances }
 import ./rules/orchard { OrchardId, doubtful_fruit }
 import ./rules/refusal { Refusal }
@@ -48,7 +49,8 @@ fn example_for(day: Today) -> Saved { Saved { board: example_board(day), is_exam
 
 const key = "board"
 
-live store = storage.slot(key, example_for(@today), shows_notice: false)
+var area = keeping.area_for(key)
+live store = storage.slot(key, example_for(@today), area: @area, shows_notice: false)
 
 // Screens show `board`, which has nothing that's dated after today.
 pub live whole_board = @store.value.board
@@ -60,7 +62,7 @@ pub live is_example = @store.value.is_example
 pub live is_unreadable = @store.is_unreadable
 pub live has_save_failed = @store.has_failed
 
-pub fn saved_text() -> Text { Storage.get(:local, key) else "" }
+pub fn saved_text() -> Text { Storage.get(@area, key) else "" }
 
 // A new sample uses up its orchard's sheet, which Undo has to give back.
 data Weighed { id: OrchardId, sample: Sample }

@@ -30,13 +30,11 @@ test "a backup can't bring in a clearance that its weights don't support" {
 test "a saved clearance isn't read if its weights, or its buyer's limits, no longer support it" {
   sound = json.encode(small_board())
   buyer = `"usual":{"id":"usual","name":"Usual","limits":{"average":`
-  for (from, to) in [(`"dried":24.00`, `"dried":14.00`), ("{buyer}23.0", "{buyer}26.0")] {
-    tab = open_blank_tab()
-    tab.store(:local, "board", `{"board":` + sound.replace(from, to) + "}")
-    tab.visit("/")
-    expect tab.has_text(css(".notice"), "Your saved board can't be read")
-    tab.close()
-  }
+  (from, to) = each((`"dried":24.00`, `"dried":14.00`), ("{buyer}23.0", "{buyer}26.0"))
+  tab = open_blank_tab()
+  tab.store(:local, "board", `{"board":` + sound.replace(from, to) + "}")
+  tab.visit("/")
+  expect tab.has_text(css(".notice"), "Your saved board can't be read")
 }
 
 test "the board is neither replaced nor emptied if the officer cancels" {
