@@ -113,3 +113,12 @@ test "when the board can't be stored, the page says so and keeps the sheet" {
   tab.visit("/orchards/new/weigh")
   expect tab.value("Fruit 1 dried") == "5"
 }
+
+test "a board that can't be read can still be downloaded after a click on the example" {
+  tab = open_blank_tab()
+  tab.store(:local, "board", "half a board")
+  tab.visit("/")
+  tab.click("Clear for picking: Kandara Ridge")
+  tab.click("Records")
+  expect tab.is_visible("Download what was saved")
+}
