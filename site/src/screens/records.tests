@@ -122,3 +122,33 @@ test "a board that can't be read can still be downloaded after a click on the ex
   tab.click("Records")
   expect tab.is_visible("Download what was saved")
 }
+
+type Overwrite = change | undo | empty | restore
+
+test "whatever is saved over a board that can't be read, Records has it to the letter" {
+  tab = open_blank_tab()
+  tab.store(:local, "board", "half a board")
+  tab.visit("/")
+  way = each(Overwrite.all)
+  match way {
+    :change | :undo => {
+      tab.click("Clear for picking: Kandara Ridge")
+      if way == :undo { tab.click("Undo") }
+    }
+    :empty => {
+      tab.click("Records")
+      tab.click("Empty the board")
+      tab.click("Remove them all")
+    }
+    :restore => {
+      tab.click("Records")
+      choose_backup(tab, json.encode(small_board()))
+      tab.click("Replace the board")
+    }
+  }
+
+  tab.visit("/records")
+  expect tab.is_visible("Download what was saved")
+  tab.click("Download what was saved")
+  expect tab.downloads()[0].text() == "half a board"
+}
