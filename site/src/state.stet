@@ -64,6 +64,9 @@ pub live has_save_failed = @store.has_failed
 
 pub fn saved_text() -> Text { Storage.get(@area, key) else "" }
 
+// The slot puts text that it can't read here, before it saves over it.
+pub fn unread_text() -> Text? { Storage.get(@area, "{key}.unread") }
+
 // A new sample uses up its orchard's sheet, which Undo has to give back.
 data Weighed { id: OrchardId, sample: Sample }
 

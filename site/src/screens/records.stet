@@ -48,7 +48,22 @@ view RecordsScreen() at "/records" in Layout {
       <p>"Removes every orchard and buyer from this browser."</p>
       <div class="row"><button on.click={start_empty()}>"Empty the board"</button></div>
     </section>
+    if not state.is_unreadable { <UnreadBoard/> }
   </div>
+}
+
+view UnreadBoard() {
+  var unread = state.unread_text()
+
+  if @unread is some(text) {
+    <section class="panel">
+      <h2>"Damaged board"</h2>
+      <p>"An earlier board couldn't be read. It's kept as it was, in case it can be mended."</p>
+      <div class="row">
+        <button on.click={download(text, "unreadable", "txt")}>"Download what was saved"</button>
+      </div>
+    </section>
+  }
 }
 
 pub view BackupButton() {

@@ -6,6 +6,7 @@ with test_tabs
 
 test "a backup carries the board to another browser" {
   tab = open_small_board("/records")
+  expect not tab.is_visible("Download what was saved")
   tab.click("Download a backup")
   expect tab.downloads()[0].name == "avocado-board-2027-03-01.json"
   phone = open_tab("/records", browser: "phone")
