@@ -38,3 +38,13 @@ test "an open slip goes when another tab withdraws its clearance" {
   tab.show()
   expect tab.count(css(".slip")) == 0
 }
+
+test "the screen behind a slip takes no room on paper, where it would print as blank sheets" {
+  tab = open_small_board("/orchards/clear")
+  tab.set_printing(true)
+  expect tab.is_visible("All samples")
+  tab.set_printing(false)
+  tab.click("Picking slip")
+  tab.set_printing(true)
+  expect tab.bounding_box(css("main")).height <= tab.bounding_box(css(".slip")).height
+}
