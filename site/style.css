@@ -50,3 +50,6 @@ main .panel > :not(dialog) { margin-block: 0; }
 /* Panels of one size, as many to a line as fit. */
 .tiles { display: grid; grid-template-columns: repeat(auto-fill, minmax(min(100%, 20rem), 1fr)); gap: 1rem; }
 main .tiles .panel > .row { margin-top: auto; }
+
+/* A slip is drawn in its screen's header. The rest would be printed after it, as blank sheets. */
+@media print { main:has(.slip) > :not(header) { display: none; } }
