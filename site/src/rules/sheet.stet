@@ -37,7 +37,7 @@ fn read_weight(typed: Str) -> Weight? {
 pub fn Row.is_blank(self) -> Bool { @fresh.is_blank() and @dried.is_blank() }
 
 pub fn Row.reading(self) -> Reading {
-  claim (result is :blank) == @is_blank()
+  claim (result is :blank) == (@fresh.is_blank() and @dried.is_blank())
   claim if result is :weighed(fruit) {
     read_weight(@fresh) == fruit.fresh and read_weight(@dried) == fruit.dried
   }
