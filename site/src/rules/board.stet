@@ -62,6 +62,9 @@ pub type Change =
   | remove_misdated
 
 pub fn Board.apply(edit self, id: OrchardId, change: Change, today: Day) {
+  // The recursion is in the library that adds exact fractions.
+  claim never panics except ["deep recursion"]
+
   // One orchard's fruit never reaches another.
   claim every other: OrchardId {
     other == id or @orchards.get(other) == (old @orchards).get(other)

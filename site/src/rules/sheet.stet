@@ -72,6 +72,8 @@ pub fn Sheet.is_blank(self) -> Bool { @rows.all(row => row.is_blank()) }
 pub type Problem = no_day | no_fruit | too_much_fruit | unfinished_row(index: Size)
 
 pub fn Sheet.to_sample(self) -> Sample fails Problem {
+  claim never panics
+
   // A row that was begun is never left out, since it might have been the weakest fruit.
   claim if succeeds {
     every row in @rows {
