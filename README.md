@@ -6,6 +6,25 @@ weekly supply. It runs in the browser with no server, and opens offline after a 
 
 It's written in Stet, whose pages are experimental. It has been tried only in Chromium.
 
+## Questions for the owner
+
+SPEC.md doesn't settle these. Each says what the page does now, and what it could do instead.
+
+1. **How old may a passing sample be?** There's no limit, so one from two seasons ago clears an
+   orchard, as does one that's dated before its last crop was picked. It could expire.
+2. **May an orchard be cleared while a newer sample is being dried?** It may, even if that sheet's
+   weights already fail, since a sheet counts for nothing until it's saved. The page could ask first.
+3. **May a failing sample be removed?** It may, and the pass before it can then clear the orchard.
+   No record is kept of a removal or a correction. They could be kept, struck out.
+4. **Should removing a sample or an orchard ask first?** There's only Undo, for 10 to 20 seconds.
+5. **Should a booking outlast an earlier sample?** Saving a new latest sample uses one up without a
+   word, even if it was booked for a later day while that fruit dried. It could stay until its day.
+6. **How long does a forecast count?** An orchard that's long overdue for its sample stays in this
+   week's forecast supply. It could move to "No forecast".
+7. **Should a backup have the unfinished sheets?** It doesn't, so they don't move to another device.
+8. **Is "enough actual samples" enough fruit on one day?** It's read that way, and not as several
+   passing days. A buyer can ask for as few as one.
+
 ## Using it
 
 A first visit shows a made-up packhouse. **Start my own board** empties it.
@@ -26,7 +45,8 @@ With Node 22.15 or later:
     stet test --scripts # runs the tests, some of them in Chromium
     stet release        # writes the site to site/dist
 
-Serve site/dist at the top of a site, from a host that answers unknown paths with index.html.
+Serve site/dist at the top of a site, from a host that answers unknown paths with index.html. Take a
+backup before going back to a release that has no keeping.stet, since it won't find the board.
 
 ## The rules
 
@@ -47,7 +67,9 @@ Serve site/dist at the top of a site, from a host that answers unknown paths wit
   or restored orchard that breaks this is **set aside**, with a notice. It's on no screen but Records
   and isn't in the spreadsheet, but it stays in storage and in backups, since the device's clock may
   be what's wrong. It comes back when the clock catches up, or the officer removes the wrong entries.
-- A fruit under 10% or over 40% is allowed but pointed out, and clearing on one asks first.
+- While the device's year is outside 2001 to 2998, the page only says so, and offers a backup.
+- A fruit that shows under 10% or over 40% is allowed but pointed out. Clearing on one asks first,
+  and so does saving, correcting or removing a sample if that would rest a clearance on one.
 - Weights are from 0.01 to 5,000 g, with two decimals, and a sample has up to 100 fruit.
 
 **Forecasting**
@@ -62,15 +84,25 @@ Serve site/dist at the top of a site, from a host that answers unknown paths wit
 - Supply puts an orchard's whole crop in the first week that it could be both ready and sampled.
   Cleared fruit, fruit that has passed and forecasts are shown apart.
 
-**Where the brief was open.** "Enough actual samples" is read as enough fruit on one day, and not as
-several passing days. The assumed rate, the waits and the example's limits are this page's own
-choices, and haven't been checked against field data. The page can't tell if fruit from another day
-or orchard is typed on the wrong sheet, and it keeps no history of corrections.
+The assumed rate, the waits and the example's limits are this page's own choices, and haven't been
+checked against field data. The page can't tell if fruit from another day or orchard is typed on the
+wrong sheet.
+
+**Keeping work**
+
+- Undoing a new sample puts its weights back on the sheet. It's refused if the board has changed
+  since, or if another sheet has been started for that orchard.
+- A form isn't saved if the buyer, details or sample that it edits has changed since it was opened.
+  If another tab removes that, or gives the sample another day, the form goes too.
+- The board and the sheets outlast a killed browser. One that an earlier release saved, and that
+  fills over half of the browser's 5 MB, can't be moved to that storage and may lose its last minute.
+- A saved board that can't be read can be downloaded, from Records once it has been saved over.
 
 ## What's proved
 
-These hold for every input to the code in site/src/rules, whenever a call returns. That it never
-panics isn't proved. Nor is what the screens pass to it, such as today's date, or what they draw.
+These hold for every input to the code in site/src/rules, whenever a call returns. Changing an
+orchard and turning a sheet into a sample never panic, short of running out of stack. That isn't
+proved of the rest. Nor is what the screens pass to it, such as today's date, or what they draw.
 
 **Clearing**
 
@@ -87,6 +119,10 @@ panics isn't proved. Nor is what the screens pass to it, such as today's date, o
 - A picked orchard keeps its samples, limits and days until its picking is taken back.
 - A change to an orchard is refused only for the reasons that `is_allowed` in board.stet lists, and
   then nothing changes.
+- An edit of a buyer, an orchard's details or a sample is refused unless what it says it replaces is
+  still there. That the forms give what they were opened with is only tested.
+- An unusual fruit is found just when a change newly rests a clearance on a sample that has one. That
+  the officer is then asked is only tested.
 - No change dates a sample, a clearance or a picking after today, or out of order. Just the orchards
   that have such a day are set aside. That the screens use the board without them is only tested.
 
@@ -97,9 +133,9 @@ but the rules about changes don't cover them.
 
 - A pair of weights makes a fruit just when the dried one isn't above the fresh one. A fruit's share
   and a sample's average are the exact figures rounded down, and the weakest is the lowest share.
-- A sheet's sample has the sheet's day, and one fruit for each row that was begun. A sheet that has a
-  day and 1 to 100 such rows, all finished, always gives one. Typing in a field changes no other.
-  Reading the typed text as weights is only tested.
+- A sheet's sample has the sheet's day, and one fruit for each row with anything in either field. A
+  sheet that has a day and 1 to 100 such rows, all finished, always gives one. Typing in a field
+  changes no other. Reading the typed text as weights is only tested.
 
 **Forecasting**
 
@@ -123,15 +159,17 @@ right to a clearance, are checked as a board is read. A board that fails is repo
 
 ## What's only tested
 
-- Pasting, pointing out an unusual fruit, the spreadsheet, the order of a column's cards, and that a
-  board reads back from its JSON as it was saved.
+- Pasting, the spreadsheet, the order of a column's cards, and that a board reads back from its JSON
+  as it was saved.
 - That forecasting doesn't panic, on generated seasons and on the most distant forecast there can be.
   Those seasons are also compared with a plain model of the rules.
 - Everything on the screens. Page tests read back the figures, lists and charts against answers that
   were worked out by hand. They also cover dragging, pasting, Undo, backups, two tabs at once, full
-  or damaged storage, a slow clock, 300 orchards and a phone's width.
+  or damaged storage, a wrong clock, midnight, 300 orchards and a phone's width. state.tests lists
+  the ways of changing the board, and tries Undo and a double click on each, so add any new one there.
 - Opening offline. test/offline.mjs visits the built site once, stops the server, restarts Chromium,
-  opens every screen and clears an orchard. Picking up a new release isn't tested.
+  opens every screen and clears an orchard. Picking up a new release has only been tried by hand.
+- Outlasting a killed browser, by test/killed.mjs.
 
 If two tabs save within a few milliseconds of each other, the browser may lose one change. A clock
 that's fast can't be noticed until it's put right.
@@ -139,7 +177,8 @@ that's fast can't be noticed until it's put right.
 ## The code
 
 In site/src, rules/ has the rules, with no state or views. state.stet and drafts.stet keep the board
-and the unfinished sheets, screens/ has the screens, and parts/ has what they share.
+and the unfinished sheets, in the storage that keeping.stet chooses. screens/ has the screens, and
+parts/ has what they share.
 
 The page uses Stet's look, icons, dialogs, toasts, menus, tooltips, uploads, sortable board and data
 table. It leaves these:
