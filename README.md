@@ -166,7 +166,7 @@ right to a clearance, are checked as a board is read. A board that fails is repo
 - Everything on the screens. Page tests read back the figures, lists and charts against answers that
   were worked out by hand. They also cover dragging, pasting, Undo, backups, two tabs at once, full
   or damaged storage, a wrong clock, midnight, 300 orchards and a phone's width. state.tests lists
-  the ways of changing the board, and tries Undo and a double click on each, so add any new one there.
+  the ways of changing a board in use, and tries Undo and a double click on each. Add new ones there.
 - Opening offline. test/offline.mjs visits the built site once, stops the server, restarts Chromium,
   opens every screen and clears an orchard. Picking up a new release has only been tried by hand.
 - Outlasting a killed browser, by test/killed.mjs.

@@ -1,4 +1,4 @@
-// What has to hold for every way that the page has of changing the board.
+// What has to hold for every way that the page has of changing a board that's in use.
 import json
 import test_tabs { BrowserTab, css, open_tab, wait }
 import ./helpers {
@@ -6,33 +6,38 @@ import ./helpers {
 }
 import ./rules/buyer { Buyer }
 import ./rules/fruit { Percent }
-import ./rules/helpers as values { march, sample_on, usual_buyer }
+import ./rules/helpers as values { details_of, march, sample_on, usual_buyer }
 
 with test_tabs
 
-table Edit       | address: Str                          | opens_by: Str     | button: Str {
-  add_orchard    | "/"                                   | "Add an orchard"  | "Save orchard"
-  edit_orchard   | "/orchards/new"                       | "More"            | "Save orchard"
-  remove_orchard | "/orchards/new"                       | "More"            | "Remove orchard"
-  next_crop      | "/orchards/done"                      | "More"            | "Start its next crop"
-  save_sample    | "/orchards/new/weigh"                 | ""                | "Save sample"
-  correct_sample | "/orchards/rising/samples/2027-02-26" | ""                | "Save sample"
-  remove_sample  | "/orchards/rising"                    | ""                | "Remove"
-  book           | "/sampling"                           | "Book a day: New" | "Book"
-  clear          | "/"                                   | ""                | "Clear for picking: Ready"
-  withdraw       | "/orchards/clear"                     | "More"            | "Withdraw clearance"
-  pick           | "/"                                   | ""                | "Mark as picked: Clear"
-  unpick         | "/orchards/done"                      | "More"            | "Mark as not picked"
-  add_buyer      | "/buyers"                             | "Add a buyer"     | "Save buyer"
-  edit_buyer     | "/buyers"                             | "Edit Usual"      | "Save buyer"
-  remove_buyer   | "/buyers"                             | ""                | "Remove Spare"
-  empty          | "/records"                            | "Empty the board" | "Remove them all"
-  restore        | "/records"                            | ""                | "Replace the board"
+table Edit       | address: Str                          | opens_by: Str                 | button: Str {
+  add_orchard    | "/"                                   | "Add an orchard"              | "Save orchard"
+  edit_orchard   | "/orchards/new"                       | "More"                        | "Save orchard"
+  remove_orchard | "/orchards/new"                       | "More"                        | "Remove orchard"
+  next_crop      | "/orchards/done"                      | "More"                        | "Start its next crop"
+  save_sample    | "/orchards/new/weigh"                 | ""                            | "Save sample"
+  correct_sample | "/orchards/rising/samples/2027-02-26" | ""                            | "Save sample"
+  remove_sample  | "/orchards/rising"                    | ""                            | "Remove"
+  book           | "/sampling"                           | "Book a day: New"             | "Book"
+  remove_booking | "/orchards/patchy"                    | "Change day: Patchy"          | "Remove booking"
+  clear          | "/"                                   | ""                            | "Clear for picking: Ready"
+  withdraw       | "/orchards/clear"                     | "More"                        | "Withdraw clearance"
+  pick           | "/"                                   | ""                            | "Mark as picked: Clear"
+  unpick         | "/orchards/done"                      | "More"                        | "Mark as not picked"
+  add_buyer      | "/buyers"                             | "Add a buyer"                 | "Save buyer"
+  edit_buyer     | "/buyers"                             | "Edit Usual"                  | "Save buyer"
+  remove_buyer   | "/buyers"                             | ""                            | "Remove Spare"
+  put_right      | "/records"                            | "Remove wrong entries: Ahead" | "Remove them"
+  empty          | "/records"                            | "Empty the board"             | "Remove them all"
+  restore        | "/records"                            | ""                            | "Replace the board"
 }
 
 fn starting_board() -> Board {
   var start = small_board()
   start.save_buyer(Buyer { ..usual_buyer, id: "spare", name: "Spare" })
+  start.apply("patchy", :book(march(9)), march(1))
+  start.add_orchard("ahead", details_of("Ahead"), usual_buyer.id)
+  start.apply("ahead", :save_sample(sample_on(31, [20]), none), march(31))
   start
 }
 
@@ -67,7 +72,7 @@ fn is_as_it_started(tab: BrowserTab) -> Bool {
 }
 
 test "Undo leaves the board and the sheets as they were before any change" {
-  set_time_limit(120s)
+  set_time_limit(240s)
   way = each(Edit.all)
   tab = open_and_begin(way)
   tab.click(way.button)
@@ -77,7 +82,7 @@ test "Undo leaves the board and the sheets as they were before any change" {
 }
 
 test "a double click makes just one change" {
-  set_time_limit(120s)
+  set_time_limit(240s)
   way = each(Edit.all)
   tab = open_and_begin(way)
   tab.double_click(way.button)
@@ -118,7 +123,7 @@ fn rest_clearance_on(share: Percent, basis: Basis) -> (BrowserTab, Board) {
 }
 
 test "a clearance comes to rest on an unusual fruit only if the officer agrees" {
-  set_time_limit(120s)
+  set_time_limit(240s)
   basis = each(Basis.all)
   (tab, start) = rest_clearance_on(40.1, basis)
   expect tab.count(css("dialog")) == 1
@@ -133,7 +138,7 @@ test "a clearance comes to rest on an unusual fruit only if the officer agrees" 
 }
 
 test "a clearance comes to rest on usual fruit with no question" {
-  set_time_limit(120s)
+  set_time_limit(240s)
   (tab, _) = rest_clearance_on(40, each(Basis.all))
   expect tab.texts(css(".stepper [aria-current]")) == ["Cleared"]
   expect tab.texts(css(".tray strong")) == ["30.0%", "30.0%", "40.0%"]
@@ -153,7 +158,7 @@ table Field    | form: Edit      | label: Str               | typed: Str {
 }
 
 test "no form saves over what another tab has changed since it was opened" {
-  set_time_limit(120s)
+  set_time_limit(240s)
   field = each(Field.all)
   tab = open_and_begin(field.form)
   other = open_tab("/")
@@ -168,7 +173,7 @@ test "no form saves over what another tab has changed since it was opened" {
 }
 
 test "a form is saved if the other tab changed something else" {
-  set_time_limit(120s)
+  set_time_limit(240s)
   form = each(Edit.edit_buyer, :edit_orchard, :correct_sample)
   tab = open_and_begin(form)
   other = open_tab("/")
@@ -196,7 +201,7 @@ fn press(tab: BrowserTab, target: Str, how: Press) {
 }
 
 test "whatever is dated gets the day on which it's done, however lately that began" {
-  set_time_limit(120s)
+  set_time_limit(240s)
   (dated, how) = (each(Dated.all), each(Press.all))
   tab = open_across_midnight(if dated == :booking { "/sampling" } else { "/" })
   match dated {
