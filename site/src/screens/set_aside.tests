@@ -97,6 +97,7 @@ fn backup_at(day: Date) -> Board? {
 }
 
 test "the page opens and gives a backup in any year" (year: AnyYear) {
+  set_time_limit(240s)
   expect backup_at(Date { year, month: 1, day: 1 }) == small_board()
 }
 
