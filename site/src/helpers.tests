@@ -39,6 +39,16 @@ pub fn small_board() -> Board {
   board
 }
 
+// A board with just Ridge, which has 10 t. Its buyer asks for an average of 23% and a weakest fruit
+// of 20%, on three fruit.
+pub fn ridge_with(samples: [Sample]) -> Board {
+  var board = Board()
+  buyer = Buyer { ..usual_buyer, limits: Limits { average: 23, weakest: 20, fruit: 3 } }
+  board.save_buyer(buyer)
+  add(edit board, "Ridge", 10, samples, buyer: buyer)
+  board
+}
+
 // A blank tab can't write to :unsent, so the board is left for the page to move there. That's done
 // only once in a browser.
 pub fn open_board(board: Board, address: Str = "/") -> BrowserTab {

@@ -19,6 +19,9 @@ pub fn sample_on(day: Int, shares: [Percent]) -> Sample {
   Sample { day: march(day), fruits }
 }
 
+// Three fruit that all have this share.
+pub fn even_sample(day: Int, share: Percent) -> Sample { sample_on(day, [share, share, share]) }
+
 pub fn details_of(name: Str, crop: Crop = 5) -> Details {
   Details { name, grower: "Wanjiru", place: "Kandara", variety: "Hass", crop }
 }

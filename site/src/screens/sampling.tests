@@ -1,5 +1,6 @@
 import test_tabs { BrowserTab, css, wait }
-import ../helpers { open_small_board, type_weights }
+import ../helpers { on_card, open_board, open_small_board, ridge_with, type_weights }
+import ../rules/helpers as values { even_sample }
 
 with test_tabs
 
@@ -59,4 +60,26 @@ test "an orchard that was sampled today can't be booked again until tomorrow" {
   tab.click("Save sample")
   book(tab, "Change day: New", "2027-03-01")
   expect tab.is_visible("Choose Tue 2 Mar or later.")
+}
+
+test "fruit that's drying overnight isn't overdue, until its sheet is discarded" {
+  tab = open_board(ridge_with([even_sample(-13, 20)]))
+  expect on_card(tab, "ridge", ".warning") == ["Sample today"]
+  tab.click("Weigh a sample: Ridge")
+  type_weights(tab, [("100", ""), ("100", ""), ("100", "")])
+  wait(24h)
+  tab.click("Board")
+  expect on_card(tab, "ridge", "li") == ["Forecast ready Mon 29 Mar", "A sample is being dried"]
+  tab.click("Sampling")
+  expect tab.is_visible("No samples are due today.")
+  expect tab.texts(css(".drying :is(h2, h3, p)"))
+    == ["Being dried", "Ridge", "Fruit taken Mon 1 Mar · Wanjiru, Kandara"]
+
+  tab.click("Finish weighing: Ridge")
+  tab.click("Discard sheet")
+  tab.click("Discard")
+  expect tab.texts(css(".visit strong")) == ["Sample 1 day overdue"]
+  tab.click("Sampling")
+  expect tab.texts(css(".due .stop p")) == ["Sample 1 day overdue · Wanjiru, Kandara"]
+  expect tab.count(css(".drying")) == 0
 }
