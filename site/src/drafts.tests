@@ -1,0 +1,68 @@
+// What a sheet that has been started means for an orchard's visit, on every screen.
+import json
+import test_tabs { BrowserTab, css, open_blank_tab }
+import ./helpers { ridge_with }
+import ./rules/board { Board }
+import ./rules/helpers as values { even_sample, march }
+import ./rules/sheet { Row }
+
+with test_tabs
+
+type Plan = suggested | booked | first_visit
+
+// Ridge's next visit is on this day of March.
+fn board_with_visit(plan: Plan, day: Int) -> Board {
+  var board = match plan {
+    :suggested => ridge_with([even_sample(day - 14, 20)])
+    :booked => ridge_with([even_sample(-8, 20)])
+    :first_visit => ridge_with([])
+  }
+
+  if plan != :suggested { board.apply("ridge", :book(march(day)), march(1)) }
+  board
+}
+
+// What's on the last row of a sheet.
+table Typed  | fresh: Str | dried: Str | has_weight: Bool {
+  space      | " "        | ""         | false
+  only_fresh | "100"      | ""         | true
+  only_dried | ""         | "18"       | true
+  both       | "100"      | "18"       | true
+}
+
+fn open_with_sheet(board: Board, sheet: Sheet) -> BrowserTab {
+  tab = open_blank_tab()
+  tab.store(:local, "board", `{"board":` + json.encode(board) + "}")
+  tab.store(:local, "sheets", `{"sheets":{"ridge":` + json.encode(sheet) + "}}")
+  tab.visit("/")
+  tab
+}
+
+fn says_due(tab: BrowserTab) -> Bool {
+  ["overdue", "Sample today"].any(words => tab.screen().contains(words))
+}
+
+test "every screen sends the officer out just when a visit has come and no weight is typed" {
+  set_time_limit(240s)
+  (plan, day, typed) = (each(Plan.all), each(0, 1, 2), each(Typed.all))
+  rows: List<Row> = [Row {}, Row { fresh: typed.fresh, dried: typed.dried }]
+  tab = open_with_sheet(board_with_visit(plan, day), Sheet { day: march(0), rows })
+  is_due = day <= 1 and not typed.has_weight
+
+  expect says_due(tab) == is_due
+  expect tab.texts(css(".summary dd"))[2] == if is_due { "1 sample" } else { "0 samples" }
+  expect tab.is_visible("Sample tomorrow") == (day == 2)
+  tab.click("Ridge")
+  expect says_due(tab) == is_due
+  expect tab.is_visible("Sample tomorrow") == (day == 2)
+  tab.click("Supply")
+  expect not says_due(tab)
+  tab.click("Sampling")
+  expect says_due(tab) == is_due
+  expect tab.count(css(".due .stop")) == if is_due { 1 } else { 0 }
+  expect tab.count(css(".drying .stop")) == if typed.has_weight { 1 } else { 0 }
+  expect tab.count(css(".unbooked")) == 0
+
+  // The calendar starts on the 1st.
+  expect tab.count(css(".calendar .call")) == if day == 2 or (day == 1 and is_due) { 1 } else { 0 }
+}
