@@ -81,6 +81,9 @@ backup before going back to a release that has no keeping.stet, since it won't f
 - It's due again on that day, but 3 to 28 days after its sample. That's 14 days at most if the rate
   is assumed, 14 if there's no forecast, and the next day if it only lacked fruit. The officer can
   book another day.
+- While an orchard's sheet has any weight typed, a visit for today or earlier counts as made. It isn't
+  called due or overdue, and isn't on the calendar. A later visit stays. Sampling lists every unpicked
+  orchard with such a sheet under "Being dried", and none as waiting for a first visit.
 - Supply puts an orchard's whole crop in the first week that it could be both ready and sampled.
   Cleared fruit, fruit that has passed and forecasts are shown apart.
 
@@ -144,8 +147,9 @@ but the rules about changes don't cover them.
 - The forecast day is the first on which both limits are met at that rate. Like the trend, it starts
   from the rounded figures that are shown.
 - A sampled orchard that hasn't passed always has a suggested visit, on the day that the rules give.
-  A booking takes its place if it's after every sample, and only a new latest sample uses one up. The
-  list of visits has each once, soonest first.
+  A booking takes its place if it's after every sample, and only a new latest sample uses one up.
+- The list of visits has each once, soonest first. It leaves out just those for today or earlier whose
+  orchard's sheet has a weight typed. That every screen goes by this is only tested.
 - Each unpicked orchard is in the supply once: in the first week that it could be both ready and
   sampled, or as later, or as having no forecast. So these add up to the unpicked crop. Only an
   orchard that's cleared is classed as cleared supply.

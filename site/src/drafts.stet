@@ -15,7 +15,9 @@ const key = "sheets"
 var area = keeping.area_for(key)
 live store = storage.slot(key, Drafts {}, area: @area)
 
-pub fn sheet_for(id: OrchardId) -> Sheet? { @store.value.sheets.get(id) }
+pub live sheets = @store.value.sheets
+
+pub fn sheet_for(id: OrchardId) -> Sheet? { @sheets.get(id) }
 
 pub fn is_started(id: OrchardId) -> Bool { sheet_for(id)?.is_blank() == false }
 

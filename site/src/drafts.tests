@@ -1,7 +1,8 @@
 // What a sheet that has been started means for an orchard's visit, on every screen.
 import json
 import test_tabs { BrowserTab, css, open_blank_tab }
-import ./helpers { ridge_with }
+import time { Date }
+import ./helpers { open_small_board, ridge_with }
 import ./rules/board { Board }
 import ./rules/helpers as values { even_sample, march }
 import ./rules/sheet { Row }
@@ -65,4 +66,32 @@ test "every screen sends the officer out just when a visit has come and no weigh
 
   // The calendar starts on the 1st.
   expect tab.count(css(".calendar .call")) == if day == 2 or (day == 1 and is_due) { 1 } else { 0 }
+}
+
+test "Being dried has each unpicked orchard that has a sheet, and no booking for one that has passed" {
+  tab = open_small_board()
+  for id in ["new", "ready", "clear", "done"] {
+    tab.visit("/orchards/{id}/weigh")
+    tab.type("Fruit 1 fresh", "100")
+  }
+
+  tab.click("Sampling")
+  expect tab.texts(css(".drying h3")) == ["New", "Ready", "Clear"]
+  expect tab.texts(css(".drying button")) == ["Book a day"]
+  expect tab.texts(css(".due h3")) == ["Patchy"]
+  expect tab.count(css(".unbooked")) == 0
+}
+
+test "a sheet is listed whatever is in its day's field" {
+  (day, words) = each(
+    ("", "The sheet has no day yet"),
+    ("0001-01-01", "Fruit taken 1 Jan 0001"),
+    ("9999-12-31", "Fruit taken 31 Dec 9999"),
+  )
+  sheet = Sheet { day: Date.parse(day), rows: [Row { fresh: "100" }] }
+  tab = open_with_sheet(ridge_with([]), sheet)
+  tab.click("Sampling")
+  expect tab.texts(css(".drying p")) == ["{words} · Wanjiru, Kandara"]
+  tab.click("Ridge")
+  expect tab.texts(css(".visit :is(strong, p)")) == ["A sample is being dried", "{words}."]
 }

@@ -37,6 +37,11 @@ pub fn visit_text(visit: Visit, today: Date) -> Text {
   }
 }
 
+// A sheet's day can be left empty until it's saved.
+pub fn taken_text(day: Date?, today: Date) -> Text {
+  "Fruit taken {day_text(day else return "The sheet has no day yet", today)}"
+}
+
 // Where an orchard stands, in a few words.
 pub fn standing_text(orchard: Orchard, today: Date) -> Text {
   if orchard.picked_on is some(day) { return "Picked {day_text(day, today)}" }

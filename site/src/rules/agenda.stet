@@ -1,6 +1,8 @@
 // Puts orchards in the order that they need the officer's attention.
-import ./orchard { Orchard, Stage }
+import time { Date }
+import ./orchard { Orchard, OrchardId, Stage }
 import ./outlook { Visit, next_visit }
+import ./sheet { Sheet }
 
 pub fn in_stage(orchards: [Orchard], stage: Stage) -> List<Orchard> {
   claim is_permutation(result, orchards.filter(orchard => orchard.stage() == stage))
@@ -16,18 +18,36 @@ fn urgency(orchard: Orchard) -> Int {
   next_visit(orchard)?.day.day_number() else Int.max_value()
 }
 
-pub data Call { orchard: Orchard, visit: Visit }
+// The visit that the officer still has to make. Once a weight is typed on the orchard's sheet, one
+// for today or earlier has been made, though its sample isn't saved until the fruit has dried.
+pub fn visit_to_make(orchard: Orchard, sheets: Map<OrchardId, Sheet>, today: Date) -> Visit? {
+  spec is_drying = sheets.get(orchard.id) is some(sheet)
+    and any row in sheet.rows { not row.fresh.is_blank() or not row.dried.is_blank() }
 
-// Every orchard's next visit, soonest first.
-pub fn calls_for(orchards: [Orchard]) -> List<Call> {
-  claim is_permutation(
-    result.map(call => call.orchard),
-    orchards.filter(orchard => next_visit(orchard) is not none),
-  )
-  claim every call in result { next_visit(call.orchard) == call.visit }
-  claim every i in 1..result.size { result[i - 1].visit.day <= result[i].visit.day }
+  // Nobody is sent for fruit that has already been taken, and no other visit is dropped.
+  claim if result is some(visit) and is_drying { visit.day > today }
+  claim result == next_visit(orchard)
+    or (result is none and is_drying and next_visit(orchard) is some(made) and made.day <= today)
 
-  orchards.filter_map(call_for).sorted_by(call => call.visit.day)
+  visit = try next_visit(orchard)
+  if visit.day <= today and sheets.get(orchard.id)?.is_blank() == false { return none }
+  visit
 }
 
-fn call_for(orchard: Orchard) -> Call? { Call { orchard, visit: try next_visit(orchard) } }
+pub data Call { orchard: Orchard, visit: Visit }
+
+// Every visit that's still to be made, soonest first.
+pub fn calls_for(orchards: [Orchard], sheets: Map<OrchardId, Sheet>, today: Date) -> List<Call> {
+  claim is_permutation(
+    result.map(call => call.orchard),
+    orchards.filter(orchard => visit_to_make(orchard, sheets, today) is not none),
+  )
+  claim every call in result { visit_to_make(call.orchard, sheets, today) == call.visit }
+  claim every i in 1..result.size { result[i - 1].visit.day <= result[i].visit.day }
+
+  orchards.filter_map(orchard => call_for(orchard, sheets, today)).sorted_by(call => call.visit.day)
+}
+
+fn call_for(orchard: Orchard, sheets: Map<OrchardId, Sheet>, today: Date) -> Call? {
+  Call { orchard, visit: try visit_to_make(orchard, sheets, today) }
+}

@@ -3,8 +3,8 @@ import icons { Icon }
 import ../drafts
 import ../parts/next_step { NextStep }
 import ../parts/spread { Spread }
+import ../rules/agenda { visit_to_make }
 import ../rules/orchard { Orchard }
-import ../rules/outlook { next_visit }
 import ../state
 import ../wording { grower_and_place, standing_text, tonnes_text, visit_text }
 
@@ -21,7 +21,7 @@ pub view Card(orchard: Orchard) {
         <Icon name={if orchard.has_passed() { icons.circle_check } else { icons.sprout }}/>
         {standing_text(orchard, state.today)}
       </li>
-      if next_visit(orchard) is some(visit) {
+      if visit_to_make(orchard, drafts.sheets, state.today) is some(visit) {
         <li class.warning={visit.day <= state.today}>
           <Icon name={icons.calendar}/>
           {visit_text(visit, state.today)}

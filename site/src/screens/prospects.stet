@@ -1,9 +1,11 @@
 // What an orchard's samples mean, in sentences, and when to take the next one.
+import ../drafts
 import ../parts/booking { BookingButton }
+import ../rules/agenda { visit_to_make }
 import ../rules/orchard { Orchard }
-import ../rules/outlook { Visit, next_visit, outlook_for, trend_for }
+import ../rules/outlook { Visit, outlook_for, trend_for }
 import ../state
-import ../wording { day_text, limits_text, standing_text, visit_text }
+import ../wording { day_text, limits_text, standing_text, taken_text, visit_text }
 
 pub view Prospects(orchard: Orchard) {
   <section class="panel prospects" data-stage={orchard.stage()}>
@@ -17,10 +19,15 @@ pub view Prospects(orchard: Orchard) {
 
 view NextVisit(orchard: Orchard) {
   <div class="visit">
-    if next_visit(orchard) is some(visit) {
+    if visit_to_make(orchard, drafts.sheets, state.today) is some(visit) {
       <div>
         <strong class.warning={visit.day <= state.today}>{visit_text(visit, state.today)}</strong>
         <p>{reason_for(orchard, visit)}</p>
+      </div>
+    } else if drafts.is_started(orchard.id) {
+      <div>
+        <strong>"A sample is being dried"</strong>
+        <p>"{taken_text(drafts.sheet_for(orchard.id)?.day, state.today)}."</p>
       </div>
     }
     <BookingButton orchard={orchard}/>

@@ -1,24 +1,30 @@
 // Where the officer has to go, today and in the coming weeks.
 import time { Date }
 import ../app { Layout }
+import ../drafts
 import ../parts/booking { BookingButton }
 import ../parts/next_step { WeighLink }
 import ../rules/agenda { Call, calls_for }
 import ../rules/orchard { Orchard }
-import ../rules/outlook { Visit, days_after, next_visit }
+import ../rules/outlook { days_after, next_visit }
 import ../state
-import ../wording { day_text, grower_and_place, joined, short_day_text, visit_text }
+import ../wording { day_text, grower_and_place, joined, short_day_text, taken_text, visit_text }
 
 // Five weeks from this Monday reach past the longest wait that the board suggests.
 const days_shown = 35
 
 view SamplingScreen() at "/sampling" in Layout {
-  live calls = calls_for(state.orchards)
+  live calls = calls_for(state.orchards, drafts.sheets, state.today)
   live days = state.today.monday().through(days_after(state.today.monday(), days_shown - 1))
   live due = @calls.filter(call => call.visit.day <= state.today)
   live later = @calls.filter(call => not @days.has(call.visit.day) and call.visit.day > state.today)
-  live unbooked =
-    state.orchards.filter(orchard => orchard.stage() == :growing and next_visit(orchard) is none)
+  live drying =
+    state.orchards.filter(orchard => drafts.is_started(orchard.id) and not orchard.is_picked())
+  live unbooked = state.orchards.filter(orchard => {
+    orchard.stage() == :growing
+      and next_visit(orchard) is none
+      and not drafts.is_started(orchard.id)
+  })
 
   <title>"Sampling"</title>
   <header>
@@ -35,20 +41,29 @@ view SamplingScreen() at "/sampling" in Layout {
         <h2>"Due now"</h2>
         if @due.is_empty() { <p class="muted">"No samples are due today."</p> }
         for call in @due key call.orchard.id {
-          <Stop orchard={call.orchard} visit={call.visit}/>
+          <Stop orchard={call.orchard} note={visit_text(call.visit, state.today)} can_weigh/>
         }
       </section>
+      if not @drying.is_empty() {
+        <section class="panel drying">
+          <h2>"Being dried"</h2>
+          for orchard in @drying {
+            note = taken_text(drafts.sheet_for(orchard.id)?.day, state.today)
+            <Stop orchard={orchard} note={note} can_weigh/>
+          }
+        </section>
+      }
       if not @unbooked.is_empty() {
         <section class="panel unbooked">
           <h2>"Waiting for a first visit"</h2>
-          for orchard in @unbooked { <Stop orchard={orchard} visit={none}/> }
+          for orchard in @unbooked { <Stop orchard={orchard}/> }
         </section>
       }
       if not @later.is_empty() {
         <section class="panel later">
           <h2>"Further ahead"</h2>
           for call in @later key call.orchard.id {
-            <Stop orchard={call.orchard} visit={call.visit}/>
+            <Stop orchard={call.orchard} note={visit_text(call.visit, state.today)}/>
           }
         </section>
       }
@@ -57,17 +72,15 @@ view SamplingScreen() at "/sampling" in Layout {
   </div>
 }
 
-view Stop(orchard: Orchard, visit: Visit?) {
-  note = visit.map(next => visit_text(next, state.today)) else ""
-
+view Stop(orchard: Orchard, note: Str = "", can_weigh: Bool = false) {
   <div class="stop">
     <div>
       <h3><a href="/orchards/{Str(orchard.id)}">{orchard.details.name}</a></h3>
       <p class="muted">{joined([note, grower_and_place(orchard)], " · ")}</p>
     </div>
     <div class="row">
-      if visit is some(next) and next.day <= state.today { <WeighLink orchard={orchard}/> }
-      <BookingButton orchard={orchard}/>
+      if can_weigh { <WeighLink orchard={orchard}/> }
+      if not orchard.has_passed() { <BookingButton orchard={orchard}/> }
     </div>
   </div>
 }

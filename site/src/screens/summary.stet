@@ -1,4 +1,5 @@
 // The figures at the top of the board.
+import ../drafts
 import ../rules/agenda { calls_for, in_stage }
 import ../rules/supply { certainty_of, supply_from, tonnes_in }
 import ../state
@@ -9,7 +10,7 @@ const weeks_summed = 4
 pub view Summary() {
   live cleared = tonnes_in(in_stage(state.orchards, :cleared))
   live passed = state.orchards.count(orchard => certainty_of(orchard) == :passed)
-  live due = calls_for(state.orchards).count(call => call.visit.day <= state.today)
+  live due = calls_for(state.orchards, drafts.sheets, state.today).count(call => call.visit.day <= state.today)
   live forecast = supply_from(state.orchards, state.today).weeks[..weeks_summed]
     .sum(week => tonnes_in(week.filter(orchard => certainty_of(orchard) == :forecast)))
 
