@@ -6,25 +6,6 @@ weekly supply. It runs in the browser with no server, and opens offline after a 
 
 It's written in Stet, whose pages are experimental. It has been tried only in Chromium.
 
-## Questions for the owner
-
-SPEC.md doesn't settle these. Each says what the page does now, and what it could do instead.
-
-1. **How old may a passing sample be?** There's no limit, so one from two seasons ago clears an
-   orchard, as does one that's dated before its last crop was picked. It could expire.
-2. **May an orchard be cleared while a newer sample is being dried?** It may, even if that sheet's
-   weights already fail, since a sheet counts for nothing until it's saved. The page could ask first.
-3. **May a failing sample be removed?** It may, and the pass before it can then clear the orchard.
-   No record is kept of a removal or a correction. They could be kept, struck out.
-4. **Should removing a sample or an orchard ask first?** There's only Undo, for 10 to 20 seconds.
-5. **Should a booking outlast an earlier sample?** Saving a new latest sample uses one up without a
-   word, even if it was booked for a later day while that fruit dried. It could stay until its day.
-6. **How long does a forecast count?** An orchard that's long overdue for its sample stays in this
-   week's forecast supply. It could move to "No forecast".
-7. **Should a backup have the unfinished sheets?** It doesn't, so they don't move to another device.
-8. **Is "enough actual samples" enough fruit on one day?** It's read that way, and not as several
-   passing days. A buyer can ask for as few as one.
-
 ## Using it
 
 A first visit shows a made-up packhouse. **Start my own board** empties it.
@@ -53,7 +34,12 @@ backup before going back to a release that has no keeping.stet, since it won't f
 **Clearing**
 
 - An orchard is cleared only by its latest sample, which needs enough fruit and has to meet both
-  limits. A forecast never clears one. The officer does, once a sample has passed.
+  limits. A forecast never clears one. The officer does, once a sample has passed. Enough fruit means
+  on that one day, and a buyer can ask for as few as one.
+- A sample is **too old** once more than 56 days have passed since its day. If that's the latest of
+  an orchard that isn't cleared or picked, it can't be cleared, and says "Sample too old" in place of
+  a pass or a forecast.
+- Clearing an orchard asks first if its sheet has any weight typed. The sheet is kept either way.
 - A sample is one orchard's fruit from one day, and is never pooled with another. An orchard has one
   sample to a day, which can be corrected, and none can be dated after today.
 - A dried weight above the fresh weight is rejected. A sheet with such a row, or a half-filled one,
@@ -61,8 +47,10 @@ backup before going back to a release that has no keeping.stet, since it won't f
 - The average is the exact mean of each fruit's own share. Figures are shown rounded down to 0.1%,
   so 22.99% shows as 22.9% and fails a limit of 23%.
 - A clearance is withdrawn, with a notice, if a later sample, a correction or a change of limits or
-  buyer means that the latest sample no longer passes. Otherwise it stays until the officer withdraws
-  it. A picked orchard keeps its samples and the limits that it was picked under.
+  buyer means that the latest sample no longer passes. So it is if saving, correcting or removing a
+  sample changes the latest, and that's then too old. Otherwise it stays until the officer withdraws
+  it, however much time passes. A picked orchard keeps its samples and the limits that it was picked
+  under.
 - An orchard is sampled, cleared and picked in that order, and none of that is after today. A saved
   or restored orchard that breaks this is **set aside**, with a notice. It's on no screen but Records
   and isn't in the spreadsheet, but it stays in storage and in backups, since the device's clock may
@@ -72,6 +60,15 @@ backup before going back to a release that has no keeping.stet, since it won't f
   and so does saving, correcting or removing a sample if that would rest a clearance on one.
 - Weights are from 0.01 to 5,000 g, with two decimals, and a sample has up to 100 fruit.
 
+**Struck-out samples**
+
+- A sample that's removed, even as misdated, stays on its orchard's screen, struck out. So does each
+  earlier version of one that's corrected. Each has its day, its figures, and how and when it changed.
+- They count for nothing, and don't take up their day. A correction that changes nothing leaves no
+  record, and Undo takes back the record with the change.
+- Backups keep them, and the picking slip says how many there are. The spreadsheet lists their fruit
+  after the orchard's other fruit, with "removed" or "corrected" in its last column.
+
 **Forecasting**
 
 - The trend is a least-squares line through the averages of the full-size samples, going back eight
@@ -80,19 +77,23 @@ backup before going back to a release that has no keeping.stet, since it won't f
   both reached their limits. Under 0.1 points a week, there's no forecast.
 - It's due again on that day, but 3 to 28 days after its sample. That's 14 days at most if the rate
   is assumed, 14 if there's no forecast, and the next day if it only lacked fruit. The officer can
-  book another day.
+  book another day. Saving a new latest sample uses that booking up, even if it's for a later day.
+- Once a pass is too old, a visit is suggested for the 57th day after it. A sample that failed keeps
+  the visit that it had. Either way, Supply lists the crop under "No forecast".
 - While an orchard's sheet has any weight typed, a visit for today or earlier counts as made. It isn't
   called due or overdue, and isn't on the calendar. A later visit stays. Sampling lists every unpicked
   orchard with such a sheet under "Being dried", and none as waiting for a first visit.
 - Supply puts an orchard's whole crop in the first week that it could be both ready and sampled.
   Cleared fruit, fruit that has passed and forecasts are shown apart.
 
-The assumed rate, the waits and the example's limits are this page's own choices, and haven't been
-checked against field data. The page can't tell if fruit from another day or orchard is typed on the
-wrong sheet.
+The owner has accepted the assumed rate and the waits, but neither they nor the example's limits have
+been checked against field data. The page can't tell if fruit from another day or orchard is typed on
+the wrong sheet.
 
 **Keeping work**
 
+- Removing an orchard asks first if it has any samples, struck out or not.
+- Backups leave out unfinished sheets, and Records says so.
 - Undoing a new sample puts its weights back on the sheet. It's refused if the board has changed
   since, or if another sheet has been started for that orchard.
 - A form isn't saved if the buyer, details or sample that it edits has changed since it was opened.
