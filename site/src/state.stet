@@ -99,6 +99,9 @@ pub fn load_example() {
 pub fn change_orchard(news: Str, id: OrchardId, change: Change) -> ignorable Bool fails Refusal {
   check_the_date()
   if not await is_agreed(id, change) { return false }
+
+  // A question may have stayed open past midnight, and a sample is then a day older.
+  check_the_date()
   day = @today
   weighed = if change is :save_sample(sample, none) { Weighed { id, sample } } else { none }
   commit(news, saved => saved.board.apply(id, change, day), weighed: weighed)

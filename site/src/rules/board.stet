@@ -99,8 +99,16 @@ pub fn Board.apply(edit self, id: OrchardId, change: Change, today: Day) {
       and not orchard.is_picked()
       and orchard.samples.last() is some(latest)
       and is_mature(latest, orchard.buyer.limits)
-      and latest.day <= today {
+      and 0 <= today.day_number() - latest.day.day_number() <= 56 {
     succeeds and @is_cleared(id)
+  }
+
+  // Pickers are never newly sent on the strength of what may be another crop's fruit.
+  claim if (old @orchards).get(id) is some(before)
+      and @orchards.get(id) is some(after)
+      and after.is_cleared()
+      and (not before.is_cleared() or after.samples.last() != before.samples.last()) {
+    after.samples.last() is some(latest) and today.day_number() - latest.day.day_number() <= 56
   }
 
   var orchard = copy (@orchards.get(id) else fail Refusal.orchard_gone)
@@ -115,7 +123,7 @@ pub fn Board.apply(edit self, id: OrchardId, change: Change, today: Day) {
       if replaces is some(seen) and not orchard.samples.has(seen) { fail Refusal.changed_since }
       orchard.save_sample(sample, replaces?.day, today)
     }
-    :remove_sample(day) => orchard.remove_sample(day)
+    :remove_sample(day) => orchard.remove_sample(day, today)
     :clear => orchard.clear(today)
     :withdraw_clearance => orchard.withdraw_clearance()
     :pick => orchard.pick(today)
@@ -143,7 +151,9 @@ spec fn is_allowed(
     :save_sample(sample, replaces) => sample.day <= today
       and orchard.samples.all(other => other.day != sample.day or other.day == replaces?.day)
     :remove_sample(_) | :withdraw_clearance => true
-    :clear => is_ready(orchard) and orchard.samples.all(sample => sample.day <= today)
+    :clear => is_ready(orchard)
+      and not orchard.is_stale(today)
+      and orchard.samples.all(sample => sample.day <= today)
     :pick => orchard.cleared_on is some(day) and day <= today
   }
 }
@@ -161,15 +171,18 @@ spec fn samples_follow(change: Change, before: Orchard, after: Orchard, today: D
   }
 }
 
-// Unless the officer says otherwise, a clearance stays just when the latest sample still passes.
-// Its day changes only so as not to be before that sample's.
+// Unless the officer says otherwise, a clearance stays just when the latest sample still passes,
+// and is either the same one or not too old. Its day changes only so as not to be before that
+// sample's.
 spec fn clearance_follows(change: Change, before: Orchard, after: Orchard, today: Day) -> Bool {
   match (change, before.cleared_on) {
     (:withdraw_clearance, _) => not after.is_cleared()
     (:remove_misdated, some(day)) if day > today => not after.is_cleared()
     (:clear, none) => after.cleared_on == today
     (_, none) => not after.is_cleared()
-    (_, some(day)) => if is_ready(after) and after.samples.last() is some(latest) {
+    (_, some(day)) => if is_ready(after)
+        and after.samples.last() is some(latest)
+        and (latest == before.samples.last() or not latest.is_too_old(today)) {
       after.cleared_on == max(day, latest.day)
     } else {
       not after.is_cleared()

@@ -1,6 +1,7 @@
 // An orchard's way from growing to picked. Nothing here knows about forecasts, so none can clear
 // it.
 import json { Json }
+import time { Date }
 
 import ./buyer { Buyer }
 import ./fruit { Fruit }
@@ -46,12 +47,15 @@ pub type Orchard {
   claim every method except [clear] {
     if @is_cleared() { old @is_cleared() }
   }
-  // Nor is a clearance lost by accident. It stays for as long as the latest sample passes.
+  // Nor is a clearance lost by accident. It stays for as long as the sample that it rests on is the
+  // latest and passes, however old that gets.
   claim every method except [withdraw_clearance, remove_misdated] {
-    if old @is_cleared() and is_ready(self) { @is_cleared() }
+    if old @is_cleared() and is_ready(self) and @samples.last() == (old @samples).last() {
+      @is_cleared()
+    }
   }
   // A change that isn't about samples leaves them alone.
-  claim every method except [save_sample, remove_sample, remove_misdated] {
+  claim every method except [save_sample, remove_sample, set_samples, remove_misdated] {
     @samples == old @samples
   }
   // A picked orchard is a record of what was picked, and under which limits.
@@ -102,6 +106,16 @@ pub fn Orchard.has_passed(self) -> Bool {
   @samples.last() is some(latest) and latest.passes(@buyer.limits)
 }
 
+// Whether it's waiting to be cleared, and its latest sample is too old for that.
+pub fn Orchard.is_stale(self, today: Date) -> Bool {
+  claim result
+    == (@cleared_on is none
+      and @samples.last() is some(latest)
+      and today.day_number() - latest.day.day_number() > 56)
+
+  not @is_cleared() and @samples.last()?.is_too_old(today) == true
+}
+
 pub fn Orchard.describe(edit self, details: Details) { @details = details }
 
 pub fn Orchard.book(edit self, day: Day?) { @booked_for = day }
@@ -123,19 +137,29 @@ pub fn Orchard.save_sample(edit self, sample: Sample, replaces: Day?, today: Day
   // A booking is for the next visit, so it outlasts a correction or an entry from further back.
   if replaces is none and samples.all(other => other.day < sample.day) { @booked_for = none }
   insert_in_order(edit samples, sample)
-  @cleared_on = renewed(@cleared_on, samples, @buyer)
-  @samples = samples
+  @set_samples(samples, today)
 }
 
-pub fn Orchard.remove_sample(edit self, day: Day) {
+pub fn Orchard.remove_sample(edit self, day: Day, today: Day) {
   claim fails == old @is_picked()
   claim if succeeds {
     @samples == (old @samples).filter(sample => sample.day != day)
   }
 
   if @is_picked() { fail Refusal.already_picked }
-  @samples = without(@samples, day)
-  @cleared_on = renewed(@cleared_on, @samples, @buyer)
+  @set_samples(without(@samples, day), today)
+}
+
+// A clearance moves to another sample only if that one could clear the orchard today.
+fn Orchard.set_samples(edit self, take samples: List<Sample>, today: Day) {
+  proved require is_in_order(samples) and not @is_picked()
+
+  if samples.last() is some(latest) and latest != @samples.last() and latest.is_too_old(today) {
+    @cleared_on = none
+  }
+
+  @cleared_on = renewed(@cleared_on, samples, @buyer)
+  @samples = samples
 }
 
 // Holds the orchard to another buyer's limits, or to its own buyer's new ones.
@@ -163,11 +187,13 @@ pub fn Orchard.clear(edit self, today: Day) {
     == (not old @is_picked()
       and (old @samples).last() is some(latest)
       and is_mature(latest, old @buyer.limits)
-      and latest.day <= today)
+      and latest.day <= today
+      and not old @is_stale(today))
   claim if fails { identical(self, old self) } else { @stage() == :cleared }
 
   if @is_picked() { fail Refusal.already_picked }
   latest = @samples.last() else fail Refusal.no_sample
+  if @is_stale(today) { fail Refusal.too_old }
   if not latest.passes(@buyer.limits) { fail Refusal.not_passed }
   if latest.day > today { fail Refusal.future_day }
   if not @is_cleared() { @cleared_on = today }

@@ -1,6 +1,6 @@
 import json
 import ./buyer { Limits }
-import ./helpers { march, orchard_with, sample_on, usual_buyer }
+import ./helpers { even_sample, march, orchard_with, sample_on, usual_buyer }
 
 const strict_buyer = Buyer { ..usual_buyer, limits: Limits { average: 26, weakest: 24, fruit: 3 } }
 
@@ -21,7 +21,7 @@ test "an orchard goes through the four stages in order" {
   expect orchard.stage() == :cleared
   orchard.pick(march(3))
   expect orchard.stage() == :picked
-  expect orchard.remove_sample(march(1)) fails :already_picked
+  expect orchard.remove_sample(march(1), march(3)) fails :already_picked
   expect orchard.withdraw_clearance() fails :already_picked
 }
 
@@ -48,21 +48,21 @@ test "a later sample renews a clearance if it passes, and withdraws it if not" {
   expect orchard.cleared_on == march(12)
   orchard.save_sample(sample_on(13, [20, 25, 26]), none, march(13))
   expect orchard.stage() == :sampled
-  orchard.remove_sample(march(13))
+  orchard.remove_sample(march(13), march(13))
   expect orchard.stage() == :sampled
 }
 
 test "correcting or removing the passing sample withdraws the clearance" {
   var corrected = cleared_orchard(), removed = cleared_orchard()
   corrected.save_sample(sample_on(8, [22, 22, 22]), march(8), march(9))
-  removed.remove_sample(march(8))
+  removed.remove_sample(march(8), march(9))
   expect corrected.stage() == :sampled and corrected.samples.size == 2
   expect removed.stage() == :sampled
 }
 
 test "a clearance stays when an older sample is removed or corrected" {
   var removed = cleared_orchard(), corrected = cleared_orchard()
-  removed.remove_sample(march(1))
+  removed.remove_sample(march(1), march(20))
   corrected.save_sample(sample_on(2, [15, 15, 15]), march(1), march(20))
   expect removed.cleared_on == march(9) and corrected.cleared_on == march(9)
 }
@@ -70,8 +70,48 @@ test "a clearance stays when an older sample is removed or corrected" {
 test "a clearance stays when its sample is removed, if the one before passes too" {
   var orchard = orchard_with([sample_on(1, [23, 24, 25]), sample_on(8, [24, 25, 26])])
   orchard.clear(march(9))
-  orchard.remove_sample(march(8))
+  orchard.remove_sample(march(8), march(9))
   expect orchard.cleared_on == march(9)
+}
+
+test "a sample clears an orchard for 56 days, and after that its age is the reason given" {
+  var passed = orchard_with([even_sample(1, 24)]), failed = orchard_with([even_sample(1, 20)])
+  expect passed.clear(march(58)) fails :too_old
+  expect passed.clear(march(401)) fails :too_old
+  expect failed.clear(march(58)) fails :too_old
+  expect passed.clear(march(57)) succeeds
+}
+
+test "a clearance on a sample that has grown old outlasts all that leaves that sample the latest" {
+  var orchard = cleared_orchard()
+  today = march(400)
+  orchard.clear(today)
+  orchard.save_sample(even_sample(2, 19), none, today)
+  orchard.save_sample(even_sample(3, 18), march(2), today)
+  orchard.remove_sample(march(1), today)
+  orchard.save_sample(sample_on(8, [23, 24, 25]), march(8), today)
+  orchard.sell_to(Buyer { ..usual_buyer, id: "other" })
+  orchard.pick(today)
+  orchard.unpick(usual_buyer)
+  expect orchard.cleared_on == march(9)
+  orchard.withdraw_clearance()
+  expect orchard.clear(today) fails :too_old
+}
+
+type NewLatest = saved | corrected | backdated | uncovered
+
+test "a clearance moves to a sample that's 56 days old, but not to one that's 57" {
+  (way, age) = (each(NewLatest.all), each(56, 57))
+  var orchard = orchard_with([even_sample(1, 24), even_sample(8, 24)])
+  orchard.clear(march(8))
+  match way {
+    :saved => orchard.save_sample(even_sample(9, 24), none, march(9 + age))
+    :corrected => orchard.save_sample(even_sample(8, 25), march(8), march(8 + age))
+    :backdated => orchard.save_sample(even_sample(7, 24), march(8), march(7 + age))
+    :uncovered => orchard.remove_sample(march(8), march(1 + age))
+  }
+
+  expect orchard.is_cleared() == (age == 56)
 }
 
 test "stricter limits leave a picked orchard alone, until the picking is taken back" {

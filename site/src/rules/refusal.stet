@@ -2,6 +2,7 @@
 pub table Refusal | message: Str {
   no_sample       | "An orchard can't be cleared until it has been sampled."
   not_passed      | "Its latest sample doesn't meet the buyer's limits, so it can't be cleared."
+  too_old         | "Its latest sample is more than 56 days old, so it can't be cleared without a new one."
   not_cleared     | "An orchard has to be cleared before it's picked."
   already_picked  | "This orchard has been picked, so its samples and clearance can't change."
   future_day      | "A sample can't be dated after today."

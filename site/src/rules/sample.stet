@@ -19,6 +19,15 @@ pub fn Sample.average(self) -> Percent { average_dry_matter(@fruits) }
 
 pub fn Sample.weakest(self) -> Percent { lowest_dry_matter(@fruits) }
 
+// A sample from further back than this may be another crop's fruit.
+pub const max_age_days = 56
+
+pub fn Sample.is_too_old(self, today: time.Date) -> Bool {
+  claim result == (today.day_number() - @day.day_number() > 56)
+
+  time.days_between(@day, today) > max_age_days
+}
+
 pub data Checks { has_enough_fruit: Bool, meets_average: Bool, meets_weakest: Bool }
 
 pub fn Sample.checks(self, limits: Limits) -> Checks {
