@@ -1,5 +1,7 @@
-import test_tabs { BrowserTab, css, open_tab, wait }
-import ./helpers { columns, open_small_board }
+import json
+import test_tabs { BrowserTab, css, open_blank_tab, open_tab, wait }
+import ./helpers { columns, on_card, open_board, open_small_board, ridge_with, type_weights }
+import ./rules/helpers as values { even_sample, march, sample_on }
 
 with test_tabs
 
@@ -58,4 +60,58 @@ test "a card is dragged forward, and back again" {
   expect tab.is_visible("Clearance withdrawn. No longer cleared: Clear.")
   drag(tab, "done", "cleared")
   expect columns(tab) == ["New", "Clear Patchy Rising", "Done Ready", ""]
+}
+
+test "a sample that's 56 days old clears an orchard, which stays cleared and can be picked" {
+  tab = open_board(ridge_with([even_sample(-55, 24)]))
+  tab.click("Clear for picking: Ridge")
+  wait(24h)
+  tab.reload()
+  expect on_card(tab, "ridge", "li") == ["Cleared Mon 1 Mar"]
+  expect tab.texts(css(".summary dd")) == ["10.0 t", "0 orchards", "0 samples", "0.0 t"]
+  tab.click("Ridge")
+  expect tab.texts(css("main .badge")) == ["Meets the limits", "Meets the limits"]
+  tab.click("Mark as picked: Ridge")
+  expect tab.texts(css(".prospects h2")) == ["Picked Tue 2 Mar"]
+}
+
+test "a pass that isn't used by its 56th day is too old on the next, and is due again" {
+  tab = open_board(ridge_with([even_sample(-55, 24)]))
+  expect on_card(tab, "ridge", ".success") == ["Meets the limits"]
+  wait(24h)
+  expect on_card(tab, "ridge", "li") == ["Sample too old", "Sample today"]
+  expect on_card(tab, "ridge", ".success") == []
+  expect tab.texts(css(".summary dd")) == ["0.0 t", "0 orchards", "1 sample", "0.0 t"]
+}
+
+test "a pass that's too old can't be dragged to Cleared, and is no supply until a new sample" {
+  tab = open_board(ridge_with([even_sample(-56, 24)]))
+  expect on_card(tab, "ridge", "li") == ["Sample too old", "Sample today"]
+  drag(tab, "ridge", "cleared")
+  expect tab.has_text(css(".toasts"), "Its latest sample is more than 56 days old")
+  expect columns(tab) == ["", "Ridge", "", ""]
+  tab.click("Supply")
+  expect tab.texts(css(".unknown :is(h2, small)")) == ["No forecast: 10.0 t", "Sample too old"]
+  tab.click("Ridge")
+  expect tab.texts(css(".prospects :is(h2, strong)")) == ["Sample too old", "Sample today"]
+  expect tab.texts(css("main .badge")) == ["Sample too old", "Sample too old"]
+  expect not tab.is_visible("Clear for picking: Ridge")
+  tab.click("Weigh a sample: Ridge")
+  type_weights(tab, [("100", "24"), ("100", "24"), ("100", "24")])
+  tab.click("Save sample")
+  tab.click("Clear for picking: Ridge")
+  expect tab.texts(css(".prospects h2")) == ["Cleared Mon 1 Mar"]
+}
+
+test "a question that's left open past a sample's last day doesn't clear the orchard" {
+  tab = open_blank_tab()
+  wait(march(2).start_of_day() - 30s - Clock.now())
+  board = ridge_with([sample_on(-55, [24, 24, 41])])
+  tab.store(:local, "board", `{"board":` + json.encode(board) + "}")
+  tab.visit("/")
+  tab.click("Clear for picking: Ridge")
+  wait(40s)
+  tab.fire_event("Clear anyway", "click")
+  expect tab.has_text(css(".toasts"), "Its latest sample is more than 56 days old")
+  expect columns(tab) == ["", "Ridge", "", ""]
 }

@@ -46,8 +46,9 @@ pub fn taken_text(day: Date?, today: Date) -> Text {
 pub fn standing_text(orchard: Orchard, today: Date) -> Text {
   if orchard.picked_on is some(day) { return "Picked {day_text(day, today)}" }
   if orchard.cleared_on is some(day) { return "Cleared {day_text(day, today)}" }
-  match outlook_for(orchard) {
+  match outlook_for(orchard, today) {
     :unsampled => "Not sampled yet"
+    :too_old => "Sample too old"
     :passed => "Meets the limits"
     :needs_more_fruit => "Too few fruit to clear"
     :stalled => "Not rising, so no forecast"

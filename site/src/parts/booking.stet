@@ -16,7 +16,7 @@ pub view BookingButton(orchard: Orchard) {
     @is_open = true
   }
 
-  label = if next_visit(orchard) is none { "Book a day" } else { "Change day" }
+  label = if next_visit(orchard, state.today) is none { "Book a day" } else { "Change day" }
 
   <button aria-label="{label}: {orchard.details.name}" on.click={open()}>{label}</button>
   if @is_open {
@@ -31,7 +31,7 @@ fn earliest_day(orchard: Orchard) -> Date {
 }
 
 view BookingForm(orchard: Orchard, on.close) {
-  var day: Date? = max(next_visit(orchard)?.day else state.today, earliest_day(orchard))
+  var day: Date? = max(next_visit(orchard, state.today)?.day else state.today, earliest_day(orchard))
   var is_refused = false
 
   fn submit() {
@@ -51,7 +51,7 @@ view BookingForm(orchard: Orchard, on.close) {
     <form novalidate on.submit={submit()}>
       <h2>"Next sample at {orchard.details.name}"</h2>
       <label>"Day" <input type="date" min="{earliest_day(orchard)}" value={edit @day}/></label>
-      if suggested_day(orchard) is some(suggested) {
+      if suggested_day(orchard, state.today) is some(suggested) {
         <p class="muted">"The board suggests {day_text(suggested, state.today)}."</p>
       }
       if @is_refused {

@@ -3,12 +3,13 @@ import icons { Icon }
 import ../drafts
 import ../moves { move_to }
 import ../rules/orchard { Orchard }
+import ../state
 
 pub view NextStep(orchard: Orchard) {
   name = orchard.details.name
 
   match orchard.stage() {
-    :sampled if orchard.has_passed() => {
+    :sampled if orchard.has_passed(state.today) => {
       <button
         class="primary"
         aria-label="Clear for picking: {name}"

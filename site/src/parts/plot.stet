@@ -9,8 +9,8 @@ const most_days_projected = 70
 // The forecast's lines run from the latest sample to `day`, and gain this many points.
 pub data Projection { day: Date, gain: F64 }
 
-pub fn projection_for(orchard: Orchard) -> Projection? {
-  :ripening(ready_on) = outlook_for(orchard) else return none
+pub fn projection_for(orchard: Orchard, today: Date) -> Projection? {
+  :ripening(ready_on) = outlook_for(orchard, today) else return none
   sampled_on = (try orchard.samples.last()).day
   days = min(time.days_between(sampled_on, ready_on), most_days_projected)
   Projection {
@@ -30,7 +30,7 @@ pub fn frame_for(orchard: Orchard, today: Date) -> Frame? {
   var shares =
     orchard.samples.flat_map(sample => sample.fruits.map(fruit => F64(fruit.dry_matter())))
   shares.extend([F64(limits.weakest), F64(limits.average)])
-  if projection_for(orchard) is some(projection) {
+  if projection_for(orchard, today) is some(projection) {
     days.push(projection.day)
     shares.push(F64(latest.average()) + projection.gain)
   }

@@ -15,7 +15,7 @@ pub view SupplyChart(weeks: [List<Orchard>]) {
     for index, week in weeks key index {
       <li data-week="{index}">
         <div class="pile">
-          for orchard in week.sorted_by(orchard => Int(certainty_of(orchard))) {
+          for orchard in week.sorted_by(orchard => Int(certainty_of(orchard, state.today))) {
             <Lot orchard={orchard} share={F64(orchard.details.crop) / F64(tallest)}/>
           }
           if not week.is_empty() {
@@ -36,7 +36,7 @@ pub view SupplyChart(weeks: [List<Orchard>]) {
 }
 
 view Lot(orchard: Orchard, share: F64) {
-  certainty = certainty_of(orchard)
+  certainty = certainty_of(orchard, state.today)
   summary = "{orchard.details.name}, {tonnes_text(orchard.details.crop)}: {certainty.label}"
 
   <a

@@ -42,7 +42,7 @@ pub view TrendChart(orchard: Orchard) {
     <figcaption>
       <span class="key-average">"Average"</span>
       <span class="key-weakest">"Weakest fruit"</span>
-      if projection_for(orchard) is not none { <span class="key-forecast">"Forecast"</span> }
+      if projection_for(orchard, state.today) is not none { <span class="key-forecast">"Forecast"</span> }
     </figcaption>
   </figure>
 }
@@ -95,7 +95,7 @@ view Link(frame: Frame, from: Sample, to: Sample) {
 }
 
 view Forecast(orchard: Orchard, frame: Frame) {
-  ahead = projection_for(orchard) else return
+  ahead = projection_for(orchard, state.today) else return
   latest = orchard.samples.last() else return
   (average, weakest) = (F64(latest.average()), F64(latest.weakest()))
 

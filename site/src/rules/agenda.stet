@@ -4,18 +4,18 @@ import ./orchard { Orchard, OrchardId, Stage }
 import ./outlook { Visit, next_visit }
 import ./sheet { Sheet }
 
-pub fn in_stage(orchards: [Orchard], stage: Stage) -> List<Orchard> {
+pub fn in_stage(orchards: [Orchard], stage: Stage, today: Date) -> List<Orchard> {
   claim is_permutation(result, orchards.filter(orchard => orchard.stage() == stage))
 
-  orchards.filter(orchard => orchard.stage() == stage).sorted_by(urgency)
+  orchards.filter(orchard => orchard.stage() == stage).sorted_by(orchard => urgency(orchard, today))
 }
 
 // Lower comes first: the latest pickings, the oldest clearances, and passes before visits.
-fn urgency(orchard: Orchard) -> Int {
+fn urgency(orchard: Orchard, today: Date) -> Int {
   if orchard.picked_on is some(day) { return -day.day_number() }
   if orchard.cleared_on is some(day) { return day.day_number() }
-  if orchard.has_passed() { return 0 }
-  next_visit(orchard)?.day.day_number() else Int.max_value()
+  if orchard.has_passed(today) { return 0 }
+  next_visit(orchard, today)?.day.day_number() else Int.max_value()
 }
 
 // The visit that the officer still has to make. Once a weight is typed on the orchard's sheet, one
@@ -26,10 +26,10 @@ pub fn visit_to_make(orchard: Orchard, sheets: Map<OrchardId, Sheet>, today: Dat
 
   // Nobody is sent for fruit that has already been taken, and no other visit is dropped.
   claim if result is some(visit) and is_drying { visit.day > today }
-  claim result == next_visit(orchard)
-    or (result is none and is_drying and next_visit(orchard) is some(made) and made.day <= today)
+  claim result == next_visit(orchard, today)
+    or (result is none and is_drying and next_visit(orchard, today) is some(made) and made.day <= today)
 
-  visit = try next_visit(orchard)
+  visit = try next_visit(orchard, today)
   if visit.day <= today and sheets.get(orchard.id)?.is_blank() == false { return none }
   visit
 }

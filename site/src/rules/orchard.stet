@@ -100,10 +100,11 @@ pub fn Orchard.stage(self) -> Stage {
   if @samples.is_empty() { :growing } else { :sampled }
 }
 
-pub fn Orchard.has_passed(self) -> Bool {
-  claim result == is_ready(self)
+// Whether it has a pass that still counts, so that it's cleared or could be.
+pub fn Orchard.has_passed(self, today: Date) -> Bool {
+  claim result == (is_ready(self) and not @is_stale(today))
 
-  @samples.last() is some(latest) and latest.passes(@buyer.limits)
+  @samples.last() is some(latest) and latest.passes(@buyer.limits) and not @is_stale(today)
 }
 
 // Whether it's waiting to be cleared, and its latest sample is too old for that.

@@ -4,7 +4,7 @@ import time { Date }
 import ./buyer { Limits }
 import ./fruit { average_tenths }
 import ./orchard { Orchard, is_ready }
-import ./sample { Sample, is_mature }
+import ./sample { Sample, is_mature, max_age_days }
 import ./trend { Rate, Trend, days_to_gain, is_trend_of, least_rate, trend_of }
 
 // Sooner than this, the fruit won't have changed enough to measure.
@@ -14,7 +14,13 @@ pub const shortest_wait = 3
 pub const longest_wait = 28
 pub const unsure_wait = 14
 
-pub type Outlook = unsampled | passed | needs_more_fruit | ripening(ready_on: Date) | stalled
+pub type Outlook =
+  | unsampled
+  | too_old
+  | passed
+  | needs_more_fruit
+  | ripening(ready_on: Date)
+  | stalled
 
 pub fn trend_for(orchard: Orchard) -> Trend {
   claim is_trend_of(result, orchard.samples, orchard.buyer.limits.fruit)
@@ -22,16 +28,18 @@ pub fn trend_for(orchard: Orchard) -> Trend {
   trend_of(orchard.samples, orchard.buyer.limits.fruit)
 }
 
-pub fn outlook_for(orchard: Orchard) -> Outlook {
+pub fn outlook_for(orchard: Orchard, today: Date) -> Outlook {
+  claim (result is :too_old) == orchard.is_stale(today)
+
   // However good the trend is, it never counts as a pass.
-  claim (result is :passed)
-    == (orchard.samples.last() is some(latest) and is_mature(latest, orchard.buyer.limits))
+  claim (result is :passed) == (is_ready(orchard) and not orchard.is_stale(today))
   claim (result is :unsampled) == orchard.samples.is_empty()
-  claim if orchard.samples.last() is some(latest) {
+  claim if orchard.samples.last() is some(latest) and not orchard.is_stale(today) {
     follows_trend(result, latest, orchard.buyer.limits, trend_for(orchard).rate)
   }
 
   sample = orchard.samples.last() else return :unsampled
+  if orchard.is_stale(today) { return :too_old }
   limits = orchard.buyer.limits
   match sample.verdict(limits) {
     :passed => :passed
@@ -70,26 +78,29 @@ spec fn would_meet(sample: Sample, limits: Limits, rate: Rate, days: Int) -> Boo
 }
 
 // The day that the board suggests for the next sample, if one is needed.
-pub fn suggested_day(orchard: Orchard) -> Date? {
+pub fn suggested_day(orchard: Orchard, today: Date) -> Date? {
   // An orchard that hasn't passed is never forgotten, or left for more than four weeks.
   claim if orchard.samples.last() is some(latest) and not is_mature(latest, orchard.buyer.limits) {
     result is some(day) and 1 <= time.days_between(latest.day, day) <= 28
   } else {
-    result is none
+    (result is not none) == orchard.is_stale(today)
   }
 
   claim if result is some(day) and orchard.samples.last() is some(latest) {
     is_due_after(
       time.days_between(latest.day, day),
       latest,
-      outlook_for(orchard),
+      outlook_for(orchard, latest.day),
       trend_for(orchard),
     )
   }
 
   sampled_on = (try orchard.samples.last()).day
-  wait = match outlook_for(orchard) {
-    :unsampled | :passed => return none
+
+  // The wait is set by how things looked on the sample's own day, so age doesn't move it.
+  wait = match outlook_for(orchard, sampled_on) {
+    :passed if orchard.is_stale(today) => max_age_days + 1
+    :unsampled | :too_old | :passed => return none
     :needs_more_fruit => 1
     :stalled => unsure_wait
     :ripening(ready_on) => {
@@ -103,7 +114,8 @@ pub fn suggested_day(orchard: Orchard) -> Date? {
 
 spec fn is_due_after(wait: Int, latest: Sample, outlook: Outlook, trend: Trend) -> Bool {
   match outlook {
-    :unsampled | :passed => false
+    :unsampled | :too_old => false
+    :passed => wait == 57
     :needs_more_fruit => wait == 1
     :stalled => wait == 14
     :ripening(ready_on) => {
@@ -116,16 +128,17 @@ spec fn is_due_after(wait: Int, latest: Sample, outlook: Outlook, trend: Trend) 
 pub data Visit { day: Date, is_booked: Bool }
 
 // The officer's own booking comes before the board's suggestion.
-pub fn next_visit(orchard: Orchard) -> Visit? {
+pub fn next_visit(orchard: Orchard, today: Date) -> Visit? {
   spec is_booked = orchard.booked_for is some(day)
     and every sample in orchard.samples { sample.day < day }
-  claim (result is none) == (is_ready(orchard) or (orchard.samples.is_empty() and not is_booked))
+  claim (result is none)
+    == (orchard.has_passed(today) or (orchard.samples.is_empty() and not is_booked))
   claim if result is some(visit) {
     visit.is_booked == is_booked
       and if is_booked {
         orchard.booked_for == visit.day
       } else {
-        suggested_day(orchard) == visit.day
+        suggested_day(orchard, today) == visit.day
       }
   }
 
@@ -135,12 +148,12 @@ pub fn next_visit(orchard: Orchard) -> Visit? {
     every sample in orchard.samples { sample.day < visit.day }
   }
 
-  if orchard.has_passed() { return none }
+  if orchard.has_passed(today) { return none }
   if orchard.booked_for is some(day) and orchard.samples.all(sample => sample.day < day) {
     return Visit { day, is_booked: true }
   }
 
-  Visit { day: try suggested_day(orchard), is_booked: false }
+  Visit { day: try suggested_day(orchard, today), is_booked: false }
 }
 
 pub fn days_after(day: Date, days: Int) -> Date {

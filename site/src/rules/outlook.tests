@@ -1,10 +1,11 @@
-import ./helpers { march, orchard_with, sample_on }
-import ./sample { Sample }
+import ./helpers { even_sample, march, orchard_with, sample_on }
+import ./sample { Day, Sample }
 
 // The limits here are an average of 23% and a weakest fruit of 21%, on three fruit.
 fn ready_and_retest(samples: [Sample]) -> (Outlook, Date?) {
   orchard = orchard_with(samples)
-  (outlook_for(orchard), suggested_day(orchard))
+  today = samples[samples.size - 1].day
+  (outlook_for(orchard, today), suggested_day(orchard, today))
 }
 
 test "a rising orchard is sampled again on the day that it should be ready" {
@@ -59,14 +60,28 @@ test "mature fruit in too small a sample is sampled again the next day" {
 test "a booking replaces the suggestion, unless a sample has overtaken it" {
   var orchard = orchard_with([sample_on(5, [20, 20, 20])])
   orchard.book(march(10))
-  expect next_visit(orchard) == Visit { day: march(10), is_booked: true }
+  expect next_visit(orchard, march(5)) == Visit { day: march(10), is_booked: true }
   orchard.book(march(5))
-  expect next_visit(orchard) == Visit { day: march(19), is_booked: false }
-  expect next_visit(orchard_with([])) is none
+  expect next_visit(orchard, march(5)) == Visit { day: march(19), is_booked: false }
+  expect next_visit(orchard_with([]), march(5)) is none
 }
 
-test "any samples give an outlook and a visit after the last of them" (samples: List<Sample>) {
+test "a pass is due again once it's too old, unless the orchard has been cleared" {
+  var orchard = orchard_with([even_sample(1, 24)])
+  expect outlook_for(orchard, march(57)) == :passed and next_visit(orchard, march(57)) is none
+  expect outlook_for(orchard, march(58)) == :too_old
+  expect next_visit(orchard, march(400)) == Visit { day: march(58), is_booked: false }
+  orchard.book(march(70))
+  expect next_visit(orchard, march(58)) == Visit { day: march(70), is_booked: true }
+  orchard.clear(march(57))
+  expect outlook_for(orchard, march(400)) == :passed and next_visit(orchard, march(400)) is none
+}
+
+test "any samples give an outlook and a visit after the last of them" (
+  samples: List<Sample>,
+  today: Day,
+) {
   orchard = orchard_with(Map.of(samples, sample => (sample.day, sample)).values())
-  visit = next_visit(orchard) else return
+  visit = next_visit(orchard, today) else return
   expect orchard.samples.all(sample => sample.day < visit.day)
 }

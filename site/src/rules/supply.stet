@@ -1,6 +1,6 @@
 // How much fruit the packhouse can expect in each of the coming weeks.
 import time { Date }
-import ./orchard { Orchard, Tonnes, is_ready }
+import ./orchard { Orchard, Tonnes }
 import ./outlook { next_visit, outlook_for }
 
 pub const weeks_ahead = 8
@@ -11,46 +11,46 @@ pub table Certainty | label: Str {
   forecast          | "Forecast"
 }
 
-pub fn certainty_of(orchard: Orchard) -> Certainty {
+pub fn certainty_of(orchard: Orchard, today: Date) -> Certainty {
   // A forecast is never shown as fruit that may be picked.
   claim (result == :cleared) == orchard.is_cleared()
-  claim (result == :forecast) == not is_ready(orchard)
+  claim (result == :forecast) == not orchard.has_passed(today)
 
   if orchard.is_cleared() { return :cleared }
-  if orchard.has_passed() { :passed } else { :forecast }
+  if orchard.has_passed(today) { :passed } else { :forecast }
 }
 
 // The first day that an orchard could be picked, if there's anything to go by.
 pub fn expected_day(orchard: Orchard, today: Date) -> Date? {
   claim if result is some(day) { day >= today }
-  claim (result is none) == (outlook_for(orchard) is :unsampled | :stalled)
+  claim (result is none) == (outlook_for(orchard, today) is :unsampled | :too_old | :stalled)
   claim if result is some(day) {
     could_pick(orchard, day.day_number(), today)
       and not could_pick(orchard, day.day_number() - 1, today)
   }
 
-  ready_on = match outlook_for(orchard) {
-    :unsampled | :stalled => return none
+  ready_on = match outlook_for(orchard, today) {
+    :unsampled | :too_old | :stalled => return none
     :passed => return today
     :needs_more_fruit => today
     :ripening(day) => day
   }
 
   // However ripe it is, it waits for the sample that can clear it.
-  visit = try next_visit(orchard)
+  visit = try next_visit(orchard, today)
   max(today, max(ready_on, visit.day))
 }
 
 // By that day, the fruit is forecast to be ready, and has had any sample that it still needs.
 spec fn could_pick(orchard: Orchard, day_number: Int, today: Date) -> Bool {
   day_number >= today.day_number()
-    and (if outlook_for(orchard) is :ripening(ready_on) {
+    and (if outlook_for(orchard, today) is :ripening(ready_on) {
       day_number >= ready_on.day_number()
     } else {
       true
     })
-    and (is_ready(orchard)
-      or (next_visit(orchard) is some(visit) and day_number >= visit.day.day_number()))
+    and (orchard.has_passed(today)
+      or (next_visit(orchard, today) is some(visit) and day_number >= visit.day.day_number()))
 }
 
 // `weeks` begins with this week, which runs from Monday.

@@ -20,7 +20,7 @@ test "weeks turn over on Monday, whatever day it is today" {
 
 test "a forecast that's overdue counts in this week, and still as a forecast" {
   expect week_of(rising(), 60) == 0
-  expect certainty_of(rising()) == :forecast
+  expect certainty_of(rising(), march(60)) == :forecast
 }
 
 test "a late booking delays the fruit, and an early one doesn't hurry it" {
@@ -40,7 +40,7 @@ test "an orchard with no trend to follow is kept out of the weeks" {
 
 test "too small a sample is a forecast for the day of the next one" {
   orchard = orchard_with([sample_on(7, [30])])
-  expect certainty_of(orchard) == :forecast
+  expect certainty_of(orchard, march(7)) == :forecast
   expect week_of(orchard, 7) == 1
 }
 
@@ -52,8 +52,8 @@ test "the most distant forecast that there can be still has a day" {
     Sample { day: last_day, fruits: [driest, Fruit { fresh: 100, dried: 0.2 }] },
   ])
   orchard.sell_to(Buyer { ..usual_buyer, limits: Limits { average: 100, weakest: 100, fruit: 1 } })
-  expect outlook_for(orchard) == :ripening(Date { year: 3019, month: 3, day: 2 })
-  expect suggested_day(orchard) == Date { year: 3000, month: 1, day: 28 }
+  expect outlook_for(orchard, last_day) == :ripening(Date { year: 3019, month: 3, day: 2 })
+  expect suggested_day(orchard, last_day) == Date { year: 3000, month: 1, day: 28 }
   expect supply_from([orchard], last_day).later == [orchard]
 }
 
@@ -79,6 +79,15 @@ fn model_rate(season: [Taken], latest: Taken) -> Int? {
 fn model(season: [Taken], booking: Int?, today: Int) -> Expected {
   latest = season.last() else return Expected { ready_on: none, visit: booking, pick_on: none }
   booked = if booking is some(day) and day > latest.day { some(day) } else { none }
+  if today - latest.day > 56 {
+    as_before = model(season, booking, latest.day).visit
+    return Expected {
+      ready_on: none,
+      visit: as_before else booked else latest.day + 57,
+      pick_on: none,
+    }
+  }
+
   if latest.average >= 230 and latest.weakest >= 210 {
     if latest.is_full {
       return Expected { ready_on: none, visit: none, pick_on: today }
@@ -103,13 +112,14 @@ fn model(season: [Taken], booking: Int?, today: Int) -> Expected {
 
 // Steps that keep a season near the limits, the week and the eight weeks.
 type Wait = Int where 1 <= it <= 30
+type Idle = Int where 1 <= it <= 70
 type Gain = Int where -8 <= it <= 20
 type Spread = Int where 0 <= it <= 35
 type DaysAhead = Int where -3 <= it <= 70
 data Step { wait: Wait, gain: Gain, spread: Spread, is_small: Bool, booked_in: DaysAhead? }
 type Steps = List<Step> where it.size <= 10
 
-test "a season's forecasts, visits and weeks agree with a plain model" (steps: Steps, idle: Wait) {
+test "a season's forecasts, visits and weeks agree with a plain model" (steps: Steps, idle: Idle) {
   var orchard = orchard_with([]), season = List<Taken>(), day = 0, average = 200
   for step in steps {
     day += step.wait
@@ -123,9 +133,14 @@ test "a season's forecasts, visits and weeks agree with a plain model" (steps: S
 
     today = day + idle - 1
     expected = model(season, booking, today)
-    ready_on = if outlook_for(orchard) is :ripening(ready) { some(ready) } else { none }
+    ready_on = if outlook_for(orchard, march(today)) is :ripening(ready) {
+      some(ready)
+    } else {
+      none
+    }
+
     expect ready_on == expected.ready_on.map(ready => march(ready))
-    expect next_visit(orchard)?.day == expected.visit.map(visit => march(visit))
+    expect next_visit(orchard, march(today))?.day == expected.visit.map(visit => march(visit))
 
     // Day 1 is a Monday.
     week = expected.pick_on.map(pick_on => (pick_on - 1) / 7 - (today - 1) / 7)

@@ -17,8 +17,8 @@ pub view Card(orchard: Orchard) {
     </header>
     <LatestSample orchard={orchard}/>
     <ul class="facts">
-      <li class.success={orchard.has_passed()}>
-        <Icon name={if orchard.has_passed() { icons.circle_check } else { icons.sprout }}/>
+      <li class.success={orchard.has_passed(state.today)}>
+        <Icon name={if orchard.has_passed(state.today) { icons.circle_check } else { icons.sprout }}/>
         {standing_text(orchard, state.today)}
       </li>
       if visit_to_make(orchard, drafts.sheets, state.today) is some(visit) {

@@ -57,7 +57,9 @@ view Heading(orchard: Orchard) {
       </p>
     </hgroup>
     <div class="row">
-      if orchard.has_passed() and not orchard.is_picked() { <WeighLink orchard={orchard}/> }
+      if orchard.has_passed(state.today) and not orchard.is_picked() {
+        <WeighLink orchard={orchard}/>
+      }
       <NextStep orchard={orchard}/>
       if orchard.stage() == :cleared { <SlipButton orchard={orchard}/> }
       <OrchardMenu orchard={orchard}/>

@@ -60,7 +60,7 @@ fn week_row(index: Int, week: [Orchard]) -> WeekRow {
 }
 
 fn tonnes_that_are(certainty: Certainty, orchards: [Orchard]) -> Tonnes {
-  tonnes_in(orchards.filter(orchard => certainty_of(orchard) == certainty))
+  tonnes_in(orchards.filter(orchard => certainty_of(orchard, state.today) == certainty))
 }
 
 view WeekTable(weeks: [List<Orchard>]) {

@@ -1,6 +1,6 @@
 import test_tabs { BrowserTab, css }
-import ../helpers { open_board, open_small_board, small_board }
-import ../rules/helpers as values { march }
+import ../helpers { open_board, open_small_board, ridge_with, small_board }
+import ../rules/helpers as values { even_sample, march }
 
 with test_tabs
 
@@ -40,4 +40,16 @@ test "an orchard that's more than eight weeks off is listed apart" {
   tab = open_board(board, "/supply")
   expect tab.texts(css(".later h2")) == ["More than eight weeks off: 2.0 t"]
   expect tab.texts(css(".weeks .total")) == ["20.0 t", "8.0 t"]
+}
+
+test "a failed sample that's too old keeps its visit, but gives no forecast on any screen" {
+  tab = open_board(ridge_with([even_sample(-89, 20)]), "/supply")
+  expect tab.texts(css(".unknown h2")) == ["No forecast: 10.0 t"]
+  expect week(tab, 1) == "1 Mar | – | – | – | –"
+  tab.click("Ridge")
+  expect tab.texts(css(".prospects :is(h2, strong)"))
+    == ["Sample too old", "Sample 76 days overdue"]
+  expect tab.count(css(".trend :is(.forecast, .key-forecast)")) == 0
+  tab.click("Board")
+  expect tab.texts(css(".orchard li")) == ["Sample too old", "Sample 76 days overdue"]
 }

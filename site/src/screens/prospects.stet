@@ -4,6 +4,7 @@ import ../parts/booking { BookingButton }
 import ../rules/agenda { visit_to_make }
 import ../rules/orchard { Orchard }
 import ../rules/outlook { Visit, outlook_for, trend_for }
+import ../rules/sample { max_age_days }
 import ../state
 import ../wording { day_text, limits_text, standing_text, taken_text, visit_text }
 
@@ -13,7 +14,7 @@ pub view Prospects(orchard: Orchard) {
       <h2>{standing_text(orchard, state.today)}</h2>
       <p>{explanation(orchard)}</p>
     </div>
-    if not orchard.has_passed() { <NextVisit orchard={orchard}/> }
+    if not orchard.has_passed(state.today) { <NextVisit orchard={orchard}/> }
   </section>
 }
 
@@ -36,9 +37,10 @@ view NextVisit(orchard: Orchard) {
 
 fn reason_for(orchard: Orchard, visit: Visit) -> Str {
   if visit.is_booked { return "You booked this visit." }
-  match outlook_for(orchard) {
+  match outlook_for(orchard, state.today) {
     :ripening(day) if day == visit.day => "That's the first day that it's likely to pass."
     :ripening(day) if day < visit.day => "The fruit needs a few days to change."
+    :too_old => "Only a new sample can clear it."
     :needs_more_fruit => "Take a full sample this time."
     else => "This visit is to check the trend."
   }
@@ -54,8 +56,9 @@ fn explanation(orchard: Orchard) -> Text {
     return "It may be picked. The clearance is withdrawn if a later sample fails, or if the buyer's limits rise above this one."
   }
 
-  match outlook_for(orchard) {
+  match outlook_for(orchard, state.today) {
     :unsampled => "To be cleared, it needs one day's sample of {limits_text(limits)}."
+    :too_old => "Its latest sample is more than {max_age_days} days old, so it can't clear the orchard or give a forecast."
     :passed => "The latest sample has enough fruit and meets both of the buyer's limits, so you can clear it."
     :needs_more_fruit => "The fruit meets both limits, but the buyer asks for {limits.fruit} from one day. Fruit from other days can't make up the number."
     :stalled => "Recent samples are flat or falling. Check that the fruit was dried fully, and taken from the same trees."

@@ -37,7 +37,7 @@ view SampleDetail(orchard: Orchard, sample: Sample, is_latest: Bool) {
       <h2>
         "{if is_latest { "Latest" } else { "Earlier" }} sample, {day_text(sample.day, state.today)}"
       </h2>
-      <VerdictBadge verdict={sample.verdict(limits)}/>
+      <ResultBadge orchard={orchard} verdict={sample.verdict(limits)}/>
       // Each sample has its own buttons, so a second press can't remove the one that's shown next.
       if not orchard.is_picked() {
         <SampleButtons key={sample.day} orchard={orchard} day={sample.day}/>
@@ -58,6 +58,15 @@ view SampleDetail(orchard: Orchard, sample: Sample, is_latest: Bool) {
       }
     </ol>
   </section>
+}
+
+// A pass that's too old to clear the orchard isn't shown as one.
+view ResultBadge(orchard: Orchard, verdict: Verdict) {
+  if verdict == :passed and orchard.is_stale(state.today) {
+    <span class="badge warning">"Sample too old"</span>
+  } else {
+    <VerdictBadge verdict={verdict}/>
+  }
 }
 
 view SampleButtons(orchard: Orchard, day: Day) {
@@ -111,7 +120,7 @@ view History(orchard: Orchard, shown_day: Date, on.choose: Date) {
           "fruit" => "{row.fruit}"
           "average" => "{row.average}%"
           "weakest" => "{row.weakest}%"
-          else => <VerdictBadge verdict={row.verdict}/>
+          else => <ResultBadge orchard={orchard} verdict={row.verdict}/>
         }
       }
     </data_table.Table>

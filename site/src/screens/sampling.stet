@@ -22,7 +22,7 @@ view SamplingScreen() at "/sampling" in Layout {
     state.orchards.filter(orchard => drafts.is_started(orchard.id) and not orchard.is_picked())
   live unbooked = state.orchards.filter(orchard => {
     orchard.stage() == :growing
-      and next_visit(orchard) is none
+      and next_visit(orchard, state.today) is none
       and not drafts.is_started(orchard.id)
   })
 
@@ -80,7 +80,7 @@ view Stop(orchard: Orchard, note: Str = "", can_weigh: Bool = false) {
     </div>
     <div class="row">
       if can_weigh { <WeighLink orchard={orchard}/> }
-      if not orchard.has_passed() { <BookingButton orchard={orchard}/> }
+      if not orchard.has_passed(state.today) { <BookingButton orchard={orchard}/> }
     </div>
   </div>
 }

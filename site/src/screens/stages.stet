@@ -62,7 +62,7 @@ view StagesScreen() at "/" in Layout {
 
 view Columns(search: Str) {
   live found = state.orchards.filter(orchard => is_found(orchard, search))
-  live columns = Stage.all.map(stage => in_stage(@found, stage))
+  live columns = Stage.all.map(stage => in_stage(@found, stage, state.today))
   live board = sortable.board(
     @columns,
     orchard => orchard.id,

@@ -8,11 +8,11 @@ import ../wording { tonnes_text }
 const weeks_summed = 4
 
 pub view Summary() {
-  live cleared = tonnes_in(in_stage(state.orchards, :cleared))
-  live passed = state.orchards.count(orchard => certainty_of(orchard) == :passed)
+  live cleared = tonnes_in(in_stage(state.orchards, :cleared, state.today))
+  live passed = state.orchards.count(orchard => certainty_of(orchard, state.today) == :passed)
   live due = calls_for(state.orchards, drafts.sheets, state.today).count(call => call.visit.day <= state.today)
   live forecast = supply_from(state.orchards, state.today).weeks[..weeks_summed]
-    .sum(week => tonnes_in(week.filter(orchard => certainty_of(orchard) == :forecast)))
+    .sum(week => tonnes_in(week.filter(orchard => certainty_of(orchard, state.today) == :forecast)))
 
   <dl class="summary">
     <div><dt>"Cleared to pick"</dt><dd>{tonnes_text(@cleared)}</dd></div>
