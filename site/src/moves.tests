@@ -1,6 +1,9 @@
 import json
 import test_tabs { BrowserTab, css, open_blank_tab, open_tab, wait }
-import ./helpers { columns, on_card, open_board, open_small_board, ridge_with, type_weights }
+import ./helpers {
+  backup_of, columns, on_card, open_board, open_small_board, ridge_with, type_weights,
+}
+import ./rules/board { Board }
 import ./rules/helpers as values { even_sample, march, sample_on }
 
 with test_tabs
@@ -114,4 +117,61 @@ test "a question that's left open past a sample's last day doesn't clear the orc
   tab.fire_event("Clear anyway", "click")
   expect tab.has_text(css(".toasts"), "Its latest sample is more than 56 days old")
   expect columns(tab) == ["", "Ridge", "", ""]
+}
+
+// Ridge has one row of today's sheet filled in.
+fn open_while_drying(board: Board) -> BrowserTab {
+  tab = open_board(board, "/orchards/ridge/weigh")
+  type_weights(tab, [("100", "18")])
+  tab.visit("/")
+  tab
+}
+
+type ClearedBy = card | own_screen | dragging
+
+test "clearing asks first while a sample is being dried, and keeps the sheet either way" {
+  set_time_limit(120s)
+  (way, agrees) = (each(ClearedBy.all), each(false, true))
+  board = ridge_with([even_sample(-2, 24)])
+  tab = open_while_drying(board)
+  if way == :own_screen { tab.click("Ridge") }
+  if way == :dragging {
+    drag(tab, "ridge", "cleared")
+  } else {
+    tab.click("Clear for picking: Ridge")
+  }
+
+  expect tab.has_text(css("dialog"), "Fruit taken Mon 1 Mar.")
+  tab.click(if agrees { "Clear without waiting" } else { "Cancel" })
+  if way == :own_screen { tab.click("Board") }
+  expect columns(tab) == if agrees { ["", "", "Ridge", ""] } else { ["", "Ridge", "", ""] }
+  expect (backup_of(tab) == board) == not agrees
+  tab.visit("/orchards/ridge/weigh")
+  expect (tab.value("Fruit 1 fresh"), tab.value("Fruit 1 dried")) == ("100", "18")
+}
+
+test "a sheet and an unusual reading are each asked about" {
+  agrees = each(false, true)
+  tab = open_while_drying(ridge_with([sample_on(-2, [24, 24, 41])]))
+  tab.click("Clear for picking: Ridge")
+  tab.click("Clear without waiting")
+  wait(1s)
+  tab.click(if agrees { "Clear anyway" } else { "Cancel" })
+  expect columns(tab)[2] == if agrees { "Ridge" } else { "" }
+}
+
+test "nothing is asked about a clearance that would be refused, or a sheet with no weight" {
+  tab = open_while_drying(ridge_with([even_sample(-56, 24)]))
+  drag(tab, "ridge", "cleared")
+  expect tab.count(css("dialog")) == 0
+  expect tab.has_text(css(".toasts"), "more than 56 days old")
+  tab.click("Finish weighing: Ridge")
+  type_weights(tab, [("100", "24"), ("100", "24"), ("100", "24")])
+  tab.click("Save sample")
+  tab.click("Weigh a sample: Ridge")
+  type_weights(tab, [("1", "")])
+  type_weights(tab, [("", "")])
+  tab.click("Board")
+  tab.click("Clear for picking: Ridge")
+  expect columns(tab)[2] == "Ridge"
 }

@@ -9,10 +9,11 @@ import ./drafts
 import ./example { example_board }
 import ./keeping
 import ./rules/board { Board, Change, withdrawn_clearances }
-import ./rules/orchard { OrchardId, doubtful_fruit }
+import ./rules/orchard { Orchard, OrchardId, doubtful_fruit }
 import ./rules/refusal { Refusal }
 import ./rules/sample { Sample, Today }
 import ./rules/sheet { sheet_of }
+import ./wording { taken_text }
 
 pub var device_date = local_date()
 pub live is_clock_wrong = Today.of(@device_date) is none
@@ -108,12 +109,29 @@ pub fn change_orchard(news: Str, id: OrchardId, change: Change) -> ignorable Boo
   true
 }
 
-// A clearance follows the latest sample, so clearing isn't the only way to rest one on a slip.
+// The change is tried first, so that nothing is asked about one that would be refused.
 fn is_agreed(id: OrchardId, change: Change) -> Bool fails Refusal {
   before = @whole_board.orchards.get(id) else fail Refusal.orchard_gone
   var changed = copy @whole_board
   changed.apply(id, change, @today)
   after = changed.orchards.get(id) else panic("a change keeps its orchard")
+  await agrees_despite_sheet(before, after) and await agrees_despite_reading(before, after)
+}
+
+fn agrees_despite_sheet(before: Orchard, after: Orchard) -> Bool {
+  if before.is_cleared() or not after.is_cleared() or not drafts.is_started(after.id) {
+    return true
+  }
+
+  await dialog.confirm(
+    "Clear it while a sample is being dried?",
+    detail: "{taken_text(drafts.sheet_for(after.id)?.day, @today)}. That sample counts for nothing until it's saved, and it may fail.",
+    accept: "Clear without waiting",
+  )
+}
+
+// A clearance follows the latest sample, so clearing isn't the only way to rest one on a slip.
+fn agrees_despite_reading(before: Orchard, after: Orchard) -> Bool {
   fruit = doubtful_fruit(before, after) else return true
   (question, accept) = if before.is_cleared() {
     ("Keep it cleared on an unusual reading?", "Keep it cleared")

@@ -31,7 +31,8 @@ fn earliest_day(orchard: Orchard) -> Date {
 }
 
 view BookingForm(orchard: Orchard, on.close) {
-  var day: Date? = max(next_visit(orchard, state.today)?.day else state.today, earliest_day(orchard))
+  var day: Date? =
+    max(next_visit(orchard, state.today)?.day else state.today, earliest_day(orchard))
   var is_refused = false
 
   fn submit() {

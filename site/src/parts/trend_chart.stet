@@ -42,7 +42,9 @@ pub view TrendChart(orchard: Orchard) {
     <figcaption>
       <span class="key-average">"Average"</span>
       <span class="key-weakest">"Weakest fruit"</span>
-      if projection_for(orchard, state.today) is not none { <span class="key-forecast">"Forecast"</span> }
+      if projection_for(orchard, state.today) is not none {
+        <span class="key-forecast">"Forecast"</span>
+      }
     </figcaption>
   </figure>
 }

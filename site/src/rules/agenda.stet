@@ -27,7 +27,10 @@ pub fn visit_to_make(orchard: Orchard, sheets: Map<OrchardId, Sheet>, today: Dat
   // Nobody is sent for fruit that has already been taken, and no other visit is dropped.
   claim if result is some(visit) and is_drying { visit.day > today }
   claim result == next_visit(orchard, today)
-    or (result is none and is_drying and next_visit(orchard, today) is some(made) and made.day <= today)
+    or (result is none
+      and is_drying
+      and next_visit(orchard, today) is some(made)
+      and made.day <= today)
 
   visit = try next_visit(orchard, today)
   if visit.day <= today and sheets.get(orchard.id)?.is_blank() == false { return none }

@@ -18,7 +18,9 @@ pub view Card(orchard: Orchard) {
     <LatestSample orchard={orchard}/>
     <ul class="facts">
       <li class.success={orchard.has_passed(state.today)}>
-        <Icon name={if orchard.has_passed(state.today) { icons.circle_check } else { icons.sprout }}/>
+        <Icon
+          name={if orchard.has_passed(state.today) { icons.circle_check } else { icons.sprout }}
+        />
         {standing_text(orchard, state.today)}
       </li>
       if visit_to_make(orchard, drafts.sheets, state.today) is some(visit) {

@@ -10,7 +10,8 @@ const weeks_summed = 4
 pub view Summary() {
   live cleared = tonnes_in(in_stage(state.orchards, :cleared, state.today))
   live passed = state.orchards.count(orchard => certainty_of(orchard, state.today) == :passed)
-  live due = calls_for(state.orchards, drafts.sheets, state.today).count(call => call.visit.day <= state.today)
+  live due = calls_for(state.orchards, drafts.sheets, state.today)
+    .count(call => call.visit.day <= state.today)
   live forecast = supply_from(state.orchards, state.today).weeks[..weeks_summed]
     .sum(week => tonnes_in(week.filter(orchard => certainty_of(orchard, state.today) == :forecast)))
 
