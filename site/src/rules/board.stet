@@ -1,9 +1,12 @@
 // All of a packhouse's orchards and buyers.
 import json { Json }
 import ./buyer { Buyer, BuyerId }
-import ./orchard { Details, Orchard, OrchardId, has_sound_days, is_ready, is_same_record }
+import ./orchard {
+  Details, Orchard, OrchardId, has_sound_days, is_ready, is_same_record, loses_no_sample,
+}
 import ./refusal { Refusal }
 import ./sample { Day, Sample, is_mature }
+import ./struck { StruckSample }
 
 pub type Board {
   pub readonly buyers: Map<BuyerId, Buyer>,
@@ -28,12 +31,19 @@ pub type Board {
     every id, before in old @orchards {
       @orchards.get(id) is some(after)
         and after.samples == before.samples
+        and after.struck_out == before.struck_out
         and after.details == before.details
         and after.buyer.id == before.buyer.id
         and after.booked_for == before.booked_for
         and after.picked_on == before.picked_on
         and after.cleared_on == if is_ready(after) { before.cleared_on } else { none }
         and (not before.is_picked() or after == before)
+    }
+  }
+  // No orchard that stays on the board loses a sample without a record.
+  claim every method {
+    every id, before in old @orchards {
+      if @orchards.get(id) is some(after) { loses_no_sample(before, after) }
     }
   }
   claim every method except [save_buyer, remove_buyer] { identical(@buyers, old @buyers) }
@@ -81,6 +91,7 @@ pub fn Board.apply(edit self, id: OrchardId, change: Change, today: Day) {
     (old @orchards).get(id) is some(before)
       and @orchards.get(id) is some(after)
       and samples_follow(change, before, after, today)
+      and record_follows(change, before, after, today)
       and clearance_follows(change, before, after, today)
       and booking_follows(change, before, after)
       and details_follow(change, before, after)
@@ -171,6 +182,24 @@ spec fn samples_follow(change: Change, before: Orchard, after: Orchard, today: D
   }
 }
 
+// Just the samples that a change takes away are struck out, as they were, with how and when.
+spec fn record_follows(change: Change, before: Orchard, after: Orchard, today: Day) -> Bool {
+  added = match change {
+    :save_sample(sample, some(seen)) if sample != seen => [
+      StruckSample { sample: seen, reason: :corrected, struck_on: today },
+    ]
+    :remove_sample(day) => as_removed(before.samples.filter(sample => sample.day == day), today)
+    :remove_misdated => as_removed(before.samples.filter(sample => sample.day > today), today)
+    else => []
+  }
+
+  after.struck_out == before.struck_out + added
+}
+
+spec fn as_removed(samples: [Sample], today: Day) -> [StruckSample] {
+  samples.map(sample => StruckSample { sample, reason: :removed, struck_on: today })
+}
+
 // Unless the officer says otherwise, a clearance stays just when the latest sample still passes,
 // and is either the same one or not too old. Its day changes only so as not to be before that
 // sample's.
@@ -232,6 +261,7 @@ pub fn Board.add_orchard(edit self, id: OrchardId, details: Details, buyer_id: B
   claim if succeeds and not (old @orchards).has(id) {
     @orchards.get(id) is some(added)
       and added.samples.is_empty()
+      and added.struck_out.is_empty()
       and added.details == details
       and added.buyer.id == buyer_id
   }

@@ -8,6 +8,7 @@ import ./fruit { Fruit }
 import ./refusal { Refusal }
 import ./sample { Day, Sample, is_mature }
 import ./season { insert_in_order, is_in_order, up_to, without }
+import ./struck { Reason, StruckSample, strike_out }
 
 pub type OrchardId = distinct Text
 
@@ -31,6 +32,8 @@ pub type Orchard {
   // A picked orchard keeps the limits that it was picked under, so each has its own copy.
   pub readonly buyer: Buyer,
   pub readonly samples: List<Sample> = [],
+  // In the order that they were struck out. No rule goes by them.
+  pub readonly struck_out: List<StruckSample> = [],
   // The day that the officer chose for the next sample, in place of the board's suggestion.
   pub readonly booked_for: Day? = none,
   pub readonly cleared_on: Day? = none,
@@ -56,8 +59,9 @@ pub type Orchard {
   }
   // A change that isn't about samples leaves them alone.
   claim every method except [save_sample, remove_sample, set_samples, remove_misdated] {
-    @samples == old @samples
+    @samples == old @samples and @struck_out == old @struck_out
   }
+  claim every method { loses_no_sample(old self, self) }
   // A picked orchard is a record of what was picked, and under which limits.
   claim every method except [unpick, remove_misdated] {
     if old @is_picked() { is_same_record(old self, self) }
@@ -68,9 +72,21 @@ pub spec fn is_ready(orchard: Orchard) -> Bool {
   orchard.samples.last() is some(latest) and is_mature(latest, orchard.buyer.limits)
 }
 
+// Each sample is still there or has just been struck out, and no earlier record has changed.
+pub spec fn loses_no_sample(before: Orchard, after: Orchard) -> Bool {
+  earlier = before.struck_out.size
+  earlier <= after.struck_out.size
+    and after.struck_out[..earlier] == before.struck_out
+    and every sample in before.samples {
+      after.samples.has(sample)
+        or after.struck_out[earlier..].any(struck => struck.sample == sample)
+    }
+}
+
 // Only the details and the booking may differ.
 pub spec fn is_same_record(before: Orchard, after: Orchard) -> Bool {
   after.samples == before.samples
+    and after.struck_out == before.struck_out
     and after.buyer == before.buyer
     and after.cleared_on == before.cleared_on
     and after.picked_on == before.picked_on
@@ -138,7 +154,7 @@ pub fn Orchard.save_sample(edit self, sample: Sample, replaces: Day?, today: Day
   // A booking is for the next visit, so it outlasts a correction or an entry from further back.
   if replaces is none and samples.all(other => other.day < sample.day) { @booked_for = none }
   insert_in_order(edit samples, sample)
-  @set_samples(samples, today)
+  @set_samples(samples, :corrected, today)
 }
 
 pub fn Orchard.remove_sample(edit self, day: Day, today: Day) {
@@ -148,13 +164,16 @@ pub fn Orchard.remove_sample(edit self, day: Day, today: Day) {
   }
 
   if @is_picked() { fail Refusal.already_picked }
-  @set_samples(without(@samples, day), today)
+  @set_samples(without(@samples, day), :removed, today)
 }
 
-// A clearance moves to another sample only if that one could clear the orchard today.
-fn Orchard.set_samples(edit self, take samples: List<Sample>, today: Day) {
+// Every change to the samples comes through here, and strikes out whichever it leaves behind.
+fn Orchard.set_samples(edit self, take samples: List<Sample>, reason: Reason, today: Day) {
   proved require is_in_order(samples) and not @is_picked()
 
+  @struck_out += strike_out(@samples.filter(sample => not samples.has(sample)), reason, today)
+
+  // A clearance moves to another sample only if that one could clear the orchard today.
   if samples.last() is some(latest) and latest != @samples.last() and latest.is_too_old(today) {
     @cleared_on = none
   }
@@ -268,7 +287,9 @@ pub fn Orchard.remove_misdated(edit self, buyer: Buyer, today: Day) {
 
   if @is_picking_misdated(today) { @unpick(buyer) }
   if @cleared_on is some(day) and day > today { @cleared_on = none }
-  @samples = up_to(@samples, today)
+  if @samples.any(sample => sample.day > today) {
+    @set_samples(up_to(@samples, today), :removed, today)
+  }
 }
 
 pub data SavedOrchard {
@@ -276,6 +297,7 @@ pub data SavedOrchard {
   details: Details,
   buyer: Buyer,
   samples: List<Sample>,
+  struck_out: List<StruckSample> = [],
   booked_for: Day?,
   cleared_on: Day?,
   picked_on: Day?,
@@ -286,22 +308,23 @@ SavedOrchard is Json
 // What's saved may have been edited by hand, so its clearance is checked again as it's read.
 pub Orchard is StandIn {
   fn stand_in(self) -> SavedOrchard {
-    Orchard { id, details, buyer, samples, booked_for, cleared_on, picked_on } = self
-    SavedOrchard { id, details, buyer, samples, booked_for, cleared_on, picked_on }
+    Orchard { id, details, buyer, samples, struck_out, booked_for, cleared_on, picked_on } = self
+    SavedOrchard { id, details, buyer, samples, struck_out, booked_for, cleared_on, picked_on }
   }
 
   fn from_stand_in(take saved: SavedOrchard) -> Orchard? {
     claim if result is some(orchard) { orchard.stand_in() == saved }
     claim if is_in_order(saved.samples) and is_supported(saved) { result is not none }
 
-    SavedOrchard { id, details, buyer, samples, booked_for, cleared_on, picked_on } = saved
+    SavedOrchard { id, details, buyer, samples, struck_out, booked_for, cleared_on, picked_on } =
+      saved
     for later in 1..samples.size {
       if samples[later - 1].day >= samples[later].day { return none }
     }
 
     if renewed(cleared_on, samples, buyer) != cleared_on { return none }
     if picked_on is not none and cleared_on is none { return none }
-    Orchard { id, details, buyer, samples, booked_for, cleared_on, picked_on }
+    Orchard { id, details, buyer, samples, struck_out, booked_for, cleared_on, picked_on }
   }
 }
 

@@ -114,6 +114,33 @@ test "a clearance moves to a sample that's 56 days old, but not to one that's 57
   expect orchard.is_cleared() == (age == 56)
 }
 
+test "each version that's corrected or removed is struck out, but not one that's saved as it was" {
+  var orchard = orchard_with([even_sample(1, 19), even_sample(8, 20)])
+  orchard.save_sample(even_sample(1, 19), march(1), march(9))
+  orchard.remove_sample(march(2), march(9))
+  expect orchard.struck_out.is_empty()
+  orchard.save_sample(even_sample(8, 21), march(8), march(10))
+  orchard.save_sample(even_sample(7, 21), march(8), march(11))
+  orchard.remove_sample(march(7), march(12))
+  orchard.save_sample(even_sample(7, 22), none, march(13))
+  expect orchard.samples == [even_sample(1, 19), even_sample(7, 22)]
+  expect orchard.struck_out == [
+    StruckSample { sample: even_sample(8, 20), reason: :corrected, struck_on: march(10) },
+    StruckSample { sample: even_sample(8, 21), reason: :corrected, struck_on: march(11) },
+    StruckSample { sample: even_sample(7, 21), reason: :removed, struck_on: march(12) },
+  ]
+}
+
+test "misdated samples are struck out, and no day of a record sets the orchard aside" {
+  var orchard = orchard_with([even_sample(1, 19), even_sample(30, 24), even_sample(31, 24)])
+  orchard.remove_misdated(usual_buyer, march(5))
+  expect orchard.struck_out == [
+    StruckSample { sample: even_sample(30, 24), reason: :removed, struck_on: march(5) },
+    StruckSample { sample: even_sample(31, 24), reason: :removed, struck_on: march(5) },
+  ]
+  expect not orchard.is_misdated(march(1))
+}
+
 test "stricter limits leave a picked orchard alone, until the picking is taken back" {
   var orchard = cleared_orchard()
   orchard.pick(march(10))
@@ -180,4 +207,15 @@ test "a saved clearance that its sample doesn't support isn't read" {
   expect json.try_decode<Orchard>(saved.replace(`"dried":23.00`, `"dried":20.00`)) is none
   expect json.try_decode<Orchard>(saved.replace(`"dried":20.00`, `"dried":100.01`)) is none
   expect json.try_decode<Orchard>(saved.replace("2027-03-01", "2027-03-08")) is none
+}
+
+test "an orchard that an earlier release saved keeps its clearance, with nothing struck out" {
+  saved = """
+    \{"id":"ridge","details":\{"name":"Ridge","grower":"","place":"","variety":"Hass","crop":10.0},
+    "buyer":\{"id":"usual","name":"Usual","limits":\{"average":23.0,"weakest":20.0,"fruit":1}},
+    "samples":[\{"day":"2026-01-25","fruits":[\{"fresh":100.00,"dried":24.00}]}],
+    "cleared_on":"2027-03-01"}
+    """
+  orchard = json.decode<Orchard>(saved)
+  expect orchard.cleared_on == march(1) and orchard.struck_out.is_empty()
 }

@@ -47,7 +47,7 @@ action ask_to_remove(orchard: Orchard) {
   name = orchard.details.name
   if await dialog.confirm(
     "Remove {name}'s wrong entries?",
-    detail: "That's any sample, clearance or picking that's dated after today, and a picking that's dated before its clearance. Enter them again if they did happen.",
+    detail: "That's any sample, clearance or picking that's dated after today, and a picking that's dated before its clearance. A sample stays on record, struck out. Enter them again if they did happen.",
     accept: "Remove them",
     is_destructive: true,
   ) {

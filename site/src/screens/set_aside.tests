@@ -59,7 +59,12 @@ test "removing the wrong entries asks first, and keeps the earlier samples" {
   tab.click("Remove wrong entries: Rising")
   tab.click("Remove them")
   expect tab.is_visible("Rising is back on the board. No longer cleared: Rising.")
-  expect backup_of(tab) == small_board()
+
+  // It's as if that sample had been removed today.
+  var expected = board_cleared_on(31)
+  expected.apply("rising", :remove_sample(march(31)), march(1))
+  expect backup_of(tab) == expected
+  expect expected.orchards.get("rising")?.samples == small_board().orchards.get("rising")?.samples
 }
 
 test "an orchard that was picked before its sample is set aside too" {
