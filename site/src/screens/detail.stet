@@ -10,6 +10,7 @@ import ./orchard_menu { OrchardMenu }
 import ./prospects { Prospects }
 import ./samples { Samples }
 import ./slip { SlipButton }
+import ./struck_out { StruckOut }
 
 view OrchardScreen(id: Text) at "/orchards/{id}" in Layout {
   if state.board.orchards.get(OrchardId(id)) is some(orchard) {
@@ -26,6 +27,7 @@ view OrchardScreen(id: Text) at "/orchards/{id}" in Layout {
         <Samples orchard={orchard}/>
       </div>
     }
+    if not orchard.struck_out.is_empty() { <StruckOut records={orchard.struck_out}/> }
   } else {
     <NoSuchOrchard/>
   }

@@ -65,6 +65,9 @@ test "removing the wrong entries asks first, and keeps the earlier samples" {
   expected.apply("rising", :remove_sample(march(31)), march(1))
   expect backup_of(tab) == expected
   expect expected.orchards.get("rising")?.samples == small_board().orchards.get("rising")?.samples
+  tab.visit("/orchards/rising")
+  expect tab.texts(css(".struck-out td"))
+    == ["Wed 31 Mar", "3", "25.0%", "24.0%", "Removed on Mon 1 Mar"]
 }
 
 test "an orchard that was picked before its sample is set aside too" {
