@@ -7,15 +7,19 @@ pub fn samples_csv(orchards: [Orchard]) -> Text {
   var out = csv.Writer.for_people(',')
   out.write_row([
     "Orchard", "Grower", "Buyer", "Stage", "Sampled", "Fruit", "Fresh g", "Dried g", "Dry matter %",
+    "Struck out",
   ])
   for orchard in orchards {
-    for sample in orchard.samples { write_sample(edit out, orchard, sample) }
+    for sample in orchard.samples { write_sample(edit out, orchard, sample, "") }
+    for record in orchard.struck_out {
+      write_sample(edit out, orchard, record.sample, record.reason.name)
+    }
   }
 
   out.take_text()
 }
 
-fn write_sample(edit out: csv.Writer, orchard: Orchard, sample: Sample) {
+fn write_sample(edit out: csv.Writer, orchard: Orchard, sample: Sample, struck_out: Str) {
   for i, fruit in sample.fruits {
     out.write_row([
       orchard.details.name,
@@ -27,6 +31,7 @@ fn write_sample(edit out: csv.Writer, orchard: Orchard, sample: Sample) {
       "{fruit.fresh}",
       "{fruit.dried}",
       "{fruit.dry_matter()}",
+      struck_out,
     ])
   }
 }

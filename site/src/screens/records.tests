@@ -1,6 +1,9 @@
 import json
 import test_tabs { css, open_blank_tab, open_tab }
-import ../helpers { backup_of, choose_backup, columns, open_small_board, small_board, type_weights }
+import ../helpers {
+  backup_of, choose_backup, columns, open_board, open_small_board, small_board, type_weights,
+}
+import ../rules/helpers as values { march, sample_on }
 
 with test_tabs
 
@@ -52,8 +55,24 @@ test "the spreadsheet has a row for each fruit" {
   tab.click("Download the samples")
   lines = tab.downloads()[0].text().lines()
   expect lines.size == 19
-  expect lines[4] == "Rising,Wanjiru,Usual,Sampled,2027-02-26,1,100.00,20.40,20.4"
-  expect lines[18] == "Done,Wanjiru,Usual,Picked,2027-02-19,3,100.00,26.00,26.0"
+  expect lines[4] == "Rising,Wanjiru,Usual,Sampled,2027-02-26,1,100.00,20.40,20.4,"
+  expect lines[18] == "Done,Wanjiru,Usual,Picked,2027-02-19,3,100.00,26.00,26.0,"
+}
+
+test "the spreadsheet has an orchard's struck-out fruit after its other fruit" {
+  var board = small_board()
+  board.apply("rising", :save_sample(sample_on(-16, [20]), sample_on(-16, [19, 20, 21])), march(1))
+  tab = open_board(board, "/records")
+  tab.click("Download the samples")
+  lines = tab.downloads()[0].text().lines()
+  expect lines[0].ends_with(",Dry matter %,Struck out")
+  expect lines[4..9] == [
+    "Rising,Wanjiru,Usual,Sampled,2027-02-26,3,100.00,22.40,22.4,",
+    "Rising,Wanjiru,Usual,Sampled,2027-02-12,1,100.00,19.00,19.0,corrected",
+    "Rising,Wanjiru,Usual,Sampled,2027-02-12,2,100.00,20.00,20.0,corrected",
+    "Rising,Wanjiru,Usual,Sampled,2027-02-12,3,100.00,21.00,21.0,corrected",
+    "Ready,Wanjiru,Usual,Sampled,2027-02-28,1,100.00,22.00,22.0,",
+  ]
 }
 
 test "someone leaves the example, and takes their own orchard from nothing to picked" {

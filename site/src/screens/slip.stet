@@ -45,6 +45,11 @@ view Slip(orchard: Orchard, on.close) {
         <li><strong>"{fruit.dry_matter()}%"</strong>" from {fruit.dried} of {fruit.fresh} g"</li>
       }
     </ol>
+    if not orchard.struck_out.is_empty() {
+      <p>
+        "{orchard.struck_out.size.with_noun("sample was", "samples were")} struck out. The packhouse has the record."
+      </p>
+    }
     <p class="signature">"Field officer's signature"</p>
     <footer>
       <button on.click={on.close()}>"Close"</button>

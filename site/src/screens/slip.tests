@@ -11,6 +11,18 @@ test "a slip has the clearance, and the weights behind it" {
     == ["Usual", "16.0 t", "24 February 2027", "25 February 2027"]
   expect tab.texts(css(".slip .figure")) == ["25.0%", "24.0%", "3"]
   expect tab.texts(css(".slip li"))[0] == "24.0% from 24.00 of 100.00 g"
+  expect not tab.has_text(css(".slip"), "struck out")
+}
+
+test "a slip counts corrected and removed samples together" {
+  var board = small_board()
+  (first, second) = (sample_on(-9, [20]), sample_on(-9, [21]))
+  board.apply("clear", :save_sample(first, none), march(1))
+  board.apply("clear", :save_sample(second, first), march(1))
+  board.apply("clear", :remove_sample(march(-9)), march(1))
+  tab = open_board(board, "/orchards/clear")
+  tab.click("Picking slip")
+  expect tab.has_text(css(".slip"), "2 samples were struck out.")
 }
 
 test "a slip has the latest sample's fruit, and no other day's" {

@@ -1,5 +1,5 @@
 import test_tabs { BrowserTab, css, open_tab, wait }
-import ../helpers { backup_of, open_board, ridge_with, type_weights }
+import ../helpers { backup_of, choose_backup, open_board, ridge_with, type_weights }
 import ../rules/helpers as values { even_sample, march, sample_on }
 
 with test_tabs
@@ -35,6 +35,37 @@ test "a removed failure stays in view, but neither stops a clearance nor takes u
   tab.click("Save sample")
   expect tab.texts(css(".history .row-link")) == ["Sun 28 Feb", "Fri 19 Feb"]
   expect struck_rows(tab).size == 1
+}
+
+test "a buyer sees a removal on the slip and the spreadsheet, before a backup and after it" {
+  tab = open_pass_and_failure()
+  tab.click("Remove")
+  tab.click("Clear for picking: Ridge")
+  tab.click("Records")
+  if each(false, true) {
+    tab.click("Download a backup")
+    tab.click("Empty the board")
+    tab.click("Remove them all")
+    tab.click("Records")
+    choose_backup(tab, tab.downloads()[0].text())
+    tab.click("Replace the board")
+    tab.click("Records")
+  }
+
+  tab.click("Download the samples")
+  spreadsheet = tab.downloads().last() else panic("it was just downloaded")
+  expect spreadsheet.text().lines()[1..] == [
+    "Ridge,Wanjiru,Usual,Cleared,2027-02-19,1,100.00,24.00,24.0,",
+    "Ridge,Wanjiru,Usual,Cleared,2027-02-19,2,100.00,24.00,24.0,",
+    "Ridge,Wanjiru,Usual,Cleared,2027-02-19,3,100.00,24.00,24.0,",
+    "Ridge,Wanjiru,Usual,Cleared,2027-02-28,1,100.00,19.00,19.0,removed",
+    "Ridge,Wanjiru,Usual,Cleared,2027-02-28,2,100.00,19.00,19.0,removed",
+    "Ridge,Wanjiru,Usual,Cleared,2027-02-28,3,100.00,19.00,19.0,removed",
+  ]
+  tab.visit("/orchards/ridge")
+  expect struck_rows(tab) == ["Sun 28 Feb | 3 | 19.0% | 19.0% | Removed on Mon 1 Mar"]
+  tab.click("Picking slip")
+  expect tab.has_text(css(".slip"), "1 sample was struck out.")
 }
 
 test "a correction strikes out the earlier version, unless it changes nothing" {
