@@ -14,6 +14,7 @@ table Edit       | address: Str                          | opens_by: Str        
   add_orchard    | "/"                                   | "Add an orchard"              | "Save orchard"
   edit_orchard   | "/orchards/new"                       | "More"                        | "Save orchard"
   remove_orchard | "/orchards/new"                       | "More"                        | "Remove orchard"
+  remove_sampled | "/orchards/rising"                    | "More"                        | "Remove it"
   next_crop      | "/orchards/done"                      | "More"                        | "Start its next crop"
   save_sample    | "/orchards/new/weigh"                 | ""                            | "Save sample"
   correct_sample | "/orchards/rising/samples/2027-02-26" | ""                            | "Save sample"
@@ -45,6 +46,7 @@ fn open_form(tab: BrowserTab, way: Edit) {
   tab.visit(way.address)
   if way.opens_by != "" { tab.click(way.opens_by) }
   if way == :edit_orchard { tab.click("Edit details") }
+  if way == :remove_sampled { tab.click("Remove orchard") }
 }
 
 // Fills in New's sheet, and then does all of an edit but to press its button.

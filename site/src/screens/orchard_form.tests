@@ -1,5 +1,5 @@
 import test_tabs { css, wait }
-import ../helpers { backup_of, columns, open_small_board, small_board }
+import ../helpers { backup_of, columns, open_board, open_small_board, small_board }
 import ../rules/helpers as values { details_of, march }
 
 with test_tabs
@@ -65,9 +65,22 @@ test "a removed orchard comes back with Undo" {
   tab = open_small_board("/orchards/rising")
   tab.click("More")
   tab.click("Remove orchard")
+  tab.click("Remove it")
   expect columns(tab)[1] == "Ready Patchy"
   tab.click("Undo")
   expect columns(tab)[1] == "Ready Patchy Rising"
+}
+
+test "removing an orchard asks first if it has a sample, struck out or not" {
+  var board = small_board()
+  if each(false, true) { board.apply("ready", :remove_sample(march(0)), march(1)) }
+  tab = open_board(board, "/orchards/ready")
+  tab.click("More")
+  tab.click("Remove orchard")
+  expect tab.is_visible("Remove Ready?")
+  tab.click("Cancel")
+  expect tab.address() == "/orchards/ready"
+  expect backup_of(tab) == board
 }
 
 test "the next crop starts with no samples, and the picked one is kept" {

@@ -1,6 +1,7 @@
 // The less common things to do with an orchard.
 import icons { Icon }
 import router
+import widgets/dialog
 import widgets/menus
 import widgets/toasts
 import ../moves { move_to }
@@ -20,8 +21,11 @@ pub view OrchardMenu(orchard: Orchard) {
     router.push("/orchards/{Str(id)}")
   }
 
-  fn remove() {
+  action remove() {
+    skip if running
+
     id = copy orchard.id
+    if not await agrees_to_remove(orchard) { return }
     state.change_board("{orchard.details.name} is removed.", board => board.remove_orchard(id))
     router.replace("/")
   }
@@ -41,4 +45,14 @@ pub view OrchardMenu(orchard: Orchard) {
   if @is_editing {
     <OrchardForm key={orchard.id} editing={orchard} on.close={@is_editing = false}/>
   }
+}
+
+fn agrees_to_remove(orchard: Orchard) -> Bool {
+  if orchard.samples.is_empty() and orchard.struck_out.is_empty() { return true }
+  await dialog.confirm(
+    "Remove {orchard.details.name}?",
+    detail: "All of its samples go with it, including any that are struck out.",
+    accept: "Remove it",
+    is_destructive: true,
+  )
 }
