@@ -20,6 +20,15 @@ test "a backup carries the board to another browser" {
   expect not phone.is_visible("Start my own board")
 }
 
+test "a backup leaves out unfinished sheets, and Records says so" {
+  tab = open_small_board("/orchards/new/weigh")
+  type_weights(tab, [("123.45", "")])
+  tab.click("Records")
+  expect tab.has_text(css("main"), "It leaves out unfinished sheets.")
+  tab.click("Download a backup")
+  expect tab.downloads()[0].text() == json.encode(small_board())
+}
+
 test "a backup can't bring in a clearance that its weights don't support" {
   forged = json.encode(small_board()).replace(`"dried":24.00`, `"dried":14.00`)
   for contents in [forged, "", "\{}"] {
