@@ -52,5 +52,10 @@ pub fn calls_for(orchards: [Orchard], sheets: Map<OrchardId, Sheet>, today: Date
 }
 
 fn call_for(orchard: Orchard, sheets: Map<OrchardId, Sheet>, today: Date) -> Call? {
+  claim (result is none) == (visit_to_make(orchard, sheets, today) is none)
+  claim if result is some(call) {
+    call.orchard == orchard and call.visit == visit_to_make(orchard, sheets, today)
+  }
+
   Call { orchard, visit: try visit_to_make(orchard, sheets, today) }
 }

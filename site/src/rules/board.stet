@@ -2,7 +2,8 @@
 import json { Json }
 import ./buyer { Buyer, BuyerId }
 import ./orchard {
-  Details, Orchard, OrchardId, has_sound_days, is_ready, is_same_record, loses_no_sample,
+  Details, Orchard, OrchardId, differ_only_in_struck_out, has_sound_days, is_ready, is_same_record,
+  loses_no_sample,
 }
 import ./refusal { Refusal }
 import ./sample { Day, Sample, is_mature }
@@ -132,6 +133,8 @@ pub fn Board.apply(edit self, id: OrchardId, change: Change, today: Day) {
     :book(day) => orchard.book(day)
     :save_sample(sample, replaces) => {
       if replaces is some(seen) and not orchard.samples.has(seen) { fail Refusal.changed_since }
+      prove orchard.samples.filter(other => other.day == replaces?.day and other != sample)
+        == if replaces is some(seen) and seen != sample { [seen] } else { [] }
       orchard.save_sample(sample, replaces?.day, today)
     }
     :remove_sample(day) => orchard.remove_sample(day, today)
@@ -359,5 +362,26 @@ pub proof fn cleared_fruit_was_weighed(saved: Board, id: OrchardId, today: Day) 
   claim if saved.as_of(today).orchards.get(id) is some(orchard)
       and orchard.cleared_on is some(day) {
     day <= today and every sample in orchard.samples { sample.day <= day }
+  }
+}
+
+// Whatever is struck out, the same changes are allowed, and each leaves the same clearance.
+pub proof fn struck_out_changes_no_clearance(
+  one: Orchard,
+  other: Orchard,
+  change: Change,
+  buyers: Map<BuyerId, Buyer>,
+  after: Orchard,
+  other_after: Orchard,
+  today: Day,
+) {
+  require differ_only_in_struck_out(one, other)
+  claim one.stage() == other.stage() and one.is_misdated(today) == other.is_misdated(today)
+  claim is_allowed(change, one, buyers, today) == is_allowed(change, other, buyers, today)
+  claim if after.samples == other_after.samples
+      and after.buyer == other_after.buyer
+      and clearance_follows(change, one, after, today)
+      and clearance_follows(change, other, other_after, today) {
+    after.cleared_on == other_after.cleared_on
   }
 }

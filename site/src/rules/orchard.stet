@@ -83,6 +83,16 @@ pub spec fn loses_no_sample(before: Orchard, after: Orchard) -> Bool {
     }
 }
 
+pub spec fn differ_only_in_struck_out(one: Orchard, other: Orchard) -> Bool {
+  one.id == other.id
+    and one.details == other.details
+    and one.buyer == other.buyer
+    and one.samples == other.samples
+    and one.booked_for == other.booked_for
+    and one.cleared_on == other.cleared_on
+    and one.picked_on == other.picked_on
+}
+
 // Only the details and the booking may differ.
 pub spec fn is_same_record(before: Orchard, after: Orchard) -> Bool {
   after.samples == before.samples
@@ -145,6 +155,12 @@ pub fn Orchard.save_sample(edit self, sample: Sample, replaces: Day?, today: Day
 
   // The fruit is kept just as it was entered, and none joins another day's.
   claim if fails { identical(self, old self) } else { is_permutation(@samples, kept + [sample]) }
+  claim if succeeds { @cleared_on == clearance_after(old self, @samples, today) }
+  claim if has_sound_days(old self, today) { has_sound_days(self, today) }
+  claim if succeeds {
+    corrected = (old @samples).filter(other => other.day == replaces and other != sample)
+    @struck_out == old @struck_out + strike_out(corrected, :corrected, today)
+  }
 
   if @is_picked() { fail Refusal.already_picked }
   if sample.day > today { fail Refusal.future_day }
@@ -154,13 +170,25 @@ pub fn Orchard.save_sample(edit self, sample: Sample, replaces: Day?, today: Day
   // A booking is for the next visit, so it outlasts a correction or an entry from further back.
   if replaces is none and samples.all(other => other.day < sample.day) { @booked_for = none }
   insert_in_order(edit samples, sample)
+  prove every other in @samples {
+    samples.has(other) == (other.day != replaces or other == sample)
+  }
+
+  prove @samples.filter(other => not samples.has(other))
+    == @samples.filter(other => other.day == replaces and other != sample)
   @set_samples(samples, :corrected, today)
 }
 
 pub fn Orchard.remove_sample(edit self, day: Day, today: Day) {
   claim fails == old @is_picked()
+  claim if has_sound_days(old self, today) { has_sound_days(self, today) }
   claim if succeeds {
     @samples == (old @samples).filter(sample => sample.day != day)
+  }
+
+  claim if succeeds {
+    removed = (old @samples).filter(sample => sample.day == day)
+    @struck_out == old @struck_out + strike_out(removed, :removed, today)
   }
 
   if @is_picked() { fail Refusal.already_picked }
@@ -170,6 +198,7 @@ pub fn Orchard.remove_sample(edit self, day: Day, today: Day) {
 // Every change to the samples comes through here, and strikes out whichever it leaves behind.
 fn Orchard.set_samples(edit self, take samples: List<Sample>, reason: Reason, today: Day) {
   proved require is_in_order(samples) and not @is_picked()
+  claim @samples == samples and @cleared_on == clearance_after(old self, samples, today)
 
   @struck_out += strike_out(@samples.filter(sample => not samples.has(sample)), reason, today)
 
@@ -180,6 +209,12 @@ fn Orchard.set_samples(edit self, take samples: List<Sample>, reason: Reason, to
 
   @cleared_on = renewed(@cleared_on, samples, @buyer)
   @samples = samples
+}
+
+spec fn clearance_after(before: Orchard, samples: [Sample], today: Day) -> Day? {
+  latest = try samples.last()
+  if latest != before.samples.last() and latest.is_too_old(today) { return none }
+  renewed(before.cleared_on, samples, before.buyer)
 }
 
 // Holds the orchard to another buyer's limits, or to its own buyer's new ones.
@@ -284,6 +319,9 @@ pub fn Orchard.remove_misdated(edit self, buyer: Buyer, today: Day) {
   claim has_sound_days(self, today)
   claim if has_sound_days(old self, today) { identical(self, old self) }
   claim @samples == (old @samples).filter(sample => sample.day <= today)
+  claim @struck_out
+    == old @struck_out
+      + strike_out((old @samples).filter(sample => sample.day > today), :removed, today)
 
   if @is_picking_misdated(today) { @unpick(buyer) }
   if @cleared_on is some(day) and day > today { @cleared_on = none }

@@ -1,7 +1,7 @@
 // How much fruit the packhouse can expect in each of the coming weeks.
 import time { Date }
-import ./orchard { Orchard, Tonnes }
-import ./outlook { next_visit, outlook_for }
+import ./orchard { Orchard, Tonnes, differ_only_in_struck_out }
+import ./outlook { next_visit, outlook_for, trend_for }
 
 pub const weeks_ahead = 8
 
@@ -119,4 +119,14 @@ spec fn tenths_unpicked(orchards: [Orchard]) -> Int {
 
 spec fn tenths_supplied(supply: Supply) -> Int {
   supply.weeks.sum(week => tenths_in(week)) + tenths_in(supply.later) + tenths_in(supply.unknown)
+}
+
+// Whatever is struck out, an orchard stands the same, and has the same forecast, visit and supply.
+pub proof fn struck_out_changes_no_forecast(one: Orchard, other: Orchard, today: Date) {
+  require differ_only_in_struck_out(one, other)
+  claim trend_for(one) == trend_for(other)
+  claim outlook_for(one, today) == outlook_for(other, today)
+  claim next_visit(one, today) == next_visit(other, today)
+  claim expected_day(one, today) == expected_day(other, today)
+  claim certainty_of(one, today) == certainty_of(other, today)
 }
