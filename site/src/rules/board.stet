@@ -30,24 +30,21 @@ pub type Board {
   // longer meets the limits.
   claim every method except [apply, remove_orchard] {
     every id, before in old @orchards {
-      @orchards.get(id) is some(after)
-        and after.samples == before.samples
-        and after.struck_out == before.struck_out
-        and after.details == before.details
-        and after.buyer.id == before.buyer.id
-        and after.booked_for == before.booked_for
-        and after.picked_on == before.picked_on
-        and after.cleared_on == if is_ready(after) { before.cleared_on } else { none }
-        and (not before.is_picked() or after == before)
-    }
-  }
-  // No orchard that stays on the board loses a sample without a record.
-  claim every method {
-    every id, before in old @orchards {
-      if @orchards.get(id) is some(after) { loses_no_sample(before, after) }
+      @orchards.get(id) is some(after) and is_left_alone(before, after)
     }
   }
   claim every method except [save_buyer, remove_buyer] { identical(@buyers, old @buyers) }
+
+spec fn is_left_alone(before: Orchard, after: Orchard) -> Bool {
+  after.samples == before.samples
+    and after.struck_out == before.struck_out
+    and after.details == before.details
+    and after.buyer.id == before.buyer.id
+    and after.booked_for == before.booked_for
+    and after.picked_on == before.picked_on
+    and after.cleared_on == if is_ready(after) { before.cleared_on } else { none }
+    and (not before.is_picked() or after == before)
+}
 
 pub Board is Json
 
@@ -97,6 +94,11 @@ pub fn Board.apply(edit self, id: OrchardId, change: Change, today: Day) {
       and booking_follows(change, before, after)
       and details_follow(change, before, after)
       and picking_follows(change, before, after, today)
+  }
+
+  // No sample is lost without a record.
+  claim if (old @orchards).get(id) is some(before) {
+    @orchards.get(id) is some(after) and loses_no_sample(before, after)
   }
 
   // No change dates anything after today, or out of order.
@@ -299,7 +301,18 @@ pub fn Board.save_buyer(edit self, buyer: Buyer, replaces: Buyer? = none) {
       _rest.has(id) or other.is_picked() or @buyers.get(other.buyer.id) == other.buyer
     }
 
+    invariant every _, other in @orchards {
+      other.buyer.id == buyer.id or other.is_picked() or @buyers.get(other.buyer.id) == other.buyer
+    }
+
+    invariant every id, before in old @orchards {
+      @orchards.get(id) is some(after)
+        and if _rest.has(id) { after == before } else { is_left_alone(before, after) }
+    }
+
+    spec was = orchard
     if orchard.buyer.id == buyer.id { orchard.sell_to(buyer) }
+    prove is_left_alone(was, orchard)
   }
 }
 

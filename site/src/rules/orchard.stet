@@ -199,6 +199,9 @@ pub fn Orchard.remove_sample(edit self, day: Day, today: Day) {
 fn Orchard.set_samples(edit self, take samples: List<Sample>, reason: Reason, today: Day) {
   proved require is_in_order(samples) and not @is_picked()
   claim @samples == samples and @cleared_on == clearance_after(old self, samples, today)
+  claim @struck_out
+    == old @struck_out
+      + strike_out((old @samples).filter(sample => not samples.has(sample)), reason, today)
 
   @struck_out += strike_out(@samples.filter(sample => not samples.has(sample)), reason, today)
 
@@ -326,7 +329,11 @@ pub fn Orchard.remove_misdated(edit self, buyer: Buyer, today: Day) {
   if @is_picking_misdated(today) { @unpick(buyer) }
   if @cleared_on is some(day) and day > today { @cleared_on = none }
   if @samples.any(sample => sample.day > today) {
-    @set_samples(up_to(@samples, today), :removed, today)
+    kept = up_to(@samples, today)
+    prove every sample in @samples { kept.has(sample) == (sample.day <= today) }
+    prove @samples.filter(sample => not kept.has(sample))
+      == @samples.filter(sample => sample.day > today)
+    @set_samples(kept, :removed, today)
   }
 }
 

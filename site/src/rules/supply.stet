@@ -80,7 +80,13 @@ pub fn supply_from(orchards: [Orchard], today: Date) -> Supply {
     match expected_day(orchard, today).map(day => time.days_between(today.monday(), day) / 7) {
       none => supply.unknown.push(orchard)
       some(week) if week >= weeks_ahead => supply.later.push(orchard)
-      some(week) => supply.weeks[week].push(orchard)
+      some(week) => {
+        spec earlier = supply.weeks
+        supply.weeks[week].push(orchard)
+        prove tenths_in(supply.weeks[week]) == tenths_in(earlier[week]) + orchard.details.crop.units
+        prove supply.weeks.sum(listed => tenths_in(listed))
+          == earlier.sum(listed => tenths_in(listed)) + orchard.details.crop.units
+      }
     }
   }
 
