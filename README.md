@@ -27,7 +27,9 @@ With Node 22.15 or later:
     stet release        # writes the site to site/dist
 
 Serve site/dist at the top of a site, from a host that answers unknown paths with index.html. Take a
-backup before going back to a release that has no keeping.stet, since it won't find the board.
+backup before going back to a release that has no keeping.stet, since it won't find the board. Take
+one too before going back to a release that has no struck.stet, and reload any tab that still runs
+one, since it drops the struck-out samples when it saves.
 
 ## The rules
 
@@ -47,10 +49,10 @@ backup before going back to a release that has no keeping.stet, since it won't f
 - The average is the exact mean of each fruit's own share. Figures are shown rounded down to 0.1%,
   so 22.99% shows as 22.9% and fails a limit of 23%.
 - A clearance is withdrawn, with a notice, if a later sample, a correction or a change of limits or
-  buyer means that the latest sample no longer passes. So it is if saving, correcting or removing a
-  sample changes the latest, and that's then too old. Otherwise it stays until the officer withdraws
-  it, however much time passes. A picked orchard keeps its samples and the limits that it was picked
-  under.
+  buyer means that the latest sample no longer passes. It's also withdrawn if saving, correcting or
+  removing a sample changes the latest, and that's then too old. Otherwise it stays until the officer
+  withdraws it, however much time passes. A picked orchard keeps its samples and the limits that it
+  was picked under.
 - An orchard is sampled, cleared and picked in that order, and none of that is after today. A saved
   or restored orchard that breaks this is **set aside**, with a notice. It's on no screen but Records
   and isn't in the spreadsheet, but it stays in storage and in backups, since the device's clock may
@@ -114,13 +116,22 @@ proved of the rest. Nor is what the screens pass to it, such as today's date, or
   unrounded weights. Until it's picked, those are its buyer's current limits. This holds for a board
   that's read from storage or a backup, too.
 - No change to a board clears an orchard but clearing it. That's never refused for an unpicked
-  orchard whose latest sample passes and isn't in the future. Only a cleared orchard can be picked.
-- A clearance stays for as long as the latest sample passes, unless the officer withdraws it, or
-  removes it as misdated. The list for the notice names just the orchards that lost theirs.
+  orchard whose latest sample passes, and is from 0 to 56 days old. Only a cleared orchard can be
+  picked.
+- No change clears an orchard, or moves its clearance to another sample, if that sample is more than
+  56 days old. Taking back a picking leaves the clearance that the orchard had, however old.
+- Short of such a move, a clearance stays for as long as the latest sample passes, unless the officer
+  withdraws it, or removes it as misdated. The list for the notice names just the orchards that lost
+  theirs.
 - An orchard's samples are in order, one to a day. Saving or removing one leaves the other days' as
   they are, and changes no other orchard. Nothing else touches them, except removing the orchard or
   its samples from after today.
-- A picked orchard keeps its samples, limits and days until its picking is taken back.
+- No change to an orchard that stays on the board loses a sample without a record, or alters an
+  earlier record. Just the samples that are removed or really changed are struck out, each as it was,
+  with the reason and the day.
+- Two orchards that differ only in what's struck out have the same stage, trend, forecast, visit and
+  day of supply, and are set aside alike. The same changes are allowed, and leave the same clearance.
+- A picked orchard keeps its samples, records, limits and days until its picking is taken back.
 - A change to an orchard is refused only for the reasons that `is_allowed` in board.stet lists, and
   then nothing changes.
 - An edit of a buyer, an orchard's details or a sample is refused unless what it says it replaces is
@@ -147,8 +158,11 @@ but the rules about changes don't cover them.
   0.01 points a week, or else the assumed one. Fruit that has never gained is never measured as rising.
 - The forecast day is the first on which both limits are met at that rate. Like the trend, it starts
   from the rounded figures that are shown.
-- A sampled orchard that hasn't passed always has a suggested visit, on the day that the rules give.
-  A booking takes its place if it's after every sample, and only a new latest sample uses one up.
+- An orchard is classed as too old just when it isn't cleared or picked, and its latest sample is more
+  than 56 days old. It then has no pass, no forecast and no week in the supply.
+- A sampled orchard that hasn't passed, or whose pass is too old, always has a suggested visit, on the
+  day that the rules give. A booking takes its place if it's after every sample, and only a new latest
+  sample uses one up.
 - The list of visits has each once, soonest first. It leaves out just those for today or earlier whose
   orchard's sheet has a weight typed. That every screen goes by this is only tested.
 - Each unpicked orchard is in the supply once: in the first week that it could be both ready and
@@ -165,7 +179,8 @@ right to a clearance, are checked as a board is read. A board that fails is repo
 ## What's only tested
 
 - Pasting, the spreadsheet, the order of a column's cards, and that a board reads back from its JSON
-  as it was saved.
+  as it was saved, struck-out samples included.
+- That the officer is asked before clearing an orchard that has a sheet, or removing one with samples.
 - That forecasting doesn't panic, on generated seasons and on the most distant forecast there can be.
   Those seasons are also compared with a plain model of the rules.
 - Everything on the screens. Page tests read back the figures, lists and charts against answers that
