@@ -85,16 +85,48 @@ one, since it drops the struck-out samples when it saves.
 - While an orchard's sheet has any weight typed, a visit for today or earlier counts as made. It isn't
   called due or overdue, and isn't on the calendar. A later visit stays. Sampling lists every unpicked
   orchard with such a sheet under "Being dried", and none as waiting for a first visit.
-- Supply puts an orchard's whole crop in the first week that it could be both ready and sampled.
-  Cleared fruit, fruit that has passed and forecasts are shown apart.
+- An orchard's **first possible week** is the first in which it could be both ready and sampled.
 
 The owner has accepted the assumed rate and the waits, but neither they nor the example's limits have
 been checked against field data. The page can't tell if fruit from another day or orchard is typed on
 the wrong sheet.
 
+**Loads**
+
+- An orchard that's cleared and not picked can be given a load of 0.1 to 100,000 t, on a day from its
+  clearance to today. Several may share a day, and one may exceed the crop, the plan or the capacity.
+- An orchard's tonnes **left** are its crop less its loads, never below zero, and none once it's marked
+  as picked. Supply and "Cleared to pick" count what's left. The board's columns add up whole crops.
+- Marking an orchard as picked records no load, so it asks first if there's a capacity and the orchard
+  has no loads.
+- A load keeps the buyer's name and limits, and the clearing sample's day, average and weakest fruit,
+  as they were when it was recorded. No change to samples, buyers or clearances alters or loses it.
+- A load can be removed until its orchard is picked, and leaves no record. A next crop starts with none.
+- A load sets its orchard aside only if it's dated after today. "Remove wrong entries" then removes it,
+  even from a picked orchard. While an orchard is set aside, none of its loads is in Supply or the
+  loads' spreadsheet.
+
+**The plan**
+
+- The weekly **capacity** is from 0.1 to 100,000 t, or empty for no limit. A week's **room** is the
+  capacity less the loads dated in it, picked orchards' included, and never below zero.
+- The eight weeks are filled in order. Each takes as much as fits from the orchards whose first
+  possible week has come: the cleared ones by oldest clearance, then those that have passed by oldest
+  latest sample, and then the forecasts by earliest possible day, counting a past day as today. Ties go
+  to the orchard that was added first.
+- An orchard that doesn't fit is split, and the rest takes its turn next week. What's still waiting
+  after the eighth is under "No room in eight weeks". An orchard with nothing left is in no week or list.
+- This week's loads show as "Picked", and count in its total. Supply says by how much they exceed the
+  capacity, counting every buyer's.
+- Choosing a buyer shows their part of the same plan, and the loads that were recorded for them, even
+  if the orchard has since been sold to another.
+- The **picking list** has the cleared fruit that's planned for this week, in the plan's order. It's for
+  the whole packhouse, whichever buyer is chosen.
+
 **Keeping work**
 
-- Removing an orchard asks first if it has any samples, struck out or not.
+- Undo, backups and Restore cover loads and the capacity. A board from before them has neither.
+- Removing an orchard asks first if it has any loads or samples, struck out or not. They go with it.
 - Backups leave out unfinished sheets, and Records says so.
 - Undoing a new sample puts its weights back on the sheet. It's refused if the board has changed
   since, or if another sheet has been started for that orchard.
