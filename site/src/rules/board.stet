@@ -1,6 +1,7 @@
 // All of a packhouse's orchards and buyers.
 import json { Json }
 import ./buyer { Buyer, BuyerId }
+import ./load { Cargo, Load, LoadId }
 import ./orchard {
   Details, Orchard, OrchardId, differ_only_in_struck_out, has_sound_days, is_ready, is_same_record,
   loses_no_sample,
@@ -42,6 +43,7 @@ spec fn is_left_alone(before: Orchard, after: Orchard) -> Bool {
     and after.buyer.id == before.buyer.id
     and after.booked_for == before.booked_for
     and after.picked_on == before.picked_on
+    and after.loads == before.loads
     and after.cleared_on == if is_ready(after) { before.cleared_on } else { none }
     and (not before.is_picked() or after == before)
 }
@@ -65,6 +67,8 @@ pub type Change =
   | remove_sample(Day)
   | clear
   | withdraw_clearance
+  | record_load(id: LoadId, day: Day, tonnes: Cargo)
+  | remove_load(LoadId)
   | pick
   | unpick
   | remove_misdated
@@ -94,6 +98,7 @@ pub fn Board.apply(edit self, id: OrchardId, change: Change, today: Day) {
       and booking_follows(change, before, after)
       and details_follow(change, before, after)
       and picking_follows(change, before, after, today)
+      and loads_follow(change, before, after)
   }
 
   // No sample is lost without a record.
@@ -125,6 +130,19 @@ pub fn Board.apply(edit self, id: OrchardId, change: Change, today: Day) {
     after.samples.last() is some(latest) and today.day_number() - latest.day.day_number() <= 56
   }
 
+  // A buyer is never sent fruit that they'd refuse, or that nobody had cleared by that day.
+  claim if (old @orchards).get(id) is some(before) and @orchards.get(id) is some(after) {
+    every load in after.loads {
+      before.loads.has(load)
+        or (before.stage() == :cleared
+          and before.cleared_on is some(cleared_on)
+          and load.sampled_on <= cleared_on <= load.day <= today
+          and @buyers.get(load.buyer.id) == load.buyer
+          and load.average >= load.buyer.limits.average
+          and load.weakest >= load.buyer.limits.weakest)
+    }
+  }
+
   var orchard = copy (@orchards.get(id) else fail Refusal.orchard_gone)
   match change {
     :describe(description, replaces) => {
@@ -142,6 +160,8 @@ pub fn Board.apply(edit self, id: OrchardId, change: Change, today: Day) {
     :remove_sample(day) => orchard.remove_sample(day, today)
     :clear => orchard.clear(today)
     :withdraw_clearance => orchard.withdraw_clearance()
+    :record_load(load_id, day, tonnes) => orchard.record_load(load_id, day, tonnes, today)
+    :remove_load(load_id) => orchard.remove_load(load_id)
     :pick => orchard.pick(today)
     :unpick => orchard.unpick(@buyer(orchard.buyer.id))
     :remove_misdated => orchard.remove_misdated(@buyer(orchard.buyer.id), today)
@@ -166,7 +186,8 @@ spec fn is_allowed(
     :save_sample(_, some(seen)) if not orchard.samples.has(seen) => false
     :save_sample(sample, replaces) => sample.day <= today
       and orchard.samples.all(other => other.day != sample.day or other.day == replaces?.day)
-    :remove_sample(_) | :withdraw_clearance => true
+    :remove_sample(_) | :withdraw_clearance | :remove_load(_) => true
+    :record_load(_, day, _) => orchard.cleared_on is some(first) and first <= day <= today
     :clear => is_ready(orchard)
       and not orchard.is_stale(today)
       and orchard.samples.all(sample => sample.day <= today)
@@ -251,6 +272,27 @@ spec fn picking_follows(change: Change, before: Orchard, after: Orchard, today: 
   }
 }
 
+// A new load has the buyer and the clearing sample's figures. Other changes leave every load alone.
+spec fn loads_follow(change: Change, before: Orchard, after: Orchard) -> Bool {
+  match change {
+    :record_load(id, day, tonnes) => before.samples.last() is some(latest)
+      and after.loads
+        == before.loads + [
+          Load {
+            id,
+            day,
+            tonnes,
+            buyer: before.buyer,
+            sampled_on: latest.day,
+            average: latest.average(),
+            weakest: latest.weakest(),
+          },
+        ]
+    :remove_load(id) => after.loads == before.loads.filter(load => load.id != id)
+    else => after.loads == before.loads
+  }
+}
+
 fn Board.is_cleared(self, id: OrchardId) -> Bool { @orchards.get(id)?.is_cleared() == true }
 
 fn Board.buyer(self, id: BuyerId) -> Buyer { @buyers.get(id) else fail Refusal.buyer_gone }
@@ -267,6 +309,7 @@ pub fn Board.add_orchard(edit self, id: OrchardId, details: Details, buyer_id: B
     @orchards.get(id) is some(added)
       and added.samples.is_empty()
       and added.struck_out.is_empty()
+      and added.loads.is_empty()
       and added.details == details
       and added.buyer.id == buyer_id
   }

@@ -93,6 +93,8 @@ type Step =
   | remove(FewDays)
   | limit(NearLimit)
   | clear
+  | load(FewDays, Cargo)
+  | unload(FewDays)
   | pick
   | unpick
 
@@ -109,6 +111,8 @@ fn take_step(edit board: Board, step: Step) {
       return board.save_buyer(buyer, replaces)
     }
     :clear => :clear
+    :load(day, tonnes) => :record_load(LoadId("{day}"), march(day), tonnes)
+    :unload(day) => :remove_load(LoadId("{day}"))
     :pick => :pick
     :unpick => :unpick
   }

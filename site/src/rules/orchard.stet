@@ -5,6 +5,7 @@ import time { Date }
 
 import ./buyer { Buyer }
 import ./fruit { Fruit }
+import ./load { Cargo, Load, LoadId, tonnes_loaded }
 import ./refusal { Refusal }
 import ./sample { Day, Sample, is_mature }
 import ./season { insert_in_order, is_in_order, up_to, without }
@@ -38,6 +39,8 @@ pub type Orchard {
   pub readonly booked_for: Day? = none,
   pub readonly cleared_on: Day? = none,
   pub readonly picked_on: Day? = none,
+  // In the order that they were recorded. They outlast the clearance that they were picked under.
+  pub readonly loads: List<Load> = [],
 }
   // The samples are in order, and no two are from the same day.
   claim is_in_order(@samples)
@@ -62,6 +65,8 @@ pub type Orchard {
     @samples == old @samples and @struck_out == old @struck_out
   }
   claim every method { loses_no_sample(old self, self) }
+  // No change to samples, buyers or clearances alters or loses a load.
+  claim every method except [record_load, remove_load, remove_misdated] { @loads == old @loads }
   // A picked orchard is a record of what was picked, and under which limits.
   claim every method except [unpick, remove_misdated] {
     if old @is_picked() { is_same_record(old self, self) }
@@ -91,6 +96,7 @@ pub spec fn differ_only_in_struck_out(one: Orchard, other: Orchard) -> Bool {
     and one.booked_for == other.booked_for
     and one.cleared_on == other.cleared_on
     and one.picked_on == other.picked_on
+    and one.loads == other.loads
 }
 
 // Only the details and the booking may differ.
@@ -100,6 +106,7 @@ pub spec fn is_same_record(before: Orchard, after: Orchard) -> Bool {
     and after.buyer == before.buyer
     and after.cleared_on == before.cleared_on
     and after.picked_on == before.picked_on
+    and after.loads == before.loads
 }
 
 pub fn Orchard.new(id: OrchardId, details: Details, buyer: Buyer) -> Orchard {
@@ -295,6 +302,40 @@ pub fn Orchard.unpick(edit self, buyer: Buyer) {
   @sell_to(buyer)
 }
 
+pub fn Orchard.record_load(edit self, id: LoadId, day: Day, tonnes: Cargo, today: Day) {
+  claim succeeds
+    == (old @stage() == :cleared and old @cleared_on is some(first) and first <= day <= today)
+
+  if @is_picked() { fail Refusal.loads_closed }
+  cleared_on = @cleared_on else fail Refusal.not_cleared
+  if day < cleared_on { fail Refusal.loaded_early }
+  if day > today { fail Refusal.future_load }
+  sample = @samples.last() else panic("a clearance rests on a sample")
+  @loads.push(Load {
+    id,
+    day,
+    tonnes,
+    buyer: @buyer,
+    sampled_on: sample.day,
+    average: sample.average(),
+    weakest: sample.weakest(),
+  })
+}
+
+pub fn Orchard.remove_load(edit self, id: LoadId) {
+  if @is_picked() { fail Refusal.loads_closed }
+  @loads.retain(load => load.id != id)
+}
+
+// What's still on the trees. The crop is only an estimate, so the loads may come to more.
+pub fn Orchard.tonnes_left(self) -> Tonnes {
+  spec loaded = @loads.sum(load => load.tonnes.units)
+  claim result.units == if @is_picked() { 0 } else { max(0, @details.crop.units - loaded) }
+
+  if @is_picked() { return 0 }
+  max(@details.crop - tonnes_loaded(@loads), 0)
+}
+
 // Whether it has a day that can't be right. That comes of a wrong clock, then or now, or of a file
 // that was edited by hand.
 pub fn Orchard.is_misdated(self, today: Day) -> Bool {
@@ -346,6 +387,7 @@ pub data SavedOrchard {
   booked_for: Day?,
   cleared_on: Day?,
   picked_on: Day?,
+  loads: List<Load> = [],
 }
 
 SavedOrchard is Json
@@ -353,23 +395,44 @@ SavedOrchard is Json
 // What's saved may have been edited by hand, so its clearance is checked again as it's read.
 pub Orchard is StandIn {
   fn stand_in(self) -> SavedOrchard {
-    Orchard { id, details, buyer, samples, struck_out, booked_for, cleared_on, picked_on } = self
-    SavedOrchard { id, details, buyer, samples, struck_out, booked_for, cleared_on, picked_on }
+    Orchard { id, details, buyer, samples, struck_out, booked_for, cleared_on, picked_on, loads } =
+      self
+    SavedOrchard {
+      id,
+      details,
+      buyer,
+      samples,
+      struck_out,
+      booked_for,
+      cleared_on,
+      picked_on,
+      loads,
+    }
   }
 
   fn from_stand_in(take saved: SavedOrchard) -> Orchard? {
     claim if result is some(orchard) { orchard.stand_in() == saved }
     claim if is_in_order(saved.samples) and is_supported(saved) { result is not none }
 
-    SavedOrchard { id, details, buyer, samples, struck_out, booked_for, cleared_on, picked_on } =
-      saved
+    SavedOrchard {
+      id,
+      details,
+      buyer,
+      samples,
+      struck_out,
+      booked_for,
+      cleared_on,
+      picked_on,
+      loads,
+    } = saved
+
     for later in 1..samples.size {
       if samples[later - 1].day >= samples[later].day { return none }
     }
 
     if renewed(cleared_on, samples, buyer) != cleared_on { return none }
     if picked_on is not none and cleared_on is none { return none }
-    Orchard { id, details, buyer, samples, struck_out, booked_for, cleared_on, picked_on }
+    Orchard { id, details, buyer, samples, struck_out, booked_for, cleared_on, picked_on, loads }
   }
 }
 

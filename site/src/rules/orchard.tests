@@ -166,6 +166,50 @@ test "a picking can't be dated before its clearance, as it would be if the clock
   expect orchard.pick(march(9)) succeeds
 }
 
+test "a load needs a clearance, and a day from that to today" {
+  var passed = orchard_with([even_sample(1, 24)]), orchard = cleared_orchard()
+  expect passed.record_load("a", march(1), 1, march(1)) fails :not_cleared
+  expect orchard.record_load("a", march(8), 1, march(10)) fails :loaded_early
+  expect orchard.record_load("a", march(11), 1, march(10)) fails :future_load
+  expect orchard.record_load("a", march(9), 1, march(10)) succeeds
+  expect orchard.record_load("b", march(10), 1, march(10)) succeeds
+  orchard.pick(march(10))
+  expect orchard.record_load("c", march(10), 1, march(10)) fails :loads_closed
+  expect orchard.remove_load("a") fails :loads_closed
+}
+
+test "what's left is the crop less the loads, never below zero, and nothing once it's picked" {
+  var orchard = cleared_orchard()
+  orchard.record_load("a", march(9), 2.6, march(9))
+  expect orchard.tonnes_left() == 2.4
+  orchard.record_load("b", march(9), 2.6, march(9))
+  expect orchard.tonnes_left() == 0 and orchard.stage() == :cleared
+  orchard.remove_load("a")
+  orchard.pick(march(9))
+  expect orchard.tonnes_left() == 0
+  orchard.unpick(usual_buyer)
+  expect orchard.tonnes_left() == 2.4
+}
+
+test "a load keeps its buyer and its sample's figures, whatever becomes of them" {
+  var orchard = cleared_orchard()
+  orchard.record_load("a", march(9), 2, march(10))
+  orchard.save_sample(even_sample(10, 25), none, march(10))
+  orchard.sell_to(strict_buyer)
+  for day in [1, 8, 10] { orchard.remove_sample(march(day), march(10)) }
+  expect orchard.loads == [
+    Load {
+      id: "a",
+      day: march(9),
+      tonnes: 2,
+      buyer: usual_buyer,
+      sampled_on: march(8),
+      average: 24,
+      weakest: 23,
+    },
+  ]
+}
+
 // Its samples are from the 1st and the 8th.
 fn saved_with(cleared_on: Int?, picked_on: Int?) -> Orchard? {
   json.try_decode<Orchard>(json.encode(SavedOrchard {
@@ -209,7 +253,7 @@ test "a saved clearance that its sample doesn't support isn't read" {
   expect json.try_decode<Orchard>(saved.replace("2027-03-01", "2027-03-08")) is none
 }
 
-test "an orchard that an earlier release saved keeps its clearance, with nothing struck out" {
+test "an orchard that an earlier release saved keeps its clearance, with nothing struck out or loaded" {
   saved = """
     \{"id":"ridge","details":\{"name":"Ridge","grower":"","place":"","variety":"Hass","crop":10.0},
     "buyer":\{"id":"usual","name":"Usual","limits":\{"average":23.0,"weakest":20.0,"fruit":1}},
@@ -218,4 +262,5 @@ test "an orchard that an earlier release saved keeps its clearance, with nothing
     """
   orchard = json.decode<Orchard>(saved)
   expect orchard.cleared_on == march(1) and orchard.struck_out.is_empty()
+  expect orchard.loads.is_empty()
 }

@@ -7,6 +7,9 @@ pub table Refusal | message: Str {
   already_picked  | "This orchard has been picked, so its samples and clearance can't change."
   future_day      | "A sample can't be dated after today."
   picked_early    | "It can't be picked before the day that it was cleared. Check this device's date."
+  loaded_early    | "A load can't be dated before the orchard's clearance."
+  future_load     | "A load can't be dated after today."
+  loads_closed    | "This orchard has been picked, so its loads can't change."
   day_taken       | "This orchard already has a sample from that day. Correct that one to add fruit."
   changed_since   | "This has been changed since you opened it. Cancel, and open it again to see how."
   orchard_gone    | "That orchard is no longer on the board."
