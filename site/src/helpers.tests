@@ -3,7 +3,8 @@ import json
 import test_tabs { BrowserTab, css, open_blank_tab, wait }
 import ./rules/board { Board }
 import ./rules/buyer { Buyer, Limits }
-import ./rules/helpers { details_of, march, sample_on, usual_buyer }
+import ./rules/helpers { details_of, even_sample, march, sample_on, usual_buyer }
+import ./rules/load { Cargo, LoadId }
 import ./rules/orchard { Crop, OrchardId }
 import ./rules/sample { Sample }
 
@@ -39,13 +40,38 @@ pub fn small_board() -> Board {
   board
 }
 
-// A board with just Ridge, which has 10 t. Its buyer asks for an average of 23% and a weakest fruit
-// of 20%, on three fruit.
+// They ask for an average of 23% and a weakest fruit of 20%, on three fruit.
+pub const easy_buyer = Buyer { ..usual_buyer, limits: Limits { average: 23, weakest: 20, fruit: 3 } }
+
+// A board with just Ridge, which has 10 t for that buyer.
 pub fn ridge_with(samples: [Sample]) -> Board {
   var board = Board()
-  buyer = Buyer { ..usual_buyer, limits: Limits { average: 23, weakest: 20, fruit: 3 } }
-  board.save_buyer(buyer)
-  add(edit board, "Ridge", 10, samples, buyer: buyer)
+  board.save_buyer(easy_buyer)
+  add(edit board, "Ridge", 10, samples, buyer: easy_buyer)
+  board
+}
+
+// They're added in the opposite order to the plan's. Dale is forecast for 8 March, Cedar has passed,
+// and Brook was cleared on 27 February, two days after Acacia.
+pub fn four_orchards() -> Board {
+  var board = Board()
+  board.save_buyer(easy_buyer)
+  add(edit board, "Dale", 8, [even_sample(-6, 22)], buyer: easy_buyer)
+  add(edit board, "Cedar", 6, [even_sample(-8, 24)], buyer: easy_buyer)
+  add(edit board, "Brook", 15, [even_sample(-2, 24)], buyer: easy_buyer)
+  board.apply("brook", :clear, march(-1))
+  add(edit board, "Acacia", 12, [even_sample(-4, 24)], buyer: easy_buyer)
+  board.apply("acacia", :clear, march(-3))
+  board
+}
+
+// Those orchards, after one of them has had loads on these days of March.
+pub fn four_with_loads(id: OrchardId, loads: [(Int, Cargo)]) -> Board {
+  var board = four_orchards()
+  for at, (day, tonnes) in loads {
+    board.apply(id, :record_load(LoadId("{at}"), march(day), tonnes), march(day))
+  }
+
   board
 }
 
@@ -87,6 +113,14 @@ pub fn type_weights(tab: BrowserTab, rows: [(Str, Str)]) {
     tab.type("Fruit {i + 1} fresh", fresh)
     tab.type("Fruit {i + 1} dried", dried)
   }
+}
+
+pub fn record_load(tab: BrowserTab, tonnes: Str, day: Str) {
+  tab.click("Record a load")
+  tab.type("Load in tonnes", tonnes)
+  tab.type("Day it was picked", day)
+  tab.click("Save load")
+  wait(1s)
 }
 
 pub fn choose_backup(tab: BrowserTab, contents: Str) {

@@ -23,6 +23,8 @@ table Edit       | address: Str                          | opens_by: Str        
   remove_booking | "/orchards/patchy"                    | "Change day: Patchy"          | "Remove booking"
   clear          | "/"                                   | ""                            | "Clear for picking: Ready"
   withdraw       | "/orchards/clear"                     | "More"                        | "Withdraw clearance"
+  record_load    | "/orchards/clear"                     | "Record a load"               | "Save load"
+  remove_load    | "/orchards/clear"                     | ""                            | "Remove the load of 2.0 t on Sun 28 Feb"
   pick           | "/"                                   | ""                            | "Mark as picked: Clear"
   unpick         | "/orchards/done"                      | "More"                        | "Mark as not picked"
   add_buyer      | "/buyers"                             | "Add a buyer"                 | "Save buyer"
@@ -37,6 +39,7 @@ fn starting_board() -> Board {
   var start = small_board()
   start.save_buyer(Buyer { ..usual_buyer, id: "spare", name: "Spare" })
   start.apply("patchy", :book(march(9)), march(1))
+  start.apply("clear", :record_load("first", march(0), 2), march(1))
   start.add_orchard("ahead", details_of("Ahead"), usual_buyer.id)
   start.apply("ahead", :save_sample(sample_on(31, [20]), none), march(31))
   start
@@ -60,6 +63,7 @@ fn open_and_begin(way: Edit) -> BrowserTab {
       tab.type("Crop in tonnes", "3")
     }
     :correct_sample => tab.type("Fruit 1 dried", "20")
+    :record_load => tab.type("Load in tonnes", "3")
     :add_buyer | :edit_buyer => tab.type("Buyer's name", "Exporter")
     :restore => choose_backup(tab, json.encode(Board()))
     else => {}
@@ -189,7 +193,7 @@ test "a form is saved if the other tab changed something else" {
   expect tab.has_text(css(".toasts"), "is saved.")
 }
 
-type Dated = sheet | sample | clearance | picking | booking
+type Dated = sheet | sample | clearance | load | picking | booking
 
 // A press that isn't by a pointer or a key is what a screen reader makes.
 type Press = by_pointer | by_key | by_screen_reader
@@ -205,10 +209,16 @@ fn press(tab: BrowserTab, target: Str, how: Press) {
 test "whatever is dated gets the day on which it's done, however lately that began" {
   set_time_limit(240s)
   (dated, how) = (each(Dated.all), each(Press.all))
-  tab = open_across_midnight(if dated == :booking { "/sampling" } else { "/" })
+  tab = open_across_midnight(match dated {
+    :booking => "/sampling"
+    :load => "/orchards/clear"
+    else => "/"
+  })
+
   match dated {
     :sheet | :sample => press(tab, "Weigh a sample: New", how)
     :clearance => press(tab, "Clear for picking: Ready", how)
+    :load => press(tab, "Record a load", how)
     :picking => press(tab, "Mark as picked: Clear", how)
     :booking => press(tab, "Book a day: New", how)
   }
@@ -221,6 +231,7 @@ test "whatever is dated gets the day on which it's done, however lately that beg
       expect tab.texts(css("#sample h2")) == ["Latest sample, Tue 2 Mar"]
     }
     :clearance => expect on_card(tab, "ready", "li") == ["Cleared Tue 2 Mar"]
+    :load => expect tab.value("Day it was picked") == "2027-03-02"
     :picking => expect on_card(tab, "clear", "li") == ["Picked Tue 2 Mar"]
     :booking => expect tab.value("Day") == "2027-03-02"
   }

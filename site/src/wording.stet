@@ -2,6 +2,7 @@
 import time { Date }
 import zone
 import ./rules/buyer { Limits }
+import ./rules/load { tonnes_loaded }
 import ./rules/orchard { Orchard, Tonnes }
 import ./rules/outlook { Visit, outlook_for }
 
@@ -14,6 +15,10 @@ pub fn day_text(day: Date, today: Date) -> Text {
 pub fn short_day_text(day: Date) -> Text { zone.format("%-d %b", day.start_of_day()) }
 
 pub fn tonnes_text(amount: Tonnes) -> Text { "{amount} t" }
+
+pub fn picked_and_left_text(orchard: Orchard) -> Text {
+  "{tonnes_text(tonnes_loaded(orchard.loads))} picked, {tonnes_text(orchard.tonnes_left())} left"
+}
 
 pub fn limits_text(limits: Limits) -> Text {
   "at least {limits.fruit} fruit that average {limits.average}%, with none under {limits.weakest}%"

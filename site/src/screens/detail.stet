@@ -6,6 +6,7 @@ import ../rules/orchard { Orchard, OrchardId, Stage }
 import ../state
 import ../wording { grower_and_place, joined, tonnes_text }
 import ../parts/trend_chart { TrendChart }
+import ./loads { Loads }
 import ./orchard_menu { OrchardMenu }
 import ./prospects { Prospects }
 import ./samples { Samples }
@@ -18,6 +19,7 @@ view OrchardScreen(id: Text) at "/orchards/{id}" in Layout {
     <Heading orchard={orchard}/>
     <Progress stage={orchard.stage()}/>
     <Prospects orchard={orchard}/>
+    <Loads orchard={orchard}/>
     if not orchard.samples.is_empty() {
       <div class="evidence">
         <section class="panel">

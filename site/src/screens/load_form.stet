@@ -1,0 +1,55 @@
+// The dialog that records a load.
+import page
+import time { Date }
+import widgets/dialog
+import ../rules/load { Cargo, LoadId }
+import ../rules/orchard { Orchard }
+import ../rules/sample { Day }
+import ../state
+import ../wording { tonnes_text }
+
+pub view LoadForm(orchard: Orchard, on.close) {
+  var day: Date? = state.today
+  var tonnes: Cargo? = none
+  var problem: Text? = none
+
+  fn refuse(reason: Str) { @problem = reason }
+
+  fn submit() {
+    cargo = @tonnes else return refuse("Enter the load's weight, from 0.1 to 100,000 tonnes.")
+    typed = @day else return refuse("Enter the day that it was picked.")
+    picked_on = Day.of(typed) else return refuse("Enter the day that it was picked.")
+    await state.change_orchard(
+      "{orchard.details.name}'s load of {tonnes_text(cargo)} is recorded.",
+      orchard.id,
+      :record_load(LoadId(page.uuid()), picked_on, cargo),
+    ) catch refusal {
+      return refuse(refusal.message)
+    }
+
+    await on.close()
+  }
+
+  <dialog.AlertDialog aria-label="Record a load" on.close={on.close()}>
+    <form novalidate on.submit={await submit()}>
+      <h2>"A load from {orchard.details.name}"</h2>
+      <div class="pair">
+        <label>"Load in tonnes" <input autofocus inputmode="decimal" value={edit @tonnes}/></label>
+        <label>
+          "Day it was picked"
+          <input
+            type="date"
+            min={orchard.cleared_on.map(first => "{first}")}
+            max="{state.today}"
+            value={edit @day}
+          />
+        </label>
+      </div>
+      if @problem is some(message) { <p class="alert danger" role="alert">{message}</p> }
+      <footer>
+        <button type="button" on.click={on.close()}>"Cancel"</button>
+        <button class="primary">"Save load"</button>
+      </footer>
+    </form>
+  </dialog.AlertDialog>
+}

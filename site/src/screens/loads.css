@@ -1,0 +1,1 @@
+header p { margin: 0; }
