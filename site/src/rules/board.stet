@@ -3,7 +3,7 @@ import json { Json }
 import ./buyer { Buyer, BuyerId }
 import ./load { Cargo, Load, LoadId }
 import ./orchard {
-  Details, Orchard, OrchardId, differ_only_in_struck_out, has_sound_days, is_ready, is_same_record,
+  Details, Orchard, OrchardId, differ_only_in_struck_out, has_sound_days, has_sound_stages, is_ready, is_same_record,
   loses_no_sample,
 }
 import ./refusal { Refusal }
@@ -98,7 +98,7 @@ pub fn Board.apply(edit self, id: OrchardId, change: Change, today: Day) {
       and booking_follows(change, before, after)
       and details_follow(change, before, after)
       and picking_follows(change, before, after, today)
-      and loads_follow(change, before, after)
+      and loads_follow(change, before, after, today)
   }
 
   // No sample is lost without a record.
@@ -267,13 +267,16 @@ spec fn picking_follows(change: Change, before: Orchard, after: Orchard, today: 
   match change {
     :pick => before.stage() == :cleared and after.picked_on == today
     :unpick => not after.is_picked()
-    :remove_misdated if not has_sound_days(before, today) => not after.is_picked()
+    :remove_misdated if not has_sound_stages(before, today) => not after.is_picked()
+    // A load from after today goes, and the picking stays.
+    :remove_misdated if not has_sound_days(before, today) => after.picked_on == before.picked_on
+      and after.buyer == before.buyer
     else => if before.is_picked() { is_same_record(before, after) } else { not after.is_picked() }
   }
 }
 
 // A new load has the buyer and the clearing sample's figures. Other changes leave every load alone.
-spec fn loads_follow(change: Change, before: Orchard, after: Orchard) -> Bool {
+spec fn loads_follow(change: Change, before: Orchard, after: Orchard, today: Day) -> Bool {
   match change {
     :record_load(id, day, tonnes) => before.samples.last() is some(latest)
       and after.loads
@@ -289,6 +292,7 @@ spec fn loads_follow(change: Change, before: Orchard, after: Orchard) -> Bool {
           },
         ]
     :remove_load(id) => after.loads == before.loads.filter(load => load.id != id)
+    :remove_misdated => after.loads == before.loads.filter(load => load.day <= today)
     else => after.loads == before.loads
   }
 }

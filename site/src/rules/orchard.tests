@@ -210,6 +210,15 @@ test "a load keeps its buyer and its sample's figures, whatever becomes of them"
   ]
 }
 
+test "a load that's dated before its clearance, or after its picking, sets nothing aside" {
+  var orchard = cleared_orchard()
+  orchard.record_load("a", march(9), 1, march(9))
+  orchard.record_load("b", march(14), 1, march(14))
+  orchard.save_sample(even_sample(10, 25), none, march(10))
+  orchard.pick(march(11))
+  expect orchard.is_misdated(march(13)) and not orchard.is_misdated(march(14))
+}
+
 // Its samples are from the 1st and the 8th.
 fn saved_with(cleared_on: Int?, picked_on: Int?) -> Orchard? {
   json.try_decode<Orchard>(json.encode(SavedOrchard {

@@ -35,6 +35,8 @@ fn days_text(orchard: Orchard) -> Text {
     [
       (orchard.samples.last()?.day).map(day => "Sampled {day_text(day, state.today)}") else "",
       orchard.cleared_on.map(day => "cleared {day_text(day, state.today)}") else "",
+      orchard.loads.map(load => load.day).max().map(day => "last load {day_text(day, state.today)}")
+        else "",
       orchard.picked_on.map(day => "picked {day_text(day, state.today)}") else "",
     ],
     ", ",
@@ -47,7 +49,7 @@ action ask_to_remove(orchard: Orchard) {
   name = orchard.details.name
   if await dialog.confirm(
     "Remove {name}'s wrong entries?",
-    detail: "That's any sample, clearance or picking that's dated after today, and a picking that's dated before its clearance. A sample stays on record, struck out. Enter them again if they did happen.",
+    detail: "That's any sample, clearance, load or picking that's dated after today, and a picking that's dated before its clearance. A sample stays on record, struck out. Enter them again if they did happen.",
     accept: "Remove them",
     is_destructive: true,
   ) {

@@ -2,7 +2,9 @@ import clock { FakeClock }
 import json
 import test_tabs { css, open_blank_tab, wait }
 import time { Date }
-import ../helpers { backup_of, choose_backup, columns, open_board, open_small_board, small_board }
+import ../helpers {
+  backup_of, choose_backup, columns, four_with_loads, open_board, open_small_board, small_board,
+}
 import ../rules/board { Board }
 import ../rules/helpers as values { march, sample_on }
 
@@ -79,6 +81,31 @@ test "an orchard that was picked before its sample is set aside too" {
   tab.click("See which")
   expect tab.texts(css(".set-aside small"))
     == ["Sampled Fri 19 Feb, cleared Sat 20 Feb, picked Thu 18 Feb"]
+}
+
+test "a load from after today sets its orchard aside, and is the only entry that's removed" {
+  is_picked = each(false, true)
+  var board = four_with_loads("brook", [(1, 2), (2, 3)])
+  var expected = four_with_loads("brook", [(1, 2)])
+  if is_picked {
+    board.apply("brook", :pick, march(1))
+    expected.apply("brook", :pick, march(1))
+  }
+
+  tab = open_small_board("/records")
+  choose_backup(tab, json.encode(board))
+  tab.click("Replace the board")
+  expect columns(tab) == ["", "Cedar Dale", "Acacia", ""]
+  tab.click("See which")
+  expect tab.has_text(css(".set-aside small"), "cleared Sat 27 Feb, last load Tue 2 Mar")
+  tab.click("Remove wrong entries: Brook")
+  tab.click("Remove them")
+  expect backup_of(tab) == expected
+  tab.visit("/orchards/brook")
+  expect tab.texts(css(".stepper [aria-current]")) == [if is_picked { "Picked" } else { "Cleared" }]
+  expect tab.is_visible(
+    if is_picked { "2.0 t picked, 0.0 t left" } else { "2.0 t picked, 13.0 t left" }
+  )
 }
 
 test "a buyer's count and warning include their orchards that are set aside" {
