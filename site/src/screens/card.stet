@@ -6,7 +6,7 @@ import ../parts/spread { Spread }
 import ../rules/agenda { visit_to_make }
 import ../rules/orchard { Orchard }
 import ../state
-import ../wording { grower_and_place, standing_text, tonnes_text, visit_text }
+import ../wording { grower_and_place, picked_and_left_text, standing_text, tonnes_text, visit_text }
 
 pub view Card(orchard: Orchard) {
   <article class="orchard" data-orchard="{orchard.id}">
@@ -23,6 +23,9 @@ pub view Card(orchard: Orchard) {
         />
         {standing_text(orchard, state.today)}
       </li>
+      if not orchard.loads.is_empty() {
+        <li><Icon name={icons.truck}/>{picked_and_left_text(orchard)}</li>
+      }
       if visit_to_make(orchard, drafts.sheets, state.today) is some(visit) {
         <li class.warning={visit.day <= state.today}>
           <Icon name={icons.calendar}/>

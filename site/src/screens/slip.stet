@@ -4,6 +4,7 @@ import zone
 import widgets/dialog
 import ../parts/avocado { Avocado }
 import ../parts/checklist { Checklist }
+import ../rules/load { tonnes_loaded }
 import ../rules/orchard { Orchard }
 import ../rules/sample { Day }
 import ../wording { grower_and_place, joined, tonnes_text }
@@ -36,6 +37,10 @@ view Slip(orchard: Orchard, on.close) {
     <dl class="facts">
       <div><dt>"Buyer"</dt><dd>{orchard.buyer.name}</dd></div>
       <div><dt>"Estimated crop"</dt><dd>{tonnes_text(orchard.details.crop)}</dd></div>
+      if not orchard.loads.is_empty() {
+        <div><dt>"Picked so far"</dt><dd>{tonnes_text(tonnes_loaded(orchard.loads))}</dd></div>
+        <div><dt>"Left to pick"</dt><dd>{tonnes_text(orchard.tonnes_left())}</dd></div>
+      }
       <div><dt>"Sampled"</dt><dd>{full_day_text(sample.day)}</dd></div>
       <div><dt>"Cleared"</dt><dd>{full_day_text(cleared_on)}</dd></div>
     </dl>

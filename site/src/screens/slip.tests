@@ -1,5 +1,5 @@
 import test_tabs { css, open_tab }
-import ../helpers { open_board, open_small_board, small_board }
+import ../helpers { four_with_loads, open_board, open_small_board, small_board }
 import ../rules/helpers as values { march, sample_on }
 
 with test_tabs
@@ -12,6 +12,16 @@ test "a slip has the clearance, and the weights behind it" {
   expect tab.texts(css(".slip .figure")) == ["25.0%", "24.0%", "3"]
   expect tab.texts(css(".slip li"))[0] == "24.0% from 24.00 of 100.00 g"
   expect not tab.has_text(css(".slip"), "struck out")
+}
+
+test "once an orchard has a load, its card and its slip say what's picked and left" {
+  tab = open_board(four_with_loads("brook", [(0, 2), (1, 5)]))
+  expect tab.texts(css("[data-orchard=brook] li"))
+    == ["Cleared Sat 27 Feb", "7.0 t picked, 8.0 t left"]
+  tab.click("Brook")
+  tab.click("Picking slip")
+  expect tab.texts(css(".slip .facts :is(dt, dd)"))[2..8]
+    == ["Estimated crop", "15.0 t", "Picked so far", "7.0 t", "Left to pick", "8.0 t"]
 }
 
 test "a slip counts corrected and removed samples together" {
