@@ -1,4 +1,4 @@
-// Every dried fruit as a row of a spreadsheet.
+// Every dried fruit, or every load, as a row of a spreadsheet.
 import csv
 import ./orchard { Orchard }
 import ./sample { Sample }
@@ -34,4 +34,32 @@ fn write_sample(edit out: csv.Writer, orchard: Orchard, sample: Sample, struck_o
       struck_out,
     ])
   }
+}
+
+// The buyer, the limits and the sample are the load's own, and not the orchard's as they are now.
+pub fn loads_csv(orchards: [Orchard]) -> Text {
+  var out = csv.Writer.for_people(',')
+  out.write_row([
+    "Orchard", "Grower", "Picked", "Tonnes", "Buyer", "Least average %", "Least for any fruit %",
+    "Fruit in a sample", "Sampled", "Average %", "Weakest fruit %",
+  ])
+  for orchard in orchards {
+    for load in orchard.loads.sorted_by(load => load.day) {
+      out.write_row([
+        orchard.details.name,
+        orchard.details.grower,
+        "{load.day}",
+        "{load.tonnes}",
+        load.buyer.name,
+        "{load.buyer.limits.average}",
+        "{load.buyer.limits.weakest}",
+        "{load.buyer.limits.fruit}",
+        "{load.sampled_on}",
+        "{load.average}",
+        "{load.weakest}",
+      ])
+    }
+  }
+
+  out.take_text()
 }

@@ -8,7 +8,7 @@ import widgets/dialog
 import widgets/toasts
 import ../app { Layout }
 import ../rules/board { Board }
-import ../rules/export { samples_csv }
+import ../rules/export { loads_csv, samples_csv }
 import ../state
 import ./set_aside { SetAside }
 
@@ -25,7 +25,7 @@ view RecordsScreen() at "/records" in Layout {
     <section class="panel">
       <h2>"Backup"</h2>
       <p>
-        "One file with every buyer, orchard and saved sample. Use it to move to another device, too. "
+        "One file with every buyer, orchard, saved sample and load. Use it to move to another device, too. "
         "It leaves out unfinished sheets."
       </p>
       <div class="row">
@@ -34,13 +34,17 @@ view RecordsScreen() at "/records" in Layout {
       </div>
     </section>
     <section class="panel">
-      <h2>"Spreadsheet"</h2>
+      <h2>"Spreadsheets"</h2>
       <p>
-        "A row for each dried fruit, with its weights and dry matter, for a buyer or an auditor."
+        "A row for each dried fruit, with its weights and dry matter, for a buyer or an auditor. "
+        "Or a row for each load, with the limits and the sample that it was picked on."
       </p>
       <div class="row">
         <button on.click={download(samples_csv(state.orchards), "samples", "csv")}>
           <Icon name={icons.sheet}/>"Download the samples"
+        </button>
+        <button on.click={download(loads_csv(state.orchards), "loads", "csv")}>
+          <Icon name={icons.truck}/>"Download the loads"
         </button>
       </div>
     </section>
@@ -119,7 +123,7 @@ view RestoreButton() {
 pub action start_empty() {
   skip if running
 
-  detail = "Every orchard, sample and buyer here is removed, including any that you've added."
+  detail = "Every orchard, sample, load and buyer here is removed, including any that you've added."
   if await dialog.confirm(
     "Start with an empty board?",
     detail: detail,

@@ -3,7 +3,8 @@ import test_tabs { css, open_blank_tab, open_tab }
 import ../helpers {
   backup_of, choose_backup, columns, open_board, open_small_board, small_board, type_weights,
 }
-import ../rules/helpers as values { march, sample_on }
+import ../rules/buyer { Buyer, Limits }
+import ../rules/helpers as values { march, sample_on, usual_buyer }
 
 with test_tabs
 
@@ -81,6 +82,35 @@ test "the spreadsheet has an orchard's struck-out fruit after its other fruit" {
     "Rising,Wanjiru,Usual,Sampled,2027-02-12,2,100.00,20.00,20.0,corrected",
     "Rising,Wanjiru,Usual,Sampled,2027-02-12,3,100.00,21.00,21.0,corrected",
     "Ready,Wanjiru,Usual,Sampled,2027-02-28,1,100.00,22.00,22.0,",
+  ]
+}
+
+test "the loads' spreadsheet has each load as it was recorded, picked orchards' too" {
+  var board = small_board()
+  board.apply("done", :unpick, march(1))
+  board.apply("done", :record_load("a", march(-7), 30.5), march(1))
+  board.apply("done", :pick, march(1))
+  board.apply("clear", :record_load("b", march(1), 5), march(1))
+  stricter = Buyer {
+    ..usual_buyer,
+    name: "Renamed",
+    limits: Limits { average: 24.5, weakest: 22, fruit: 2 },
+  }
+
+  board.save_buyer(stricter, replaces: usual_buyer)
+  board.apply("clear", :record_load("c", march(0), 2), march(1))
+  board.apply("clear", :remove_sample(march(-4)), march(1))
+  tab = open_board(board, "/records")
+  tab.click("Download the loads")
+  expect tab.downloads()[0].name == "avocado-loads-2027-03-01.csv"
+  lines = tab.downloads()[0].text().lines()
+  expect lines[0].ends_with(
+    "Orchard,Grower,Picked,Tonnes,Buyer,Least average %,Least for any fruit %,Fruit in a sample,Sampled,Average %,Weakest fruit %"
+  )
+  expect lines[1..] == [
+    "Clear,Wanjiru,2027-02-28,2.0,Renamed,24.5,22.0,2,2027-02-24,25.0,24.0",
+    "Clear,Wanjiru,2027-03-01,5.0,Usual,23.0,21.0,3,2027-02-24,25.0,24.0",
+    "Done,Wanjiru,2027-02-21,30.5,Usual,23.0,21.0,3,2027-02-19,25.0,24.0",
   ]
 }
 
