@@ -1,5 +1,5 @@
 import test_tabs { css, wait }
-import ../helpers { backup_of, columns, open_board, open_small_board, small_board }
+import ../helpers { backup_of, columns, four_with_loads, open_board, open_small_board, small_board }
 import ../rules/helpers as values { details_of, march }
 
 with test_tabs
@@ -81,6 +81,14 @@ test "removing an orchard asks first if it has a sample, struck out or not" {
   tab.click("Cancel")
   expect tab.address() == "/orchards/ready"
   expect backup_of(tab) == board
+}
+
+test "the question before removing an orchard says if loads would go with it" {
+  (id, has_loads) = each(("brook", true), ("acacia", false))
+  tab = open_board(four_with_loads("brook", [(1, 2)]), "/orchards/{id}")
+  tab.click("More")
+  tab.click("Remove orchard")
+  expect tab.has_text(css("dialog"), "So does every load") == has_loads
 }
 
 test "the next crop starts with no samples, and the picked one is kept" {

@@ -48,10 +48,12 @@ pub view OrchardMenu(orchard: Orchard) {
 }
 
 fn agrees_to_remove(orchard: Orchard) -> Bool {
-  if orchard.samples.is_empty() and orchard.struck_out.is_empty() { return true }
+  has_loads = not orchard.loads.is_empty()
+  if orchard.samples.is_empty() and orchard.struck_out.is_empty() and not has_loads { return true }
+  loads_too = if has_loads { " So does every load, and Supply no longer counts them." } else { "" }
   await dialog.confirm(
     "Remove {orchard.details.name}?",
-    detail: "All of its samples go with it, including any that are struck out.",
+    detail: "All of its samples go with it, including any that are struck out.{loads_too}",
     accept: "Remove it",
     is_destructive: true,
   )
