@@ -52,7 +52,7 @@ pub fn ridge_with(samples: [Sample]) -> Board {
 }
 
 // They're added in the opposite order to the plan's. Dale is forecast for 8 March, Cedar has passed,
-// and Brook was cleared on 27 February, two days after Acacia.
+// and Brook was cleared on 27 February, two days after Acacia. The capacity is 20 t.
 pub fn four_orchards() -> Board {
   var board = Board()
   board.save_buyer(easy_buyer)
@@ -62,6 +62,7 @@ pub fn four_orchards() -> Board {
   board.apply("brook", :clear, march(-1))
   add(edit board, "Acacia", 12, [even_sample(-4, 24)], buyer: easy_buyer)
   board.apply("acacia", :clear, march(-3))
+  board.set_capacity(20)
   board
 }
 
@@ -121,6 +122,11 @@ pub fn record_load(tab: BrowserTab, tonnes: Str, day: Str) {
   tab.type("Day it was picked", day)
   tab.click("Save load")
   wait(1s)
+}
+
+pub fn set_capacity(tab: BrowserTab, tonnes: Str) {
+  tab.type("Weekly capacity, t", tonnes)
+  tab.click("Set capacity")
 }
 
 pub fn choose_backup(tab: BrowserTab, contents: Str) {

@@ -27,6 +27,7 @@ table Edit       | address: Str                          | opens_by: Str        
   remove_load    | "/orchards/clear"                     | ""                            | "Remove the load of 2.0 t on Sun 28 Feb"
   pick           | "/"                                   | ""                            | "Mark as picked: Clear"
   unpick         | "/orchards/done"                      | "More"                        | "Mark as not picked"
+  set_capacity   | "/supply"                             | ""                            | "Set capacity"
   add_buyer      | "/buyers"                             | "Add a buyer"                 | "Save buyer"
   edit_buyer     | "/buyers"                             | "Edit Usual"                  | "Save buyer"
   remove_buyer   | "/buyers"                             | ""                            | "Remove Spare"
@@ -64,6 +65,7 @@ fn open_and_begin(way: Edit) -> BrowserTab {
     }
     :correct_sample => tab.type("Fruit 1 dried", "20")
     :record_load => tab.type("Load in tonnes", "3")
+    :set_capacity => tab.type("Weekly capacity, t", "30")
     :add_buyer | :edit_buyer => tab.type("Buyer's name", "Exporter")
     :restore => choose_backup(tab, json.encode(Board()))
     else => {}

@@ -1,7 +1,7 @@
-// All of a packhouse's orchards and buyers.
+// All of a packhouse's orchards and buyers, and how much it can pack.
 import json { Json }
 import ./buyer { Buyer, BuyerId }
-import ./load { Cargo, Load, LoadId }
+import ./load { Capacity, Cargo, Load, LoadId }
 import ./orchard {
   Details, Orchard, OrchardId, differ_only_in_struck_out, has_sound_days, has_sound_stages, is_ready, is_same_record,
   loses_no_sample,
@@ -13,6 +13,8 @@ import ./struck { StruckSample }
 pub type Board {
   pub readonly buyers: Map<BuyerId, Buyer>,
   pub readonly orchards: Map<OrchardId, Orchard>,
+  // With none, there's no limit.
+  pub readonly capacity: Capacity? = none,
 }
   claim every id, buyer in @buyers { buyer.id == id }
   // Until an orchard is picked, it's held to its buyer's limits as they are now.
@@ -35,6 +37,7 @@ pub type Board {
     }
   }
   claim every method except [save_buyer, remove_buyer] { identical(@buyers, old @buyers) }
+  claim every method except [set_capacity] { @capacity == old @capacity }
 
 spec fn is_left_alone(before: Orchard, after: Orchard) -> Bool {
   after.samples == before.samples
@@ -374,10 +377,16 @@ pub fn Board.remove_buyer(edit self, id: BuyerId) {
   @buyers.retain((other, _) => other != id)
 }
 
+pub fn Board.set_capacity(edit self, capacity: Capacity?) {
+  claim @capacity == capacity and identical(@orchards, old @orchards)
+
+  @capacity = capacity
+}
+
 // The board without its misdated orchards. They're only set aside, and not lost, since it may be
 // this device's clock that's wrong.
 pub fn Board.as_of(self, today: Day) -> Board {
-  claim identical(result.buyers, @buyers)
+  claim identical(result.buyers, @buyers) and result.capacity == @capacity
   claim every id, orchard in result.orchards {
     has_sound_days(orchard, today) and @orchards.get(id) == orchard
   }

@@ -8,6 +8,7 @@ import ../rules/orchard { Orchard, Tonnes }
 import ../rules/supply { Certainty, certainty_of, supply_from, tonnes_in }
 import ../state
 import ../wording { short_day_text, standing_text, tonnes_text }
+import ./capacity_form { CapacityForm }
 
 view SupplyScreen(edit buyer: Text = "") at "/supply" in Layout {
   live orchards = state.orchards.filter(orchard => @buyer == "" or Str(orchard.buyer.id) == @buyer)
@@ -27,6 +28,7 @@ view SupplyScreen(edit buyer: Text = "") at "/supply" in Layout {
     </select>
   </header>
   <section class="panel">
+    <CapacityForm/>
     if @supply.weeks.all(week => week.is_empty()) {
       <p class="empty">
         "Nothing is expected in the next eight weeks. An orchard appears here once it has been sampled."

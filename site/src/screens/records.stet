@@ -25,7 +25,7 @@ view RecordsScreen() at "/records" in Layout {
     <section class="panel">
       <h2>"Backup"</h2>
       <p>
-        "One file with every buyer, orchard, saved sample and load. Use it to move to another device, too. "
+        "One file with every buyer, orchard, saved sample and load, and the capacity. Use it to move to another device, too. "
         "It leaves out unfinished sheets."
       </p>
       <div class="row">
