@@ -1,7 +1,8 @@
 import json
 import test_tabs { BrowserTab, css, open_blank_tab, open_tab, wait }
 import ./helpers {
-  backup_of, columns, on_card, open_board, open_small_board, ridge_with, type_weights,
+  backup_of, columns, four_orchards, four_with_loads, on_card, open_board, open_small_board,
+  ridge_with, type_weights,
 }
 import ./rules/board { Board }
 import ./rules/helpers as values { even_sample, march, sample_on }
@@ -127,11 +128,11 @@ fn open_while_drying(board: Board) -> BrowserTab {
   tab
 }
 
-type ClearedBy = card | own_screen | dragging
+type MovedBy = card | own_screen | dragging
 
 test "clearing asks first while a sample is being dried, and keeps the sheet either way" {
   set_time_limit(120s)
-  (way, agrees) = (each(ClearedBy.all), each(false, true))
+  (way, agrees) = (each(MovedBy.all), each(false, true))
   board = ridge_with([even_sample(-2, 24)])
   tab = open_while_drying(board)
   if way == :own_screen { tab.click("Ridge") }
@@ -174,4 +175,24 @@ test "nothing is asked about a clearance that would be refused, or a sheet with 
   tab.click("Board")
   tab.click("Clear for picking: Ridge")
   expect columns(tab)[2] == "Ridge"
+}
+
+test "with a capacity, marking an orchard that has no loads as picked asks first" {
+  set_time_limit(120s)
+  (way, agrees) = (each(MovedBy.all), each(false, true))
+  tab = open_board(four_orchards(), if way == :own_screen { "/orchards/brook" } else { "/" })
+  if way == :dragging { drag(tab, "brook", "picked") } else { tab.click("Mark as picked: Brook") }
+  expect tab.is_visible("Mark Brook as picked with no loads?")
+  tab.click(if agrees { "Mark it anyway" } else { "Cancel" })
+  var expected = four_orchards()
+  if agrees { expected.apply("brook", :pick, march(1)) }
+  expect backup_of(tab) == expected
+}
+
+test "nothing is asked before a picking if the orchard has a load, or there's no capacity" {
+  var unlimited = four_orchards()
+  unlimited.set_capacity(none)
+  tab = open_board(each(four_with_loads("brook", [(0, 0.1)]), unlimited))
+  tab.click("Mark as picked: Brook")
+  expect columns(tab)[3] == "Brook"
 }

@@ -115,7 +115,20 @@ fn is_agreed(id: OrchardId, change: Change) -> Bool fails Refusal {
   var changed = copy @whole_board
   changed.apply(id, change, @today)
   after = changed.orchards.get(id) else panic("a change keeps its orchard")
-  await agrees_despite_sheet(before, after) and await agrees_despite_reading(before, after)
+  await agrees_despite_sheet(before, after)
+    and await agrees_despite_reading(before, after)
+    and await agrees_despite_no_loads(before, after)
+}
+
+// Fruit that's picked with no load takes up no room, so the week would be filled a second time.
+fn agrees_despite_no_loads(before: Orchard, after: Orchard) -> Bool {
+  if before.is_picked() or not after.is_picked() { return true }
+  if @whole_board.capacity is none or not after.loads.is_empty() { return true }
+  await dialog.confirm(
+    "Mark {after.details.name} as picked with no loads?",
+    detail: "This records no load, so none of its fruit will count against the capacity. To have it count, record its loads first.",
+    accept: "Mark it anyway",
+  )
 }
 
 fn agrees_despite_sheet(before: Orchard, after: Orchard) -> Bool {
