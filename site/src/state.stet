@@ -10,6 +10,7 @@ import ./example { example_board }
 import ./keeping
 import ./rules/board { Board, Change, withdrawn_clearances }
 import ./rules/orchard { Orchard, OrchardId, doubtful_fruit }
+import ./rules/plan { plan_for }
 import ./rules/refusal { Refusal }
 import ./rules/sample { Sample, Today }
 import ./rules/sheet { sheet_of }
@@ -59,6 +60,7 @@ pub live board = @whole_board.as_of(@today)
 pub live misdated = @whole_board.orchards.values().filter(orchard => orchard.is_misdated(@today))
 pub live buyers = @board.buyers.values()
 pub live orchards = @board.orchards.values()
+pub live plan = plan_for(@orchards, @board.capacity, @today)
 pub live is_example = @store.value.is_example
 pub live is_unreadable = @store.is_unreadable
 pub live has_save_failed = @store.has_failed

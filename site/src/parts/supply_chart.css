@@ -10,6 +10,7 @@
 .lot span { padding: 0 0.3rem; }
 @container (height < 1.1rem) or (width < 4.5rem) { .lot span { display: none; } }
 
+.picked { background: #7d5a38; color: white; }
 [data-certainty="cleared"] { background: #3f6b21; color: white; }
 [data-certainty="passed"] { background: #b3cc68; color: #1d2a0e; }
 [data-certainty="forecast"] { background: repeating-linear-gradient(135deg, #f3dd8e 0 6px, #ecd070 6px 12px); color: #3a2e05; }

@@ -1,7 +1,8 @@
 // What to pick in each of the coming weeks, so that it fits the packhouse.
 import time { Date }
+import ./buyer { BuyerId }
 import ./load { Capacity, Load, tonnes_loaded }
-import ./lot { Lot, fill_week, whole_lot }
+import ./lot { Lot, fill_week, tonnes_of, whole_lot }
 import ./orchard { Orchard, Tonnes }
 import ./supply { expected_day }
 
@@ -29,6 +30,24 @@ pub fn plan_for(orchards: [Orchard], capacity: Capacity?, today: Date) -> Plan {
 
   Plan { picked: loads_in(0, orchards, today), weeks, no_room: queue, later, unknown }
 }
+
+// A load is for the buyer that it was recorded for, whoever the orchard is sold to now.
+pub fn Plan.part_for(self, buyer: BuyerId) -> Plan {
+  Plan {
+    picked: @picked.filter(load => load.buyer.id == buyer),
+    weeks: @weeks.map(week => week.filter(lot => lot.orchard.buyer.id == buyer)),
+    no_room: @no_room.filter(lot => lot.orchard.buyer.id == buyer),
+    later: @later.filter(orchard => orchard.buyer.id == buyer),
+    unknown: @unknown.filter(orchard => orchard.buyer.id == buyer),
+  }
+}
+
+// No later week has any loads yet.
+pub fn Plan.picked_in(self, week: Int) -> Tonnes {
+  if week == 0 { tonnes_loaded(@picked) } else { 0 }
+}
+
+pub fn Plan.total_in(self, week: Size) -> Tonnes { @picked_in(week) + tonnes_of(@weeks[week]) }
 
 // What's left on the orchards, by whether it could be picked within the eight weeks.
 data Supply { lots: List<Lot>, later: List<Orchard>, unknown: List<Orchard> }

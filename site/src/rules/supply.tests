@@ -2,6 +2,7 @@ import ./buyer { Buyer, Limits }
 import ./fruit { Fruit, Points }
 import ./helpers { march, orchard_with, sample_on, usual_buyer }
 import ./outlook { suggested_day }
+import ./plan { plan_for }
 import ./sample { Sample }
 
 // It's forecast to be ready on Wednesday 31 March.
@@ -10,7 +11,7 @@ fn rising() -> Orchard {
 }
 
 fn week_of(orchard: Orchard, today: Int) -> Size? {
-  supply_from([orchard], march(today)).weeks.find_where(week => not week.is_empty())
+  plan_for([orchard], none, march(today)).weeks.find_where(week => not week.is_empty())
 }
 
 test "weeks turn over on Monday, whatever day it is today" {
@@ -30,12 +31,12 @@ test "a late booking delays the fruit, and an early one doesn't hurry it" {
   orchard.book(march(70))
   expect week_of(orchard, 15) == 7
   orchard.book(march(71))
-  expect supply_from([orchard], march(15)).later == [orchard]
+  expect plan_for([orchard], none, march(15)).later == [orchard]
 }
 
 test "an orchard with no trend to follow is kept out of the weeks" {
   stalled = orchard_with([sample_on(1, [20, 20, 20]), sample_on(15, [20, 20, 20])])
-  expect supply_from([orchard_with([]), stalled], march(15)).unknown.size == 2
+  expect plan_for([orchard_with([]), stalled], none, march(15)).unknown.size == 2
 }
 
 test "too small a sample is a forecast for the day of the next one" {
@@ -54,7 +55,7 @@ test "the most distant forecast that there can be still has a day" {
   orchard.sell_to(Buyer { ..usual_buyer, limits: Limits { average: 100, weakest: 100, fruit: 1 } })
   expect outlook_for(orchard, last_day) == :ripening(Date { year: 3019, month: 3, day: 2 })
   expect suggested_day(orchard, last_day) == Date { year: 3000, month: 1, day: 28 }
-  expect supply_from([orchard], last_day).later == [orchard]
+  expect plan_for([orchard], none, last_day).later == [orchard]
 }
 
 // A model of README's rules for forecasting, which shares no code with them. Days are counted as
@@ -144,7 +145,7 @@ test "a season's forecasts, visits and weeks agree with a plain model" (steps: S
 
     // Day 1 is a Monday.
     week = expected.pick_on.map(pick_on => (pick_on - 1) / 7 - (today - 1) / 7)
-    supply = supply_from([orchard], march(today))
+    supply = plan_for([orchard], none, march(today))
     expect supply.unknown.size == if week is none { 1 } else { 0 }
     expect supply.later.size == if week is some(8..) { 1 } else { 0 }
     for index, listed in supply.weeks {

@@ -4,22 +4,23 @@ import time { Date }
 import extra/data_table
 import ../app { Layout }
 import ../parts/supply_chart { SupplyChart, monday_of }
+import ../rules/buyer { BuyerId }
+import ../rules/lot { that_are, tonnes_of }
 import ../rules/orchard { Orchard, Tonnes }
-import ../rules/supply { Certainty, certainty_of, supply_from, tonnes_in }
+import ../rules/plan { Plan }
 import ../state
 import ../wording { short_day_text, standing_text, tonnes_text }
 import ./capacity_form { CapacityForm }
 
 view SupplyScreen(edit buyer: Text = "") at "/supply" in Layout {
-  live orchards = state.orchards.filter(orchard => @buyer == "" or Str(orchard.buyer.id) == @buyer)
-  live supply = supply_from(@orchards, state.today)
+  live plan = if @buyer == "" { state.plan } else { state.plan.part_for(BuyerId(@buyer)) }
 
   <title>"Weekly supply"</title>
   <header>
     <hgroup>
       <h1>"Weekly supply"</h1>
       <p>
-        "Each orchard's whole crop, in the first week that it could be picked. Only cleared fruit is certain."
+        "What's left to pick, as soon as it could be picked and there's room. Only cleared fruit is certain."
       </p>
     </hgroup>
     <select aria-label="Buyer" value={edit @buyer}>
@@ -29,46 +30,71 @@ view SupplyScreen(edit buyer: Text = "") at "/supply" in Layout {
   </header>
   <section class="panel">
     <CapacityForm/>
-    if @supply.weeks.all(week => week.is_empty()) {
+    <Excess/>
+    if @plan.picked.is_empty() and @plan.weeks.all(week => week.is_empty()) {
       <p class="empty">
-        "Nothing is expected in the next eight weeks. An orchard appears here once it has been sampled."
+        "Nothing is expected in the next eight weeks. An orchard appears here once it has been sampled, if it has fruit left and there's room."
       </p>
     } else {
-      <SupplyChart weeks={@supply.weeks}/>
+      <SupplyChart plan={@plan}/>
     }
   </section>
   <div class="details">
-    <WeekTable weeks={@supply.weeks}/>
-    if not @supply.later.is_empty() or not @supply.unknown.is_empty() {
+    <WeekTable plan={@plan}/>
+    if not @plan.no_room.is_empty() or not @plan.later.is_empty() or not @plan.unknown.is_empty() {
       <section class="panel">
-        <LeftOut kind="later" title="More than eight weeks off" orchards={@supply.later}/>
-        <LeftOut kind="unknown" title="No forecast" orchards={@supply.unknown}/>
+        <LeftOut
+          kind="no-room"
+          title="No room in eight weeks"
+          amounts={@plan.no_room.map(lot => (lot.orchard, lot.tonnes))}
+        />
+        <LeftOut kind="later" title="More than eight weeks off" amounts={left_on(@plan.later)}/>
+        <LeftOut kind="unknown" title="No forecast" amounts={left_on(@plan.unknown)}/>
       </section>
     }
   </div>
 }
 
-data WeekRow { monday: Date, cleared: Tonnes, passed: Tonnes, forecast: Tonnes, total: Tonnes }
-WeekRow is fields.Fields
+// The capacity is the whole packhouse's, so this counts every buyer's loads.
+view Excess() {
+  capacity = state.board.capacity else return
+  picked = state.plan.picked_in(0)
 
-fn week_row(index: Int, week: [Orchard]) -> WeekRow {
-  WeekRow {
-    monday: monday_of(index),
-    cleared: tonnes_that_are(:cleared, week),
-    passed: tonnes_that_are(:passed, week),
-    forecast: tonnes_that_are(:forecast, week),
-    total: tonnes_in(week),
+  if picked > capacity {
+    <p class="alert warning excess">
+      "This week is {tonnes_text(picked - capacity)} over the capacity, with {tonnes_text(picked)} picked for all buyers."
+    </p>
   }
 }
 
-fn tonnes_that_are(certainty: Certainty, orchards: [Orchard]) -> Tonnes {
-  tonnes_in(orchards.filter(orchard => certainty_of(orchard, state.today) == certainty))
+data WeekRow {
+  monday: Date,
+  picked: Tonnes,
+  cleared: Tonnes,
+  passed: Tonnes,
+  forecast: Tonnes,
+  total: Tonnes,
 }
 
-view WeekTable(weeks: [List<Orchard>]) {
-  live rows = List.filled_by(weeks.size, index => week_row(index, weeks[index]))
+WeekRow is fields.Fields
+
+fn week_row(plan: Plan, index: Size) -> WeekRow {
+  week = plan.weeks[index]
+  WeekRow {
+    monday: monday_of(index),
+    picked: plan.picked_in(index),
+    cleared: tonnes_of(that_are(:cleared, week)),
+    passed: tonnes_of(that_are(:passed, week)),
+    forecast: tonnes_of(that_are(:forecast, week)),
+    total: plan.total_in(index),
+  }
+}
+
+view WeekTable(plan: Plan) {
+  live rows = List.filled_by(plan.weeks.size, index => week_row(plan, index))
   live columns = [
     data_table.column("monday", "Week", sortable: false),
+    data_table.column("picked", "Picked", sortable: false, numeric: true),
     data_table.column("cleared", "Cleared", sortable: false, numeric: true),
     data_table.column("passed", "Passed", sortable: false, numeric: true),
     data_table.column("forecast", "Forecast", sortable: false, numeric: true),
@@ -82,6 +108,7 @@ view WeekTable(weeks: [List<Orchard>]) {
       view cell(row, field) {
         match field {
           "monday" => "{short_day_text(row.monday)}"
+          "picked" => <Amount tonnes={row.picked}/>
           "cleared" => <Amount tonnes={row.cleared}/>
           "passed" => <Amount tonnes={row.passed}/>
           "forecast" => <Amount tonnes={row.forecast}/>
@@ -96,19 +123,23 @@ view Amount(tonnes: Tonnes) {
   if tonnes == 0 { <span class="muted">"–"</span> } else { "{tonnes}" }
 }
 
-view LeftOut(kind: Literal, title: Str, orchards: [Orchard]) {
-  if orchards.is_empty() { return }
+fn left_on(orchards: [Orchard]) -> List<(Orchard, Tonnes)> {
+  orchards.map(orchard => (orchard, orchard.tonnes_left()))
+}
+
+view LeftOut(kind: Literal, title: Str, amounts: [(Orchard, Tonnes)]) {
+  if amounts.is_empty() { return }
 
   <div class={kind}>
-    <h2>"{title}: {tonnes_text(tonnes_in(orchards))}"</h2>
+    <h2>"{title}: {tonnes_text(amounts.sum(amount => amount.1))}"</h2>
     <ul class="list">
-      for orchard in orchards {
+      for (orchard, tonnes) in amounts key orchard.id {
         <li>
           <div>
             <a href="/orchards/{Str(orchard.id)}">{orchard.details.name}</a>
             <small>{standing_text(orchard, state.today)}</small>
           </div>
-          {tonnes_text(orchard.details.crop)}
+          {tonnes_text(tonnes)}
         </li>
       }
     </ul>

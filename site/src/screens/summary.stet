@@ -1,19 +1,19 @@
 // The figures at the top of the board.
 import ../drafts
 import ../rules/agenda { calls_for, in_stage }
-import ../rules/supply { certainty_of, supply_from, tonnes_in }
+import ../rules/lot { that_are, tonnes_of }
+import ../rules/supply { certainty_of, tonnes_left_in }
 import ../state
 import ../wording { tonnes_text }
 
 const weeks_summed = 4
 
 pub view Summary() {
-  live cleared = tonnes_in(in_stage(state.orchards, :cleared, state.today))
+  live cleared = tonnes_left_in(in_stage(state.orchards, :cleared, state.today))
   live passed = state.orchards.count(orchard => certainty_of(orchard, state.today) == :passed)
   live due = calls_for(state.orchards, drafts.sheets, state.today)
     .count(call => call.visit.day <= state.today)
-  live forecast = supply_from(state.orchards, state.today).weeks[..weeks_summed]
-    .sum(week => tonnes_in(week.filter(orchard => certainty_of(orchard, state.today) == :forecast)))
+  live forecast = state.plan.weeks[..weeks_summed].sum(week => tonnes_of(that_are(:forecast, week)))
 
   <dl class="summary">
     <div><dt>"Cleared to pick"</dt><dd>{tonnes_text(@cleared)}</dd></div>
