@@ -76,6 +76,18 @@ pub fn four_with_loads(id: OrchardId, loads: [(Int, Cargo)]) -> Board {
   board
 }
 
+// Plots 0 to 149 have 0.4 t each. The first hundred are cleared, and the rest have passed.
+pub fn many_small_orchards() -> Board {
+  var board = Board()
+  board.save_buyer(usual_buyer)
+  for number in 0..150 {
+    add(edit board, "Plot {number}", 0.4, [even_sample(0, 24)])
+    if number < 100 { board.apply(OrchardId("plot {number}"), :clear, march(1)) }
+  }
+
+  board
+}
+
 // A blank tab can't write to :unsent, so the board is left for the page to move there. That's done
 // only once in a browser.
 pub fn open_board(board: Board, address: Str = "/") -> BrowserTab {

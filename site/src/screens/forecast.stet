@@ -36,7 +36,7 @@ view SupplyScreen(edit buyer: Text = "") at "/supply" in Layout {
         "Nothing is expected in the next eight weeks. An orchard appears here once it has been sampled, if it has fruit left and there's room."
       </p>
     } else {
-      <SupplyChart plan={@plan}/>
+      <SupplyChart plan={@plan} capacity={state.board.capacity}/>
     }
   </section>
   <div class="details">

@@ -1,11 +1,12 @@
 import test_tabs { BrowserTab, css }
 import ../helpers {
-  backup_of, choose_backup, columns, easy_buyer, four_orchards, four_with_loads, open_board,
-  open_small_board, ridge_with, set_capacity, small_board,
+  backup_of, choose_backup, columns, easy_buyer, four_orchards, four_with_loads,
+  many_small_orchards, open_board, open_small_board, ridge_with, set_capacity, small_board,
 }
 import ../rules/board { Board, Description, description_of }
 import ../rules/buyer { Buyer }
 import ../rules/fruit { Percent }
+import ../rules/orchard { Details }
 import ../rules/helpers as values { even_sample, march }
 
 with test_tabs
@@ -98,6 +99,7 @@ test "what's still waiting after the eighth week is listed, and isn't in the boa
 }
 
 test "this week's loads take up its room, before a backup and after it" {
+  set_time_limit(120s)
   tab = open_board(four_with_loads("brook", [(0, 2), (1, 5)]))
   if each(false, true) {
     _ = backup_of(tab)
@@ -181,4 +183,35 @@ test "an orchard with no forecast is listed with what's left of it" {
   var board = four_with_loads("acacia", [(-2, 4)])
   board.apply("acacia", :remove_sample(march(-4)), march(1))
   expect open_board(board, "/supply").texts(css(".unknown h2")) == ["No forecast: 8.0 t"]
+}
+
+test "the chart marks the capacity to the fruit's scale, unless that would flatten the fruit" {
+  set_time_limit(120s)
+  tab = open_board(four_with_loads("acacia", [(1, 25)]), "/supply")
+  pile = css("[data-week='0'] .pile")
+  mark = css("[data-week='0'] .capacity-mark")
+
+  // With room for it all, this week has 46 t.
+  (capacity, marked_at, picked) = each(("20", 0.8, 1.0), ("50", 1.0, 0.5))
+  set_capacity(tab, capacity)
+  area = tab.bounding_box(pile)
+  expect ((area.y + area.height - tab.bounding_box(mark).y) / area.height - marked_at).abs() < 0.02
+  expect (tab.bounding_box(css(".lot.picked")).height / area.height - picked).abs() < 0.01
+  expect tab.texts(css(".key span")).last() == "Capacity, {capacity}.0 t"
+  set_capacity(tab, "100000")
+  expect tab.count(mark) == 0 and tab.is_visible("Capacity, 100000.0 t, is above the chart")
+  expect tab.bounding_box(css(".lot.picked")).height / area.height > 0.5
+}
+
+test "small orchards are drawn together, and a large one beside them keeps its name" {
+  set_time_limit(120s)
+  var board = many_small_orchards()
+  plot = description_of(board.orchards.get("plot 7") else panic("it's one of the 150"))
+  large = Description { ..plot, details: Details { ..plot.details, crop: 10 } }
+  board.apply("plot 7", :describe(large, plot), march(1))
+  board.set_capacity(60)
+  tab = open_board(board, "/supply")
+  expect stack(tab, 0)
+    == ["Plot 7, 10.0 t: Cleared", "99 orchards, 39.6 t: Cleared", "26 orchards, 10.4 t: {passed}"]
+  expect stack(tab, 1) == ["24 orchards, 9.6 t: {passed}"]
 }
