@@ -1,7 +1,7 @@
 select { width: auto; max-width: 100%; }
 .details { display: flex; flex-wrap: wrap; gap: 1rem; align-items: start; }
-.details > .panel { flex: 1 1 18rem; }
-.details > .by-week { flex: 2 1 28rem; }
+.details > :global(.panel) { flex: 1 1 18rem; }
+.details > :global(.by-week) { flex: 2 1 28rem; }
 .list { margin-top: 0.6rem; }
 
 @media (max-width: 30rem) {

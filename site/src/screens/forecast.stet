@@ -11,6 +11,7 @@ import ../rules/plan { Plan }
 import ../state
 import ../wording { short_day_text, standing_text, tonnes_text }
 import ./capacity_form { CapacityForm }
+import ./week_lists { WeekLists }
 
 view SupplyScreen(edit buyer: Text = "") at "/supply" in Layout {
   live plan = if @buyer == "" { state.plan } else { state.plan.part_for(BuyerId(@buyer)) }
@@ -41,6 +42,7 @@ view SupplyScreen(edit buyer: Text = "") at "/supply" in Layout {
   </section>
   <div class="details">
     <WeekTable plan={@plan}/>
+    <WeekLists weeks={@plan.weeks}/>
     if not @plan.no_room.is_empty() or not @plan.later.is_empty() or not @plan.unknown.is_empty() {
       <section class="panel">
         <LeftOut

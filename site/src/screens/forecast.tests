@@ -215,3 +215,15 @@ test "small orchards are drawn together, and a large one beside them keeps its n
     == ["Plot 7, 10.0 t: Cleared", "99 orchards, 39.6 t: Cleared", "26 orchards, 10.4 t: {passed}"]
   expect stack(tab, 1) == ["24 orchards, 9.6 t: {passed}"]
 }
+
+test "each week's orchards are listed in the plan's order, however small they are" {
+  set_time_limit(120s)
+  var board = many_small_orchards()
+  board.set_capacity(59)
+  tab = open_board(board, "/supply")
+  expect tab.texts(css(".week-lists summary"))
+    == ["This week: 59.0 t to pick", "Week of 8 Mar: 1.0 t to pick"]
+  tab.click(css("summary", text: "Week of 8 Mar: 1.0 t to pick"))
+  expect tab.texts(css(".week-lists [open] li"))
+    == ["Plot 147 {passed} 0.2 t", "Plot 148 {passed} 0.4 t", "Plot 149 {passed} 0.4 t"]
+}
