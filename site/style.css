@@ -51,5 +51,5 @@ main .panel > :not(dialog) { margin-block: 0; }
 .tiles { display: grid; grid-template-columns: repeat(auto-fill, minmax(min(100%, 20rem), 1fr)); gap: 1rem; }
 main .tiles .panel > .row { margin-top: auto; }
 
-/* A slip is drawn in its screen's header. The rest would be printed after it, as blank sheets. */
-@media print { main:has(.slip) > :not(header) { display: none; } }
+/* A slip or a picking list is drawn in its screen's header. The rest would be printed after it, as blank sheets. */
+@media print { main:has(.slip, .picking-list) > :not(header) { display: none; } }

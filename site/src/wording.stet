@@ -14,6 +14,9 @@ pub fn day_text(day: Date, today: Date) -> Text {
 
 pub fn short_day_text(day: Date) -> Text { zone.format("%-d %b", day.start_of_day()) }
 
+// Paper is kept for longer than a season, so it has the year.
+pub fn full_day_text(day: Date) -> Text { zone.format("%-d %B %Y", day.start_of_day()) }
+
 pub fn tonnes_text(amount: Tonnes) -> Text { "{amount} t" }
 
 pub fn picked_and_left_text(orchard: Orchard) -> Text {

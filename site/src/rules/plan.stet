@@ -2,7 +2,7 @@
 import time { Date }
 import ./buyer { BuyerId }
 import ./load { Capacity, Load, tonnes_loaded }
-import ./lot { Lot, fill_week, tonnes_of, whole_lot }
+import ./lot { Lot, fill_week, that_are, tonnes_of, whole_lot }
 import ./orchard { Orchard, Tonnes }
 import ./supply { expected_day }
 
@@ -41,6 +41,8 @@ pub fn Plan.part_for(self, buyer: BuyerId) -> Plan {
     unknown: @unknown.filter(orchard => orchard.buyer.id == buyer),
   }
 }
+
+pub fn Plan.picking_list(self) -> List<Lot> { that_are(:cleared, @weeks[0]) }
 
 // No later week has any loads yet.
 pub fn Plan.picked_in(self, week: Int) -> Tonnes {

@@ -11,6 +11,7 @@ import ../rules/plan { Plan }
 import ../state
 import ../wording { short_day_text, standing_text, tonnes_text }
 import ./capacity_form { CapacityForm }
+import ./picking_list { PickingListButton }
 import ./week_lists { WeekLists }
 
 view SupplyScreen(edit buyer: Text = "") at "/supply" in Layout {
@@ -24,10 +25,13 @@ view SupplyScreen(edit buyer: Text = "") at "/supply" in Layout {
         "What's left to pick, as soon as it could be picked and there's room. Only cleared fruit is certain."
       </p>
     </hgroup>
-    <select aria-label="Buyer" value={edit @buyer}>
-      <option value="">"All buyers"</option>
-      for choice in state.buyers { <option value={Str(choice.id)}>{choice.name}</option> }
-    </select>
+    <div class="row">
+      <select aria-label="Buyer" value={edit @buyer}>
+        <option value="">"All buyers"</option>
+        for choice in state.buyers { <option value={Str(choice.id)}>{choice.name}</option> }
+      </select>
+      <PickingListButton/>
+    </div>
   </header>
   <section class="panel">
     <CapacityForm/>

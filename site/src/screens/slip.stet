@@ -1,13 +1,11 @@
 // A slip to print for the picking team, with the weights that cleared the orchard.
 import icons { Icon }
-import zone
 import widgets/dialog
 import ../parts/avocado { Avocado }
 import ../parts/checklist { Checklist }
 import ../rules/load { tonnes_loaded }
 import ../rules/orchard { Orchard }
-import ../rules/sample { Day }
-import ../wording { grower_and_place, joined, tonnes_text }
+import ../wording { full_day_text, grower_and_place, joined, tonnes_text }
 
 pub view SlipButton(orchard: Orchard) {
   var is_open = false
@@ -17,9 +15,6 @@ pub view SlipButton(orchard: Orchard) {
   </button>
   if @is_open { <Slip orchard={orchard} on.close={@is_open = false}/> }
 }
-
-// Paper is kept for longer than a season, so it has the year.
-fn full_day_text(day: Day) -> Text { zone.format("%-d %B %Y", day.start_of_day()) }
 
 view Slip(orchard: Orchard, on.close) {
   cleared_on = orchard.cleared_on else return
