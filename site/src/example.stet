@@ -113,6 +113,8 @@ pub fn example_board(today: Today) -> Board {
   {
     for buyer in [europe, gulf, local] { board.save_buyer(buyer) }
     for farm in Farm.all { add_farm(edit board, farm, today) }
+    board.set_capacity(25)
+    board.apply("maragua", :record_load("first", today, 4), today)
   } catch _ {
     panic("the example breaks a rule")
   }

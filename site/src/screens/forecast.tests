@@ -1,4 +1,4 @@
-import test_tabs { BrowserTab, css }
+import test_tabs { BrowserTab, css, open_tab }
 import ../helpers {
   backup_of, choose_backup, columns, easy_buyer, four_orchards, four_with_loads,
   many_small_orchards, open_board, open_small_board, ridge_with, set_capacity, small_board,
@@ -226,4 +226,10 @@ test "each week's orchards are listed in the plan's order, however small they ar
   tab.click(css("summary", text: "Week of 8 Mar: 1.0 t to pick"))
   expect tab.texts(css(".week-lists [open] li"))
     == ["Plot 147 {passed} 0.2 t", "Plot 148 {passed} 0.4 t", "Plot 149 {passed} 0.4 t"]
+}
+
+test "the example has a capacity that fills this week, and a load" {
+  tab = open_tab("/supply")
+  expect tab.value("Weekly capacity, t") == "25.0"
+  expect week(tab, 1) == "1 Mar | 4.0 | 9.5 | 8.5 | 3.0 | 25.0"
 }
