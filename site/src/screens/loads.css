@@ -1,1 +1,2 @@
 header p { margin: 0; }
+.loads :global(td) { white-space: normal; }

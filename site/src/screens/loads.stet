@@ -80,8 +80,7 @@ view LoadTable(orchard: Orchard) {
     data_table.column("weakest", "Weakest", numeric: true),
     data_table.actions_column("Remove", width: 96),
   ]
-  live table =
-    data_table.table(@rows, row => row.id, @columns, default_sort: "-day", is_paged: false)
+  live table = data_table.table(@rows, row => row.id, @columns, default_sort: "-day")
 
   <data_table.Table table={@table} label="Loads">
     view cell(row, field) {
@@ -97,6 +96,7 @@ view LoadTable(orchard: Orchard) {
       }
     }
   </data_table.Table>
+  if @table.page_count > 1 { <data_table.Footer table={@table}/> }
 }
 
 view RemoveButton(orchard: Orchard, row: LoadRow) {

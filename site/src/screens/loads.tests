@@ -3,6 +3,7 @@ import ../helpers {
   backup_of, four_orchards, four_with_loads, open_board, record_load, type_weights,
 }
 import ../rules/helpers as values { march }
+import ../rules/load { Cargo }
 
 with test_tabs
 
@@ -95,7 +96,7 @@ test "a load outlasts a clearance that moves past it, and comes back with Undo o
 
 test "a double click on Remove takes just one of two loads that are alike" {
   tab = open_board(four_with_loads("acacia", [(1, 4), (1, 4)]), "/orchards/acacia")
-  tab.double_click(css(".loads [aria-rowindex='2'] button"))
+  tab.double_click(css(".loads tbody tr:first-child button"))
   expect progress(tab) == "4.0 t picked, 8.0 t left"
 }
 
@@ -118,4 +119,12 @@ test "two tabs that each record a load keep both" {
   record_load(open_tab("/orchards/brook"), "5", "2027-03-01")
   tab.click("Save load")
   expect progress(tab) == "7.0 t picked, 8.0 t left"
+}
+
+test "an orchard's older loads are on further pages" {
+  board = four_with_loads("acacia", [(-2, 4)] + List.filled(25, (1, Cargo(0.1))))
+  tab = open_board(board, "/orchards/acacia")
+  expect progress(tab) == "6.5 t picked, 5.5 t left"
+  tab.click("Next page")
+  expect load_rows(tab) == [acacias_load]
 }

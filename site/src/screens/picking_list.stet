@@ -69,7 +69,7 @@ view LotTable(lots: [Lot]) {
   live one_page = data_table.Query { page_size: lots.size }
   live table = data_table.table(lots.map(row_for), row => row.id, @columns, @one_page)
 
-  <data_table.Table table={@table} label="Orchards to pick" cards={false}>
+  <data_table.Table table={@table} label="Orchards to pick">
     view cell(row, field) {
       if field == "tonnes" { "{row.tonnes}" } else { "{@table.cell_text(row, field)}" }
     }
