@@ -41,7 +41,10 @@ pub fn small_board() -> Board {
 }
 
 // They ask for an average of 23% and a weakest fruit of 20%, on three fruit.
-pub const easy_buyer = Buyer { ..usual_buyer, limits: Limits { average: 23, weakest: 20, fruit: 3 } }
+pub const easy_buyer = Buyer {
+  ..usual_buyer,
+  limits: Limits { average: 23, weakest: 20, fruit: 3 },
+}
 
 // A board with just Ridge, which has 10 t for that buyer.
 pub fn ridge_with(samples: [Sample]) -> Board {
@@ -51,8 +54,8 @@ pub fn ridge_with(samples: [Sample]) -> Board {
   board
 }
 
-// They're added in the opposite order to the plan's. Dale is forecast for 8 March, Cedar has passed,
-// and Brook was cleared on 27 February, two days after Acacia. The capacity is 20 t.
+// They're added in the opposite order to the plan's. Dale is forecast for 8 March, Cedar has
+// passed, and Brook was cleared on 27 February, two days after Acacia. The capacity is 20 t.
 pub fn four_orchards() -> Board {
   var board = Board()
   board.save_buyer(easy_buyer)

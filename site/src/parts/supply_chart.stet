@@ -19,7 +19,11 @@ pub view SupplyChart(plan: Plan, capacity: Capacity?) {
   tallest = max(totals.max() else 0, 1)
 
   // A capacity that's far above the fruit would flatten it, so then only the key has it.
-  top: Tonnes = if capacity is some(limit) and tallest < limit <= tallest * 3 { limit } else { tallest }
+  top: Tonnes = if capacity is some(limit) and tallest < limit <= tallest * 3 {
+    limit
+  } else {
+    tallest
+  }
 
   <ol class="weeks">
     for index, week in plan.weeks key index {
@@ -29,7 +33,9 @@ pub view SupplyChart(plan: Plan, capacity: Capacity?) {
           for certainty in Certainty.all {
             <Layer lots={that_are(certainty, week)} certainty={certainty} top={top}/>
           }
-          if totals[index] > 0 { <strong class="total">{tonnes_text(totals[index])}</strong> }
+          if totals[index] > 0 {
+            <strong class="total">{tonnes_text(totals[index])}</strong>
+          }
           if capacity is some(limit) and limit <= top {
             <i class="capacity-mark" style.bottom="{percent_of(limit, top)}%"></i>
           }
@@ -64,7 +70,9 @@ view Layer(lots: [Lot], certainty: Certainty, top: Tonnes) {
   for lot in lots key lot.orchard.id {
     if thin.size == 1 or not is_thin(lot, top) { <OneLot lot={lot} top={top}/> }
   }
-  if thin.size > 1 { <ThinLots lots={thin} certainty={certainty} top={top}/> }
+  if thin.size > 1 {
+    <ThinLots lots={thin} certainty={certainty} top={top}/>
+  }
 }
 
 fn is_thin(lot: Lot, top: Tonnes) -> Bool { lot.tonnes * most_lots < top }

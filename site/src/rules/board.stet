@@ -3,8 +3,8 @@ import json { Json }
 import ./buyer { Buyer, BuyerId }
 import ./load { Capacity, Cargo, Load, LoadId }
 import ./orchard {
-  Details, Orchard, OrchardId, differ_only_in_struck_out, has_sound_days, has_sound_stages, is_ready, is_same_record,
-  loses_no_sample,
+  Details, Orchard, OrchardId, differ_only_in_struck_out, has_sound_days, has_sound_stages,
+  is_ready, is_same_record, loses_no_sample,
 }
 import ./refusal { Refusal }
 import ./sample { Day, Sample, is_mature }
@@ -272,8 +272,8 @@ spec fn picking_follows(change: Change, before: Orchard, after: Orchard, today: 
     :unpick => not after.is_picked()
     :remove_misdated if not has_sound_stages(before, today) => not after.is_picked()
     // A load from after today goes, and the picking stays.
-    :remove_misdated if not has_sound_days(before, today) => after.picked_on == before.picked_on
-      and after.buyer == before.buyer
+    :remove_misdated if not has_sound_days(before, today) =>
+      after.picked_on == before.picked_on and after.buyer == before.buyer
     else => if before.is_picked() { is_same_record(before, after) } else { not after.is_picked() }
   }
 }

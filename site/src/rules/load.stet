@@ -9,7 +9,8 @@ pub type LoadId = distinct Text
 pub type Cargo = Tonnes where 0 < it <= max_tonnes, "A load must be from 0.1 to 100,000 tonnes."
 
 // What the packhouse can take in a week.
-pub type Capacity = Tonnes where 0 < it <= max_tonnes, "The capacity must be from 0.1 to 100,000 tonnes."
+pub type Capacity = Tonnes
+  where 0 < it <= max_tonnes, "The capacity must be from 0.1 to 100,000 tonnes."
 
 // The buyer and the clearing sample's figures are copies, which no later change can reach.
 pub data Load {

@@ -1,7 +1,7 @@
 // Fruit that's waiting to be picked, and how one week's room is shared out among it.
 import time { Date }
 import ./orchard { Orchard, Tonnes }
-import ./supply { Certainty, certainty_of }
+import ./supply { Certainty, certainty_of, expected_day }
 
 // The lowest goes first. It's the certainty, then a day's number, then the order of adding.
 pub type Turn = (Int, Int, Int)
@@ -22,6 +22,9 @@ pub fn that_are(certainty: Certainty, lots: [Lot]) -> List<Lot> {
 
 // All that's left on the orchard that was added at `position`, and could be picked on `first_day`.
 pub fn whole_lot(orchard: Orchard, position: Int, first_day: Date, today: Date) -> Lot {
+  proved require expected_day(orchard, today) == first_day
+  claim is_lot_of(result, orchard, position, today) and result.tonnes == orchard.tonnes_left()
+
   certainty = certainty_of(orchard, today)
   since: Date = match certainty {
     :cleared => orchard.cleared_on else panic("it's cleared")
@@ -38,11 +41,62 @@ pub fn whole_lot(orchard: Orchard, position: Int, first_day: Date, today: Date) 
   }
 }
 
+// It's no more than that orchard has left, and has its standing, first week and turn.
+pub spec fn is_lot_of(lot: Lot, orchard: Orchard, position: Int, today: Date) -> Bool {
+  first_day = expected_day(orchard, today) else return false
+  days = first_day.day_number() - today.monday().day_number()
+  lot.orchard == orchard
+    and lot.tonnes <= orchard.tonnes_left()
+    and lot.certainty == certainty_of(orchard, today)
+    and 7 * lot.first_week <= days < 7 * (lot.first_week + 1)
+    and lot.turn == match (orchard.cleared_on, orchard.samples.last()) {
+      (some(cleared_on), _) => (0, cleared_on.day_number(), position)
+      (none, some(latest)) if orchard.has_passed(today) => (1, latest.day.day_number(), position)
+      else => (2, first_day.day_number(), position)
+    }
+}
+
+pub spec fn tenths_in(lots: [Lot]) -> Int { lots.sum(lot => lot.tonnes.units) }
+
+// Those of the orchard that was added at `position`.
+pub spec fn tenths_from(position: Int, lots: [Lot]) -> Int {
+  lots.sum(lot => if lot.turn.2 == position { lot.tonnes.units } else { 0 })
+}
+
+pub spec fn is_in_turn(lots: [Lot]) -> Bool {
+  every late in 0..lots.size {
+    every early in 0..late { lots[early].turn <= lots[late].turn }
+  }
+}
+
+// Each of the parts has some of the tonnes of one of the wholes, and is otherwise just like it.
+pub spec fn are_parts_of(parts: [Lot], wholes: [Lot]) -> Bool {
+  every part in parts {
+    any whole in wholes {
+      0 < part.tonnes <= whole.tonnes and part == Lot { ..whole, tonnes: part.tonnes }
+    }
+  }
+}
+
+// Fruit that could be picked in a week waits only if that's full of fruit whose turn came first.
+pub spec fn waits_fairly(waiting: [Lot], taken: [Lot], week: Int, room: Int?) -> Bool {
+  every lot in waiting {
+    lot.first_week > week
+      or (room == tenths_in(taken) and every other in taken { other.turn <= lot.turn })
+  }
+}
+
 // Returns what the week takes and what's still waiting, both in the queue's order. With no `room`,
 // there's no limit.
 pub fn fill_week(queue: [Lot], week: Int, room: Tonnes?) -> (List<Lot>, List<Lot>) {
+  proved require is_in_turn(queue) and queue.all(lot => lot.tonnes > 0) and (room else 0) >= 0
+  claim is_shared_out(queue, result.0, result.1, week, room?.units)
+
   var taken = List<Lot>(), waiting = List<Lot>(), used: Tonnes = 0
-  for lot in queue {
+  for at, lot in queue {
+    invariant used.units == tenths_in(taken)
+    invariant is_shared_out(queue[..at], taken, waiting, week, room?.units)
+
     share: Tonnes = match room {
       _ if lot.first_week > week => 0
       none => lot.tonnes
@@ -55,4 +109,23 @@ pub fn fill_week(queue: [Lot], week: Int, room: Tonnes?) -> (List<Lot>, List<Lot
   }
 
   (taken, waiting)
+}
+
+pub spec fn is_shared_out(
+  queue: [Lot],
+  taken: [Lot],
+  waiting: [Lot],
+  week: Int,
+  room: Int?,
+) -> Bool {
+  (if room is some(limit) { tenths_in(taken) <= limit } else { true })
+    and every position: Int {
+      tenths_from(position, taken) + tenths_from(position, waiting) == tenths_from(position, queue)
+    }
+    and every lot in taken { lot.first_week <= week }
+    and are_parts_of(taken, queue)
+    and are_parts_of(waiting, queue)
+    and is_in_turn(taken)
+    and is_in_turn(waiting)
+    and waits_fairly(waiting, taken, week, room)
 }

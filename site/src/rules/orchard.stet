@@ -305,6 +305,11 @@ pub fn Orchard.unpick(edit self, buyer: Buyer) {
 pub fn Orchard.record_load(edit self, id: LoadId, day: Day, tonnes: Cargo, today: Day) {
   claim succeeds
     == (old @stage() == :cleared and old @cleared_on is some(first) and first <= day <= today)
+  claim if succeeds {
+    @loads.last() is some(load)
+      and load.average >= @buyer.limits.average
+      and load.weakest >= @buyer.limits.weakest
+  }
 
   if @is_picked() { fail Refusal.loads_closed }
   cleared_on = @cleared_on else fail Refusal.not_cleared
