@@ -385,8 +385,6 @@ pub fn Orchard.remove_misdated(edit self, buyer: Buyer, today: Day) {
   if @samples.any(sample => sample.day > today) {
     kept = up_to(@samples, today)
     prove every sample in @samples { kept.has(sample) == (sample.day <= today) }
-    prove @samples.filter(sample => not kept.has(sample))
-      == @samples.filter(sample => sample.day > today)
     @set_samples(kept, :removed, today)
   }
 }
