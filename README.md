@@ -1,8 +1,9 @@
 # Avocado Picking Clearance Board
 
 A board for a packhouse's field officer. It clears orchards for picking from the weights of fruit
-before and after drying, says when an immature orchard is worth sampling again, and forecasts the
-weekly supply. It runs in the browser with no server, and opens offline after a first visit.
+before and after drying, says when an immature orchard is worth sampling again, and plans each week's
+picking to fit the packhouse. It runs in the browser with no server, and opens offline after a first
+visit.
 
 It's written in Stet, whose pages are experimental. It has been tried only in Chromium.
 
@@ -15,9 +16,11 @@ A first visit shows a made-up packhouse. **Start my own board** empties it.
 2. **Weigh a sample.** Type the fresh weights, and come back for the dried ones, since the sheet is
    kept as you type. Both columns can be pasted from a spreadsheet.
 3. If it passes, **clear** the orchard by its button or by dragging its card. Print a picking slip,
-   and later mark it as picked. If it doesn't, the orchard's screen shows its trend and next visit.
-4. **Sampling** is the calendar of visits, **Supply** has the next eight weeks, and **Records** has
-   backups and a spreadsheet of every fruit. The board is kept only in this browser.
+   **record each load** on its screen, and then mark it as picked. If it doesn't pass, that screen
+   shows its trend and next visit.
+4. **Sampling** is the calendar of visits. **Supply** has the capacity, the plan for the next eight
+   weeks, and this week's picking list. **Records** has backups, and spreadsheets of every fruit and
+   every load. The board is kept only in this browser.
 
 With Node 22.15 or later:
 
@@ -28,8 +31,8 @@ With Node 22.15 or later:
 
 Serve site/dist at the top of a site, from a host that answers unknown paths with index.html. Take a
 backup before going back to a release that has no keeping.stet, since it won't find the board. Take
-one too before going back to a release that has no struck.stet, and reload any tab that still runs
-one, since it drops the struck-out samples when it saves.
+one too before going back to a release that has no struck.stet or no load.stet, and reload any tab
+that still runs one, since it drops the struck-out samples, or the loads and the capacity, when it saves.
 
 ## The rules
 
@@ -120,6 +123,8 @@ the wrong sheet.
   capacity, counting every buyer's.
 - Choosing a buyer shows their part of the same plan, and the loads that were recorded for them, even
   if the orchard has since been sold to another.
+- The chart draws a week's small orchards as one block for each colour, and "Orchards by week" names
+  them all. A capacity that's over three times the fullest week is given in the key, and not drawn.
 - The **picking list** has the cleared fruit that's planned for this week, in the plan's order. It's for
   the whole packhouse, whichever buyer is chosen.
 
@@ -163,15 +168,25 @@ proved of the rest. Nor is what the screens pass to it, such as today's date, or
   with the reason and the day.
 - Two orchards that differ only in what's struck out have the same stage, trend, forecast, visit and
   day of supply, and are set aside alike. The same changes are allowed, and leave the same clearance.
-- A picked orchard keeps its samples, records, limits and days until its picking is taken back.
+- A picked orchard keeps its samples, records, loads, limits and days until its picking is taken back,
+  except that "Remove wrong entries" takes a load from after today.
 - A change to an orchard is refused only for the reasons that `is_allowed` in board.stet lists, and
   then nothing changes.
 - An edit of a buyer, an orchard's details or a sample is refused unless what it says it replaces is
   still there. That the forms give what they were opened with is only tested.
 - An unusual fruit is found just when a change newly rests a clearance on a sample that has one. That
   the officer is then asked is only tested.
-- No change dates a sample, a clearance or a picking after today, or out of order. Just the orchards
-  that have such a day are set aside. That the screens use the board without them is only tested.
+- No change dates a sample, a clearance or a picking after today or out of order, or a load after
+  today. Just the orchards that have such a day are set aside. That the screens use the board without
+  them is only tested.
+
+**Loads**
+
+- A load is accepted just when its orchard is cleared and not picked, and its day is from the clearance
+  to today. It has that moment's buyer, limits and sample figures, and those figures meet those limits.
+- Nothing alters or loses a load, except removing it, its orchard, or the entries from after today. A
+  new orchard has none.
+- What's left is the crop less the loads, never below zero, and nothing once the orchard is picked.
 
 Undo, Restore and emptying the board replace all of it. The first rule holds for what they put there,
 but the rules about changes don't cover them.
@@ -191,30 +206,42 @@ but the rules about changes don't cover them.
 - The forecast day is the first on which both limits are met at that rate. Like the trend, it starts
   from the rounded figures that are shown.
 - An orchard is classed as too old just when it isn't cleared or picked, and its latest sample is more
-  than 56 days old. It then has no pass, no forecast and no week in the supply.
+  than 56 days old. It then has no pass, no forecast and no week in the plan.
 - A sampled orchard that hasn't passed, or whose pass is too old, always has a suggested visit, on the
   day that the rules give. A booking takes its place if it's after every sample, and only a new latest
   sample uses one up.
 - The list of visits has each once, soonest first. It leaves out just those for today or earlier whose
   orchard's sheet has a weight typed. That every screen goes by this is only tested.
-- Each unpicked orchard is in the supply once: in the first week that it could be both ready and
-  sampled, or as later, or as having no forecast. So these add up to the unpicked crop. Only an
-  orchard that's cleared is classed as cleared supply.
+
+**The plan**
+
+- No week is planned beyond its room, and this week's "Picked" has just the loads that are dated in it.
+- Every tonne that an orchard has left is counted exactly once: in the weeks and "No room", or as more
+  than eight weeks off, or as having no forecast. An orchard with nothing left is in none of them.
+- No fruit is planned before its first possible week, and each week is in the order that the rules give.
+  Fruit waits past a week only if that's full of fruit whose turn came first.
+- Once a week has any fruit that isn't cleared, no cleared fruit is left for later.
+- The picking list has just this week's fruit from orchards that are cleared and not picked.
+
+That the page gives the plan its orchards in the order that they were added is only tested. So are a
+buyer's part of it, and the totals and the excess that Supply shows.
 
 None of this says that real fruit will follow the forecast.
 
 ## What's checked as it runs
 
-The ranges of weights, shares, limits and days, and the order of a saved orchard's samples and its
+The ranges of weights, tonnes, shares, limits and days, and the order of a saved orchard's samples and its
 right to a clearance, are checked as a board is read. A board that fails is reported, and not used.
+A saved load's figures aren't checked against its limits, or against any sample.
 
 ## What's only tested
 
-- Pasting, the spreadsheet, the order of a column's cards, and that a board reads back from its JSON
-  as it was saved, struck-out samples included.
-- That the officer is asked before clearing an orchard that has a sheet, or removing one with samples.
+- Pasting, the spreadsheets, the order of a column's cards, and that a board reads back from its JSON
+  as it was saved, with its struck-out samples, loads and capacity.
+- That the officer is asked before clearing an orchard that has a sheet, marking one with no loads as
+  picked, or removing one with samples.
 - That forecasting doesn't panic, on generated seasons and on the most distant forecast there can be.
-  Those seasons are also compared with a plain model of the rules.
+  Those seasons, and generated plans, are also compared with plain models of the rules.
 - Everything on the screens. Page tests read back the figures, lists and charts against answers that
   were worked out by hand. They also cover dragging, pasting, Undo, backups, two tabs at once, full
   or damaged storage, a wrong clock, midnight, 300 orchards and a phone's width. state.tests lists
