@@ -188,8 +188,8 @@ proved of the rest. Nor is what the screens pass to it, such as today's date, or
   new orchard has none.
 - What's left is the crop less the loads, never below zero, and nothing once the orchard is picked.
 
-Undo, Restore and emptying the board replace all of it. The first rule holds for what they put there,
-but the rules about changes don't cover them.
+Undo, Restore and emptying the board replace all of it. The first rule under Clearing holds for what
+they put there, but the rules about changes don't cover them.
 
 **Weighing**
 
