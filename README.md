@@ -7,6 +7,14 @@ visit.
 
 It's written in Stet, whose pages are experimental. It has been tried only in Chromium.
 
+## A question for the owner
+
+**Should an orchard that's marked "Pick first", but isn't cleared, take room from cleared fruit?**
+Marked orchards are to go ahead of unmarked ones, but it's a standing rule that fruit which isn't
+cleared never takes room from cleared fruit. Where the two clash, the board keeps that rule. Otherwise
+the picking list would lose fruit that may be picked, to hold room for fruit that may not. So such an
+orchard waits for the cleared fruit, and its screen says so. Clearing it moves it ahead.
+
 ## Using it
 
 A first visit shows a made-up packhouse. **Start my own board** empties it.
@@ -116,7 +124,8 @@ the wrong sheet.
 - The eight weeks are filled in order. Each takes as much as fits from the orchards whose first
   possible week has come: the cleared ones by oldest clearance, then those that have passed by oldest
   latest sample, and then the forecasts by earliest possible day, counting a past day as today. Ties go
-  to the orchard that was added first.
+  to the orchard that was added first. A "Pick first" mark changes that order, as below.
+- Fruit that isn't cleared never takes room from cleared fruit, even if it's marked.
 - An orchard that doesn't fit is split, and the rest takes its turn next week. What's still waiting
   after the eighth is under "No room in eight weeks". An orchard with nothing left is in no week or list.
 - This week's loads show as "Picked", and count in its total. Supply says by how much they exceed the
@@ -128,9 +137,24 @@ the wrong sheet.
 - The **picking list** has the cleared fruit that's planned for this week, in the plan's order. It's for
   the whole packhouse, whichever buyer is chosen.
 
+**Pick first**
+
+- Any orchard that isn't picked can be marked **Pick first**, and any number at once. The mark is put
+  on and taken off under **More** on the orchard's screen.
+- A week's room goes to marked cleared fruit, then other cleared fruit, then marked fruit that isn't
+  cleared, and then the rest. Within each, the order is the plan's usual one. With no orchard marked,
+  the plan is just as it would be without marks.
+- A mark changes no orchard's stage, forecast, visit or tonnes left. It doesn't bring a first possible
+  week forward, or give a week to an orchard that has no forecast.
+- A marked orchard says "Pick first" on its card and its screen, and beside its name in "Orchards by
+  week" and the picking list. Both list a week's marked orchards before its others.
+- The mark lasts through loads, and changes to samples, buyers and clearances. It goes when it's taken
+  off, or the orchard is marked as picked. "Mark as not picked" doesn't bring it back, and a next crop
+  starts without it. The example has none.
+
 **Keeping work**
 
-- Undo, backups and Restore cover loads and the capacity. A board from before them has neither.
+- Undo, backups and Restore cover loads, the capacity and marks. A board from before them has none.
 - Removing an orchard asks first if it has any loads or samples, struck out or not. They go with it.
 - Backups leave out unfinished sheets, and Records says so.
 - Undoing a new sample puts its weights back on the sheet. It's refused if the board has changed
