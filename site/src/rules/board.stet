@@ -3,8 +3,8 @@ import json { Json }
 import ./buyer { Buyer, BuyerId }
 import ./load { Capacity, Cargo, Load, LoadId }
 import ./orchard {
-  Details, Orchard, OrchardId, differ_only_in_struck_out, has_sound_days, has_sound_stages,
-  is_ready, is_same_record, loses_no_sample,
+  Details, Orchard, OrchardId, differ_only_in_mark, differ_only_in_struck_out, has_sound_days,
+  has_sound_stages, is_ready, is_same_record, loses_no_sample,
 }
 import ./refusal { Refusal }
 import ./sample { Day, Sample, is_mature }
@@ -47,6 +47,7 @@ spec fn is_left_alone(before: Orchard, after: Orchard) -> Bool {
     and after.booked_for == before.booked_for
     and after.picked_on == before.picked_on
     and after.loads == before.loads
+    and after.is_pick_first == before.is_pick_first
     and after.cleared_on == if is_ready(after) { before.cleared_on } else { none }
     and (not before.is_picked() or after == before)
 }
@@ -66,6 +67,7 @@ pub fn description_of(orchard: Orchard) -> Description {
 pub type Change =
   | describe(description: Description, replaces: Description)
   | book(Day?)
+  | set_pick_first(Bool)
   | save_sample(sample: Sample, replaces: Sample?)
   | remove_sample(Day)
   | clear
@@ -102,6 +104,7 @@ pub fn Board.apply(edit self, id: OrchardId, change: Change, today: Day) {
       and details_follow(change, before, after)
       and picking_follows(change, before, after, today)
       and loads_follow(change, before, after, today)
+      and mark_follows(change, before, after)
   }
 
   // No sample is lost without a record.
@@ -154,6 +157,7 @@ pub fn Board.apply(edit self, id: OrchardId, change: Change, today: Day) {
       orchard.describe(description.details)
     }
     :book(day) => orchard.book(day)
+    :set_pick_first(is_pick_first) => orchard.set_pick_first(is_pick_first)
     :save_sample(sample, replaces) => {
       if replaces is some(seen) and not orchard.samples.has(seen) { fail Refusal.changed_since }
       prove orchard.samples.filter(other => other.day == replaces?.day and other != sample)
@@ -184,12 +188,12 @@ spec fn is_allowed(
     :describe(description, replaces) => buyers.has(description.buyer_id)
       and replaces.details == orchard.details
       and replaces.buyer_id == orchard.buyer.id
-    :book(_) | :unpick | :remove_misdated => true
+    :book(_) | :set_pick_first(false) | :unpick | :remove_misdated => true
     _ if orchard.is_picked() => false
     :save_sample(_, some(seen)) if not orchard.samples.has(seen) => false
     :save_sample(sample, replaces) => sample.day <= today
       and orchard.samples.all(other => other.day != sample.day or other.day == replaces?.day)
-    :remove_sample(_) | :withdraw_clearance | :remove_load(_) => true
+    :remove_sample(_) | :withdraw_clearance | :remove_load(_) | :set_pick_first(_) => true
     :record_load(_, day, _) => orchard.cleared_on is some(first) and first <= day <= today
     :clear => is_ready(orchard)
       and not orchard.is_stale(today)
@@ -300,6 +304,15 @@ spec fn loads_follow(change: Change, before: Orchard, after: Orchard, today: Day
   }
 }
 
+// Marking changes nothing else, and only the officer or a picking takes a mark off.
+spec fn mark_follows(change: Change, before: Orchard, after: Orchard) -> Bool {
+  match change {
+    :set_pick_first(wanted) => after.is_pick_first == wanted and differ_only_in_mark(before, after)
+    :pick => not after.is_pick_first
+    else => after.is_pick_first == before.is_pick_first
+  }
+}
+
 fn Board.is_cleared(self, id: OrchardId) -> Bool { @orchards.get(id)?.is_cleared() == true }
 
 fn Board.buyer(self, id: BuyerId) -> Buyer { @buyers.get(id) else fail Refusal.buyer_gone }
@@ -317,6 +330,7 @@ pub fn Board.add_orchard(edit self, id: OrchardId, details: Details, buyer_id: B
       and added.samples.is_empty()
       and added.struck_out.is_empty()
       and added.loads.is_empty()
+      and not added.is_pick_first
       and added.details == details
       and added.buyer.id == buyer_id
   }

@@ -84,6 +84,52 @@ test "an orchard is set aside until the day of its last entry, and the others st
   expect board.as_of(march(31)) == board
 }
 
+fn marked(board: Board) -> List<Text> {
+  board.orchards.values()
+    .filter(orchard => orchard.is_pick_first)
+    .map(orchard => orchard.details.name)
+}
+
+test "a mark lasts through loads, and changes to samples, buyers and clearances" {
+  var board = two_orchards()
+  ridge = Description { details: details_of("Ridge"), buyer_id: usual_buyer.id }
+  changes: List<Change> = [
+    :set_pick_first(true),
+    :save_sample(sample_on(1, [23, 24, 25]), none),
+    :clear,
+    :record_load("all", march(8), 5),
+    :withdraw_clearance,
+    :save_sample(sample_on(8, [19, 20, 21]), none),
+    :remove_sample(march(8)),
+    :describe(Description { ..ridge, buyer_id: other_buyer.id }, ridge),
+    :clear,
+  ]
+  for change in changes {
+    board.apply("ridge", change, march(8))
+    expect marked(board) == ["Ridge"]
+  }
+
+  stricter = Buyer { ..other_buyer, limits: Limits { ..usual_limits, average: 24.1 } }
+  board.save_buyer(stricter, replaces: other_buyer)
+  expect stages(board) == ["sampled", "growing"] and marked(board) == ["Ridge"]
+}
+
+test "picking takes a mark off for good, and a picked orchard can't be given or read with one" {
+  var board = two_orchards()
+  changes: List<Change> = [
+    :save_sample(sample_on(1, [23, 24, 25]), none),
+    :clear,
+    :set_pick_first(true),
+    :pick,
+  ]
+  for change in changes { board.apply("ridge", change, march(1)) }
+  expect board.apply("ridge", :set_pick_first(true), march(1)) fails :nothing_to_pick
+  forged = json.encode(board).replace(`"is_pick_first":false`, `"is_pick_first":true`)
+  expect json.try_decode<Board>(forged) is none
+  board.apply("ridge", :unpick, march(1))
+  expect marked(board).is_empty()
+}
+
 // Few days and shares near the limits, so that steps often meet.
 type FewDays = Int where 1 <= it <= 3
 type NearLimit = Percent where 20 <= it <= 27
@@ -95,6 +141,7 @@ type Step =
   | clear
   | load(FewDays, Cargo)
   | unload(FewDays)
+  | mark(Bool)
   | pick
   | unpick
 
@@ -113,6 +160,7 @@ fn take_step(edit board: Board, step: Step) {
     :clear => :clear
     :load(day, tonnes) => :record_load(LoadId("{day}"), march(day), tonnes)
     :unload(day) => :remove_load(LoadId("{day}"))
+    :mark(is_pick_first) => :set_pick_first(is_pick_first)
     :pick => :pick
     :unpick => :unpick
   }

@@ -41,6 +41,8 @@ pub type Orchard {
   pub readonly picked_on: Day? = none,
   // In the order that they were recorded. They outlast the clearance that they were picked under.
   pub readonly loads: List<Load> = [],
+  // The officer's mark for an orchard that can't wait its turn. Only the plan's order goes by it.
+  pub readonly is_pick_first: Bool = false,
 }
   // The samples are in order, and no two are from the same day.
   claim is_in_order(@samples)
@@ -48,7 +50,7 @@ pub type Orchard {
   claim if @cleared_on is some(day) {
     @samples.last() is some(latest) and is_mature(latest, @buyer.limits) and latest.day <= day
   }
-  claim if @picked_on is not none { @cleared_on is not none }
+  claim if @picked_on is not none { @cleared_on is not none and not @is_pick_first }
   // Nothing clears an orchard as a side effect.
   claim every method except [clear] {
     if @is_cleared() { old @is_cleared() }
@@ -67,6 +69,8 @@ pub type Orchard {
   claim every method { loses_no_sample(old self, self) }
   // No change to samples, buyers or clearances alters or loses a load.
   claim every method except [record_load, remove_load, remove_misdated] { @loads == old @loads }
+  // Nor does it put a mark on or take one off.
+  claim every method except [set_pick_first, pick] { @is_pick_first == old @is_pick_first }
   // A picked orchard is a record of what was picked, and under which limits.
   claim every method except [unpick, remove_misdated] {
     if old @is_picked() { is_same_record(old self, self) }
@@ -97,9 +101,17 @@ pub spec fn differ_only_in_struck_out(one: Orchard, other: Orchard) -> Bool {
     and one.cleared_on == other.cleared_on
     and one.picked_on == other.picked_on
     and one.loads == other.loads
+    and one.is_pick_first == other.is_pick_first
 }
 
-// Only the details and the booking may differ.
+pub spec fn differ_only_in_mark(one: Orchard, other: Orchard) -> Bool {
+  one.id == other.id
+    and one.details == other.details
+    and one.booked_for == other.booked_for
+    and is_same_record(one, other)
+}
+
+// Only the details, the booking and the mark may differ.
 pub spec fn is_same_record(before: Orchard, after: Orchard) -> Bool {
   after.samples == before.samples
     and after.struck_out == before.struck_out
@@ -153,6 +165,11 @@ pub fn Orchard.is_stale(self, today: Date) -> Bool {
 pub fn Orchard.describe(edit self, details: Details) { @details = details }
 
 pub fn Orchard.book(edit self, day: Day?) { @booked_for = day }
+
+pub fn Orchard.set_pick_first(edit self, is_pick_first: Bool) {
+  if is_pick_first and @is_picked() { fail Refusal.nothing_to_pick }
+  @is_pick_first = is_pick_first
+}
 
 // Adds a sample, or corrects the one from the day that it `replaces`.
 pub fn Orchard.save_sample(edit self, sample: Sample, replaces: Day?, today: Day) {
@@ -294,6 +311,7 @@ pub fn Orchard.pick(edit self, today: Day) {
   cleared_on = @cleared_on else fail Refusal.not_cleared
   if today < cleared_on { fail Refusal.picked_early }
   @picked_on = today
+  @is_pick_first = false
 }
 
 // Takes back a picking that was marked by mistake. The buyer's limits may have changed since.
@@ -399,6 +417,7 @@ pub data SavedOrchard {
   cleared_on: Day?,
   picked_on: Day?,
   loads: List<Load> = [],
+  is_pick_first: Bool = false,
 }
 
 SavedOrchard is Json
@@ -406,7 +425,7 @@ SavedOrchard is Json
 // What's saved may have been edited by hand, so its clearance is checked again as it's read.
 pub Orchard is StandIn {
   fn stand_in(self) -> SavedOrchard {
-    Orchard { id, details, buyer, samples, struck_out, booked_for, cleared_on, picked_on, loads } =
+    Orchard { id, details, buyer, samples, struck_out, booked_for, cleared_on, picked_on, loads, is_pick_first } =
       self
     SavedOrchard {
       id,
@@ -418,6 +437,7 @@ pub Orchard is StandIn {
       cleared_on,
       picked_on,
       loads,
+      is_pick_first,
     }
   }
 
@@ -435,6 +455,7 @@ pub Orchard is StandIn {
       cleared_on,
       picked_on,
       loads,
+      is_pick_first,
     } = saved
 
     for later in 1..samples.size {
@@ -442,12 +463,13 @@ pub Orchard is StandIn {
     }
 
     if renewed(cleared_on, samples, buyer) != cleared_on { return none }
-    if picked_on is not none and cleared_on is none { return none }
-    Orchard { id, details, buyer, samples, struck_out, booked_for, cleared_on, picked_on, loads }
+    if picked_on is not none and (cleared_on is none or is_pick_first) { return none }
+    Orchard { id, details, buyer, samples, struck_out, booked_for, cleared_on, picked_on, loads, is_pick_first }
   }
 }
 
 spec fn is_supported(saved: SavedOrchard) -> Bool {
+  if saved.is_pick_first and saved.picked_on is not none { return false }
   day = saved.cleared_on else return saved.picked_on is none
   saved.samples.last() is some(latest)
     and is_mature(latest, saved.buyer.limits)

@@ -10,6 +10,7 @@ pub table Refusal | message: Str {
   loaded_early    | "A load can't be dated before the orchard's clearance."
   future_load     | "A load can't be dated after today."
   loads_closed    | "This orchard has been picked, so its loads can't change."
+  nothing_to_pick | "This orchard has been picked, so it can't be marked to pick first."
   day_taken       | "This orchard already has a sample from that day. Correct that one to add fruit."
   changed_since   | "This has been changed since you opened it. Cancel, and open it again to see how."
   orchard_gone    | "That orchard is no longer on the board."

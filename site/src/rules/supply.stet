@@ -1,6 +1,6 @@
 // How soon the packhouse could have each orchard's fruit, and how certain that is.
 import time { Date }
-import ./orchard { Orchard, Tonnes, differ_only_in_struck_out }
+import ./orchard { Orchard, Tonnes, differ_only_in_mark, differ_only_in_struck_out }
 import ./outlook { next_visit, outlook_for, trend_for }
 
 pub table Certainty | label: Str {
@@ -72,4 +72,14 @@ pub proof fn struck_out_changes_no_forecast(one: Orchard, other: Orchard, today:
   claim expected_day(one, today) == expected_day(other, today)
   claim certainty_of(one, today) == certainty_of(other, today)
   claim one.tonnes_left() == other.tonnes_left()
+}
+
+// Marked or not, it has the same stage, forecast, visit, first possible day and tonnes left.
+pub proof fn mark_changes_no_forecast(one: Orchard, other: Orchard, today: Date) {
+  require differ_only_in_mark(one, other)
+  claim one.stage() == other.stage() and one.tonnes_left() == other.tonnes_left()
+  claim trend_for(one) == trend_for(other)
+  claim outlook_for(one, today) == outlook_for(other, today)
+  claim next_visit(one, today) == next_visit(other, today)
+  claim expected_day(one, today) == expected_day(other, today)
 }

@@ -1,7 +1,8 @@
 import json
 import test_tabs { css, open_blank_tab, open_tab }
 import ../helpers {
-  backup_of, choose_backup, columns, open_board, open_small_board, small_board, type_weights,
+  backup_of, choose_backup, columns, four_orchards, open_board, open_small_board, small_board,
+  type_weights,
 }
 import ../rules/buyer { Buyer, Limits }
 import ../rules/helpers as values { march, sample_on, usual_buyer }
@@ -19,6 +20,50 @@ test "a backup carries the board to another browser" {
   phone.click("Replace the board")
   expect columns(phone) == ["New", "Ready Patchy Rising", "Clear", "Done"]
   expect not phone.is_visible("Start my own board")
+}
+
+// What the release before "Pick first" wrote for `four_orchards`.
+const backup_before_marks: List<Text> = [
+  `{"buyers":{"usual":{"id":"usual","name":"Usual","limits":{"average":23.0,"weakest":20.0,"fruit":3}}},`,
+  `"orchards":{"dale":{"id":"dale",`,
+  `"details":{"name":"Dale","grower":"Wanjiru","place":"Kandara","variety":"Hass","crop":8.0},`,
+  `"buyer":{"id":"usual","name":"Usual","limits":{"average":23.0,"weakest":20.0,"fruit":3}},`,
+  `"samples":[{"day":"2027-02-22",`,
+  `"fruits":[{"fresh":100.00,"dried":22.00},{"fresh":100.00,"dried":22.00},{"fresh":100.00,"dried":22.00}]}],`,
+  `"struck_out":[],"loads":[]},`,
+  `"cedar":{"id":"cedar",`,
+  `"details":{"name":"Cedar","grower":"Wanjiru","place":"Kandara","variety":"Hass","crop":6.0},`,
+  `"buyer":{"id":"usual","name":"Usual","limits":{"average":23.0,"weakest":20.0,"fruit":3}},`,
+  `"samples":[{"day":"2027-02-20",`,
+  `"fruits":[{"fresh":100.00,"dried":24.00},{"fresh":100.00,"dried":24.00},{"fresh":100.00,"dried":24.00}]}],`,
+  `"struck_out":[],"loads":[]},`,
+  `"brook":{"id":"brook",`,
+  `"details":{"name":"Brook","grower":"Wanjiru","place":"Kandara","variety":"Hass","crop":15.0},`,
+  `"buyer":{"id":"usual","name":"Usual","limits":{"average":23.0,"weakest":20.0,"fruit":3}},`,
+  `"samples":[{"day":"2027-02-26",`,
+  `"fruits":[{"fresh":100.00,"dried":24.00},{"fresh":100.00,"dried":24.00},{"fresh":100.00,"dried":24.00}]}],`,
+  `"struck_out":[],"cleared_on":"2027-02-27","loads":[]},`,
+  `"acacia":{"id":"acacia",`,
+  `"details":{"name":"Acacia","grower":"Wanjiru","place":"Kandara","variety":"Hass","crop":12.0},`,
+  `"buyer":{"id":"usual","name":"Usual","limits":{"average":23.0,"weakest":20.0,"fruit":3}},`,
+  `"samples":[{"day":"2027-02-24",`,
+  `"fruits":[{"fresh":100.00,"dried":24.00},{"fresh":100.00,"dried":24.00},{"fresh":100.00,"dried":24.00}]}],`,
+  `"struck_out":[],"cleared_on":"2027-02-25","loads":[]}},`,
+  `"capacity":20.0}`,
+]
+
+test "a board from before marks has none, whether it's restored or was left in the browser" {
+  earlier = backup_before_marks.join("")
+  tab = open_blank_tab()
+  if each(true, false) {
+    tab.visit("/records")
+    choose_backup(tab, earlier)
+    tab.click("Replace the board")
+  } else {
+    tab.store(:local, "board", `{"board":` + earlier + "}")
+  }
+
+  expect backup_of(tab) == four_orchards()
 }
 
 test "a backup leaves out unfinished sheets, and Records says so" {
