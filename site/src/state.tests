@@ -21,6 +21,8 @@ table Edit       | address: Str                          | opens_by: Str        
   remove_sample  | "/orchards/rising"                    | ""                            | "Remove"
   book           | "/sampling"                           | "Book a day: New"             | "Book"
   remove_booking | "/orchards/patchy"                    | "Change day: Patchy"          | "Remove booking"
+  mark           | "/orchards/new"                       | "More"                        | "Mark to pick first"
+  unmark         | "/orchards/clear"                     | "More"                        | "Don't pick first"
   clear          | "/"                                   | ""                            | "Clear for picking: Ready"
   withdraw       | "/orchards/clear"                     | "More"                        | "Withdraw clearance"
   record_load    | "/orchards/clear"                     | "Record a load"               | "Save load"
@@ -41,6 +43,7 @@ fn starting_board() -> Board {
   start.save_buyer(Buyer { ..usual_buyer, id: "spare", name: "Spare" })
   start.apply("patchy", :book(march(9)), march(1))
   start.apply("clear", :record_load("first", march(0), 2), march(1))
+  start.apply("clear", :set_pick_first(true), march(1))
   start.add_orchard("ahead", details_of("Ahead"), usual_buyer.id)
   start.apply("ahead", :save_sample(sample_on(31, [20]), none), march(31))
   start

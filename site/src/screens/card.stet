@@ -2,6 +2,7 @@
 import icons { Icon }
 import ../drafts
 import ../parts/next_step { NextStep }
+import ../parts/pick_first { PickFirst }
 import ../parts/spread { Spread }
 import ../rules/agenda { visit_to_make }
 import ../rules/orchard { Orchard }
@@ -15,6 +16,7 @@ pub view Card(orchard: Orchard) {
       <p class="muted">{grower_and_place(orchard)}</p>
       <span class="crop">{tonnes_text(orchard.details.crop)}</span>
     </header>
+    if orchard.is_pick_first { <p><PickFirst/></p> }
     <LatestSample orchard={orchard}/>
     <ul class="facts">
       <li class.success={orchard.has_passed(state.today)}>

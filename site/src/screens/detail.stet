@@ -2,6 +2,7 @@
 import ../app { Layout }
 import ../moves { move_to }
 import ../parts/next_step { NextStep, WeighLink }
+import ../parts/pick_first { PickFirst }
 import ../rules/orchard { Orchard, OrchardId, Stage }
 import ../state
 import ../wording { grower_and_place, joined, tonnes_text }
@@ -59,6 +60,7 @@ view Heading(orchard: Orchard) {
           " · ",
         )}
       </p>
+      if orchard.is_pick_first { <p><PickFirst/></p> }
     </hgroup>
     <div class="row">
       if orchard.has_passed(state.today) and not orchard.is_picked() {

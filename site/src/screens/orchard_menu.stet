@@ -21,6 +21,11 @@ pub view OrchardMenu(orchard: Orchard) {
     router.push("/orchards/{Str(id)}")
   }
 
+  fn set_pick_first(is_pick_first: Bool) {
+    news = if is_pick_first { "is marked to pick first" } else { "is no longer marked to pick first" }
+    moves.try_change("{orchard.details.name} {news}.", orchard, :set_pick_first(is_pick_first))
+  }
+
   action remove() {
     skip if running
 
@@ -33,6 +38,11 @@ pub view OrchardMenu(orchard: Orchard) {
   <menus.Menu class="icon" aria-label="More">
     view label() { <Icon name={icons.ellipsis}/> }
     <menus.MenuItem on.click={@is_editing = true}>"Edit details"</menus.MenuItem>
+    if orchard.is_pick_first {
+      <menus.MenuItem on.click={set_pick_first(false)}>"Don't pick first"</menus.MenuItem>
+    } else if not orchard.is_picked() {
+      <menus.MenuItem on.click={set_pick_first(true)}>"Mark to pick first"</menus.MenuItem>
+    }
     if orchard.stage() == :cleared {
       <menus.MenuItem on.click={move_to(orchard, :sampled)}>"Withdraw clearance"</menus.MenuItem>
     }
