@@ -3,8 +3,19 @@ import time { Date }
 import ./orchard { Orchard, Tonnes }
 import ./supply { Certainty, certainty_of, expected_day }
 
-// The lowest goes first. It's the certainty, then a day's number, then the order of adding.
+// The lowest goes first. It's the rank, then a day's number, then the order of adding.
 pub type Turn = (Int, Int, Int)
+
+// A mark goes ahead of the rest, except that fruit that isn't cleared never takes room from cleared
+// fruit.
+table rank(certainty: Certainty, is_pick_first: Bool) -> Int {
+  :cleared | true => 0
+  :cleared | false => 1
+  :passed | true => 2
+  :forecast | true => 3
+  :passed | false => 4
+  :forecast | false => 5
+}
 
 // Some or all of what's left on an orchard. `first_week` is the first that it could be picked in,
 // and this week is 0.
@@ -37,7 +48,7 @@ pub fn whole_lot(orchard: Orchard, position: Int, first_day: Date, today: Date) 
     tonnes: orchard.tonnes_left(),
     certainty,
     first_week: time.days_between(today.monday(), first_day) / 7,
-    turn: (Int(certainty), since.day_number(), position),
+    turn: (rank(certainty, orchard.is_pick_first), since.day_number(), position),
   }
 }
 
@@ -45,14 +56,16 @@ pub fn whole_lot(orchard: Orchard, position: Int, first_day: Date, today: Date) 
 pub spec fn is_lot_of(lot: Lot, orchard: Orchard, position: Int, today: Date) -> Bool {
   first_day = expected_day(orchard, today) else return false
   days = first_day.day_number() - today.monday().day_number()
+  is_marked = orchard.is_pick_first
   lot.orchard == orchard
     and lot.tonnes <= orchard.tonnes_left()
     and lot.certainty == certainty_of(orchard, today)
     and 7 * lot.first_week <= days < 7 * (lot.first_week + 1)
     and lot.turn == match (orchard.cleared_on, orchard.samples.last()) {
-      (some(cleared_on), _) => (0, cleared_on.day_number(), position)
-      (none, some(latest)) if orchard.has_passed(today) => (1, latest.day.day_number(), position)
-      else => (2, first_day.day_number(), position)
+      (some(cleared_on), _) => (if is_marked { 0 } else { 1 }, cleared_on.day_number(), position)
+      (none, some(latest)) if orchard.has_passed(today) =>
+        (if is_marked { 2 } else { 4 }, latest.day.day_number(), position)
+      else => (if is_marked { 3 } else { 5 }, first_day.day_number(), position)
     }
 }
 

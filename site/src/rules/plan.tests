@@ -49,6 +49,18 @@ test "an orchard with nothing left is in no week or list" {
   expect plan.later.is_empty() and plan.unknown.is_empty()
 }
 
+test "marked fruit that isn't cleared waits for all the cleared fruit, and for no other" {
+  var orchards: List<Orchard> = [
+    orchard_with([even_sample(-2, 24)], name: "Passed"),
+    orchard_with([even_sample(-14, 22)], name: "Forecast"),
+    orchard_with([even_sample(0, 24)], name: "Recent"),
+    cleared("Brook", 15, -2, -1),
+  ]
+  for marked in [1, 2] { orchards[marked].set_pick_first(true) }
+  expect plan_for(orchards, 12, march(1)).weeks[..3].map(names)
+    == ["Brook 12.0", "Brook 3.0, Recent 5.0, Forecast 4.0", "Forecast 1.0, Passed 5.0"]
+}
+
 // A model of README's plan, which hands out a tenth of a tonne at a time. Days are counted as
 // `march` does, and are few so that there are ties. Each orchard has one sample.
 type Tenths = Int where 1 <= it <= 30
@@ -63,6 +75,7 @@ data Farm {
   sampled_ago: FewDays,
   cleared_ago: FewDays,
   loads: Loads,
+  is_marked: Bool,
 }
 
 type Farms = List<Farm> where it.size <= 12
@@ -78,6 +91,7 @@ fn orchard_for(farm: Farm, name: Str, today: Int) -> Orchard {
     orchard.record_load("load", march(today - ago), Tonnes.units(tenths), march(today))
   }
 
+  orchard.set_pick_first(farm.is_marked)
   (day, now) = (march(sampled_on), march(today))
   match farm.standing {
     :cleared => {}
@@ -111,6 +125,10 @@ fn model_rank(farm: Farm, today: Int) -> (Int, Int) {
   }
 }
 
+fn model_order(farm: Farm, today: Int) -> (Int, (Int, Int)) {
+  (if farm.is_marked { 1 } else { 2 }, model_rank(farm, today))
+}
+
 // Each list has an orchard's number for each tenth: eight weeks, no room, later and no forecast.
 fn model(farms: [Farm], capacity: Int?, today: Int) -> List<List<Int>> {
   var left = farms.map(farm => {
@@ -125,9 +143,15 @@ fn model(farms: [Farm], capacity: Int?, today: Int) -> List<List<Int>> {
     while week == 8
         or lists[week].size + (if week == 0 { loaded } else { 0 }) < (capacity else 999999) {
       var next: Int? = none
+      var is_cleared_waiting = false
       for at, farm in farms {
+        if farm.standing == :cleared and left[at] > 0 { is_cleared_waiting = true }
+      }
+
+      for at, farm in farms {
+        if is_cleared_waiting and farm.standing != :cleared { continue }
         if left[at] == 0 or (model_day(farm, today) else 999) > sunday { continue }
-        if next is some(best) and model_rank(farms[best], today) <= model_rank(farm, today) {
+        if next is some(best) and model_order(farms[best], today) <= model_order(farm, today) {
           continue
         }
 

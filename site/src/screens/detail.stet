@@ -60,7 +60,12 @@ view Heading(orchard: Orchard) {
           " · ",
         )}
       </p>
-      if orchard.is_pick_first { <p><PickFirst/></p> }
+      if orchard.is_pick_first {
+        <p>
+          <PickFirst/>
+          if not orchard.is_cleared() { " Until it's cleared, cleared fruit still gets room before it." }
+        </p>
+      }
     </hgroup>
     <div class="row">
       if orchard.has_passed(state.today) and not orchard.is_picked() {
