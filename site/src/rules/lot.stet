@@ -31,6 +31,12 @@ pub fn that_are(certainty: Certainty, lots: [Lot]) -> List<Lot> {
   lots.filter(lot => lot.certainty == certainty)
 }
 
+// How a week is listed. Being listed first takes no room, so here a mark goes ahead of cleared fruit
+// too.
+pub fn marked_first(lots: [Lot]) -> List<Lot> {
+  lots.filter(lot => lot.orchard.is_pick_first) + lots.filter(lot => not lot.orchard.is_pick_first)
+}
+
 // All that's left on the orchard that was added at `position`, and could be picked on `first_day`.
 pub fn whole_lot(orchard: Orchard, position: Int, first_day: Date, today: Date) -> Lot {
   proved require expected_day(orchard, today) == first_day

@@ -24,13 +24,13 @@ fn marked_cards(tab: BrowserTab) -> List<Text> {
   tab.texts(css(".orchard:has(.pick-first) h3"))
 }
 
-// The orchards of each week that has any, with their tonnes.
+// The orchards of each week that has any, with their tonnes. A star stands for the badge.
 fn weeks(tab: BrowserTab) -> List<Text> {
   tab.click("Supply")
   List.filled_by(tab.count(css(".week-lists details")), at => {
     week = ".week-lists details:nth-child({at + 1})"
     tab.click(css("{week} summary"))
-    lots = tab.texts(css("{week} li")).join(", ")
+    lots = tab.texts(css("{week} li")).join(", ").replace(" Pick first", "*")
     lots.replace(" Cleared", "").replace(" Passed, not yet cleared", "").replace(" Forecast", "")
   })
 }
@@ -42,7 +42,7 @@ const unmarked_weeks: List<Text> = [
 ]
 
 const weeks_with_brook_marked: List<Text> = [
-  "Brook 15.0 t, Acacia 5.0 t",
+  "Brook* 15.0 t, Acacia 5.0 t",
   "Acacia 7.0 t, Cedar 6.0 t, Dale 7.0 t",
   "Dale 1.0 t",
 ]
@@ -98,9 +98,9 @@ test "the rest of a marked orchard is first next week too, and two marks keep th
   set_capacity(tab, "10")
   mark(tab, "brook")
   expect weeks(tab)[..3]
-    == ["Brook 10.0 t", "Brook 5.0 t, Acacia 5.0 t", "Acacia 7.0 t, Cedar 3.0 t"]
+    == ["Brook* 10.0 t", "Brook* 5.0 t, Acacia 5.0 t", "Acacia 7.0 t, Cedar 3.0 t"]
   mark(tab, "acacia")
-  expect weeks(tab)[..2] == ["Acacia 10.0 t", "Acacia 2.0 t, Brook 8.0 t"]
+  expect weeks(tab)[..2] == ["Acacia* 10.0 t", "Acacia* 2.0 t, Brook* 8.0 t"]
 }
 
 test "a marked orchard keeps its turn after a load, and a sample that moves its clearance" {
@@ -111,7 +111,7 @@ test "a marked orchard keeps its turn after a load, and a sample that moves its 
   type_weights(tab, [("100", "25"), ("100", "25"), ("100", "25")])
   tab.click("Save sample")
   expect tab.texts(css(".prospects h2")) == ["Cleared Mon 1 Mar"] and is_marked(tab)
-  expect weeks(tab) == ["Acacia 8.0 t, Brook 12.0 t", "Brook 3.0 t, Cedar 6.0 t, Dale 8.0 t"]
+  expect weeks(tab) == ["Acacia* 8.0 t, Brook 12.0 t", "Brook 3.0 t, Cedar 6.0 t, Dale 8.0 t"]
 }
 
 test "a marked forecast goes ahead of a pass, but not before its first possible week" {
@@ -121,7 +121,7 @@ test "a marked forecast goes ahead of a pass, but not before its first possible 
   board.set_capacity(4)
   tab = open_board(board)
   mark(tab, "dale")
-  expect weeks(tab) == ["Cedar 4.0 t", "Dale 4.0 t", "Dale 4.0 t", "Cedar 2.0 t"]
+  expect weeks(tab) == ["Cedar 4.0 t", "Dale* 4.0 t", "Dale* 4.0 t", "Cedar 2.0 t"]
   expect tab.texts(css(".week-lists summary")).last() == "Week of 22 Mar: 2.0 t to pick"
   tab.click("Board")
   expect on_card(tab, "dale", "li") == ["Forecast ready Mon 8 Mar", "Sample Mon 8 Mar"]
@@ -132,11 +132,12 @@ test "a marked orchard takes no room from cleared fruit until it's cleared, and 
   tab = open_board(four_orchards())
   mark(tab, "cedar")
   expect tab.has_text(css("hgroup"), "Until it's cleared, cleared fruit still gets room before it.")
-  expect weeks(tab)[0] == unmarked_weeks[0]
+  expect weeks(tab)
+    == ["Acacia 12.0 t, Brook 8.0 t", "Cedar* 6.0 t, Brook 7.0 t, Dale 7.0 t", "Dale 1.0 t"]
   tab.visit("/orchards/cedar")
   tab.click("Clear for picking: Cedar")
   expect not tab.has_text(css("hgroup"), "Until it's cleared")
-  expect weeks(tab)[0] == "Cedar 6.0 t, Acacia 12.0 t, Brook 2.0 t"
+  expect weeks(tab)[0] == "Cedar* 6.0 t, Acacia 12.0 t, Brook 2.0 t"
 }
 
 test "a mark gives no week to an orchard that has no forecast" {

@@ -3,6 +3,7 @@ import fields
 import icons { Icon }
 import extra/data_table
 import widgets/dialog
+import ../parts/pick_first { PickFirst }
 import ../rules/lot { Lot, tonnes_of }
 import ../rules/orchard { Details, Tonnes }
 import ../state
@@ -41,7 +42,16 @@ view PickingList(lots: [Lot], on.close) {
   </dialog.Dialog>
 }
 
-data LotRow { id: Text, name: Text, grower: Text, place: Text, buyer: Text, tonnes: Tonnes }
+data LotRow {
+  id: Text,
+  name: Text,
+  is_pick_first: Bool,
+  grower: Text,
+  place: Text,
+  buyer: Text,
+  tonnes: Tonnes,
+}
+
 LotRow is fields.Fields
 
 fn row_for(lot: Lot) -> LotRow {
@@ -49,6 +59,7 @@ fn row_for(lot: Lot) -> LotRow {
   LotRow {
     id: Text(lot.orchard.id),
     name,
+    is_pick_first: lot.orchard.is_pick_first,
     grower,
     place,
     buyer: lot.orchard.buyer.name,
@@ -72,6 +83,7 @@ view LotTable(lots: [Lot]) {
   <data_table.Table table={@table} label="Orchards to pick">
     view cell(row, field) {
       if field == "tonnes" { "{row.tonnes}" } else { "{@table.cell_text(row, field)}" }
+      if field == "name" and row.is_pick_first { " " <PickFirst/> }
     }
   </data_table.Table>
 }

@@ -2,6 +2,7 @@ import test_tabs { BrowserTab, css, open_tab, wait }
 import ../helpers {
   four_orchards, four_with_loads, many_small_orchards, open_board, open_small_board, set_capacity,
 }
+import ../rules/helpers as values { march }
 
 with test_tabs
 
@@ -22,6 +23,17 @@ test "the list has this week's share of the cleared fruit in the plan's order, a
   tab.click("Picking list")
   expect picking_list(tab)
     == [today, "Acacia | {usual} | 12.0", "Brook | {usual} | {brook}", "Total: {total} t"]
+}
+
+test "a marked orchard heads the list and says so, but only if it's cleared" {
+  var board = four_orchards()
+  board.apply("brook", :set_pick_first(true), march(1))
+  board.apply("cedar", :set_pick_first(each(false, true)), march(1))
+  tab = open_board(board, "/supply")
+  tab.click("Picking list")
+  tab.set_printing(true)
+  expect picking_list(tab)
+    == [today, "Brook Pick first | {usual} | 15.0", "Acacia | {usual} | 5.0", "Total: 20.0 t"]
 }
 
 test "a week that's already full has an empty list, and the next starts afresh" {

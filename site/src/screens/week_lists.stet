@@ -1,6 +1,7 @@
 // Each week's orchards by name, which the chart hasn't always room for.
+import ../parts/pick_first { PickFirst }
 import ../parts/supply_chart { monday_of }
-import ../rules/lot { Lot, tonnes_of }
+import ../rules/lot { Lot, marked_first, tonnes_of }
 import ../wording { short_day_text, tonnes_text }
 
 pub view WeekLists(weeks: [List<Lot>]) {
@@ -17,10 +18,11 @@ pub view WeekLists(weeks: [List<Lot>]) {
             ": {tonnes_text(tonnes_of(week))} to pick"
           </summary>
           <ol class="list">
-            for lot in week key lot.orchard.id {
+            for lot in marked_first(week) key lot.orchard.id {
               <li>
                 <div>
                   <a href="/orchards/{Str(lot.orchard.id)}">{lot.orchard.details.name}</a>
+                  if lot.orchard.is_pick_first { " " <PickFirst/> }
                   <small>{lot.certainty.label}</small>
                 </div>
                 {tonnes_text(lot.tonnes)}
