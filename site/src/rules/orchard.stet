@@ -425,8 +425,19 @@ SavedOrchard is Json
 // What's saved may have been edited by hand, so its clearance is checked again as it's read.
 pub Orchard is StandIn {
   fn stand_in(self) -> SavedOrchard {
-    Orchard { id, details, buyer, samples, struck_out, booked_for, cleared_on, picked_on, loads, is_pick_first } =
-      self
+    Orchard {
+      id,
+      details,
+      buyer,
+      samples,
+      struck_out,
+      booked_for,
+      cleared_on,
+      picked_on,
+      loads,
+      is_pick_first,
+    } = self
+
     SavedOrchard {
       id,
       details,
@@ -464,7 +475,18 @@ pub Orchard is StandIn {
 
     if renewed(cleared_on, samples, buyer) != cleared_on { return none }
     if picked_on is not none and (cleared_on is none or is_pick_first) { return none }
-    Orchard { id, details, buyer, samples, struck_out, booked_for, cleared_on, picked_on, loads, is_pick_first }
+    Orchard {
+      id,
+      details,
+      buyer,
+      samples,
+      struck_out,
+      booked_for,
+      cleared_on,
+      picked_on,
+      loads,
+      is_pick_first,
+    }
   }
 }
 

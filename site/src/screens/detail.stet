@@ -63,7 +63,9 @@ view Heading(orchard: Orchard) {
       if orchard.is_pick_first {
         <p>
           <PickFirst/>
-          if not orchard.is_cleared() { " Until it's cleared, cleared fruit still gets room before it." }
+          if not orchard.is_cleared() {
+            " Until it's cleared, cleared fruit still gets room before it."
+          }
         </p>
       }
     </hgroup>

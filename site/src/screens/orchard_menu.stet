@@ -22,7 +22,12 @@ pub view OrchardMenu(orchard: Orchard) {
   }
 
   fn set_pick_first(is_pick_first: Bool) {
-    news = if is_pick_first { "is marked to pick first" } else { "is no longer marked to pick first" }
+    news = if is_pick_first {
+      "is marked to pick first"
+    } else {
+      "is no longer marked to pick first"
+    }
+
     moves.try_change("{orchard.details.name} {news}.", orchard, :set_pick_first(is_pick_first))
   }
 
