@@ -9,11 +9,11 @@ pub type Turn = (Int, Int, Int)
 // A mark goes ahead of the rest, except that fruit that isn't cleared never takes room from cleared
 // fruit.
 table rank(certainty: Certainty, is_pick_first: Bool) -> Int {
-  :cleared | true => 0
-  :cleared | false => 1
-  :passed | true => 2
-  :forecast | true => 3
-  :passed | false => 4
+  :cleared  | true  => 0
+  :cleared  | false => 1
+  :passed   | true  => 2
+  :forecast | true  => 3
+  :passed   | false => 4
   :forecast | false => 5
 }
 
@@ -31,8 +31,8 @@ pub fn that_are(certainty: Certainty, lots: [Lot]) -> List<Lot> {
   lots.filter(lot => lot.certainty == certainty)
 }
 
-// How a week is listed. Being listed first takes no room, so here a mark goes ahead of cleared fruit
-// too.
+// How a week is listed. Being listed first takes no room, so here a mark goes ahead of cleared
+// fruit too.
 pub fn marked_first(lots: [Lot]) -> List<Lot> {
   lots.filter(lot => lot.orchard.is_pick_first) + lots.filter(lot => not lot.orchard.is_pick_first)
 }
@@ -73,6 +73,17 @@ pub spec fn is_lot_of(lot: Lot, orchard: Orchard, position: Int, today: Date) ->
         (if is_marked { 2 } else { 4 }, latest.day.day_number(), position)
       else => (if is_marked { 3 } else { 5 }, first_day.day_number(), position)
     }
+}
+
+// Among the marked, and among the rest, marks make no difference. So with none, the order is just
+// by certainty, day and order of adding.
+pub proof fn marks_keep_the_usual_order(one: Lot, other: Lot, today: Date) {
+  require is_lot_of(one, one.orchard, one.turn.2, today)
+  require is_lot_of(other, other.orchard, other.turn.2, today)
+  require one.orchard.is_pick_first == other.orchard.is_pick_first
+  claim (one.turn <= other.turn)
+    == ((Int(one.certainty), one.turn.1, one.turn.2)
+      <= (Int(other.certainty), other.turn.1, other.turn.2))
 }
 
 pub spec fn tenths_in(lots: [Lot]) -> Int { lots.sum(lot => lot.tonnes.units) }

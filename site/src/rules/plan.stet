@@ -55,6 +55,12 @@ pub fn plan_for(orchards: [Orchard], capacity: Capacity?, today: Date) -> Plan {
     }
   }
 
+  // A marked orchard is never left at risk for an unmarked one, unless only that one is cleared.
+  claim every index, week in result.weeks {
+    heeds_marks(week, index, result.no_room)
+      and every next in index + 1..8 { heeds_marks(week, index, result.weeks[next]) }
+  }
+
   // Pickers are never sent to fruit that isn't cleared, or that has all been picked.
   claim result.picking_list() == result.weeks[0].filter(lot => lot.orchard.is_cleared())
   claim every lot in result.picking_list() {
@@ -108,6 +114,16 @@ spec fn tenths_planned(position: Int, weeks: [List<Lot>], waiting: [Lot]) -> Int
 }
 
 spec fn has_none_cleared(lots: [Lot]) -> Bool { lots.all(lot => not lot.orchard.is_cleared()) }
+
+spec fn heeds_marks(taken: [Lot], week: Int, waiting: [Lot]) -> Bool {
+  every lot in taken {
+    every other in waiting {
+      if other.orchard.is_pick_first and other.first_week <= week {
+        lot.orchard.is_pick_first or (lot.orchard.is_cleared() and not other.orchard.is_cleared())
+      }
+    }
+  }
+}
 
 // Its first possible week is one of the eight.
 spec fn is_in_reach(orchard: Orchard, today: Date) -> Bool {
