@@ -27,8 +27,9 @@ A first visit shows a made-up packhouse. **Start my own board** empties it.
    **record each load** on its screen, and then mark it as picked. If it doesn't pass, that screen
    shows its trend and next visit.
 4. **Sampling** is the calendar of visits. **Supply** has the capacity, the plan for the next eight
-   weeks, and this week's picking list. **Records** has backups, and spreadsheets of every fruit and
-   every load. The board is kept only in this browser.
+   weeks, and this week's picking list. An orchard that can't wait its turn can be marked **Pick
+   first**. **Records** has backups, and spreadsheets of every fruit and every load. The board is kept
+   only in this browser.
 
 With Node 22.15 or later:
 
@@ -39,8 +40,9 @@ With Node 22.15 or later:
 
 Serve site/dist at the top of a site, from a host that answers unknown paths with index.html. Take a
 backup before going back to a release that has no keeping.stet, since it won't find the board. Take
-one too before going back to a release that has no struck.stet or no load.stet, and reload any tab
-that still runs one, since it drops the struck-out samples, or the loads and the capacity, when it saves.
+one too before going back to a release that has no struck.stet, load.stet or pick_first.stet, and
+reload any tab that still runs one. When it saves, it drops what it doesn't know of: the struck-out
+samples, the loads and the capacity, or the marks.
 
 ## The rules
 
@@ -242,26 +244,39 @@ they put there, but the rules about changes don't cover them.
 - No week is planned beyond its room, and this week's "Picked" has just the loads that are dated in it.
 - Every tonne that an orchard has left is counted exactly once: in the weeks and "No room", or as more
   than eight weeks off, or as having no forecast. An orchard with nothing left is in none of them.
-- No fruit is planned before its first possible week, and each week is in the order that the rules give.
-  Fruit waits past a week only if that's full of fruit whose turn came first.
+- No fruit is planned before its first possible week, and each week's room is given out in the order
+  that the rules give. Fruit waits past a week only if that's full of fruit whose turn came first.
 - Once a week has any fruit that isn't cleared, no cleared fruit is left for later.
 - The picking list has just this week's fruit from orchards that are cleared and not picked.
 
 That the page gives the plan its orchards in the order that they were added is only tested. So are a
 buyer's part of it, and the totals and the excess that Supply shows.
 
+**Pick first**
+
+- Marking an orchard is refused just when it's picked or gone. No picked orchard has a mark, and nor
+  has a new one. No change to an orchard or a buyer alters a mark, except setting it or picking.
+- Putting a mark on or taking it off changes nothing else about any orchard. Marked or not, it has the
+  same stage, forecast, visit, first possible day and tonnes left.
+- Once a week has any unmarked fruit, no marked fruit that could be picked in it is left for later,
+  unless that isn't cleared and the unmarked fruit is.
+- Two orchards that are both marked, or both not, take their turns in the usual order. So with no marks,
+  the plan follows just the rules that it did before.
+
+That "Orchards by week" lists the marked ones first is only tested.
+
 None of this says that real fruit will follow the forecast.
 
 ## What's checked as it runs
 
 The ranges of weights, tonnes, shares, limits and days, and the order of a saved orchard's samples and its
-right to a clearance, are checked as a board is read. A board that fails is reported, and not used.
-A saved load's figures aren't checked against its limits, or against any sample.
+right to a clearance or a mark, are checked as a board is read. A board that fails is reported, and
+not used. A saved load's figures aren't checked against its limits, or against any sample.
 
 ## What's only tested
 
 - Pasting, the spreadsheets, the order of a column's cards, and that a board reads back from its JSON
-  as it was saved, with its struck-out samples, loads and capacity.
+  as it was saved, with its struck-out samples, loads, capacity and marks.
 - That the officer is asked before clearing an orchard that has a sheet, marking one with no loads as
   picked, or removing one with samples.
 - That forecasting doesn't panic, on generated seasons and on the most distant forecast there can be.
