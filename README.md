@@ -169,103 +169,112 @@ the wrong sheet.
 
 ## What's proved
 
-These hold for every input to the code in site/src/rules, whenever a call returns. Changing an
-orchard and turning a sheet into a sample never panic, short of running out of stack. That isn't
-proved of the rest. Nor is what the screens pass to it, such as today's date, or what they draw.
+These rules are proved of the code in site/src/rules, for every input. They share four gaps:
+
+- **The screens are only tested.** That's how they read what's typed, what they give the rules, such as
+  today's date, and what they draw or ask. So a form can refuse an entry that the rules would accept.
+- **Undo, Restore and emptying the board replace the whole board,** and the rules about changes don't
+  cover them. The first rule under Clearing still holds afterward.
+- **A rule says nothing if the code crashes.** Only changing an orchard and turning a sheet into a
+  sample are proved not to, short of running out of stack.
+- **Real fruit may not follow the forecast.**
 
 **Clearing**
 
 - A cleared or picked orchard's latest sample has enough fruit, and meets both limits on its
-  unrounded weights. Until it's picked, those are its buyer's current limits. This holds for a board
-  that's read from storage or a backup, too.
-- No change to a board clears an orchard but clearing it. That's never refused for an unpicked
-  orchard whose latest sample passes, and is from 0 to 56 days old. Only a cleared orchard can be
-  picked.
-- No change clears an orchard, or moves its clearance to another sample, if that sample is more than
-  56 days old. Taking back a picking leaves the clearance that the orchard had, however old.
-- Short of such a move, a clearance stays for as long as the latest sample passes, unless the officer
-  withdraws it, or removes it as misdated. The list for the notice names just the orchards that lost
-  theirs.
-- An orchard's samples are in order, one to a day. Saving or removing one leaves the other days' as
-  they are, and changes no other orchard. Nothing else touches them, except removing the orchard or
-  its samples from after today.
-- No change to an orchard that stays on the board loses a sample without a record, or alters an
-  earlier record. Just the samples that are removed or really changed are struck out, each as it was,
-  with the reason and the day.
-- Two orchards that differ only in what's struck out have the same stage, trend, forecast, visit and
-  day of supply, and are set aside alike. The same changes are allowed, and leave the same clearance.
-- A picked orchard keeps its samples, records, loads, limits and days until its picking is taken back,
-  except that "Remove wrong entries" takes a load from after today.
-- A change to an orchard is refused only for the reasons that `is_allowed` in board.stet lists, and
-  then nothing changes.
-- An edit of a buyer, an orchard's details or a sample is refused unless what it says it replaces is
-  still there. That the forms give what they were opened with is only tested.
-- An unusual fruit is found just when a change newly rests a clearance on a sample that has one. That
-  the officer is then asked is only tested.
+  unrounded weights. Until it's picked, those are its buyer's current limits. A saved board or a backup
+  is checked for this as it's read.
+- An orchard becomes cleared only when the officer clears it. That's never refused if it isn't picked,
+  and its latest sample passes and is from 0 to 56 days old. Only a cleared orchard can be picked.
+- A sample that's more than 56 days old never clears an orchard, or takes over its clearance. But a
+  clearance doesn't expire, and "Mark as not picked" keeps it, however old.
+- A clearance is lost only if the latest sample no longer passes, a sample that's too old becomes the
+  latest, or the officer withdraws it or removes it as misdated. The notice is given the names of just
+  the orchards that lost theirs.
+- A passing sample from after a clearance moves that clearance to the sample's day. Removing or
+  correcting the sample doesn't move it back, which is bug 1 in REVIEWS.md.
+- The board finds an unusual fruit whenever a clearance comes to rest on a sample that has one, and
+  at no other time. That the officer is then asked is only tested.
+
+**Samples and other changes**
+
+- An orchard's samples are in order, one to a day. Saving or removing one changes no other sample, and
+  no other orchard. Samples otherwise go only with their orchard, or by "Remove wrong entries".
+- Just the samples that are removed or really changed are struck out, each as it was, with the reason
+  and the day. Those records never change while the orchard is on the board.
+- Struck-out samples count for nothing, but only part of that is proved. The records play no part in
+  an orchard's stage, trend, forecast, visit or first possible week, in setting it aside, or in what a
+  later change may do. But what a sample did before it was struck out isn't undone: it may have moved
+  or withdrawn a clearance, or used up a booking.
+- A picked orchard keeps its samples, struck-out samples, loads, limits and days until its picking is
+  taken back. The exception is that "Remove wrong entries" takes a load from after today.
+- A change to an orchard that's refused changes nothing. It's refused only for a fixed list of reasons,
+  which is `is_allowed` in board.stet.
+- An edit of a buyer, an orchard's details or a sample is refused if the version that it replaces has
+  since changed. That a form remembers the version that it opened is only tested.
 - No change dates a sample, a clearance or a picking after today or out of order, or a load after
-  today. Just the orchards that have such a day are set aside. That the screens use the board without
-  them is only tested.
+  today. Just the orchards that have such a day are set aside. That the screens leave them out is only
+  tested.
 
 **Loads**
 
 - A load is accepted just when its orchard is cleared and not picked, and its day is from the clearance
-  to today. It has that moment's buyer, limits and sample figures, and those figures meet those limits.
-- Nothing alters or loses a load, except removing it, its orchard, or the entries from after today. A
-  new orchard has none.
+  to today. It keeps that moment's buyer, limits and sample figures, and those figures meet those limits.
+- A load never changes. It goes only if it or its orchard is removed, or by "Remove wrong entries" if
+  it's from after today. A new orchard has none.
 - What's left is the crop less the loads, never below zero, and nothing once the orchard is picked.
-
-Undo, Restore and emptying the board replace all of it. The first rule under Clearing holds for what
-they put there, but the rules about changes don't cover them.
 
 **Weighing**
 
 - A pair of weights makes a fruit just when the dried one isn't above the fresh one. A fruit's share
   and a sample's average are the exact figures rounded down, and the weakest is the lowest share.
-- A sheet's sample has the sheet's day, and one fruit for each row with anything in either field. A
-  sheet that has a day and 1 to 100 such rows, all finished, always gives one. Typing in a field
-  changes no other. Reading the typed text as weights is only tested.
+- A sheet's sample has the sheet's day, and one fruit for each row with anything typed in it. A sheet
+  that has a day and 1 to 100 such rows, all finished, always gives a sample. Typing in a field changes
+  no other. Reading the typed text as weights is only tested.
 
 **Forecasting**
 
-- The rate is the least-squares slope through just the samples that the rules name, rounded down to
-  0.01 points a week, or else the assumed one. Fruit that has never gained is never measured as rising.
-- The forecast day is the first on which both limits are met at that rate. Like the trend, it starts
-  from the rounded figures that are shown.
-- An orchard is classed as too old just when it isn't cleared or picked, and its latest sample is more
-  than 56 days old. It then has no pass, no forecast and no week in the plan.
+- The rate is the trend that's described under "The rules", rounded down to 0.01 points a week, or else
+  the assumed one. Fruit that has never gained is never measured as rising.
+- The forecast day is the first on which both limits are met at that rate. Under 0.1 points a week,
+  there's none. The trend and the forecast both start from the rounded figures that are shown.
+- An orchard counts as "Sample too old" just when it isn't cleared or picked, and its latest sample is
+  more than 56 days old. It then has no pass, no forecast and no week in the plan.
 - A sampled orchard that hasn't passed, or whose pass is too old, always has a suggested visit, on the
-  day that the rules give. A booking takes its place if it's after every sample, and only a new latest
-  sample uses one up.
-- The list of visits has each once, soonest first. It leaves out just those for today or earlier whose
-  orchard's sheet has a weight typed. That every screen goes by this is only tested.
+  day that the rules give. A booking takes its place if it's after every sample. Only saving a new
+  latest sample uses a booking up.
+- The list of visits has each once, soonest first. It leaves out a visit just when that's for today or
+  earlier, and the orchard's sheet has a weight typed.
 
 **The plan**
+
+The plan doesn't see orchards that are set aside, so their loads take no room and the week can be
+overfilled. For the other orchards:
 
 - No week is planned beyond its room, and this week's "Picked" has just the loads that are dated in it.
 - Every tonne that an orchard has left is counted exactly once: in the weeks and "No room", or as more
   than eight weeks off, or as having no forecast. An orchard with nothing left is in none of them.
 - No fruit is planned before its first possible week, and each week's room is given out in the order
   that the rules give. Fruit waits past a week only if that's full of fruit whose turn came first.
-- Once a week has any fruit that isn't cleared, no cleared fruit is left for later.
+- Cleared fruit never waits while fruit that isn't cleared gets room.
 - The picking list has just this week's fruit from orchards that are cleared and not picked.
 
-That the page gives the plan its orchards in the order that they were added is only tested. So are a
-buyer's part of it, and the totals and the excess that Supply shows.
+That ties go to the orchard that was added first is only tested. So are a buyer's part of the plan,
+and the totals and the excess that Supply shows.
 
 **Pick first**
 
-- Marking an orchard is refused just when it's picked or gone. No picked orchard has a mark, and nor
-  has a new one. No change to an orchard or a buyer alters a mark, except setting it or picking.
+- Marking an orchard is refused just when it's picked or has been removed. No picked orchard has a
+  mark, and nor has a new one. A mark stays until the officer takes it off, or marks the orchard as
+  picked.
 - Putting a mark on or taking it off changes nothing else about any orchard. Marked or not, it has the
   same stage, forecast, visit, first possible day and tonnes left.
-- Once a week has any unmarked fruit, no marked fruit that could be picked in it is left for later,
-  unless that isn't cleared and the unmarked fruit is.
-- Two orchards that are both marked, or both not, take their turns in the usual order. So with no marks,
-  the plan follows just the rules that it did before.
+- Marked fruit that could be picked in a week never waits while unmarked fruit gets room there. The
+  exception is that cleared fruit goes ahead of marked fruit that isn't cleared.
+- Two orchards that are both marked, or both not, take their turns in the usual order. So with no
+  marks, the whole plan is in the usual order.
 
 That "Orchards by week" lists the marked ones first is only tested.
-
-None of this says that real fruit will follow the forecast.
 
 ## What's checked as it runs
 
