@@ -62,3 +62,77 @@ README.md or a ticket allows each of these. I saw each one, and it could hurt so
    at the top of README.md.
 7. **An edited backup can bring in a load that was never cleared.** One at 5.0% dry matter against a
    limit of 23.0%, on Cedar, was restored and listed with no warning.
+
+## 9 January 2027, second review, of commit 7247cd0
+
+I drove the built page in Chromium, and looked where the first review didn't. Three new bugs turned up.
+The first two need two tabs, and each leaves an orchard cleared on a mistyped weight. The code is
+unchanged since the first review, so its two bugs are still open.
+
+**What I tried.** These held up:
+
+- Dragging six kinds of orchard to every column by mouse, and some by keys and by touch.
+- Every screen at a phone's width of 360 px, and double taps on Remove, Clear and Mark as picked.
+- Opening with the server gone, hanging or answering 503, after one visit to a weighing sheet.
+- Killing the browser after a Restore, typed weights and a failing sample. That includes two tabs, 300
+  orchards, a slow processor and a clock that's put back. No saved board or new sheet was lost.
+- A tab that's frozen, or left and come back to, while another withdraws a clearance.
+- Pasting decimal commas, capacities in four locales, names that look like formulas in the spreadsheet,
+  searching for accented names, and printing a slip in dark mode.
+
+The phone was Chromium's emulation. I didn't try a real one, another browser or picking up a new release.
+
+The cases start from the board in TICKET.md, on Monday 1 March 2027. Each fruit is 100 g fresh.
+
+### Bugs
+
+**1. An orchard is cleared on an unusual fruit with no question, if another tab saves it meanwhile.**
+
+- Input: in tab A, type three fresh weights on Cedar's sheet. In tab B, press Cedar's "Clear for
+  picking", which asks "Clear it while a sample is being dried?" Leave that open. In tab A, type dried
+  weights of 21, 21 and 52, a slip for 22, and save. In tab B, press "Clear without waiting".
+- Right answer: it asks about the fruit that shows 52%, or doesn't clear. README.md says "Clearing on
+  one asks first", and the same sample in one tab does get "Clear it on an unusual reading?"
+- What it did: it cleared Cedar on the new sample, and neither tab asked about that fruit. The slip
+  has an average of 31.3%, where the real one is 21.3% and fails.
+
+**2. A weight that's corrected in another tab is lost, and the mistyped one is saved.**
+
+- Input: in tab A, type dried weights of 21, 21 and 52 on Acacia's sheet, and save. That asks "Keep it
+  cleared on an unusual reading?" Leave it open. In tab B, change 52 to 22 on the same sheet. Tab A's
+  sheet now shows 22 too, behind its question. Press "Keep it cleared".
+- Right answer: the 22 isn't lost. Either it's saved, which withdraws the clearance, or nothing is
+  saved and the sheet stays. README.md says that "the sheet is kept as you type".
+- What it did: it saved 52, left Acacia cleared, and emptied the sheet in both tabs. The question still
+  spoke of 52%, but nothing said that the sheet had changed or that the 22 would be thrown away.
+
+**3. On a phone that's 320 px wide, the weighing sheet's weights can't be read.**
+
+- Input: at that width, type 21.55 and 5.25 for a fruit, and leave the fields.
+- Right answer: both can be read, since the officer has to check them against the scale before saving.
+- What it did: it showed "2…" and "5.…". A weight of 245.67 also shows as "2…". At 340 px, 21.55 fits,
+  and at 360 px so does 245.67.
+
+### For the owner to decide
+
+README.md allows each of these, or doesn't say. I saw each one, and it could hurt someone.
+
+1. **A cleared orchard's slip doesn't mention a failing sheet.** Type dried weights of 18, 18 and 18 for
+   Acacia, and press "Finish later". Its screen says "It may be picked", its slip and the picking list
+   have no warning, and a load is accepted with no question. Once it's marked as picked, the sheet
+   leaves "Being dried". Clearing asks about a sheet. Should these?
+2. **A failing sample with too early a day leaves the clearance.** Save those weights for Acacia with
+   the day and month swapped, as 3 January. The sheet names that day, but the notice is just "Acacia's
+   sample is saved." Should it say when a new sample isn't the latest?
+3. **A forgotten sheet stops an orchard from ever being due.** With one digit typed on Dale's sheet, it's
+   still "Being dried" on 10 May, and not overdue for its visit of 8 March. A sheet also outlasts "Empty
+   the board" and Restore, which says that it "takes the place of all that's here".
+4. **A swipe can withdraw a clearance.** On a phone, a swipe up from Acacia's handle, or after resting a
+   finger on its card, drags it to Sampled. That asks nothing, though the notice has Undo. Clearing it
+   again dates it today, so the picking list has Brook 15.0 and Acacia 5.0.
+5. **A load of "2,500" is 2,500 t, with no question.** On Brook, which has 15.0 t, that empties the week's
+   picking list. In a Kenyan locale "2,5" is refused as a load or a capacity, though the weighing sheet
+   takes a comma for the point. Should a load that's far above the crop ask first?
+6. **Fruit that's added to a saved sample isn't kept while it dries.** A second sample for a day is refused
+   with "Correct that one to add fruit". But a correction can't be saved with only a fresh weight, and
+   isn't kept as it's typed, so a killed browser loses that weight.
