@@ -131,6 +131,11 @@ pub fn type_weights(tab: BrowserTab, rows: [(Str, Str)]) {
   }
 }
 
+// Each fruit weighs 100 g fresh, so its dried weight is its share.
+pub fn type_dried(tab: BrowserTab, weights: [Str]) {
+  type_weights(tab, weights.map(dried => ("100", dried)))
+}
+
 pub fn record_load(tab: BrowserTab, tonnes: Str, day: Str) {
   tab.click("Record a load")
   tab.type("Load in tonnes", tonnes)
