@@ -1,6 +1,11 @@
 // An answer counts only for the orchard, the limits and the sheet that it was given about.
-import test_tabs { BrowserTab, css, open_tab, wait }
-import ./helpers { columns, four_orchards, open_board, type_dried, type_weights }
+import json
+import test_tabs { BrowserTab, css, open_blank_tab, open_tab, wait }
+import ./helpers { columns, easy_buyer, four_orchards, open_board, type_dried }
+import ./rules/board { Board, Change }
+import ./rules/buyer { Buyer, Limits }
+import ./rules/helpers as values { even_sample, march, sample_on }
+import ./rules/sheet { sheet_of }
 
 with test_tabs
 
@@ -53,4 +58,98 @@ test "a weight that's corrected while the question is open isn't saved as it was
   asker.click("Save sample")
   expect asker.is_visible("Acacia's sample is saved. No longer cleared: Acacia.")
   expect asker.texts(css("#sample .figure")) == ["21.3%", "21.0%", "3"]
+}
+
+// Every question that the page asks about an orchard. Each is asked about Cedar.
+table Question  | address: Str            | asked_by: Str                 | accept: Str {
+  clear_drying  | "/"                     | "Clear for picking: Cedar"    | "Clear without waiting"
+  clear_unusual | "/"                     | "Clear for picking: Cedar"    | "Clear anyway"
+  keep_cleared  | "/orchards/cedar/weigh" | "Save sample"                 | "Keep it cleared"
+  pick_no_loads | "/"                     | "Mark as picked: Cedar"       | "Mark it anyway"
+  discard       | "/orchards/cedar/weigh" | "Discard sheet"               | "Discard"
+  remove        | "/orchards/cedar"       | "Remove orchard"              | "Remove it"
+  put_right     | "/records"              | "Remove wrong entries: Cedar" | "Remove them"
+}
+
+fn board_for(question: Question) -> Board {
+  var board = four_orchards()
+  changes: List<Change> = match question {
+    :clear_drying | :discard | :remove => []
+    :clear_unusual => [:save_sample(sample_on(0, [21, 21, 52]), none)]
+    :keep_cleared | :pick_no_loads => [:clear]
+    :put_right => [:save_sample(even_sample(2, 24), none)]
+  }
+
+  for change in changes {
+    board.apply("cedar", change, march(if question == :put_right { 2 } else { 1 }))
+  }
+
+  board
+}
+
+fn board_text(board: Board) -> Text { `{"board":` + json.encode(board) + "}" }
+
+fn sheet_text(dried: Str) -> Text {
+  var sheet = sheet_of(sample_on(1, [21, 21, 52]))
+  sheet.write(2, :dried, dried)
+  json.encode(sheet)
+}
+
+fn sheets_text(sheets: [(Str, Text)]) -> Text {
+  `{"sheets":{` + sheets.map(((id, sheet)) => "\"{id}\":{sheet}").join(",") + "}}"
+}
+
+fn sheets_for(question: Question) -> List<(Str, Text)> {
+  if question is :clear_drying | :keep_cleared | :discard {
+    [("cedar", sheet_text("52"))]
+  } else {
+    []
+  }
+}
+
+fn open_question(question: Question) -> BrowserTab {
+  tab = open_blank_tab()
+  tab.store(:local, "board", board_text(board_for(question)))
+  tab.store(:local, "sheets", sheets_text(sheets_for(question)))
+  tab.visit(question.address)
+  if question == :remove { tab.click("More") }
+  tab.click(question.asked_by)
+  tab
+}
+
+fn all_that_is_saved(tab: BrowserTab) -> List<Text?> {
+  ["board", "sheets"].map(key => tab.stored(:unsent, key))
+}
+
+// What another tab may do meanwhile. None of it would have the change refused.
+type Meanwhile = sample | limits | sheet | elsewhere
+
+test "accepting any question does nothing just if its orchard, limits or sheet has changed" {
+  set_time_limit(240s)
+
+  // A tab that's frozen doesn't hear what another has saved.
+  (question, meanwhile, is_heard) = (each(Question.all), each(Meanwhile.all), each(true, false))
+  tab = open_question(question)
+  var board = board_for(question), sheets = sheets_for(question)
+  match meanwhile {
+    :sample => board.apply("cedar", :save_sample(even_sample(-20, 20), none), march(1))
+    :limits => {
+      limits = Limits { ..easy_buyer.limits, average: 23.1 }
+      board.save_buyer(Buyer { ..easy_buyer, limits }, replaces: easy_buyer)
+    }
+    :sheet => sheets = [("cedar", sheet_text("22"))]
+    :elsewhere => {
+      board.apply("dale", :save_sample(even_sample(1, 24), none), march(1))
+      board.save_buyer(Buyer { ..easy_buyer, name: "Exporter" }, replaces: easy_buyer)
+      sheets.push(("brook", sheet_text("22")))
+    }
+  }
+
+  tab.store(:unsent, "board", board_text(board), is_heard: is_heard)
+  tab.store(:unsent, "sheets", sheets_text(sheets), is_heard: is_heard)
+  saved = all_that_is_saved(tab)
+  tab.click(question.accept)
+  is_refused = meanwhile != :elsewhere
+  expect (all_that_is_saved(tab) == saved) == is_refused
+  expect tab.screen().contains("changed since you were asked") == is_refused
 }
