@@ -163,6 +163,10 @@ the wrong sheet.
   since, or if another sheet has been started for that orchard.
 - A form isn't saved if the buyer, details or sample that it edits has changed since it was opened.
   If another tab removes that, or gives the sample another day, the form goes too.
+- Accepting a question about an orchard does nothing, and says why, if the orchard, its buyer's limits
+  or its sheet is no longer as it was when the question appeared. Trying again asks afresh. Other
+  orchards don't matter, and nor does the buyer's name. The questions before Restore and emptying the
+  board aren't about one orchard, and aren't checked.
 - The board and the sheets outlast a killed browser. One that an earlier release saved, and that
   fills over half of the browser's 5 MB, can't be moved to that storage and may lose its last minute.
 - A saved board that can't be read can be downloaded, from Records once it has been saved over.
@@ -294,6 +298,9 @@ not used. A saved load's figures aren't checked against its limits, or against a
   were worked out by hand. They also cover dragging, pasting, Undo, backups, two tabs at once, full
   or damaged storage, a wrong clock, midnight, 300 orchards and a phone's width. state.tests lists
   the ways of changing a board in use, and tries Undo and a double click on each. Add new ones there.
+- That a yes does nothing once its orchard has changed. questions.tests lists the questions, and has
+  another tab change things behind each. Add new ones there. A claim in app.stet keeps any of them from
+  calling `dialog.confirm` without that check.
 - Opening offline. test/offline.mjs visits the built site once, stops the server, restarts Chromium,
   opens every screen and clears an orchard. Picking up a new release has only been tried by hand.
 - Outlasting a killed browser, by test/killed.mjs.

@@ -22,6 +22,10 @@ import ./wording { day_text }
 // There's often no signal in an orchard, so the page keeps a copy of itself.
 const config = site.Config { offline: site.Offline { files: ["avocado.svg"] } }
 
+// A question that's added later can't skip the check that its orchard is still as it was. Emptying
+// the board isn't about any one orchard.
+claim never uses dialog.confirm except [state.ask_about, records.start_empty]
+
 pub view Layout(children: view()) {
   live section = router.segments().first() else ""
 

@@ -27,6 +27,8 @@ pub fn has_other_weights(id: OrchardId, sample: Sample) -> Bool {
   not sheet.is_blank() and (sheet.to_sample() catch _ { return true }) != sample
 }
 
+pub fn read_again() { @store.read_again() }
+
 pub fn keep(id: OrchardId, sheet: Sheet) { @store.change(drafts => drafts.sheets[id] = sheet) }
 
 pub fn discard(id: OrchardId) {

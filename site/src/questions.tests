@@ -153,3 +153,14 @@ test "accepting any question does nothing just if its orchard, limits or sheet h
   expect (all_that_is_saved(tab) == saved) == is_refused
   expect tab.screen().contains("changed since you were asked") == is_refused
 }
+
+test "an answer still counts when the board and the sheets can't be stored" {
+  tab = open_board(four_orchards(), "/orchards/cedar/weigh")
+  tab.set_storage_full(true)
+  type_dried(tab, ["24", "24", "24"])
+  tab.click("Save sample")
+  tab.click("Clear for picking: Cedar")
+  tab.click("Clear without waiting")
+  expect tab.texts(css(".prospects h2, #sample h2"))
+    == ["Cleared Mon 1 Mar", "Latest sample, Mon 1 Mar"]
+}

@@ -14,6 +14,7 @@ import ./rules/plan { plan_for }
 import ./rules/refusal { Refusal }
 import ./rules/sample { Sample, Today }
 import ./rules/sheet { sheet_of }
+import ./rules/subject { Subject }
 import ./wording { taken_text }
 
 pub var device_date = local_date()
@@ -98,6 +99,34 @@ pub fn load_example() {
   commit("The example is loaded.", saved => saved = copy example)
 }
 
+// Asks a question about an orchard. A yes is refused if the orchard, its buyer's limits or its
+// sheet has changed meanwhile, so the caller has to act on it at once.
+pub fn ask_about(
+  id: OrchardId,
+  question: Str,
+  detail: Str = "",
+  accept: Str = "OK",
+  is_destructive: Bool = false,
+) -> Bool fails Refusal {
+  claim if succeeds and result { Subject.check_unchanged returned _ }
+
+  asked = Subject(@whole_board, drafts.sheets, id)
+  if not await dialog.confirm(
+    question,
+    detail: detail,
+    accept: accept,
+    is_destructive: is_destructive,
+  ) {
+    return false
+  }
+
+  // A tab that was frozen may not have heard of the change.
+  @store.read_again()
+  drafts.read_again()
+  asked.check_unchanged(Subject(@whole_board, drafts.sheets, id))
+  true
+}
+
 // Returns false if the officer was asked first, and declined.
 pub fn change_orchard(news: Str, id: OrchardId, change: Change) -> ignorable Bool fails Refusal {
   check_the_date()
@@ -126,7 +155,8 @@ fn is_agreed(id: OrchardId, change: Change) -> Bool fails Refusal {
 fn agrees_despite_no_loads(before: Orchard, after: Orchard) -> Bool {
   if before.is_picked() or not after.is_picked() { return true }
   if @whole_board.capacity is none or not after.loads.is_empty() { return true }
-  await dialog.confirm(
+  await ask_about(
+    after.id,
     "Mark {after.details.name} as picked with no loads?",
     detail: "This records no load, so none of its fruit will count against the capacity. To have it count, record its loads first.",
     accept: "Mark it anyway",
@@ -138,7 +168,8 @@ fn agrees_despite_sheet(before: Orchard, after: Orchard) -> Bool {
     return true
   }
 
-  await dialog.confirm(
+  await ask_about(
+    after.id,
     "Clear it while a sample is being dried?",
     detail: "{taken_text(drafts.sheet_for(after.id)?.day, @today)}. That sample counts for nothing until it's saved, and it may fail.",
     accept: "Clear without waiting",
@@ -154,7 +185,8 @@ fn agrees_despite_reading(before: Orchard, after: Orchard) -> Bool {
     ("Clear it on an unusual reading?", "Clear anyway")
   }
 
-  await dialog.confirm(
+  await ask_about(
+    after.id,
     question,
     detail: "One fruit shows {fruit.dry_matter()}% dry matter. If that's a slip, or it wasn't fully dry, the average is wrong too.",
     accept: accept,

@@ -13,6 +13,9 @@ pub table Refusal | message: Str {
   nothing_to_pick | "This orchard has been picked, so it can't be marked to pick first."
   day_taken       | "This orchard already has a sample from that day. Correct that one to add fruit."
   changed_since   | "This has been changed since you opened it. Cancel, and open it again to see how."
+  orchard_changed | "This orchard has changed since you were asked, so nothing was done. Check it, and try again."
+  limits_changed  | "Its buyer's limits have changed since you were asked, so nothing was done. Check them, and try again."
+  sheet_changed   | "Its sheet has changed since you were asked, so nothing was done. Check it, and try again."
   orchard_gone    | "That orchard is no longer on the board."
   buyer_gone      | "That buyer is no longer on the board."
   buyer_in_use    | "A buyer can't be removed while they have orchards on the board."

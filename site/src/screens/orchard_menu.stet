@@ -1,7 +1,6 @@
 // The less common things to do with an orchard.
 import icons { Icon }
 import router
-import widgets/dialog
 import widgets/menus
 import widgets/toasts
 import ../moves { move_to }
@@ -35,7 +34,11 @@ pub view OrchardMenu(orchard: Orchard) {
     skip if running
 
     id = copy orchard.id
-    if not await agrees_to_remove(orchard) { return }
+    agrees = await agrees_to_remove(orchard) catch refusal {
+      return toasts.show(refusal.message, kind: :error)
+    }
+
+    if not agrees { return }
     state.change_board("{orchard.details.name} is removed.", board => board.remove_orchard(id))
     router.replace("/")
   }
@@ -66,7 +69,8 @@ fn agrees_to_remove(orchard: Orchard) -> Bool {
   has_loads = not orchard.loads.is_empty()
   if orchard.samples.is_empty() and orchard.struck_out.is_empty() and not has_loads { return true }
   loads_too = if has_loads { " So does every load, and Supply no longer counts them." } else { "" }
-  await dialog.confirm(
+  await state.ask_about(
+    orchard.id,
     "Remove {orchard.details.name}?",
     detail: "All of its samples go with it, including any that are struck out.{loads_too}",
     accept: "Remove it",

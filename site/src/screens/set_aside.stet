@@ -1,5 +1,5 @@
 // The orchards that are kept off the board because their days can't be right.
-import widgets/dialog
+import widgets/toasts
 import ../moves
 import ../rules/orchard { Orchard }
 import ../state
@@ -47,12 +47,17 @@ action ask_to_remove(orchard: Orchard) {
   skip if running
 
   name = orchard.details.name
-  if await dialog.confirm(
+  agrees = await state.ask_about(
+    orchard.id,
     "Remove {name}'s wrong entries?",
     detail: "That's any sample, clearance, load or picking that's dated after today, and a picking that's dated before its clearance. A sample stays on record, struck out. Enter them again if they did happen.",
     accept: "Remove them",
     is_destructive: true,
-  ) {
+  ) catch refusal {
+    return toasts.show(refusal.message, kind: :error)
+  }
+
+  if agrees {
     moves.try_change("{name} is back on the board.", orchard, :remove_misdated)
   }
 }

@@ -1,7 +1,7 @@
 // The screens for weighing a new sample, and for correcting one that's been saved.
 import router
 import time { Date }
-import widgets/dialog
+import widgets/toasts
 import ../app { Layout }
 import ../drafts
 import ../rules/orchard { Orchard, OrchardId }
@@ -37,7 +37,16 @@ view NewSample(orchard: Orchard) {
   action ask_to_discard() {
     skip if running
 
-    if await dialog.confirm("Discard these weights?", accept: "Discard", is_destructive: true) {
+    agrees = await state.ask_about(
+      orchard.id,
+      "Discard these weights?",
+      accept: "Discard",
+      is_destructive: true,
+    ) catch refusal {
+      return toasts.show(refusal.message, kind: :error)
+    }
+
+    if agrees {
       drafts.discard(orchard.id)
       router.replace("/orchards/{Str(orchard.id)}")
     }
