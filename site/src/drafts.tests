@@ -1,8 +1,11 @@
-// What a sheet that has been started means for an orchard's visit, on every screen.
+// What a sheet that has been started means for an orchard's visit and its picking, on every screen.
 import json
 import test_tabs { BrowserTab, css, open_blank_tab }
 import time { Date }
-import ./helpers { open_small_board, ridge_with }
+import ./helpers {
+  backup_of, four_orchards, open_board, open_small_board, record_load, ridge_with, to_pick,
+  type_dried,
+}
 import ./rules/board { Board }
 import ./rules/helpers as values { even_sample, march }
 import ./rules/sheet { Row }
@@ -94,4 +97,40 @@ test "a sheet is listed whatever is in its day's field" {
   expect tab.texts(css(".drying p")) == ["{words} · Wanjiru, Kandara"]
   tab.click("Ridge")
   expect tab.texts(css(".visit :is(strong, p)")) == ["A sample is being dried", "{words}."]
+}
+
+const warning = "A sample is being dried, and may fail"
+
+// Whether an orchard's screen has the warning, and whether its slip does.
+fn warnings(tab: BrowserTab, id: Str) -> (Bool, Bool) {
+  tab.visit("/orchards/{id}")
+  on_screen = tab.has_text(css(".prospects"), warning)
+  tab.click("Picking slip")
+  (on_screen, tab.has_text(css(".slip"), warning))
+}
+
+test "pickers are warned of a cleared orchard's unsaved sample, until its sheet is discarded" {
+  set_time_limit(120s)
+  tab = open_board(four_orchards(), "/orchards/acacia/weigh")
+  if each(true, false) { type_dried(tab, ["18", "18", "18"]) } else { type_dried(tab, [""]) }
+  tab.click("Finish later")
+  expect warnings(tab, "acacia") == (true, true)
+  expect warnings(tab, "brook") == (false, false)
+  expect to_pick(tab) == ["Acacia {warning} 12.0", "Brook 8.0"]
+
+  tab.visit("/orchards/acacia")
+  record_load(tab, "1.0", "2027-03-01")
+  expect tab.is_visible("1.0 t picked, 11.0 t left")
+  loaded = backup_of(tab)
+  tab.visit("/orchards/acacia")
+  tab.click("Mark as picked: Acacia")
+  expect tab.is_visible("Mark Acacia as picked while a sample is being dried?")
+  tab.click("Cancel")
+  expect backup_of(tab) == loaded
+
+  tab.visit("/orchards/acacia/weigh")
+  tab.click("Discard sheet")
+  tab.click("Discard")
+  expect warnings(tab, "acacia") == (false, false)
+  expect to_pick(tab) == ["Acacia 11.0", "Brook 8.0"]
 }

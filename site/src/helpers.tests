@@ -144,6 +144,13 @@ pub fn record_load(tab: BrowserTab, tonnes: Str, day: Str) {
   wait(1s)
 }
 
+// Each orchard's name and tonnes. It leaves the tab on the picking list.
+pub fn to_pick(tab: BrowserTab) -> List<Text> {
+  tab.visit("/supply")
+  tab.click("Picking list")
+  tab.texts(css(".picking-list td")).chunks(5).map(cells => "{cells[0]} {cells[4]}")
+}
+
 pub fn set_capacity(tab: BrowserTab, tonnes: Str) {
   tab.type("Weekly capacity, t", tonnes)
   tab.click("Set capacity")
