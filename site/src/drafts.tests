@@ -3,10 +3,10 @@ import json
 import test_tabs { BrowserTab, css, open_blank_tab }
 import time { Date }
 import ./helpers {
-  backup_of, four_orchards, open_board, open_small_board, record_load, ridge_with, to_pick,
+  backup_of, columns, four_orchards, open_board, open_small_board, record_load, ridge_with, to_pick,
   type_dried,
 }
-import ./rules/board { Board }
+import ./rules/board { Board, Change }
 import ./rules/helpers as values { even_sample, march }
 import ./rules/sheet { Row }
 
@@ -133,4 +133,48 @@ test "pickers are warned of a cleared orchard's unsaved sample, until its sheet 
   tab.click("Discard")
   expect warnings(tab, "acacia") == (false, false)
   expect to_pick(tab) == ["Acacia 11.0", "Brook 8.0"]
+}
+
+// Everything that sends pickers to an orchard.
+table Order    | address: Str      | opens_by: Str  | part: Str {
+  screen       | "/orchards/ridge" | ""             | "main"
+  slip         | "/orchards/ridge" | "Picking slip" | ".slip"
+  picking_list | "/supply"         | "Picking list" | ".picking-list tbody"
+}
+
+fn open_ridge_after(changes: [Change], typed: Typed) -> BrowserTab {
+  var board = ridge_with([even_sample(-2, 24)])
+  for change in changes { board.apply("ridge", change, march(1)) }
+  rows: List<Row> = [Row {}, Row { fresh: typed.fresh, dried: typed.dried }]
+  open_with_sheet(board, Sheet { day: march(1), rows })
+}
+
+test "whatever sends pickers out has the warning just when a weight is typed, on paper too" {
+  set_time_limit(240s)
+  (order, typed) = (each(Order.all), each(Typed.all))
+  tab = open_ridge_after([:clear], typed)
+  tab.visit(order.address)
+  if order.opens_by != "" { tab.click(order.opens_by) }
+  for is_printing in [false, true] {
+    tab.set_printing(is_printing)
+    expect tab.has_text(css(order.part), warning) == typed.has_weight
+  }
+}
+
+test "marking an orchard as picked asks first just when a weight is typed, and keeps the sheet" {
+  set_time_limit(120s)
+  typed = each(Typed.all)
+  tab = open_ridge_after([:clear], typed)
+  tab.click("Mark as picked: Ridge")
+  expect tab.count(css("dialog")) == if typed.has_weight { 1 } else { 0 }
+  if typed.has_weight { tab.click("Mark without waiting") }
+  expect columns(tab)[3] == "Ridge"
+  expect tab.stored(:unsent, "sheets")?.contains("ridge") == true
+}
+
+test "an orchard that isn't cleared, or has been picked, has no warning" {
+  changes: List<Change> = if each(false, true) { [:clear, :pick] } else { [] }
+  tab = open_ridge_after(changes, :both)
+  tab.click("Ridge")
+  expect not tab.has_text(css("main"), warning)
 }
