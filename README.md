@@ -55,6 +55,9 @@ samples, the loads and the capacity, or the marks.
   an orchard that isn't cleared or picked, it can't be cleared, and says "Sample too old" in place of
   a pass or a forecast.
 - Clearing an orchard asks first if its sheet has any weight typed. The sheet is kept either way.
+- While a cleared, unpicked orchard's sheet has any weight typed, its screen, its slip and its line on
+  the picking list say "A sample is being dried, and may fail", on paper too. Marking it as picked asks
+  first, and keeps the sheet. Its clearance, loads and place in the plan are unchanged.
 - A sample is one orchard's fruit from one day, and is never pooled with another. An orchard has one
   sample to a day, which can be corrected, and none can be dated after today.
 - A dried weight above the fresh weight is rejected. A sheet with such a row, or a half-filled one,
@@ -290,8 +293,8 @@ not used. A saved load's figures aren't checked against its limits, or against a
 
 - Pasting, the spreadsheets, the order of a column's cards, and that a board reads back from its JSON
   as it was saved, with its struck-out samples, loads, capacity and marks.
-- That the officer is asked before clearing an orchard that has a sheet, marking one with no loads as
-  picked, or removing one with samples.
+- That the officer is asked before clearing or picking an orchard that has a sheet, marking one with no
+  loads as picked, or removing one with samples. So is the pickers' warning of a sample that's being dried.
 - That forecasting doesn't panic, on generated seasons and on the most distant forecast there can be.
   Those seasons, and generated plans, are also compared with plain models of the rules.
 - Everything on the screens. Page tests read back the figures, lists and charts against answers that

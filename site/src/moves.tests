@@ -196,3 +196,15 @@ test "nothing is asked before a picking if the orchard has a load, or there's no
   tab.click("Mark as picked: Brook")
   expect columns(tab)[3] == "Brook"
 }
+
+test "a sheet and a lack of loads are each asked about before a picking" {
+  agrees = each(false, true)
+  tab = open_board(four_orchards(), "/orchards/brook/weigh")
+  type_weights(tab, [("100", "18")])
+  tab.click("Board")
+  tab.click("Mark as picked: Brook")
+  tab.click("Mark without waiting")
+  wait(1s)
+  tab.click(if agrees { "Mark it anyway" } else { "Cancel" })
+  expect columns(tab)[3] == if agrees { "Brook" } else { "" }
+}

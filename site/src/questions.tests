@@ -65,6 +65,7 @@ table Question  | address: Str            | asked_by: Str                 | acce
   clear_drying  | "/"                     | "Clear for picking: Cedar"    | "Clear without waiting"
   clear_unusual | "/"                     | "Clear for picking: Cedar"    | "Clear anyway"
   keep_cleared  | "/orchards/cedar/weigh" | "Save sample"                 | "Keep it cleared"
+  pick_drying   | "/"                     | "Mark as picked: Cedar"       | "Mark without waiting"
   pick_no_loads | "/"                     | "Mark as picked: Cedar"       | "Mark it anyway"
   discard       | "/orchards/cedar/weigh" | "Discard sheet"               | "Discard"
   remove        | "/orchards/cedar"       | "Remove orchard"              | "Remove it"
@@ -77,6 +78,7 @@ fn board_for(question: Question) -> Board {
     :clear_drying | :discard | :remove => []
     :clear_unusual => [:save_sample(sample_on(0, [21, 21, 52]), none)]
     :keep_cleared | :pick_no_loads => [:clear]
+    :pick_drying => [:clear, :record_load("first", march(1), 1)]
     :put_right => [:save_sample(even_sample(2, 24), none)]
   }
 
@@ -100,7 +102,7 @@ fn sheets_text(sheets: [(Str, Text)]) -> Text {
 }
 
 fn sheets_for(question: Question) -> List<(Str, Text)> {
-  if question is :clear_drying | :keep_cleared | :discard {
+  if question is :clear_drying | :pick_drying | :keep_cleared | :discard {
     [("cedar", sheet_text("52"))]
   } else {
     []

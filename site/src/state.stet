@@ -164,15 +164,18 @@ fn agrees_despite_no_loads(before: Orchard, after: Orchard) -> Bool {
 }
 
 fn agrees_despite_sheet(before: Orchard, after: Orchard) -> Bool {
-  if before.is_cleared() or not after.is_cleared() or not drafts.is_started(after.id) {
-    return true
+  if not drafts.is_started(after.id) { return true }
+  (question, accept) = match (before.stage(), after.stage()) {
+    (:sampled, :cleared) => ("Clear it", "Clear without waiting")
+    (:cleared, :picked) => ("Mark {after.details.name} as picked", "Mark without waiting")
+    else => return true
   }
 
   await ask_about(
     after.id,
-    "Clear it while a sample is being dried?",
+    "{question} while a sample is being dried?",
     detail: "{taken_text(drafts.sheet_for(after.id)?.day, @today)}. That sample counts for nothing until it's saved, and it may fail.",
-    accept: "Clear without waiting",
+    accept: accept,
   )
 }
 

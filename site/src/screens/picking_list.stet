@@ -3,9 +3,10 @@ import fields
 import icons { Icon }
 import extra/data_table
 import widgets/dialog
+import ../parts/may_fail { MayFail }
 import ../parts/pick_first { PickFirst }
 import ../rules/lot { Lot, tonnes_of }
-import ../rules/orchard { Details, Tonnes }
+import ../rules/orchard { Details, OrchardId, Tonnes }
 import ../state
 import ../wording { full_day_text, tonnes_text }
 
@@ -84,6 +85,7 @@ view LotTable(lots: [Lot]) {
     view cell(row, field) {
       if field == "tonnes" { "{row.tonnes}" } else { "{@table.cell_text(row, field)}" }
       if field == "name" and row.is_pick_first { " " <PickFirst/> }
+      if field == "name" { <MayFail id={OrchardId(row.id)}/> }
     }
   </data_table.Table>
 }

@@ -1,6 +1,7 @@
 // What an orchard's samples mean, in sentences, and when to take the next one.
 import ../drafts
 import ../parts/booking { BookingButton }
+import ../parts/may_fail { MayFail }
 import ../rules/agenda { visit_to_make }
 import ../rules/orchard { Orchard }
 import ../rules/outlook { Visit, outlook_for, trend_for }
@@ -13,6 +14,7 @@ pub view Prospects(orchard: Orchard) {
     <div class="standing">
       <h2>{standing_text(orchard, state.today)}</h2>
       <p>{explanation(orchard)}</p>
+      if orchard.stage() == :cleared { <MayFail id={orchard.id}/> }
     </div>
     if not orchard.has_passed(state.today) { <NextVisit orchard={orchard}/> }
   </section>

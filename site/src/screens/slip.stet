@@ -3,6 +3,7 @@ import icons { Icon }
 import widgets/dialog
 import ../parts/avocado { Avocado }
 import ../parts/checklist { Checklist }
+import ../parts/may_fail { MayFail }
 import ../rules/load { tonnes_loaded }
 import ../rules/orchard { Orchard }
 import ../wording { full_day_text, grower_and_place, joined, tonnes_text }
@@ -29,6 +30,7 @@ view Slip(orchard: Orchard, on.close) {
         <p class="muted">{joined([grower_and_place(orchard), orchard.details.variety], " · ")}</p>
       </div>
     </header>
+    <MayFail id={orchard.id}/>
     <dl class="facts">
       <div><dt>"Buyer"</dt><dd>{orchard.buyer.name}</dd></div>
       <div><dt>"Estimated crop"</dt><dd>{tonnes_text(orchard.details.crop)}</dd></div>
