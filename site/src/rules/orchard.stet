@@ -55,6 +55,10 @@ pub type Orchard {
   claim every method except [clear] {
     if @is_cleared() { old @is_cleared() }
   }
+  // A clearance keeps the day that the officer gave it, for as long as it lasts.
+  claim every method {
+    if old @is_cleared() and @is_cleared() { @cleared_on == old @cleared_on }
+  }
   // Nor is a clearance lost by accident. It stays for as long as the sample that it rests on is the
   // latest and passes, however old that gets.
   claim every method except [withdraw_clearance, remove_misdated] {
