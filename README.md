@@ -42,7 +42,8 @@ Serve site/dist at the top of a site, from a host that answers unknown paths wit
 backup before going back to a release that has no keeping.stet, since it won't find the board. Take
 one too before going back to a release that has no struck.stet, load.stet or pick_first.stet, and
 reload any tab that still runs one. When it saves, it drops what it doesn't know of: the struck-out
-samples, the loads and the capacity, or the marks.
+samples, the loads and the capacity, or the marks. A release that has no subject.stet
+can't read a board, or a backup, once an orchard has a sample from after its clearance.
 
 ## The rules
 
@@ -64,15 +65,18 @@ samples, the loads and the capacity, or the marks.
   can't be saved, so the weakest fruit can't be left out by accident.
 - The average is the exact mean of each fruit's own share. Figures are shown rounded down to 0.1%,
   so 22.99% shows as 22.9% and fails a limit of 23%.
+- A clearance keeps the day that the officer gave it for as long as it lasts. The slip has that day, and
+  the latest sample's. One that an earlier release moved keeps the day that it was saved with.
 - A clearance is withdrawn, with a notice, if a later sample, a correction or a change of limits or
   buyer means that the latest sample no longer passes. It's also withdrawn if saving, correcting or
-  removing a sample changes the latest, and that's then too old. Otherwise it stays until the officer
-  withdraws it, however much time passes. A picked orchard keeps its samples and the limits that it
-  was picked under.
-- An orchard is sampled, cleared and picked in that order, and none of that is after today. A saved
-  or restored orchard that breaks this is **set aside**, with a notice. It's on no screen but Records
-  and isn't in the spreadsheet, but it stays in storage and in backups, since the device's clock may
-  be what's wrong. It comes back when the clock catches up, or the officer removes the wrong entries.
+  removing a sample changes the latest, and that's then too old, or leaves no sample from the
+  clearance's day or earlier. Otherwise it stays until the officer withdraws it, however much time
+  passes. A picked orchard keeps its samples and the limits that it was picked under.
+- No sample or clearance is dated after its orchard's picking, and none of the three is after today. A
+  sample may come after the clearance. A saved or restored orchard that breaks this is **set aside**,
+  with a notice. It's on no screen but Records and isn't in the spreadsheet, but it stays in storage
+  and in backups, since the device's clock may be what's wrong. It comes back when the clock catches
+  up, or the officer removes the wrong entries. That takes back a picking that's before a sample.
 - While the device's year is outside 2001 to 2998, the page only says so, and offers a backup.
 - A fruit that shows under 10% or over 40% is allowed but pointed out. Clearing on one asks first,
   and so does saving, correcting or removing a sample if that would rest a clearance on one.
@@ -115,7 +119,9 @@ the wrong sheet.
   as picked. Supply and "Cleared to pick" count what's left. The board's columns add up whole crops.
 - Marking an orchard as picked records no load, so it asks first if there's a capacity and the orchard
   has no loads.
-- A load keeps the buyer's name and limits, and the clearing sample's day, average and weakest fruit,
+- A load rests on the latest sample from its own day or earlier, however old. It's refused if that
+  sample doesn't pass the buyer's current limits.
+- A load keeps the buyer's name and limits, and that sample's day, average and weakest fruit,
   as they were when it was recorded. No change to samples, buyers or clearances alters or loses it.
 - A load can be removed until its orchard is picked, and leaves no record. A next crop starts with none.
 - A load sets its orchard aside only if it's dated after today. "Remove wrong entries" then removes it,
@@ -196,10 +202,10 @@ These rules are proved of the code in site/src/rules, for every input. They shar
 - A sample that's more than 56 days old never clears an orchard, or takes over its clearance. But a
   clearance doesn't expire, and "Mark as not picked" keeps it, however old.
 - A clearance is lost only if the latest sample no longer passes, a sample that's too old becomes the
-  latest, or the officer withdraws it or removes it as misdated. The notice is given the names of just
-  the orchards that lost theirs.
-- A passing sample from after a clearance moves that clearance to the sample's day. Removing or
-  correcting the sample doesn't move it back, which is bug 1 in REVIEWS.md.
+  latest, no sample from its day or earlier is left, or the officer withdraws it or removes it as
+  misdated. The notice is given the names of just the orchards that lost theirs.
+- A clearance is dated the day that the officer gives it, and no change to samples, buyers or anything
+  else moves it. It always has a sample from that day or earlier.
 - The board finds an unusual fruit whenever a clearance comes to rest on a sample that has one, and
   at no other time. That the officer is then asked is only tested.
 
@@ -211,22 +217,23 @@ These rules are proved of the code in site/src/rules, for every input. They shar
   and the day. Those records never change while the orchard is on the board.
 - Struck-out samples count for nothing, but only part of that is proved. The records play no part in
   an orchard's stage, trend, forecast, visit or first possible week, in setting it aside, or in what a
-  later change may do. But what a sample did before it was struck out isn't undone: it may have moved
-  or withdrawn a clearance, or used up a booking.
+  later change may do. But what a sample did before it was struck out isn't undone: it may have
+  withdrawn a clearance, or used up a booking.
 - A picked orchard keeps its samples, struck-out samples, loads, limits and days until its picking is
   taken back. The exception is that "Remove wrong entries" takes a load from after today.
 - A change to an orchard that's refused changes nothing. It's refused only for a fixed list of reasons,
   which is `is_allowed` in board.stet.
 - An edit of a buyer, an orchard's details or a sample is refused if the version that it replaces has
   since changed. That a form remembers the version that it opened is only tested.
-- No change dates a sample, a clearance or a picking after today or out of order, or a load after
-  today. Just the orchards that have such a day are set aside. That the screens leave them out is only
-  tested.
+- No change dates a sample, a clearance, a load or a picking after today, or a picking before a sample
+  or its clearance. Just the orchards that have such a day are set aside. That the screens leave them
+  out is only tested.
 
 **Loads**
 
-- A load is accepted just when its orchard is cleared and not picked, and its day is from the clearance
-  to today. It keeps that moment's buyer, limits and sample figures, and those figures meet those limits.
+- A load is accepted just when its orchard is cleared and not picked, its day is from the clearance to
+  today, and the latest sample from that day or earlier passes the buyer's current limits. It keeps the
+  buyer, those limits and that sample's figures.
 - A load never changes. It goes only if it or its orchard is removed, or by "Remove wrong entries" if
   it's from after today. A new orchard has none.
 - What's left is the crop less the loads, never below zero, and nothing once the orchard is picked.

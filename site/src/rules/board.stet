@@ -4,10 +4,11 @@ import ./buyer { Buyer, BuyerId }
 import ./load { Capacity, Cargo, Load, LoadId }
 import ./orchard {
   Details, Orchard, OrchardId, differ_only_in_mark, differ_only_in_struck_out, has_sound_days,
-  has_sound_stages, is_ready, is_same_record, loses_no_sample,
+  has_sound_stages, is_ready, is_same_record, loses_no_sample, was_ready,
 }
 import ./refusal { Refusal }
 import ./sample { Day, Sample, is_mature }
+import ./season { is_latest_by }
 import ./struck { StruckSample }
 
 pub type Board {
@@ -34,6 +35,14 @@ pub type Board {
   claim every method except [apply, remove_orchard] {
     every id, before in old @orchards {
       @orchards.get(id) is some(after) and is_left_alone(before, after)
+    }
+  }
+  // Whatever is changed, a clearance that lasts keeps its day.
+  claim every method {
+    every id, before in old @orchards {
+      if before.is_cleared() and @is_cleared(id) {
+        @orchards.get(id)?.cleared_on == before.cleared_on
+      }
     }
   }
   claim every method except [save_buyer, remove_buyer] { identical(@buyers, old @buyers) }
@@ -99,12 +108,18 @@ pub fn Board.apply(edit self, id: OrchardId, change: Change, today: Day) {
       and @orchards.get(id) is some(after)
       and samples_follow(change, before, after, today)
       and record_follows(change, before, after, today)
-      and clearance_follows(change, before, after, today)
       and booking_follows(change, before, after)
       and details_follow(change, before, after)
       and picking_follows(change, before, after, today)
-      and loads_follow(change, before, after, today)
       and mark_follows(change, before, after)
+  }
+
+  claim if succeeds and (old @orchards).get(id) is some(before) {
+    @orchards.get(id) is some(after) and clearance_follows(change, before, after, today)
+  }
+
+  claim if succeeds and (old @orchards).get(id) is some(before) {
+    @orchards.get(id) is some(after) and loads_follow(change, before, after, today)
   }
 
   // No sample is lost without a record.
@@ -142,7 +157,11 @@ pub fn Board.apply(edit self, id: OrchardId, change: Change, today: Day) {
       before.loads.has(load)
         or (before.stage() == :cleared
           and before.cleared_on is some(cleared_on)
-          and load.sampled_on <= cleared_on <= load.day <= today
+          and cleared_on <= load.day <= today
+          and load.sampled_on <= load.day
+          and before.samples.any(
+            sample => sample.day == load.sampled_on and is_mature(sample, load.buyer.limits)
+          )
           and @buyers.get(load.buyer.id) == load.buyer
           and load.average >= load.buyer.limits.average
           and load.weakest >= load.buyer.limits.weakest)
@@ -194,11 +213,14 @@ spec fn is_allowed(
     :save_sample(sample, replaces) => sample.day <= today
       and orchard.samples.all(other => other.day != sample.day or other.day == replaces?.day)
     :remove_sample(_) | :withdraw_clearance | :remove_load(_) | :set_pick_first(_) => true
-    :record_load(_, day, _) => orchard.cleared_on is some(first) and first <= day <= today
+    :record_load(_, day, _) =>
+      orchard.cleared_on is some(first) and first <= day <= today and was_ready(orchard, day)
     :clear => is_ready(orchard)
       and not orchard.is_stale(today)
       and orchard.samples.all(sample => sample.day <= today)
-    :pick => orchard.cleared_on is some(day) and day <= today
+    :pick => orchard.cleared_on is some(day)
+      and day <= today
+      and orchard.samples.all(sample => sample.day <= today)
   }
 }
 
@@ -234,18 +256,22 @@ spec fn as_removed(samples: [Sample], today: Day) -> [StruckSample] {
 }
 
 // Unless the officer says otherwise, a clearance stays just when the latest sample still passes,
-// and is either the same one or not too old. Its day changes only so as not to be before that
-// sample's.
+// and is either the same one or not too old, and a sample from its day or earlier is left.
 spec fn clearance_follows(change: Change, before: Orchard, after: Orchard, today: Day) -> Bool {
   match (change, before.cleared_on) {
     (:withdraw_clearance, _) => not after.is_cleared()
     (:remove_misdated, some(day)) if day > today => not after.is_cleared()
+    // A picking is taken back before any sample goes, so that sample has to meet today's limits.
+    (:remove_misdated, _)
+      if before.samples.last() is some(latest) and not is_mature(latest, after.buyer.limits) =>
+        not after.is_cleared()
     (:clear, none) => after.cleared_on == today
     (_, none) => not after.is_cleared()
     (_, some(day)) => if is_ready(after)
         and after.samples.last() is some(latest)
-        and (latest == before.samples.last() or not latest.is_too_old(today)) {
-      after.cleared_on == max(day, latest.day)
+        and (latest == before.samples.last() or not latest.is_too_old(today))
+        and after.samples.any(sample => sample.day <= day) {
+      after.cleared_on == day
     } else {
       not after.is_cleared()
     }
@@ -282,22 +308,25 @@ spec fn picking_follows(change: Change, before: Orchard, after: Orchard, today: 
   }
 }
 
-// A new load has the buyer and the clearing sample's figures. Other changes leave every load alone.
+// A new load has the buyer, and the figures of the sample that was the latest on its day. Other
+// changes leave every load alone.
 spec fn loads_follow(change: Change, before: Orchard, after: Orchard, today: Day) -> Bool {
   match change {
-    :record_load(id, day, tonnes) => before.samples.last() is some(latest)
-      and after.loads
-        == before.loads + [
-          Load {
-            id,
-            day,
-            tonnes,
-            buyer: before.buyer,
-            sampled_on: latest.day,
-            average: latest.average(),
-            weakest: latest.weakest(),
-          },
-        ]
+    :record_load(id, day, tonnes) => any sample in before.samples {
+      is_latest_by(sample, before.samples, day)
+        and after.loads
+          == before.loads + [
+            Load {
+              id,
+              day,
+              tonnes,
+              buyer: before.buyer,
+              sampled_on: sample.day,
+              average: sample.average(),
+              weakest: sample.weakest(),
+            },
+          ]
+    }
     :remove_load(id) => after.loads == before.loads.filter(load => load.id != id)
     :remove_misdated => after.loads == before.loads.filter(load => load.day <= today)
     else => after.loads == before.loads
@@ -444,7 +473,9 @@ pub proof fn cleared_fruit_is_mature(board: Board, id: OrchardId) {
 pub proof fn cleared_fruit_was_weighed(saved: Board, id: OrchardId, today: Day) {
   claim if saved.as_of(today).orchards.get(id) is some(orchard)
       and orchard.cleared_on is some(day) {
-    day <= today and every sample in orchard.samples { sample.day <= day }
+    day <= today
+      and any sample in orchard.samples { sample.day <= day }
+      and every sample in orchard.samples { sample.day <= (orchard.picked_on else today) <= today }
   }
 }
 

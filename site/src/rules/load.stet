@@ -12,7 +12,7 @@ pub type Cargo = Tonnes where 0 < it <= max_tonnes, "A load must be from 0.1 to 
 pub type Capacity = Tonnes
   where 0 < it <= max_tonnes, "The capacity must be from 0.1 to 100,000 tonnes."
 
-// The buyer and the clearing sample's figures are copies, which no later change can reach.
+// The buyer and the sample's figures are copies, which no later change can reach.
 pub data Load {
   key id: LoadId,
   day: Day,

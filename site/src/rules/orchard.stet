@@ -8,7 +8,7 @@ import ./fruit { Fruit }
 import ./load { Cargo, Load, LoadId, tonnes_loaded }
 import ./refusal { Refusal }
 import ./sample { Day, Sample, is_mature }
-import ./season { insert_in_order, is_in_order, up_to, without }
+import ./season { insert_in_order, is_in_order, is_latest_by, latest_by, up_to, without }
 import ./struck { Reason, StruckSample, strike_out }
 
 pub type OrchardId = distinct Text
@@ -46,9 +46,11 @@ pub type Orchard {
 }
   // The samples are in order, and no two are from the same day.
   claim is_in_order(@samples)
-  // A clearance rests on the latest sample alone, and isn't dated before it.
+  // A clearance rests on the latest sample alone, and isn't dated before them all.
   claim if @cleared_on is some(day) {
-    @samples.last() is some(latest) and is_mature(latest, @buyer.limits) and latest.day <= day
+    @samples.last() is some(latest)
+      and is_mature(latest, @buyer.limits)
+      and @samples.any(sample => sample.day <= day)
   }
   claim if @picked_on is not none { @cleared_on is not none and not @is_pick_first }
   // Nothing clears an orchard as a side effect.
@@ -60,9 +62,12 @@ pub type Orchard {
     if old @is_cleared() and @is_cleared() { @cleared_on == old @cleared_on }
   }
   // Nor is a clearance lost by accident. It stays for as long as the sample that it rests on is the
-  // latest and passes, however old that gets.
+  // latest and passes, however old that gets, and there's a sample from its own day or earlier.
   claim every method except [withdraw_clearance, remove_misdated] {
-    if old @is_cleared() and is_ready(self) and @samples.last() == (old @samples).last() {
+    if old @cleared_on is some(day)
+        and is_ready(self)
+        and @samples.last() == (old @samples).last()
+        and @samples.any(sample => sample.day <= day) {
       @is_cleared()
     }
   }
@@ -83,6 +88,13 @@ pub type Orchard {
 // It goes by the latest sample, and never by a forecast.
 pub spec fn is_ready(orchard: Orchard) -> Bool {
   orchard.samples.last() is some(latest) and is_mature(latest, orchard.buyer.limits)
+}
+
+// The same, by what had been sampled on that day.
+pub spec fn was_ready(orchard: Orchard, day: Day) -> Bool {
+  any sample in orchard.samples {
+    is_latest_by(sample, orchard.samples, day) and is_mature(sample, orchard.buyer.limits)
+  }
 }
 
 // Each sample is still there or has just been struck out, and no earlier record has changed.
@@ -209,6 +221,7 @@ pub fn Orchard.save_sample(edit self, sample: Sample, replaces: Day?, today: Day
 
 pub fn Orchard.remove_sample(edit self, day: Day, today: Day) {
   claim fails == old @is_picked()
+  claim if succeeds { @cleared_on == clearance_after(old self, @samples, today) }
   claim if has_sound_days(old self, today) { has_sound_days(self, today) }
   claim if succeeds {
     @samples == (old @samples).filter(sample => sample.day != day)
@@ -238,14 +251,16 @@ fn Orchard.set_samples(edit self, take samples: List<Sample>, reason: Reason, to
     @cleared_on = none
   }
 
-  @cleared_on = renewed(@cleared_on, samples, @buyer)
+  @cleared_on = upheld(@cleared_on, samples, @buyer)
   @samples = samples
 }
 
 spec fn clearance_after(before: Orchard, samples: [Sample], today: Day) -> Day? {
   latest = try samples.last()
   if latest != before.samples.last() and latest.is_too_old(today) { return none }
-  renewed(before.cleared_on, samples, before.buyer)
+  day = try before.cleared_on
+  if not is_mature(latest, before.buyer.limits) { return none }
+  if samples.any(sample => sample.day <= day) { day } else { none }
 }
 
 // Holds the orchard to another buyer's limits, or to its own buyer's new ones.
@@ -256,15 +271,14 @@ pub fn Orchard.sell_to(edit self, buyer: Buyer) {
 
   if @is_picked() { return }
   @buyer = buyer
-  @cleared_on = renewed(@cleared_on, @samples, @buyer)
+  @cleared_on = upheld(@cleared_on, @samples, @buyer)
 }
 
-// A clearance lasts only while the latest sample passes, and a newer sample moves its date on.
-fn renewed(cleared_on: Day?, samples: [Sample], buyer: Buyer) -> Day? {
+// A clearance lasts only while the latest sample passes, and one from its day or earlier is left.
+fn upheld(cleared_on: Day?, samples: [Sample], buyer: Buyer) -> Day? {
   day = try cleared_on
   latest = try samples.last()
-  if not latest.passes(buyer.limits) { return none }
-  if latest.day > day { latest.day } else { day }
+  if latest.passes(buyer.limits) and samples.any(sample => sample.day <= day) { day } else { none }
 }
 
 pub fn Orchard.clear(edit self, today: Day) {
@@ -309,11 +323,15 @@ pub fn Orchard.withdraw_clearance(edit self) {
 }
 
 pub fn Orchard.pick(edit self, today: Day) {
-  claim succeeds == (old @stage() == :cleared and old @cleared_on is some(day) and day <= today)
+  claim succeeds
+    == (old @stage() == :cleared
+      and old @cleared_on is some(day)
+      and day <= today
+      and @samples.all(sample => sample.day <= today))
 
   if @is_picked() { fail Refusal.already_picked }
   cleared_on = @cleared_on else fail Refusal.not_cleared
-  if today < cleared_on { fail Refusal.picked_early }
+  if today < cleared_on or @samples.any(sample => sample.day > today) { fail Refusal.picked_early }
   @picked_on = today
   @is_pick_first = false
 }
@@ -326,7 +344,10 @@ pub fn Orchard.unpick(edit self, buyer: Buyer) {
 
 pub fn Orchard.record_load(edit self, id: LoadId, day: Day, tonnes: Cargo, today: Day) {
   claim succeeds
-    == (old @stage() == :cleared and old @cleared_on is some(first) and first <= day <= today)
+    == (old @stage() == :cleared
+      and old @cleared_on is some(first)
+      and first <= day <= today
+      and was_ready(old self, day))
   claim if succeeds {
     @loads.last() is some(load)
       and load.average >= @buyer.limits.average
@@ -337,7 +358,8 @@ pub fn Orchard.record_load(edit self, id: LoadId, day: Day, tonnes: Cargo, today
   cleared_on = @cleared_on else fail Refusal.not_cleared
   if day < cleared_on { fail Refusal.loaded_early }
   if day > today { fail Refusal.future_load }
-  sample = @samples.last() else panic("a clearance rests on a sample")
+  sample = latest_by(@samples, day) else panic("a clearance has a sample from its day or earlier")
+  if not sample.passes(@buyer.limits) { fail Refusal.not_passed_then }
   @loads.push(Load {
     id,
     day,
@@ -375,7 +397,9 @@ pub fn Orchard.is_misdated(self, today: Day) -> Bool {
 }
 
 fn Orchard.is_picking_misdated(self, today: Day) -> Bool {
-  @picked_on is some(day) and not (@cleared_on is some(cleared) and cleared <= day <= today)
+  day = @picked_on else return false
+  not (@cleared_on is some(cleared) and cleared <= day <= today)
+    or @samples.any(sample => sample.day > day)
 }
 
 // A load has no place in the order, since it outlasts its clearance.
@@ -383,12 +407,12 @@ pub spec fn has_sound_days(orchard: Orchard, today: Day) -> Bool {
   has_sound_stages(orchard, today) and every load in orchard.loads { load.day <= today }
 }
 
-// It was sampled, cleared and picked in that order, and none of that is after today.
+// Its samples and its clearance came before any picking, and none of that is after today.
 pub spec fn has_sound_stages(orchard: Orchard, today: Day) -> Bool {
   last_day = orchard.picked_on else today
   last_day <= today
     and (orchard.cleared_on else last_day) <= last_day
-    and every sample in orchard.samples { sample.day <= (orchard.cleared_on else last_day) }
+    and every sample in orchard.samples { sample.day <= last_day }
 }
 
 // Takes back each entry whose day can't be right. As with `unpick`, the limits may have changed.
@@ -477,7 +501,7 @@ pub Orchard is StandIn {
       if samples[later - 1].day >= samples[later].day { return none }
     }
 
-    if renewed(cleared_on, samples, buyer) != cleared_on { return none }
+    if upheld(cleared_on, samples, buyer) != cleared_on { return none }
     if picked_on is not none and (cleared_on is none or is_pick_first) { return none }
     Orchard {
       id,
@@ -499,7 +523,7 @@ spec fn is_supported(saved: SavedOrchard) -> Bool {
   day = saved.cleared_on else return saved.picked_on is none
   saved.samples.last() is some(latest)
     and is_mature(latest, saved.buyer.limits)
-    and latest.day <= day
+    and saved.samples.any(sample => sample.day <= day)
 }
 
 // Those checks never cost anyone an orchard that the board itself saved.

@@ -42,10 +42,10 @@ test "a sample can't be from the future, or share its day" {
   expect orchard.clear(march(4)) fails :future_day
 }
 
-test "a later sample renews a clearance if it passes, and withdraws it if not" {
+test "a later sample leaves a clearance as it was if it passes, and withdraws it if not" {
   var orchard = cleared_orchard()
   orchard.save_sample(sample_on(12, [24, 25, 26]), none, march(13))
-  expect orchard.cleared_on == march(12)
+  expect orchard.cleared_on == march(9)
   orchard.save_sample(sample_on(13, [20, 25, 26]), none, march(13))
   expect orchard.stage() == :sampled
   orchard.remove_sample(march(13), march(13))
@@ -72,6 +72,14 @@ test "a clearance stays when its sample is removed, if the one before passes too
   orchard.clear(march(9))
   orchard.remove_sample(march(8), march(9))
   expect orchard.cleared_on == march(9)
+}
+
+test "a clearance goes once no sample from its day or earlier is left" {
+  (day, is_kept) = each((9, true), (10, false))
+  var orchard = orchard_with([even_sample(8, 24)])
+  orchard.clear(march(9))
+  orchard.save_sample(even_sample(day, 24), march(8), march(10))
+  expect orchard.cleared_on == if is_kept { march(9) } else { none }
 }
 
 test "a sample clears an orchard for 56 days, and after that its age is the reason given" {
@@ -166,6 +174,21 @@ test "a picking can't be dated before its clearance, as it would be if the clock
   expect orchard.pick(march(9)) succeeds
 }
 
+test "nor can it be dated before the latest sample" {
+  var orchard = cleared_orchard()
+  orchard.save_sample(even_sample(12, 25), none, march(12))
+  expect orchard.pick(march(11)) fails :picked_early
+  expect orchard.pick(march(12)) succeeds
+}
+
+test "a load's own sample has to meet the limits as they are now" {
+  var orchard = cleared_orchard()
+  orchard.save_sample(even_sample(12, 27), none, march(12))
+  orchard.sell_to(strict_buyer)
+  expect orchard.record_load("a", march(11), 1, march(12)) fails :not_passed_then
+  expect orchard.record_load("a", march(12), 1, march(12)) succeeds
+}
+
 test "a load needs a clearance, and a day from that to today" {
   var passed = orchard_with([even_sample(1, 24)]), orchard = cleared_orchard()
   expect passed.record_load("a", march(1), 1, march(1)) fails :not_cleared
@@ -214,12 +237,13 @@ test "a load that's dated before its clearance, or after its picking, sets nothi
   var orchard = cleared_orchard()
   orchard.record_load("a", march(9), 1, march(9))
   orchard.record_load("b", march(14), 1, march(14))
-  orchard.save_sample(even_sample(10, 25), none, march(10))
+  orchard.withdraw_clearance()
+  orchard.clear(march(10))
   orchard.pick(march(11))
   expect orchard.is_misdated(march(13)) and not orchard.is_misdated(march(14))
 }
 
-// Its samples are from the 1st and the 8th.
+// Its samples are from the 1st, which fails, and the 8th.
 fn saved_with(cleared_on: Int?, picked_on: Int?) -> Orchard? {
   json.try_decode<Orchard>(json.encode(SavedOrchard {
     ..cleared_orchard().stand_in(),
@@ -247,10 +271,16 @@ test put_right {
   none, none, 0 => some((:growing, 0))
   9, 8, 20      => some((:cleared, 2))
   9, 7, 20      => some((:cleared, 2))
+  5, none, 8    => none
+  5, 8, 8       => none
+  5, 7, 20      => some((:cleared, 2))
+  5, none, 7    => some((:sampled, 1))
+  5, 6, 7       => some((:sampled, 1))
 }
 
-test "a saved clearance from before its sample isn't read, and nor is a picking with no clearance" {
-  expect saved_with(7, none) is none
+test "a saved clearance from before every sample isn't read, and nor is a picking with no clearance" {
+  expect saved_with(0, none) is none
+  for day in [1, 7, 8, 9] { expect saved_with(day, none)?.cleared_on == march(day) }
   expect saved_with(none, 10) is none
 }
 

@@ -6,8 +6,9 @@ pub table Refusal | message: Str {
   not_cleared     | "An orchard has to be cleared before it's picked."
   already_picked  | "This orchard has been picked, so its samples and clearance can't change."
   future_day      | "A sample can't be dated after today."
-  picked_early    | "It can't be picked before the day that it was cleared. Check this device's date."
+  picked_early    | "It can't be picked before its clearance or its latest sample. Check this device's date."
   loaded_early    | "A load can't be dated before the orchard's clearance."
+  not_passed_then | "The latest sample from that day or earlier doesn't meet the buyer's limits, so a load can't have that day."
   future_load     | "A load can't be dated after today."
   loads_closed    | "This orchard has been picked, so its loads can't change."
   nothing_to_pick | "This orchard has been picked, so it can't be marked to pick first."

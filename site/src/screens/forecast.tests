@@ -149,11 +149,11 @@ test "what's left of an orchard that has lost its clearance is planned as a fore
   expect stack(tab, 2) == ["Acacia, 8.0 t: Forecast"]
 }
 
-test "a clearance that moves to a later day takes a later turn" {
+test "a cleared orchard that passes again keeps its turn" {
   tab = open_resampled(25)
-  expect stack(tab, 0) == ["Brook, 15.0 t: Cleared", "Acacia, 5.0 t: Cleared"]
+  expect stack(tab, 0) == ["Acacia, 8.0 t: Cleared", "Brook, 12.0 t: Cleared"]
   expect stack(tab, 1)
-    == ["Acacia, 3.0 t: Cleared", "Cedar, 6.0 t: {passed}", "Dale, 8.0 t: Forecast"]
+    == ["Brook, 3.0 t: Cleared", "Cedar, 6.0 t: {passed}", "Dale, 8.0 t: Forecast"]
 }
 
 fn open_with_brook_resold(take board: Board) -> BrowserTab {

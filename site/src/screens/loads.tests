@@ -82,9 +82,13 @@ test "a load shows what it was picked on, after the sample and the limits have c
   expect load_rows(tab) == [acacias_load]
 }
 
-test "a load outlasts a clearance that moves past it, and comes back with Undo once it's removed" {
+test "a load outlasts its clearance and a later one, and comes back with Undo once it's removed" {
   tab = open_board(four_with_loads("acacia", [(-2, 4)]), "/orchards/acacia")
   weigh_today(tab, "25")
+  tab.click("More")
+  tab.click("Withdraw clearance")
+  wait(1s)
+  tab.click("Clear for picking: Acacia")
   tab.reload()
   expect tab.texts(css(".prospects h2")) == ["Cleared Mon 1 Mar"]
   expect progress(tab) == "4.0 t picked, 8.0 t left"

@@ -103,14 +103,14 @@ test "the rest of a marked orchard is first next week too, and two marks keep th
   expect weeks(tab)[..2] == ["Acacia* 10.0 t", "Acacia* 2.0 t, Brook* 8.0 t"]
 }
 
-test "a marked orchard keeps its turn after a load, and a sample that moves its clearance" {
+test "a marked orchard keeps its turn after a load, and a later sample" {
   tab = open_board(four_orchards())
   mark(tab, "acacia")
   record_load(tab, "4", "2027-02-26")
   tab.click("Weigh a sample: Acacia")
   type_weights(tab, [("100", "25"), ("100", "25"), ("100", "25")])
   tab.click("Save sample")
-  expect tab.texts(css(".prospects h2")) == ["Cleared Mon 1 Mar"] and is_marked(tab)
+  expect tab.texts(css(".prospects h2")) == ["Cleared Thu 25 Feb"] and is_marked(tab)
   expect weeks(tab) == ["Acacia* 8.0 t, Brook 12.0 t", "Brook 3.0 t, Cedar 6.0 t, Dale 8.0 t"]
 }
 

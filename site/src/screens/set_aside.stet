@@ -50,7 +50,7 @@ action ask_to_remove(orchard: Orchard) {
   agrees = await state.ask_about(
     orchard.id,
     "Remove {name}'s wrong entries?",
-    detail: "That's any sample, clearance, load or picking that's dated after today, and a picking that's dated before its clearance. A sample stays on record, struck out. Enter them again if they did happen.",
+    detail: "That's any sample, clearance, load or picking that's dated after today, and a picking that's dated before its clearance or a sample. A sample stays on record, struck out. Enter them again if they did happen.",
     accept: "Remove them",
     is_destructive: true,
   ) catch refusal {

@@ -1,4 +1,4 @@
-// A slip to print for the picking team, with the weights that cleared the orchard.
+// A slip to print for the picking team, with the weights that the orchard's clearance rests on.
 import icons { Icon }
 import widgets/dialog
 import ../parts/avocado { Avocado }
@@ -38,7 +38,7 @@ view Slip(orchard: Orchard, on.close) {
         <div><dt>"Picked so far"</dt><dd>{tonnes_text(tonnes_loaded(orchard.loads))}</dd></div>
         <div><dt>"Left to pick"</dt><dd>{tonnes_text(orchard.tonnes_left())}</dd></div>
       }
-      <div><dt>"Sampled"</dt><dd>{full_day_text(sample.day)}</dd></div>
+      <div><dt>"Latest sample"</dt><dd>{full_day_text(sample.day)}</dd></div>
       <div><dt>"Cleared"</dt><dd>{full_day_text(cleared_on)}</dd></div>
     </dl>
     <Checklist sample={sample} limits={orchard.buyer.limits}/>
