@@ -1,0 +1,39 @@
+// Tonnes and percentages are read in the same way in every form, and in every language.
+import json
+import test_tabs { BrowserTab, css, open_blank_tab }
+import ../helpers { backup_of, four_orchards, record_load, set_capacity, to_pick }
+
+with test_tabs
+
+const advice = "one decimal at most, and no thousands separator"
+
+fn open_in(language: Str, address: Str) -> BrowserTab {
+  tab = open_blank_tab()
+  tab.set_language(language)
+  tab.store(:local, "board", `{"board":` + json.encode(four_orchards()) + "}")
+  tab.visit(address)
+  tab
+}
+
+test "a load may have a comma for its point, or a second decimal of 0" {
+  set_time_limit(120s)
+  tab = open_in(each("en-KE", "de"), "/orchards/brook")
+  for typed in ["2.5", "2.50", "2,5", "2,50", "2.00"] { record_load(tab, typed, "2027-03-01") }
+  expect tab.texts(css(".loads td:nth-child(2)")) == ["2.0", "2.5", "2.5", "2.5", "2.5"]
+}
+
+test "a load with more decimals, or a thousands separator, is refused" {
+  set_time_limit(120s)
+  tab = open_in(each("en-KE", "de"), "/orchards/brook")
+  record_load(tab, each("2,500", "2.55", "2.500", "1,000.5"), "2027-03-01")
+  expect tab.count(css("form .alert"), showing: advice) == 1
+  expect backup_of(tab) == four_orchards()
+}
+
+test "the picking list follows a capacity of 12.50 or 12,5, but not one of 12.55" {
+  set_time_limit(120s)
+  tab = open_in(each("en-KE", "de"), "/supply")
+  (typed, brook) = each(("12.50", "0.5"), ("12,5", "0.5"), ("12.55", "8.0"))
+  set_capacity(tab, typed)
+  expect to_pick(tab) == ["Acacia 12.0", "Brook {brook}"]
+}
