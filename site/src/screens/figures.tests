@@ -37,3 +37,54 @@ test "the picking list follows a capacity of 12.50 or 12,5, but not one of 12.55
   set_capacity(tab, typed)
   expect to_pick(tab) == ["Acacia 12.0", "Brook {brook}"]
 }
+
+// Every field that takes tonnes or a percentage.
+table Field | address: Str      | opens_by: Str   | label: Str               | button: Str {
+  load      | "/orchards/brook" | "Record a load" | "Load in tonnes"         | "Save load"
+  crop      | "/orchards/brook" | "More"          | "Crop in tonnes"         | "Save orchard"
+  capacity  | "/supply"         | ""              | "Weekly capacity, t"     | "Set capacity"
+  average   | "/buyers"         | "Edit Usual"    | "Least average, %"       | "Save buyer"
+  weakest   | "/buyers"         | "Edit Usual"    | "Least for any fruit, %" | "Save buyer"
+}
+
+fn enter(tab: BrowserTab, field: Field, typed: Str) {
+  tab.visit(field.address)
+  if field.opens_by != "" { tab.click(field.opens_by) }
+  if field == :crop { tab.click("Edit details") }
+  tab.type(field.label, typed)
+  tab.click(field.button)
+}
+
+fn saved_in(tab: BrowserTab, field: Field) -> Text {
+  board = backup_of(tab) else panic("the backup can be read")
+  brook = board.orchards.get("brook") else panic("Brook is on the board")
+  match field {
+    :load => "{brook.loads.last()?.tonnes else 0}"
+    :crop => "{brook.details.crop}"
+    :capacity => "{board.capacity else 0}"
+    :average => "{brook.buyer.limits.average}"
+    :weakest => "{brook.buyer.limits.weakest}"
+  }
+}
+
+test "every field takes either mark and either number of decimals, in any language" {
+  set_time_limit(240s)
+  (field, tab) = (each(Field.all), open_in(each("en-KE", "de"), "/"))
+  for (typed, meant) in [
+    ("22.1", "22.1"), ("22,2", "22.2"), ("22.30", "22.3"), ("22,40", "22.4"), ("22", "22.0"),
+  ] {
+    enter(tab, field, typed)
+    expect saved_in(tab, field) == meant
+  }
+}
+
+test "every field refuses more than that, and says what to use" {
+  set_time_limit(240s)
+  (field, tab) = (each(Field.all), open_in(each("en-KE", "de"), "/"))
+  for typed in ["22.55", "22,55", "22.500", "22,500", "0,022.5", "0.022,5", "0 022"] {
+    enter(tab, field, typed)
+    expect tab.count(css("form .alert"), showing: advice) == 1
+  }
+
+  expect backup_of(tab) == four_orchards()
+}
