@@ -82,6 +82,12 @@ can't read a board, or a backup, once an orchard has a sample from after its cle
   and so does saving, correcting or removing a sample if that would rest a clearance on one.
 - Weights are from 0.01 to 5,000 g, with two decimals, and a sample has up to 100 fruit.
 
+**Typing figures**
+
+- Loads, crops, the capacity and a buyer's two percentages take a point or a comma for the decimal mark,
+  whatever the device's language. One digit may follow it, or two if the second is 0.
+- More is refused, never rounded, and so is a thousands separator. So the largest load is typed 100000.
+
 **Struck-out samples**
 
 - A sample that's removed, even as misdated, stays on its orchard's screen, struck out. So does each
@@ -302,6 +308,7 @@ not used. A saved load's figures aren't checked against its limits, or against a
   as it was saved, with its struck-out samples, loads, capacity and marks.
 - That the officer is asked before clearing or picking an orchard that has a sheet, marking one with no
   loads as picked, or removing one with samples. So is the pickers' warning of a sample that's being dried.
+- Reading typed figures, on generated ones. figures.tests lists the fields, and tries each in two languages.
 - That forecasting doesn't panic, on generated seasons and on the most distant forecast there can be.
   Those seasons, and generated plans, are also compared with plain models of the rules.
 - Everything on the screens. Page tests read back the figures, lists and charts against answers that

@@ -19,6 +19,10 @@ pub fn full_day_text(day: Date) -> Text { zone.format("%-d %B %Y", day.start_of_
 
 pub fn tonnes_text(amount: Tonnes) -> Text { "{amount} t" }
 
+pub fn misspelled_text(what: Str) -> Text {
+  "Enter {what} as a number. Use one decimal at most, and no thousands separator."
+}
+
 pub fn picked_and_left_text(orchard: Orchard) -> Text {
   "{tonnes_text(tonnes_loaded(orchard.loads))} picked, {tonnes_text(orchard.tonnes_left())} left"
 }

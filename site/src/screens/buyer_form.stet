@@ -5,8 +5,9 @@ import unicode
 import widgets/dialog
 import ../rules/board { withdrawn_clearances }
 import ../rules/buyer { Buyer, BuyerId, FruitCount, Limits }
-import ../rules/fruit { Percent }
+import ../rules/figure { read_percent }
 import ../state
+import ../wording { misspelled_text }
 
 // These are common figures for Hass, and only somewhere to start.
 const starting_limits = Limits { average: 23, weakest: 21, fruit: 10 }
@@ -15,8 +16,8 @@ pub view BuyerForm(editing: Buyer?, on.close) {
   var original = copy editing
   var id = editing?.id else BuyerId(page.uuid())
   var name = editing?.name else ""
-  var average: Percent? = (editing?.limits else starting_limits).average
-  var weakest: Percent? = (editing?.limits else starting_limits).weakest
+  var average = "{(editing?.limits else starting_limits).average}"
+  var weakest = "{(editing?.limits else starting_limits).weakest}"
   var fruit: FruitCount? = (editing?.limits else starting_limits).fruit
   var is_checked = false
   var refusal: Text? = none
@@ -70,13 +71,20 @@ type Entry = buyer(Buyer) | problem(Text)
 fn read_entry(
   id: BuyerId,
   name: Str,
-  typed_average: Percent?,
-  typed_weakest: Percent?,
+  typed_average: Str,
+  typed_weakest: Str,
   typed_fruit: FruitCount?,
 ) -> Entry {
   if unicode.trim(name).is_empty() { return :problem("Give the buyer a name.") }
-  (some(average), some(weakest), some(fruit)) =
-    (typed_average, typed_weakest, typed_fruit) else return :problem("Enter all three limits.")
+  (average, weakest) = (read_percent(typed_average), read_percent(typed_weakest)) catch mistake {
+    return :problem(match mistake {
+      :blank => "Enter all three limits."
+      :misspelled => misspelled_text("each percentage")
+      :out_of_range => "A share must be from 0 to 100%."
+    })
+  }
+
+  fruit = typed_fruit else return :problem("Enter all three limits.")
   if weakest == 0 { return :problem("A limit of 0% would pass any fruit.") }
   if weakest > average {
     return :problem("The limit for any fruit can't be above the average's.")

@@ -2,4 +2,3 @@
 .capacity > * { align-self: end; margin: 0; }
 label { width: 9rem; }
 p { flex-basis: 100%; font-size: 0.85rem; }
-.capacity:has(:user-invalid) p { color: var(--weak-text); font-weight: 600; }

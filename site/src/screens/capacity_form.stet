@@ -1,20 +1,35 @@
 // The field that sets how much the packhouse can take in a week.
+import ../rules/figure { read_tonnes }
 import ../rules/load { Capacity }
 import ../state
-import ../wording { tonnes_text }
+import ../wording { misspelled_text, tonnes_text }
+
+fn saved_capacity() -> Text { state.board.capacity.map(limit => "{limit}") else "" }
 
 pub view CapacityForm() {
-  var typed: Capacity? = state.board.capacity
+  var typed = saved_capacity()
+  var problem: Text? = none
 
   // Undo or another tab may change it while this is on show.
   task follow_the_board {
     restart on state.board.capacity
 
-    @typed = state.board.capacity
+    @typed = saved_capacity()
+    @problem = none
   }
 
+  fn refuse(reason: Str) { @problem = reason }
+
   fn submit() {
-    capacity = @typed
+    @problem = none
+    capacity: Capacity? = read_tonnes(@typed) catch mistake {
+      match mistake {
+        :blank => none
+        :misspelled => return refuse(misspelled_text("the capacity"))
+        :out_of_range => return refuse("The capacity must be from 0.1 to 100,000 tonnes.")
+      }
+    }
+
     news = match capacity {
       some(limit) => "The capacity is {tonnes_text(limit)} a week."
       none => "The capacity is removed, so there's no limit."
@@ -23,13 +38,18 @@ pub view CapacityForm() {
     state.change_board(news, board => board.set_capacity(capacity))
   }
 
-  // The form isn't sent while its field has text that isn't a capacity, so that can't empty it.
   <form class="capacity" on.submit={submit()}>
     <label>
       "Weekly capacity, t"
-      <input inputmode="decimal" placeholder="No limit" value={edit @typed}/>
+      <input
+        inputmode="decimal"
+        placeholder="No limit"
+        aria-invalid={if @problem is not none { "true" }}
+        value={edit @typed}
+      />
     </label>
     <button>"Set capacity"</button>
     <p class="muted">"From 0.1 to 100,000 t, or empty for no limit."</p>
+    if @problem is some(message) { <p class="alert danger" role="alert">{message}</p> }
   </form>
 }

@@ -17,8 +17,12 @@ test "the capacity is from 0.1 to 100,000 t, or empty for no limit" {
 test "what isn't a capacity is refused, and isn't taken to mean no limit" {
   set_time_limit(180s)
   tab = open_board(four_orchards(), "/supply")
-  set_capacity(tab, each("0", "-1", "0.05", "100000.1", "lots"))
-  expect tab.count(css(".capacity input:invalid")) == 1
+  (range, spelling) = ("must be from 0.1 to 100,000 tonnes", "one decimal at most")
+  (typed, message) =
+    each(("0", range), ("-1", range), ("0.05", spelling), ("100000.1", range), ("lots", spelling))
+  set_capacity(tab, typed)
+  expect tab.attribute(field, "aria-invalid") == "true"
+  expect tab.has_text(css(".capacity .alert"), message)
   expect backup_of(open_tab("/")) == four_orchards()
 }
 

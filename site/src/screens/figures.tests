@@ -88,3 +88,17 @@ test "every field refuses more than that, and says what to use" {
 
   expect backup_of(tab) == four_orchards()
 }
+
+test "every field keeps its range, and says what that is" {
+  set_time_limit(120s)
+  (field, tab) = (each(Field.all), open_in("en-KE", "/"))
+  (typed, range) = if field is :average | :weakest {
+    ("100,1", "from 0 to 100%")
+  } else {
+    ("100000,1", "from 0.1 to 100,000 tonnes")
+  }
+
+  enter(tab, field, typed)
+  expect tab.has_text(css("form .alert"), range)
+  expect backup_of(tab) == four_orchards()
+}

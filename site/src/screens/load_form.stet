@@ -2,21 +2,28 @@
 import page
 import time { Date }
 import widgets/dialog
-import ../rules/load { Cargo, LoadId }
+import ../rules/figure { read_tonnes }
+import ../rules/load { LoadId }
 import ../rules/orchard { Orchard }
 import ../rules/sample { Day }
 import ../state
-import ../wording { tonnes_text }
+import ../wording { misspelled_text, tonnes_text }
 
 pub view LoadForm(orchard: Orchard, on.close) {
   var day: Date? = state.today
-  var tonnes: Cargo? = none
+  var tonnes = ""
   var problem: Text? = none
 
   fn refuse(reason: Str) { @problem = reason }
 
   fn submit() {
-    cargo = @tonnes else return refuse("Enter the load's weight, from 0.1 to 100,000 tonnes.")
+    cargo = read_tonnes(@tonnes) catch mistake {
+      return refuse(match mistake {
+        :misspelled => misspelled_text("the load")
+        :blank | :out_of_range => "Enter the load's weight, from 0.1 to 100,000 tonnes."
+      })
+    }
+
     typed = @day else return refuse("Enter the day that it was picked.")
     picked_on = Day.of(typed) else return refuse("Enter the day that it was picked.")
     await state.change_orchard(

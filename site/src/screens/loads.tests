@@ -43,7 +43,7 @@ test "a load needs a weight in range, and a day from the clearance to today" {
     ("1", "", "Enter the day"),
     ("1", "0027-03-01", "Enter the day"),
     ("0", "2027-03-01", "from 0.1 to 100,000 tonnes"),
-    ("0.15", "2027-03-01", "from 0.1 to 100,000 tonnes"),
+    ("0.15", "2027-03-01", "one decimal at most"),
     ("100000.1", "2027-03-01", "from 0.1 to 100,000 tonnes"),
     ("", "2027-03-01", "from 0.1 to 100,000 tonnes"),
   )

@@ -4,9 +4,10 @@ import unicode
 import widgets/dialog
 import ../rules/board { Description, description_of }
 import ../rules/buyer { BuyerId }
-import ../rules/orchard { Crop, Details, Orchard, OrchardId }
+import ../rules/figure { read_tonnes }
+import ../rules/orchard { Details, Orchard, OrchardId }
 import ../state
-import ../wording { limits_text }
+import ../wording { limits_text, misspelled_text }
 
 const common_varieties: List<Text> = ["Hass", "Fuerte", "Pinkerton", "Reed"]
 
@@ -16,7 +17,7 @@ pub view OrchardForm(editing: read Orchard?, on.close) {
   var grower = editing?.details.grower else ""
   var place = editing?.details.place else ""
   var variety = editing?.details.variety else "Hass"
-  var crop: Crop? = editing?.details.crop
+  var crop = editing.map(orchard => "{orchard.details.crop}") else ""
   var buyer_id = Text(editing?.buyer.id else state.buyers.first()?.id else BuyerId(""))
   var problem: Text? = none
 
@@ -26,12 +27,20 @@ pub view OrchardForm(editing: read Orchard?, on.close) {
 
   fn submit() {
     if unicode.trim(@name).is_empty() { return refuse("Give the orchard a name.") }
+    tonnes = read_tonnes(@crop) catch mistake {
+      return refuse(match mistake {
+        :blank => "Estimate the crop, which the supply forecast needs."
+        :misspelled => misspelled_text("the crop")
+        :out_of_range => "The crop must be from 0.1 to 100,000 tonnes."
+      })
+    }
+
     details = Details {
       name: unicode.trim(@name),
       grower: unicode.trim(@grower),
       place: unicode.trim(@place),
       variety: unicode.trim(@variety),
-      crop: @crop else return refuse("Estimate the crop, which the supply forecast needs."),
+      crop: tonnes,
     }
 
     await save(@original, Description { details, buyer_id: BuyerId(@buyer_id) }) catch refusal {
