@@ -80,7 +80,8 @@ can't read a board, or a backup, once an orchard has a sample from after its cle
 - While the device's year is outside 2001 to 2998, the page only says so, and offers a backup.
 - A fruit that shows under 10% or over 40% is allowed but pointed out. Clearing on one asks first,
   and so does saving, correcting or removing a sample if that would rest a clearance on one.
-- Weights are from 0.01 to 5,000 g, with two decimals, and a sample has up to 100 fruit.
+- Weights are from 0.01 to 5,000 g, with two decimals, and a sample has up to 100 fruit. The sheet shows
+  each in full, with its fruit's share, on a screen that's 320 px wide or more.
 
 **Typing figures**
 

@@ -23,6 +23,8 @@ body, .shell { background: var(--page); }
 .shell > main.flow { display: flex; flex-direction: column; gap: 1rem; max-width: 84rem; padding-top: 1.2rem; }
 .shell > main.flow > :not(dialog) { margin-block: 0; }
 @media (min-width: 60rem) { .shell > header { padding-inline: max(2.5rem, 50vw - 39.5rem); } }
+/* A small tablet's larger text leaves the date no room, and it would make the page scroll sideways. */
+@media (pointer: coarse) and (max-width: 53rem) { .shell > header .wide-only { display: none; } }
 .brand { font-family: var(--font-heading); font-size: 1.2rem; }
 h1 { font-size: 2rem; overflow-wrap: anywhere; }
 
