@@ -7,14 +7,6 @@ visit.
 
 It's written in Stet, whose pages are experimental. It has been tried only in Chromium.
 
-## A question for the owner
-
-**Should an orchard that's marked "Pick first", but isn't cleared, take room from cleared fruit?**
-Marked orchards are to go ahead of unmarked ones, but it's a standing rule that fruit which isn't
-cleared never takes room from cleared fruit. Where the two clash, the board keeps that rule. Otherwise
-the picking list would lose fruit that may be picked, to hold room for fruit that may not. So such an
-orchard waits for the cleared fruit, and its screen says so. Clearing it moves it ahead.
-
 ## Using it
 
 A first visit shows a made-up packhouse. **Start my own board** empties it.
@@ -161,7 +153,8 @@ the wrong sheet.
   on and taken off under **More** on the orchard's screen.
 - A week's room goes to marked cleared fruit, then other cleared fruit, then marked fruit that isn't
   cleared, and then the rest. Within each, the order is the plan's usual one. With no orchard marked,
-  the plan is just as it would be without marks.
+  the plan is just as it would be without marks. A marked orchard that isn't cleared says on its screen
+  that cleared fruit goes first.
 - A mark changes no orchard's stage, forecast, visit or tonnes left. It doesn't bring a first possible
   week forward, or give a week to an orchard that has no forecast.
 - A marked orchard says "Pick first" on its card and its screen, and beside its name in "Orchards by

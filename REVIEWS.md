@@ -1,5 +1,8 @@
 # Reviews
 
+The five bugs below have been fixed. Of the cases for the owner, README.md now has the answers to the
+first review's 6, to the passing sample in its 2, and to the second review's 1 and the comma in its 5.
+
 ## 9 January 2027, of commit 00395cb
 
 I drove the built page in Chromium, with real keys and clicks. Two bugs turned up, and neither clears
