@@ -34,8 +34,8 @@ Serve site/dist at the top of a site, from a host that answers unknown paths wit
 backup before going back to a release that has no keeping.stet, since it won't find the board. Take
 one too before going back to a release that has no struck.stet, load.stet or pick_first.stet, and
 reload any tab that still runs one. When it saves, it drops what it doesn't know of: the struck-out
-samples, the loads and the capacity, or the marks. A release that has no subject.stet
-can't read a board, or a backup, once an orchard has a sample from after its clearance.
+samples, the loads and the capacity, or the marks. A release that has no subject.stet can't read a
+board or a backup at all, once an orchard has a sample from after its clearance.
 
 ## The rules
 
@@ -120,8 +120,8 @@ the wrong sheet.
   has no loads.
 - A load rests on the latest sample from its own day or earlier, however old. It's refused if that
   sample doesn't pass the buyer's current limits.
-- A load keeps the buyer's name and limits, and that sample's day, average and weakest fruit,
-  as they were when it was recorded. No change to samples, buyers or clearances alters or loses it.
+- A load keeps the buyer's name and limits, and that sample's day, average and weakest fruit, as they
+  were when it was recorded. No change to samples, buyers or clearances alters or loses it.
 - A load can be removed until its orchard is picked, and leaves no record. A next crop starts with none.
 - A load sets its orchard aside only if it's dated after today. "Remove wrong entries" then removes it,
   even from a picked orchard. While an orchard is set aside, none of its loads is in Supply or the
@@ -301,8 +301,9 @@ not used. A saved load's figures aren't checked against its limits, or against a
 - Pasting, the spreadsheets, the order of a column's cards, and that a board reads back from its JSON
   as it was saved, with its struck-out samples, loads, capacity and marks.
 - That the officer is asked before clearing or picking an orchard that has a sheet, marking one with no
-  loads as picked, or removing one with samples. So is the pickers' warning of a sample that's being dried.
-- Reading typed figures, on generated ones. figures.tests lists the fields, and tries each in two languages.
+  loads as picked, or removing one with samples.
+- That pickers are warned of a sample that's being dried.
+- Reading typed figures. figures.tests lists the fields, and tries each in two languages.
 - That forecasting doesn't panic, on generated seasons and on the most distant forecast there can be.
   Those seasons, and generated plans, are also compared with plain models of the rules.
 - Everything on the screens. Page tests read back the figures, lists and charts against answers that
