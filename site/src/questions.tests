@@ -166,3 +166,12 @@ test "an answer still counts when the board and the sheets can't be stored" {
   expect tab.texts(css(".prospects h2, #sample h2"))
     == ["Cleared Mon 1 Mar", "Latest sample, Mon 1 Mar"]
 }
+
+test "the answer is explained even if the button that asked has gone" {
+  (weigher, asker) = ask_to_clear_cedar()
+  type_dried(weigher, ["18", "18", "18"])
+  weigher.click("Save sample")
+  expect not asker.is_visible("Clear for picking: Cedar")
+  asker.click("Clear without waiting")
+  expect asker.has_text(css(".toasts"), "has changed since you were asked")
+}
