@@ -320,6 +320,29 @@ not used. A saved load's figures aren't checked against its limits, or against a
 If two tabs save within a few milliseconds of each other, the browser may lose one change. A clock
 that's fast can't be noticed until it's put right.
 
+## Known limits
+
+Reviews found these, and the owner hasn't yet decided on them.
+
+- "Mark as not picked" asks nothing, however old the sample, so last year's orchard can take the whole
+  picking list.
+- Once a failing sample has withdrawn a clearance, a load that was really picked before it can't be
+  recorded, and its room is given out again.
+- A backdated load may rest on an old or unusual sample with no question.
+- A set-aside orchard's loads take no room, so a week can be overfilled with no warning on the list.
+- Removing a load asks nothing and leaves no trace. On a device that's a day slow, "Remove wrong
+  entries" deletes that day's real loads.
+- Nothing is asked about a load that's far above the crop, or about marking an orchard as picked when
+  only some of its loads are recorded.
+- A saved load isn't checked against its limits or any sample, so an edited backup can bring in one
+  that was never cleared.
+- A failing sample that's given too early a day leaves the clearance, and nothing says that it isn't
+  the latest.
+- A forgotten sheet stops its orchard from ever being due, and outlasts Restore and "Empty the board".
+- On a phone, a swipe can drag a card back and withdraw its clearance, with Undo but no question.
+- A correction isn't kept as it's typed, so fruit that's added to a saved sample can't wait there to dry.
+- Messages give the range of tonnes as "0.1 to 100,000", though the largest has to be typed 100000.
+
 ## The code
 
 In site/src, rules/ has the rules, with no state or views. state.stet and drafts.stet keep the board
