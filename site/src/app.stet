@@ -6,6 +6,7 @@ import site
 import widgets/dialog
 import widgets/toasts
 import widgets/tooltips
+import ./calendar
 import ./parts/avocado { Avocado }
 import ./screens/buyers
 import ./screens/detail
@@ -50,11 +51,11 @@ pub view Layout(children: view()) {
         </a>
       </nav>
       <div class="row">
-        <span class="muted wide-only">{day_text(state.device_date, state.device_date)}</span>
+        <span class="muted wide-only">{day_text(calendar.device_date, calendar.device_date)}</span>
       </div>
     </header>
     <main class="flow">
-      if state.is_clock_wrong {
+      if calendar.is_clock_wrong {
         <WrongClock/>
       } else {
         <Notices/>

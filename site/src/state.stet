@@ -1,10 +1,10 @@
-// The board as it's saved in this browser, and today's date.
+// The board as it's saved in this browser.
 import json { Json }
 import locale
 import storage
-import time { Date }
 import widgets/dialog
 import widgets/toasts
+import ./calendar
 import ./drafts
 import ./example { example_board }
 import ./keeping
@@ -17,34 +17,6 @@ import ./rules/sheet { sheet_of }
 import ./rules/subject { Subject }
 import ./wording { taken_text }
 
-pub var device_date = local_date()
-pub live is_clock_wrong = Today.of(@device_date) is none
-
-// No screen is drawn while the clock is wrong, so nothing is given the day that stands in for it.
-pub live today = Today.of(@device_date) else Today(Date { year: 2001, month: 1, day: 1 })
-
-fn local_date() -> Date {
-  locale.local_date(Clock.now()) else panic("the clock has no date")
-}
-
-pub fn check_the_date() { @device_date = local_date() }
-
-// A board is often left open overnight.
-task follow_the_clock {
-  loop {
-    await sleep(1m)
-    check_the_date()
-  }
-}
-
-// Timers stand still while a phone sleeps, so the day may have changed by the next touch.
-task follow_the_officer {
-  loop {
-    await Window.wait_for(["visibilitychange", "pointerdown", "keydown", "click"])
-    check_the_date()
-  }
-}
-
 data Saved { board: Board, is_example: Bool = false }
 Saved is Json
 
@@ -53,15 +25,18 @@ fn example_for(day: Today) -> Saved { Saved { board: example_board(day), is_exam
 const key = "board"
 
 var area = keeping.area_for(key)
-live store = storage.slot(key, example_for(@today), area: @area, shows_notice: false)
+live store = storage.slot(key, example_for(calendar.today), area: @area, shows_notice: false)
 
 // Screens show `board`, which has nothing that's dated after today.
 pub live whole_board = @store.value.board
-pub live board = @whole_board.as_of(@today)
-pub live misdated = @whole_board.orchards.values().filter(orchard => orchard.is_misdated(@today))
+pub live board = @whole_board.as_of(calendar.today)
+
+pub live misdated =
+  @whole_board.orchards.values().filter(orchard => orchard.is_misdated(calendar.today))
+
 pub live buyers = @board.buyers.values()
 pub live orchards = @board.orchards.values()
-pub live plan = plan_for(@orchards, @board.capacity, @today)
+pub live plan = plan_for(@orchards, @board.capacity, calendar.today)
 pub live is_example = @store.value.is_example
 pub live is_unreadable = @store.is_unreadable
 pub live has_save_failed = @store.has_failed
@@ -95,7 +70,7 @@ pub fn replace_board(news: Str, other: Board) {
 }
 
 pub fn load_example() {
-  example = example_for(@today)
+  example = example_for(calendar.today)
   commit("The example is loaded.", saved => saved = copy example)
 }
 
@@ -129,12 +104,12 @@ pub fn ask_about(
 
 // Returns false if the officer was asked first, and declined.
 pub fn change_orchard(news: Str, id: OrchardId, change: Change) -> ignorable Bool fails Refusal {
-  check_the_date()
+  calendar.check_the_date()
   if not await is_agreed(id, change) { return false }
 
   // A question may have stayed open past midnight, and a sample is then a day older.
-  check_the_date()
-  day = @today
+  calendar.check_the_date()
+  day = calendar.today
   weighed = if change is :save_sample(sample, none) { Weighed { id, sample } } else { none }
   commit(news, saved => saved.board.apply(id, change, day), weighed: weighed)
   true
@@ -144,7 +119,7 @@ pub fn change_orchard(news: Str, id: OrchardId, change: Change) -> ignorable Boo
 fn is_agreed(id: OrchardId, change: Change) -> Bool fails Refusal {
   before = @whole_board.orchards.get(id) else fail Refusal.orchard_gone
   var changed = copy @whole_board
-  changed.apply(id, change, @today)
+  changed.apply(id, change, calendar.today)
   after = changed.orchards.get(id) else panic("a change keeps its orchard")
   await agrees_despite_sheet(before, after)
     and await agrees_despite_reading(before, after)
@@ -174,7 +149,7 @@ fn agrees_despite_sheet(before: Orchard, after: Orchard) -> Bool {
   await ask_about(
     after.id,
     "{question} while a sample is being dried?",
-    detail: "{taken_text(drafts.sheet_for(after.id)?.day, @today)}. That sample counts for nothing until it's saved, and it may fail.",
+    detail: "{taken_text(drafts.sheet_for(after.id)?.day, calendar.today)}. That sample counts for nothing until it's saved, and it may fail.",
     accept: accept,
   )
 }

@@ -1,15 +1,15 @@
 // The button for what an orchard needs next.
 import icons { Icon }
+import ../calendar
 import ../drafts
 import ../moves { move_to }
 import ../rules/orchard { Orchard }
-import ../state
 
 pub view NextStep(orchard: Orchard) {
   name = orchard.details.name
 
   match orchard.stage() {
-    :sampled if orchard.has_passed(state.today) => {
+    :sampled if orchard.has_passed(calendar.today) => {
       <button
         class="primary"
         aria-label="Clear for picking: {name}"

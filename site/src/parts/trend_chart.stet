@@ -1,15 +1,15 @@
 // Every fruit that an orchard has had dried, against the buyer's limits, and where it's heading.
 import time { Date }
+import ../calendar
 import ../rules/fruit { Percent }
 import ../rules/orchard { Orchard }
 import ../rules/sample { Sample }
-import ../state
 import ../wording { short_day_text }
 import ./plot { Frame, frame_for, projection_for }
 import ./spread { ripeness_of }
 
 pub view TrendChart(orchard: Orchard) {
-  frame = frame_for(orchard, state.today) else return
+  frame = frame_for(orchard, calendar.today) else return
   limits = orchard.buyer.limits
 
   <figure class="trend">
@@ -42,7 +42,7 @@ pub view TrendChart(orchard: Orchard) {
     <figcaption>
       <span class="key-average">"Average"</span>
       <span class="key-weakest">"Weakest fruit"</span>
-      if projection_for(orchard, state.today) is not none {
+      if projection_for(orchard, calendar.today) is not none {
         <span class="key-forecast">"Forecast"</span>
       }
     </figcaption>
@@ -73,7 +73,7 @@ view LimitLine(frame: Frame, kind: Literal, limit: Percent) {
 }
 
 view TodayLine(frame: Frame) {
-  x = frame.x(state.today)
+  x = frame.x(calendar.today)
 
   <line class="today" x1="{x}%" x2="{x}%" y1="0" y2="100%"/>
   <text class="day" x="{x}%" y="-7">"Today"</text>
@@ -97,7 +97,7 @@ view Link(frame: Frame, from: Sample, to: Sample) {
 }
 
 view Forecast(orchard: Orchard, frame: Frame) {
-  ahead = projection_for(orchard, state.today) else return
+  ahead = projection_for(orchard, calendar.today) else return
   latest = orchard.samples.last() else return
   (average, weakest) = (F64(latest.average()), F64(latest.weakest()))
 

@@ -1,12 +1,12 @@
 // One orchard on the board.
 import icons { Icon }
+import ../calendar
 import ../drafts
 import ../parts/next_step { NextStep }
 import ../parts/pick_first { PickFirst }
 import ../parts/spread { Spread }
 import ../rules/agenda { visit_to_make }
 import ../rules/orchard { Orchard }
-import ../state
 import ../wording { grower_and_place, picked_and_left_text, standing_text, tonnes_text, visit_text }
 
 pub view Card(orchard: Orchard) {
@@ -19,19 +19,19 @@ pub view Card(orchard: Orchard) {
     if orchard.is_pick_first { <p><PickFirst/></p> }
     <LatestSample orchard={orchard}/>
     <ul class="facts">
-      <li class.success={orchard.has_passed(state.today)}>
+      <li class.success={orchard.has_passed(calendar.today)}>
         <Icon
-          name={if orchard.has_passed(state.today) { icons.circle_check } else { icons.sprout }}
+          name={if orchard.has_passed(calendar.today) { icons.circle_check } else { icons.sprout }}
         />
-        {standing_text(orchard, state.today)}
+        {standing_text(orchard, calendar.today)}
       </li>
       if not orchard.loads.is_empty() {
         <li><Icon name={icons.truck}/>{picked_and_left_text(orchard)}</li>
       }
-      if visit_to_make(orchard, drafts.sheets, state.today) is some(visit) {
-        <li class.warning={visit.day <= state.today}>
+      if visit_to_make(orchard, drafts.sheets, calendar.today) is some(visit) {
+        <li class.warning={visit.day <= calendar.today}>
           <Icon name={icons.calendar}/>
-          {visit_text(visit, state.today)}
+          {visit_text(visit, calendar.today)}
         </li>
       }
       if drafts.is_started(orchard.id) and not orchard.is_picked() {

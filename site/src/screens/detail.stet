@@ -1,12 +1,12 @@
 // One orchard, with all that's known about it.
 import ../app { Layout }
-import ../moves { move_to }
+import ../calendar
 import ../parts/next_step { NextStep, WeighLink }
 import ../parts/pick_first { PickFirst }
+import ../parts/trend_chart { TrendChart }
 import ../rules/orchard { Orchard, OrchardId, Stage }
 import ../state
 import ../wording { grower_and_place, joined, tonnes_text }
-import ../parts/trend_chart { TrendChart }
 import ./loads { Loads }
 import ./orchard_menu { OrchardMenu }
 import ./prospects { Prospects }
@@ -70,7 +70,7 @@ view Heading(orchard: Orchard) {
       }
     </hgroup>
     <div class="row">
-      if orchard.has_passed(state.today) and not orchard.is_picked() {
+      if orchard.has_passed(calendar.today) and not orchard.is_picked() {
         <WeighLink orchard={orchard}/>
       }
       <NextStep orchard={orchard}/>

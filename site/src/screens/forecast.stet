@@ -3,6 +3,7 @@ import fields
 import time { Date }
 import extra/data_table
 import ../app { Layout }
+import ../calendar
 import ../parts/supply_chart { SupplyChart, monday_of }
 import ../rules/buyer { BuyerId }
 import ../rules/lot { that_are, tonnes_of }
@@ -143,7 +144,7 @@ view LeftOut(kind: Literal, title: Str, amounts: [(Orchard, Tonnes)]) {
         <li>
           <div>
             <a href="/orchards/{Str(orchard.id)}">{orchard.details.name}</a>
-            <small>{standing_text(orchard, state.today)}</small>
+            <small>{standing_text(orchard, calendar.today)}</small>
           </div>
           {tonnes_text(tonnes)}
         </li>

@@ -2,6 +2,7 @@
 import page
 import time { Date }
 import widgets/dialog
+import ../calendar
 import ../rules/figure { read_tonnes }
 import ../rules/load { LoadId }
 import ../rules/orchard { Orchard }
@@ -10,7 +11,7 @@ import ../state
 import ../wording { misspelled_text, tonnes_text }
 
 pub view LoadForm(orchard: Orchard, on.close) {
-  var day: Date? = state.today
+  var day: Date? = calendar.today
   var tonnes = ""
   var problem: Text? = none
 
@@ -47,7 +48,7 @@ pub view LoadForm(orchard: Orchard, on.close) {
           <input
             type="date"
             min={orchard.cleared_on.map(first => "{first}")}
-            max="{state.today}"
+            max="{calendar.today}"
             value={edit @day}
           />
         </label>

@@ -3,11 +3,11 @@ import fields
 import icons { Icon }
 import time { Date }
 import extra/data_table
+import ../calendar
 import ../moves
 import ../rules/fruit { Percent }
 import ../rules/load { Load, LoadId }
 import ../rules/orchard { Orchard, Tonnes }
-import ../state
 import ../wording { day_text, picked_and_left_text, tonnes_text }
 import ./load_form { LoadForm }
 
@@ -30,7 +30,7 @@ view LoadButton(orchard: Orchard) {
   var is_open = false
 
   fn open() {
-    state.check_the_date()
+    calendar.check_the_date()
     @is_open = true
   }
 
@@ -85,11 +85,11 @@ view LoadTable(orchard: Orchard) {
   <data_table.Table table={@table} label="Loads">
     view cell(row, field) {
       match field {
-        "day" => "{day_text(row.day, state.today)}"
+        "day" => "{day_text(row.day, calendar.today)}"
         "tonnes" => "{row.tonnes}"
         "buyer" => "{row.buyer}"
         "limits" => "{row.limits}"
-        "sampled_on" => "{day_text(row.sampled_on, state.today)}"
+        "sampled_on" => "{day_text(row.sampled_on, calendar.today)}"
         "average" => "{row.average}%"
         "weakest" => "{row.weakest}%"
         else => if not orchard.is_picked() { <RemoveButton orchard={orchard} row={row}/> }
@@ -102,7 +102,7 @@ view LoadTable(orchard: Orchard) {
 view RemoveButton(orchard: Orchard, row: LoadRow) {
   <button
     class="ghost small"
-    aria-label="Remove the load of {tonnes_text(row.tonnes)} on {day_text(row.day, state.today)}"
+    aria-label="Remove the load of {tonnes_text(row.tonnes)} on {day_text(row.day, calendar.today)}"
     on.click={moves.try_change("The load is removed.", orchard, :remove_load(LoadId(row.id)))}
   >
     "Remove"

@@ -3,6 +3,7 @@ import fields
 import icons { Icon }
 import extra/data_table
 import widgets/dialog
+import ../calendar
 import ../parts/may_fail { MayFail }
 import ../parts/pick_first { PickFirst }
 import ../rules/lot { Lot, tonnes_of }
@@ -14,7 +15,7 @@ pub view PickingListButton() {
   var is_open = false
 
   fn open() {
-    state.check_the_date()
+    calendar.check_the_date()
     @is_open = true
   }
 
@@ -28,7 +29,7 @@ view PickingList(lots: [Lot], on.close) {
   <dialog.Dialog class="picking-list" aria-label="This week's picking" on.close={on.close()}>
     <hgroup>
       <h2>"This week's picking"</h2>
-      <p>"{full_day_text(state.today)} · All buyers"</p>
+      <p>"{full_day_text(calendar.today)} · All buyers"</p>
     </hgroup>
     if lots.is_empty() {
       <p class="empty">"No cleared fruit is planned for this week."</p>

@@ -7,6 +7,7 @@ import uploads
 import widgets/dialog
 import widgets/toasts
 import ../app { Layout }
+import ../calendar
 import ../rules/board { Board }
 import ../rules/export { loads_csv, samples_csv }
 import ../state
@@ -78,7 +79,7 @@ pub view BackupButton() {
 }
 
 pub fn download(contents: Str, name: Str, extension: Str) {
-  Files.download(File([contents], "avocado-{name}-{state.device_date}.{extension}"))
+  Files.download(File([contents], "avocado-{name}-{calendar.device_date}.{extension}"))
 }
 
 // This draws its own question. FileButton replaces its field once a file is chosen, and

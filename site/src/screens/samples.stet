@@ -2,6 +2,7 @@
 import fields
 import time { Date }
 import extra/data_table
+import ../calendar
 import ../moves
 import ../parts/avocado { Avocado }
 import ../parts/checklist { Checklist, VerdictBadge }
@@ -9,7 +10,6 @@ import ../parts/spread { ripeness_of }
 import ../rules/fruit { Percent }
 import ../rules/orchard { Orchard }
 import ../rules/sample { Day, Sample, Verdict }
-import ../state
 import ../wording { day_text }
 
 pub view Samples(orchard: Orchard) {
@@ -35,7 +35,7 @@ view SampleDetail(orchard: Orchard, sample: Sample, is_latest: Bool) {
   <section class="panel" id="sample">
     <header>
       <h2>
-        "{if is_latest { "Latest" } else { "Earlier" }} sample, {day_text(sample.day, state.today)}"
+        "{if is_latest { "Latest" } else { "Earlier" }} sample, {day_text(sample.day, calendar.today)}"
       </h2>
       <ResultBadge orchard={orchard} verdict={sample.verdict(limits)}/>
       // Each sample has its own buttons, so a second press can't remove the one that's shown next.
@@ -62,7 +62,7 @@ view SampleDetail(orchard: Orchard, sample: Sample, is_latest: Bool) {
 
 // A pass that's too old to clear the orchard isn't shown as one.
 view ResultBadge(orchard: Orchard, verdict: Verdict) {
-  if verdict == :passed and orchard.is_stale(state.today) {
+  if verdict == :passed and orchard.is_stale(calendar.today) {
     <span class="badge warning">"Sample too old"</span>
   } else {
     <VerdictBadge verdict={verdict}/>
@@ -114,7 +114,7 @@ view History(orchard: Orchard, shown_day: Date, on.choose: Date) {
               aria-current={if row.day == shown_day { "true" }}
               on.click={on.choose(row.day)}
             >
-              {day_text(row.day, state.today)}
+              {day_text(row.day, calendar.today)}
             </button>
           }
           "fruit" => "{row.fruit}"

@@ -1,6 +1,7 @@
 // Where the officer has to go, today and in the coming weeks.
 import time { Date }
 import ../app { Layout }
+import ../calendar
 import ../drafts
 import ../parts/booking { BookingButton }
 import ../parts/next_step { WeighLink }
@@ -14,15 +15,16 @@ import ../wording { day_text, grower_and_place, joined, short_day_text, taken_te
 const days_shown = 35
 
 view SamplingScreen() at "/sampling" in Layout {
-  live calls = calls_for(state.orchards, drafts.sheets, state.today)
-  live days = state.today.monday().through(days_after(state.today.monday(), days_shown - 1))
-  live due = @calls.filter(call => call.visit.day <= state.today)
-  live later = @calls.filter(call => not @days.has(call.visit.day) and call.visit.day > state.today)
+  live calls = calls_for(state.orchards, drafts.sheets, calendar.today)
+  live days = calendar.today.monday().through(days_after(calendar.today.monday(), days_shown - 1))
+  live due = @calls.filter(call => call.visit.day <= calendar.today)
+  live later =
+    @calls.filter(call => not @days.has(call.visit.day) and call.visit.day > calendar.today)
   live drying =
     state.orchards.filter(orchard => drafts.is_started(orchard.id) and not orchard.is_picked())
   live unbooked = state.orchards.filter(orchard => {
     orchard.stage() == :growing
-      and next_visit(orchard, state.today) is none
+      and next_visit(orchard, calendar.today) is none
       and not drafts.is_started(orchard.id)
   })
 
@@ -41,14 +43,14 @@ view SamplingScreen() at "/sampling" in Layout {
         <h2>"Due now"</h2>
         if @due.is_empty() { <p class="muted">"No samples are due today."</p> }
         for call in @due key call.orchard.id {
-          <Stop orchard={call.orchard} note={visit_text(call.visit, state.today)} can_weigh/>
+          <Stop orchard={call.orchard} note={visit_text(call.visit, calendar.today)} can_weigh/>
         }
       </section>
       if not @drying.is_empty() {
         <section class="panel drying">
           <h2>"Being dried"</h2>
           for orchard in @drying {
-            note = taken_text(drafts.sheet_for(orchard.id)?.day, state.today)
+            note = taken_text(drafts.sheet_for(orchard.id)?.day, calendar.today)
             <Stop orchard={orchard} note={note} can_weigh/>
           }
         </section>
@@ -63,7 +65,7 @@ view SamplingScreen() at "/sampling" in Layout {
         <section class="panel later">
           <h2>"Further ahead"</h2>
           for call in @later key call.orchard.id {
-            <Stop orchard={call.orchard} note={visit_text(call.visit, state.today)}/>
+            <Stop orchard={call.orchard} note={visit_text(call.visit, calendar.today)}/>
           }
         </section>
       }
@@ -80,7 +82,7 @@ view Stop(orchard: Orchard, note: Str = "", can_weigh: Bool = false) {
     </div>
     <div class="row">
       if can_weigh { <WeighLink orchard={orchard}/> }
-      if not orchard.has_passed(state.today) { <BookingButton orchard={orchard}/> }
+      if not orchard.has_passed(calendar.today) { <BookingButton orchard={orchard}/> }
     </div>
   </div>
 }
@@ -95,11 +97,11 @@ view Calendar(days: [Date], calls: [Call]) {
       for day in days key day {
         <li
           data-day="{day}"
-          class.past={day < state.today}
-          aria-current={if day == state.today { "date" }}
+          class.past={day < calendar.today}
+          aria-current={if day == calendar.today { "date" }}
         >
           <span class="date wide-only">{short_day_text(day)}</span>
-          <span class="date narrow-only">{day_text(day, state.today)}</span>
+          <span class="date narrow-only">{day_text(day, calendar.today)}</span>
           for call in calls.filter(call => call.visit.day == day) key call.orchard.id {
             <a
               class="call"

@@ -1,5 +1,6 @@
 // The orchards that are kept off the board because their days can't be right.
 import widgets/toasts
+import ../calendar
 import ../moves
 import ../rules/orchard { Orchard }
 import ../state
@@ -11,7 +12,7 @@ pub view SetAside() {
   <section class="panel set-aside">
     <h2>"Set aside"</h2>
     <p>
-      "This device says that it's {day_text(state.today, state.today)} {state.today.year}. "
+      "This device says that it's {day_text(calendar.today, calendar.today)} {calendar.today.year}. "
       "If that's wrong, correct it first. Nothing has been lost, and backups include these orchards."
     </p>
     <ul class="list">
@@ -33,11 +34,14 @@ pub view SetAside() {
 fn days_text(orchard: Orchard) -> Text {
   joined(
     [
-      (orchard.samples.last()?.day).map(day => "Sampled {day_text(day, state.today)}") else "",
-      orchard.cleared_on.map(day => "cleared {day_text(day, state.today)}") else "",
-      orchard.loads.map(load => load.day).max().map(day => "last load {day_text(day, state.today)}")
+      (orchard.samples.last()?.day).map(day => "Sampled {day_text(day, calendar.today)}") else "",
+      orchard.cleared_on.map(day => "cleared {day_text(day, calendar.today)}") else "",
+      orchard.loads
+          .map(load => load.day)
+          .max()
+          .map(day => "last load {day_text(day, calendar.today)}")
         else "",
-      orchard.picked_on.map(day => "picked {day_text(day, state.today)}") else "",
+      orchard.picked_on.map(day => "picked {day_text(day, calendar.today)}") else "",
     ],
     ", ",
   )

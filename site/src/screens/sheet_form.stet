@@ -1,6 +1,7 @@
 // The form for a sample's weights, which works out the result as they're typed.
 import icons { Icon }
 import widgets/toasts
+import ../calendar
 import ../parts/checklist { Checklist, VerdictBadge }
 import ../parts/spread { Spread }
 import ../rules/buyer { Limits, max_fruit }
@@ -82,7 +83,7 @@ pub view SheetForm(
         "Day the fruit was taken"
         <input
           type="date"
-          max="{state.today}"
+          max="{calendar.today}"
           value={sheet.day}
           on.change={change(changed => changed.day = value)}
         />
@@ -137,7 +138,7 @@ view ResultSoFar(sheet: Sheet, limits: Limits) {
   fruits = sheet.fruits()
 
   if 1 <= fruits.size <= max_fruit {
-    sample = Sample { day: state.today, fruits }
+    sample = Sample { day: calendar.today, fruits }
     <header>
       <h2>"Result so far"</h2>
       // A row that's unfinished could still change the verdict.

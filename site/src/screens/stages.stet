@@ -2,8 +2,9 @@
 import icons { Icon }
 import text_search
 import extra/sortable
-import ../moves { move_to }
 import ../app { Layout }
+import ../calendar
+import ../moves { move_to }
 import ../rules/agenda { in_stage }
 import ../rules/orchard { Orchard, OrchardId, Stage }
 import ../rules/supply { tonnes_in }
@@ -62,7 +63,7 @@ view StagesScreen() at "/" in Layout {
 
 view Columns(search: Str) {
   live found = state.orchards.filter(orchard => is_found(orchard, search))
-  live columns = Stage.all.map(stage => in_stage(@found, stage, state.today))
+  live columns = Stage.all.map(stage => in_stage(@found, stage, calendar.today))
   live board = sortable.board(
     @columns,
     orchard => orchard.id,

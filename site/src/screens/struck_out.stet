@@ -2,9 +2,9 @@
 import fields
 import time { Date }
 import extra/data_table
+import ../calendar
 import ../rules/fruit { Percent }
 import ../rules/struck { Reason, StruckSample }
-import ../state
 import ../wording { day_text }
 
 // Two records can be alike in every way, so a row is known by its position.
@@ -50,11 +50,11 @@ pub view StruckOut(records: [StruckSample]) {
     <data_table.Table table={@table} label="Struck-out samples">
       view cell(row, field) {
         match field {
-          "day" => <del>{day_text(row.day, state.today)}</del>
+          "day" => <del>{day_text(row.day, calendar.today)}</del>
           "fruit" => <del>"{row.fruit}"</del>
           "average" => <del>"{row.average}%"</del>
           "weakest" => <del>"{row.weakest}%"</del>
-          else => "{row.reason.label} on {day_text(row.struck_on, state.today)}"
+          else => "{row.reason.label} on {day_text(row.struck_on, calendar.today)}"
         }
       }
     </data_table.Table>

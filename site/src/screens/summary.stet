@@ -1,4 +1,5 @@
 // The figures at the top of the board.
+import ../calendar
 import ../drafts
 import ../rules/agenda { calls_for, in_stage }
 import ../rules/lot { that_are, tonnes_of }
@@ -9,10 +10,10 @@ import ../wording { tonnes_text }
 const weeks_summed = 4
 
 pub view Summary() {
-  live cleared = tonnes_left_in(in_stage(state.orchards, :cleared, state.today))
-  live passed = state.orchards.count(orchard => certainty_of(orchard, state.today) == :passed)
-  live due = calls_for(state.orchards, drafts.sheets, state.today)
-    .count(call => call.visit.day <= state.today)
+  live cleared = tonnes_left_in(in_stage(state.orchards, :cleared, calendar.today))
+  live passed = state.orchards.count(orchard => certainty_of(orchard, calendar.today) == :passed)
+  live due = calls_for(state.orchards, drafts.sheets, calendar.today)
+    .count(call => call.visit.day <= calendar.today)
   live forecast = state.plan.weeks[..weeks_summed].sum(week => tonnes_of(that_are(:forecast, week)))
 
   <dl class="summary">

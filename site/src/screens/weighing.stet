@@ -3,10 +3,11 @@ import router
 import time { Date }
 import widgets/toasts
 import ../app { Layout }
+import ../calendar
 import ../drafts
 import ../rules/orchard { Orchard, OrchardId }
 import ../rules/sample { Sample }
-import ../rules/sheet { Sheet, blank_sheet, sheet_of }
+import ../rules/sheet { blank_sheet, sheet_of }
 import ../state
 import ../wording { day_text }
 import ./detail { NoSuchOrchard }
@@ -21,7 +22,7 @@ view WeighingScreen(id: Text) at "/orchards/{id}/weigh" in Layout {
 
 view NewSample(orchard: Orchard) {
   live sheet =
-    drafts.sheet_for(orchard.id) else blank_sheet(state.today, orchard.buyer.limits.fruit)
+    drafts.sheet_for(orchard.id) else blank_sheet(calendar.today, orchard.buyer.limits.fruit)
 
   // A sheet that was left with no weights would bring back an old day for new fruit.
   task forget_blank_sheet {
@@ -55,9 +56,9 @@ view NewSample(orchard: Orchard) {
   <Heading title="Weigh a sample" orchard={orchard}>
     "Weights are kept as you type, so you can come back once the fruit has dried."
   </Heading>
-  if @sheet.day is some(day) and day < state.today {
+  if @sheet.day is some(day) and day < calendar.today {
     <p class="alert">
-      "This sheet is for fruit taken on {day_text(day, state.today)}. Fruit from another day needs a sample of its own."
+      "This sheet is for fruit taken on {day_text(day, calendar.today)}. Fruit from another day needs a sample of its own."
     </p>
   }
   <SheetForm
