@@ -18,6 +18,7 @@ import ./screens/stages
 import ./screens/weighing
 import ./screens/wrong_clock { WrongClock }
 import ./state
+import ./undo
 import ./wording { day_text }
 
 // There's often no signal in an orchard, so the page keeps a copy of itself.
@@ -26,6 +27,9 @@ const config = site.Config { offline: site.Offline { files: ["avocado.svg"] } }
 // A question that's added later can't skip the check that its orchard is still as it was. Emptying
 // the board isn't about any one orchard.
 claim never uses dialog.confirm except [state.ask_about, records.start_empty]
+
+// Nor can a change that's added later skip its notice and its Undo.
+claim never uses state.change except [undo.commit]
 
 pub view Layout(children: view()) {
   live section = router.segments().first() else ""

@@ -1,9 +1,8 @@
 // Moves an orchard from one stage to another, whether by a button or by a drag.
 import router
 import widgets/toasts
-import ./rules/board { Change }
+import ./changes
 import ./rules/orchard { Orchard, Stage }
-import ./state
 
 pub fn move_to(orchard: Orchard, stage: Stage) {
   name = orchard.details.name
@@ -12,17 +11,10 @@ pub fn move_to(orchard: Orchard, stage: Stage) {
     (_, :growing) =>
       toasts.show("{name} has samples, so it can't go back to Growing.", kind: :error)
     (:growing, :sampled) => router.push("/orchards/{Str(orchard.id)}/weigh")
-    (_, :sampled) => try_change("Clearance withdrawn.", orchard, :withdraw_clearance)
-    (:picked, :cleared) => try_change("{name} is no longer marked as picked.", orchard, :unpick)
-    (_, :cleared) => try_change("{name} is cleared for picking.", orchard, :clear)
-    (_, :picked) => try_change("{name} is marked as picked.", orchard, :pick)
-  }
-}
-
-pub action try_change(news: Text, orchard: Orchard, change: Change) {
-  overlap if running
-
-  await state.change_orchard(news, orchard.id, change) catch refusal {
-    return toasts.show(refusal.message, kind: :error)
+    (_, :sampled) => changes.try_change("Clearance withdrawn.", orchard, :withdraw_clearance)
+    (:picked, :cleared) =>
+      changes.try_change("{name} is no longer marked as picked.", orchard, :unpick)
+    (_, :cleared) => changes.try_change("{name} is cleared for picking.", orchard, :clear)
+    (_, :picked) => changes.try_change("{name} is marked as picked.", orchard, :pick)
   }
 }

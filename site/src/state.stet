@@ -1,26 +1,23 @@
 // The board as it's saved in this browser.
 import json { Json }
-import locale
 import storage
 import widgets/dialog
-import widgets/toasts
 import ./calendar
 import ./drafts
 import ./example { example_board }
 import ./keeping
-import ./rules/board { Board, Change, withdrawn_clearances }
+import ./rules/board { Board, Change }
 import ./rules/orchard { Orchard, OrchardId, doubtful_fruit }
 import ./rules/plan { plan_for }
 import ./rules/refusal { Refusal }
-import ./rules/sample { Sample, Today }
-import ./rules/sheet { sheet_of }
+import ./rules/sample { Today }
 import ./rules/subject { Subject }
 import ./wording { taken_text }
 
-data Saved { board: Board, is_example: Bool = false }
+pub data Saved { board: Board, is_example: Bool = false }
 Saved is Json
 
-fn example_for(day: Today) -> Saved { Saved { board: example_board(day), is_example: true } }
+pub fn example_for(day: Today) -> Saved { Saved { board: example_board(day), is_example: true } }
 
 const key = "board"
 
@@ -46,32 +43,9 @@ pub fn saved_text() -> Text { Storage.get(@area, key) else "" }
 // The slot puts text that it can't read here, before it saves over it.
 pub fn unread_text() -> Text? { Storage.get(@area, "{key}.unread") }
 
-// A new sample uses up its orchard's sheet, which Undo has to give back.
-data Weighed { id: OrchardId, sample: Sample }
-
-// Every change comes through here, so each can be undone and says what it withdrew.
-fn commit<E>(news: Str, make_change: pure fn(edit Saved) fails E, weighed: Weighed? = none)
-    fails E {
-  (before, after) = @store.change(saved => {
-    earlier = copy saved
-    make_change(edit saved)
-    (earlier, copy saved)
-  })
-
-  if after != before { announce(news, before, after, weighed) }
-}
-
-pub fn change_board<E>(news: Str, make_change: pure fn(edit Board) fails E) fails E {
-  commit(news, saved => make_change(edit saved.board))
-}
-
-pub fn replace_board(news: Str, other: Board) {
-  commit(news, saved => saved = Saved { board: other })
-}
-
-pub fn load_example() {
-  example = example_for(calendar.today)
-  commit("The example is loaded.", saved => saved = copy example)
+// Only undo.stet calls this, as a claim in app.stet ensures.
+pub fn change<R: Owned, E>(make_change: pure fn(edit Saved) -> R fails E) -> R fails E {
+  @store.change(make_change)
 }
 
 // Asks a question about an orchard. A yes is refused if the orchard, its buyer's limits or its
@@ -102,21 +76,8 @@ pub fn ask_about(
   true
 }
 
-// Returns false if the officer was asked first, and declined.
-pub fn change_orchard(news: Str, id: OrchardId, change: Change) -> ignorable Bool fails Refusal {
-  calendar.check_the_date()
-  if not await is_agreed(id, change) { return false }
-
-  // A question may have stayed open past midnight, and a sample is then a day older.
-  calendar.check_the_date()
-  day = calendar.today
-  weighed = if change is :save_sample(sample, none) { Weighed { id, sample } } else { none }
-  commit(news, saved => saved.board.apply(id, change, day), weighed: weighed)
-  true
-}
-
 // The change is tried first, so that nothing is asked about one that would be refused.
-fn is_agreed(id: OrchardId, change: Change) -> Bool fails Refusal {
+pub fn is_agreed(id: OrchardId, change: Change) -> Bool fails Refusal {
   before = @whole_board.orchards.get(id) else fail Refusal.orchard_gone
   var changed = copy @whole_board
   changed.apply(id, change, calendar.today)
@@ -169,37 +130,4 @@ fn agrees_despite_reading(before: Orchard, after: Orchard) -> Bool {
     detail: "One fruit shows {fruit.dry_matter()}% dry matter. If that's a slip, or it wasn't fully dry, the average is wrong too.",
     accept: accept,
   )
-}
-
-action announce(news: Text, before: Saved, after: Saved, weighed: Weighed?) {
-  overlap if running
-
-  withdrawn = withdrawn_clearances(before.board, after.board)
-  wants_undo = if withdrawn.is_empty() {
-    await toasts.show_with_button(news, "Undo", kind: :success)
-  } else {
-    warning = "{news} No longer cleared: {locale.list(withdrawn)}."
-    await toasts.show_with_button(warning, "Undo", kind: :warning, duration: 20s)
-  }
-
-  if wants_undo { undo(before, after, weighed) }
-}
-
-// Going back past a later change would erase that too, and it may be another tab's.
-fn undo(before: Saved, after: Saved, weighed: Weighed?) {
-  if weighed is some(Weighed { id, sample }) and drafts.has_other_weights(id, sample) {
-    return toasts.show("That can't be undone, as a new sheet has been started since.", kind: :error)
-  }
-
-  is_undone = @store.change(saved => {
-    if saved != after { return false }
-    saved = copy before
-    true
-  })
-
-  if not is_undone {
-    return toasts.show("That can't be undone, as the board has changed since.", kind: :error)
-  }
-
-  if weighed is some(Weighed { id, sample }) { drafts.keep(id, sheet_of(sample)) }
 }

@@ -2,7 +2,7 @@
 import time { Date }
 import widgets/dialog
 import ../calendar
-import ../moves
+import ../changes
 import ../rules/orchard { Orchard }
 import ../rules/outlook { days_after, next_visit, suggested_day }
 import ../rules/sample { Day }
@@ -44,7 +44,7 @@ view BookingForm(orchard: Orchard, on.close) {
   }
 
   fn book(news: Str, booked: Day?) {
-    moves.try_change(news, orchard, :book(booked))
+    changes.try_change(news, orchard, :book(booked))
     on.close()
   }
 

@@ -3,6 +3,7 @@ import locale
 import page
 import unicode
 import widgets/dialog
+import ../changes
 import ../rules/board { withdrawn_clearances }
 import ../rules/buyer { Buyer, BuyerId, FruitCount, Limits }
 import ../rules/figure { read_percent }
@@ -29,7 +30,7 @@ pub view BuyerForm(editing: Buyer?, on.close) {
     @is_checked = true
     :buyer(buyer) = copy @entry else return
     replaces = copy @original
-    state.change_board(
+    changes.change_board(
       "{buyer.name} is saved.",
       board => board.save_buyer(buyer, replaces),
     ) catch reason {

@@ -2,6 +2,7 @@
 import icons { Icon }
 import widgets/toasts
 import ../app { Layout }
+import ../changes
 import ../rules/buyer { Buyer }
 import ../state
 import ./buyer_form { BuyerForm }
@@ -37,7 +38,10 @@ view BuyerCard(buyer: Buyer) {
 
   fn remove() {
     id = copy buyer.id
-    state.change_board("{buyer.name} is removed.", board => board.remove_buyer(id)) catch refusal {
+    changes.change_board(
+      "{buyer.name} is removed.",
+      board => board.remove_buyer(id),
+    ) catch refusal {
       toasts.show(refusal.message, kind: :error)
     }
   }

@@ -1,4 +1,5 @@
 // The field that sets how much the packhouse can take in a week.
+import ../changes
 import ../rules/figure { read_tonnes }
 import ../rules/load { Capacity }
 import ../state
@@ -35,7 +36,7 @@ pub view CapacityForm() {
       none => "The capacity is removed, so there's no limit."
     }
 
-    state.change_board(news, board => board.set_capacity(capacity))
+    changes.change_board(news, board => board.set_capacity(capacity))
   }
 
   <form class="capacity" on.submit={submit()}>

@@ -3,11 +3,11 @@ import page
 import time { Date }
 import widgets/dialog
 import ../calendar
+import ../changes
 import ../rules/figure { read_tonnes }
 import ../rules/load { LoadId }
 import ../rules/orchard { Orchard }
 import ../rules/sample { Day }
-import ../state
 import ../wording { misspelled_text, tonnes_text }
 
 pub view LoadForm(orchard: Orchard, on.close) {
@@ -27,7 +27,7 @@ pub view LoadForm(orchard: Orchard, on.close) {
 
     typed = @day else return refuse("Enter the day that it was picked.")
     picked_on = Day.of(typed) else return refuse("Enter the day that it was picked.")
-    await state.change_orchard(
+    await changes.change_orchard(
       "{orchard.details.name}'s load of {tonnes_text(cargo)} is recorded.",
       orchard.id,
       :record_load(LoadId(page.uuid()), picked_on, cargo),

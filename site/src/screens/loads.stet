@@ -4,7 +4,7 @@ import icons { Icon }
 import time { Date }
 import extra/data_table
 import ../calendar
-import ../moves
+import ../changes
 import ../rules/fruit { Percent }
 import ../rules/load { Load, LoadId }
 import ../rules/orchard { Orchard, Tonnes }
@@ -103,7 +103,7 @@ view RemoveButton(orchard: Orchard, row: LoadRow) {
   <button
     class="ghost small"
     aria-label="Remove the load of {tonnes_text(row.tonnes)} on {day_text(row.day, calendar.today)}"
-    on.click={moves.try_change("The load is removed.", orchard, :remove_load(LoadId(row.id)))}
+    on.click={changes.try_change("The load is removed.", orchard, :remove_load(LoadId(row.id)))}
   >
     "Remove"
   </button>

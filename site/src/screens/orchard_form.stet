@@ -2,6 +2,7 @@
 import page
 import unicode
 import widgets/dialog
+import ../changes
 import ../rules/board { Description, description_of }
 import ../rules/buyer { BuyerId }
 import ../rules/figure { read_tonnes }
@@ -86,7 +87,7 @@ pub view OrchardForm(editing: read Orchard?, on.close) {
 fn save(original: (OrchardId, Description)?, description: Description) {
   if original is some((id, replaces)) {
     news = "{description.details.name} is saved."
-    await state.change_orchard(news, id, :describe(description, replaces))
+    await changes.change_orchard(news, id, :describe(description, replaces))
   } else {
     _ = add_orchard(description.details, description.buyer_id)
   }
@@ -94,6 +95,9 @@ fn save(original: (OrchardId, Description)?, description: Description) {
 
 pub fn add_orchard(details: Details, buyer_id: BuyerId) -> OrchardId {
   id = OrchardId(page.uuid())
-  state.change_board("{details.name} is added.", board => board.add_orchard(id, details, buyer_id))
+  changes.change_board(
+    "{details.name} is added.",
+    board => board.add_orchard(id, details, buyer_id),
+  )
   id
 }

@@ -3,6 +3,7 @@ import icons { Icon }
 import router
 import widgets/menus
 import widgets/toasts
+import ../changes
 import ../moves { move_to }
 import ../rules/orchard { Orchard }
 import ../state
@@ -27,7 +28,7 @@ pub view OrchardMenu(orchard: Orchard) {
       "is no longer marked to pick first"
     }
 
-    moves.try_change("{orchard.details.name} {news}.", orchard, :set_pick_first(is_pick_first))
+    changes.try_change("{orchard.details.name} {news}.", orchard, :set_pick_first(is_pick_first))
   }
 
   action remove() {
@@ -39,7 +40,7 @@ pub view OrchardMenu(orchard: Orchard) {
     }
 
     if not agrees { return }
-    state.change_board("{orchard.details.name} is removed.", board => board.remove_orchard(id))
+    changes.change_board("{orchard.details.name} is removed.", board => board.remove_orchard(id))
     router.replace("/")
   }
 

@@ -8,6 +8,7 @@ import widgets/dialog
 import widgets/toasts
 import ../app { Layout }
 import ../calendar
+import ../changes
 import ../rules/board { Board }
 import ../rules/export { loads_csv, samples_csv }
 import ../state
@@ -100,7 +101,7 @@ view RestoreButton() {
   }
 
   fn restore() {
-    state.replace_board("The backup is restored.", @backup.take() else return)
+    changes.replace_board("The backup is restored.", @backup.take() else return)
     router.push("/")
   }
 
@@ -131,7 +132,7 @@ pub action start_empty() {
     accept: "Remove them all",
     is_destructive: true,
   ) {
-    state.replace_board("The board is empty.", Board())
+    changes.replace_board("The board is empty.", Board())
     router.push("/")
   }
 }

@@ -3,7 +3,7 @@ import fields
 import time { Date }
 import extra/data_table
 import ../calendar
-import ../moves
+import ../changes
 import ../parts/avocado { Avocado }
 import ../parts/checklist { Checklist, VerdictBadge }
 import ../parts/spread { ripeness_of }
@@ -74,7 +74,7 @@ view SampleButtons(orchard: Orchard, day: Day) {
     <a class="button ghost small" href="/orchards/{Str(orchard.id)}/samples/{day}">"Correct"</a>
     <button
       class="ghost small"
-      on.click={moves.try_change("The sample is removed.", orchard, :remove_sample(day))}
+      on.click={changes.try_change("The sample is removed.", orchard, :remove_sample(day))}
     >
       "Remove"
     </button>

@@ -1,7 +1,7 @@
 // The orchards that are kept off the board because their days can't be right.
 import widgets/toasts
 import ../calendar
-import ../moves
+import ../changes
 import ../rules/orchard { Orchard }
 import ../state
 import ../wording { day_text, joined }
@@ -62,6 +62,6 @@ action ask_to_remove(orchard: Orchard) {
   }
 
   if agrees {
-    moves.try_change("{name} is back on the board.", orchard, :remove_misdated)
+    changes.try_change("{name} is back on the board.", orchard, :remove_misdated)
   }
 }

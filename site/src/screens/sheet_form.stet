@@ -2,13 +2,13 @@
 import icons { Icon }
 import widgets/toasts
 import ../calendar
+import ../changes
 import ../parts/checklist { Checklist, VerdictBadge }
 import ../parts/spread { Spread }
 import ../rules/buyer { Limits, max_fruit }
 import ../rules/orchard { Orchard }
 import ../rules/sample { Sample }
 import ../rules/sheet { Column, Problem, Row, Sheet }
-import ../state
 import ../wording { limits_text }
 import ./sheet_row { SheetRow, column_at_fault, field_id }
 
@@ -57,7 +57,7 @@ pub view SheetForm(
     @is_checked = true
     sample = sheet.to_sample() catch found { return point_out(found) }
     news = "{orchard.details.name}'s sample is saved."
-    is_saved = await state.change_orchard(
+    is_saved = await changes.change_orchard(
       news,
       orchard.id,
       :save_sample(sample, replaces),

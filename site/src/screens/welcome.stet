@@ -1,4 +1,5 @@
 // What an empty board shows in place of its columns.
+import ../changes
 import ../parts/avocado { Avocado }
 import ../state
 import ./buyer_form { BuyerForm }
@@ -13,7 +14,7 @@ pub view Welcome(on.add_orchard) {
       <p>"Their limits decide when an orchard's fruit is mature enough to pick."</p>
       <div class="row">
         <button class="primary" on.click={@is_adding_buyer = true}>"Add a buyer"</button>
-        <button class="ghost" on.click={state.load_example()}>"Show the example"</button>
+        <button class="ghost" on.click={changes.load_example()}>"Show the example"</button>
       </div>
     } else {
       <h2>"Now add an orchard"</h2>

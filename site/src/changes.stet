@@ -1,0 +1,42 @@
+// The ways in which a screen changes the board.
+import widgets/toasts
+import ./calendar
+import ./rules/board { Board, Change }
+import ./rules/orchard { Orchard, OrchardId }
+import ./rules/refusal { Refusal }
+import ./state { Saved }
+import ./undo { Weighed, commit }
+
+pub fn change_board<E>(news: Str, make_change: pure fn(edit Board) fails E) fails E {
+  commit(news, saved => make_change(edit saved.board))
+}
+
+pub fn replace_board(news: Str, other: Board) {
+  commit(news, saved => saved = Saved { board: other })
+}
+
+pub fn load_example() {
+  example = state.example_for(calendar.today)
+  commit("The example is loaded.", saved => saved = copy example)
+}
+
+// Returns false if the officer was asked first, and declined.
+pub fn change_orchard(news: Str, id: OrchardId, change: Change) -> ignorable Bool fails Refusal {
+  calendar.check_the_date()
+  if not await state.is_agreed(id, change) { return false }
+
+  // A question may have stayed open past midnight, and a sample is then a day older.
+  calendar.check_the_date()
+  day = calendar.today
+  weighed = if change is :save_sample(sample, none) { Weighed { id, sample } } else { none }
+  commit(news, saved => saved.board.apply(id, change, day), weighed: weighed)
+  true
+}
+
+pub action try_change(news: Text, orchard: Orchard, change: Change) {
+  overlap if running
+
+  await change_orchard(news, orchard.id, change) catch refusal {
+    return toasts.show(refusal.message, kind: :error)
+  }
+}
