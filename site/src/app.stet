@@ -8,6 +8,7 @@ import widgets/toasts
 import widgets/tooltips
 import ./calendar
 import ./parts/avocado { Avocado }
+import ./questions
 import ./screens/buyers
 import ./screens/detail
 import ./screens/forecast
@@ -26,7 +27,7 @@ const config = site.Config { offline: site.Offline { files: ["avocado.svg"] } }
 
 // A question that's added later can't skip the check that its orchard is still as it was. Emptying
 // the board isn't about any one orchard.
-claim never uses dialog.confirm except [state.ask_about, records.start_empty]
+claim never uses dialog.confirm except [questions.ask_about, questions.agrees_to_empty]
 
 // Nor can a change that's added later skip its notice and its Undo.
 claim never uses state.change except [undo.commit]

@@ -1,6 +1,7 @@
 // The ways in which a screen changes the board.
 import widgets/toasts
 import ./calendar
+import ./questions
 import ./rules/board { Board, Change }
 import ./rules/orchard { Orchard, OrchardId }
 import ./rules/refusal { Refusal }
@@ -23,7 +24,7 @@ pub fn load_example() {
 // Returns false if the officer was asked first, and declined.
 pub fn change_orchard(news: Str, id: OrchardId, change: Change) -> ignorable Bool fails Refusal {
   calendar.check_the_date()
-  if not await state.is_agreed(id, change) { return false }
+  if not await questions.agrees_to_change(id, change) { return false }
 
   // A question may have stayed open past midnight, and a sample is then a day older.
   calendar.check_the_date()

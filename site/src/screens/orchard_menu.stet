@@ -5,8 +5,8 @@ import widgets/menus
 import widgets/toasts
 import ../changes
 import ../moves { move_to }
+import ../questions
 import ../rules/orchard { Orchard }
-import ../state
 import ./orchard_form { OrchardForm, add_orchard }
 
 pub view OrchardMenu(orchard: Orchard) {
@@ -35,7 +35,7 @@ pub view OrchardMenu(orchard: Orchard) {
     skip if running
 
     id = copy orchard.id
-    agrees = await agrees_to_remove(orchard) catch refusal {
+    agrees = await questions.agrees_to_remove(orchard) catch refusal {
       return toasts.show(refusal.message, kind: :error)
     }
 
@@ -64,17 +64,4 @@ pub view OrchardMenu(orchard: Orchard) {
   if @is_editing {
     <OrchardForm key={orchard.id} editing={orchard} on.close={@is_editing = false}/>
   }
-}
-
-fn agrees_to_remove(orchard: Orchard) -> Bool {
-  has_loads = not orchard.loads.is_empty()
-  if orchard.samples.is_empty() and orchard.struck_out.is_empty() and not has_loads { return true }
-  loads_too = if has_loads { " So does every load, and Supply no longer counts them." } else { "" }
-  await state.ask_about(
-    orchard.id,
-    "Remove {orchard.details.name}?",
-    detail: "All of its samples go with it, including any that are struck out.{loads_too}",
-    accept: "Remove it",
-    is_destructive: true,
-  )
 }

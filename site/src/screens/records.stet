@@ -4,11 +4,11 @@ import icons { Icon }
 import json
 import router
 import uploads
-import widgets/dialog
 import widgets/toasts
 import ../app { Layout }
 import ../calendar
 import ../changes
+import ../questions { RestoreQuestion }
 import ../rules/board { Board }
 import ../rules/export { loads_csv, samples_csv }
 import ../state
@@ -83,8 +83,6 @@ pub fn download(contents: Str, name: Str, extension: Str) {
   Files.download(File([contents], "avocado-{name}-{calendar.device_date}.{extension}"))
 }
 
-// This draws its own question. FileButton replaces its field once a file is chosen, and
-// dialog.confirm takes that to mean that the page has moved on.
 view RestoreButton() {
   var backup: Board? = none
 
@@ -109,29 +107,14 @@ view RestoreButton() {
     "Restore"
   </uploads.FileButton>
   if @backup is some(board) {
-    <dialog.AlertDialog class="confirm" aria-label="Restore this backup?" on.close={@backup = none}>
-      <h2>"Restore this backup?"</h2>
-      <p>
-        "The backup has {board.orchards.size.with_noun("orchard", "orchards")}. It takes the place of all that's here."
-      </p>
-      <div class="confirm-buttons">
-        <button on.click={@backup = none}>"Cancel"</button>
-        <button class="danger" on.click={restore()}>"Replace the board"</button>
-      </div>
-    </dialog.AlertDialog>
+    <RestoreQuestion backup={board} on.accept={restore()} on.close={@backup = none}/>
   }
 }
 
 pub action start_empty() {
   skip if running
 
-  detail = "Every orchard, sample, load and buyer here is removed, including any that you've added."
-  if await dialog.confirm(
-    "Start with an empty board?",
-    detail: detail,
-    accept: "Remove them all",
-    is_destructive: true,
-  ) {
+  if await questions.agrees_to_empty() {
     changes.replace_board("The board is empty.", Board())
     router.push("/")
   }

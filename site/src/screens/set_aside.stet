@@ -2,6 +2,7 @@
 import widgets/toasts
 import ../calendar
 import ../changes
+import ../questions
 import ../rules/orchard { Orchard }
 import ../state
 import ../wording { day_text, joined }
@@ -51,13 +52,7 @@ action ask_to_remove(orchard: Orchard) {
   skip if running
 
   name = orchard.details.name
-  agrees = await state.ask_about(
-    orchard.id,
-    "Remove {name}'s wrong entries?",
-    detail: "That's any sample, clearance, load or picking that's dated after today, and a picking that's dated before its clearance or a sample. A sample stays on record, struck out. Enter them again if they did happen.",
-    accept: "Remove them",
-    is_destructive: true,
-  ) catch refusal {
+  agrees = await questions.agrees_to_remove_wrong_entries(orchard) catch refusal {
     return toasts.show(refusal.message, kind: :error)
   }
 

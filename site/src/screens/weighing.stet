@@ -5,6 +5,7 @@ import widgets/toasts
 import ../app { Layout }
 import ../calendar
 import ../drafts
+import ../questions
 import ../rules/orchard { Orchard, OrchardId }
 import ../rules/sample { Sample }
 import ../rules/sheet { blank_sheet, sheet_of }
@@ -38,12 +39,7 @@ view NewSample(orchard: Orchard) {
   action ask_to_discard() {
     skip if running
 
-    agrees = await state.ask_about(
-      orchard.id,
-      "Discard these weights?",
-      accept: "Discard",
-      is_destructive: true,
-    ) catch refusal {
+    agrees = await questions.agrees_to_discard_sheet(orchard.id) catch refusal {
       return toasts.show(refusal.message, kind: :error)
     }
 
@@ -97,7 +93,7 @@ view Correction(orchard: Orchard, sample: Sample) {
   task guard_changes {
     run while @sheet != sheet_of(@original)
 
-    await router.ask_before_leaving("Leave without saving your corrections?")
+    await questions.ask_before_leaving_correction()
   }
 
   <Heading title="Correct a sample" orchard={orchard}>
