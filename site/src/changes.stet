@@ -37,7 +37,10 @@ pub fn change_orchard(news: Str, id: OrchardId, change: Change) -> ignorable Boo
 pub action try_change(news: Text, orchard: Orchard, change: Change) {
   overlap if running
 
-  await change_orchard(news, orchard.id, change) catch refusal {
-    return toasts.show(refusal.message, kind: :error)
-  }
+  await explaining_refusal(() => await change_orchard(news, orchard.id, change))
+}
+
+// A refusal ends the steps, and is shown as a toast. A form shows its own, beside its fields.
+pub fn explaining_refusal(steps: fn() fails Refusal) {
+  await steps() catch refusal { toasts.show(refusal.message, kind: :error) }
 }

@@ -1,8 +1,7 @@
 // The buyers, and the limits that each one sets.
 import icons { Icon }
-import widgets/toasts
 import ../app { Layout }
-import ../changes
+import ../changes { explaining_refusal }
 import ../rules/buyer { Buyer }
 import ../state
 import ./buyer_form { BuyerForm }
@@ -38,12 +37,9 @@ view BuyerCard(buyer: Buyer) {
 
   fn remove() {
     id = copy buyer.id
-    changes.change_board(
-      "{buyer.name} is removed.",
-      board => board.remove_buyer(id),
-    ) catch refusal {
-      toasts.show(refusal.message, kind: :error)
-    }
+    explaining_refusal(() => {
+      changes.change_board("{buyer.name} is removed.", board => board.remove_buyer(id))
+    })
   }
 
   <section class="panel">

@@ -2,8 +2,7 @@
 import icons { Icon }
 import router
 import widgets/menus
-import widgets/toasts
-import ../changes
+import ../changes { explaining_refusal }
 import ../moves { move_to }
 import ../questions
 import ../rules/orchard { Orchard }
@@ -14,11 +13,10 @@ pub view OrchardMenu(orchard: Orchard) {
 
   // The picked orchard stays as a record, so none of its fruit can count toward the new crop.
   fn start_next_crop() {
-    id = add_orchard(orchard.details, orchard.buyer.id) catch refusal {
-      return toasts.show(refusal.message, kind: :error)
-    }
-
-    router.push("/orchards/{Str(id)}")
+    explaining_refusal(() => {
+      id = add_orchard(orchard.details, orchard.buyer.id)
+      router.push("/orchards/{Str(id)}")
+    })
   }
 
   fn set_pick_first(is_pick_first: Bool) {
@@ -35,13 +33,11 @@ pub view OrchardMenu(orchard: Orchard) {
     skip if running
 
     id = copy orchard.id
-    agrees = await questions.agrees_to_remove(orchard) catch refusal {
-      return toasts.show(refusal.message, kind: :error)
-    }
-
-    if not agrees { return }
-    changes.change_board("{orchard.details.name} is removed.", board => board.remove_orchard(id))
-    router.replace("/")
+    await explaining_refusal(() => {
+      if not await questions.agrees_to_remove(orchard) { return }
+      changes.change_board("{orchard.details.name} is removed.", board => board.remove_orchard(id))
+      router.replace("/")
+    })
   }
 
   <menus.Menu class="icon" aria-label="More">

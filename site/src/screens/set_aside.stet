@@ -1,7 +1,6 @@
 // The orchards that are kept off the board because their days can't be right.
-import widgets/toasts
 import ../calendar
-import ../changes
+import ../changes { explaining_refusal }
 import ../questions
 import ../rules/orchard { Orchard }
 import ../state
@@ -51,12 +50,8 @@ fn days_text(orchard: Orchard) -> Text {
 action ask_to_remove(orchard: Orchard) {
   skip if running
 
-  name = orchard.details.name
-  agrees = await questions.agrees_to_remove_wrong_entries(orchard) catch refusal {
-    return toasts.show(refusal.message, kind: :error)
-  }
-
-  if agrees {
-    changes.try_change("{name} is back on the board.", orchard, :remove_misdated)
-  }
+  await explaining_refusal(() => {
+    if not await questions.agrees_to_remove_wrong_entries(orchard) { return }
+    changes.try_change("{orchard.details.name} is back on the board.", orchard, :remove_misdated)
+  })
 }

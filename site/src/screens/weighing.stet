@@ -1,9 +1,9 @@
 // The screens for weighing a new sample, and for correcting one that's been saved.
 import router
 import time { Date }
-import widgets/toasts
 import ../app { Layout }
 import ../calendar
+import ../changes { explaining_refusal }
 import ../drafts
 import ../questions
 import ../rules/orchard { Orchard, OrchardId }
@@ -39,14 +39,11 @@ view NewSample(orchard: Orchard) {
   action ask_to_discard() {
     skip if running
 
-    agrees = await questions.agrees_to_discard_sheet(orchard.id) catch refusal {
-      return toasts.show(refusal.message, kind: :error)
-    }
-
-    if agrees {
+    await explaining_refusal(() => {
+      if not await questions.agrees_to_discard_sheet(orchard.id) { return }
       drafts.discard(orchard.id)
       router.replace("/orchards/{Str(orchard.id)}")
-    }
+    })
   }
 
   <Heading title="Weigh a sample" orchard={orchard}>
