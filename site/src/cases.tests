@@ -5,7 +5,7 @@ import ./helpers {
   columns, four_orchards, open_board, record_load, to_pick, type_dried, type_weights,
 }
 import ./rules/board { Board }
-import ./rules/helpers as values { even_sample, march }
+import ./rules/values { even_sample, march }
 
 with test_tabs
 
@@ -36,7 +36,7 @@ test "an orchard's form keeps its message until it's saved again" {
 
 test "a buyer's form has no message until it's saved, and then follows the typing" {
   tab = open_board(four_orchards(), "/buyers")
-  tab.click("Edit Usual")
+  tab.click("Edit Easy")
   tab.type("Least average, %", "23.55")
   expect alerts(tab) == []
   tab.click("Save buyer")

@@ -7,8 +7,8 @@ import ./helpers {
   type_dried,
 }
 import ./rules/board { Board, Change }
-import ./rules/helpers as values { even_sample, march }
 import ./rules/sheet { Row }
+import ./rules/values { even_sample, march }
 
 with test_tabs
 

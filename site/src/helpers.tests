@@ -1,17 +1,14 @@
-// A small board whose figures are easy to work out by hand. Tests run on Monday 1 March 2027.
+// Boards whose figures are easy to work out by hand, and the steps that page tests share. Tests run
+// on Monday 1 March 2027.
 import json
 import test_tabs { BrowserTab, css, open_blank_tab, wait }
 import ./rules/board { Board }
-import ./rules/buyer { Buyer, Limits }
-import ./rules/helpers { details_of, even_sample, march, sample_on, usual_buyer }
+import ./rules/buyer { Buyer }
 import ./rules/load { Cargo, LoadId }
 import ./rules/orchard { Crop, OrchardId }
 import ./rules/sample { Sample }
-
-const strict_buyer = Buyer {
-  id: "strict",
-  name: "Strict",
-  limits: Limits { average: 25, weakest: 22, fruit: 3 },
+import ./rules/values {
+  details_of, easy_buyer, even_sample, march, sample_on, strict_buyer, usual_buyer,
 }
 
 fn add(edit board: Board, name: Str, crop: Crop, samples: [Sample], buyer: Buyer = usual_buyer) {
@@ -40,13 +37,7 @@ pub fn small_board() -> Board {
   board
 }
 
-// They ask for an average of 23% and a weakest fruit of 20%, on three fruit.
-pub const easy_buyer = Buyer {
-  ..usual_buyer,
-  limits: Limits { average: 23, weakest: 20, fruit: 3 },
-}
-
-// A board with just Ridge, which has 10 t for that buyer.
+// A board with just Ridge, which has 10 t for the easy buyer.
 pub fn ridge_with(samples: [Sample]) -> Board {
   var board = Board()
   board.save_buyer(easy_buyer)
@@ -54,8 +45,9 @@ pub fn ridge_with(samples: [Sample]) -> Board {
   board
 }
 
-// They're added in the opposite order to the plan's. Dale is forecast for 8 March, Cedar has
-// passed, and Brook was cleared on 27 February, two days after Acacia. The capacity is 20 t.
+// They're for the easy buyer, and are added in the opposite order to the plan's. Dale is forecast
+// for 8 March, Cedar has passed, and Brook was cleared on 27 February, two days after Acacia. The
+// capacity is 20 t.
 pub fn four_orchards() -> Board {
   var board = Board()
   board.save_buyer(easy_buyer)

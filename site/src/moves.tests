@@ -5,7 +5,7 @@ import ./helpers {
   ridge_with, type_weights,
 }
 import ./rules/board { Board }
-import ./rules/helpers as values { even_sample, march, sample_on }
+import ./rules/values { even_sample, march, sample_on }
 
 with test_tabs
 

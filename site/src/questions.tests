@@ -1,11 +1,11 @@
 // An answer counts only for the orchard, the limits and the sheet that it was given about.
 import json
 import test_tabs { BrowserTab, css, open_blank_tab, open_tab, wait }
-import ./helpers { columns, easy_buyer, four_orchards, open_board, type_dried }
+import ./helpers { columns, four_orchards, open_board, type_dried }
 import ./rules/board { Board, Change }
 import ./rules/buyer { Buyer, Limits }
-import ./rules/helpers as values { even_sample, march, sample_on }
 import ./rules/sheet { sheet_of }
+import ./rules/values { easy_buyer, even_sample, march, sample_on }
 
 with test_tabs
 

@@ -6,7 +6,7 @@ import ./helpers {
 }
 import ./rules/buyer { Buyer }
 import ./rules/fruit { Percent }
-import ./rules/helpers as values { details_of, march, sample_on, usual_buyer }
+import ./rules/values { details_of, march, sample_on, usual_buyer }
 
 with test_tabs
 

@@ -1,6 +1,6 @@
 import ./buyer { Limits }
 import ./fruit { Percent }
-import ./helpers { details_of, march, sample_on, usual_buyer, usual_limits }
+import ./values { details_of, march, sample_on, usual_buyer, usual_limits }
 
 const other_buyer = Buyer { id: "other", name: "Other", limits: usual_limits }
 

@@ -1,8 +1,11 @@
 import json
 import ./buyer { Limits }
-import ./helpers { even_sample, march, orchard_with, sample_on, usual_buyer }
+import ./values { even_sample, march, orchard_with, sample_on, usual_buyer }
 
-const strict_buyer = Buyer { ..usual_buyer, limits: Limits { average: 26, weakest: 24, fruit: 3 } }
+const with_raised_limits = Buyer {
+  ..usual_buyer,
+  limits: Limits { average: 26, weakest: 24, fruit: 3 },
+}
 
 fn cleared_orchard() -> Orchard {
   var orchard = orchard_with([sample_on(1, [20, 21, 22]), sample_on(8, [23, 24, 25])])
@@ -152,9 +155,9 @@ test "misdated samples are struck out, and no day of a record sets the orchard a
 test "stricter limits leave a picked orchard alone, until the picking is taken back" {
   var orchard = cleared_orchard()
   orchard.pick(march(10))
-  orchard.sell_to(strict_buyer)
+  orchard.sell_to(with_raised_limits)
   expect orchard.buyer == usual_buyer
-  orchard.unpick(strict_buyer)
+  orchard.unpick(with_raised_limits)
   expect orchard.stage() == :sampled
 }
 
@@ -184,7 +187,7 @@ test "nor can it be dated before the latest sample" {
 test "a load's own sample has to meet the limits as they are now" {
   var orchard = cleared_orchard()
   orchard.save_sample(even_sample(12, 27), none, march(12))
-  orchard.sell_to(strict_buyer)
+  orchard.sell_to(with_raised_limits)
   expect orchard.record_load("a", march(11), 1, march(12)) fails :not_passed_then
   expect orchard.record_load("a", march(12), 1, march(12)) succeeds
 }
@@ -218,7 +221,7 @@ test "a load keeps its buyer and its sample's figures, whatever becomes of them"
   var orchard = cleared_orchard()
   orchard.record_load("a", march(9), 2, march(10))
   orchard.save_sample(even_sample(10, 25), none, march(10))
-  orchard.sell_to(strict_buyer)
+  orchard.sell_to(with_raised_limits)
   for day in [1, 8, 10] { orchard.remove_sample(march(day), march(10)) }
   expect orchard.loads == [
     Load {

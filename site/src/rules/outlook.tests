@@ -1,5 +1,5 @@
-import ./helpers { even_sample, march, orchard_with, sample_on }
 import ./sample { Day, Sample }
+import ./values { even_sample, march, orchard_with, sample_on }
 
 // The limits here are an average of 23% and a weakest fruit of 21%, on three fruit.
 fn ready_and_retest(samples: [Sample]) -> (Outlook, Date?) {

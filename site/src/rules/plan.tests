@@ -1,6 +1,6 @@
-import ./helpers { even_sample, march, orchard_with }
 import ./load { LoadId }
 import ./orchard { Crop }
+import ./values { even_sample, march, orchard_with }
 
 fn names(lots: [Lot]) -> Text {
   lots.map(lot => "{lot.orchard.details.name} {lot.tonnes}").join(", ")

@@ -1,4 +1,4 @@
-import ./helpers { sample_on, usual_limits }
+import ./values { sample_on, usual_limits }
 
 fn verdict_for(shares: [Percent]) -> Verdict { sample_on(1, shares).verdict(usual_limits) }
 

@@ -1,4 +1,4 @@
-import ./helpers { march }
+import ./values { march }
 
 type Hundredths = Int where 1 <= it <= 500_000
 

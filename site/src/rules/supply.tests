@@ -1,9 +1,9 @@
 import ./buyer { Buyer, Limits }
 import ./fruit { Fruit, Points }
-import ./helpers { march, orchard_with, sample_on, usual_buyer }
 import ./outlook { suggested_day }
 import ./plan { plan_for }
 import ./sample { Sample }
+import ./values { march, orchard_with, sample_on, usual_buyer }
 
 // It's forecast to be ready on Wednesday 31 March.
 fn rising() -> Orchard {

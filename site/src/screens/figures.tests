@@ -43,8 +43,8 @@ table Field | address: Str      | opens_by: Str   | label: Str               | b
   load      | "/orchards/brook" | "Record a load" | "Load in tonnes"         | "Save load"
   crop      | "/orchards/brook" | "More"          | "Crop in tonnes"         | "Save orchard"
   capacity  | "/supply"         | ""              | "Weekly capacity, t"     | "Set capacity"
-  average   | "/buyers"         | "Edit Usual"    | "Least average, %"       | "Save buyer"
-  weakest   | "/buyers"         | "Edit Usual"    | "Least for any fruit, %" | "Save buyer"
+  average   | "/buyers"         | "Edit Easy"     | "Least average, %"       | "Save buyer"
+  weakest   | "/buyers"         | "Edit Easy"     | "Least for any fruit, %" | "Save buyer"
 }
 
 fn enter(tab: BrowserTab, field: Field, typed: Str) {

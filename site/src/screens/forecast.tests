@@ -1,13 +1,13 @@
 import test_tabs { BrowserTab, css, open_tab }
 import ../helpers {
-  backup_of, choose_backup, columns, easy_buyer, four_orchards, four_with_loads,
-  many_small_orchards, open_board, open_small_board, ridge_with, set_capacity, small_board,
+  backup_of, choose_backup, columns, four_orchards, four_with_loads, many_small_orchards,
+  open_board, open_small_board, ridge_with, set_capacity, small_board,
 }
 import ../rules/board { Board, Description, description_of }
 import ../rules/buyer { Buyer }
 import ../rules/fruit { Percent }
 import ../rules/orchard { Details }
-import ../rules/helpers as values { even_sample, march }
+import ../rules/values { easy_buyer, even_sample, march }
 
 with test_tabs
 
@@ -175,7 +175,7 @@ test "a buyer is shown their part of the same plan" {
 test "a load stays with the buyer that it was recorded for, and takes room from them all" {
   tab = open_with_brook_resold(four_with_loads("brook", [(1, 5)]))
   expect week(tab, 1) == "1 Mar | – | 3.0 | – | – | 3.0"
-  tab.type("Buyer", "Usual")
+  tab.type("Buyer", "Easy")
   expect week(tab, 1) == "1 Mar | 5.0 | 12.0 | – | – | 17.0"
 }
 

@@ -2,8 +2,8 @@ import test_tabs { BrowserTab, css, open_tab, wait }
 import ../helpers {
   backup_of, four_orchards, four_with_loads, open_board, record_load, type_weights,
 }
-import ../rules/helpers as values { march }
 import ../rules/load { Cargo }
+import ../rules/values { march }
 
 with test_tabs
 
@@ -19,8 +19,8 @@ fn weigh_today(tab: BrowserTab, dried: Str) {
   tab.click("Save sample")
 }
 
-const usual_terms = "Usual | 23.0% average, 20.0% weakest, 3 fruit"
-const acacias_load = "Fri 26 Feb | 4.0 | {usual_terms} | Wed 24 Feb | 24.0% | 24.0%"
+const easy_terms = "Easy | 23.0% average, 20.0% weakest, 3 fruit"
+const acacias_load = "Fri 26 Feb | 4.0 | {easy_terms} | Wed 24 Feb | 24.0% | 24.0%"
 
 test "loads are listed latest first, with what has been picked and what's left" {
   tab = open_board(four_orchards(), "/orchards/brook")
@@ -30,8 +30,8 @@ test "loads are listed latest first, with what has been picked and what's left" 
   tab.reload()
   expect progress(tab) == "7.0 t picked, 8.0 t left"
   expect load_rows(tab) == [
-    "Mon 1 Mar | 5.0 | {usual_terms} | Fri 26 Feb | 24.0% | 24.0%",
-    "Sun 28 Feb | 2.0 | {usual_terms} | Fri 26 Feb | 24.0% | 24.0%",
+    "Mon 1 Mar | 5.0 | {easy_terms} | Fri 26 Feb | 24.0% | 24.0%",
+    "Sun 28 Feb | 2.0 | {easy_terms} | Fri 26 Feb | 24.0% | 24.0%",
   ]
 }
 
@@ -73,7 +73,7 @@ test "a load shows what it was picked on, after the sample and the limits have c
   tab.click(css(".history button", text: "Wed 24 Feb"))
   tab.click(css("#sample button", text: "Remove"))
   tab.click("Buyers")
-  tab.click("Edit Usual")
+  tab.click("Edit Easy")
   tab.type("Buyer's name", "Exporter")
   tab.type("Least average, %", "23.5")
   tab.click("Save buyer")

@@ -1,6 +1,6 @@
 import test_tabs { css, wait }
 import ../helpers { backup_of, columns, four_with_loads, open_board, open_small_board, small_board }
-import ../rules/helpers as values { details_of, march }
+import ../rules/values { details_of, march }
 
 with test_tabs
 

@@ -1,10 +1,10 @@
 import test_tabs { BrowserTab, css, open_tab }
 import ../helpers {
-  backup_of, choose_backup, columns, easy_buyer, four_orchards, on_card, open_board, record_load,
-  set_capacity, type_weights,
+  backup_of, choose_backup, columns, four_orchards, on_card, open_board, record_load, set_capacity,
+  type_weights,
 }
 import ../rules/buyer { Buyer }
-import ../rules/helpers as values { details_of }
+import ../rules/values { details_of, easy_buyer }
 
 with test_tabs
 
@@ -169,7 +169,7 @@ test "a mark outlasts a sale to another buyer, and each buyer's part follows the
   tab.click("Save orchard")
   expect is_marked(tab)
   tab.click("Supply")
-  for (buyer, total) in [("Second", "15.0 t"), ("Usual", "5.0 t")] {
+  for (buyer, total) in [("Second", "15.0 t"), ("Easy", "5.0 t")] {
     tab.type("Buyer", buyer)
     expect tab.texts(css("[data-week='0'] .total")) == [total]
   }

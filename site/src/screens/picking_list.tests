@@ -2,7 +2,7 @@ import test_tabs { BrowserTab, css, open_tab, wait }
 import ../helpers {
   four_orchards, four_with_loads, many_small_orchards, open_board, open_small_board, set_capacity,
 }
-import ../rules/helpers as values { march }
+import ../rules/values { march }
 
 with test_tabs
 
@@ -15,6 +15,7 @@ fn picking_list(tab: BrowserTab) -> List<Text> {
 
 const today = "1 March 2027 · All buyers"
 const usual = "Wanjiru | Kandara | Usual"
+const easy = "Wanjiru | Kandara | Easy"
 
 test "the list has this week's share of the cleared fruit in the plan's order, and no other fruit" {
   (capacity, brook, total) = each(("20", "8.0", "20.0"), ("", "15.0", "27.0"))
@@ -22,7 +23,7 @@ test "the list has this week's share of the cleared fruit in the plan's order, a
   set_capacity(tab, capacity)
   tab.click("Picking list")
   expect picking_list(tab)
-    == [today, "Acacia | {usual} | 12.0", "Brook | {usual} | {brook}", "Total: {total} t"]
+    == [today, "Acacia | {easy} | 12.0", "Brook | {easy} | {brook}", "Total: {total} t"]
 }
 
 test "a marked orchard heads the list and says so, but only if it's cleared" {
@@ -33,7 +34,7 @@ test "a marked orchard heads the list and says so, but only if it's cleared" {
   tab.click("Picking list")
   tab.set_printing(true)
   expect picking_list(tab)
-    == [today, "Brook Pick first | {usual} | 15.0", "Acacia | {usual} | 5.0", "Total: 20.0 t"]
+    == [today, "Brook Pick first | {easy} | 15.0", "Acacia | {easy} | 5.0", "Total: 20.0 t"]
 }
 
 test "a week that's already full has an empty list, and the next starts afresh" {
@@ -46,7 +47,7 @@ test "a week that's already full has an empty list, and the next starts afresh" 
   later = open_tab("/supply")
   later.click("Picking list")
   expect picking_list(later)
-    == ["8 March 2027 · All buyers", "Brook | {usual} | 15.0", "Total: 15.0 t"]
+    == ["8 March 2027 · All buyers", "Brook | {easy} | 15.0", "Total: 15.0 t"]
 }
 
 test "the list is the whole packhouse's, whichever buyer is chosen" {
@@ -63,7 +64,7 @@ test "an open list loses an orchard when another tab withdraws its clearance" {
   other.click("More")
   other.click("Withdraw clearance")
   tab.show()
-  expect picking_list(tab) == [today, "Brook | {usual} | 15.0", "Total: 15.0 t"]
+  expect picking_list(tab) == [today, "Brook | {easy} | 15.0", "Total: 15.0 t"]
 }
 
 test "a long list has every row on paper, and the screen behind it takes no room" {

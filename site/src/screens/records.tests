@@ -5,7 +5,7 @@ import ../helpers {
   type_weights,
 }
 import ../rules/buyer { Buyer, Limits }
-import ../rules/helpers as values { march, sample_on, usual_buyer }
+import ../rules/values { march, sample_on, usual_buyer }
 
 with test_tabs
 
@@ -24,28 +24,28 @@ test "a backup carries the board to another browser" {
 
 // What the release before "Pick first" wrote for `four_orchards`.
 const backup_before_marks: List<Text> = [
-  `{"buyers":{"usual":{"id":"usual","name":"Usual","limits":{"average":23.0,"weakest":20.0,"fruit":3}}},`,
+  `{"buyers":{"easy":{"id":"easy","name":"Easy","limits":{"average":23.0,"weakest":20.0,"fruit":3}}},`,
   `"orchards":{"dale":{"id":"dale",`,
   `"details":{"name":"Dale","grower":"Wanjiru","place":"Kandara","variety":"Hass","crop":8.0},`,
-  `"buyer":{"id":"usual","name":"Usual","limits":{"average":23.0,"weakest":20.0,"fruit":3}},`,
+  `"buyer":{"id":"easy","name":"Easy","limits":{"average":23.0,"weakest":20.0,"fruit":3}},`,
   `"samples":[{"day":"2027-02-22",`,
   `"fruits":[{"fresh":100.00,"dried":22.00},{"fresh":100.00,"dried":22.00},{"fresh":100.00,"dried":22.00}]}],`,
   `"struck_out":[],"loads":[]},`,
   `"cedar":{"id":"cedar",`,
   `"details":{"name":"Cedar","grower":"Wanjiru","place":"Kandara","variety":"Hass","crop":6.0},`,
-  `"buyer":{"id":"usual","name":"Usual","limits":{"average":23.0,"weakest":20.0,"fruit":3}},`,
+  `"buyer":{"id":"easy","name":"Easy","limits":{"average":23.0,"weakest":20.0,"fruit":3}},`,
   `"samples":[{"day":"2027-02-20",`,
   `"fruits":[{"fresh":100.00,"dried":24.00},{"fresh":100.00,"dried":24.00},{"fresh":100.00,"dried":24.00}]}],`,
   `"struck_out":[],"loads":[]},`,
   `"brook":{"id":"brook",`,
   `"details":{"name":"Brook","grower":"Wanjiru","place":"Kandara","variety":"Hass","crop":15.0},`,
-  `"buyer":{"id":"usual","name":"Usual","limits":{"average":23.0,"weakest":20.0,"fruit":3}},`,
+  `"buyer":{"id":"easy","name":"Easy","limits":{"average":23.0,"weakest":20.0,"fruit":3}},`,
   `"samples":[{"day":"2027-02-26",`,
   `"fruits":[{"fresh":100.00,"dried":24.00},{"fresh":100.00,"dried":24.00},{"fresh":100.00,"dried":24.00}]}],`,
   `"struck_out":[],"cleared_on":"2027-02-27","loads":[]},`,
   `"acacia":{"id":"acacia",`,
   `"details":{"name":"Acacia","grower":"Wanjiru","place":"Kandara","variety":"Hass","crop":12.0},`,
-  `"buyer":{"id":"usual","name":"Usual","limits":{"average":23.0,"weakest":20.0,"fruit":3}},`,
+  `"buyer":{"id":"easy","name":"Easy","limits":{"average":23.0,"weakest":20.0,"fruit":3}},`,
   `"samples":[{"day":"2027-02-24",`,
   `"fruits":[{"fresh":100.00,"dried":24.00},{"fresh":100.00,"dried":24.00},{"fresh":100.00,"dried":24.00}]}],`,
   `"struck_out":[],"cleared_on":"2027-02-25","loads":[]}},`,

@@ -1,6 +1,6 @@
 import test_tabs { BrowserTab, css, wait }
 import ../helpers { on_card, open_board, open_small_board, ridge_with, type_weights }
-import ../rules/helpers as values { even_sample }
+import ../rules/values { even_sample }
 
 with test_tabs
 

@@ -6,7 +6,7 @@ import ../helpers {
   backup_of, choose_backup, columns, four_with_loads, open_board, open_small_board, small_board,
 }
 import ../rules/board { Board }
-import ../rules/helpers as values { march, sample_on }
+import ../rules/values { march, sample_on }
 
 with test_tabs
 

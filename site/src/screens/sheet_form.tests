@@ -4,8 +4,8 @@ import test_tabs { BrowserTab, css, open_blank_tab }
 import ../helpers { four_orchards, open_board, ridge_with, type_weights }
 import ../rules/buyer { max_fruit }
 import ../rules/fruit { Fruit }
-import ../rules/helpers as values { march }
 import ../rules/sample { Sample }
+import ../rules/values { march }
 
 with test_tabs
 

@@ -1,6 +1,6 @@
 import test_tabs { css, open_tab }
 import ../helpers { four_with_loads, open_board, open_small_board, small_board }
-import ../rules/helpers as values { march, sample_on }
+import ../rules/values { march, sample_on }
 
 with test_tabs
 

@@ -1,9 +1,9 @@
 import test_tabs { css, open_blank_tab, open_tab, wait }
 import ../helpers { columns, on_card, open_board, open_small_board, small_board }
-import ../rules/helpers as values { details_of, march, sample_on, usual_buyer }
 import ../rules/board { Board }
 import ../rules/fruit { Percent }
 import ../rules/orchard { OrchardId }
+import ../rules/values { details_of, march, sample_on, usual_buyer }
 
 with test_tabs
 

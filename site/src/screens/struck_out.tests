@@ -1,6 +1,6 @@
 import test_tabs { BrowserTab, css, open_tab, wait }
 import ../helpers { backup_of, choose_backup, open_board, ridge_with, type_weights }
-import ../rules/helpers as values { even_sample, march, sample_on }
+import ../rules/values { even_sample, march, sample_on }
 
 with test_tabs
 
@@ -55,12 +55,12 @@ test "a buyer sees a removal on the slip and the spreadsheet, before a backup an
   tab.click("Download the samples")
   spreadsheet = tab.downloads().last() else panic("it was just downloaded")
   expect spreadsheet.text().lines()[1..] == [
-    "Ridge,Wanjiru,Usual,Cleared,2027-02-19,1,100.00,24.00,24.0,",
-    "Ridge,Wanjiru,Usual,Cleared,2027-02-19,2,100.00,24.00,24.0,",
-    "Ridge,Wanjiru,Usual,Cleared,2027-02-19,3,100.00,24.00,24.0,",
-    "Ridge,Wanjiru,Usual,Cleared,2027-02-28,1,100.00,19.00,19.0,removed",
-    "Ridge,Wanjiru,Usual,Cleared,2027-02-28,2,100.00,19.00,19.0,removed",
-    "Ridge,Wanjiru,Usual,Cleared,2027-02-28,3,100.00,19.00,19.0,removed",
+    "Ridge,Wanjiru,Easy,Cleared,2027-02-19,1,100.00,24.00,24.0,",
+    "Ridge,Wanjiru,Easy,Cleared,2027-02-19,2,100.00,24.00,24.0,",
+    "Ridge,Wanjiru,Easy,Cleared,2027-02-19,3,100.00,24.00,24.0,",
+    "Ridge,Wanjiru,Easy,Cleared,2027-02-28,1,100.00,19.00,19.0,removed",
+    "Ridge,Wanjiru,Easy,Cleared,2027-02-28,2,100.00,19.00,19.0,removed",
+    "Ridge,Wanjiru,Easy,Cleared,2027-02-28,3,100.00,19.00,19.0,removed",
   ]
   tab.visit("/orchards/ridge")
   expect struck_rows(tab) == ["Sun 28 Feb | 3 | 19.0% | 19.0% | Removed on Mon 1 Mar"]

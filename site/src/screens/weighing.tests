@@ -3,7 +3,7 @@ import ../helpers {
   columns, on_card, open_across_midnight, open_board, open_small_board, small_board, type_weights,
 }
 import ../rules/buyer { Buyer, Limits }
-import ../rules/helpers as values { march, sample_on, usual_buyer }
+import ../rules/values { march, sample_on, usual_buyer }
 
 with test_tabs
 

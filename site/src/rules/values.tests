@@ -1,4 +1,4 @@
-// Plain values for the rules' tests.
+// Plain values for any test.
 import time
 import ./buyer { Buyer, Limits }
 import ./fruit { Fruit, Grams, Percent }
@@ -7,6 +7,18 @@ import ./sample { Day, Sample }
 
 pub const usual_limits = Limits { average: 23, weakest: 21, fruit: 3 }
 pub const usual_buyer = Buyer { id: "usual", name: "Usual", limits: usual_limits }
+
+pub const easy_buyer = Buyer {
+  id: "easy",
+  name: "Easy",
+  limits: Limits { average: 23, weakest: 20, fruit: 3 },
+}
+
+pub const strict_buyer = Buyer {
+  id: "strict",
+  name: "Strict",
+  limits: Limits { average: 25, weakest: 22, fruit: 3 },
+}
 
 // Counts days from the start of March 2027, so day 1 is a Monday and day 0 the Sunday before.
 pub fn march(day: Int) -> Day {
