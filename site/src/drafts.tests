@@ -1,10 +1,9 @@
 // What a sheet that has been started means for an orchard's visit and its picking, on every screen.
-import json
 import test_tabs { BrowserTab, css, open_blank_tab }
 import time { Date }
 import ./helpers {
-  backup_of, columns, four_orchards, open_board, open_small_board, record_load, ridge_with, to_pick,
-  type_dried,
+  backup_of, columns, four_orchards, open_board, open_small_board, record_load, ridge_with,
+  store_board, store_sheets, to_pick, type_dried,
 }
 import ./rules/board { Board, Change }
 import ./rules/sheet { Row }
@@ -36,8 +35,8 @@ table Typed  | fresh: Str | dried: Str | has_weight: Bool {
 
 fn open_with_sheet(board: Board, sheet: Sheet) -> BrowserTab {
   tab = open_blank_tab()
-  tab.store(:local, "board", `{"board":` + json.encode(board) + "}")
-  tab.store(:local, "sheets", `{"sheets":{"ridge":` + json.encode(sheet) + "}}")
+  store_board(tab, board)
+  store_sheets(tab, [("ridge", sheet)])
   tab.visit("/")
   tab
 }

@@ -7,6 +7,7 @@ import ./rules/buyer { Buyer }
 import ./rules/load { Cargo, LoadId }
 import ./rules/orchard { Crop, OrchardId }
 import ./rules/sample { Sample }
+import ./rules/sheet { Sheet }
 import ./rules/values {
   details_of, easy_buyer, even_sample, march, sample_on, strict_buyer, usual_buyer,
 }
@@ -83,24 +84,47 @@ pub fn many_small_orchards() -> Board {
   board
 }
 
+// What the page keeps in storage, for a board's JSON and for some sheets.
+pub fn board_text(encoded: Str) -> Text { `{"board":` + encoded + "}" }
+
+pub fn sheets_text(sheets: [(Str, Sheet)]) -> Text {
+  `{"sheets":{` + sheets.map(((id, sheet)) => "\"{id}\":{json.encode(sheet)}").join(",") + "}}"
+}
+
 // A blank tab can't write to :unsent, so the board is left for the page to move there. That's done
 // only once in a browser.
+pub fn store_board_json(tab: BrowserTab, encoded: Str) {
+  tab.store(:local, "board", board_text(encoded))
+}
+
+pub fn store_board(tab: BrowserTab, board: Board) { store_board_json(tab, json.encode(board)) }
+
+pub fn store_sheets(tab: BrowserTab, sheets: [(Str, Sheet)]) {
+  tab.store(:local, "sheets", sheets_text(sheets))
+}
+
 pub fn open_board(board: Board, address: Str = "/") -> BrowserTab {
   tab = open_blank_tab()
-  tab.store(:local, "board", `{"board":` + json.encode(board) + "}")
+  store_board(tab, board)
   tab.visit(address)
   tab
 }
 
 pub fn open_small_board(address: Str = "/") -> BrowserTab { open_board(small_board(), address) }
 
-// Opens the board late on 1 March, and returns ten seconds into the 2nd.
-pub fn open_across_midnight(address: Str = "/") -> BrowserTab {
+// Opens the board thirty seconds before 1 March ends.
+pub fn open_before_midnight(board: Board, address: Str = "/") -> BrowserTab {
   tab = open_blank_tab()
   wait(march(2).start_of_day() - 30s - Clock.now())
-  tab.store(:local, "board", `{"board":` + json.encode(small_board()) + "}")
+  store_board(tab, board)
   tab.visit(address)
   expect tab.texts(css(".shell > header .muted")) == ["Mon 1 Mar"]
+  tab
+}
+
+// Returns ten seconds into the 2nd.
+pub fn open_across_midnight(address: Str = "/") -> BrowserTab {
+  tab = open_before_midnight(small_board(), address)
   wait(40s)
   tab
 }

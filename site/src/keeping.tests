@@ -1,13 +1,12 @@
-import json
 import test_tabs { BrowserTab, open_blank_tab }
-import ./helpers { backup_of, columns, small_board }
+import ./helpers { backup_of, columns, small_board, store_board }
 import ./rules/board { Board }
 
 with test_tabs
 
 fn with_earlier_saves() -> BrowserTab {
   tab = open_blank_tab()
-  tab.store(:local, "board", `{"board":` + json.encode(small_board()) + "}")
+  store_board(tab, small_board())
   sheet = `{"day":"2027-03-01","rows":[{"fresh":"21.5","dried":""}]}`
   tab.store(:local, "sheets", `{"sheets":{"new":` + sheet + "}}")
   tab
@@ -27,7 +26,7 @@ test "what an earlier release saved is moved, or left where it is if there's no 
 test "a tab that still has the earlier release can't write over the board once it has moved" {
   tab = with_earlier_saves()
   tab.visit("/")
-  tab.store(:local, "board", `{"board":` + json.encode(Board()) + "}")
+  store_board(tab, Board())
   tab.reload()
   expect columns(tab) == ["New", "Ready Patchy Rising", "Clear", "Done"]
 }

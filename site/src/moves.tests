@@ -1,8 +1,7 @@
-import json
-import test_tabs { BrowserTab, css, open_blank_tab, open_tab, wait }
+import test_tabs { BrowserTab, css, open_tab, wait }
 import ./helpers {
-  backup_of, columns, four_orchards, four_with_loads, on_card, open_board, open_small_board,
-  ridge_with, type_weights,
+  backup_of, columns, four_orchards, four_with_loads, on_card, open_before_midnight, open_board,
+  open_small_board, ridge_with, type_weights,
 }
 import ./rules/board { Board }
 import ./rules/values { even_sample, march, sample_on }
@@ -108,11 +107,7 @@ test "a pass that's too old can't be dragged to Cleared, and is no supply until 
 }
 
 test "a question that's left open past a sample's last day doesn't clear the orchard" {
-  tab = open_blank_tab()
-  wait(march(2).start_of_day() - 30s - Clock.now())
-  board = ridge_with([sample_on(-55, [24, 24, 41])])
-  tab.store(:local, "board", `{"board":` + json.encode(board) + "}")
-  tab.visit("/")
+  tab = open_before_midnight(ridge_with([sample_on(-55, [24, 24, 41])]))
   tab.click("Clear for picking: Ridge")
   wait(40s)
   tab.fire_event("Clear anyway", "click")

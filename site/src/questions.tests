@@ -1,10 +1,13 @@
 // An answer counts only for the orchard, the limits and the sheet that it was given about.
 import json
 import test_tabs { BrowserTab, css, open_blank_tab, open_tab, wait }
-import ./helpers { columns, four_orchards, open_board, type_dried }
+import ./helpers {
+  board_text, columns, four_orchards, open_board, sheets_text, store_board, store_sheets,
+  type_dried,
+}
 import ./rules/board { Board, Change }
 import ./rules/buyer { Buyer, Limits }
-import ./rules/sheet { sheet_of }
+import ./rules/sheet { Sheet, sheet_of }
 import ./rules/values { easy_buyer, even_sample, march, sample_on }
 
 with test_tabs
@@ -89,21 +92,15 @@ fn board_for(question: Question) -> Board {
   board
 }
 
-fn board_text(board: Board) -> Text { `{"board":` + json.encode(board) + "}" }
-
-fn sheet_text(dried: Str) -> Text {
+fn sheet_ending(dried: Str) -> Sheet {
   var sheet = sheet_of(sample_on(1, [21, 21, 52]))
   sheet.write(2, :dried, dried)
-  json.encode(sheet)
+  sheet
 }
 
-fn sheets_text(sheets: [(Str, Text)]) -> Text {
-  `{"sheets":{` + sheets.map(((id, sheet)) => "\"{id}\":{sheet}").join(",") + "}}"
-}
-
-fn sheets_for(question: Question) -> List<(Str, Text)> {
+fn sheets_for(question: Question) -> List<(Str, Sheet)> {
   if question is :clear_drying | :pick_drying | :keep_cleared | :discard {
-    [("cedar", sheet_text("52"))]
+    [("cedar", sheet_ending("52"))]
   } else {
     []
   }
@@ -111,8 +108,8 @@ fn sheets_for(question: Question) -> List<(Str, Text)> {
 
 fn open_question(question: Question) -> BrowserTab {
   tab = open_blank_tab()
-  tab.store(:local, "board", board_text(board_for(question)))
-  tab.store(:local, "sheets", sheets_text(sheets_for(question)))
+  store_board(tab, board_for(question))
+  store_sheets(tab, sheets_for(question))
   tab.visit(question.address)
   if question == :remove { tab.click("More") }
   tab.click(question.asked_by)
@@ -139,15 +136,15 @@ test "accepting any question does nothing just if its orchard, limits or sheet h
       limits = Limits { ..easy_buyer.limits, average: 23.1 }
       board.save_buyer(Buyer { ..easy_buyer, limits }, replaces: easy_buyer)
     }
-    :sheet => sheets = [("cedar", sheet_text("22"))]
+    :sheet => sheets = [("cedar", sheet_ending("22"))]
     :elsewhere => {
       board.apply("dale", :save_sample(even_sample(1, 24), none), march(1))
       board.save_buyer(Buyer { ..easy_buyer, name: "Exporter" }, replaces: easy_buyer)
-      sheets.push(("brook", sheet_text("22")))
+      sheets.push(("brook", sheet_ending("22")))
     }
   }
 
-  tab.store(:unsent, "board", board_text(board), is_heard: is_heard)
+  tab.store(:unsent, "board", board_text(json.encode(board)), is_heard: is_heard)
   tab.store(:unsent, "sheets", sheets_text(sheets), is_heard: is_heard)
   saved = all_that_is_saved(tab)
   tab.click(question.accept)

@@ -1,7 +1,6 @@
 // Tonnes and percentages are read in the same way in every form, and in every language.
-import json
 import test_tabs { BrowserTab, css, open_blank_tab }
-import ../helpers { backup_of, four_orchards, record_load, set_capacity, to_pick }
+import ../helpers { backup_of, four_orchards, record_load, set_capacity, store_board, to_pick }
 
 with test_tabs
 
@@ -10,7 +9,7 @@ const advice = "one decimal at most, and no thousands separator"
 fn open_in(language: Str, address: Str) -> BrowserTab {
   tab = open_blank_tab()
   tab.set_language(language)
-  tab.store(:local, "board", `{"board":` + json.encode(four_orchards()) + "}")
+  store_board(tab, four_orchards())
   tab.visit(address)
   tab
 }

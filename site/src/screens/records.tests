@@ -2,7 +2,7 @@ import json
 import test_tabs { css, open_blank_tab, open_tab }
 import ../helpers {
   backup_of, choose_backup, columns, four_orchards, open_board, open_small_board, small_board,
-  type_weights,
+  store_board_json, type_weights,
 }
 import ../rules/buyer { Buyer, Limits }
 import ../rules/values { march, sample_on, usual_buyer }
@@ -60,7 +60,7 @@ test "a board from before marks has none, whether it's restored or was left in t
     choose_backup(tab, earlier)
     tab.click("Replace the board")
   } else {
-    tab.store(:local, "board", `{"board":` + earlier + "}")
+    store_board_json(tab, earlier)
   }
 
   expect backup_of(tab) == four_orchards()
@@ -91,7 +91,7 @@ test "a saved clearance isn't read if its weights, or its buyer's limits, no lon
   buyer = `"usual":{"id":"usual","name":"Usual","limits":{"average":`
   (from, to) = each((`"dried":24.00`, `"dried":14.00`), ("{buyer}23.0", "{buyer}26.0"))
   tab = open_blank_tab()
-  tab.store(:local, "board", `{"board":` + sound.replace(from, to) + "}")
+  store_board_json(tab, sound.replace(from, to))
   tab.visit("/")
   expect tab.has_text(css(".notice"), "Your saved board can't be read")
 }

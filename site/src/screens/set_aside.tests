@@ -4,6 +4,7 @@ import test_tabs { css, open_blank_tab, wait }
 import time { Date }
 import ../helpers {
   backup_of, choose_backup, columns, four_with_loads, open_board, open_small_board, small_board,
+  store_board_json,
 }
 import ../rules/board { Board }
 import ../rules/values { march, sample_on }
@@ -75,7 +76,7 @@ test "removing the wrong entries asks first, and keeps the earlier samples" {
 test "an orchard that was picked before its sample is set aside too" {
   tab = open_blank_tab()
   board = json.encode(small_board()).replace("2027-02-21", "2027-02-18")
-  tab.store(:local, "board", `{"board":` + board + "}")
+  store_board_json(tab, board)
   tab.visit("/")
   expect columns(tab) == ["New", "Ready Patchy Rising", "Clear", ""]
   tab.click("See which")

@@ -1,7 +1,6 @@
 // The officer checks each weight against the scale, so none may be cut off.
-import json
 import test_tabs { BrowserTab, css, open_blank_tab }
-import ../helpers { four_orchards, open_board, ridge_with, type_weights }
+import ../helpers { four_orchards, open_board, ridge_with, store_board, type_weights }
 import ../rules/buyer { max_fruit }
 import ../rules/fruit { Fruit }
 import ../rules/sample { Sample }
@@ -35,7 +34,7 @@ test "the widest weights, shares and row numbers show in full at every width fro
 
   // A touch screen's fields have larger text.
   if each(false, true) { tab.add_touch_screen() }
-  tab.store(:local, "board", `{"board":` + json.encode(board) + "}")
+  store_board(tab, board)
   tab.visit("/orchards/ridge/samples/2027-03-01")
   expect tab.texts(css(".share strong")) == List.filled(max_fruit, "100.0%")
   for width in 320..=1000 by 10 {
