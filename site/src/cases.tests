@@ -2,7 +2,8 @@
 import json
 import test_tabs { BrowserTab, css, open_tab, wait }
 import ./helpers {
-  columns, four_orchards, open_board, record_load, to_pick, type_dried, type_weights,
+  columns, easy_terms, four_orchards, load_rows, open_board, reach, record_load, to_pick,
+  type_dried, type_weights,
 }
 import ./rules/board { Board }
 import ./rules/values { even_sample, march }
@@ -94,9 +95,7 @@ test "a mark that's put on behind a question refuses its answer, unless it's und
   type_dried(marker, ["", "", ""])
   asker = open_tab("/")
   asker.click("Clear for picking: Cedar")
-  marker.visit("/orchards/cedar")
-  marker.click("More")
-  marker.click("Mark to pick first")
+  reach(marker, "/orchards/cedar", ["More", "Mark to pick first"])
   if is_undone { marker.click("Undo") }
   asker.click("Clear without waiting")
   expect columns(asker)[2] == if is_undone { "Acacia Brook Cedar" } else { "Acacia Brook" }
@@ -136,7 +135,7 @@ test "a backdated load rests on the sample of its day with no question, however 
   tab = open_board(board, "/orchards/acacia")
   record_load(tab, "2.0", "2027-02-27")
   expect tab.count(css("dialog")) == 0
-  expect tab.texts(css(".loads td"))[4..6] == ["1 Dec 2026", "24.0%"]
+  expect load_rows(tab) == ["Sat 27 Feb | 2.0 | {easy_terms} | 1 Dec 2026 | 24.0% | 24.0%"]
   expect to_pick(tab) == ["Acacia 10.0", "Brook 10.0"]
 }
 

@@ -2,7 +2,7 @@
 import test_tabs { BrowserTab, css, open_blank_tab }
 import time { Date }
 import ./helpers {
-  backup_of, columns, four_orchards, open_board, open_small_board, record_load, ridge_with,
+  backup_of, columns, four_orchards, open_board, open_small_board, reach, record_load, ridge_with,
   store_board, store_sheets, to_pick, type_dried,
 }
 import ./rules/board { Board, Change }
@@ -135,10 +135,10 @@ test "pickers are warned of a cleared orchard's unsaved sample, until its sheet 
 }
 
 // Everything that sends pickers to an orchard.
-table Order    | address: Str      | opens_by: Str  | part: Str {
-  screen       | "/orchards/ridge" | ""             | "main"
-  slip         | "/orchards/ridge" | "Picking slip" | ".slip"
-  picking_list | "/supply"         | "Picking list" | ".picking-list tbody"
+table Order    | address: Str      | opens_by: List<Text> | part: Str {
+  screen       | "/orchards/ridge" | []                   | "main"
+  slip         | "/orchards/ridge" | ["Picking slip"]     | ".slip"
+  picking_list | "/supply"         | ["Picking list"]     | ".picking-list tbody"
 }
 
 fn open_ridge_after(changes: [Change], typed: Typed) -> BrowserTab {
@@ -152,8 +152,7 @@ test "whatever sends pickers out has the warning just when a weight is typed, on
   set_time_limit(240s)
   (order, typed) = (each(Order.all), each(Typed.all))
   tab = open_ridge_after([:clear], typed)
-  tab.visit(order.address)
-  if order.opens_by != "" { tab.click(order.opens_by) }
+  reach(tab, order.address, order.opens_by)
   for is_printing in [false, true] {
     tab.set_printing(is_printing)
     expect tab.has_text(css(order.part), warning) == typed.has_weight

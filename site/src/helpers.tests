@@ -129,6 +129,12 @@ pub fn open_across_midnight(address: Str = "/") -> BrowserTab {
   tab
 }
 
+// Goes to the address, and presses each button in turn.
+pub fn reach(tab: BrowserTab, address: Str, buttons: [Text]) {
+  tab.visit(address)
+  for button in buttons { tab.click(button) }
+}
+
 // The names in each column of the board.
 pub fn columns(tab: BrowserTab) -> List<Text> {
   ["growing", "sampled", "cleared", "picked"].map(stage => {
@@ -152,12 +158,33 @@ pub fn type_dried(tab: BrowserTab, weights: [Str]) {
   type_weights(tab, weights.map(dried => ("100", dried)))
 }
 
+// The field takes its day once the focus has left it.
+pub fn set_day(tab: BrowserTab, day: Str) {
+  tab.type("Day the fruit was taken", day)
+  tab.focus("Save sample")
+}
+
+// Saves a sample of three fruit that are alike. With no `day`, the sheet keeps its own.
+pub fn weigh(tab: BrowserTab, name: Str, dried: Str, day: Str? = none) {
+  tab.click("Weigh a sample: {name}")
+  type_dried(tab, [dried, dried, dried])
+  if day is some(taken_on) { set_day(tab, taken_on) }
+  tab.click("Save sample")
+}
+
 pub fn record_load(tab: BrowserTab, tonnes: Str, day: Str) {
   tab.click("Record a load")
   tab.type("Load in tonnes", tonnes)
   tab.type("Day it was picked", day)
   tab.click("Save load")
   wait(1s)
+}
+
+// How a load's row gives the easy buyer.
+pub const easy_terms = "Easy | 23.0% average, 20.0% weakest, 3 fruit"
+
+pub fn load_rows(tab: BrowserTab) -> List<Text> {
+  tab.texts(css(".loads td")).chunks(8).map(cells => cells[..7].join(" | "))
 }
 
 // Each orchard's name and tonnes. It leaves the tab on the picking list.

@@ -1,7 +1,7 @@
 import test_tabs { BrowserTab, css, open_tab, wait }
 import ./helpers {
   backup_of, columns, four_orchards, four_with_loads, on_card, open_before_midnight, open_board,
-  open_small_board, ridge_with, type_weights,
+  open_small_board, ridge_with, type_weights, weigh,
 }
 import ./rules/board { Board }
 import ./rules/values { even_sample, march, sample_on }
@@ -99,9 +99,7 @@ test "a pass that's too old can't be dragged to Cleared, and is no supply until 
   expect tab.texts(css(".prospects :is(h2, strong)")) == ["Sample too old", "Sample today"]
   expect tab.texts(css("main .badge")) == ["Sample too old", "Sample too old"]
   expect not tab.is_visible("Clear for picking: Ridge")
-  tab.click("Weigh a sample: Ridge")
-  type_weights(tab, [("100", "24"), ("100", "24"), ("100", "24")])
-  tab.click("Save sample")
+  weigh(tab, "Ridge", "24")
   tab.click("Clear for picking: Ridge")
   expect tab.texts(css(".prospects h2")) == ["Cleared Mon 1 Mar"]
 }

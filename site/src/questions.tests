@@ -2,7 +2,7 @@
 import json
 import test_tabs { BrowserTab, css, open_blank_tab, open_tab, wait }
 import ./helpers {
-  board_text, columns, four_orchards, open_board, sheets_text, store_board, store_sheets,
+  board_text, columns, four_orchards, open_board, reach, sheets_text, store_board, store_sheets,
   type_dried,
 }
 import ./rules/board { Board, Change }
@@ -64,15 +64,15 @@ test "a weight that's corrected while the question is open isn't saved as it was
 }
 
 // Every question that the page asks about an orchard. Each is asked about Cedar.
-table Question  | address: Str            | asked_by: Str                 | accept: Str {
-  clear_drying  | "/"                     | "Clear for picking: Cedar"    | "Clear without waiting"
-  clear_unusual | "/"                     | "Clear for picking: Cedar"    | "Clear anyway"
-  keep_cleared  | "/orchards/cedar/weigh" | "Save sample"                 | "Keep it cleared"
-  pick_drying   | "/"                     | "Mark as picked: Cedar"       | "Mark without waiting"
-  pick_no_loads | "/"                     | "Mark as picked: Cedar"       | "Mark it anyway"
-  discard       | "/orchards/cedar/weigh" | "Discard sheet"               | "Discard"
-  remove        | "/orchards/cedar"       | "Remove orchard"              | "Remove it"
-  put_right     | "/records"              | "Remove wrong entries: Cedar" | "Remove them"
+table Question  | address: Str            | asked_by: List<Text>            | accept: Str {
+  clear_drying  | "/"                     | ["Clear for picking: Cedar"]    | "Clear without waiting"
+  clear_unusual | "/"                     | ["Clear for picking: Cedar"]    | "Clear anyway"
+  keep_cleared  | "/orchards/cedar/weigh" | ["Save sample"]                 | "Keep it cleared"
+  pick_drying   | "/"                     | ["Mark as picked: Cedar"]       | "Mark without waiting"
+  pick_no_loads | "/"                     | ["Mark as picked: Cedar"]       | "Mark it anyway"
+  discard       | "/orchards/cedar/weigh" | ["Discard sheet"]               | "Discard"
+  remove        | "/orchards/cedar"       | ["More", "Remove orchard"]      | "Remove it"
+  put_right     | "/records"              | ["Remove wrong entries: Cedar"] | "Remove them"
 }
 
 fn board_for(question: Question) -> Board {
@@ -110,9 +110,7 @@ fn open_question(question: Question) -> BrowserTab {
   tab = open_blank_tab()
   store_board(tab, board_for(question))
   store_sheets(tab, sheets_for(question))
-  tab.visit(question.address)
-  if question == :remove { tab.click("More") }
-  tab.click(question.asked_by)
+  reach(tab, question.address, question.asked_by)
   tab
 }
 

@@ -2,7 +2,8 @@
 import json
 import test_tabs { BrowserTab, css, open_tab, wait }
 import ./helpers {
-  backup_of, choose_backup, on_card, open_across_midnight, open_board, small_board, type_weights,
+  backup_of, choose_backup, on_card, open_across_midnight, open_board, reach, small_board,
+  type_weights,
 }
 import ./rules/buyer { Buyer }
 import ./rules/fruit { Percent }
@@ -10,32 +11,32 @@ import ./rules/values { details_of, march, sample_on, usual_buyer }
 
 with test_tabs
 
-table Edit       | address: Str                          | opens_by: Str                 | button: Str {
-  add_orchard    | "/"                                   | "Add an orchard"              | "Save orchard"
-  edit_orchard   | "/orchards/new"                       | "More"                        | "Save orchard"
-  remove_orchard | "/orchards/new"                       | "More"                        | "Remove orchard"
-  remove_sampled | "/orchards/rising"                    | "More"                        | "Remove it"
-  next_crop      | "/orchards/done"                      | "More"                        | "Start its next crop"
-  save_sample    | "/orchards/new/weigh"                 | ""                            | "Save sample"
-  correct_sample | "/orchards/rising/samples/2027-02-26" | ""                            | "Save sample"
-  remove_sample  | "/orchards/rising"                    | ""                            | "Remove"
-  book           | "/sampling"                           | "Book a day: New"             | "Book"
-  remove_booking | "/orchards/patchy"                    | "Change day: Patchy"          | "Remove booking"
-  mark           | "/orchards/new"                       | "More"                        | "Mark to pick first"
-  unmark         | "/orchards/clear"                     | "More"                        | "Don't pick first"
-  clear          | "/"                                   | ""                            | "Clear for picking: Ready"
-  withdraw       | "/orchards/clear"                     | "More"                        | "Withdraw clearance"
-  record_load    | "/orchards/clear"                     | "Record a load"               | "Save load"
-  remove_load    | "/orchards/clear"                     | ""                            | "Remove the load of 2.0 t on Sun 28 Feb"
-  pick           | "/"                                   | ""                            | "Mark as picked: Clear"
-  unpick         | "/orchards/done"                      | "More"                        | "Mark as not picked"
-  set_capacity   | "/supply"                             | ""                            | "Set capacity"
-  add_buyer      | "/buyers"                             | "Add a buyer"                 | "Save buyer"
-  edit_buyer     | "/buyers"                             | "Edit Usual"                  | "Save buyer"
-  remove_buyer   | "/buyers"                             | ""                            | "Remove Spare"
-  put_right      | "/records"                            | "Remove wrong entries: Ahead" | "Remove them"
-  empty          | "/records"                            | "Empty the board"             | "Remove them all"
-  restore        | "/records"                            | ""                            | "Replace the board"
+table Edit       | address: Str                          | opens_by: List<Text>            | button: Str {
+  add_orchard    | "/"                                   | ["Add an orchard"]              | "Save orchard"
+  edit_orchard   | "/orchards/new"                       | ["More", "Edit details"]        | "Save orchard"
+  remove_orchard | "/orchards/new"                       | ["More"]                        | "Remove orchard"
+  remove_sampled | "/orchards/rising"                    | ["More", "Remove orchard"]      | "Remove it"
+  next_crop      | "/orchards/done"                      | ["More"]                        | "Start its next crop"
+  save_sample    | "/orchards/new/weigh"                 | []                              | "Save sample"
+  correct_sample | "/orchards/rising/samples/2027-02-26" | []                              | "Save sample"
+  remove_sample  | "/orchards/rising"                    | []                              | "Remove"
+  book           | "/sampling"                           | ["Book a day: New"]             | "Book"
+  remove_booking | "/orchards/patchy"                    | ["Change day: Patchy"]          | "Remove booking"
+  mark           | "/orchards/new"                       | ["More"]                        | "Mark to pick first"
+  unmark         | "/orchards/clear"                     | ["More"]                        | "Don't pick first"
+  clear          | "/"                                   | []                              | "Clear for picking: Ready"
+  withdraw       | "/orchards/clear"                     | ["More"]                        | "Withdraw clearance"
+  record_load    | "/orchards/clear"                     | ["Record a load"]               | "Save load"
+  remove_load    | "/orchards/clear"                     | []                              | "Remove the load of 2.0 t on Sun 28 Feb"
+  pick           | "/"                                   | []                              | "Mark as picked: Clear"
+  unpick         | "/orchards/done"                      | ["More"]                        | "Mark as not picked"
+  set_capacity   | "/supply"                             | []                              | "Set capacity"
+  add_buyer      | "/buyers"                             | ["Add a buyer"]                 | "Save buyer"
+  edit_buyer     | "/buyers"                             | ["Edit Usual"]                  | "Save buyer"
+  remove_buyer   | "/buyers"                             | []                              | "Remove Spare"
+  put_right      | "/records"                            | ["Remove wrong entries: Ahead"] | "Remove them"
+  empty          | "/records"                            | ["Empty the board"]             | "Remove them all"
+  restore        | "/records"                            | []                              | "Replace the board"
 }
 
 fn starting_board() -> Board {
@@ -49,18 +50,11 @@ fn starting_board() -> Board {
   start
 }
 
-fn open_form(tab: BrowserTab, way: Edit) {
-  tab.visit(way.address)
-  if way.opens_by != "" { tab.click(way.opens_by) }
-  if way == :edit_orchard { tab.click("Edit details") }
-  if way == :remove_sampled { tab.click("Remove orchard") }
-}
-
 // Fills in New's sheet, and then does all of an edit but to press its button.
 fn open_and_begin(way: Edit) -> BrowserTab {
   tab = open_board(starting_board(), "/orchards/new/weigh")
   type_weights(tab, [("20", "4"), ("20", "5")])
-  open_form(tab, way)
+  reach(tab, way.address, way.opens_by)
   match way {
     :add_orchard | :edit_orchard => {
       tab.type("Orchard name", "Hilltop")
@@ -173,7 +167,7 @@ test "no form saves over what another tab has changed since it was opened" {
   field = each(Field.all)
   tab = open_and_begin(field.form)
   other = open_tab("/")
-  open_form(other, field.form)
+  reach(other, field.form.address, field.form.opens_by)
   other.type(field.label, field.typed)
   other.click(field.form.button)
   theirs = backup_of(other)

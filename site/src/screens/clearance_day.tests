@@ -2,21 +2,15 @@
 import json
 import test_tabs { BrowserTab, css, wait }
 import ../helpers {
-  backup_of, choose_backup, four_orchards, open_board, record_load, to_pick, type_dried,
+  backup_of, choose_backup, easy_terms, four_orchards, load_rows, open_board, record_load, to_pick,
+  weigh,
 }
 
 with test_tabs
 
-fn weigh(tab: BrowserTab, dried: Str, day: Str) {
-  tab.visit("/orchards/acacia/weigh")
-  tab.type("Day the fruit was taken", day)
-  type_dried(tab, [dried, dried, dried])
-  tab.click("Save sample")
-}
-
 fn open_after_spot_check() -> BrowserTab {
-  tab = open_board(four_orchards())
-  weigh(tab, "25", "2027-03-01")
+  tab = open_board(four_orchards(), "/orchards/acacia")
+  weigh(tab, "Acacia", "25")
   tab
 }
 
@@ -56,17 +50,15 @@ test "the slip gives the latest sample's day, and the clearance's" {
     == ["Latest sample", "1 March 2027", "Cleared", "25 February 2027"]
 }
 
-// Each load's day, and its sample's day and average.
-fn loads(tab: BrowserTab) -> List<Text> {
-  tab.texts(css(".loads td")).chunks(8).map(cells => "{cells[0]} | {cells[4]} | {cells[5]}")
-}
-
 test "a load keeps the latest sample from its own day or earlier" {
   set_time_limit(120s)
   tab = open_after_spot_check()
   record_load(tab, "4.0", "2027-02-28")
   record_load(tab, "1.0", "2027-03-01")
-  expect loads(tab) == ["Mon 1 Mar | Mon 1 Mar | 25.0%", "Sun 28 Feb | Wed 24 Feb | 24.0%"]
+  expect load_rows(tab) == [
+    "Mon 1 Mar | 1.0 | {easy_terms} | Mon 1 Mar | 25.0% | 25.0%",
+    "Sun 28 Feb | 4.0 | {easy_terms} | Wed 24 Feb | 24.0% | 24.0%",
+  ]
   record_load(tab, "1.0", "2027-02-24")
   expect tab.has_text(css("form .alert"), "can't be dated before the orchard's clearance")
   expect to_pick(tab) == ["Acacia 7.0", "Brook 12.0"]
@@ -75,7 +67,7 @@ test "a load keeps the latest sample from its own day or earlier" {
 test "no load rests on a failed sample, and a clearance goes with the last sample before it" {
   set_time_limit(120s)
   tab = open_after_spot_check()
-  weigh(tab, "18", "2027-02-27")
+  weigh(tab, "Acacia", "18", day: "2027-02-27")
   expect standing(tab) == ["Cleared Thu 25 Feb"]
   record_load(tab, "1.0", "2027-02-28")
   expect tab.has_text(css("form .alert"), "doesn't meet the buyer's limits")
@@ -85,7 +77,7 @@ test "no load rests on a failed sample, and a clearance goes with the last sampl
   tab.click(css(".history button", text: "Wed 24 Feb"))
   tab.click(css("#sample button", text: "Remove"))
   expect tab.is_visible("The sample is removed. No longer cleared: Acacia.")
-  expect loads(tab) == ["Fri 26 Feb | Wed 24 Feb | 24.0%"]
+  expect load_rows(tab) == ["Fri 26 Feb | 1.0 | {easy_terms} | Wed 24 Feb | 24.0% | 24.0%"]
   expect to_pick(tab) == ["Brook 15.0"]
   tab.visit("/")
   tab.click("Clear for picking: Acacia")

@@ -1,6 +1,8 @@
 // Tonnes and percentages are read in the same way in every form, and in every language.
 import test_tabs { BrowserTab, css, open_blank_tab }
-import ../helpers { backup_of, four_orchards, record_load, set_capacity, store_board, to_pick }
+import ../helpers {
+  backup_of, four_orchards, reach, record_load, set_capacity, store_board, to_pick,
+}
 
 with test_tabs
 
@@ -38,18 +40,16 @@ test "the picking list follows a capacity of 12.50 or 12,5, but not one of 12.55
 }
 
 // Every field that takes tonnes or a percentage.
-table Field | address: Str      | opens_by: Str   | label: Str               | button: Str {
-  load      | "/orchards/brook" | "Record a load" | "Load in tonnes"         | "Save load"
-  crop      | "/orchards/brook" | "More"          | "Crop in tonnes"         | "Save orchard"
-  capacity  | "/supply"         | ""              | "Weekly capacity, t"     | "Set capacity"
-  average   | "/buyers"         | "Edit Easy"     | "Least average, %"       | "Save buyer"
-  weakest   | "/buyers"         | "Edit Easy"     | "Least for any fruit, %" | "Save buyer"
+table Field | address: Str      | opens_by: List<Text>     | label: Str               | button: Str {
+  load      | "/orchards/brook" | ["Record a load"]        | "Load in tonnes"         | "Save load"
+  crop      | "/orchards/brook" | ["More", "Edit details"] | "Crop in tonnes"         | "Save orchard"
+  capacity  | "/supply"         | []                       | "Weekly capacity, t"     | "Set capacity"
+  average   | "/buyers"         | ["Edit Easy"]            | "Least average, %"       | "Save buyer"
+  weakest   | "/buyers"         | ["Edit Easy"]            | "Least for any fruit, %" | "Save buyer"
 }
 
 fn enter(tab: BrowserTab, field: Field, typed: Str) {
-  tab.visit(field.address)
-  if field.opens_by != "" { tab.click(field.opens_by) }
-  if field == :crop { tab.click("Edit details") }
+  reach(tab, field.address, field.opens_by)
   tab.type(field.label, typed)
   tab.click(field.button)
 }

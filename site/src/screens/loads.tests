@@ -1,25 +1,14 @@
 import test_tabs { BrowserTab, css, open_tab, wait }
 import ../helpers {
-  backup_of, four_orchards, four_with_loads, open_board, record_load, type_weights,
+  backup_of, easy_terms, four_orchards, four_with_loads, load_rows, open_board, record_load, weigh,
 }
 import ../rules/load { Cargo }
 import ../rules/values { march }
 
 with test_tabs
 
-fn load_rows(tab: BrowserTab) -> List<Text> {
-  tab.texts(css(".loads td")).chunks(8).map(cells => cells[..7].join(" | "))
-}
-
 fn progress(tab: BrowserTab) -> Text { tab.texts(css(".loads > header > p")).join("") }
 
-fn weigh_today(tab: BrowserTab, dried: Str) {
-  tab.click("Weigh a sample: Acacia")
-  type_weights(tab, [("100", dried), ("100", dried), ("100", dried)])
-  tab.click("Save sample")
-}
-
-const easy_terms = "Easy | 23.0% average, 20.0% weakest, 3 fruit"
 const acacias_load = "Fri 26 Feb | 4.0 | {easy_terms} | Wed 24 Feb | 24.0% | 24.0%"
 
 test "loads are listed latest first, with what has been picked and what's left" {
@@ -68,7 +57,7 @@ test "an orchard that isn't cleared can't be given a load, even on a form that w
 test "a load shows what it was picked on, after the sample and the limits have changed" {
   tab = open_board(four_orchards(), "/orchards/acacia")
   record_load(tab, "4", "2027-02-26")
-  weigh_today(tab, "22")
+  weigh(tab, "Acacia", "22")
   expect tab.texts(css(".stepper [aria-current]")) == ["Sampled"]
   tab.click(css(".history button", text: "Wed 24 Feb"))
   tab.click(css("#sample button", text: "Remove"))
@@ -84,7 +73,7 @@ test "a load shows what it was picked on, after the sample and the limits have c
 
 test "a load outlasts its clearance and a later one, and comes back with Undo once it's removed" {
   tab = open_board(four_with_loads("acacia", [(-2, 4)]), "/orchards/acacia")
-  weigh_today(tab, "25")
+  weigh(tab, "Acacia", "25")
   tab.click("More")
   tab.click("Withdraw clearance")
   wait(1s)

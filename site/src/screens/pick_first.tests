@@ -1,18 +1,14 @@
 import test_tabs { BrowserTab, css, open_tab }
 import ../helpers {
-  backup_of, choose_backup, columns, four_orchards, on_card, open_board, record_load, set_capacity,
-  type_weights,
+  backup_of, choose_backup, columns, four_orchards, on_card, open_board, reach, record_load,
+  set_capacity, weigh,
 }
 import ../rules/buyer { Buyer }
 import ../rules/values { details_of, easy_buyer }
 
 with test_tabs
 
-fn choose(tab: BrowserTab, id: Str, item: Str) {
-  tab.visit("/orchards/{id}")
-  tab.click("More")
-  tab.click(item)
-}
+fn choose(tab: BrowserTab, id: Str, item: Str) { reach(tab, "/orchards/{id}", ["More", item]) }
 
 fn mark(tab: BrowserTab, id: Str) { choose(tab, id, "Mark to pick first") }
 
@@ -107,9 +103,7 @@ test "a marked orchard keeps its turn after a load, and a later sample" {
   tab = open_board(four_orchards())
   mark(tab, "acacia")
   record_load(tab, "4", "2027-02-26")
-  tab.click("Weigh a sample: Acacia")
-  type_weights(tab, [("100", "25"), ("100", "25"), ("100", "25")])
-  tab.click("Save sample")
+  weigh(tab, "Acacia", "25")
   expect tab.texts(css(".prospects h2")) == ["Cleared Thu 25 Feb"] and is_marked(tab)
   expect weeks(tab) == ["Acacia* 8.0 t, Brook 12.0 t", "Brook 3.0 t, Cedar 6.0 t, Dale 8.0 t"]
 }

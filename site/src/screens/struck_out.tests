@@ -1,5 +1,5 @@
 import test_tabs { BrowserTab, css, open_tab, wait }
-import ../helpers { backup_of, choose_backup, open_board, ridge_with, type_weights }
+import ../helpers { backup_of, choose_backup, open_board, ridge_with, set_day, weigh }
 import ../rules/values { even_sample, march, sample_on }
 
 with test_tabs
@@ -13,11 +13,6 @@ fn struck_rows(tab: BrowserTab) -> List<Text> {
   tab.texts(css(".struck-out td")).chunks(5).map(cells => cells.join(" | "))
 }
 
-fn set_day(tab: BrowserTab, day: Str) {
-  tab.type("Day the fruit was taken", day)
-  tab.focus("Save sample")
-}
-
 test "a removed failure stays in view, but neither stops a clearance nor takes up its day" {
   tab = open_pass_and_failure()
   expect tab.count(css(".struck-out")) == 0
@@ -29,10 +24,7 @@ test "a removed failure stays in view, but neither stops a clearance nor takes u
   tab.click("Clear for picking: Ridge")
   expect tab.texts(css(".prospects h2")) == ["Cleared Mon 1 Mar"]
   wait(1s)
-  tab.click("Weigh a sample: Ridge")
-  type_weights(tab, [("100", "25"), ("100", "25"), ("100", "25")])
-  set_day(tab, "2027-02-28")
-  tab.click("Save sample")
+  weigh(tab, "Ridge", "25", day: "2027-02-28")
   expect tab.texts(css(".history .row-link")) == ["Sun 28 Feb", "Fri 19 Feb"]
   expect struck_rows(tab).size == 1
 }

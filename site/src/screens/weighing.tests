@@ -1,6 +1,7 @@
 import test_tabs { BrowserTab, css, open_tab, role, wait }
 import ../helpers {
-  columns, on_card, open_across_midnight, open_board, open_small_board, small_board, type_weights,
+  columns, on_card, open_across_midnight, open_board, open_small_board, set_day, small_board,
+  type_weights,
 }
 import ../rules/buyer { Buyer, Limits }
 import ../rules/values { march, sample_on, usual_buyer }
@@ -8,11 +9,6 @@ import ../rules/values { march, sample_on, usual_buyer }
 with test_tabs
 
 const mature: [(Str, Str); 3] = [("20", "4.6"), ("30", "7"), ("10", "2.6")]
-
-fn set_day(tab: BrowserTab, day: Str) {
-  tab.type("Day the fruit was taken", day)
-  tab.focus("Save sample")
-}
 
 test "weights give shares as they're typed, and a passing sample waits to be cleared" {
   tab = open_small_board()
