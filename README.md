@@ -308,7 +308,7 @@ not used. A saved load's figures aren't checked against its limits, or against a
   Those seasons, and generated plans, are also compared with plain models of the rules.
 - Everything on the screens. Page tests read back the figures, lists and charts against answers that
   were worked out by hand. They also cover dragging, pasting, Undo, backups, two tabs at once, full
-  or damaged storage, a wrong clock, midnight, 300 orchards and a phone's width. state.tests lists
+  or damaged storage, a wrong clock, midnight, 300 orchards and a phone's width. changes.tests lists
   the ways of changing a board in use, and tries Undo and a double click on each. Add new ones there.
 - That a yes does nothing once its orchard has changed. questions.tests lists the questions, and has
   another tab change things behind each. Add new ones there. A claim in app.stet keeps any of them from
