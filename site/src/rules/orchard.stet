@@ -1,5 +1,7 @@
 // An orchard's way from growing to picked. Nothing here knows about forecasts, so none can clear
 // it.
+part orchard/samples, orchard/loads, orchard/set_aside, orchard/saved_form
+
 import json { Json }
 import time { Date }
 
@@ -26,7 +28,8 @@ pub table Stage | label: Str {
   picked        | "Picked"
 }
 
-// Other files can't write these fields, and every function here has to keep the claims true.
+// Only this file and its parts can write these fields, and every function in them has to keep the
+// claims true.
 pub type Orchard {
   pub readonly key id: OrchardId,
   pub readonly details: Details,
@@ -88,24 +91,6 @@ pub type Orchard {
 // It goes by the latest sample, and never by a forecast.
 pub spec fn is_ready(orchard: Orchard) -> Bool {
   orchard.samples.last() is some(latest) and is_mature(latest, orchard.buyer.limits)
-}
-
-// The same, by what had been sampled on that day.
-pub spec fn was_ready(orchard: Orchard, day: Day) -> Bool {
-  any sample in orchard.samples {
-    is_latest_by(sample, orchard.samples, day) and is_mature(sample, orchard.buyer.limits)
-  }
-}
-
-// Each sample is still there or has just been struck out, and no earlier record has changed.
-pub spec fn loses_no_sample(before: Orchard, after: Orchard) -> Bool {
-  earlier = before.struck_out.size
-  earlier <= after.struck_out.size
-    and after.struck_out[..earlier] == before.struck_out
-    and every sample in before.samples {
-      after.samples.has(sample)
-        or after.struck_out[earlier..].any(struck => struck.sample == sample)
-    }
 }
 
 pub spec fn differ_only_in_struck_out(one: Orchard, other: Orchard) -> Bool {
@@ -187,82 +172,6 @@ pub fn Orchard.set_pick_first(edit self, is_pick_first: Bool) {
   @is_pick_first = is_pick_first
 }
 
-// Adds a sample, or corrects the one from the day that it `replaces`.
-pub fn Orchard.save_sample(edit self, sample: Sample, replaces: Day?, today: Day) {
-  spec kept = (old @samples).filter(other => other.day != replaces)
-  claim succeeds
-    == (not old @is_picked() and sample.day <= today and kept.all(other => other.day != sample.day))
-
-  // The fruit is kept just as it was entered, and none joins another day's.
-  claim if fails { identical(self, old self) } else { is_permutation(@samples, kept + [sample]) }
-  claim if succeeds { @cleared_on == clearance_after(old self, @samples, today) }
-  claim if has_sound_days(old self, today) { has_sound_days(self, today) }
-  claim if succeeds {
-    corrected = (old @samples).filter(other => other.day == replaces and other != sample)
-    @struck_out == old @struck_out + strike_out(corrected, :corrected, today)
-  }
-
-  if @is_picked() { fail Refusal.already_picked }
-  if sample.day > today { fail Refusal.future_day }
-  var samples = without(@samples, replaces)
-  if samples.any(other => other.day == sample.day) { fail Refusal.day_taken }
-
-  // A booking is for the next visit, so it outlasts a correction or an entry from further back.
-  if replaces is none and samples.all(other => other.day < sample.day) { @booked_for = none }
-  insert_in_order(edit samples, sample)
-  prove every other in @samples {
-    samples.has(other) == (other.day != replaces or other == sample)
-  }
-
-  prove @samples.filter(other => not samples.has(other))
-    == @samples.filter(other => other.day == replaces and other != sample)
-  @set_samples(samples, :corrected, today)
-}
-
-pub fn Orchard.remove_sample(edit self, day: Day, today: Day) {
-  claim fails == old @is_picked()
-  claim if succeeds { @cleared_on == clearance_after(old self, @samples, today) }
-  claim if has_sound_days(old self, today) { has_sound_days(self, today) }
-  claim if succeeds {
-    @samples == (old @samples).filter(sample => sample.day != day)
-  }
-
-  claim if succeeds {
-    removed = (old @samples).filter(sample => sample.day == day)
-    @struck_out == old @struck_out + strike_out(removed, :removed, today)
-  }
-
-  if @is_picked() { fail Refusal.already_picked }
-  @set_samples(without(@samples, day), :removed, today)
-}
-
-// Every change to the samples comes through here, and strikes out whichever it leaves behind.
-fn Orchard.set_samples(edit self, take samples: List<Sample>, reason: Reason, today: Day) {
-  proved require is_in_order(samples) and not @is_picked()
-  claim @samples == samples and @cleared_on == clearance_after(old self, samples, today)
-  claim @struck_out
-    == old @struck_out
-      + strike_out((old @samples).filter(sample => not samples.has(sample)), reason, today)
-
-  @struck_out += strike_out(@samples.filter(sample => not samples.has(sample)), reason, today)
-
-  // A clearance moves to another sample only if that one could clear the orchard today.
-  if samples.last() is some(latest) and latest != @samples.last() and latest.is_too_old(today) {
-    @cleared_on = none
-  }
-
-  @cleared_on = upheld(@cleared_on, samples, @buyer)
-  @samples = samples
-}
-
-spec fn clearance_after(before: Orchard, samples: [Sample], today: Day) -> Day? {
-  latest = try samples.last()
-  if latest != before.samples.last() and latest.is_too_old(today) { return none }
-  day = try before.cleared_on
-  if not is_mature(latest, before.buyer.limits) { return none }
-  if samples.any(sample => sample.day <= day) { day } else { none }
-}
-
 // Holds the orchard to another buyer's limits, or to its own buyer's new ones.
 pub fn Orchard.sell_to(edit self, buyer: Buyer) {
   claim if old @is_picked() { identical(self, old self) } else { @buyer == buyer }
@@ -340,193 +249,4 @@ pub fn Orchard.pick(edit self, today: Day) {
 pub fn Orchard.unpick(edit self, buyer: Buyer) {
   @picked_on = none
   @sell_to(buyer)
-}
-
-pub fn Orchard.record_load(edit self, id: LoadId, day: Day, tonnes: Cargo, today: Day) {
-  claim succeeds
-    == (old @stage() == :cleared
-      and old @cleared_on is some(first)
-      and first <= day <= today
-      and was_ready(old self, day))
-  claim if succeeds {
-    @loads.last() is some(load)
-      and load.average >= @buyer.limits.average
-      and load.weakest >= @buyer.limits.weakest
-  }
-
-  if @is_picked() { fail Refusal.loads_closed }
-  cleared_on = @cleared_on else fail Refusal.not_cleared
-  if day < cleared_on { fail Refusal.loaded_early }
-  if day > today { fail Refusal.future_load }
-  sample = latest_by(@samples, day) else panic("a clearance has a sample from its day or earlier")
-  if not sample.passes(@buyer.limits) { fail Refusal.not_passed_then }
-  @loads.push(Load {
-    id,
-    day,
-    tonnes,
-    buyer: @buyer,
-    sampled_on: sample.day,
-    average: sample.average(),
-    weakest: sample.weakest(),
-  })
-}
-
-pub fn Orchard.remove_load(edit self, id: LoadId) {
-  if @is_picked() { fail Refusal.loads_closed }
-  @loads.retain(load => load.id != id)
-}
-
-// What's still on the trees. The crop is only an estimate, so the loads may come to more.
-pub fn Orchard.tonnes_left(self) -> Tonnes {
-  spec loaded = @loads.sum(load => load.tonnes.units)
-  claim result.units == if @is_picked() { 0 } else { max(0, @details.crop.units - loaded) }
-
-  if @is_picked() { return 0 }
-  max(@details.crop - tonnes_loaded(@loads), 0)
-}
-
-// Whether it has a day that can't be right. That comes of a wrong clock, then or now, or of a file
-// that was edited by hand.
-pub fn Orchard.is_misdated(self, today: Day) -> Bool {
-  claim result == not has_sound_days(self, today)
-
-  @samples.any(sample => sample.day > today)
-    or (@cleared_on is some(day) and day > today)
-    or @is_picking_misdated(today)
-    or @loads.any(load => load.day > today)
-}
-
-fn Orchard.is_picking_misdated(self, today: Day) -> Bool {
-  day = @picked_on else return false
-  not (@cleared_on is some(cleared) and cleared <= day <= today)
-    or @samples.any(sample => sample.day > day)
-}
-
-// A load has no place in the order, since it outlasts its clearance.
-pub spec fn has_sound_days(orchard: Orchard, today: Day) -> Bool {
-  has_sound_stages(orchard, today) and every load in orchard.loads { load.day <= today }
-}
-
-// Its samples and its clearance came before any picking, and none of that is after today.
-pub spec fn has_sound_stages(orchard: Orchard, today: Day) -> Bool {
-  last_day = orchard.picked_on else today
-  last_day <= today
-    and (orchard.cleared_on else last_day) <= last_day
-    and every sample in orchard.samples { sample.day <= last_day }
-}
-
-// Takes back each entry whose day can't be right. As with `unpick`, the limits may have changed.
-pub fn Orchard.remove_misdated(edit self, buyer: Buyer, today: Day) {
-  claim has_sound_days(self, today)
-  claim if has_sound_days(old self, today) { identical(self, old self) }
-  claim @samples == (old @samples).filter(sample => sample.day <= today)
-  claim @loads == (old @loads).filter(load => load.day <= today)
-  claim @struck_out
-    == old @struck_out
-      + strike_out((old @samples).filter(sample => sample.day > today), :removed, today)
-
-  @loads.retain(load => load.day <= today)
-  if @is_picking_misdated(today) { @unpick(buyer) }
-  if @cleared_on is some(day) and day > today { @cleared_on = none }
-  if @samples.any(sample => sample.day > today) {
-    kept = up_to(@samples, today)
-    prove every sample in @samples { kept.has(sample) == (sample.day <= today) }
-    @set_samples(kept, :removed, today)
-  }
-}
-
-pub data SavedOrchard {
-  id: OrchardId,
-  details: Details,
-  buyer: Buyer,
-  samples: List<Sample>,
-  struck_out: List<StruckSample> = [],
-  booked_for: Day?,
-  cleared_on: Day?,
-  picked_on: Day?,
-  loads: List<Load> = [],
-  is_pick_first: Bool = false,
-}
-
-SavedOrchard is Json
-
-// What's saved may have been edited by hand, so its clearance is checked again as it's read.
-pub Orchard is StandIn {
-  fn stand_in(self) -> SavedOrchard {
-    Orchard {
-      id,
-      details,
-      buyer,
-      samples,
-      struck_out,
-      booked_for,
-      cleared_on,
-      picked_on,
-      loads,
-      is_pick_first,
-    } = self
-
-    SavedOrchard {
-      id,
-      details,
-      buyer,
-      samples,
-      struck_out,
-      booked_for,
-      cleared_on,
-      picked_on,
-      loads,
-      is_pick_first,
-    }
-  }
-
-  fn from_stand_in(take saved: SavedOrchard) -> Orchard? {
-    claim if result is some(orchard) { orchard.stand_in() == saved }
-    claim if is_in_order(saved.samples) and is_supported(saved) { result is not none }
-
-    SavedOrchard {
-      id,
-      details,
-      buyer,
-      samples,
-      struck_out,
-      booked_for,
-      cleared_on,
-      picked_on,
-      loads,
-      is_pick_first,
-    } = saved
-
-    for later in 1..samples.size {
-      if samples[later - 1].day >= samples[later].day { return none }
-    }
-
-    if upheld(cleared_on, samples, buyer) != cleared_on { return none }
-    if picked_on is not none and (cleared_on is none or is_pick_first) { return none }
-    Orchard {
-      id,
-      details,
-      buyer,
-      samples,
-      struck_out,
-      booked_for,
-      cleared_on,
-      picked_on,
-      loads,
-      is_pick_first,
-    }
-  }
-}
-
-spec fn is_supported(saved: SavedOrchard) -> Bool {
-  if saved.is_pick_first and saved.picked_on is not none { return false }
-  day = saved.cleared_on else return saved.picked_on is none
-  saved.samples.last() is some(latest)
-    and is_mature(latest, saved.buyer.limits)
-    and saved.samples.any(sample => sample.day <= day)
-}
-
-// Those checks never cost anyone an orchard that the board itself saved.
-pub proof fn reads_back(orchard: Orchard) {
-  claim Orchard.from_stand_in(orchard.stand_in()) == orchard
 }

@@ -142,16 +142,6 @@ test "each version that's corrected or removed is struck out, but not one that's
   ]
 }
 
-test "misdated samples are struck out, and no day of a record sets the orchard aside" {
-  var orchard = orchard_with([even_sample(1, 19), even_sample(30, 24), even_sample(31, 24)])
-  orchard.remove_misdated(usual_buyer, march(5))
-  expect orchard.struck_out == [
-    StruckSample { sample: even_sample(30, 24), reason: :removed, struck_on: march(5) },
-    StruckSample { sample: even_sample(31, 24), reason: :removed, struck_on: march(5) },
-  ]
-  expect not orchard.is_misdated(march(1))
-}
-
 test "stricter limits leave a picked orchard alone, until the picking is taken back" {
   var orchard = cleared_orchard()
   orchard.pick(march(10))
@@ -184,68 +174,6 @@ test "nor can it be dated before the latest sample" {
   expect orchard.pick(march(12)) succeeds
 }
 
-test "a load's own sample has to meet the limits as they are now" {
-  var orchard = cleared_orchard()
-  orchard.save_sample(even_sample(12, 27), none, march(12))
-  orchard.sell_to(with_raised_limits)
-  expect orchard.record_load("a", march(11), 1, march(12)) fails :not_passed_then
-  expect orchard.record_load("a", march(12), 1, march(12)) succeeds
-}
-
-test "a load needs a clearance, and a day from that to today" {
-  var passed = orchard_with([even_sample(1, 24)]), orchard = cleared_orchard()
-  expect passed.record_load("a", march(1), 1, march(1)) fails :not_cleared
-  expect orchard.record_load("a", march(8), 1, march(10)) fails :loaded_early
-  expect orchard.record_load("a", march(11), 1, march(10)) fails :future_load
-  expect orchard.record_load("a", march(9), 1, march(10)) succeeds
-  expect orchard.record_load("b", march(10), 1, march(10)) succeeds
-  orchard.pick(march(10))
-  expect orchard.record_load("c", march(10), 1, march(10)) fails :loads_closed
-  expect orchard.remove_load("a") fails :loads_closed
-}
-
-test "what's left is the crop less the loads, never below zero, and nothing once it's picked" {
-  var orchard = cleared_orchard()
-  orchard.record_load("a", march(9), 2.6, march(9))
-  expect orchard.tonnes_left() == 2.4
-  orchard.record_load("b", march(9), 2.6, march(9))
-  expect orchard.tonnes_left() == 0 and orchard.stage() == :cleared
-  orchard.remove_load("a")
-  orchard.pick(march(9))
-  expect orchard.tonnes_left() == 0
-  orchard.unpick(usual_buyer)
-  expect orchard.tonnes_left() == 2.4
-}
-
-test "a load keeps its buyer and its sample's figures, whatever becomes of them" {
-  var orchard = cleared_orchard()
-  orchard.record_load("a", march(9), 2, march(10))
-  orchard.save_sample(even_sample(10, 25), none, march(10))
-  orchard.sell_to(with_raised_limits)
-  for day in [1, 8, 10] { orchard.remove_sample(march(day), march(10)) }
-  expect orchard.loads == [
-    Load {
-      id: "a",
-      day: march(9),
-      tonnes: 2,
-      buyer: usual_buyer,
-      sampled_on: march(8),
-      average: 24,
-      weakest: 23,
-    },
-  ]
-}
-
-test "a load that's dated before its clearance, or after its picking, sets nothing aside" {
-  var orchard = cleared_orchard()
-  orchard.record_load("a", march(9), 1, march(9))
-  orchard.record_load("b", march(14), 1, march(14))
-  orchard.withdraw_clearance()
-  orchard.clear(march(10))
-  orchard.pick(march(11))
-  expect orchard.is_misdated(march(13)) and not orchard.is_misdated(march(14))
-}
-
 // Its samples are from the 1st, which fails, and the 8th.
 fn saved_with(cleared_on: Int?, picked_on: Int?) -> Orchard? {
   json.try_decode<Orchard>(json.encode(SavedOrchard {
@@ -253,56 +181,4 @@ fn saved_with(cleared_on: Int?, picked_on: Int?) -> Orchard? {
     cleared_on: cleared_on.map(day => march(day)),
     picked_on: picked_on.map(day => march(day)),
   }))
-}
-
-// Its stage and number of samples once it's put right, or none if it's not misdated.
-fn put_right(cleared_on: Int?, picked_on: Int?, today: Int) -> (Stage, Size)? {
-  var orchard = saved_with(cleared_on, picked_on) else panic("it can be read")
-  if not orchard.is_misdated(march(today)) { return none }
-  orchard.remove_misdated(usual_buyer, march(today))
-  (orchard.stage(), orchard.samples.size)
-}
-
-test put_right {
-  none, none, 8 => none
-  8, 8, 8       => none
-  9, 10, 10     => none
-  9, 10, 9      => some((:cleared, 2))
-  9, 10, 8      => some((:sampled, 2))
-  9, 10, 7      => some((:sampled, 1))
-  9, none, 8    => some((:sampled, 2))
-  none, none, 0 => some((:growing, 0))
-  9, 8, 20      => some((:cleared, 2))
-  9, 7, 20      => some((:cleared, 2))
-  5, none, 8    => none
-  5, 8, 8       => none
-  5, 7, 20      => some((:cleared, 2))
-  5, none, 7    => some((:sampled, 1))
-  5, 6, 7       => some((:sampled, 1))
-}
-
-test "a saved clearance from before every sample isn't read, and nor is a picking with no clearance" {
-  expect saved_with(0, none) is none
-  for day in [1, 7, 8, 9] { expect saved_with(day, none)?.cleared_on == march(day) }
-  expect saved_with(none, 10) is none
-}
-
-test "a saved clearance that its sample doesn't support isn't read" {
-  saved = json.encode(cleared_orchard())
-  expect json.try_decode<Orchard>(saved) == cleared_orchard()
-  expect json.try_decode<Orchard>(saved.replace(`"dried":23.00`, `"dried":20.00`)) is none
-  expect json.try_decode<Orchard>(saved.replace(`"dried":20.00`, `"dried":100.01`)) is none
-  expect json.try_decode<Orchard>(saved.replace("2027-03-01", "2027-03-08")) is none
-}
-
-test "an orchard that an earlier release saved keeps its clearance, with nothing struck out or loaded" {
-  saved = """
-    \{"id":"ridge","details":\{"name":"Ridge","grower":"","place":"","variety":"Hass","crop":10.0},
-    "buyer":\{"id":"usual","name":"Usual","limits":\{"average":23.0,"weakest":20.0,"fruit":1}},
-    "samples":[\{"day":"2026-01-25","fruits":[\{"fresh":100.00,"dried":24.00}]}],
-    "cleared_on":"2027-03-01"}
-    """
-  orchard = json.decode<Orchard>(saved)
-  expect orchard.cleared_on == march(1) and orchard.struck_out.is_empty()
-  expect orchard.loads.is_empty()
 }
