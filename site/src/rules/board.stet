@@ -3,8 +3,9 @@ import json { Json }
 import ./buyer { Buyer, BuyerId }
 import ./load { Capacity, Cargo, Load, LoadId }
 import ./orchard {
-  Details, Orchard, OrchardId, differ_only_in_mark, differ_only_in_struck_out, has_sound_days,
-  has_sound_stages, is_ready, is_same_record, loses_no_sample, was_ready,
+  Details, Orchard, OrchardId, differ_only_in_buyer_and_clearance, differ_only_in_mark,
+  differ_only_in_struck_out, has_sound_days, has_sound_stages, is_ready, is_same_record,
+  loses_no_sample, was_ready,
 }
 import ./refusal { Refusal }
 import ./sample { Day, Sample, is_mature }
@@ -49,14 +50,8 @@ pub type Board {
   claim every method except [set_capacity] { @capacity == old @capacity }
 
 spec fn is_left_alone(before: Orchard, after: Orchard) -> Bool {
-  after.samples == before.samples
-    and after.struck_out == before.struck_out
-    and after.details == before.details
+  differ_only_in_buyer_and_clearance(before, after)
     and after.buyer.id == before.buyer.id
-    and after.booked_for == before.booked_for
-    and after.picked_on == before.picked_on
-    and after.loads == before.loads
-    and after.is_pick_first == before.is_pick_first
     and after.cleared_on == if is_ready(after) { before.cleared_on } else { none }
     and (not before.is_picked() or after == before)
 }

@@ -93,33 +93,26 @@ pub spec fn is_ready(orchard: Orchard) -> Bool {
   orchard.samples.last() is some(latest) and is_mature(latest, orchard.buyer.limits)
 }
 
+// Each of these four names just the fields that may differ, so a new field is compared in them all.
 pub spec fn differ_only_in_struck_out(one: Orchard, other: Orchard) -> Bool {
-  one.id == other.id
-    and one.details == other.details
-    and one.buyer == other.buyer
-    and one.samples == other.samples
-    and one.booked_for == other.booked_for
-    and one.cleared_on == other.cleared_on
-    and one.picked_on == other.picked_on
-    and one.loads == other.loads
-    and one.is_pick_first == other.is_pick_first
+  other == Orchard { ..one, struck_out: other.struck_out }
 }
 
 pub spec fn differ_only_in_mark(one: Orchard, other: Orchard) -> Bool {
-  one.id == other.id
-    and one.details == other.details
-    and one.booked_for == other.booked_for
-    and is_same_record(one, other)
+  other == Orchard { ..one, is_pick_first: other.is_pick_first }
 }
 
-// Only the details, the booking and the mark may differ.
-pub spec fn is_same_record(before: Orchard, after: Orchard) -> Bool {
-  after.samples == before.samples
-    and after.struck_out == before.struck_out
-    and after.buyer == before.buyer
-    and after.cleared_on == before.cleared_on
-    and after.picked_on == before.picked_on
-    and after.loads == before.loads
+pub spec fn differ_only_in_buyer_and_clearance(one: Orchard, other: Orchard) -> Bool {
+  other == Orchard { ..one, buyer: other.buyer, cleared_on: other.cleared_on }
+}
+
+pub spec fn is_same_record(one: Orchard, other: Orchard) -> Bool {
+  other == Orchard {
+    ..one,
+    details: other.details,
+    booked_for: other.booked_for,
+    is_pick_first: other.is_pick_first,
+  }
 }
 
 pub fn Orchard.new(id: OrchardId, details: Details, buyer: Buyer) -> Orchard {
