@@ -2,7 +2,8 @@
 import widgets/toasts
 import ./calendar
 import ./questions
-import ./rules/board { Board, Change }
+import ./rules/board { Board }
+import ./rules/change { Change }
 import ./rules/orchard { Orchard, OrchardId }
 import ./rules/refusal { Refusal }
 import ./state { Saved }

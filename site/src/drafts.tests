@@ -5,7 +5,8 @@ import ./helpers {
   backup_of, columns, four_orchards, open_board, open_small_board, reach, record_load, ridge_with,
   store_board, store_sheets, to_pick, type_dried,
 }
-import ./rules/board { Board, Change }
+import ./rules/board { Board }
+import ./rules/change { Change }
 import ./rules/sheet { Row }
 import ./rules/values { even_sample, march }
 

@@ -4,7 +4,8 @@ import router
 import widgets/dialog
 import ./calendar
 import ./drafts
-import ./rules/board { Board, Change }
+import ./rules/board { Board }
+import ./rules/change { Change }
 import ./rules/orchard { Orchard, OrchardId, doubtful_fruit }
 import ./rules/refusal { Refusal }
 import ./rules/subject { Subject }

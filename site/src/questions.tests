@@ -5,8 +5,9 @@ import ./helpers {
   board_text, columns, four_orchards, open_board, reach, sheets_text, store_board, store_sheets,
   type_dried,
 }
-import ./rules/board { Board, Change }
+import ./rules/board { Board }
 import ./rules/buyer { Buyer, Limits }
+import ./rules/change { Change }
 import ./rules/sheet { Sheet, sheet_of }
 import ./rules/values { easy_buyer, even_sample, march, sample_on }
 

@@ -1,5 +1,7 @@
 import ./buyer { Limits }
+import ./change { Description }
 import ./fruit { Percent }
+import ./load { Cargo, LoadId }
 import ./values { details_of, march, sample_on, usual_buyer, usual_limits }
 
 const other_buyer = Buyer { id: "other", name: "Other", limits: usual_limits }

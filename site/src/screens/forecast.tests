@@ -3,8 +3,9 @@ import ../helpers {
   backup_of, choose_backup, columns, four_orchards, four_with_loads, many_small_orchards,
   open_board, open_small_board, ridge_with, set_capacity, small_board,
 }
-import ../rules/board { Board, Description, description_of }
+import ../rules/board { Board }
 import ../rules/buyer { Buyer }
+import ../rules/change { Description, description_of }
 import ../rules/fruit { Percent }
 import ../rules/orchard { Details }
 import ../rules/values { easy_buyer, even_sample, march }

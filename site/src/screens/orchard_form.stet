@@ -3,8 +3,8 @@ import page
 import unicode
 import widgets/dialog
 import ../changes
-import ../rules/board { Description, description_of }
 import ../rules/buyer { BuyerId }
+import ../rules/change { Description, description_of }
 import ../rules/figure { read_tonnes }
 import ../rules/orchard { Details, Orchard, OrchardId }
 import ../state
