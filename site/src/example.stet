@@ -4,9 +4,10 @@ import random
 import ./rules/board { Board }
 import ./rules/buyer { Buyer, Limits }
 import ./rules/fruit { Fruit, Grams, Percent }
-import ./rules/orchard { Crop, Details, OrchardId }
+import ./rules/orchard { Details, OrchardId }
 import ./rules/outlook { days_after }
 import ./rules/sample { Day, Sample, Today }
+import ./rules/tonnes { Tonnage }
 
 const europe = Buyer {
   id: "europe",
@@ -26,21 +27,21 @@ const local = Buyer {
   limits: Limits { average: 21, weakest: 19, fruit: 8 },
 }
 
-table Farm   | title: Str          | grower: Str      | place: Str  | variety: Str | crop: Crop | buyer: Buyer {
-  tetu       | "Tetu Highlands"    | "Mercy Wairimu"  | "Nyeri"     | "Hass"       | 7.5        | europe
-  timau      | "Timau Road"        | "Peter Mwiti"    | "Meru"      | "Hass"       | 11         | gulf
-  nandi      | "Nandi Hills"       | "Faith Chebet"   | "Nandi"     | "Hass"       | 4          | europe
-  kandara    | "Kandara Ridge"     | "Grace Wanjiku"  | "Kandara"   | "Hass"       | 8.5        | europe
-  gatanga    | "Gatanga Valley"    | "Joseph Kamau"   | "Gatanga"   | "Hass"       | 12         | europe
-  kigumo     | "Kigumo Terraces"   | "Esther Njeri"   | "Kigumo"    | "Hass"       | 6          | europe
-  embu       | "Runyenjes Farm"    | "David Njiru"    | "Embu"      | "Hass"       | 9.5        | gulf
-  kisii      | "Ogembo Growers"    | "Alice Moraa"    | "Kisii"     | "Fuerte"     | 5          | local
-  gatundu    | "Gatundu Upper"     | "Samuel Kariuki" | "Kiambu"    | "Hass"       | 14         | gulf
-  mukurweini | "Mukurweini Slopes" | "Daniel Maina"   | "Nyeri"     | "Hass"       | 16         | europe
-  kerugoya   | "Kerugoya Co-op"    | "Jane Muthoni"   | "Kirinyaga" | "Hass"       | 13         | europe
-  maragua    | "Maragua River"     | "Lucy Wambui"    | "Maragua"   | "Hass"       | 10         | europe
-  thika      | "Chania Bend"       | "John Mutua"     | "Thika"     | "Fuerte"     | 3.5        | local
-  makuyu     | "Makuyu Estate"     | "Ruth Nyambura"  | "Makuyu"    | "Hass"       | 15         | gulf
+table Farm   | title: Str          | grower: Str      | place: Str  | variety: Str | crop: Tonnage | buyer: Buyer {
+  tetu       | "Tetu Highlands"    | "Mercy Wairimu"  | "Nyeri"     | "Hass"       | 7.5           | europe
+  timau      | "Timau Road"        | "Peter Mwiti"    | "Meru"      | "Hass"       | 11            | gulf
+  nandi      | "Nandi Hills"       | "Faith Chebet"   | "Nandi"     | "Hass"       | 4             | europe
+  kandara    | "Kandara Ridge"     | "Grace Wanjiku"  | "Kandara"   | "Hass"       | 8.5           | europe
+  gatanga    | "Gatanga Valley"    | "Joseph Kamau"   | "Gatanga"   | "Hass"       | 12            | europe
+  kigumo     | "Kigumo Terraces"   | "Esther Njeri"   | "Kigumo"    | "Hass"       | 6             | europe
+  embu       | "Runyenjes Farm"    | "David Njiru"    | "Embu"      | "Hass"       | 9.5           | gulf
+  kisii      | "Ogembo Growers"    | "Alice Moraa"    | "Kisii"     | "Fuerte"     | 5             | local
+  gatundu    | "Gatundu Upper"     | "Samuel Kariuki" | "Kiambu"    | "Hass"       | 14            | gulf
+  mukurweini | "Mukurweini Slopes" | "Daniel Maina"   | "Nyeri"     | "Hass"       | 16            | europe
+  kerugoya   | "Kerugoya Co-op"    | "Jane Muthoni"   | "Kirinyaga" | "Hass"       | 13            | europe
+  maragua    | "Maragua River"     | "Lucy Wambui"    | "Maragua"   | "Hass"       | 10            | europe
+  thika      | "Chania Bend"       | "John Mutua"     | "Thika"     | "Fuerte"     | 3.5           | local
+  makuyu     | "Makuyu Estate"     | "Ruth Nyambura"  | "Makuyu"    | "Hass"       | 15            | gulf
 }
 
 // Each sample's age in days, and roughly its average.

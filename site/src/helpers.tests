@@ -4,15 +4,16 @@ import json
 import test_tabs { BrowserTab, css, open_blank_tab, wait }
 import ./rules/board { Board }
 import ./rules/buyer { Buyer }
-import ./rules/load { Cargo, LoadId }
-import ./rules/orchard { Crop, OrchardId }
+import ./rules/load { LoadId }
+import ./rules/orchard { OrchardId }
 import ./rules/sample { Sample }
 import ./rules/sheet { Sheet }
+import ./rules/tonnes { Tonnage }
 import ./rules/values {
   details_of, easy_buyer, even_sample, march, sample_on, strict_buyer, usual_buyer,
 }
 
-fn add(edit board: Board, name: Str, crop: Crop, samples: [Sample], buyer: Buyer = usual_buyer) {
+fn add(edit board: Board, name: Str, crop: Tonnage, samples: [Sample], buyer: Buyer = usual_buyer) {
   id = OrchardId(name.lower_ascii())
   board.add_orchard(id, details_of(name, crop), buyer.id)
   for sample in samples { board.apply(id, :save_sample(sample, none), march(1)) }
@@ -63,7 +64,7 @@ pub fn four_orchards() -> Board {
 }
 
 // Those orchards, after one of them has had loads on these days of March.
-pub fn four_with_loads(id: OrchardId, loads: [(Int, Cargo)]) -> Board {
+pub fn four_with_loads(id: OrchardId, loads: [(Int, Tonnage)]) -> Board {
   var board = four_orchards()
   for at, (day, tonnes) in loads {
     board.apply(id, :record_load(LoadId("{at}"), march(day), tonnes), march(day))

@@ -3,8 +3,9 @@ import time { Date }
 import zone
 import ./rules/buyer { Limits }
 import ./rules/load { tonnes_loaded }
-import ./rules/orchard { Orchard, Tonnes }
+import ./rules/orchard { Orchard }
 import ./rules/outlook { Visit, outlook_for }
+import ./rules/tonnes { Tonnes }
 
 // Such as "Mon 8 Mar". The year is given only when it isn't this one.
 pub fn day_text(day: Date, today: Date) -> Text {

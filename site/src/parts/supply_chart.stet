@@ -1,12 +1,11 @@
 // A stack for each week, of what has been picked and then of what's planned.
 import time { Date }
 import ../calendar
-import ../rules/load { Capacity }
 import ../rules/lot { Lot, that_are, tonnes_of }
-import ../rules/orchard { Tonnes }
 import ../rules/outlook { days_after }
 import ../rules/plan { Plan }
 import ../rules/supply { Certainty }
+import ../rules/tonnes { Tonnage, Tonnes }
 import ../wording { short_day_text, tonnes_text }
 
 pub fn monday_of(week: Int) -> Date { days_after(calendar.today.monday(), 7 * week) }
@@ -14,7 +13,7 @@ pub fn monday_of(week: Int) -> Date { days_after(calendar.today.monday(), 7 * we
 // About this many names fit up the chart.
 const most_lots = 16
 
-pub view SupplyChart(plan: Plan, capacity: Capacity?) {
+pub view SupplyChart(plan: Plan, capacity: Tonnage?) {
   totals = List.filled_by(plan.weeks.size, index => plan.total_in(index))
   tallest = max(totals.max() else 0, 1)
 

@@ -3,18 +3,18 @@ import json { Json }
 import ./buyer { Buyer, BuyerId }
 import ./change { Change, description_of }
 import ./change_spec { could_be_cleared, does_no_harm, follows, is_allowed }
-import ./load { Capacity }
 import ./orchard {
   Details, Orchard, OrchardId, differ_only_in_buyer_and_clearance, has_sound_days, is_ready,
 }
 import ./refusal { Refusal }
 import ./sample { Day, is_mature }
+import ./tonnes { Tonnage }
 
 pub type Board {
   pub readonly buyers: Map<BuyerId, Buyer>,
   pub readonly orchards: Map<OrchardId, Orchard>,
-  // With none, there's no limit.
-  pub readonly capacity: Capacity? = none,
+  // What the packhouse can take in a week. With none, there's no limit.
+  pub readonly capacity: Tonnage? = none,
 }
   claim every id, buyer in @buyers { buyer.id == id }
   // Until an orchard is picked, it's held to its buyer's limits as they are now.
@@ -191,7 +191,7 @@ pub fn Board.remove_buyer(edit self, id: BuyerId) {
   @buyers.retain((other, _) => other != id)
 }
 
-pub fn Board.set_capacity(edit self, capacity: Capacity?) {
+pub fn Board.set_capacity(edit self, capacity: Tonnage?) {
   claim @capacity == capacity and identical(@orchards, old @orchards)
 
   @capacity = capacity

@@ -1,7 +1,8 @@
 import ./buyer { Limits }
 import ./change { Description }
 import ./fruit { Percent }
-import ./load { Cargo, LoadId }
+import ./load { LoadId }
+import ./tonnes { Tonnage }
 import ./values { details_of, march, sample_on, usual_buyer, usual_limits }
 
 const other_buyer = Buyer { id: "other", name: "Other", limits: usual_limits }
@@ -132,6 +133,23 @@ test "picking takes a mark off for good, and a picked orchard can't be given or 
   expect marked(board).is_empty()
 }
 
+test "a saved crop, load or capacity is read just if it's from 0.1 to 100,000 t" {
+  var board = two_orchards()
+  changes: List<Change> = [
+    :save_sample(sample_on(1, [23, 24, 25]), none),
+    :clear,
+    :record_load("first", march(1), 5),
+  ]
+  for change in changes { board.apply("ridge", change, march(1)) }
+  board.set_capacity(5)
+  field = each("crop", "tonnes", "capacity")
+  (amount, is_read) = each(("0.0", false), ("0.1", true), ("100000.0", true), ("100000.1", false))
+  saved = json.encode(board).replace("\"{field}\":5.0", "\"{field}\":{amount}")
+  expect saved.contains("\"{field}\":{amount}")
+  expect json.try_decode<Board>(saved).map(found => json.encode(found))
+    == if is_read { some(saved) } else { none }
+}
+
 // Few days and shares near the limits, so that steps often meet.
 type FewDays = Int where 1 <= it <= 3
 type NearLimit = Percent where 20 <= it <= 27
@@ -141,7 +159,7 @@ type Step =
   | remove(FewDays)
   | limit(NearLimit)
   | clear
-  | load(FewDays, Cargo)
+  | load(FewDays, Tonnage)
   | unload(FewDays)
   | mark(Bool)
   | pick

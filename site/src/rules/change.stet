@@ -1,8 +1,9 @@
 // What can be done to one orchard. `Board.apply` does it, and change_spec.stet says how.
 import ./buyer { BuyerId }
-import ./load { Cargo, LoadId }
+import ./load { LoadId }
 import ./orchard { Details, Orchard }
 import ./sample { Day, Sample }
+import ./tonnes { Tonnage }
 
 pub data Description { details: Details, buyer_id: BuyerId }
 
@@ -20,7 +21,7 @@ pub type Change =
   | remove_sample(Day)
   | clear
   | withdraw_clearance
-  | record_load(id: LoadId, day: Day, tonnes: Cargo)
+  | record_load(id: LoadId, day: Day, tonnes: Tonnage)
   | remove_load(LoadId)
   | pick
   | unpick

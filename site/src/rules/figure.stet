@@ -2,14 +2,12 @@
 // device's language, in which 2,500 may be a thousand times 2.500.
 import unicode
 import ./fruit { Percent, Points }
-import ./load { Cargo }
-import ./orchard { Tonnes }
+import ./tonnes { Tonnage, Tonnes }
 
 pub type Mistake = blank | misspelled | out_of_range
 
-// A load, a crop and the capacity have the same range.
-pub fn read_tonnes(typed: Str) -> Cargo fails Mistake {
-  Cargo.of(Tonnes.units(read_tenths(typed))) else fail Mistake.out_of_range
+pub fn read_tonnes(typed: Str) -> Tonnage fails Mistake {
+  Tonnage.of(Tonnes.units(read_tenths(typed))) else fail Mistake.out_of_range
 }
 
 pub fn read_percent(typed: Str) -> Percent fails Mistake {

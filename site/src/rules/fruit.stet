@@ -12,7 +12,7 @@ pub type Weight = Grams where 0 < it <= max_grams
 // Shares are rounded down to a tenth of a percent, and limits are whole tenths. So the figure
 // that's shown meets a limit just when the exact share does.
 pub type Points = Decimal(1)
-pub type Percent = Points where 0 <= it <= 100, "A share must be from 0 to 100%."
+pub type Percent = Points where 0 <= it <= 100
 
 pub data Fruit { fresh: Weight, dried: Weight } where dried <= fresh
 Fruit is Json

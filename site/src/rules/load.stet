@@ -2,21 +2,16 @@
 import json { Json }
 import ./buyer { Buyer }
 import ./fruit { Percent }
-import ./orchard { Tonnes, max_tonnes }
 import ./sample { Day }
+import ./tonnes { Tonnage, Tonnes }
 
 pub type LoadId = distinct Text
-pub type Cargo = Tonnes where 0 < it <= max_tonnes, "A load must be from 0.1 to 100,000 tonnes."
-
-// What the packhouse can take in a week.
-pub type Capacity = Tonnes
-  where 0 < it <= max_tonnes, "The capacity must be from 0.1 to 100,000 tonnes."
 
 // The buyer and the sample's figures are copies, which no later change can reach.
 pub data Load {
   key id: LoadId,
   day: Day,
-  tonnes: Cargo,
+  tonnes: Tonnage,
   buyer: Buyer,
   sampled_on: Day,
   average: Percent,

@@ -1,7 +1,8 @@
 // Fruit that's waiting to be picked, and how one week's room is shared out among it.
 import time { Date }
-import ./orchard { Orchard, Tonnes }
+import ./orchard { Orchard }
 import ./supply { Certainty, certainty_of, expected_day }
+import ./tonnes { Tonnes }
 
 // The lowest goes first. It's the rank, then a day's number, then the order of adding.
 pub type Turn = (Int, Int, Int)

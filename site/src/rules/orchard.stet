@@ -7,19 +7,16 @@ import time { Date }
 
 import ./buyer { Buyer }
 import ./fruit { Fruit }
-import ./load { Cargo, Load, LoadId, tonnes_loaded }
+import ./load { Load, LoadId, tonnes_loaded }
 import ./refusal { Refusal }
 import ./sample { Day, Sample, is_mature }
 import ./season { insert_in_order, is_in_order, is_latest_by, latest_by, up_to, without }
 import ./struck { Reason, StruckSample, strike_out }
+import ./tonnes { Tonnage, Tonnes }
 
 pub type OrchardId = distinct Text
 
-pub type Tonnes = Decimal(1)
-pub const max_tonnes = 100_000
-pub type Crop = Tonnes where 0 < it <= max_tonnes, "The crop must be from 0.1 to 100,000 tonnes."
-
-pub data Details { name: Text, grower: Text, place: Text, variety: Text, crop: Crop }
+pub data Details { name: Text, grower: Text, place: Text, variety: Text, crop: Tonnage }
 
 pub table Stage | label: Str {
   growing       | "Growing"

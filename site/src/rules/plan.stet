@@ -1,13 +1,14 @@
 // What to pick in each of the coming weeks, so that it fits the packhouse.
 import time { Date }
 import ./buyer { BuyerId }
-import ./load { Capacity, Load, tonnes_loaded }
+import ./load { Load, tonnes_loaded }
 import ./lot {
   Lot, fill_week, is_in_turn, is_lot_of, tenths_from, tenths_in, that_are, tonnes_of, waits_fairly,
   whole_lot,
 }
-import ./orchard { Orchard, Tonnes }
+import ./orchard { Orchard }
 import ./supply { expected_day }
+import ./tonnes { Tonnage, Tonnes }
 
 pub const weeks_ahead = 8
 
@@ -22,7 +23,7 @@ pub data Plan {
 }
 
 // The orchards are in the order that they were added.
-pub fn plan_for(orchards: [Orchard], capacity: Capacity?, today: Date) -> Plan {
+pub fn plan_for(orchards: [Orchard], capacity: Tonnage?, today: Date) -> Plan {
   claim result.weeks.size == 8
   claim result.picked == dated_in(0, orchards, today)
 
@@ -104,7 +105,7 @@ spec fn dated_in(week: Int, orchards: [Orchard], today: Date) -> [Load] {
     .filter(load => monday <= load.day.day_number() < monday + 7)
 }
 
-spec fn room_of(week: Int, orchards: [Orchard], capacity: Capacity?, today: Date) -> Int? {
+spec fn room_of(week: Int, orchards: [Orchard], capacity: Tonnage?, today: Date) -> Int? {
   limit = try capacity
   max(0, limit.units - dated_in(week, orchards, today).sum(load => load.tonnes.units))
 }
@@ -164,7 +165,7 @@ spec fn is_fair(
   weeks: [List<Lot>],
   waiting: [Lot],
   orchards: [Orchard],
-  capacity: Capacity?,
+  capacity: Tonnage?,
   today: Date,
 ) -> Bool {
   every index, week in weeks {
@@ -235,7 +236,7 @@ fn loads_in(week: Int, orchards: [Orchard], today: Date) -> List<Load> {
     .filter(load => time.days_between(today.monday(), load.day).floor_div(7) == week)
 }
 
-fn room_in(week: Int, orchards: [Orchard], capacity: Capacity?, today: Date) -> Tonnes? {
+fn room_in(week: Int, orchards: [Orchard], capacity: Tonnage?, today: Date) -> Tonnes? {
   claim result?.units == room_of(week, orchards, capacity, today)
 
   max((try capacity) - tonnes_loaded(loads_in(week, orchards, today)), 0)

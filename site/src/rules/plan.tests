@@ -1,12 +1,13 @@
 import ./load { LoadId }
-import ./orchard { Crop }
+import ./orchard
+import ./tonnes { Tonnage }
 import ./values { even_sample, march, orchard_with }
 
 fn names(lots: [Lot]) -> Text {
   lots.map(lot => "{lot.orchard.details.name} {lot.tonnes}").join(", ")
 }
 
-fn cleared(name: Str, crop: Crop, sampled_on: Int, cleared_on: Int) -> Orchard {
+fn cleared(name: Str, crop: Tonnage, sampled_on: Int, cleared_on: Int) -> Orchard {
   var orchard = orchard_with([even_sample(sampled_on, 24)], name: name, crop: crop)
   orchard.clear(march(cleared_on)) catch _ { panic("its sample passes") }
   orchard
@@ -178,7 +179,7 @@ fn by_tenths(orchard: Orchard, tonnes: Tonnes) -> List<Int> {
 test "the plan agrees with a plain model" (farms: Farms, capacity: Tenths?, today: Weekday) {
   var orchards = List<Orchard>()
   for at, farm in farms { orchards.push(orchard_for(farm, "{at}", today)) }
-  plan = plan_for(orchards, capacity.map(tenths => Capacity(Tonnes.units(tenths))), march(today))
+  plan = plan_for(orchards, capacity.map(tenths => Tonnage(Tonnes.units(tenths))), march(today))
   planned = (plan.weeks + [plan.no_room]).map(
     lots => lots.flat_map(lot => by_tenths(lot.orchard, lot.tonnes))
   )

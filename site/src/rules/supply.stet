@@ -1,7 +1,8 @@
 // How soon the packhouse could have each orchard's fruit, and how certain that is.
 import time { Date }
-import ./orchard { Orchard, Tonnes, differ_only_in_mark, differ_only_in_struck_out }
+import ./orchard { Orchard, differ_only_in_mark, differ_only_in_struck_out }
 import ./outlook { next_visit, outlook_for, trend_for }
+import ./tonnes { Tonnes }
 
 pub table Certainty | label: Str {
   cleared           | "Cleared"

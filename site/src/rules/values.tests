@@ -2,8 +2,9 @@
 import time
 import ./buyer { Buyer, Limits }
 import ./fruit { Fruit, Grams, Percent }
-import ./orchard { Crop, Details, Orchard, OrchardId }
+import ./orchard { Details, Orchard, OrchardId }
 import ./sample { Day, Sample }
+import ./tonnes { Tonnage }
 
 pub const usual_limits = Limits { average: 23, weakest: 21, fruit: 3 }
 pub const usual_buyer = Buyer { id: "usual", name: "Usual", limits: usual_limits }
@@ -34,11 +35,11 @@ pub fn sample_on(day: Int, shares: [Percent]) -> Sample {
 // Three fruit that all have this share.
 pub fn even_sample(day: Int, share: Percent) -> Sample { sample_on(day, [share, share, share]) }
 
-pub fn details_of(name: Str, crop: Crop = 5) -> Details {
+pub fn details_of(name: Str, crop: Tonnage = 5) -> Details {
   Details { name, grower: "Wanjiru", place: "Kandara", variety: "Hass", crop }
 }
 
-pub fn orchard_with(samples: [Sample], name: Str = "Ridge", crop: Crop = 5) -> Orchard {
+pub fn orchard_with(samples: [Sample], name: Str = "Ridge", crop: Tonnage = 5) -> Orchard {
   var orchard = Orchard(OrchardId(name), details_of(name, crop), usual_buyer)
   for sample in samples {
     orchard.save_sample(sample, none, sample.day) catch _ { panic("two samples share a day") }

@@ -1,7 +1,7 @@
 // The field that sets how much the packhouse can take in a week.
 import ../changes
 import ../rules/figure { read_tonnes }
-import ../rules/load { Capacity }
+import ../rules/tonnes { Tonnage }
 import ../state
 import ../wording { misspelled_text, tonnes_text }
 
@@ -23,7 +23,7 @@ pub view CapacityForm() {
 
   fn submit() {
     @problem = none
-    capacity: Capacity? = read_tonnes(@typed) catch mistake {
+    capacity: Tonnage? = read_tonnes(@typed) catch mistake {
       match mistake {
         :blank => none
         :misspelled => return refuse(misspelled_text("the capacity"))

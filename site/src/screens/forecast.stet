@@ -7,8 +7,9 @@ import ../calendar
 import ../parts/supply_chart { SupplyChart, monday_of }
 import ../rules/buyer { BuyerId }
 import ../rules/lot { that_are, tonnes_of }
-import ../rules/orchard { Orchard, Tonnes }
+import ../rules/orchard { Orchard }
 import ../rules/plan { Plan }
+import ../rules/tonnes { Tonnes }
 import ../state
 import ../wording { short_day_text, standing_text, tonnes_text }
 import ./capacity_form { CapacityForm }

@@ -18,7 +18,7 @@ pub view LoadForm(orchard: Orchard, on.close) {
   fn refuse(reason: Str) { @problem = reason }
 
   fn submit() {
-    cargo = read_tonnes(@tonnes) catch mistake {
+    amount = read_tonnes(@tonnes) catch mistake {
       return refuse(match mistake {
         :misspelled => misspelled_text("the load")
         :blank | :out_of_range => "Enter the load's weight, from 0.1 to 100,000 tonnes."
@@ -28,9 +28,9 @@ pub view LoadForm(orchard: Orchard, on.close) {
     typed = @day else return refuse("Enter the day that it was picked.")
     picked_on = Day.of(typed) else return refuse("Enter the day that it was picked.")
     await changes.change_orchard(
-      "{orchard.details.name}'s load of {tonnes_text(cargo)} is recorded.",
+      "{orchard.details.name}'s load of {tonnes_text(amount)} is recorded.",
       orchard.id,
-      :record_load(LoadId(page.uuid()), picked_on, cargo),
+      :record_load(LoadId(page.uuid()), picked_on, amount),
     ) catch refusal {
       return refuse(refusal.message)
     }

@@ -7,7 +7,8 @@ import ../calendar
 import ../changes
 import ../rules/fruit { Percent }
 import ../rules/load { Load, LoadId }
-import ../rules/orchard { Orchard, Tonnes }
+import ../rules/orchard { Orchard }
+import ../rules/tonnes { Tonnes }
 import ../wording { day_text, picked_and_left_text, tonnes_text }
 import ./load_form { LoadForm }
 

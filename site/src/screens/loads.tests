@@ -2,7 +2,7 @@ import test_tabs { BrowserTab, css, open_tab, wait }
 import ../helpers {
   backup_of, easy_terms, four_orchards, four_with_loads, load_rows, open_board, record_load, weigh,
 }
-import ../rules/load { Cargo }
+import ../rules/tonnes { Tonnage }
 import ../rules/values { march }
 
 with test_tabs
@@ -115,7 +115,7 @@ test "two tabs that each record a load keep both" {
 }
 
 test "an orchard's older loads are on further pages" {
-  board = four_with_loads("acacia", [(-2, 4)] + List.filled(25, (1, Cargo(0.1))))
+  board = four_with_loads("acacia", [(-2, 4)] + List.filled(25, (1, Tonnage(0.1))))
   tab = open_board(board, "/orchards/acacia")
   expect progress(tab) == "6.5 t picked, 5.5 t left"
   tab.click("Next page")

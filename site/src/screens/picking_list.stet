@@ -7,7 +7,8 @@ import ../calendar
 import ../parts/may_fail { MayFail }
 import ../parts/pick_first { PickFirst }
 import ../rules/lot { Lot, tonnes_of }
-import ../rules/orchard { Details, OrchardId, Tonnes }
+import ../rules/orchard { Details, OrchardId }
+import ../rules/tonnes { Tonnes }
 import ../state
 import ../wording { full_day_text, tonnes_text }
 

@@ -1,7 +1,7 @@
 // An orchard's loads, and what they leave on the trees.
 part of orchard
 
-pub fn Orchard.record_load(edit self, id: LoadId, day: Day, tonnes: Cargo, today: Day) {
+pub fn Orchard.record_load(edit self, id: LoadId, day: Day, tonnes: Tonnage, today: Day) {
   claim succeeds
     == (old @stage() == :cleared
       and old @cleared_on is some(first)
