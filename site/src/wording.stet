@@ -2,6 +2,7 @@
 import time { Date }
 import zone
 import ./rules/buyer { Limits }
+import ./rules/figure { Mistake }
 import ./rules/load { tonnes_loaded }
 import ./rules/orchard { Orchard }
 import ./rules/outlook { Visit, outlook_for }
@@ -20,7 +21,24 @@ pub fn full_day_text(day: Date) -> Text { zone.format("%-d %B %Y", day.start_of_
 
 pub fn tonnes_text(amount: Tonnes) -> Text { "{amount} t" }
 
-pub fn misspelled_text(what: Str) -> Text {
+// The kinds of field that take tonnes or a percentage.
+pub type FigureField = crop | load | capacity | percentage
+
+// A blank capacity means no limit, so its form never asks about that mistake.
+pub table mistake_text(field: FigureField, mistake: Mistake) -> Text {
+  :crop       | :blank      => "Estimate the crop, which the supply forecast needs."
+  :crop       | :misspelled => spelling_advice("the crop")
+  :crop       | _           => "The crop must be from 0.1 to 100,000 tonnes."
+  :load       | :misspelled => spelling_advice("the load")
+  :load       | _           => "Enter the load's weight, from 0.1 to 100,000 tonnes."
+  :capacity   | :misspelled => spelling_advice("the capacity")
+  :capacity   | _           => "The capacity must be from 0.1 to 100,000 tonnes."
+  :percentage | :blank      => "Enter all three limits."
+  :percentage | :misspelled => spelling_advice("each percentage")
+  :percentage | _           => "A share must be from 0 to 100%."
+}
+
+fn spelling_advice(what: Str) -> Text {
   "Enter {what} as a number. Use one decimal at most, and no thousands separator."
 }
 

@@ -1,9 +1,9 @@
 // A weighing sheet: weights as they're typed, before they count as a sample.
 import json { Json }
 import time { Date }
-import unicode
 import ./buyer { FruitCount, max_fruit }
-import ./fruit { Fruit, Grams, Weight }
+import ./figure { read_weight }
+import ./fruit { Fruit }
 import ./sample { Day, Sample }
 
 pub data Row { fresh: Text = "", dried: Text = "" }
@@ -24,15 +24,6 @@ pub fn sheet_of(sample: Sample) -> Sheet {
 pub type Column = fresh | dried
 
 pub type Reading = blank | missing(Column) | unreadable(Column) | dried_above_fresh | weighed(Fruit)
-
-// Takes a comma for the decimal point too, since a phone's keypad may have only that.
-fn read_weight(typed: Str) -> Weight? {
-  number = unicode.trim(typed)
-
-  // But 1,200 could mean a thousand times more.
-  if number.cut(',') is (_, some(decimals)) and decimals.size > 2 { return none }
-  Weight.of(try Grams.read(number.replace(",", ".")))
-}
 
 pub fn Row.is_blank(self) -> Bool { @fresh.is_blank() and @dried.is_blank() }
 

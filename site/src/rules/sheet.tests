@@ -1,7 +1,5 @@
 import ./values { march }
 
-type Hundredths = Int where 1 <= it <= 500_000
-
 fn reading_of(fresh: Str, dried: Str) -> Reading { Row { fresh, dried }.reading() }
 
 fn sheet_with(rows: [(Str, Str)]) -> Sheet {
@@ -12,13 +10,6 @@ test "weights are read as people type them" {
   expected = Reading.weighed(Fruit { fresh: 20, dried: 0.5 })
   for (fresh, dried) in [("20", "0.5"), (" 20.00 ", "0,50"), ("20.", ".5")] {
     expect reading_of(fresh, dried) == expected
-  }
-}
-
-test "any weight is read exactly, with a point or a comma" (hundredths: Hundredths) {
-  (whole, part) = (hundredths / 100, (hundredths % 100).zero_pad(2))
-  for typed in ["{whole}.{part}", "{whole},{part}", " {whole}.{part} "] {
-    expect read_weight(typed)?.units == hundredths
   }
 }
 

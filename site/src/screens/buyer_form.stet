@@ -8,7 +8,7 @@ import ../rules/board { withdrawn_clearances }
 import ../rules/buyer { Buyer, BuyerId, FruitCount, Limits }
 import ../rules/figure { read_percent }
 import ../state
-import ../wording { misspelled_text }
+import ../wording { mistake_text }
 
 // These are common figures for Hass, and only somewhere to start.
 const starting_limits = Limits { average: 23, weakest: 21, fruit: 10 }
@@ -78,11 +78,7 @@ fn read_entry(
 ) -> Entry {
   if unicode.trim(name).is_empty() { return :problem("Give the buyer a name.") }
   (average, weakest) = (read_percent(typed_average), read_percent(typed_weakest)) catch mistake {
-    return :problem(match mistake {
-      :blank => "Enter all three limits."
-      :misspelled => misspelled_text("each percentage")
-      :out_of_range => "A share must be from 0 to 100%."
-    })
+    return :problem(mistake_text(:percentage, mistake))
   }
 
   fruit = typed_fruit else return :problem("Enter all three limits.")

@@ -3,7 +3,7 @@ import ../changes
 import ../rules/figure { read_tonnes }
 import ../rules/tonnes { Tonnage }
 import ../state
-import ../wording { misspelled_text, tonnes_text }
+import ../wording { mistake_text, tonnes_text }
 
 fn saved_capacity() -> Text { state.board.capacity.map(limit => "{limit}") else "" }
 
@@ -24,11 +24,8 @@ pub view CapacityForm() {
   fn submit() {
     @problem = none
     capacity: Tonnage? = read_tonnes(@typed) catch mistake {
-      match mistake {
-        :blank => none
-        :misspelled => return refuse(misspelled_text("the capacity"))
-        :out_of_range => return refuse("The capacity must be from 0.1 to 100,000 tonnes.")
-      }
+      if mistake != :blank { return refuse(mistake_text(:capacity, mistake)) }
+      none
     }
 
     news = match capacity {

@@ -8,7 +8,7 @@ import ../rules/figure { read_tonnes }
 import ../rules/load { LoadId }
 import ../rules/orchard { Orchard }
 import ../rules/sample { Day }
-import ../wording { misspelled_text, tonnes_text }
+import ../wording { mistake_text, tonnes_text }
 
 pub view LoadForm(orchard: Orchard, on.close) {
   var day: Date? = calendar.today
@@ -18,12 +18,7 @@ pub view LoadForm(orchard: Orchard, on.close) {
   fn refuse(reason: Str) { @problem = reason }
 
   fn submit() {
-    amount = read_tonnes(@tonnes) catch mistake {
-      return refuse(match mistake {
-        :misspelled => misspelled_text("the load")
-        :blank | :out_of_range => "Enter the load's weight, from 0.1 to 100,000 tonnes."
-      })
-    }
+    amount = read_tonnes(@tonnes) catch mistake { return refuse(mistake_text(:load, mistake)) }
 
     typed = @day else return refuse("Enter the day that it was picked.")
     picked_on = Day.of(typed) else return refuse("Enter the day that it was picked.")

@@ -8,7 +8,7 @@ import ../rules/change { Description, description_of }
 import ../rules/figure { read_tonnes }
 import ../rules/orchard { Details, Orchard, OrchardId }
 import ../state
-import ../wording { limits_text, misspelled_text }
+import ../wording { limits_text, mistake_text }
 
 const common_varieties: List<Text> = ["Hass", "Fuerte", "Pinkerton", "Reed"]
 
@@ -28,13 +28,7 @@ pub view OrchardForm(editing: read Orchard?, on.close) {
 
   fn submit() {
     if unicode.trim(@name).is_empty() { return refuse("Give the orchard a name.") }
-    tonnes = read_tonnes(@crop) catch mistake {
-      return refuse(match mistake {
-        :blank => "Estimate the crop, which the supply forecast needs."
-        :misspelled => misspelled_text("the crop")
-        :out_of_range => "The crop must be from 0.1 to 100,000 tonnes."
-      })
-    }
+    tonnes = read_tonnes(@crop) catch mistake { return refuse(mistake_text(:crop, mistake)) }
 
     details = Details {
       name: unicode.trim(@name),
