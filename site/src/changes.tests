@@ -34,7 +34,7 @@ table Edit       | address: Str                          | opens_by: List<Text> 
   add_buyer      | "/buyers"                             | ["Add a buyer"]                 | "Save buyer"
   edit_buyer     | "/buyers"                             | ["Edit Usual"]                  | "Save buyer"
   remove_buyer   | "/buyers"                             | []                              | "Remove Spare"
-  put_right      | "/records"                            | ["Remove wrong entries: Ahead"] | "Remove them"
+  wrong_entries  | "/records"                            | ["Remove wrong entries: Ahead"] | "Remove them"
   empty          | "/records"                            | ["Empty the board"]             | "Remove them all"
   restore        | "/records"                            | []                              | "Replace the board"
 }

@@ -39,7 +39,7 @@ fn agrees_despite_sheet(before: Orchard, after: Orchard) -> Bool {
   )
 }
 
-// A clearance follows the latest sample, so clearing isn't the only way to rest one on a slip.
+// A clearance rests on the latest sample, so clearing isn't the only way to rest one on a slip.
 fn agrees_despite_reading(before: Orchard, after: Orchard) -> Bool {
   fruit = doubtful_fruit(before, after) else return true
   (question, accept) = if before.is_cleared() {

@@ -73,7 +73,7 @@ table Question  | address: Str            | asked_by: List<Text>            | ac
   pick_no_loads | "/"                     | ["Mark as picked: Cedar"]       | "Mark it anyway"
   discard       | "/orchards/cedar/weigh" | ["Discard sheet"]               | "Discard"
   remove        | "/orchards/cedar"       | ["More", "Remove orchard"]      | "Remove it"
-  put_right     | "/records"              | ["Remove wrong entries: Cedar"] | "Remove them"
+  wrong_entries | "/records"              | ["Remove wrong entries: Cedar"] | "Remove them"
 }
 
 fn board_for(question: Question) -> Board {
@@ -83,11 +83,11 @@ fn board_for(question: Question) -> Board {
     :clear_unusual => [:save_sample(sample_on(0, [21, 21, 52]), none)]
     :keep_cleared | :pick_no_loads => [:clear]
     :pick_drying => [:clear, :record_load("first", march(1), 1)]
-    :put_right => [:save_sample(even_sample(2, 24), none)]
+    :wrong_entries => [:save_sample(even_sample(2, 24), none)]
   }
 
   for change in changes {
-    board.apply("cedar", change, march(if question == :put_right { 2 } else { 1 }))
+    board.apply("cedar", change, march(if question == :wrong_entries { 2 } else { 1 }))
   }
 
   board

@@ -22,8 +22,8 @@ live store = storage.slot(key, example_for(calendar.today), area: @area, shows_n
 pub live whole_board = @store.value.board
 pub live board = @whole_board.as_of(calendar.today)
 
-pub live misdated =
-  @whole_board.orchards.values().filter(orchard => orchard.is_misdated(calendar.today))
+pub live set_aside =
+  @whole_board.orchards.values().filter(orchard => orchard.is_set_aside(calendar.today))
 
 pub live buyers = @board.buyers.values()
 pub live orchards = @board.orchards.values()

@@ -107,7 +107,7 @@ pub fn Board.apply(edit self, id: OrchardId, change: Change, today: Day) {
     :remove_load(load_id) => orchard.remove_load(load_id)
     :pick => orchard.pick(today)
     :unpick => orchard.unpick(@buyer(orchard.buyer.id))
-    :remove_misdated => orchard.remove_misdated(@buyer(orchard.buyer.id), today)
+    :remove_wrong_entries => orchard.remove_wrong_entries(@buyer(orchard.buyer.id), today)
   }
 
   @orchards[id] = orchard
@@ -197,8 +197,8 @@ pub fn Board.set_capacity(edit self, capacity: Tonnage?) {
   @capacity = capacity
 }
 
-// The board without its misdated orchards. They're only set aside, and not lost, since it may be
-// this device's clock that's wrong.
+// The board without the orchards that are set aside. They aren't lost, since it may be this
+// device's clock that's wrong.
 pub fn Board.as_of(self, today: Day) -> Board {
   claim identical(result.buyers, @buyers) and result.capacity == @capacity
   claim every id, orchard in result.orchards {
@@ -208,7 +208,7 @@ pub fn Board.as_of(self, today: Day) -> Board {
   claim every id, orchard in @orchards { result.orchards.has(id) == has_sound_days(orchard, today) }
 
   var orchards = copy @orchards
-  orchards.retain((_, orchard) => not orchard.is_misdated(today))
+  orchards.retain((_, orchard) => not orchard.is_set_aside(today))
   Board { ..self, orchards }
 }
 

@@ -25,4 +25,4 @@ pub type Change =
   | remove_load(LoadId)
   | pick
   | unpick
-  | remove_misdated
+  | remove_wrong_entries

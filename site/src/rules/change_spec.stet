@@ -4,8 +4,8 @@ import ./buyer { Buyer, BuyerId }
 import ./change { Change, Description }
 import ./load { Load }
 import ./orchard {
-  Orchard, differ_only_in_mark, differ_only_in_struck_out, has_sound_days, has_sound_stages,
-  is_ready, is_same_record, loses_no_sample, was_ready,
+  Orchard, differ_only_in_mark, differ_only_in_struck_out, has_same_history, has_sound_days,
+  has_sound_stages, is_ready, loses_no_sample, was_ready,
 }
 import ./sample { Day, Sample, is_mature }
 import ./season { is_latest_by }
@@ -22,7 +22,7 @@ pub spec fn is_allowed(
     :describe(description, replaces) => buyers.has(description.buyer_id)
       and replaces.details == orchard.details
       and replaces.buyer_id == orchard.buyer.id
-    :book(_) | :set_pick_first(false) | :unpick | :remove_misdated => true
+    :book(_) | :set_pick_first(false) | :unpick | :remove_wrong_entries => true
     _ if orchard.is_picked() => false
     :save_sample(_, some(seen)) if not orchard.samples.has(seen) => false
     :save_sample(sample, replaces) => sample.day <= today
@@ -31,7 +31,7 @@ pub spec fn is_allowed(
     :record_load(_, day, _) =>
       orchard.cleared_on is some(first) and first <= day <= today and was_ready(orchard, day)
     :clear => is_ready(orchard)
-      and not orchard.is_stale(today)
+      and not orchard.is_too_old_to_clear(today)
       and orchard.samples.all(sample => sample.day <= today)
     :pick => orchard.cleared_on is some(day)
       and day <= today
@@ -42,7 +42,7 @@ pub spec fn is_allowed(
 // What an accepted change makes of each part of the orchard.
 pub spec fn follows(change: Change, before: Orchard, after: Orchard, today: Day) -> Bool {
   samples_follow(change, before, after, today)
-    and record_follows(change, before, after, today)
+    and struck_out_follows(change, before, after, today)
     and clearance_follows(change, before, after, today)
     and booking_follows(change, before, after)
     and details_follow(change, before, after)
@@ -59,19 +59,19 @@ spec fn samples_follow(change: Change, before: Orchard, after: Orchard, today: D
       before.samples.filter(kept => kept.day != replaces?.day) + [sample],
     )
     :remove_sample(day) => after.samples == before.samples.filter(kept => kept.day != day)
-    :remove_misdated => after.samples == before.samples.filter(kept => kept.day <= today)
+    :remove_wrong_entries => after.samples == before.samples.filter(kept => kept.day <= today)
     else => after.samples == before.samples
   }
 }
 
 // Just the samples that a change takes away are struck out, as they were, with how and when.
-spec fn record_follows(change: Change, before: Orchard, after: Orchard, today: Day) -> Bool {
+spec fn struck_out_follows(change: Change, before: Orchard, after: Orchard, today: Day) -> Bool {
   added = match change {
     :save_sample(sample, some(seen)) if sample != seen => [
       StruckSample { sample: seen, reason: :corrected, struck_on: today },
     ]
     :remove_sample(day) => as_removed(before.samples.filter(sample => sample.day == day), today)
-    :remove_misdated => as_removed(before.samples.filter(sample => sample.day > today), today)
+    :remove_wrong_entries => as_removed(before.samples.filter(sample => sample.day > today), today)
     else => []
   }
 
@@ -87,9 +87,9 @@ spec fn as_removed(samples: [Sample], today: Day) -> [StruckSample] {
 spec fn clearance_follows(change: Change, before: Orchard, after: Orchard, today: Day) -> Bool {
   match (change, before.cleared_on) {
     (:withdraw_clearance, _) => not after.is_cleared()
-    (:remove_misdated, some(day)) if day > today => not after.is_cleared()
+    (:remove_wrong_entries, some(day)) if day > today => not after.is_cleared()
     // A picking is taken back before any sample goes, so that sample has to meet today's limits.
-    (:remove_misdated, _)
+    (:remove_wrong_entries, _)
       if before.samples.last() is some(latest) and not is_mature(latest, after.buyer.limits) =>
         not after.is_cleared()
     (:clear, none) => after.cleared_on == today
@@ -127,11 +127,11 @@ spec fn picking_follows(change: Change, before: Orchard, after: Orchard, today: 
   match change {
     :pick => before.stage() == :cleared and after.picked_on == today
     :unpick => not after.is_picked()
-    :remove_misdated if not has_sound_stages(before, today) => not after.is_picked()
+    :remove_wrong_entries if not has_sound_stages(before, today) => not after.is_picked()
     // A load from after today goes, and the picking stays.
-    :remove_misdated if not has_sound_days(before, today) =>
+    :remove_wrong_entries if not has_sound_days(before, today) =>
       after.picked_on == before.picked_on and after.buyer == before.buyer
-    else => if before.is_picked() { is_same_record(before, after) } else { not after.is_picked() }
+    else => if before.is_picked() { has_same_history(before, after) } else { not after.is_picked() }
   }
 }
 
@@ -155,7 +155,7 @@ spec fn loads_follow(change: Change, before: Orchard, after: Orchard, today: Day
           ]
     }
     :remove_load(id) => after.loads == before.loads.filter(load => load.id != id)
-    :remove_misdated => after.loads == before.loads.filter(load => load.day <= today)
+    :remove_wrong_entries => after.loads == before.loads.filter(load => load.day <= today)
     else => after.loads == before.loads
   }
 }
@@ -186,7 +186,7 @@ pub spec fn does_no_harm(
 
 // No change dates anything after today, or out of order.
 spec fn keeps_days_sound(change: Change, before: Orchard, after: Orchard, today: Day) -> Bool {
-  if change is not :remove_misdated and not has_sound_days(before, today) { return true }
+  if change is not :remove_wrong_entries and not has_sound_days(before, today) { return true }
   has_sound_days(after, today)
 }
 
@@ -242,7 +242,7 @@ pub proof fn struck_out_changes_no_clearance(
   today: Day,
 ) {
   require differ_only_in_struck_out(one, other)
-  claim one.stage() == other.stage() and one.is_misdated(today) == other.is_misdated(today)
+  claim one.stage() == other.stage() and one.is_set_aside(today) == other.is_set_aside(today)
   claim is_allowed(change, one, buyers, today) == is_allowed(change, other, buyers, today)
   claim if after.samples == other_after.samples
       and after.buyer == other_after.buyer

@@ -11,8 +11,8 @@ pub fn samples_csv(orchards: [Orchard]) -> Text {
   ])
   for orchard in orchards {
     for sample in orchard.samples { write_sample(edit out, orchard, sample, "") }
-    for record in orchard.struck_out {
-      write_sample(edit out, orchard, record.sample, record.reason.name)
+    for struck in orchard.struck_out {
+      write_sample(edit out, orchard, struck.sample, struck.reason.name)
     }
   }
 

@@ -63,7 +63,7 @@ pub type Orchard {
   }
   // Nor is a clearance lost by accident. It stays for as long as the sample that it rests on is the
   // latest and passes, however old that gets, and there's a sample from its own day or earlier.
-  claim every method except [withdraw_clearance, remove_misdated] {
+  claim every method except [withdraw_clearance, remove_wrong_entries] {
     if old @cleared_on is some(day)
         and is_ready(self)
         and @samples.last() == (old @samples).last()
@@ -72,17 +72,19 @@ pub type Orchard {
     }
   }
   // A change that isn't about samples leaves them alone.
-  claim every method except [save_sample, remove_sample, set_samples, remove_misdated] {
+  claim every method except [save_sample, remove_sample, set_samples, remove_wrong_entries] {
     @samples == old @samples and @struck_out == old @struck_out
   }
   claim every method { loses_no_sample(old self, self) }
   // No change to samples, buyers or clearances alters or loses a load.
-  claim every method except [record_load, remove_load, remove_misdated] { @loads == old @loads }
+  claim every method except [record_load, remove_load, remove_wrong_entries] {
+    @loads == old @loads
+  }
   // Nor does it put a mark on or take one off.
   claim every method except [set_pick_first, pick] { @is_pick_first == old @is_pick_first }
-  // A picked orchard is a record of what was picked, and under which limits.
-  claim every method except [unpick, remove_misdated] {
-    if old @is_picked() { is_same_record(old self, self) }
+  // A picked orchard goes on showing what was picked, and under which limits.
+  claim every method except [unpick, remove_wrong_entries] {
+    if old @is_picked() { has_same_history(old self, self) }
   }
 
 // It goes by the latest sample, and never by a forecast.
@@ -103,7 +105,7 @@ pub spec fn differ_only_in_buyer_and_clearance(one: Orchard, other: Orchard) -> 
   other == Orchard { ..one, buyer: other.buyer, cleared_on: other.cleared_on }
 }
 
-pub spec fn is_same_record(one: Orchard, other: Orchard) -> Bool {
+pub spec fn has_same_history(one: Orchard, other: Orchard) -> Bool {
   other == Orchard {
     ..one,
     details: other.details,
@@ -138,13 +140,15 @@ pub fn Orchard.stage(self) -> Stage {
 
 // Whether it has a pass that still counts, so that it's cleared or could be.
 pub fn Orchard.has_passed(self, today: Date) -> Bool {
-  claim result == (is_ready(self) and not @is_stale(today))
+  claim result == (is_ready(self) and not @is_too_old_to_clear(today))
 
-  @samples.last() is some(latest) and latest.passes(@buyer.limits) and not @is_stale(today)
+  @samples.last() is some(latest)
+    and latest.passes(@buyer.limits)
+    and not @is_too_old_to_clear(today)
 }
 
 // Whether it's waiting to be cleared, and its latest sample is too old for that.
-pub fn Orchard.is_stale(self, today: Date) -> Bool {
+pub fn Orchard.is_too_old_to_clear(self, today: Date) -> Bool {
   claim result
     == (@cleared_on is none
       and @samples.last() is some(latest)
@@ -187,12 +191,12 @@ pub fn Orchard.clear(edit self, today: Day) {
       and (old @samples).last() is some(latest)
       and is_mature(latest, old @buyer.limits)
       and latest.day <= today
-      and not old @is_stale(today))
+      and not old @is_too_old_to_clear(today))
   claim if fails { identical(self, old self) } else { @stage() == :cleared }
 
   if @is_picked() { fail Refusal.already_picked }
   latest = @samples.last() else fail Refusal.no_sample
-  if @is_stale(today) { fail Refusal.too_old }
+  if @is_too_old_to_clear(today) { fail Refusal.too_old }
   if not latest.passes(@buyer.limits) { fail Refusal.not_passed }
   if latest.day > today { fail Refusal.future_day }
   if not @is_cleared() { @cleared_on = today }

@@ -111,7 +111,7 @@ test "a clearance on a sample that has grown old outlasts all that leaves that s
 
 type NewLatest = saved | corrected | backdated | uncovered
 
-test "a clearance moves to a sample that's 56 days old, but not to one that's 57" {
+test "a clearance stays if its new latest sample is 56 days old, but not if it's 57" {
   (way, age) = (each(NewLatest.all), each(56, 57))
   var orchard = orchard_with([even_sample(1, 24), even_sample(8, 24)])
   orchard.clear(march(8))

@@ -29,17 +29,17 @@ pub fn trend_for(orchard: Orchard) -> Trend {
 }
 
 pub fn outlook_for(orchard: Orchard, today: Date) -> Outlook {
-  claim (result is :too_old) == orchard.is_stale(today)
+  claim (result is :too_old) == orchard.is_too_old_to_clear(today)
 
   // However good the trend is, it never counts as a pass.
-  claim (result is :passed) == (is_ready(orchard) and not orchard.is_stale(today))
+  claim (result is :passed) == (is_ready(orchard) and not orchard.is_too_old_to_clear(today))
   claim (result is :unsampled) == orchard.samples.is_empty()
-  claim if orchard.samples.last() is some(latest) and not orchard.is_stale(today) {
+  claim if orchard.samples.last() is some(latest) and not orchard.is_too_old_to_clear(today) {
     follows_trend(result, latest, orchard.buyer.limits, trend_for(orchard).rate)
   }
 
   sample = orchard.samples.last() else return :unsampled
-  if orchard.is_stale(today) { return :too_old }
+  if orchard.is_too_old_to_clear(today) { return :too_old }
   limits = orchard.buyer.limits
   match sample.verdict(limits) {
     :passed => :passed
@@ -83,7 +83,7 @@ pub fn suggested_day(orchard: Orchard, today: Date) -> Date? {
   claim if orchard.samples.last() is some(latest) and not is_mature(latest, orchard.buyer.limits) {
     result is some(day) and 1 <= time.days_between(latest.day, day) <= 28
   } else {
-    (result is not none) == orchard.is_stale(today)
+    (result is not none) == orchard.is_too_old_to_clear(today)
   }
 
   claim if result is some(day) and orchard.samples.last() is some(latest) {
@@ -99,7 +99,7 @@ pub fn suggested_day(orchard: Orchard, today: Date) -> Date? {
 
   // The wait is set by how things looked on the sample's own day, so age doesn't move it.
   wait = match outlook_for(orchard, sampled_on) {
-    :passed if orchard.is_stale(today) => max_age_days + 1
+    :passed if orchard.is_too_old_to_clear(today) => max_age_days + 1
     :unsampled | :too_old | :passed => return none
     :needs_more_fruit => 1
     :stalled => unsure_wait

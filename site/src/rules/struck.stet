@@ -1,4 +1,4 @@
-// The record of a sample that was removed or corrected, which is kept for a buyer to see.
+// A sample that was removed or corrected, which is kept for a buyer to see.
 import json { Json }
 import ./sample { Day, Sample }
 

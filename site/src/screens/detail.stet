@@ -30,7 +30,7 @@ view OrchardScreen(id: Text) at "/orchards/{id}" in Layout {
         <Samples orchard={orchard}/>
       </div>
     }
-    if not orchard.struck_out.is_empty() { <StruckOut records={orchard.struck_out}/> }
+    if not orchard.struck_out.is_empty() { <StruckOut samples={orchard.struck_out}/> }
   } else {
     <NoSuchOrchard/>
   }

@@ -18,10 +18,10 @@ pub view Notices() {
       <button class="small" on.click={records.start_empty()}>"Start my own board"</button>
     </div>
   }
-  if not state.misdated.is_empty() {
+  if not state.set_aside.is_empty() {
     <div class="notice problem" role="alert">
       <p>
-        "{state.misdated.size.with_noun("orchard is", "orchards are")} set aside, with entries that are dated after today or out of order. Check this device's date."
+        "{state.set_aside.size.with_noun("orchard is", "orchards are")} set aside, with entries that are dated after today or out of order. Check this device's date."
       </p>
       <a class="button small" href="/records">"See which"</a>
     </div>

@@ -11,7 +11,7 @@ import ./orchard_form { OrchardForm, add_orchard }
 pub view OrchardMenu(orchard: Orchard) {
   var is_editing = false
 
-  // The picked orchard stays as a record, so none of its fruit can count toward the new crop.
+  // The picked orchard stays on the board, so none of its fruit can count toward the new crop.
   fn start_next_crop() {
     explaining_refusal(() => {
       id = add_orchard(orchard.details, orchard.buyer.id)

@@ -62,7 +62,7 @@ view SampleDetail(orchard: Orchard, sample: Sample, is_latest: Bool) {
 
 // A pass that's too old to clear the orchard isn't shown as one.
 view ResultBadge(orchard: Orchard, verdict: Verdict) {
-  if verdict == :passed and orchard.is_stale(calendar.today) {
+  if verdict == :passed and orchard.is_too_old_to_clear(calendar.today) {
     <span class="badge warning">"Sample too old"</span>
   } else {
     <VerdictBadge verdict={verdict}/>

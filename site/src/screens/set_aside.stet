@@ -7,7 +7,7 @@ import ../state
 import ../wording { day_text, joined }
 
 pub view SetAside() {
-  if state.misdated.is_empty() { return }
+  if state.set_aside.is_empty() { return }
 
   <section class="panel set-aside">
     <h2>"Set aside"</h2>
@@ -16,7 +16,7 @@ pub view SetAside() {
       "If that's wrong, correct it first. Nothing has been lost, and backups include these orchards."
     </p>
     <ul class="list">
-      for orchard in state.misdated {
+      for orchard in state.set_aside {
         <li>
           <div>{orchard.details.name}<small>{days_text(orchard)}</small></div>
           <button
@@ -52,6 +52,10 @@ action ask_to_remove(orchard: Orchard) {
 
   await explaining_refusal(() => {
     if not await questions.agrees_to_remove_wrong_entries(orchard) { return }
-    changes.try_change("{orchard.details.name} is back on the board.", orchard, :remove_misdated)
+    changes.try_change(
+      "{orchard.details.name} is back on the board.",
+      orchard,
+      :remove_wrong_entries,
+    )
   })
 }

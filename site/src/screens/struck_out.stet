@@ -7,7 +7,7 @@ import ../rules/fruit { Percent }
 import ../rules/struck { Reason, StruckSample }
 import ../wording { day_text }
 
-// Two records can be alike in every way, so a row is known by its position.
+// Two of them can be alike in every way, so a row is known by its position.
 data StruckRow {
   position: Int,
   day: Date,
@@ -20,8 +20,8 @@ data StruckRow {
 
 StruckRow is fields.Fields
 
-fn row_for(position: Int, record: StruckSample) -> StruckRow {
-  StruckSample { sample, reason, struck_on } = record
+fn row_for(position: Int, struck: StruckSample) -> StruckRow {
+  StruckSample { sample, reason, struck_on } = struck
   StruckRow {
     position,
     day: sample.day,
@@ -33,8 +33,8 @@ fn row_for(position: Int, record: StruckSample) -> StruckRow {
   }
 }
 
-pub view StruckOut(records: [StruckSample]) {
-  live rows = List.filled_by(records.size, at => row_for(at, records[at])).reversed()
+pub view StruckOut(samples: [StruckSample]) {
+  live rows = List.filled_by(samples.size, at => row_for(at, samples[at])).reversed()
   live columns = [
     data_table.column("day", "Sampled"),
     data_table.column("fruit", "Fruit", numeric: true),

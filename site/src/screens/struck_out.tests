@@ -106,7 +106,7 @@ test "an orchard with only struck-out samples is growing, and lists the latest c
   expect not tab.overflows_horizontally(css("html"))
 }
 
-test "two tabs that each change a sample leave both records" {
+test "two tabs that each change a sample leave both struck out" {
   tab = open_pass_and_failure()
   other = open_tab("/orchards/ridge/samples/2027-02-19")
   other.type("Fruit 1 dried", "21")

@@ -191,7 +191,7 @@ test "an unusually low reading is questioned too, and only in the latest sample"
   expect columns(tab)[2] == "Clear Ready"
 }
 
-test "a later sample doesn't renew a clearance on an unusual reading without asking" {
+test "a clearance doesn't come to rest on a later sample's unusual reading without asking" {
   tab = open_small_board("/orchards/clear/weigh")
 
   // With 4.2 for the last, as was meant, this sample would withdraw the clearance.

@@ -60,7 +60,7 @@ fn Orchard.set_samples(edit self, take samples: List<Sample>, reason: Reason, to
 
   @struck_out += strike_out(@samples.filter(sample => not samples.has(sample)), reason, today)
 
-  // A clearance moves to another sample only if that one could clear the orchard today.
+  // A clearance outlasts a change of latest sample only if that one could clear the orchard today.
   if samples.last() is some(latest) and latest != @samples.last() and latest.is_too_old(today) {
     @cleared_on = none
   }
@@ -77,7 +77,7 @@ spec fn clearance_after(before: Orchard, samples: [Sample], today: Day) -> Day? 
   if samples.any(sample => sample.day <= day) { day } else { none }
 }
 
-// Each sample is still there or has just been struck out, and no earlier record has changed.
+// Each sample is still there or has just been struck out, and none that was struck out has changed.
 pub spec fn loses_no_sample(before: Orchard, after: Orchard) -> Bool {
   earlier = before.struck_out.size
   earlier <= after.struck_out.size

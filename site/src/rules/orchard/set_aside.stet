@@ -3,16 +3,16 @@ part of orchard
 
 // Whether it has a day that can't be right. That comes of a wrong clock, then or now, or of a file
 // that was edited by hand.
-pub fn Orchard.is_misdated(self, today: Day) -> Bool {
+pub fn Orchard.is_set_aside(self, today: Day) -> Bool {
   claim result == not has_sound_days(self, today)
 
   @samples.any(sample => sample.day > today)
     or (@cleared_on is some(day) and day > today)
-    or @is_picking_misdated(today)
+    or @has_wrong_picking(today)
     or @loads.any(load => load.day > today)
 }
 
-fn Orchard.is_picking_misdated(self, today: Day) -> Bool {
+fn Orchard.has_wrong_picking(self, today: Day) -> Bool {
   day = @picked_on else return false
   not (@cleared_on is some(cleared) and cleared <= day <= today)
     or @samples.any(sample => sample.day > day)
@@ -32,7 +32,7 @@ pub spec fn has_sound_stages(orchard: Orchard, today: Day) -> Bool {
 }
 
 // Takes back each entry whose day can't be right. As with `unpick`, the limits may have changed.
-pub fn Orchard.remove_misdated(edit self, buyer: Buyer, today: Day) {
+pub fn Orchard.remove_wrong_entries(edit self, buyer: Buyer, today: Day) {
   claim has_sound_days(self, today)
   claim if has_sound_days(old self, today) { identical(self, old self) }
   claim @samples == (old @samples).filter(sample => sample.day <= today)
@@ -42,7 +42,7 @@ pub fn Orchard.remove_misdated(edit self, buyer: Buyer, today: Day) {
       + strike_out((old @samples).filter(sample => sample.day > today), :removed, today)
 
   @loads.retain(load => load.day <= today)
-  if @is_picking_misdated(today) { @unpick(buyer) }
+  if @has_wrong_picking(today) { @unpick(buyer) }
   if @cleared_on is some(day) and day > today { @cleared_on = none }
   if @samples.any(sample => sample.day > today) {
     kept = up_to(@samples, today)

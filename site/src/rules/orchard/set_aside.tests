@@ -1,13 +1,13 @@
 import ../values { even_sample, march, orchard_with, usual_buyer }
 
-test "misdated samples are struck out, and no day of a record sets the orchard aside" {
+test "samples from after today are struck out, and then don't set the orchard aside" {
   var orchard = orchard_with([even_sample(1, 19), even_sample(30, 24), even_sample(31, 24)])
-  orchard.remove_misdated(usual_buyer, march(5))
+  orchard.remove_wrong_entries(usual_buyer, march(5))
   expect orchard.struck_out == [
     StruckSample { sample: even_sample(30, 24), reason: :removed, struck_on: march(5) },
     StruckSample { sample: even_sample(31, 24), reason: :removed, struck_on: march(5) },
   ]
-  expect not orchard.is_misdated(march(1))
+  expect not orchard.is_set_aside(march(1))
 }
 
 test "a load that's dated before its clearance, or after its picking, sets nothing aside" {
@@ -17,18 +17,19 @@ test "a load that's dated before its clearance, or after its picking, sets nothi
   orchard.withdraw_clearance()
   orchard.clear(march(10))
   orchard.pick(march(11))
-  expect orchard.is_misdated(march(13)) and not orchard.is_misdated(march(14))
+  expect orchard.is_set_aside(march(13)) and not orchard.is_set_aside(march(14))
 }
 
-// Its stage and number of samples once it's put right, or none if it's not misdated.
-fn put_right(cleared_on: Int?, picked_on: Int?, today: Int) -> (Stage, Size)? {
+// Its stage and number of samples once its wrong entries are removed, or none if it isn't set
+// aside.
+fn without_wrong_entries(cleared_on: Int?, picked_on: Int?, today: Int) -> (Stage, Size)? {
   var orchard = saved_with(cleared_on, picked_on) else panic("it can be read")
-  if not orchard.is_misdated(march(today)) { return none }
-  orchard.remove_misdated(usual_buyer, march(today))
+  if not orchard.is_set_aside(march(today)) { return none }
+  orchard.remove_wrong_entries(usual_buyer, march(today))
   (orchard.stage(), orchard.samples.size)
 }
 
-test put_right {
+test without_wrong_entries {
   none, none, 8 => none
   8, 8, 8       => none
   9, 10, 10     => none
