@@ -11,11 +11,11 @@ import ./parts/avocado { Avocado }
 import ./questions
 import ./screens/buyers
 import ./screens/detail
-import ./screens/forecast
 import ./screens/notices { Notices }
 import ./screens/records
 import ./screens/sampling
 import ./screens/stages
+import ./screens/supply
 import ./screens/weighing
 import ./screens/wrong_clock { WrongClock }
 import ./state

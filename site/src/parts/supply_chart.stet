@@ -1,10 +1,10 @@
 // A stack for each week, of what has been picked and then of what's planned.
 import time { Date }
 import ../calendar
+import ../rules/availability { Certainty }
 import ../rules/lot { Lot, that_are, tonnes_of }
 import ../rules/outlook { days_after }
 import ../rules/plan { Plan }
-import ../rules/supply { Certainty }
 import ../rules/tonnes { Tonnage, Tonnes }
 import ../wording { short_day_text, tonnes_text }
 

@@ -1,7 +1,7 @@
 // Fruit that's waiting to be picked, and how one week's room is shared out among it.
 import time { Date }
+import ./availability { Certainty, certainty_of, expected_day }
 import ./orchard { Orchard }
-import ./supply { Certainty, certainty_of, expected_day }
 import ./tonnes { Tonnes }
 
 // The lowest goes first. It's the rank, then a day's number, then the order of adding.

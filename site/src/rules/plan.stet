@@ -3,14 +3,11 @@ import time { Date }
 import ./buyer { BuyerId }
 import ./load { Load, tonnes_loaded }
 import ./lot {
-  Lot, fill_week, is_in_turn, is_lot_of, tenths_from, tenths_in, that_are, tonnes_of, waits_fairly,
-  whole_lot,
+  Lot, fill_week, is_in_turn, tenths_from, tenths_in, that_are, tonnes_of, waits_fairly,
 }
 import ./orchard { Orchard }
-import ./supply { expected_day }
+import ./supply { Supply, are_left_out, are_lots_of, is_in_reach, supply_from, weeks_ahead }
 import ./tonnes { Tonnage, Tonnes }
-
-pub const weeks_ahead = 8
 
 pub data Plan {
   // This week's loads.
@@ -126,36 +123,6 @@ spec fn heeds_marks(taken: [Lot], week: Int, waiting: [Lot]) -> Bool {
   }
 }
 
-// Its first possible week is one of the eight.
-spec fn is_in_reach(orchard: Orchard, today: Date) -> Bool {
-  expected_day(orchard, today) is some(day) and day.day_number() - today.monday().day_number() < 56
-}
-
-// The two lists have just the other orchards that have anything left.
-spec fn are_left_out(
-  later: [Orchard],
-  unknown: [Orchard],
-  orchards: [Orchard],
-  today: Date,
-) -> Bool {
-  later == orchards.filter(orchard => {
-    orchard.tonnes_left() > 0
-      and expected_day(orchard, today) is not none
-      and not is_in_reach(orchard, today)
-  })
-    and unknown == orchards.filter(
-      orchard => orchard.tonnes_left() > 0 and expected_day(orchard, today) is none
-    )
-}
-
-spec fn are_lots_of(lots: [Lot], orchards: [Orchard], today: Date) -> Bool {
-  every lot in lots {
-    lot.tonnes > 0
-      and orchards.get(lot.turn.2) is some(orchard)
-      and is_lot_of(lot, orchard, lot.turn.2, today)
-  }
-}
-
 spec fn are_in_order(lots: [Lot], orchards: [Orchard], today: Date) -> Bool {
   are_lots_of(lots, orchards, today) and is_in_turn(lots)
 }
@@ -194,39 +161,6 @@ pub fn Plan.picked_in(self, week: Int) -> Tonnes {
 }
 
 pub fn Plan.total_in(self, week: Size) -> Tonnes { @picked_in(week) + tonnes_of(@weeks[week]) }
-
-// What's left on the orchards, by whether it could be picked within the eight weeks.
-data Supply { lots: List<Lot>, later: List<Orchard>, unknown: List<Orchard> }
-
-fn supply_from(orchards: [Orchard], today: Date) -> Supply {
-  claim is_supply_of(result, orchards, today)
-
-  var supply = Supply { lots: [], later: [], unknown: [] }
-  for position, orchard in orchards {
-    invariant is_supply_of(supply, orchards[..position], today)
-
-    if orchard.tonnes_left() == 0 { continue }
-    match expected_day(orchard, today) {
-      none => supply.unknown.push(orchard)
-      some(day) if time.days_between(today.monday(), day) >= 7 * weeks_ahead =>
-        supply.later.push(orchard)
-      some(day) => supply.lots.push(whole_lot(orchard, position, day, today))
-    }
-  }
-
-  supply
-}
-
-spec fn is_supply_of(supply: Supply, orchards: [Orchard], today: Date) -> Bool {
-  are_lots_of(supply.lots, orchards, today)
-    and are_left_out(supply.later, supply.unknown, orchards, today)
-    and every position: Int {
-      tenths_from(position, supply.lots) == match orchards.get(position) {
-        some(orchard) if is_in_reach(orchard, today) => orchard.tonnes_left().units
-        else => 0
-      }
-    }
-}
 
 fn loads_in(week: Int, orchards: [Orchard], today: Date) -> List<Load> {
   claim result == dated_in(week, orchards, today)

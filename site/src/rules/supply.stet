@@ -1,55 +1,73 @@
-// How soon the packhouse could have each orchard's fruit, and how certain that is.
+// How much fruit the orchards have, and which of it could be picked in the coming weeks.
 import time { Date }
-import ./orchard { Orchard, differ_only_in_mark, differ_only_in_struck_out }
-import ./outlook { next_visit, outlook_for, trend_for }
+import ./availability { expected_day }
+import ./lot { Lot, is_lot_of, tenths_from, whole_lot }
+import ./orchard { Orchard }
 import ./tonnes { Tonnes }
 
-pub table Certainty | label: Str {
-  cleared           | "Cleared"
-  passed            | "Passed, not yet cleared"
-  forecast          | "Forecast"
-}
+pub const weeks_ahead = 8
 
-pub fn certainty_of(orchard: Orchard, today: Date) -> Certainty {
-  // A forecast is never shown as fruit that may be picked.
-  claim (result == :cleared) == orchard.is_cleared()
-  claim (result == :forecast) == not orchard.has_passed(today)
+// What's left on the orchards, by whether it could be picked within the eight weeks.
+pub data Supply { lots: List<Lot>, later: List<Orchard>, unknown: List<Orchard> }
 
-  if orchard.is_cleared() { return :cleared }
-  if orchard.has_passed(today) { :passed } else { :forecast }
-}
+pub fn supply_from(orchards: [Orchard], today: Date) -> Supply {
+  claim is_supply_of(result, orchards, today)
 
-// The first day that an orchard could be picked, if there's anything to go by.
-pub fn expected_day(orchard: Orchard, today: Date) -> Date? {
-  claim if result is some(day) { day >= today }
-  claim (result is none) == (outlook_for(orchard, today) is :unsampled | :too_old | :stalled)
-  claim if result is some(day) {
-    could_pick(orchard, day.day_number(), today)
-      and not could_pick(orchard, day.day_number() - 1, today)
+  var supply = Supply { lots: [], later: [], unknown: [] }
+  for position, orchard in orchards {
+    invariant is_supply_of(supply, orchards[..position], today)
+
+    if orchard.tonnes_left() == 0 { continue }
+    match expected_day(orchard, today) {
+      none => supply.unknown.push(orchard)
+      some(day) if time.days_between(today.monday(), day) >= 7 * weeks_ahead =>
+        supply.later.push(orchard)
+      some(day) => supply.lots.push(whole_lot(orchard, position, day, today))
+    }
   }
 
-  ready_on = match outlook_for(orchard, today) {
-    :unsampled | :too_old | :stalled => return none
-    :passed => return today
-    :needs_more_fruit => today
-    :ripening(day) => day
-  }
-
-  // However ripe it is, it waits for the sample that can clear it.
-  visit = try next_visit(orchard, today)
-  max(today, max(ready_on, visit.day))
+  supply
 }
 
-// By that day, the fruit is forecast to be ready, and has had any sample that it still needs.
-spec fn could_pick(orchard: Orchard, day_number: Int, today: Date) -> Bool {
-  day_number >= today.day_number()
-    and (if outlook_for(orchard, today) is :ripening(ready_on) {
-      day_number >= ready_on.day_number()
-    } else {
-      true
-    })
-    and (orchard.has_passed(today)
-      or (next_visit(orchard, today) is some(visit) and day_number >= visit.day.day_number()))
+spec fn is_supply_of(supply: Supply, orchards: [Orchard], today: Date) -> Bool {
+  are_lots_of(supply.lots, orchards, today)
+    and are_left_out(supply.later, supply.unknown, orchards, today)
+    and every position: Int {
+      tenths_from(position, supply.lots) == match orchards.get(position) {
+        some(orchard) if is_in_reach(orchard, today) => orchard.tonnes_left().units
+        else => 0
+      }
+    }
+}
+
+// Its first possible week is one of the eight.
+pub spec fn is_in_reach(orchard: Orchard, today: Date) -> Bool {
+  expected_day(orchard, today) is some(day) and day.day_number() - today.monday().day_number() < 56
+}
+
+// The two lists have just the other orchards that have anything left.
+pub spec fn are_left_out(
+  later: [Orchard],
+  unknown: [Orchard],
+  orchards: [Orchard],
+  today: Date,
+) -> Bool {
+  later == orchards.filter(orchard => {
+    orchard.tonnes_left() > 0
+      and expected_day(orchard, today) is not none
+      and not is_in_reach(orchard, today)
+  })
+    and unknown == orchards.filter(
+      orchard => orchard.tonnes_left() > 0 and expected_day(orchard, today) is none
+    )
+}
+
+pub spec fn are_lots_of(lots: [Lot], orchards: [Orchard], today: Date) -> Bool {
+  every lot in lots {
+    lot.tonnes > 0
+      and orchards.get(lot.turn.2) is some(orchard)
+      and is_lot_of(lot, orchard, lot.turn.2, today)
+  }
 }
 
 pub fn tonnes_in(orchards: [Orchard]) -> Tonnes {
@@ -62,25 +80,4 @@ pub fn tonnes_left_in(orchards: [Orchard]) -> Tonnes {
   claim result.units == orchards.sum(orchard => orchard.tonnes_left().units)
 
   orchards.sum(orchard => orchard.tonnes_left())
-}
-
-// Whatever is struck out, an orchard stands the same, and has the same forecast, visit and supply.
-pub proof fn struck_out_changes_no_forecast(one: Orchard, other: Orchard, today: Date) {
-  require differ_only_in_struck_out(one, other)
-  claim trend_for(one) == trend_for(other)
-  claim outlook_for(one, today) == outlook_for(other, today)
-  claim next_visit(one, today) == next_visit(other, today)
-  claim expected_day(one, today) == expected_day(other, today)
-  claim certainty_of(one, today) == certainty_of(other, today)
-  claim one.tonnes_left() == other.tonnes_left()
-}
-
-// Marked or not, it has the same stage, forecast, visit, first possible day and tonnes left.
-pub proof fn mark_changes_no_forecast(one: Orchard, other: Orchard, today: Date) {
-  require differ_only_in_mark(one, other)
-  claim one.stage() == other.stage() and one.tonnes_left() == other.tonnes_left()
-  claim trend_for(one) == trend_for(other)
-  claim outlook_for(one, today) == outlook_for(other, today)
-  claim next_visit(one, today) == next_visit(other, today)
-  claim expected_day(one, today) == expected_day(other, today)
 }

@@ -2,8 +2,9 @@
 import ../calendar
 import ../drafts
 import ../rules/agenda { calls_for, in_stage }
+import ../rules/availability { certainty_of }
 import ../rules/lot { that_are, tonnes_of }
-import ../rules/supply { certainty_of, tonnes_left_in }
+import ../rules/supply { tonnes_left_in }
 import ../state
 import ../wording { tonnes_text }
 
