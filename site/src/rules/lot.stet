@@ -4,8 +4,10 @@ import ./availability { Certainty, certainty_of, expected_day }
 import ./orchard { Orchard }
 import ./tonnes { Tonnes }
 
-// The lowest goes first. It's the rank, then a day's number, then the order of adding.
-pub type Turn = (Int, Int, Int)
+// The lowest goes first, by these fields in turn. `position` is the orchard's, in the order that
+// they were added.
+pub data Turn { rank: Int, day_number: Int, position: Int }
+pub Turn is Ordered
 
 // A mark goes ahead of the rest, except that fruit that isn't cleared never takes room from cleared
 // fruit.
@@ -55,7 +57,11 @@ pub fn whole_lot(orchard: Orchard, position: Int, first_day: Date, today: Date) 
     tonnes: orchard.tonnes_left(),
     certainty,
     first_week: time.days_between(today.monday(), first_day) / 7,
-    turn: (rank(certainty, orchard.is_pick_first), since.day_number(), position),
+    turn: Turn {
+      rank: rank(certainty, orchard.is_pick_first),
+      day_number: since.day_number(),
+      position,
+    },
   }
 }
 
@@ -68,30 +74,31 @@ pub spec fn is_lot_of(lot: Lot, orchard: Orchard, position: Int, today: Date) ->
     and lot.tonnes <= orchard.tonnes_left()
     and lot.certainty == certainty_of(orchard, today)
     and 7 * lot.first_week <= days < 7 * (lot.first_week + 1)
-    and lot.turn == match (orchard.cleared_on, orchard.samples.last()) {
-      (some(cleared_on), _) => (if is_marked { 0 } else { 1 }, cleared_on.day_number(), position)
+    and lot.turn.position == position
+    and (lot.turn.rank, lot.turn.day_number) == match (orchard.cleared_on, orchard.samples.last()) {
+      (some(cleared_on), _) => (if is_marked { 0 } else { 1 }, cleared_on.day_number())
       (none, some(latest)) if orchard.has_passed(today) =>
-        (if is_marked { 2 } else { 4 }, latest.day.day_number(), position)
-      else => (if is_marked { 3 } else { 5 }, first_day.day_number(), position)
+        (if is_marked { 2 } else { 4 }, latest.day.day_number())
+      else => (if is_marked { 3 } else { 5 }, first_day.day_number())
     }
 }
 
 // Among the marked, and among the rest, marks make no difference. So with none, the order is just
 // by certainty, day and order of adding.
 pub proof fn marks_keep_the_usual_order(one: Lot, other: Lot, today: Date) {
-  require is_lot_of(one, one.orchard, one.turn.2, today)
-  require is_lot_of(other, other.orchard, other.turn.2, today)
+  require is_lot_of(one, one.orchard, one.turn.position, today)
+  require is_lot_of(other, other.orchard, other.turn.position, today)
   require one.orchard.is_pick_first == other.orchard.is_pick_first
   claim (one.turn <= other.turn)
-    == ((Int(one.certainty), one.turn.1, one.turn.2)
-      <= (Int(other.certainty), other.turn.1, other.turn.2))
+    == ((Int(one.certainty), one.turn.day_number, one.turn.position)
+      <= (Int(other.certainty), other.turn.day_number, other.turn.position))
 }
 
 pub spec fn tenths_in(lots: [Lot]) -> Int { lots.sum(lot => lot.tonnes.units) }
 
 // Those of the orchard that was added at `position`.
 pub spec fn tenths_from(position: Int, lots: [Lot]) -> Int {
-  lots.sum(lot => if lot.turn.2 == position { lot.tonnes.units } else { 0 })
+  lots.sum(lot => if lot.turn.position == position { lot.tonnes.units } else { 0 })
 }
 
 pub spec fn is_in_turn(lots: [Lot]) -> Bool {

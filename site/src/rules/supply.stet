@@ -65,8 +65,8 @@ pub spec fn are_left_out(
 pub spec fn are_lots_of(lots: [Lot], orchards: [Orchard], today: Date) -> Bool {
   every lot in lots {
     lot.tonnes > 0
-      and orchards.get(lot.turn.2) is some(orchard)
-      and is_lot_of(lot, orchard, lot.turn.2, today)
+      and orchards.get(lot.turn.position) is some(orchard)
+      and is_lot_of(lot, orchard, lot.turn.position, today)
   }
 }
 
