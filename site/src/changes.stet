@@ -1,10 +1,13 @@
 // The ways in which a screen changes the board.
+import page
+import router
 import widgets/toasts
 import ./calendar
 import ./questions
 import ./rules/board { Board }
+import ./rules/buyer { BuyerId }
 import ./rules/change { Change }
-import ./rules/orchard { Orchard, OrchardId }
+import ./rules/orchard { Details, Orchard, OrchardId }
 import ./rules/refusal { Refusal }
 import ./state { Saved }
 import ./undo { Weighed, commit }
@@ -20,6 +23,21 @@ pub fn replace_board(news: Str, other: Board) {
 pub fn load_example() {
   example = state.example_for(calendar.today)
   commit("The example is loaded.", saved => saved = copy example)
+}
+
+pub action start_empty() {
+  skip if running
+
+  if await questions.agrees_to_empty() {
+    replace_board("The board is empty.", Board())
+    router.push("/")
+  }
+}
+
+pub fn add_orchard(details: Details, buyer_id: BuyerId) -> OrchardId {
+  id = OrchardId(page.uuid())
+  change_board("{details.name} is added.", board => board.add_orchard(id, details, buyer_id))
+  id
 }
 
 // Returns false if the officer was asked first, and declined.

@@ -3,9 +3,9 @@
 import random
 import ./rules/board { Board }
 import ./rules/buyer { Buyer, Limits }
+import ./rules/days { days_after }
 import ./rules/fruit { Fruit, Grams, Percent }
 import ./rules/orchard { Details, OrchardId }
-import ./rules/outlook { days_after }
 import ./rules/sample { Day, Sample, Today }
 import ./rules/tonnes { Tonnage }
 

@@ -1,6 +1,13 @@
 // Half an avocado, which stands for one fruit. Its flesh yellows as it matures.
+import ../rules/buyer { Limits }
+import ../rules/fruit { Percent }
 
 pub type Ripeness = unknown | weak | fair | mature
+
+pub fn ripeness_of(share: Percent, limits: Limits) -> Ripeness {
+  if share < limits.weakest { return :weak }
+  if share < limits.average { :fair } else { :mature }
+}
 
 pub view Avocado(ripeness: Ripeness = :mature) {
   <svg class="avocado" data-ripeness={ripeness} viewBox="0 0 40 52" aria-hidden="true">

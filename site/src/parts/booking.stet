@@ -3,8 +3,9 @@ import time { Date }
 import widgets/dialog
 import ../calendar
 import ../changes
+import ../rules/days { days_after }
 import ../rules/orchard { Orchard }
-import ../rules/outlook { days_after, next_visit, suggested_day }
+import ../rules/outlook { next_visit, suggested_day }
 import ../rules/sample { Day }
 import ../wording { day_text }
 

@@ -1,7 +1,8 @@
 // Where things go on an orchard's trend chart.
 import time { Date }
+import ../rules/days { days_after }
 import ../rules/orchard { Orchard }
-import ../rules/outlook { days_after, outlook_for, trend_for }
+import ../rules/outlook { outlook_for, trend_for }
 
 // A distant forecast is cut off here, so that it doesn't squeeze the samples into a corner.
 const most_days_projected = 70

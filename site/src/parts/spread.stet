@@ -2,12 +2,7 @@
 import ../rules/buyer { Limits }
 import ../rules/fruit { Percent }
 import ../rules/sample { Sample }
-import ./avocado { Ripeness }
-
-pub fn ripeness_of(share: Percent, limits: Limits) -> Ripeness {
-  if share < limits.weakest { return :weak }
-  if share < limits.average { :fair } else { :mature }
-}
+import ./avocado { ripeness_of }
 
 pub view Spread(sample: Sample, limits: Limits) {
   live shares = sample.fruits.map(fruit => fruit.dry_matter())

@@ -1,14 +1,10 @@
 // A stack for each week, of what has been picked and then of what's planned.
-import time { Date }
-import ../calendar
+import ../calendar { monday_of }
 import ../rules/availability { Certainty }
 import ../rules/lot { Lot, that_are, tonnes_of }
-import ../rules/outlook { days_after }
 import ../rules/plan { Plan }
 import ../rules/tonnes { Tonnage, Tonnes }
 import ../wording { short_day_text, tonnes_text }
-
-pub fn monday_of(week: Int) -> Date { days_after(calendar.today.monday(), 7 * week) }
 
 // About this many names fit up the chart.
 const most_lots = 16

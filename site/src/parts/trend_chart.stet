@@ -5,8 +5,8 @@ import ../rules/fruit { Percent }
 import ../rules/orchard { Orchard }
 import ../rules/sample { Sample }
 import ../wording { short_day_text }
+import ./avocado { ripeness_of }
 import ./plot { Frame, frame_for, projection_for }
-import ./spread { ripeness_of }
 
 pub view TrendChart(orchard: Orchard) {
   frame = frame_for(orchard, calendar.today) else return

@@ -2,6 +2,7 @@
 // orchards, and what it works out is never saved.
 import time { Date }
 import ./buyer { Limits }
+import ./days { days_after }
 import ./fruit { average_tenths }
 import ./orchard { Orchard, is_ready }
 import ./sample { Sample, is_mature, max_age_days }
@@ -154,8 +155,4 @@ pub fn next_visit(orchard: Orchard, today: Date) -> Visit? {
   }
 
   Visit { day: try suggested_day(orchard, today), is_booked: false }
-}
-
-pub fn days_after(day: Date, days: Int) -> Date {
-  day.plus_days(days) else panic("forecasts end long before the calendar does")
 }

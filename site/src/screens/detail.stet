@@ -2,6 +2,7 @@
 import ../app { Layout }
 import ../calendar
 import ../parts/next_step { NextStep, WeighLink }
+import ../parts/no_such_orchard { NoSuchOrchard }
 import ../parts/pick_first { PickFirst }
 import ../parts/trend_chart { TrendChart }
 import ../rules/orchard { Orchard, OrchardId, Stage }
@@ -34,14 +35,6 @@ view OrchardScreen(id: Text) at "/orchards/{id}" in Layout {
   } else {
     <NoSuchOrchard/>
   }
-}
-
-pub view NoSuchOrchard() {
-  <title>"Not found"</title>
-  <div class="empty">
-    <h1>"That orchard isn't on the board"</h1>
-    <a class="button" href="/">"Back to the board"</a>
-  </div>
 }
 
 view Heading(orchard: Orchard) {

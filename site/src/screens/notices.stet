@@ -1,6 +1,7 @@
 // What the officer has to know about the saved board, whichever screen they're on.
+import ../changes
+import ../parts/downloads { download }
 import ../state
-import ./records { download }
 
 pub view Notices() {
   if state.is_unreadable {
@@ -15,7 +16,7 @@ pub view Notices() {
   } else if state.is_example {
     <div class="notice">
       <p>"This is an example, with made-up orchards and buyers. Try anything."</p>
-      <button class="small" on.click={records.start_empty()}>"Start my own board"</button>
+      <button class="small" on.click={changes.start_empty()}>"Start my own board"</button>
     </div>
   }
   if not state.set_aside.is_empty() {

@@ -1,5 +1,4 @@
 // The dialog that adds an orchard, or changes one's details.
-import page
 import unicode
 import widgets/dialog
 import ../changes
@@ -83,15 +82,6 @@ fn save(original: (OrchardId, Description)?, description: Description) {
     news = "{description.details.name} is saved."
     await changes.change_orchard(news, id, :describe(description, replaces))
   } else {
-    _ = add_orchard(description.details, description.buyer_id)
+    _ = changes.add_orchard(description.details, description.buyer_id)
   }
-}
-
-pub fn add_orchard(details: Details, buyer_id: BuyerId) -> OrchardId {
-  id = OrchardId(page.uuid())
-  changes.change_board(
-    "{details.name} is added.",
-    board => board.add_orchard(id, details, buyer_id),
-  )
-  id
 }

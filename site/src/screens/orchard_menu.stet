@@ -6,7 +6,7 @@ import ../changes { explaining_refusal }
 import ../moves { move_to }
 import ../questions
 import ../rules/orchard { Orchard }
-import ./orchard_form { OrchardForm, add_orchard }
+import ./orchard_form { OrchardForm }
 
 pub view OrchardMenu(orchard: Orchard) {
   var is_editing = false
@@ -14,7 +14,7 @@ pub view OrchardMenu(orchard: Orchard) {
   // The picked orchard stays on the board, so none of its fruit can count toward the new crop.
   fn start_next_crop() {
     explaining_refusal(() => {
-      id = add_orchard(orchard.details, orchard.buyer.id)
+      id = changes.add_orchard(orchard.details, orchard.buyer.id)
       router.push("/orchards/{Str(id)}")
     })
   }

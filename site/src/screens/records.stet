@@ -1,13 +1,12 @@
 // Getting the board out of this browser, and back into it.
-import browser
 import icons { Icon }
 import json
 import router
 import uploads
 import widgets/toasts
 import ../app { Layout }
-import ../calendar
 import ../changes
+import ../parts/downloads { BackupButton, download }
 import ../questions { RestoreQuestion }
 import ../rules/board { Board }
 import ../rules/export { loads_csv, samples_csv }
@@ -53,7 +52,7 @@ view RecordsScreen() at "/records" in Layout {
     <section class="panel">
       <h2>"Start again"</h2>
       <p>"Removes every orchard and buyer from this browser."</p>
-      <div class="row"><button on.click={start_empty()}>"Empty the board"</button></div>
+      <div class="row"><button on.click={changes.start_empty()}>"Empty the board"</button></div>
     </section>
     if not state.is_unreadable { <UnreadBoard/> }
   </div>
@@ -71,16 +70,6 @@ view UnreadBoard() {
       </div>
     </section>
   }
-}
-
-pub view BackupButton() {
-  <button class="primary" on.click={download(json.encode(state.whole_board), "board", "json")}>
-    <Icon name={icons.download}/>"Download a backup"
-  </button>
-}
-
-pub fn download(contents: Str, name: Str, extension: Str) {
-  Files.download(File([contents], "avocado-{name}-{calendar.device_date}.{extension}"))
 }
 
 view RestoreButton() {
@@ -108,14 +97,5 @@ view RestoreButton() {
   </uploads.FileButton>
   if @backup is some(board) {
     <RestoreQuestion backup={board} on.accept={restore()} on.close={@backup = none}/>
-  }
-}
-
-pub action start_empty() {
-  skip if running
-
-  if await questions.agrees_to_empty() {
-    changes.replace_board("The board is empty.", Board())
-    router.push("/")
   }
 }

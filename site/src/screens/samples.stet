@@ -4,9 +4,8 @@ import time { Date }
 import extra/data_table
 import ../calendar
 import ../changes
-import ../parts/avocado { Avocado }
+import ../parts/avocado { Avocado, ripeness_of }
 import ../parts/checklist { Checklist, VerdictBadge }
-import ../parts/spread { ripeness_of }
 import ../rules/fruit { Percent }
 import ../rules/orchard { Orchard }
 import ../rules/sample { Day, Sample, Verdict }

@@ -6,8 +6,9 @@ import ../drafts
 import ../parts/booking { BookingButton }
 import ../parts/next_step { WeighLink }
 import ../rules/agenda { Call, calls_for }
+import ../rules/days { days_after }
 import ../rules/orchard { Orchard }
-import ../rules/outlook { days_after, next_visit }
+import ../rules/outlook { next_visit }
 import ../state
 import ../wording { day_text, grower_and_place, joined, short_day_text, taken_text, visit_text }
 

@@ -1,7 +1,6 @@
 // One fruit's line on a weighing sheet.
 import extra/data_table/clipboard_text
-import ../parts/avocado { Avocado }
-import ../parts/spread { ripeness_of }
+import ../parts/avocado { Avocado, ripeness_of }
 import ../rules/buyer { Limits }
 import ../rules/fruit { max_grams }
 import ../rules/sheet { Column, Reading, Row }

@@ -3,8 +3,8 @@ import fields
 import time { Date }
 import extra/data_table
 import ../app { Layout }
-import ../calendar
-import ../parts/supply_chart { SupplyChart, monday_of }
+import ../calendar { monday_of }
+import ../parts/supply_chart { SupplyChart }
 import ../rules/buyer { BuyerId }
 import ../rules/lot { that_are, tonnes_of }
 import ../rules/orchard { Orchard }

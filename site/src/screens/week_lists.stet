@@ -1,6 +1,6 @@
 // Each week's orchards by name, which the chart hasn't always room for.
+import ../calendar { monday_of }
 import ../parts/pick_first { PickFirst }
-import ../parts/supply_chart { monday_of }
 import ../rules/lot { Lot, marked_first, tonnes_of }
 import ../wording { short_day_text, tonnes_text }
 

@@ -5,13 +5,13 @@ import ../app { Layout }
 import ../calendar
 import ../changes { explaining_refusal }
 import ../drafts
+import ../parts/no_such_orchard { NoSuchOrchard }
 import ../questions
 import ../rules/orchard { Orchard, OrchardId }
 import ../rules/sample { Sample }
 import ../rules/sheet { blank_sheet, sheet_of }
 import ../state
 import ../wording { day_text }
-import ./detail { NoSuchOrchard }
 import ./sheet_form { SheetForm }
 
 view WeighingScreen(id: Text) at "/orchards/{id}/weigh" in Layout {

@@ -1,7 +1,7 @@
 // What's shown in place of any screen while the device's date can't be right.
 import zone
 import ../calendar
-import ./records { BackupButton }
+import ../parts/downloads { BackupButton }
 
 pub view WrongClock() {
   <title>"Check this device's date"</title>
