@@ -1,5 +1,6 @@
 // The button for what an orchard needs next.
 import icons { Icon }
+import ../addresses
 import ../calendar
 import ../drafts
 import ../moves { move_to }
@@ -33,7 +34,7 @@ pub view WeighLink(orchard: Orchard) {
 
   <a
     class="button"
-    href="/orchards/{Str(orchard.id)}/weigh"
+    href={addresses.weighing(orchard.id)}
     aria-label="{label}: {orchard.details.name}"
     draggable="false"
   >

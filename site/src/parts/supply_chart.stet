@@ -1,4 +1,5 @@
 // A stack for each week, of what has been picked and then of what's planned.
+import ../addresses
 import ../calendar { monday_of }
 import ../rules/availability { Certainty }
 import ../rules/lot { Lot, that_are, tonnes_of }
@@ -106,7 +107,7 @@ view OneLot(lot: Lot, top: Tonnes) {
 
   <a
     class="lot"
-    href="/orchards/{Str(lot.orchard.id)}"
+    href={addresses.orchard(lot.orchard.id)}
     data-certainty={lot.certainty}
     data-tip={summary}
     aria-label={summary}

@@ -1,5 +1,6 @@
 // One orchard on the board.
 import icons { Icon }
+import ../addresses
 import ../calendar
 import ../drafts
 import ../parts/next_step { NextStep }
@@ -12,7 +13,7 @@ import ../wording { grower_and_place, picked_and_left_text, standing_text, tonne
 pub view Card(orchard: Orchard) {
   <article class="orchard" data-orchard="{orchard.id}">
     <header>
-      <h3><a href="/orchards/{Str(orchard.id)}" draggable="false">{orchard.details.name}</a></h3>
+      <h3><a href={addresses.orchard(orchard.id)} draggable="false">{orchard.details.name}</a></h3>
       <p class="muted">{grower_and_place(orchard)}</p>
       <span class="crop">{tonnes_text(orchard.details.crop)}</span>
     </header>

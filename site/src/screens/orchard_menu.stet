@@ -2,6 +2,7 @@
 import icons { Icon }
 import router
 import widgets/menus
+import ../addresses
 import ../changes { explaining_refusal }
 import ../moves { move_to }
 import ../questions
@@ -15,7 +16,7 @@ pub view OrchardMenu(orchard: Orchard) {
   fn start_next_crop() {
     explaining_refusal(() => {
       id = changes.add_orchard(orchard.details, orchard.buyer.id)
-      router.push("/orchards/{Str(id)}")
+      router.push(addresses.orchard(id))
     })
   }
 

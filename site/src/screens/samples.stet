@@ -2,6 +2,7 @@
 import fields
 import time { Date }
 import extra/data_table
+import ../addresses
 import ../calendar
 import ../changes
 import ../parts/avocado { Avocado, ripeness_of }
@@ -70,7 +71,7 @@ view ResultBadge(orchard: Orchard, verdict: Verdict) {
 
 view SampleButtons(orchard: Orchard, day: Day) {
   <div class="row">
-    <a class="button ghost small" href="/orchards/{Str(orchard.id)}/samples/{day}">"Correct"</a>
+    <a class="button ghost small" href={addresses.correction(orchard.id, day)}>"Correct"</a>
     <button
       class="ghost small"
       on.click={changes.try_change("The sample is removed.", orchard, :remove_sample(day))}

@@ -1,5 +1,6 @@
 // Where the officer has to go, today and in the coming weeks.
 import time { Date }
+import ../addresses
 import ../app { Layout }
 import ../calendar
 import ../drafts
@@ -78,7 +79,7 @@ view SamplingScreen() at "/sampling" in Layout {
 view Stop(orchard: Orchard, note: Str = "", can_weigh: Bool = false) {
   <div class="stop">
     <div>
-      <h3><a href="/orchards/{Str(orchard.id)}">{orchard.details.name}</a></h3>
+      <h3><a href={addresses.orchard(orchard.id)}>{orchard.details.name}</a></h3>
       <p class="muted">{joined([note, grower_and_place(orchard)], " · ")}</p>
     </div>
     <div class="row">
@@ -107,7 +108,7 @@ view Calendar(days: [Date], calls: [Call]) {
             <a
               class="call"
               class.booked={call.visit.is_booked}
-              href="/orchards/{Str(call.orchard.id)}"
+              href={addresses.orchard(call.orchard.id)}
             >
               {call.orchard.details.name}
             </a>

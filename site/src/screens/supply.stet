@@ -2,6 +2,7 @@
 import fields
 import time { Date }
 import extra/data_table
+import ../addresses
 import ../app { Layout }
 import ../calendar { monday_of }
 import ../parts/supply_chart { SupplyChart }
@@ -144,7 +145,7 @@ view LeftOut(kind: Literal, title: Str, amounts: [(Orchard, Tonnes)]) {
       for (orchard, tonnes) in amounts key orchard.id {
         <li>
           <div>
-            <a href="/orchards/{Str(orchard.id)}">{orchard.details.name}</a>
+            <a href={addresses.orchard(orchard.id)}>{orchard.details.name}</a>
             <small>{standing_text(orchard, calendar.today)}</small>
           </div>
           {tonnes_text(tonnes)}

@@ -1,4 +1,5 @@
 // Each week's orchards by name, which the chart hasn't always room for.
+import ../addresses
 import ../calendar { monday_of }
 import ../parts/pick_first { PickFirst }
 import ../rules/lot { Lot, marked_first, tonnes_of }
@@ -21,7 +22,7 @@ pub view WeekLists(weeks: [List<Lot>]) {
             for lot in marked_first(week) key lot.orchard.id {
               <li>
                 <div>
-                  <a href="/orchards/{Str(lot.orchard.id)}">{lot.orchard.details.name}</a>
+                  <a href={addresses.orchard(lot.orchard.id)}>{lot.orchard.details.name}</a>
                   if lot.orchard.is_pick_first { " " <PickFirst/> }
                   <small>{lot.certainty.label}</small>
                 </div>

@@ -1,6 +1,7 @@
 // The screens for weighing a new sample, and for correcting one that's been saved.
 import router
 import time { Date }
+import ../addresses
 import ../app { Layout }
 import ../calendar
 import ../changes { explaining_refusal }
@@ -33,7 +34,7 @@ view NewSample(orchard: Orchard) {
   fn finish() {
     // If the board couldn't be stored, the sheet is the only copy that a reload would leave.
     if not state.has_save_failed { drafts.discard(orchard.id) }
-    router.replace("/orchards/{Str(orchard.id)}")
+    router.replace(addresses.orchard(orchard.id))
   }
 
   action ask_to_discard() {
@@ -42,7 +43,7 @@ view NewSample(orchard: Orchard) {
     await explaining_refusal(() => {
       if not await questions.agrees_to_discard_sheet(orchard.id) { return }
       drafts.discard(orchard.id)
-      router.replace("/orchards/{Str(orchard.id)}")
+      router.replace(addresses.orchard(orchard.id))
     })
   }
 
@@ -61,7 +62,7 @@ view NewSample(orchard: Orchard) {
     on.change={drafts.keep(orchard.id, value)}
     on.saved={finish()}
   >
-    <a class="button" href="/orchards/{Str(orchard.id)}">"Finish later"</a>
+    <a class="button" href={addresses.orchard(orchard.id)}>"Finish later"</a>
     if drafts.is_started(orchard.id) {
       <button type="button" class="ghost" on.click={ask_to_discard()}>"Discard sheet"</button>
     }
@@ -101,9 +102,9 @@ view Correction(orchard: Orchard, sample: Sample) {
     sheet={@sheet}
     replaces={@original}
     on.change={@sheet = value}
-    on.saved={router.replace("/orchards/{Str(orchard.id)}")}
+    on.saved={router.replace(addresses.orchard(orchard.id))}
   >
-    <button type="button" on.click={router.replace("/orchards/{Str(orchard.id)}")}>"Cancel"</button>
+    <button type="button" on.click={router.replace(addresses.orchard(orchard.id))}>"Cancel"</button>
   </SheetForm>
 }
 
@@ -112,7 +113,7 @@ view Heading(title: Str, orchard: Orchard, children: view()) {
   <header>
     <hgroup>
       <h1>{title}</h1>
-      <p><a href="/orchards/{Str(orchard.id)}">{orchard.details.name}</a>" · " children()</p>
+      <p><a href={addresses.orchard(orchard.id)}>{orchard.details.name}</a>" · " children()</p>
     </hgroup>
   </header>
 }
