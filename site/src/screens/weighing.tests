@@ -1,4 +1,4 @@
-import test_tabs { BrowserTab, css, open_tab, role, wait }
+import test_tabs { css, open_tab, role, wait }
 import ../helpers {
   columns, on_card, open_across_midnight, open_board, open_small_board, set_day, small_board,
   type_weights,
